@@ -1,0 +1,20 @@
+# Notes
+
+## Open questions about the spec
+- **How large is a "modest" modulus?** Any positive Int is taken, so up to 2^63 - 1. What limits it
+  in practice is the memory allowance.
+- **Is the allowance for each table, or for all of them?** For all that one answer needs, together.
+  The spec gives no amount, so the caller sets it, and it's 64 MiB otherwise.
+- **Do "final nonzero digits" skip the zeros between digits?** No. Only the trailing zeros are
+  dropped, so the last three of 1,204,000 are 204.
+
+## Rules that must always hold
+1. A remainder is the one that I'd get by dividing the full coefficient, even if the modulus has
+   repeated prime factors.
+2. A divisibility count and the final nonzero digits are those of the full coefficient too.
+3. If the carries show that a prime's share of the remainder is zero, no table is built for it.
+4. The tables never take more memory than I allowed. A question that needs more is refused before
+   anything is built for it.
+5. What I asked earlier never changes an answer, or whether a question is refused.
+6. The coefficient is never formed, so the work depends on how long my arguments are, and not on
+   how large.
