@@ -1,0 +1,88 @@
+// Arithmetic modulo a number that fits in an Int.
+
+pub type Positive = Int where it >= 1
+
+// The product of two residues fits in 64 bits if the modulus is no larger than this.
+pub const max_narrow_modulus = 1 << 32
+
+// The integers modulo one number. Keeping its reciprocal lets a multiplication stand in for each
+// division, which is known as Barrett reduction.
+pub type Ring { pub readonly modulus: u64, reciprocal: u64 } where 1 <= modulus < 1 << 63
+  claim @reciprocal == u64.max_value() / @modulus
+
+pub fn Ring.new(modulus: Positive) -> Ring {
+  claim result.modulus == modulus
+
+  Ring { modulus: u64(modulus), reciprocal: u64.max_value() / u64(modulus) }
+}
+
+pub inline fn Ring.reduce(self, x: u64) -> u64 {
+  claim result == x % @modulus
+
+  quotient = x.mul_high(@reciprocal)
+  proof estimate_is_close(x, @modulus, @reciprocal, quotient)
+  rest = x - quotient * @modulus
+  if rest >= @modulus { rest - @modulus } else { rest }
+}
+
+// The estimated quotient is either right or one too small.
+proof fn estimate_is_close(x: u64, modulus: u64, reciprocal: u64, quotient: u64) {
+  require modulus >= 1, reciprocal == u64.max_value() / modulus
+  require quotient == x * reciprocal / (1 << 64)
+  claim 0 <= x - quotient * modulus < 2 * modulus
+  claim x % modulus == (x - quotient * modulus) % modulus
+
+  prove (1 << 64) - modulus <= reciprocal * modulus < 1 << 64
+  prove x * ((1 << 64) - modulus) <= x * reciprocal * modulus <= x * (1 << 64)
+  prove quotient * (1 << 64) * modulus <= x * reciprocal * modulus
+  prove x * reciprocal * modulus < (quotient + 1) * (1 << 64) * modulus
+  prove x * modulus < (1 << 64) * modulus
+}
+
+pub inline fn Ring.add(self, a: u64, b: u64) -> u64 {
+  require a < @modulus, b < @modulus
+  claim result == (a + b) % @modulus
+
+  if a + b >= @modulus { a + b - @modulus } else { a + b }
+}
+
+pub inline fn Ring.mul(self, a: u64, b: u64) -> u64 {
+  require a < @modulus, b < @modulus
+  claim result == a * b % @modulus
+
+  if @modulus <= max_narrow_modulus { return @reduce(a * b) }
+  a.mul_high(b).div_wide(a *% b, @modulus).1
+}
+
+pub fn Ring.pow(self, base: u64, exponent: Int) -> u64 {
+  require base < @modulus, exponent >= 0
+
+  var power = @reduce(1), square = base, rest = exponent
+  while rest > 0 {
+    if rest % 2 == 1 { power = @mul(power, square) }
+    square = @mul(square, square)
+    rest /= 2
+  }
+
+  power
+}
+
+// Returns the residue that gives 1 when multiplied by `unit`, which must share no factor with the
+// modulus.
+pub fn Ring.inverse(self, unit: u64) -> u64 {
+  require unit < @modulus
+
+  // This is Euclid's algorithm. Each remainder is congruent to its multiplier times `unit`.
+  var previous = Int(@modulus), current = Int(unit)
+  var previous_multiplier = 0, multiplier = 1
+  while current > 0 {
+    decreases current
+
+    quotient = previous / current
+    (previous, current) = (current, previous % current)
+    (previous_multiplier, multiplier) = (multiplier, previous_multiplier - quotient * multiplier)
+  }
+
+  if previous != 1 { panic("only a unit has an inverse") }
+  u64(previous_multiplier.floor_mod(Int(@modulus)))
+}
