@@ -1,0 +1,53 @@
+import big { Nat }
+import ../binomod { Base, binomial, multinomial }
+import ./plain { nat }
+import ./samples { Formable }
+
+test "small binomials divide as often as the full ones do" {
+  for n in 0..40 {
+    for k in 0..=n {
+      full = plain.full_coefficient(nat(n - k), [k])
+      for base in 2..=36 {
+        expect binomial(nat(n), nat(k)).times_divisible_by(base) == plain.strip_zeros(full, base).0
+      }
+    }
+  }
+}
+
+test "multinomials divide as often as the full ones do" (sample: Formable, any_base: Base) {
+  full = sample.full()
+  for base in [2, 3, 10, 12, 49, any_base] {
+    expect sample.coefficient().times_divisible_by(base) == plain.strip_zeros(full, base).0
+  }
+}
+
+// This is Legendre's formula.
+fn times_prime_divides_factorial(number: Nat, prime: Int) -> Nat {
+  var count = Nat.zero(), rest = number
+  while not rest.is_zero() {
+    rest = plain.divide(rest, prime).quotient
+    count = count.add(rest)
+  }
+
+  count
+}
+
+test "several long parts agree with Legendre's formula" (limbs: List<List<u64>>) {
+  parts = limbs.map(part => Nat.from_limbs(part))
+  for prime in [2, 3, 7, 4_294_967_311, Int.max_value() - 24] {
+    var total = Nat.zero(), in_denominator = Nat.zero()
+    for part in parts {
+      total = total.add(part)
+      in_denominator = in_denominator.add(times_prime_divides_factorial(part, prime))
+    }
+
+    expected = times_prime_divides_factorial(total, prime).checked_sub(in_denominator)
+    expect multinomial(parts).times_divisible_by(prime).map(count => nat(count)) == expected
+  }
+}
+
+test "zero has no count, and one has a count of 0" {
+  expect binomial(nat(3), nat(4)).times_divisible_by(10) is none
+  expect multinomial([]).times_divisible_by(10) == 0
+  expect multinomial([nat(0), nat(100), nat(0)]).times_divisible_by(10) == 0
+}
