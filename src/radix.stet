@@ -3,7 +3,7 @@
 // Digits are packed into *words*, as many as fit in 64 bits, so that one pass of long division
 // yields a whole word of them. A list of words has the lowest first.
 
-import ./primes { Prime }
+import ./primes { Exponent, Prime }
 
 pub type Radix {
   pub readonly prime: u64,
@@ -38,6 +38,34 @@ pub fn Radix.digit_sum(self, word: u64) -> u64 {
   var fraction = @fraction(word), sum: u64 = 0
   for _ in 0..@digits_per_word { sum += @pop_digit(edit fraction) }
   sum
+}
+
+// A number has a *window* at each place: the `width` digits from that place up, read as a number.
+// This visits the window at each place in `words`, from the highest to the lowest.
+pub inline fn Radix.each_window(self, words: [u64], width: Exponent, visit: fn(u64)) {
+  require width <= @digits_per_word
+
+  // `leaving` holds the digits from the top of the window down to the end of their word.
+  window_base = @prime.pow(width)
+  var window: u64 = 0, leaving: u64 = 0
+  for word in reverse words {
+    fraction = @fraction(word)
+
+    // While the window straddles two words, it loses a digit of one and gains a digit of the other.
+    var entering = fraction
+    for _ in 0..width {
+      window =
+        window *% @prime -% @pop_digit(edit leaving) *% window_base +% @pop_digit(edit entering)
+      visit(window)
+    }
+
+    leaving = fraction
+    for _ in width..@digits_per_word {
+      _ = @pop_digit(edit leaving)
+      window = leaving.mul_high(window_base)
+      visit(window)
+    }
+  }
 }
 
 // Returns word / word_base in 64-bit fixed point, from which digits can be read with no division.

@@ -1,4 +1,5 @@
 import big { Nat }
+import ../tests/plain
 
 // These include the primes on each side of 2^32, where a word goes from two digits to one.
 const sample_primes = [2, 3, 5, 7, 251, 65_521, 4_294_967_291, 4_294_967_311, Int.max_value() - 24]
@@ -43,6 +44,25 @@ test "rounding doesn't disturb a run of zeros or of highest digits" {
     power = radix.prime.pow(zeros)
     for word in [power - 1, power, radix.word_base - power] {
       expect radix.digit_sum(word) == plain_digit_sum(word, radix.prime)
+    }
+  }
+}
+
+test "the windows match repeated division, at every width" (limbs: [u64; 3]) {
+  for prime in sample_primes {
+    radix = Radix(prime)
+    words = all_words(radix, Nat.from_limbs(limbs))
+    for width in 1..=min(radix.digits_per_word, 62) {
+      window_base = Int.of(radix.prime.pow(width)) else break
+      var expected = List<Int>(), rest = Nat.from_limbs(limbs)
+      for _ in 0..words.size * radix.digits_per_word {
+        expected.push(plain.int(plain.divide(rest, window_base).remainder))
+        rest = plain.divide(rest, prime).quotient
+      }
+
+      var windows = List<Int>()
+      radix.each_window(words, width, window => windows.push(Int(window)))
+      expect windows == expected.reversed()
     }
   }
 }
