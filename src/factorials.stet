@@ -12,14 +12,14 @@ pub data Shape { power: PrimePower, size: Positive }
 // size is rounded up to a power of two, so that rising arguments seldom need a new table.
 pub fn Shape.reaching(power: PrimePower, largest: u64) -> Shape {
   rounded_up = i128(1) << largest.bit_width()
-  Shape { power, size: Int(min(rounded_up, i128(power.value()))) }
+  Shape { power, size: Int(min(rounded_up, i128(power.value))) }
 }
 
 pub fn Shape.bytes(self) -> i128 {
   i128(@size) * if @is_narrow() { 4 } else { 8 }
 }
 
-fn Shape.is_narrow(self) -> Bool { @power.value() <= max_narrow_modulus }
+fn Shape.is_narrow(self) -> Bool { @power.value <= max_narrow_modulus }
 
 // Returns whether a table of this shape can stand in for one of the other.
 pub fn Shape.covers(self, other: Shape) -> Bool {
@@ -35,7 +35,7 @@ pub type Table { pub readonly shape: Shape, ring: Ring, entries: Entries }
 pub fn Table.new(shape: Shape) -> Table {
   claim result.shape == shape
 
-  ring = Ring(shape.power.value())
+  ring = Ring(shape.power.value)
   if shape.is_narrow() {
     var entries = List.filled(shape.size, u32(0))
     each_factorial(shape, ring, (at, factorial) => { entries[at] = u32(factorial) })

@@ -1,7 +1,7 @@
 import ./primes { Prime }
 
 fn shape_for(prime: Prime, exponent: Exponent, largest: u64) -> Shape {
-  Shape.reaching(PrimePower { prime, exponent }, largest)
+  Shape.reaching(PrimePower(prime, exponent), largest)
 }
 
 fn Table.entry_list(self) -> List<Int> {
@@ -14,7 +14,7 @@ fn Table.entry_list(self) -> List<Int> {
 fn plain_entries(shape: Shape) -> List<Int> {
   var entries: List<Int> = [1], product = i128(1)
   for number in 1..shape.size {
-    if number % shape.power.prime != 0 { product = product * number % shape.power.value() }
+    if number % shape.power.prime != 0 { product = product * number % shape.power.value }
     entries.push(Int(product))
   }
 

@@ -8,9 +8,15 @@ pub type Prime = Int where it >= 2
 // No higher power of any prime fits in an Int.
 pub type Exponent = Int where 1 <= it <= 62
 
-pub data PrimePower { prime: Prime, exponent: Exponent }
+pub type PrimePower {
+  pub readonly prime: Prime,
+  pub readonly exponent: Exponent,
+  pub readonly value: Positive,
+}
 
-pub fn PrimePower.value(self) -> Positive { @prime.pow(@exponent) }
+pub fn PrimePower.new(prime: Prime, exponent: Exponent) -> PrimePower {
+  PrimePower { prime, exponent, value: prime.pow(exponent) }
+}
 
 // These are divided out first, and are then the witnesses of the Miller-Rabin test. No composite
 // number below 2^64 passes that test for all twelve.
@@ -43,7 +49,7 @@ pub fn factor(number: Positive) -> List<PrimePower> {
   }
 
   primes.sort()
-  primes.chunks_by(prime => prime).map(run => PrimePower { prime: run[0], exponent: run.size })
+  primes.chunks_by(prime => prime).map(run => PrimePower(run[0], run.size))
 }
 
 // `rough` must have no factor among the small primes.

@@ -29,7 +29,7 @@ test "larger numbers factor as they do by trial division" (below: u32) {
 
 test "the powers multiply back to the number" (number: Positive) {
   var product = 1
-  for power in factor(number) { product *= power.value() }
+  for power in factor(number) { product *= power.value }
   expect product == number
 }
 

@@ -1,0 +1,65 @@
+import ./primes { Exponent, Prime, PrimePower }
+
+fn shape_for(prime: Prime, exponent: Exponent, largest: u64 = u64.max_value()) -> Shape {
+  Shape.reaching(PrimePower(prime, exponent), largest)
+}
+
+test "tables that just fit are built, and one byte less is refused" {
+  shapes = [shape_for(3, 2), shape_for(5, 2)]
+  var enough = TableCache(136), too_little = TableCache(135)
+  enough.prepare(shapes)
+  expect enough.bytes() == 136
+  expect too_little.prepare(shapes) fails TablesTooLarge { needed_bytes: 136, max_table_bytes: 135 }
+  expect too_little.bytes() == 0
+}
+
+test "a need that's too large for an Int is still reported" {
+  var cache = TableCache(1000)
+  message = {
+    cache.prepare([shape_for(2, 62)])
+    "built"
+  } catch refusal {
+    "{refusal}"
+  }
+
+  expect message == "the tables need 36893488147419103232 bytes, but max_table_bytes is 1000"
+}
+
+test "a larger table replaces a smaller one, and then stands in for it" {
+  var cache = TableCache(1000)
+  for exponent in [2, 3, 1] { cache.prepare([shape_for(3, exponent)]) }
+  expect cache.bytes() == 4 * 27
+}
+
+test "a short table of a high power is kept beside a long one of a lower power" {
+  var cache = TableCache(1000)
+  cache.prepare([shape_for(3, 10, 7)])
+  cache.prepare([shape_for(3, 3)])
+  expect cache.bytes() == 4 * 8 + 4 * 27
+}
+
+type SmallExponent = Int where 1 <= it <= 4
+data Need { exponent: SmallExponent, largest: u8 }
+
+test "any series of questions gets its tables within the allowance" (
+  allowance: u8,
+  questions: List<[Need?; 3]>,
+) {
+  var cache = TableCache(4 * Int(allowance))
+  for question in questions {
+    var shapes = List<Shape>()
+    for at, prime in [2, 3, 5] {
+      need = question[at] else continue
+      shapes.push(shape_for(prime, need.exponent, need.largest))
+    }
+
+    if shapes.sum(shape => shape.size) > allowance {
+      expect cache.prepare(shapes) fails TablesTooLarge { .. }
+    } else {
+      cache.prepare(shapes)
+      expect shapes.all(shape => cache.get(shape) is not none)
+    }
+
+    expect cache.bytes() <= 4 * Int(allowance)
+  }
+}
