@@ -5,21 +5,21 @@
 // early never pays for converting the rest.
 
 import big { Nat }
-import ./primes { Prime }
+import ./primes { Exponent, Prime }
 import ./radix { Radix }
 
-type Part { unread_limbs: List<u64>, words: List<u64> = [] }
+pub type Part { unread_limbs: List<u64>, pub readonly words: List<u64> = [] }
 
 // A finished addition leaves out the high words of the longest part that no carry reaches. The
 // total has the same ones, so they cancel in the coefficient.
 pub type Addition {
-  radix: Radix,
-  parts: List<Part>,   // The longest is first.
-  active_parts: Size,  // The parts after these have been read to their ends.
-  total: List<u64> = [],
+  pub readonly radix: Radix,
+  pub readonly parts: List<Part>,  // The longest is first.
+  active_parts: Size,              // The parts after these have been read to their ends.
+  pub readonly total: List<u64> = [],
   carry: u64 = 0,  // This goes into the next word.
-  carries: Size = 0,
-  is_finished: Bool,
+  pub readonly carries: Size = 0,
+  pub readonly is_finished: Bool,
 }
 
 pub fn Addition.new(numbers: [Nat], prime: Prime) -> Addition {
@@ -42,6 +42,19 @@ pub fn Addition.count_carries(edit self) -> Size {
 pub fn Addition.has_carries(edit self, count: Int) -> Bool {
   while @carries < count and not @is_finished { @add_next_words() }
   @carries >= count
+}
+
+// Returns how many carries go into `first_place` and the places above it. The units are place 0.
+pub fn Addition.carries_from(self, first_place: Exponent) -> Size {
+  require @is_finished, not @total.is_empty()
+
+  var carries = @carries, place_value: u64 = 1
+  for _ in 1..first_place {
+    place_value *= @radix.prime
+    carries -= Int(@parts.sum(part => i128(part.words[0] % place_value)) / place_value)
+  }
+
+  carries
 }
 
 fn Addition.add_next_words(edit self) {

@@ -7,6 +7,13 @@ test "the carries are those of a sum done by hand" {
   expect ternary.count_carries() == 2
 }
 
+test "the carries into the low places can be left out" {
+  // 1101 + 0101 carries into places 1, 3 and 4.
+  var addition = Addition([nat(13), nat(5)], 2)
+  _ = addition.count_carries()
+  expect [1, 2, 3, 4, 5].map(place => addition.carries_from(place)) == [3, 2, 2, 1, 0]
+}
+
 test "a carry runs on through the words of the longest part" {
   prime = each(2, 3, 65_521, Int.max_value() - 24)
   highest_digits = nat(prime).pow(200).checked_sub(nat(1)) else panic("a power is positive")
