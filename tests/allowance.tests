@@ -1,0 +1,65 @@
+import ../binomod { Coefficient, Modulus, TablesTooLarge, binomial, multinomial }
+import ./plain { nat }
+import ./samples { Formable }
+
+// The prime divides this exactly `carries` times.
+fn with_carries(prime: Int, carries: Int) -> Coefficient {
+  binomial(nat(prime).pow(200), nat(prime).pow(200 - carries))
+}
+
+test "a remainder that the carries show to be zero needs no memory at all" {
+  (prime, exponent) = each((2, 62), (3, 39), (1_000_000_007, 2), (Int.max_value() - 24, 1))
+  var modulus = Modulus(prime.pow(exponent), max_table_bytes: 0)
+  expect modulus.remainder_of(with_carries(prime, exponent)) == 0
+  expect modulus.table_bytes() == 0
+}
+
+test "a prime whose piece is zero gets no table, though another does" {
+  // Modulo 1009, the two parts carry. Modulo 3^2 they don't.
+  var modulus = Modulus(9 * 1009)
+  expect modulus.remainder_of(binomial(nat(1009), nat(1))) == 1009
+  expect modulus.table_bytes() == 4 * 9
+}
+
+test "each carry shrinks the table by a factor of the prime" {
+  carries = each(1..=5)
+  var modulus = Modulus(3.pow(6))
+  expect modulus.remainder_of(with_carries(3, carries)) != 0
+  expect modulus.table_bytes() == 4 * 3.pow(6 - carries)
+}
+
+test "the allowance covers the tables of all the primes together" {
+  // This is -3 modulo each prime, and has high digits, so both tables are needed in full.
+  n = nat(101 * 103).pow(50).checked_sub(nat(3)) else panic("the power is large")
+  needed_bytes = 4 * (101 + 103)
+  expect binomial(n, nat(2)).remainder(101 * 103, needed_bytes) == 6
+  expect binomial(n, nat(2)).remainder(101 * 103, needed_bytes - 1) fails TablesTooLarge {
+    needed_bytes: 816,
+    max_table_bytes: 815,
+  }
+}
+
+test "a huge table is refused, nothing is built, and the modulus still works" {
+  var modulus = Modulus(7 * 1_000_000_007)
+  expect modulus.remainder_of(binomial(nat(10).pow(300), nat(1))) fails TablesTooLarge {
+    needed_bytes: 4_000_000_056,
+    ..,
+  }
+
+  expect modulus.table_bytes() == 0
+  expect modulus.remainder_of(binomial(nat(10), nat(3))) == 120
+}
+
+test "earlier questions change neither an answer nor a refusal" (
+  samples: List<Formable>,
+  allowance: u8,
+) {
+  number = 32 * 27 * 25 * 7
+  var reused = Modulus(number, allowance)
+  for sample in samples.first_items(12) {
+    fresh = some(sample.coefficient().remainder(number, allowance)) catch _ { none }
+    again = some(reused.remainder_of(sample.coefficient())) catch _ { none }
+    expect again == fresh
+    expect reused.table_bytes() <= allowance
+  }
+}
