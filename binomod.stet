@@ -6,13 +6,23 @@ pub module
 import big { Nat }
 import ./src/addition { Addition }
 import ./src/modular
-import ./src/primes { factor }
+import ./src/primes { PrimePower, factor }
 import ./src/residues { Residues }
 import ./src/table_cache
+import ./src/zeros
 
 pub type Positive = modular.Positive
 pub type Base = Int where it >= 2
 pub type TablesTooLarge = table_cache.TablesTooLarge
+
+// The digits are a remainder modulo base^count, and that doesn't fit in an Int.
+pub data TooManyDigits { count: Int, base: Int }
+
+pub TooManyDigits is Shown {
+  fn text(self) -> Text {
+    "{@count} digits in base {@base} are too many: {@base}^{@count} doesn't fit in an Int"
+  }
+}
 
 // This is 64 MiB, which holds the table for any one prime power up to 2^24.
 pub const default_max_table_bytes = 64 << 20
@@ -46,12 +56,21 @@ pub fn Coefficient.remainder(
 // that base. Returns none if the coefficient is zero. This never needs a table.
 pub fn Coefficient.times_divisible_by(self, base: Base) -> Int? {
   parts = try @parts
-  counts = factor(base).map(power => {
-    var addition = Addition(parts, power.prime)
-    addition.count_carries() / power.exponent
-  })
+  base_factors = factor(base)
+  var additions = base_factors.map(power => Addition(parts, power.prime))
+  zeros.count(base_factors, edit additions)
+}
 
-  counts.min() else panic("a base has a prime factor")
+// Returns the last `count` digits before the coefficient's trailing zeros, as a number, or none if
+// the coefficient is zero. For many coefficients, an Ending is faster.
+pub fn Coefficient.last_nonzero_digits(
+  self,
+  count: Positive,
+  base: Base = 10,
+  max_table_bytes: Size = default_max_table_bytes,
+) -> Int? fails TooManyDigits | TablesTooLarge {
+  var once = Ending(count, base, max_table_bytes)
+  once.digits_of(self)
 }
 
 // A modulus that's factored once, and keeps its tables for later coefficients.
@@ -70,3 +89,25 @@ pub fn Modulus.remainder_of(edit self, coefficient: Coefficient) -> Int fails Ta
 
 // Returns how many bytes its tables take now.
 pub fn Modulus.table_bytes(self) -> Size { @residues.tables.bytes() }
+
+// Finds a set number of final nonzero digits, and keeps its tables for later coefficients.
+pub type Ending { base: Base, base_factors: List<PrimePower>, residues: Residues }
+
+// No table is built until a coefficient needs it.
+pub fn Ending.new(
+  count: Positive,
+  base: Base = 10,
+  max_table_bytes: Size = default_max_table_bytes,
+) -> Ending fails TooManyDigits {
+  modulus = base.checked_pow(count) else fail TooManyDigits { count, base }
+  Ending { base, base_factors: factor(base), residues: Residues(modulus, max_table_bytes) }
+}
+
+// Returns the last digits before the coefficient's trailing zeros, as a number, or none if the
+// coefficient is zero.
+pub fn Ending.digits_of(edit self, coefficient: Coefficient) -> Int? fails TablesTooLarge {
+  @residues.remainder_without_zeros(try coefficient.parts, @base, @base_factors)
+}
+
+// Returns how many bytes its tables take now.
+pub fn Ending.table_bytes(self) -> Size { @residues.tables.bytes() }

@@ -4,9 +4,10 @@
 import big { Nat }
 import ./addition { Addition }
 import ./modular { Positive, Ring }
-import ./primes { PrimePower, factor }
+import ./primes { PrimePower }
 import ./table_cache { TableCache }
 import ./unit
+import ./zeros
 
 // The weight is 1 modulo this power, and 0 modulo the others.
 type Factor { power: PrimePower, weight: u64 }
@@ -17,7 +18,7 @@ pub type Residues { ring: Ring, factors: List<Factor>, pub readonly tables: Tabl
 type Piece { addition: Addition, unit_power: PrimePower, scale: u64 }
 
 pub fn Residues.new(modulus: Positive, max_table_bytes: Size) -> Residues {
-  factors = factor(modulus).map(power => {
+  factors = primes.factor(modulus).map(power => {
     others = u64(modulus / power.value)
     ring = Ring(power.value)
     Factor { power, weight: others * ring.inverse(ring.reduce(others)) }
@@ -28,17 +29,50 @@ pub fn Residues.new(modulus: Positive, max_table_bytes: Size) -> Residues {
 
 // Returns the remainder of the multinomial coefficient of these parts.
 pub fn Residues.remainder(edit self, parts: [Nat]) -> Int {
-  var pieces = List<Piece>()
-  for Factor { power, weight } in @factors {
-    var addition = Addition(parts, power.prime)
-    if addition.has_carries(power.exponent) { continue }
+  @join(@factors.filter_map(factor => @piece(factor, Addition(parts, factor.power.prime), 0)))
+}
 
-    // Each time that the prime divides the coefficient, one less digit of the unit is needed.
-    unit_power = PrimePower(power.prime, power.exponent - addition.carries)
-    scale = @ring.mul(weight, u64(power.prime.pow(addition.carries)))
-    pieces.push(Piece { addition, unit_power, scale })
+// Returns the remainder of the coefficient once its trailing zeros in `base` are dropped. The base
+// must have the same primes as the modulus.
+pub fn Residues.remainder_without_zeros(
+  edit self,
+  parts: [Nat],
+  base: Positive,
+  base_factors: [PrimePower],
+) -> Int {
+  require base_factors.size == @factors.size
+
+  var additions = base_factors.map(power => Addition(parts, power.prime))
+  zero_count = zeros.count(base_factors, edit additions)
+
+  var pieces = List<Piece>()
+  for at, addition in take additions {
+    in_base = base_factors[at]
+    var piece = @piece(@factors[at], addition, zero_count * in_base.exponent) else continue
+
+    // Dropping a zero also divides by the base's other primes.
+    ring = Ring(piece.unit_power.value)
+    others = ring.pow(ring.reduce(u64(base / in_base.value)), zero_count)
+    piece.scale = @ring.mul(piece.scale, ring.inverse(others))
+    pieces.push(piece)
   }
 
+  @join(pieces)
+}
+
+// Returns one prime's piece of the coefficient divided by that prime `removed` times, or none if
+// the carries show that it's zero.
+fn Residues.piece(self, factor: Factor, take addition: Addition, removed: Size) -> Piece? {
+  power = factor.power
+  if addition.has_carries(removed + power.exponent) { return none }
+
+  // Each time that the prime still divides it, one less digit of the unit is needed.
+  times = addition.carries - removed
+  unit_power = PrimePower(power.prime, power.exponent - times)
+  Piece { addition, unit_power, scale: @ring.mul(factor.weight, u64(power.prime.pow(times))) }
+}
+
+fn Residues.join(edit self, pieces: [Piece]) -> Int {
   @tables.prepare(pieces.filter_map(piece => unit.table_needed(piece.addition, piece.unit_power)))
 
   var sum: u64 = 0
