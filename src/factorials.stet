@@ -5,6 +5,9 @@ import ./modular { Positive, Ring, max_narrow_modulus }
 import ./primes { Exponent, PrimePower }
 import ./radix { Radix }
 
+// Longer blocks measured slower, since they take more multiplications in all.
+const block_size = 2
+
 // Describes a table, so that its cost is known before it's built.
 pub data Shape { power: PrimePower, size: Positive }
 
@@ -47,16 +50,26 @@ pub fn Table.new(shape: Shape) -> Table {
   }
 }
 
+// A plain running product would leave each multiplication waiting for the one before. Here each
+// block has a product of its own, so that only one multiplication in a block has to wait.
 inline fn each_factorial(shape: Shape, ring: Ring, visit: fn(Int, u64)) {
-  var factorial: u64 = 1, next_multiple = 0
-  for at in 0..shape.size {
-    if at == next_multiple {
-      next_multiple += shape.power.prime
-    } else {
-      factorial = ring.mul(factorial, u64(at))
+  var before_block: u64 = 1, next_multiple = 0
+  for start in 0..shape.size by block_size {
+    var in_block: u64 = 1, factorial = before_block
+    for offset in 0..block_size {
+      at = start + offset
+      if at == shape.size { return }
+      if at == next_multiple {
+        next_multiple += shape.power.prime
+      } else {
+        in_block = if offset == 0 { u64(at) } else { ring.mul(in_block, u64(at)) }
+        factorial = ring.mul(before_block, in_block)
+      }
+
+      visit(at, factorial)
     }
 
-    visit(at, factorial)
+    before_block = factorial
   }
 }
 

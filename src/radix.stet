@@ -25,7 +25,14 @@ pub fn Radix.new(prime: Prime) -> Radix {
 // digits in base 2^64, as in a big.Nat, so there are none once it's used up.
 pub fn Radix.pop_word(self, edit limbs: List<u64>) -> u64 {
   var word: u64 = 0
-  for at in reverse 0..limbs.size { (limbs[at], word) = word.div_wide(limbs[at], @word_base) }
+  if @prime == 2 {
+    // The word base is 2^63, so shifts can do the division.
+    for edit limb in reverse limbs {
+      (limb, word) = ((word << 1) | (limb >> 63), limb % (1 << 63))
+    }
+  } else {
+    for edit limb in reverse limbs { (limb, word) = word.div_wide(limb, @word_base) }
+  }
 
   if limbs.last() == some(0) { _ = limbs.pop() }
   word
