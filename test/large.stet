@@ -1,0 +1,36 @@
+// Asks the largest kinds of question in a built program. The expected answers came from Python's
+// integers: by the full coefficient where it can be formed, and otherwise by splitting factorials.
+
+import big { Nat }
+import binomod { Modulus, binomial, multinomial }
+
+data WrongAnswer { question: Text, answer: Int?, expected: Int }
+
+fn check(question: Str, answer: Int?, expected: Int) {
+  if answer != expected { fail WrongAnswer { question, answer, expected } }
+}
+
+fn power(base: u64, exponent: Size) -> Nat { Nat.from_u64(base).pow(exponent) }
+
+fn main() {
+  long = multinomial([power(7, 12_000), power(3, 20_000)])
+  check("zeros, for 10,000 digits", long.times_divisible_by(10), 6820)
+  check("ending, for 10,000 digits", long.last_nonzero_digits(10), 6_841_865_216)
+
+  hands = multinomial(List.filled(3, power(7, 12_000)))
+  check("remainder, for 10,000 digits", hands.remainder(7.pow(8)), 3_889_969)
+
+  factorial = multinomial(List.filled(100_000, Nat.from_u64(1)))
+  check("zeros, for 100,000 parts", factorial.times_divisible_by(10), 24_999)
+  check("ending, for 100,000 parts", factorial.last_nonzero_digits(6), 162_496)
+
+  // This is the largest prime whose table fits in the default allowance.
+  var modulus = Modulus(16_777_213)
+  nines = power(10, 300).checked_sub(Nat.from_u64(1)) else panic("the power is large")
+  thousand = Nat.from_u64(1000)
+  check("the largest narrow table", modulus.remainder_of(binomial(nines, thousand)), 13_902_706)
+  check("its bytes", modulus.table_bytes(), 4 * 16_777_213)
+
+  wide = binomial(Nat.from_u64(3_000_000), thousand).remainder(Int.max_value() - 24)
+  check("the largest prime modulus", wide, 7_161_691_280_087_637_013)
+}
