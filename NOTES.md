@@ -18,3 +18,14 @@
 5. What I asked earlier never changes an answer, or whether a question is refused.
 6. The coefficient is never formed, so the work depends on how long my arguments are, and not on
    how large.
+
+## Other rules
+- The allowance counts only table entries. Working copies of the arguments, a few times their own
+  size for each prime, are outside it.
+- The allowance is taken on trust. If it's more than the machine has, a table can run it out of
+  memory.
+- A table that needn't cover its whole prime power is rounded up to a power of two entries, and the
+  rounded size is what counts against the allowance.
+- When a new question's tables don't fit beside the kept ones, all the kept ones are dropped.
+- Every coefficient is 0 modulo 1, and a multinomial of no parts is 1.
+- If a coefficient has fewer digits than were asked for, all of them are returned.
