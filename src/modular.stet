@@ -33,6 +33,8 @@ proof fn estimate_is_close(x: u64, modulus: u64, reciprocal: u64, quotient: u64)
   claim x % modulus == (x - quotient * modulus) % modulus
 
   prove (1 << 64) - modulus <= reciprocal * modulus < 1 << 64
+
+  // So before it's rounded down, the estimate is short by at most x / 2^64, which is less than 1.
   prove x * ((1 << 64) - modulus) <= x * reciprocal * modulus <= x * (1 << 64)
   prove quotient * (1 << 64) * modulus <= x * reciprocal * modulus
   prove x * reciprocal * modulus < (quotient + 1) * (1 << 64) * modulus
