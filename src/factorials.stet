@@ -9,7 +9,7 @@ import ./radix { Radix }
 const block_size = 2
 
 // Describes a table, so that its cost is known before it's built.
-pub data Shape { power: PrimePower, size: Positive }
+pub data Shape { power: PrimePower, size: Positive } where size <= power.value
 
 // Returns the shape of a table that has an entry for each window of any number up to `largest`. The
 // size is rounded up to a power of two, so that rising arguments seldom need a new table.

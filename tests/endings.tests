@@ -71,3 +71,8 @@ test "digits that don't fit in an Int, or whose tables don't fit in memory, are 
     ..,
   }
 }
+
+test "a refusal of too many digits says why" {
+  refusal = TooManyDigits { count: 19, base: 10 }
+  expect "{refusal}" == "19 digits in base 10 are too many: 10^19 doesn't fit in an Int"
+}
