@@ -63,3 +63,15 @@ test "earlier questions change neither an answer nor a refusal" (
     expect reused.table_bytes() <= allowance
   }
 }
+
+test "high digits that no window reaches don't enlarge a table" {
+  // A table reaches only to the low digits if the next 64 bits' worth of the long part are zeros.
+  prime = 1_000_000_007
+  var modulus = Modulus(prime)
+  expect modulus.remainder_of(multinomial([nat(prime).pow(4).add(nat(3)), nat(2)])) == 10
+  expect modulus.table_bytes() == 4 * 8
+  expect modulus.remainder_of(multinomial([
+    nat(prime).pow(3).add(nat(3)),
+    nat(2),
+  ])) fails TablesTooLarge { .. }
+}

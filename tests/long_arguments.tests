@@ -1,28 +1,10 @@
 // When every part is long, the full coefficient can't be formed, so these compare with a slow
 // version that works on whole numbers, and with known identities.
 
-import big { Nat }
 import random
-import ../binomod { Modulus, binomial, multinomial }
-import ./plain { nat }
-
-// Random parts would carry hundreds of times, and every remainder would be zero. So this deals each
-// digit of a total among the parts, and then disturbs a few places.
-fn parts_with_few_carries(edit rng: random.Rng, prime: Int, digits: Int) -> List<Nat> {
-  lengths = List.filled_by(2 + rng.below(3), at => if at < 2 { digits } else { rng.below(digits) })
-  var parts = lengths.map(_ => Nat.zero())
-  for place in reverse 0..digits {
-    var left = prime - 1
-    for at in reverse 0..parts.size {
-      digit = if place < lengths[at] { rng.below(left + 1) } else { 0 }
-      parts[at] = parts[at].mul(nat(prime)).add(nat(digit))
-      left -= digit
-    }
-  }
-
-  for _ in 0..rng.below(3) { parts[0] = parts[0].add(nat(prime).pow(rng.below(digits))) }
-  parts
-}
+import ../binomod { Ending, Modulus, binomial, multinomial }
+import ./plain { Factorials, nat }
+import ./samples { any_parts, parts_with_few_carries }
 
 test "parts of hundreds of digits match the slow version" {
   (prime, exponent) =
@@ -73,4 +55,47 @@ test "multiplying both arguments by a prime above 3 changes nothing modulo its c
   scale = nat(prime).pow(400)
   expect binomial(nat(20).mul(scale), nat(9).mul(scale)).remainder(prime.pow(3))
     == 167_960 % prime.pow(3)
+}
+
+test "every kind of coefficient matches the slow version, with the tables kept" {
+  (prime, exponent) = each(
+    (2, 6),
+    (2, 16),
+    (3, 3),
+    (3, 9),
+    (5, 6),
+    (7, 1),
+    (7, 5),
+    (13, 1),
+    (37, 1),
+    (37, 3),
+    (257, 1),
+    (70_001, 1),
+  )
+
+  slow = Factorials(prime, prime.pow(exponent))
+  var rng = random.new(prime + exponent), modulus = Modulus(prime.pow(exponent))
+  for _ in 0..12 {
+    parts = any_parts(edit rng, prime, 100 + rng.below(1200))
+    expect modulus.remainder_of(multinomial(parts)) == slow.remainder(parts)
+  }
+}
+
+test "counts and final digits of long parts match the slow version" (seed: u64) {
+  (twos, fives) = (Factorials(2, 16), Factorials(5, 625))
+  var rng = random.new(seed), ending = Ending(4)
+  for prime in [2, 5] {
+    parts = any_parts(edit rng, prime, 1 + rng.below(500))
+    zeros = min(twos.split(parts).0, fives.split(parts).0)
+    expect multinomial(parts).times_divisible_by(10) == zeros
+
+    // The digits, with their zeros put back, have the coefficient's unit for each prime.
+    digits = ending.digits_of(multinomial(parts)) else panic("a multinomial isn't zero")
+    for (slow, own, other) in [(twos, 2, 5), (fives, 5, 2)] {
+      (count, left) = slow.split(parts)
+      power = own.pow(4)
+      expect digits * plain.pow_mod(other, zeros, power) % power
+        == left * plain.pow_mod(own, count - zeros, power) % power
+    }
+  }
 }

@@ -35,10 +35,10 @@ pub fn strip_zeros(number: Nat, base: Int) -> (Int, Nat) {
   }
 }
 
-// Returns how many times a prime divides n!, and what's left modulo `power`, a power of that prime.
-// The multiples of the prime in n! are (n / prime)! times a power of it, and the other numbers
-// repeat their residues in runs of `power`.
-fn split_factorial(n: Nat, prime: Int, power: Int) -> (Nat, Int) {
+// Entry i is the product of the numbers up to i that the prime doesn't divide, modulo `power`.
+pub type Factorials { prime: Int, power: Int, products: List<Int> }
+
+pub fn Factorials.new(prime: Int, power: Int) -> Factorials {
   var products: List<Int> = [1]
   for number in 1..power {
     products.push(products[number - 1] * (if number % prime == 0 { 1 } else { number }) % power)
@@ -46,35 +46,53 @@ fn split_factorial(n: Nat, prime: Int, power: Int) -> (Nat, Int) {
 
   whole_run = products[power - 1]
   if whole_run * whole_run % power != 1 { panic("two whole runs cancel") }
+  Factorials { prime, power, products }
+}
 
+// Returns how many times the prime divides n!, and what's left modulo the power. The multiples of
+// the prime in n! are (n / prime)! times a power of it, and the other numbers repeat their residues
+// in runs of `power`.
+fn Factorials.split_factorial(self, n: Nat) -> (Nat, Int) {
   var count = Nat.zero(), left = 1, rest = n
   while not rest.is_zero() {
-    runs = divide(rest, power)
-    left = left * products[int(runs.remainder)] % power
-    if runs.quotient.is_odd() { left = left * whole_run % power }
-    rest = divide(rest, prime).quotient
+    runs = divide(rest, @power)
+    left = left * @products[int(runs.remainder)] % @power
+    if runs.quotient.is_odd() { left = left * @products[@power - 1] % @power }
+    rest = divide(rest, @prime).quotient
     count = count.add(rest)
   }
 
   (count, left)
 }
 
-// Returns a multinomial coefficient modulo a small power of a prime, for parts of any length.
-pub fn remainder_by_factorials(parts: [Nat], prime: Int, power: Int) -> Int {
+// Returns how many times the prime divides a multinomial coefficient, and what's left modulo the
+// power.
+pub fn Factorials.split(self, parts: [Nat]) -> (Int, Int) {
   var total = Nat.zero(), count_below = Nat.zero(), left_below = 1
   for part in parts {
-    (count, left) = split_factorial(part, prime, power)
+    (count, left) = @split_factorial(part)
     total = total.add(part)
     count_below = count_below.add(count)
-    left_below = left_below * left % power
+    left_below = left_below * left % @power
   }
 
-  (count_above, left_above) = split_factorial(total, prime, power)
-  var answer = 0
-  while answer * left_below % power != left_above { answer += 1 }
-  for _ in 0..int(count_above.checked_sub(count_below) else panic("a coefficient is whole")) {
-    answer = answer * prime % power
-  }
+  // By Euler's theorem, this power of a number is its inverse.
+  inverse = pow_mod(left_below, @power / @prime * (@prime - 1) - 1, @power)
+  (count_above, left_above) = @split_factorial(total)
+  count = count_above.checked_sub(count_below) else panic("a coefficient is whole")
+  (int(count), left_above * inverse % @power)
+}
 
-  answer
+pub fn pow_mod(base: Int, exponent: Int, modulus: Int) -> Int {
+  int(big.pow_mod(nat(base), nat(exponent), nat(modulus)) else panic("the modulus isn't zero"))
+}
+
+// Returns a multinomial coefficient modulo the power, for parts of any length.
+pub fn Factorials.remainder(self, parts: [Nat]) -> Int {
+  (count, left) = @split(parts)
+  left * pow_mod(@prime, count, @power) % @power
+}
+
+pub fn remainder_by_factorials(parts: [Nat], prime: Int, power: Int) -> Int {
+  Factorials(prime, power).remainder(parts)
 }
