@@ -31,15 +31,18 @@ pub fn Shape.covers(self, other: Shape) -> Bool {
     and @size >= other.size
 }
 
-type Entries = narrow(List<u32>) | wide(List<u64>)
+// The table for powers of 2 is a constant, in twos.stet.
+type Entries = built_in | narrow(List<u32>) | wide(List<u64>)
 
 pub type Table { pub readonly shape: Shape, ring: Ring, entries: Entries }
 
 pub fn Table.new(shape: Shape) -> Table {
-  claim result.shape == shape
+  tested claim result.shape == shape
 
   ring = Ring(shape.power.value)
-  if shape.is_narrow() {
+  if shape.power.prime == 2 {
+    Table { shape, ring, entries: :built_in }
+  } else if shape.is_narrow() {
     var entries = List.filled(shape.size, u32(0))
     each_factorial(shape, ring, (at, factorial) => { entries[at] = u32(factorial) })
     Table { shape, ring, entries: :narrow(entries) }
@@ -79,6 +82,7 @@ pub fn Table.window_product(self, radix: Radix, words: [u64], width: Exponent) -
 
   var product: u64 = 1
   match @entries {
+    :built_in => panic("powers of 2 have their own code")
     :narrow(entries) => {
       // A residue can be multiplied by this many more before it might overflow.
       batch = 64 / (@ring.modulus - 1).bit_width() - 1

@@ -6,6 +6,7 @@ fn shape_for(prime: Prime, exponent: Exponent, largest: u64) -> Shape {
 
 fn Table.entry_list(self) -> List<Int> {
   match @entries {
+    :built_in => []
     :narrow(entries) => entries.map(entry => Int(entry))
     :wide(entries) => entries.map(entry => Int(entry))
   }
@@ -27,7 +28,7 @@ test "a table skips the multiples of its prime" {
 
 test "narrow and wide tables match a plain product" {
   (prime, exponent) =
-    each((2, 1), (2, 2), (2, 32), (2, 33), (3, 39), (7, 3), (101, 1), (4_294_967_311, 1))
+    each((3, 1), (3, 2), (3, 20), (3, 21), (3, 39), (7, 3), (101, 1), (4_294_967_311, 1))
   shape = shape_for(prime, exponent, each(0, 1, 2, 5, 1000))
   expect Table(shape).entry_list() == plain_entries(shape)
 }
@@ -39,8 +40,9 @@ test "a table is no longer than its arguments or its power call for" {
 }
 
 test "a shape tells the bytes that its table takes" {
-  shape = shape_for(2, each(5, 32, 33), 100)
+  shape = shape_for(3, each(3, 20, 21), 100)
   expect shape.bytes() == match Table(shape).entries {
+    :built_in => 0
     :narrow(entries) => 4 * entries.size
     :wide(entries) => 8 * entries.size
   }
@@ -48,10 +50,10 @@ test "a shape tells the bytes that its table takes" {
 
 test "a window product matches reducing after each entry" (numbers: List<u64>) {
   for (prime, exponent, width) in [
-    (2, 1, 1),
-    (2, 8, 8),
-    (2, 32, 6),
-    (2, 40, 6),
+    (3, 1, 1),
+    (3, 5, 5),
+    (3, 20, 4),
+    (3, 30, 4),
     (3, 4, 2),
     (251, 1, 1),
   ] {

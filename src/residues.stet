@@ -29,7 +29,10 @@ pub fn Residues.new(modulus: Positive, max_table_bytes: Size) -> Residues {
 
 // Returns the remainder of the multinomial coefficient of these parts.
 pub fn Residues.remainder(edit self, parts: [Nat]) -> Int {
-  @join(@factors.filter_map(factor => @piece(factor, Addition(parts, factor.power.prime), 0)))
+  @join(
+    parts,
+    @factors.filter_map(factor => @piece(factor, Addition(parts, factor.power.prime), 0)),
+  )
 }
 
 // Returns the remainder of the coefficient once its trailing zeros in `base` are dropped. The base
@@ -57,7 +60,7 @@ pub fn Residues.remainder_without_zeros(
     pieces.push(piece)
   }
 
-  @join(pieces)
+  @join(parts, pieces)
 }
 
 // Returns one prime's piece of the coefficient divided by that prime `removed` times, or none if
@@ -72,12 +75,12 @@ fn Residues.piece(self, factor: Factor, take addition: Addition, removed: Size) 
   Piece { addition, unit_power, scale: @ring.mul(factor.weight, u64(power.prime.pow(times))) }
 }
 
-fn Residues.join(edit self, pieces: [Piece]) -> Int {
+fn Residues.join(edit self, parts: [Nat], pieces: [Piece]) -> Int {
   @tables.prepare(pieces.filter_map(piece => unit.table_needed(piece.addition, piece.unit_power)))
 
   var sum: u64 = 0
   for piece in pieces {
-    piece_unit = unit.find(piece.addition, piece.unit_power, @tables)
+    piece_unit = unit.find(parts, piece.addition, piece.unit_power, @tables)
     sum = @ring.add(sum, @ring.mul(piece.scale, piece_unit))
   }
 

@@ -7,11 +7,13 @@
 // n's digits. This is Theorem 1 of Granville's "Binomial coefficients modulo prime powers", for any
 // number of parts.
 
+import big { Nat }
 import ./addition { Addition }
 import ./factorials { Shape }
 import ./modular { Ring }
 import ./primes { PrimePower }
 import ./table_cache { TableCache }
+import ./twos
 
 // Returns the table that `find` will read, or none if the unit is plainly 1.
 pub fn table_needed(addition: Addition, power: PrimePower) -> Shape? {
@@ -25,7 +27,8 @@ pub fn table_needed(addition: Addition, power: PrimePower) -> Shape? {
 }
 
 // Returns the unit modulo `power`. The cache must have been prepared with `table_needed`.
-pub fn find(addition: Addition, power: PrimePower, tables: TableCache) -> u64 {
+pub fn find(parts: [Nat], addition: Addition, power: PrimePower, tables: TableCache) -> u64 {
+  if power.prime == 2 { return twos.unit(parts, power.exponent) }
   shape = table_needed(addition, power) else return 1
   factorials = tables.get(shape) else panic("the table was prepared")
 
@@ -39,10 +42,7 @@ pub fn find(addition: Addition, power: PrimePower, tables: TableCache) -> u64 {
   }
 
   // The total has one more whole run than its parts for each carry out of a window.
-  is_negated = run_is_minus_one(power) and addition.carries_from(power.exponent) % 2 == 1
+  is_negated = addition.carries_from(power.exponent) % 2 == 1
   quotient = ring.mul(numerator, ring.inverse(denominator))
   if is_negated { ring.modulus - quotient } else { quotient }
 }
-
-// This is Gauss's form of Wilson's theorem.
-fn run_is_minus_one(power: PrimePower) -> Bool { power.prime != 2 or power.exponent <= 2 }

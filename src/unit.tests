@@ -12,7 +12,7 @@ test "a unit matches the full coefficient with the prime divided out" {
 
       (_, full_unit) = plain.strip_zeros(plain.full_coefficient(nat(a), [b, c]), prime)
       expected = plain.int(plain.divide(full_unit, power.value).remainder)
-      expect find(addition, power, tables) == expected
+      expect find([nat(a), nat(b), nat(c)], addition, power, tables) == expected
     }
   }
 }

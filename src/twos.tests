@@ -1,0 +1,31 @@
+import ../tests/plain { Factorials }
+
+test "the polynomials give the product of the odd numbers, for every power" {
+  var product: u64 = 1
+  for number in 0..3000 {
+    if number % 2 == 1 { product = product *% u64(number) }
+    for exponent in 1..=62 {
+      expect (odd_factorial(u64(number), degrees[exponent]) ^ product) % (1 << exponent) == 0
+    }
+  }
+}
+
+test "each odd number multiplies the product, however large it is" (x: u64, exponent: Exponent) {
+  (odd, degree) = (x | 1, degrees[exponent])
+  expected = odd_factorial(odd - 1, degree) *% odd
+  expect (odd_factorial(odd, degree) ^ expected) % (1 << exponent) == 0
+}
+
+test "narrow lanes agree with whole words" (limbs: [u64; 3], exponent: Exponent) {
+  expected = window_product(limbs, 192, 62)
+  expect (window_product(limbs, 192, exponent) ^ expected) % (1 << exponent) == 0
+}
+
+test "a unit matches the slow version" (limbs: [List<u64>; 3]) {
+  parts = limbs.map(part => Nat.from_limbs(part.first_items(4)))
+  for exponent in [1, 2, 3, 5, 6, 11] {
+    expect unit(parts, exponent) == Factorials(2, 1 << exponent).split(parts).1
+  }
+}
+
+test "an odd number times its inverse is one" (x: u64) { expect inverse(x | 1) *% (x | 1) == 1 }
