@@ -6,6 +6,7 @@ pub module
 import big { Nat }
 import ./src/addition { Addition }
 import ./src/modular
+import ./src/parts { Parts }
 import ./src/primes { PrimePower, factor }
 import ./src/residues { Residues }
 import ./src/table_cache
@@ -30,17 +31,19 @@ pub const default_max_table_bytes = 64 << 20
 // Stands for a binomial or multinomial coefficient, and holds only its arguments.
 pub type Coefficient {
   // The coefficient is (a + b + …)! / (a! b! …) for these parts, or zero if this is none.
-  parts: List<Nat>?,
+  parts: Parts?,
 }
 
 // The number of ways to choose `k` things from `n`, which is zero if `k` is more than `n`.
 pub fn binomial(n: Nat, k: Nat) -> Coefficient {
   rest = n.checked_sub(k) else return Coefficient { parts: none }
-  multinomial([k, rest])
+  Coefficient { parts: Parts([k.limbs[..], rest.limbs[..]]) }
 }
 
 // The number of ways to deal things into groups of these sizes. With no groups, that's 1.
-pub fn multinomial(take parts: List<Nat>) -> Coefficient { Coefficient { parts } }
+pub fn multinomial(take parts: List<Nat>) -> Coefficient {
+  Coefficient { parts: Parts(parts.map(part => part.limbs[..])) }
+}
 
 // Returns the coefficient modulo `modulus`. For many coefficients, a Modulus is faster.
 pub fn Coefficient.remainder(
@@ -55,7 +58,7 @@ pub fn Coefficient.remainder(
 // Returns how many times `base` divides the coefficient, which is how many zeros it ends with in
 // that base. Returns none if the coefficient is zero. This never needs a table.
 pub fn Coefficient.times_divisible_by(self, base: Base) -> Int? {
-  parts = try @parts
+  parts = (try @parts).numbers()
   base_factors = factor(base)
   var additions = base_factors.map(power => Addition(parts, power.prime))
   zeros.count(base_factors, edit additions)

@@ -1,9 +1,9 @@
 // Works modulo each prime power of a modulus, and joins the pieces by the Chinese remainder
 // theorem.
 
-import big { Nat }
 import ./addition { Addition }
 import ./modular { Positive, Ring }
+import ./parts { Parts }
 import ./primes { PrimePower }
 import ./table_cache { TableCache }
 import ./unit
@@ -28,10 +28,11 @@ pub fn Residues.new(modulus: Positive, max_table_bytes: Size) -> Residues {
 }
 
 // Returns the remainder of the multinomial coefficient of these parts.
-pub fn Residues.remainder(edit self, parts: [Nat]) -> Int {
+pub fn Residues.remainder(edit self, parts: Parts) -> Int {
+  numbers = parts.numbers()
   @join(
     parts,
-    @factors.filter_map(factor => @piece(factor, Addition(parts, factor.power.prime), 0)),
+    @factors.filter_map(factor => @piece(factor, Addition(numbers, factor.power.prime), 0)),
   )
 }
 
@@ -39,13 +40,14 @@ pub fn Residues.remainder(edit self, parts: [Nat]) -> Int {
 // must have the same primes as the modulus.
 pub fn Residues.remainder_without_zeros(
   edit self,
-  parts: [Nat],
+  parts: Parts,
   base: Positive,
   base_factors: [PrimePower],
 ) -> Int {
   require base_factors.size == @factors.size
 
-  var additions = base_factors.map(power => Addition(parts, power.prime))
+  numbers = parts.numbers()
+  var additions = base_factors.map(power => Addition(numbers, power.prime))
   zero_count = zeros.count(base_factors, edit additions)
 
   var pieces = List<Piece>()
@@ -75,7 +77,7 @@ fn Residues.piece(self, factor: Factor, take addition: Addition, removed: Size) 
   Piece { addition, unit_power, scale: @ring.mul(factor.weight, u64(power.prime.pow(times))) }
 }
 
-fn Residues.join(edit self, parts: [Nat], pieces: [Piece]) -> Int {
+fn Residues.join(edit self, parts: Parts, pieces: [Piece]) -> Int {
   @tables.prepare(pieces.filter_map(piece => unit.table_needed(piece.addition, piece.unit_power)))
 
   var sum: u64 = 0

@@ -4,11 +4,15 @@
 // polynomial in a, so one small table of polynomials serves every power, and none has to be built.
 
 import arrays
-import big { Nat }
+import ./limbs { bits_at }
+import ./parts as chunked { Parts }
 import ./primes { Exponent }
 
 const lanes = 16
 const max_terms = 16
+
+// F(m) modulo 2^e depends on only the low e bits of m, but on at least this many.
+const min_width = 3
 
 // There's a polynomial for each count of odd numbers, modulo 16.
 type Terms = [[u64; lanes]; max_terms]
@@ -68,44 +72,69 @@ fn inverse(odd: u64) -> u64 {
   guess
 }
 
-// Returns the coefficient's unit modulo 2^exponent.
-pub fn unit(parts: [Nat], exponent: Exponent) -> u64 {
-  var total = Nat.zero(), below: u64 = 1
-  for part in parts {
-    total = total.add(part)
-    below = below *% window_product(part.limbs, part.bit_length(), exponent)
-  }
+// Returns the coefficient's unit. Only its low `exponent` bits are right.
+pub simd fn unit(parts: Parts, exponent: Exponent) -> u64 {
+  var above = Product(exponent), below = Product(exponent)
+  for part in parts.short { below.multiply([u64(part)], u64(part).bit_width()) }
 
-  above = window_product(total.limbs, total.bit_length(), exponent)
-  above *% inverse(below) % (1 << exponent)
-}
-
-// Returns the product of F(number >> place), for the first `places` places rounded up to a multiple
-// of 16. Only its low `exponent` bits are right.
-simd fn window_product(limbs: [u64], places: Size, exponent: Exponent) -> u64 {
-  degree = degrees[exponent]
-  var product: u64 = 1
-  if exponent > 32 {
-    for place in 0..places.round_up(lanes) {
-      product = product *% odd_factorial(bits_at(limbs, place), degree)
+  // The total's windows cancel those of the longest part, above the last place where they differ.
+  // Usually the other parts are short, and then those windows are all in the low 64 bits.
+  if parts.long_count() <= 1 {
+    first = if parts.long_count() == 0 { 0 } else { chunked.bits_at(parts.long(0), 0) }
+    if first.checked_add(u64(parts.short_total)) is some(total) {
+      places = (first ^ total).bit_width()
+      if parts.long_count() == 0 or places + max(exponent, min_width) <= 64 {
+        above.multiply([total], places)
+        below.multiply([first], places)
+        return above.value() *% inverse(below.value())
+      }
     }
-
-    return product
   }
 
-  var products = [u32(1); lanes]
-  for place in 0..places by lanes {
-    multiply_windows(edit products, bits_at(limbs, place), degree)
+  first = chunked.limbs_of(parts.long(0))
+  var total = first + [0]
+  limbs.add(edit total, [u64(parts.short_total)])
+  for at in 1..parts.long_count() {
+    part = chunked.limbs_of(parts.long(at))
+    limbs.add(edit total, part)
+    below.multiply(part, limbs.bit_length(part))
   }
 
-  var narrow: u32 = 1
-  for lane in 0..lanes { narrow = narrow *% products[lane] }
-  narrow
+  var size = total.size
+  while size > 0 and total[size - 1] == (first.get(size - 1) else 0) { size -= 1 }
+  above.multiply(total, 64 * size)
+  below.multiply(first, 64 * size)
+  above.value() *% inverse(below.value())
 }
 
-fn bits_at(limbs: [u64], place: Size) -> u64 {
-  (at, shift) = (place / 64, place % 64)
-  ((limbs.get(at) else 0) >> shift) | (((limbs.get(at + 1) else 0) <<% 1) <<% (63 - shift))
+// A product of values of F, whose low `exponent` bits are right. It's in lanes if they're wide
+// enough.
+type Product { exponent: Exponent, narrow: [u32; lanes], wide: u64 }
+
+inline fn Product.new(exponent: Exponent) -> Product {
+  Product { exponent, narrow: [1; lanes], wide: 1 }
+}
+
+// Multiplies by F(number >> place), for this many places, rounded up to a multiple of 16.
+inline fn Product.multiply(edit self, number: [u64], places: Size) {
+  degree = degrees[@exponent]
+  if @exponent <= 32 {
+    for place in 0..places by lanes {
+      multiply_windows(edit @narrow, bits_at(number, place), degree)
+    }
+  } else {
+    for place in 0..places.round_up(lanes) {
+      @wide = @wide *% odd_factorial(bits_at(number, place), degree)
+    }
+  }
+}
+
+inline fn Product.value(self) -> u64 {
+  var eights = @narrow, fours = @narrow, pairs = @narrow
+  for k in 0..lanes { eights[k] = @narrow[k] *% @narrow[k ^ 8] }
+  for k in 0..lanes { fours[k] = eights[k] *% eights[k ^ 4] }
+  for k in 0..lanes { pairs[k] = fours[k] *% fours[k ^ 2] }
+  @wide *% u64(pairs[0] *% pairs[1])
 }
 
 fn odd_factorial(number: u64, degree: Int) -> u64 {

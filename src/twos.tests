@@ -1,4 +1,7 @@
+import big { Nat }
+import random
 import ../tests/plain { Factorials }
+import ../tests/samples { any_parts, parts_of }
 
 test "the polynomials give the product of the odd numbers, for every power" {
   var product: u64 = 1
@@ -16,15 +19,17 @@ test "each odd number multiplies the product, however large it is" (x: u64, expo
   expect (odd_factorial(odd, degree) ^ expected) % (1 << exponent) == 0
 }
 
-test "narrow lanes agree with whole words" (limbs: [u64; 3], exponent: Exponent) {
-  expected = window_product(limbs, 192, 62)
-  expect (window_product(limbs, 192, exponent) ^ expected) % (1 << exponent) == 0
+test "narrow lanes agree with whole words" (seed: u64, exponent: Exponent) {
+  var rng = random.new(seed)
+  parts = parts_of(any_parts(edit rng, 2, 1 + rng.below(200)))
+  expect (unit(parts, exponent) ^ unit(parts, 62)) % (1 << exponent) == 0
 }
 
 test "a unit matches the slow version" (limbs: [List<u64>; 3]) {
   parts = limbs.map(part => Nat.from_limbs(part.first_items(4)))
   for exponent in [1, 2, 3, 5, 6, 11] {
-    expect unit(parts, exponent) == Factorials(2, 1 << exponent).split(parts).1
+    expect unit(parts_of(parts), exponent) % (1 << exponent)
+      == Factorials(2, 1 << exponent).split(parts).1
   }
 }
 

@@ -7,10 +7,10 @@
 // n's digits. This is Theorem 1 of Granville's "Binomial coefficients modulo prime powers", for any
 // number of parts.
 
-import big { Nat }
 import ./addition { Addition }
 import ./factorials { Shape }
 import ./modular { Ring }
+import ./parts { Parts }
 import ./primes { PrimePower }
 import ./table_cache { TableCache }
 import ./twos
@@ -27,8 +27,8 @@ pub fn table_needed(addition: Addition, power: PrimePower) -> Shape? {
 }
 
 // Returns the unit modulo `power`. The cache must have been prepared with `table_needed`.
-pub fn find(parts: [Nat], addition: Addition, power: PrimePower, tables: TableCache) -> u64 {
-  if power.prime == 2 { return twos.unit(parts, power.exponent) }
+pub fn find(parts: Parts, addition: Addition, power: PrimePower, tables: TableCache) -> u64 {
+  if power.prime == 2 { return twos.unit(parts, power.exponent) % u64(power.value) }
   shape = table_needed(addition, power) else return 1
   factorials = tables.get(shape) else panic("the table was prepared")
 

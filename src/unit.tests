@@ -1,4 +1,5 @@
 import ../tests/plain { nat }
+import ../tests/samples { parts_of }
 
 test "a unit matches the full coefficient with the prime divided out" {
   (prime, exponent) = each((2, 1), (2, 2), (2, 3), (2, 4), (2, 62), (3, 1), (3, 3), (5, 2), (41, 1))
@@ -12,7 +13,7 @@ test "a unit matches the full coefficient with the prime divided out" {
 
       (_, full_unit) = plain.strip_zeros(plain.full_coefficient(nat(a), [b, c]), prime)
       expected = plain.int(plain.divide(full_unit, power.value).remainder)
-      expect find([nat(a), nat(b), nat(c)], addition, power, tables) == expected
+      expect find(parts_of([nat(a), nat(b), nat(c)]), addition, power, tables) == expected
     }
   }
 }

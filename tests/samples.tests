@@ -3,6 +3,7 @@
 import big { Nat }
 import random
 import ../binomod { Coefficient }
+import ../src/parts { Parts }
 import ./plain { nat }
 
 type ShortPart = Int where 0 <= it <= 40
@@ -62,3 +63,5 @@ pub fn any_parts(edit rng: random.Rng, prime: Int, bits: Int) -> List<Nat> {
     else => parts_with_few_carries(edit rng, prime, digits)
   }
 }
+
+pub fn parts_of(numbers: [Nat]) -> Parts { Parts(numbers.map(number => number.limbs[..])) }

@@ -1,0 +1,104 @@
+// The parts of a multinomial coefficient, in the form that vector code reads fastest.
+
+import big { Nat }
+import ./limbs
+import ./rows { Row, lanes, whole }
+
+// A long part is cut into *chunks* of this many bits, with the lowest first. Eighty products of a
+// chunk and a word can then be added up exactly.
+pub const chunk_bits = 44
+pub const row_bits = lanes * chunk_bits
+
+// Parts that are zero are left out.
+pub type Parts {
+  chunks: List<Row>,              // Each long part fills whole rows, and the longest is first.
+  ends: List<Size>,               // The rows of each long part end here.
+  pub readonly short: List<Int>,  // These all fit in one chunk, even when they're added up.
+  pub readonly short_total: Int,
+  pub readonly total_bits: Size,
+  pub readonly binary_carries: Size,
+}
+
+// Each number is given by its limbs.
+pub fn Parts.new(numbers: [[u64]]) -> Parts {
+  var short = List<Int>(), short_total = 0, long = List<[u64]>(), ones = 0
+  for number in numbers {
+    if number.is_empty() { continue }
+    ones += limbs.count_ones(number)
+    if number.size == 1 and number[0] < (1 << chunk_bits) - short_total {
+      short.push(Int(number[0]))
+      short_total += Int(number[0])
+    } else {
+      long.push(number)
+    }
+  }
+
+  if long.is_empty() {
+    total = u64(short_total)
+    (total_bits, binary_carries) = (total.bit_width(), ones - total.count_ones())
+    return Parts { chunks: [], ends: [], short, short_total, total_bits, binary_carries }
+  }
+
+  long.sort_with((a, b) => limbs.bit_length(a) > limbs.bit_length(b))
+  var total = List.filled(long[0].size + 1, u64(0))
+  total[0] = u64(short_total)
+  for number in long { limbs.add(edit total, number) }
+
+  // Each carry turns two ones into one.
+  binary_carries = ones - limbs.count_ones(total)
+  (chunks, ends) = cut_into_chunks(long)
+  Parts { chunks, ends, short, short_total, total_bits: limbs.bit_length(total), binary_carries }
+}
+
+fn cut_into_chunks(numbers: [[u64]]) -> (List<Row>, List<Size>) {
+  var end: Size = 0
+  ends = numbers.map(number => {
+    end += limbs.bit_length(number).ceil_div(row_bits)
+    end
+  })
+
+  var chunks = List.filled(end, rows.zeros), start = 0
+  for at, number in numbers {
+    for row_at, edit row in chunks[start..ends[at]] {
+      for k in 0..lanes {
+        bits = limbs.bits_at(number, row_at * row_bits + k * chunk_bits)
+        row[k] = F64(Int(bits % (1 << chunk_bits)))
+      }
+    }
+
+    start = ends[at]
+  }
+
+  (chunks, ends)
+}
+
+pub inline fn Parts.count(self) -> Int { @ends.size + @short.size }
+
+pub inline fn Parts.long_count(self) -> Size { @ends.size }
+
+pub inline fn Parts.long(self, at: Size) -> [Row] {
+  @chunks[(if at == 0 { 0 } else { @ends[at - 1] })..@ends[at]]
+}
+
+// Returns the 64 bits of a long part from this place up.
+pub inline fn bits_at(part: [Row], place: Size) -> u64 {
+  (at, shift) = (place / chunk_bits, place % chunk_bits)
+  above = chunk(part, at + 1) | (chunk(part, at + 2) <<% chunk_bits)
+  (chunk(part, at) >> shift) | (above <<% (chunk_bits - shift))
+}
+
+inline fn chunk(part: [Row], at: Int) -> u64 {
+  row = part.get(at / lanes) else return 0
+  u64(whole(row[at % lanes]))
+}
+
+// The top limbs may be zero.
+pub fn limbs_of(part: [Row]) -> List<u64> {
+  List.filled_by((part.size * row_bits).ceil_div(64), at => bits_at(part, 64 * at))
+}
+
+// Returns all the parts, with the longest first if any is long.
+pub fn Parts.numbers(self) -> List<Nat> {
+  List.filled_by(@ends.size, at => Nat.from_limbs(limbs_of(@long(at))))
+    + @short.map(part => Nat.from_u64(u64(part)))
+}

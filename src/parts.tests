@@ -1,0 +1,34 @@
+import ../tests/plain { nat }
+import ../tests/samples { parts_of }
+
+fn in_order(take numbers: List<Nat>) -> List<Nat> {
+  numbers.sort_with((a, b) => a.compare(b) < 0)
+  numbers
+}
+
+test "the parts that aren't zero come back as they went in" (
+  long: List<List<u64>>,
+  short: List<u32>,
+) {
+  numbers = long.map(part => Nat.from_limbs(part)) + short.map(part => nat(part))
+  parts = parts_of(numbers)
+  expect in_order(parts.numbers()) == in_order(numbers.filter(number => not number.is_zero()))
+
+  var total = Nat.zero()
+  for number in numbers { total = total.add(number) }
+  expect parts.total_bits == total.bit_length()
+  expect parts.binary_carries == numbers.sum(number => number.count_ones()) - total.count_ones()
+}
+
+test "a part is short only while the short ones fit in a chunk together" {
+  half = nat(1 << 43)
+  parts = parts_of([half, half, nat(5), nat(1).shl(352)])
+  expect parts.short == [1 << 43, 5] and parts.short_total == (1 << 43) + 5
+  expect parts.long_count() == 2 and parts.long(0).size == 2 and parts.long(1).size == 1
+}
+
+test "bits can be read from any place" (limbs: [u64; 7], place: u16) {
+  number = Nat.from_limbs(limbs).add(nat(1).shl(64))
+  expected = number.shr(place % 800).low_bits(64).to_u64()
+  expect bits_at(parts_of([number]).long(0), place % 800) == expected
+}
