@@ -92,6 +92,12 @@ inline fn chunk(part: [Row], at: Int) -> u64 {
   u64(whole(row[at % lanes]))
 }
 
+pub inline fn bit_length(part: [Row]) -> Size {
+  var top = part.size * lanes - 1
+  while top > 0 and chunk(part, top) == 0 { top -= 1 }
+  top * chunk_bits + chunk(part, top).bit_width()
+}
+
 // The top limbs may be zero.
 pub fn limbs_of(part: [Row]) -> List<u64> {
   List.filled_by((part.size * row_bits).ceil_div(64), at => bits_at(part, 64 * at))

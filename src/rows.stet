@@ -31,3 +31,10 @@ pub inline fn sum(row: Row) -> F64 {
   for k in 0..lanes { twos[k] = fours[k] + fours[k ^ 2] }
   twos[0] + twos[1]
 }
+
+// Returns a number that's congruent to x * y, and not much over half the modulus in size. The
+// product must be under 2^50 times the modulus.
+pub inline fn mul_mod(x: F64, y: F64, modulus: F64, reciprocal: F64) -> F64 {
+  product = x * y
+  nearest(product, reciprocal).mul_add(-modulus, product) + x.mul_add(y, -product)
+}

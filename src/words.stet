@@ -1,0 +1,251 @@
+// Writes long numbers in the base of an odd prime.
+//
+// Digits are packed into *words*, as many as fit in 48 bits, and words into rows, with the lowest
+// first. If `middle` is taken from a word, its digits run from -(p - 1) / 2 to (p - 1) / 2.
+// Dropping low digits is then rounding to the nearest, which a fused multiply-add does by itself.
+
+import hint
+import ./parts { bits_at, chunk_bits }
+import ./primes { Prime }
+import ./rows { Row, lanes, nearest, rounder, shifted_up, whole }
+
+pub const max_word_base = 1 << 48
+
+// A word has at most 30 digits, which is in base 3.
+const place_rows = 4
+const max_places = place_rows * lanes
+
+// The products of this many rows of chunks can be added up before they're reduced.
+const group_rows = 10
+
+// A sum of such products is split into a multiple of 2^47 and a rest, which are each exact.
+const splitter = rounder * F64(1 << 47)
+
+pub data Radix {
+  prime: Prime,
+  digits_per_word: Int,
+  word_base: Int,  // This is the prime to the power `digits_per_word`.
+  base: F64,       // So is this.
+  reciprocal: F64,
+  middle: F64,                           // This is the word whose digits are all (p - 1) / 2.
+  row_bits: Int,                         // A row of words can hold any number of this many bits.
+  place_reciprocals: [Row; place_rows],  // These are 1 / p, 1 / p^2 and so on.
+  weights: [Row; group_rows + 1],        // What each chunk is worth, modulo the base.
+} where 1 <= digits_per_word < max_places and 3 <= word_base <= max_word_base and row_bits >= 1
+
+pub simd fn Radix.new(prime: Prime) -> Radix {
+  require prime % 2 == 1, prime <= max_word_base
+
+  var digits_per_word = 1, word_base: Int = prime
+  while word_base.checked_mul(prime) is some(larger) and larger <= max_word_base {
+    decreases max_word_base - word_base
+
+    (digits_per_word, word_base) = (digits_per_word + 1, larger)
+  }
+
+  var place_reciprocals = [rows.zeros; place_rows], power = 1.0
+  for place in 0..digits_per_word {
+    power *= F64(prime)
+    place_reciprocals[place / lanes][place % lanes] = 1.0 / power
+  }
+
+  (base, reciprocal) = (F64(word_base), 1.0 / F64(word_base))
+  var weights = [rows.zeros; group_rows + 1], weight = 1.0
+  for k in 0..lanes {
+    weights[0][k] = weight
+    weight = rows.mul_mod(weight, F64(1 << chunk_bits), base, reciprocal)
+  }
+
+  for at in 1..=group_rows {
+    for k in 0..lanes {
+      weights[at][k] = rows.mul_mod(weights[at - 1][k], weight, base, reciprocal)
+    }
+  }
+
+  Radix {
+    prime,
+    digits_per_word,
+    word_base,
+    base,
+    reciprocal,
+    middle: F64(word_base / 2),
+    row_bits: lanes * (u64(word_base).bit_width() - 1),
+    place_reciprocals,
+    weights,
+  }
+}
+
+// Returns the lowest word of a number, from its chunks.
+pub inline fn Radix.low_word(self, chunks: [Row]) -> F64 {
+  var word = 0.0, end = chunks.size
+  while end > group_rows {
+    start = (end - 1) / group_rows * group_rows
+    word = @reduce(word + @weigh(chunks[start..end]))
+    word = rows.mul_mod(word, @weights[group_rows][0], @base, @reciprocal)
+    end = start
+  }
+
+  @reduce(word + @weigh(chunks[..end]))
+}
+
+// Returns x modulo the base.
+pub inline fn Radix.reduce(self, x: F64) -> F64 {
+  nearest(x - @middle, @reciprocal).mul_add(-@base, x)
+}
+
+// Returns a number below 2^51 in size that has the same lowest word as these chunks.
+inline fn Radix.weigh(self, chunks: [Row]) -> F64 {
+  require chunks.size <= group_rows
+
+  var high = [splitter; lanes], low = rows.zeros
+  for at, row in chunks {
+    for k in 0..lanes {
+      add_product(edit high[k], edit low[k], row[k], @weights[at][k])
+    }
+  }
+
+  for k in 0..lanes { low[k] = @divide(high[k] - splitter, low[k]).1 }
+  rows.sum(low)
+}
+
+inline fn add_product(edit high: F64, edit low: F64, x: F64, y: F64) {
+  rounded = x.mul_add(y, high)
+  low += x.mul_add(y, high - rounded)
+  high = rounded
+}
+
+// Divides high + low by the base, and returns about the nearest quotient, and what that leaves.
+inline fn Radix.divide(self, high: F64, low: F64) -> (F64, F64) {
+  quotient = nearest(high + low, @reciprocal)
+  (quotient, quotient.mul_add(-@base, high) + low)
+}
+
+// Fills `words` with the lowest words of a number, from its chunks.
+pub simd fn Radix.convert(self, chunks: [Row], edit words: [Row]) {
+  @convert_by_pieces(chunks, edit words)
+  _ = @settle(edit words)
+}
+
+// This is Horner's rule, with all the words multiplied at once. Each hands its excess to the next,
+// and no further. A piece is under half of the base, so the words stay about as small as the base.
+inline fn Radix.convert_by_pieces(self, chunks: [Row], edit words: [Row]) {
+  piece_bits = @row_bits / lanes - 1
+  scale = F64(1 << piece_bits)
+  (ratio, minus_inverse) = (scale * @reciprocal, -@base / scale)
+  pieces = parts.bit_length(chunks).ceil_div(piece_bits)
+
+  words.fill(rows.zeros)
+  for step in 0..pieces {
+    piece = bits_at(chunks, (pieces - 1 - step) * piece_bits) % (1 << piece_bits)
+    var below = [F64(Int(piece)); lanes]
+    for edit row in words[..min(step / lanes + 1, words.size)] {
+      var excess = rows.zeros
+      for k in 0..lanes { excess[k] = nearest(row[k], ratio) }
+      incoming = shifted_up(excess, below)
+      for k in 0..lanes {
+        row[k] = excess[k].mul_add(minus_inverse, row[k]).mul_add(scale, incoming[k])
+      }
+
+      below = excess
+    }
+  }
+}
+
+// Carries between words until each is from 0 up to the base, and returns the carry out of the top.
+pub inline fn Radix.settle(self, edit words: [Row]) -> F64 {
+  var below = rows.zeros, strays = rows.zeros
+  for edit row in words {
+    var carries = rows.zeros
+    for k in 0..lanes { carries[k] = nearest(row[k] - @middle, @reciprocal) }
+    incoming = shifted_up(carries, below)
+    for k in 0..lanes {
+      row[k] = carries[k].mul_add(-@base, row[k]) + incoming[k]
+      strays[k] = if (row[k] - @middle).abs() > @middle { 1.0 } else { strays[k] }
+    }
+
+    below = carries
+  }
+
+  // One round is enough, unless a carry has to run through a word.
+  if rows.sum(strays) == 0.0 { below[lanes - 1] } else { below[lanes - 1] + @ripple(edit words) }
+}
+
+fn Radix.ripple(self, edit words: [Row]) -> F64 {
+  hint.no_inline()
+  var carry = 0
+  for edit row in words {
+    for edit word in row {
+      sum = whole(word) + carry
+      (word, carry) = (F64(sum.floor_mod(@word_base)), sum.floor_div(@word_base))
+    }
+  }
+
+  F64(carry)
+}
+
+// Returns the sum of all the digits.
+pub inline fn Radix.digit_sum(self, words: [Row]) -> i128 {
+  // A digit can be as large as a word, and only a few rows of those can be added exactly.
+  batch_rows = if @digits_per_word == 1 { 4 } else { 1 << 20 }
+  var total = i128(0)
+  for batch in words.chunks(batch_rows) {
+    var sums = rows.zeros
+    for row in batch {
+      var centered = rows.zeros, quotients = [[rounder; lanes]; 4]
+      for k in 0..lanes { centered[k] = row[k] - @middle }
+      for place in 0..@digits_per_word - 1 by 4 {
+        for offset in 0..4 {
+          reciprocal = @place_reciprocals[place / lanes][place % lanes + offset]
+          for k in 0..lanes {
+            quotients[offset][k] = centered[k].mul_add(reciprocal, quotients[offset][k])
+          }
+        }
+      }
+
+      // By Legendre's formula, the digits add up to the word less p - 1 times all its quotients.
+      for k in 0..lanes {
+        all = (quotients[0][k] - 2.0 * rounder + quotients[1][k])
+          + (quotients[2][k] - 2.0 * rounder + quotients[3][k])
+        sums[k] += all.mul_add(F64(1 - @prime), centered[k])
+      }
+    }
+
+    total += whole(rows.sum(sums))
+  }
+
+  total + i128(words.size * lanes * @digits_per_word) * (@prime / 2)
+}
+
+// Adds up words modulo the base, and counts the carries at each place.
+pub type WordSum {
+  pub readonly total: F64,
+  carries: [Row; place_rows] = [[rounder; lanes]; place_rows],
+}
+
+pub inline fn WordSum.new(first: F64) -> WordSum { WordSum { total: first } }
+
+// The carry into a place is what the sum's quotient has over those of the two words.
+pub inline fn WordSum.add(edit self, radix: Radix, word: F64) {
+  sum = @total + word
+  for at in 0..place_rows {
+    for k in 0..lanes {
+      reciprocal = radix.place_reciprocals[at][k]
+      var count = (-radix.middle).mul_add(reciprocal, @carries[at][k])
+      count = (radix.middle - word).mul_add(reciprocal, count)
+      count = (radix.middle - @total).mul_add(reciprocal, count)
+      @carries[at][k] = (sum - radix.middle).mul_add(reciprocal, count)
+    }
+  }
+
+  @total = if sum >= radix.base { sum - radix.base } else { sum }
+}
+
+pub inline fn WordSum.count_carries(self) -> Size {
+  var counts = rows.zeros
+  for k in 0..lanes {
+    counts[k] = (@carries[0][k] - 2.0 * rounder + @carries[1][k])
+      + (@carries[2][k] - 2.0 * rounder + @carries[3][k])
+  }
+
+  whole(rows.sum(counts))
+}

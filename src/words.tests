@@ -1,0 +1,80 @@
+import big { Nat }
+import random
+import ../tests/plain { nat }
+import ../tests/samples { parts_of, random_part }
+
+// These include the primes on each side of 2^24, where a word goes from two digits to one.
+const sample_primes = [3, 5, 7, 11, 13, 37, 65_521, 16_777_213, 16_777_259, (1 << 48) - 59]
+
+fn plain_words(number: Nat, base: Int, count: Int) -> List<Int> {
+  var words = List<Int>(), rest = number
+  for _ in 0..count {
+    division = plain.divide(rest, base)
+    words.push(plain.int(division.remainder))
+    rest = division.quotient
+  }
+
+  words
+}
+
+fn plain_digit_sum(word: Int, prime: Int) -> Int {
+  if word == 0 { 0 } else { word % prime + plain_digit_sum(word / prime, prime) }
+}
+
+// `number` must be too large for one chunk.
+fn expect_conversion(radix: Radix, number: Nat, row_count: Size) {
+  all = parts_of([number])
+  var words = List.filled(row_count, [-1.0; lanes])
+  radix.convert(all.long(0), edit words)
+
+  expected = plain_words(number, radix.word_base, row_count * lanes)
+  expect words.flat_map(row => row.map(word => whole(word))) == expected
+  expect whole(radix.low_word(all.long(0))) == expected[0]
+  expect radix.digit_sum(words) == expected.sum(word => plain_digit_sum(word, radix.prime))
+}
+
+test "the words of a number match repeated division" {
+  radix = Radix(each(sample_primes))
+  var rng = random.new(radix.prime)
+  for bits in [60, 351, 352, 353, 1000, 3519, 3520, 3521, 7100] {
+    ones = nat(1).shl(bits).checked_sub(nat(1)) else panic("it's positive")
+    for number in [random_part(edit rng, bits), ones] {
+      for row_count in [1, 3, bits.ceil_div(radix.row_bits)] {
+        expect_conversion(radix, number, row_count)
+      }
+    }
+  }
+}
+
+test "any number matches repeated division" (limbs: List<u64>, row_count: u8) {
+  number = Nat.from_limbs(limbs).add(nat(1 << 44))
+  for prime in sample_primes { expect_conversion(Radix(prime), number, 1 + row_count % 4) }
+}
+
+test "rounding doesn't disturb a run of zeros, or of middle or highest digits" {
+  radix = Radix(each(sample_primes))
+  for words in [2, 7, 8, 9, 30] {
+    for extra in [0, 1] {
+      power = nat(radix.prime).pow(words * radix.digits_per_word + extra)
+      highest = power.checked_sub(nat(1)) else panic("it's positive")
+      for number in [power, highest, highest.shr(1), highest.shr(1).add(nat(1))] {
+        expect_conversion(radix, number, words / lanes + 1)
+      }
+    }
+  }
+}
+
+test "a sum of words counts the carries that its digits lose" (numbers: List<u64>) {
+  for prime in sample_primes {
+    radix = Radix(prime)
+    base = radix.word_base
+    words = numbers.map(number => Int(number % u64(base))) + [base - 1, base - 1, 1, base / 2]
+    var sum = WordSum(0.0)
+    for word in words { sum.add(radix, F64(word)) }
+
+    total = words.sum()
+    lost = words.sum(word => plain_digit_sum(word, prime)) - plain_digit_sum(total % base, prime)
+    expect whole(sum.total) == total % base
+    expect sum.count_carries() == (lost - total / base) / (prime - 1)
+  }
+}
