@@ -4,7 +4,6 @@
 pub module
 
 import big { Nat }
-import ./src/addition { Addition }
 import ./src/modular
 import ./src/parts { Parts }
 import ./src/primes { PrimePower, factor }
@@ -57,12 +56,7 @@ pub fn Coefficient.remainder(
 
 // Returns how many times `base` divides the coefficient, which is how many zeros it ends with in
 // that base. Returns none if the coefficient is zero. This never needs a table.
-pub fn Coefficient.times_divisible_by(self, base: Base) -> Int? {
-  parts = (try @parts).numbers()
-  base_factors = factor(base)
-  var additions = base_factors.map(power => Addition(parts, power.prime))
-  zeros.count(base_factors, edit additions)
-}
+pub fn Coefficient.times_divisible_by(self, base: Base) -> Int? { zeros.count(try @parts, base) }
 
 // Returns the last `count` digits before the coefficient's trailing zeros, as a number, or none if
 // the coefficient is zero. For many coefficients, an Ending is faster.

@@ -15,6 +15,7 @@ pub type Parts {
   ends: List<Size>,               // The rows of each long part end here.
   pub readonly short: List<Int>,  // These all fit in one chunk, even when they're added up.
   pub readonly short_total: Int,
+  pub readonly low_total: Int,  // This is the lowest chunk of the total.
   pub readonly total_bits: Size,
   pub readonly binary_carries: Size,
 }
@@ -33,21 +34,21 @@ pub fn Parts.new(numbers: [[u64]]) -> Parts {
     }
   }
 
-  if long.is_empty() {
-    total = u64(short_total)
-    (total_bits, binary_carries) = (total.bit_width(), ones - total.count_ones())
-    return Parts { chunks: [], ends: [], short, short_total, total_bits, binary_carries }
-  }
-
   long.sort_with((a, b) => limbs.bit_length(a) > limbs.bit_length(b))
-  var total = List.filled(long[0].size + 1, u64(0))
+  var total = List.filled((long.first()?.size else 0) + 1, u64(0))
   total[0] = u64(short_total)
   for number in long { limbs.add(edit total, number) }
 
-  // Each carry turns two ones into one.
-  binary_carries = ones - limbs.count_ones(total)
   (chunks, ends) = cut_into_chunks(long)
-  Parts { chunks, ends, short, short_total, total_bits: limbs.bit_length(total), binary_carries }
+  Parts {
+    chunks,
+    ends,
+    short,
+    short_total,
+    low_total: Int(total[0] % (1 << chunk_bits)),
+    total_bits: limbs.bit_length(total),
+    binary_carries: ones - limbs.count_ones(total),  // Each carry turns two ones into one.
+  }
 }
 
 fn cut_into_chunks(numbers: [[u64]]) -> (List<Row>, List<Size>) {

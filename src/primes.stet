@@ -30,15 +30,37 @@ const steps_per_gcd = 64
 
 // Returns the powers whose product is `number`, with the smallest prime first.
 pub fn factor(number: Positive) -> List<PrimePower> {
-  var primes = List<Prime>(), rest = number
-  for prime in small_primes {
-    while rest % prime == 0 {
-      primes.push(prime)
-      rest /= prime
+  var powers = List<PrimePower>()
+  each_power(number, (prime, exponent) => powers.push(PrimePower(prime, exponent)))
+  powers
+}
+
+// Visits the same powers, and needs no memory if the primes are small.
+pub inline fn each_power(number: Positive, visit: fn(Prime, Exponent)) {
+  twos = number.trailing_zeros()
+  if twos > 0 { visit(2, twos) }
+
+  var rest = number >> twos
+  for prime in small_primes[1..] {
+    if rest == 1 { return }
+    var exponent = 0
+    while u64(rest) % u64(prime) == 0 {
+      decreases rest
+
+      (rest, exponent) = (rest / prime, exponent + 1)
     }
+
+    if exponent > 0 { visit(prime, exponent) }
   }
 
-  var unsplit: List<Int> = if rest > 1 { [rest] } else { [] }
+  if rest > 1 {
+    for power in factor_rough(rest) { visit(power.prime, power.exponent) }
+  }
+}
+
+// `number` must have no factor among the small primes.
+fn factor_rough(number: Positive) -> List<PrimePower> {
+  var primes = List<Prime>(), unsplit: List<Int> = [number]
   while unsplit.pop() is some(rough) {
     if is_prime(rough) {
       primes.push(rough)

@@ -7,7 +7,6 @@ import ./parts { Parts }
 import ./primes { PrimePower }
 import ./table_cache { TableCache }
 import ./unit
-import ./zeros
 
 // The weight is 1 modulo this power, and 0 modulo the others.
 type Factor { power: PrimePower, weight: u64 }
@@ -48,7 +47,7 @@ pub fn Residues.remainder_without_zeros(
 
   numbers = parts.numbers()
   var additions = base_factors.map(power => Addition(numbers, power.prime))
-  zero_count = zeros.count(base_factors, edit additions)
+  zero_count = count_zeros(base_factors, edit additions)
 
   var pieces = List<Piece>()
   for at, addition in take additions {
@@ -87,4 +86,20 @@ fn Residues.join(edit self, parts: Parts, pieces: [Piece]) -> Int {
   }
 
   Int(sum)
+}
+
+// `additions` has the coefficient's addition for each of the base's primes, in the same order.
+fn count_zeros(base_factors: [PrimePower], edit additions: [Addition]) -> Size {
+  require additions.size == base_factors.size, not base_factors.is_empty()
+
+  // The largest prime usually has the fewest carries, and then the other additions can stop early.
+  last = base_factors.size - 1
+  var zeros = additions[last].count_carries() / base_factors[last].exponent
+  for at, power in base_factors[..last] {
+    if not additions[at].has_carries(zeros * power.exponent) {
+      zeros = additions[at].carries / power.exponent
+    }
+  }
+
+  zeros
 }

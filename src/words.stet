@@ -120,6 +120,21 @@ inline fn Radix.divide(self, high: F64, low: F64) -> (F64, F64) {
   (quotient, quotient.mul_add(-@base, high) + low)
 }
 
+// Returns whether adding to a word leaves its top digits alone, and doesn't carry out of it.
+pub inline fn Radix.keeps_top(self, word: F64, added: F64, top_digits: Size) -> Bool {
+  if top_digits >= @digits_per_word { return false }
+  place = @digits_per_word - top_digits - 1
+  reciprocal = @place_reciprocals[place / lanes][place % lanes]
+  nearest(word + added - @middle, reciprocal) == nearest(word - @middle, reciprocal)
+}
+
+// Returns the words of a number that fits in a chunk, which are at most two.
+pub inline fn Radix.short_words(self, number: F64) -> Row {
+  var row = rows.zeros
+  (row[0], row[1]) = (@reduce(number), nearest(number - @middle, @reciprocal))
+  row
+}
+
 // Fills `words` with the lowest words of a number, from its chunks.
 pub simd fn Radix.convert(self, chunks: [Row], edit words: [Row]) {
   @convert_by_pieces(chunks, edit words)

@@ -1,20 +1,20 @@
 // Counts the zeros that a coefficient ends with in some base.
 
-import ./addition { Addition }
-import ./primes { PrimePower }
+import ./carries { Addition }
+import ./modular { Positive }
+import ./parts { Parts }
+import ./primes
 
-// `additions` has the coefficient's addition for each of the base's primes, in the same order.
-pub fn count(base_factors: [PrimePower], edit additions: [Addition]) -> Size {
-  require additions.size == base_factors.size, not base_factors.is_empty()
+pub fn count(parts: Parts, base: Positive) -> Size {
+  require base >= 2
 
-  // The largest prime usually has the fewest carries, and then the other additions can stop early.
-  last = base_factors.size - 1
-  var zeros = additions[last].count_carries() / base_factors[last].exponent
-  for at, power in base_factors[..last] {
-    if not additions[at].has_carries(zeros * power.exponent) {
-      zeros = additions[at].carries / power.exponent
-    }
-  }
+  // Once one prime has limited the zeros, the other additions can stop early.
+  var zeros: Int? = none
+  primes.each_power(base, (prime, exponent) => {
+    var addition = Addition(prime, 1)
+    enough = zeros.map(limit => limit * exponent) else Int.max_value()
+    zeros = min(addition.count_carries(parts, enough), enough) / exponent
+  })
 
-  zeros
+  zeros else panic("a base has a prime factor")
 }

@@ -21,28 +21,10 @@ test "multinomials divide as often as the full ones do" (sample: Formable, any_b
   }
 }
 
-// This is Legendre's formula.
-fn times_prime_divides_factorial(number: Nat, prime: Int) -> Nat {
-  var count = Nat.zero(), rest = number
-  while not rest.is_zero() {
-    rest = plain.divide(rest, prime).quotient
-    count = count.add(rest)
-  }
-
-  count
-}
-
 test "several long parts agree with Legendre's formula" (limbs: List<List<u64>>) {
   parts = limbs.map(part => Nat.from_limbs(part))
   for prime in [2, 3, 7, 4_294_967_311, Int.max_value() - 24] {
-    var total = Nat.zero(), in_denominator = Nat.zero()
-    for part in parts {
-      total = total.add(part)
-      in_denominator = in_denominator.add(times_prime_divides_factorial(part, prime))
-    }
-
-    expected = times_prime_divides_factorial(total, prime).checked_sub(in_denominator)
-    expect multinomial(parts).times_divisible_by(prime).map(count => nat(count)) == expected
+    expect multinomial(parts).times_divisible_by(prime) == plain.times_divisible(parts, prime)
   }
 }
 

@@ -35,6 +35,31 @@ pub fn strip_zeros(number: Nat, base: Int) -> (Int, Nat) {
   }
 }
 
+// This is Legendre's formula.
+fn times_prime_divides_factorial(number: Nat, prime: Int) -> Nat {
+  var count = Nat.zero(), rest = number
+  while not rest.is_zero() {
+    rest = divide(rest, prime).quotient
+    count = count.add(rest)
+  }
+
+  count
+}
+
+// Returns how many times a prime divides a multinomial coefficient.
+pub fn times_divisible(parts: [Nat], prime: Int) -> Int {
+  var total = Nat.zero(), in_denominator = Nat.zero()
+  for part in parts {
+    total = total.add(part)
+    in_denominator = in_denominator.add(times_prime_divides_factorial(part, prime))
+  }
+
+  int(
+    times_prime_divides_factorial(total, prime).checked_sub(in_denominator)
+      else panic("a coefficient is whole")
+  )
+}
+
 // Entry i is the product of the numbers up to i that the prime doesn't divide, modulo `power`.
 pub type Factorials { prime: Int, power: Int, products: List<Int> }
 

@@ -1,0 +1,193 @@
+// Adds up the parts of a multinomial coefficient in the base of a prime, and counts the carries. By
+// Kummer's theorem, that's how many times the prime divides the coefficient.
+//
+// Most questions are settled by the parts' lowest words, so those are tried first, and then more
+// and more rows of words.
+
+import ./parts as chunked { Parts, chunk_bits }
+import ./primes { Exponent, Prime }
+import ./rows { Row, lanes, nearest, whole }
+import ./words { Radix, WordSum, max_word_base }
+
+// This many words can be added before their sum has to be settled.
+const max_unsettled = 16
+
+// An addition that hasn't gone far enough starts again with this many times the rows.
+const growth = 16
+
+// The total and then the parts, in words. The high words that the total shares with the longest
+// part may be left out, since they cancel in the coefficient.
+pub type Columns { words: List<Row> = [], ends: List<Size> = [] }
+
+pub inline fn Columns.count(self) -> Size { @ends.size }
+
+pub inline fn Columns.number(self, at: Size) -> [Row] {
+  @words[(if at == 0 { 0 } else { @ends[at - 1] })..@ends[at]]
+}
+
+// It keeps its memory from one coefficient to the next. The last three fields are only complete
+// after a count that was below `enough`.
+pub type Addition {
+  prime: Prime,
+  width: Exponent,  // This is how many digits the caller will read from each place up.
+  radix: Box<Radix>? = none,
+  pub readonly carries: Size = 0,
+  pub readonly low_total: Int = 0,  // This is the total, or else its lowest word, or else zero.
+
+  // If this stands in for the long part, the carries and the unit stay the same.
+  pub readonly stand_in: Int? = none,
+  pub readonly columns: Columns = Columns {},  // These are for when there's no stand-in.
+}
+
+pub inline fn Addition.new(prime: Prime, width: Exponent) -> Addition { Addition { prime, width } }
+
+// Returns how many carries there are, or if there are at least `enough`, any count from that up.
+pub inline fn Addition.count_carries(edit self, parts: Parts, enough: Int) -> Size {
+  (@low_total, @stand_in) = (parts.short_total, some(0))
+  if @prime == 2 {
+    @carries = parts.binary_carries
+    @low_total = parts.low_total
+  } else if parts.count() < 2 or enough <= 0 {
+    @carries = 0
+  } else if parts.long_count() == 0 {
+    @carries = count_short(parts, @prime)
+  } else if @prime > max_word_base {
+    (@carries, @low_total) = (count_by_limbs(parts, u64(@prime), enough), 0)
+  } else {
+    @count_long(parts, enough)
+  }
+
+  @carries
+}
+
+// This is Legendre's formula.
+fn count_short(parts: Parts, prime: Prime) -> Size {
+  times_in_factorial(parts.short_total, prime)
+    - parts.short.sum(part => times_in_factorial(part, prime))
+}
+
+fn times_in_factorial(number: Int, prime: Prime) -> Int {
+  var times = 0, rest = number
+  while rest >= prime {
+    decreases rest
+
+    rest /= prime
+    times += rest
+  }
+
+  times
+}
+
+// A digit of this prime doesn't fit in a word, so the parts are divided by it a limb at a time.
+fn count_by_limbs(parts: Parts, prime: u64, enough: Int) -> Size {
+  var unread = parts.numbers().map(number => number.limbs), carry: u64 = 0, carries = 0
+  while carries < enough and (unread.size > 1 or (unread.size == 1 and carry > 0)) {
+    var sum = i128(carry)
+    for edit limbs in unread {
+      var digit: u64 = 0
+      for edit limb in reverse limbs { (limb, digit) = digit.div_wide(limb, prime) }
+      if limbs.last() == some(0) { _ = limbs.pop() }
+      sum += digit
+    }
+
+    carry = u64(sum / prime)
+    carries += Int(carry)
+    unread.retain(limbs => not limbs.is_empty())
+  }
+
+  // If every part has run out, the last carry is too small to cause another.
+  carries
+}
+
+simd fn Addition.count_long(edit self, parts: Parts, enough: Int) {
+  if @radix is none { @radix = Box.of(Radix(@prime)) }
+  radix = (@radix else panic("it was just made")).value
+  @stand_in = none
+
+  // Each part after the first usually carries at about half of the places.
+  usual_carries = (parts.count() - 1) * radix.digits_per_word
+  var row_count = enough / usual_carries / 3 + 1
+  if parts.long_count() == 1 or enough <= usual_carries {
+    first = radix.low_word(parts.long(0))
+    var sum = WordSum(first)
+    for at in 1..parts.long_count() { sum.add(radix, radix.low_word(parts.long(at))) }
+    for part in parts.short { sum.add(radix, radix.reduce(F64(part))) }
+    (@carries, @low_total) = (sum.count_carries(), whole(sum.total))
+    if @carries >= enough { return }
+
+    if parts.long_count() == 1 and radix.keeps_top(first, F64(parts.short_total), @width - 1) {
+      @stand_in = whole(first)
+      return
+    }
+
+    // Parts that don't carry at all in many places were probably chosen not to.
+    if @carries == 0 and radix.digits_per_word >= 8 { row_count = growth }
+  }
+
+  // The other parts and their carries usually end within these rows.
+  other_bits = if parts.long_count() > 1 {
+    parts.long(1).size * chunked.row_bits
+  } else {
+    chunk_bits
+  }
+
+  all_rows = parts.total_bits.ceil_div(radix.row_bits)
+  row_count = min(row_count, other_bits / radix.row_bits + 2)
+  loop {
+    decreases all_rows - row_count
+
+    if 3 * row_count >= 2 * all_rows { row_count = all_rows }
+    (carries, is_top_unchanged) = @columns.add(radix, parts, row_count)
+    (@carries, @low_total) = (carries, whole(@columns.words[0][0]))
+    if carries >= enough or row_count == all_rows { return }
+    if is_top_unchanged and other_bits <= row_count * radix.row_bits { return }
+    row_count *= growth
+  }
+}
+
+// Adds the lowest rows of the parts. Returns the carries, and whether the top word of the total is
+// just that of the longest part.
+inline fn Columns.add(edit self, radix: Radix, parts: Parts, row_count: Size) -> (Size, Bool) {
+  @ends.clear()
+  @ends.reserve(parts.count() + 1)
+  var end = row_count
+  @ends.push(end)
+  for at in 0..parts.count() {
+    chunk_rows = if at < parts.long_count() { parts.long(at).size } else { 0 }
+    end += min(row_count, max(1, (chunk_rows * chunked.row_bits).ceil_div(radix.row_bits)))
+    @ends.push(end)
+  }
+
+  @words.grow_to(end, rows.zeros)
+  @words[..row_count].fill(rows.zeros)
+  var carry_out = 0.0
+  for at in 0..parts.count() {
+    (start, size) = (@ends[at], @ends[at + 1] - @ends[at])
+    if at < parts.long_count() {
+      radix.convert(parts.long(at), edit @words[start..start + size])
+    } else {
+      @words[start] = radix.short_words(F64(parts.short[at - parts.long_count()]))
+    }
+
+    add_rows(edit @words[..row_count], @words[row_count..][start - row_count..][..size])
+    if at % max_unsettled == max_unsettled - 1 or at == parts.count() - 1 {
+      carry_out += radix.settle(edit @words[..row_count])
+    }
+  }
+
+  // Each carry turns `prime` units in one place into a single unit in the next.
+  lost = radix.digit_sum(@words[row_count..end])
+    - radix.digit_sum(@words[..row_count])
+    - whole(carry_out)
+  carries = u64(lost >> 64).div_wide(u64.wrap(lost), u64(radix.prime - 1)).0
+  longest_top = if @ends[1] == 2 * row_count { @words[2 * row_count - 1][lanes - 1] } else { 0.0 }
+  (Size(carries), carry_out == 0.0 and @words[row_count - 1][lanes - 1] == longest_top)
+}
+
+inline fn add_rows(edit total: [Row], part: [Row]) {
+  require part.size <= total.size
+
+  for at, row in part {
+    for k in 0..lanes { total[at][k] += row[k] }
+  }
+}
