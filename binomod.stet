@@ -6,7 +6,6 @@ pub module
 import big { Nat }
 import ./src/modular
 import ./src/parts { Parts }
-import ./src/primes { PrimePower, factor }
 import ./src/residues { Residues }
 import ./src/table_cache
 import ./src/zeros
@@ -75,7 +74,7 @@ pub type Modulus { residues: Residues }
 
 // No table is built until a coefficient needs it.
 pub fn Modulus.new(modulus: Positive, max_table_bytes: Size = default_max_table_bytes) -> Modulus {
-  Modulus { residues: Residues(modulus, max_table_bytes) }
+  Modulus { residues: Residues(modulus, 1, max_table_bytes) }
 }
 
 // Returns the coefficient modulo this modulus.
@@ -88,7 +87,7 @@ pub fn Modulus.remainder_of(edit self, coefficient: Coefficient) -> Int fails Ta
 pub fn Modulus.table_bytes(self) -> Size { @residues.tables.bytes() }
 
 // Finds a set number of final nonzero digits, and keeps its tables for later coefficients.
-pub type Ending { base: Base, base_factors: List<PrimePower>, residues: Residues }
+pub type Ending { residues: Residues }
 
 // No table is built until a coefficient needs it.
 pub fn Ending.new(
@@ -96,14 +95,14 @@ pub fn Ending.new(
   base: Base = 10,
   max_table_bytes: Size = default_max_table_bytes,
 ) -> Ending fails TooManyDigits {
-  modulus = base.checked_pow(count) else fail TooManyDigits { count, base }
-  Ending { base, base_factors: factor(base), residues: Residues(modulus, max_table_bytes) }
+  if base.checked_pow(count) is none { fail TooManyDigits { count, base } }
+  Ending { residues: Residues(base, count, max_table_bytes) }
 }
 
 // Returns the last digits before the coefficient's trailing zeros, as a number, or none if the
 // coefficient is zero.
 pub fn Ending.digits_of(edit self, coefficient: Coefficient) -> Int? fails TablesTooLarge {
-  @residues.remainder_without_zeros(try coefficient.parts, @base, @base_factors)
+  @residues.remainder_without_zeros(try coefficient.parts)
 }
 
 // Returns how many bytes its tables take now.

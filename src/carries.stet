@@ -4,6 +4,7 @@
 // Most questions are settled by the parts' lowest words, so those are tried first, and then more
 // and more rows of words.
 
+import ./divisor { Divisor }
 import ./parts as chunked { Parts, chunk_bits }
 import ./primes { Exponent, Prime }
 import ./rows { Row, lanes, nearest, whole }
@@ -25,12 +26,34 @@ pub inline fn Columns.number(self, at: Size) -> [Row] {
   @words[(if at == 0 { 0 } else { @ends[at - 1] })..@ends[at]]
 }
 
+// Parts whose total fits in an Int.
+pub type Small { first: Int, others: [Int], total: Int }
+
+// Divides each number by `step` again and again, and visits all the quotients, beginning with the
+// number itself. It leaves out zeros, and those that the total shares with the first part.
+pub inline fn Small.each_quotient(self, step: Divisor, of_total: fn(Int), of_part: fn(Int)) {
+  var total = @total, first = @first
+  while total != first {
+    of_total(total)
+    of_part(first)
+    (total, first) = (step.quotient(total), step.quotient(first))
+  }
+
+  for part in @others {
+    var rest = part
+    while rest > 0 {
+      of_part(rest)
+      rest = step.quotient(rest)
+    }
+  }
+}
+
 // It keeps its memory from one coefficient to the next. The last three fields are only complete
 // after a count that was below `enough`.
 pub type Addition {
   prime: Prime,
   width: Exponent,  // This is how many digits the caller will read from each place up.
-  radix: Box<Radix>? = none,
+  made_radix: Box<Radix>? = none,
   pub readonly carries: Size = 0,
   pub readonly low_total: Int = 0,  // This is the total, or else its lowest word, or else zero.
 
@@ -52,12 +75,25 @@ pub inline fn Addition.count_carries(edit self, parts: Parts, enough: Int) -> Si
   } else if parts.long_count() == 0 {
     @carries = count_short(parts, @prime)
   } else if @prime > max_word_base {
-    (@carries, @low_total) = (count_by_limbs(parts, u64(@prime), enough), 0)
+    (@carries, @low_total, @stand_in) = (count_by_limbs(parts, u64(@prime), enough), 0, none)
   } else {
     @count_long(parts, enough)
   }
 
   @carries
+}
+
+pub fn Addition.use_stand_in(edit self, stand_in: Int) { @stand_in = stand_in }
+
+// Returns the parts with the stand-in, if there is one.
+pub inline fn Addition.small(self, parts: Parts) -> Small? {
+  first = try @stand_in
+  Small { first, others: parts.short, total: first + parts.short_total }
+}
+
+// Returns the radix that the columns are in.
+pub inline fn Addition.radix(self) -> read Radix {
+  (@made_radix else panic("long parts were added")).value
 }
 
 // This is Legendre's formula.
@@ -100,8 +136,8 @@ fn count_by_limbs(parts: Parts, prime: u64, enough: Int) -> Size {
 }
 
 simd fn Addition.count_long(edit self, parts: Parts, enough: Int) {
-  if @radix is none { @radix = Box.of(Radix(@prime)) }
-  radix = (@radix else panic("it was just made")).value
+  if @made_radix is none { @made_radix = Box.of(Radix(@prime)) }
+  radix = (@made_radix else panic("it was just made")).value
   @stand_in = none
 
   // Each part after the first usually carries at about half of the places.

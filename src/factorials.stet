@@ -1,12 +1,10 @@
-// Tables of factorials with a prime removed. Entry i is the product of the numbers from 1 to i that
-// the prime doesn't divide, modulo a power of the prime.
+// Tables of factorials with a prime removed.
 
-import ./modular { Positive, Ring, max_narrow_modulus }
-import ./primes { Exponent, PrimePower }
-import ./radix { Radix }
-
-// Longer blocks measured slower, since they take more multiplications in all.
-const block_size = 2
+import ./carries { Addition }
+import ./modular { Positive, max_narrow_modulus }
+import ./parts { Parts }
+import ./primes { PrimePower }
+import ./products { Products }
 
 // Describes a table, so that its cost is known before it's built.
 pub data Shape { power: PrimePower, size: Positive } where size <= power.value
@@ -32,75 +30,36 @@ pub fn Shape.covers(self, other: Shape) -> Bool {
 }
 
 // The table for powers of 2 is a constant, in twos.stet.
-type Entries = built_in | narrow(List<u32>) | wide(List<u64>)
+type Contents = built_in | products(Products)
 
-pub type Table { pub readonly shape: Shape, ring: Ring, entries: Entries }
+pub type Table { pub readonly shape: Shape, contents: Contents }
 
 pub fn Table.new(shape: Shape) -> Table {
   tested claim result.shape == shape
 
-  ring = Ring(shape.power.value)
-  if shape.power.prime == 2 {
-    Table { shape, ring, entries: :built_in }
-  } else if shape.is_narrow() {
-    var entries = List.filled(shape.size, u32(0))
-    each_factorial(shape, ring, (at, factorial) => { entries[at] = u32(factorial) })
-    Table { shape, ring, entries: :narrow(entries) }
-  } else {
-    var entries = List.filled(shape.size, u64(0))
-    each_factorial(shape, ring, (at, factorial) => { entries[at] = factorial })
-    Table { shape, ring, entries: :wide(entries) }
+  power = shape.power
+  Table {
+    shape,
+    contents: if power.prime == 2 { :built_in } else { :products(Products(power, shape.size)) },
   }
 }
 
-// A plain running product would leave each multiplication waiting for the one before. Here each
-// block has a product of its own, so that only one multiplication in a block has to wait.
-inline fn each_factorial(shape: Shape, ring: Ring, visit: fn(Int, u64)) {
-  var before_block: u64 = 1, next_multiple = 0
-  for start in 0..shape.size by block_size {
-    var in_block: u64 = 1, factorial = before_block
-    for offset in 0..block_size {
-      at = start + offset
-      if at == shape.size { return }
-      if at == next_multiple {
-        next_multiple += shape.power.prime
-      } else {
-        in_block = if offset == 0 { u64(at) } else { ring.mul(in_block, u64(at)) }
-        factorial = ring.mul(before_block, in_block)
-      }
-
-      visit(at, factorial)
-    }
-
-    before_block = factorial
+fn Table.bytes(self) -> Size {
+  match @contents {
+    :built_in => 0
+    :products(held) => held.bytes()
   }
 }
 
-// Returns the product of the entries at all the windows of a number, modulo the table's own power.
-pub fn Table.window_product(self, radix: Radix, words: [u64], width: Exponent) -> u64 {
-  require radix.prime == @shape.power.prime, width <= @shape.power.exponent
-
-  var product: u64 = 1
-  match @entries {
+// Returns the product of G at the total's windows, divided by that at the parts'. It's below the
+// table's own power, but only its remainder by `power` is right.
+pub inline fn Table.ratio(edit self, power: PrimePower, parts: Parts, addition: Addition) -> u64 {
+  match @contents {
     :built_in => panic("powers of 2 have their own code")
-    :narrow(entries) => {
-      // A residue can be multiplied by this many more before it might overflow.
-      batch = 64 / (@ring.modulus - 1).bit_width() - 1
-      var room = batch
-      radix.each_window(words, width, window => {
-        product *= entries[Int(window)]
-        room -= 1
-        if room == 0 {
-          product = @ring.reduce(product)
-          room = batch
-        }
-      })
+    :products(held) => if addition.small(parts) is some(small) {
+      held.small_ratio(small, power)
+    } else {
+      held.long_ratio(addition.radix(), addition.columns, power)
     }
-
-    :wide(entries) => radix.each_window(words, width, window => {
-      product = @ring.mul(product, entries[Int(window)])
-    })
   }
-
-  @ring.reduce(product)
 }

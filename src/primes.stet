@@ -18,6 +18,15 @@ pub fn PrimePower.new(prime: Prime, exponent: Exponent) -> PrimePower {
   PrimePower { prime, exponent, value: prime.pow(exponent) }
 }
 
+// Returns the prime, its square, and so on.
+pub fn powers_up_to(prime: Prime, highest: Exponent) -> List<PrimePower> {
+  var value = 1
+  List.filled_by(highest, at => {
+    value *= prime
+    PrimePower { prime, exponent: at + 1, value }
+  })
+}
+
 // These are divided out first, and are then the witnesses of the Miller-Rabin test. No composite
 // number below 2^64 passes that test for all twelve.
 const small_primes = [2, 3, 5, 7, 11, 13, 17, 19, 23, 29, 31, 37]

@@ -1,26 +1,48 @@
 // Works modulo each prime power of a modulus, and joins the pieces by the Chinese remainder
 // theorem.
 
-import ./addition { Addition }
+import ./carries { Addition }
+import ./factorials { Shape }
 import ./modular { Positive, Ring }
 import ./parts { Parts }
-import ./primes { PrimePower }
+import ./primes { Exponent, PrimePower }
 import ./table_cache { TableCache }
 import ./unit
 
-// The weight is 1 modulo this power, and 0 modulo the others.
-type Factor { power: PrimePower, weight: u64 }
+// The modulus is a power of a base, and this is one of its primes.
+type Factor {
+  exponent: Exponent,        // The prime divides the modulus this many times,
+  base_exponent: Exponent,   // and the base this many.
+  powers: List<PrimePower>,  // These run from the prime to its power in the modulus.
+  ring: Ring,                // This is for the last of those.
+  others_inverse: u64,       // This is the inverse there of the rest of the base.
+  weight: u64,               // This is 1 there, and 0 modulo the other primes' powers.
+  addition: Addition,
+  shape: Shape? = none,  // The latest question needs this table.
+}
 
 pub type Residues { ring: Ring, factors: List<Factor>, pub readonly tables: TableCache }
 
-// A piece of the answer that isn't zero. It's `scale` times the unit, modulo `unit_power`.
-type Piece { addition: Addition, unit_power: PrimePower, scale: u64 }
-
-pub fn Residues.new(modulus: Positive, max_table_bytes: Size) -> Residues {
-  factors = primes.factor(modulus).map(power => {
-    others = u64(modulus / power.value)
-    ring = Ring(power.value)
-    Factor { power, weight: others * ring.inverse(ring.reduce(others)) }
+// The modulus is base^count, which must fit in an Int.
+pub fn Residues.new(base: Positive, count: Positive, max_table_bytes: Size) -> Residues {
+  modulus = base.pow(count)
+  factors = primes.factor(base).map(in_base => {
+    exponent = in_base.exponent * count
+    powers = primes.powers_up_to(in_base.prime, exponent)
+    power = powers[exponent - 1].value
+    ring = Ring(power)
+    others_inverse = ring.inverse(ring.reduce(u64(base / in_base.value)))
+    weight = u64(modulus / power) * ring.pow(others_inverse, count)
+    addition = Addition(in_base.prime, exponent)
+    Factor {
+      exponent,
+      base_exponent: in_base.exponent,
+      powers,
+      ring,
+      others_inverse,
+      weight,
+      addition,
+    }
   })
 
   Residues { ring: Ring(modulus), factors, tables: TableCache(max_table_bytes) }
@@ -28,78 +50,66 @@ pub fn Residues.new(modulus: Positive, max_table_bytes: Size) -> Residues {
 
 // Returns the remainder of the multinomial coefficient of these parts.
 pub fn Residues.remainder(edit self, parts: Parts) -> Int {
-  numbers = parts.numbers()
-  @join(
-    parts,
-    @factors.filter_map(factor => @piece(factor, Addition(numbers, factor.power.prime), 0)),
-  )
-}
-
-// Returns the remainder of the coefficient once its trailing zeros in `base` are dropped. The base
-// must have the same primes as the modulus.
-pub fn Residues.remainder_without_zeros(
-  edit self,
-  parts: Parts,
-  base: Positive,
-  base_factors: [PrimePower],
-) -> Int {
-  require base_factors.size == @factors.size
-
-  numbers = parts.numbers()
-  var additions = base_factors.map(power => Addition(numbers, power.prime))
-  zero_count = count_zeros(base_factors, edit additions)
-
-  var pieces = List<Piece>()
-  for at, addition in take additions {
-    in_base = base_factors[at]
-    var piece = @piece(@factors[at], addition, zero_count * in_base.exponent) else continue
-
-    // Dropping a zero also divides by the base's other primes.
-    ring = Ring(piece.unit_power.value)
-    others = ring.pow(ring.reduce(u64(base / in_base.value)), zero_count)
-    piece.scale = @ring.mul(piece.scale, ring.inverse(others))
-    pieces.push(piece)
+  var is_zero = true
+  for edit factor in @factors {
+    if factor.addition.count_carries(parts, factor.exponent) < factor.exponent { is_zero = false }
   }
 
-  @join(parts, pieces)
+  if is_zero { 0 } else { @join(parts, 0) }
 }
 
-// Returns one prime's piece of the coefficient divided by that prime `removed` times, or none if
-// the carries show that it's zero.
-fn Residues.piece(self, factor: Factor, take addition: Addition, removed: Size) -> Piece? {
-  power = factor.power
-  if addition.has_carries(removed + power.exponent) { return none }
+// Returns the remainder of the coefficient once its trailing zeros in the base are dropped.
+pub fn Residues.remainder_without_zeros(edit self, parts: Parts) -> Int {
+  // Once one prime has limited the zeros, the other additions can stop early.
+  var zeros: Int? = none
+  for edit factor in @factors {
+    enough = zeros.map(limit => limit * factor.base_exponent + factor.exponent) else Int.max_value()
+    own_zeros = factor.addition.count_carries(parts, enough) / factor.base_exponent
+    zeros = min(own_zeros, zeros else own_zeros)
+  }
 
-  // Each time that the prime still divides it, one less digit of the unit is needed.
-  times = addition.carries - removed
-  unit_power = PrimePower(power.prime, power.exponent - times)
-  Piece { addition, unit_power, scale: @ring.mul(factor.weight, u64(power.prime.pow(times))) }
+  @join(parts, zeros else 0)
 }
 
-fn Residues.join(edit self, parts: Parts, pieces: [Piece]) -> Int {
-  @tables.prepare(pieces.filter_map(piece => unit.table_needed(piece.addition, piece.unit_power)))
+// Returns how many times the prime divides the coefficient once these zeros are dropped. If that's
+// less than its exponent, the count is exact, and otherwise its piece of the answer is zero.
+inline fn Factor.times_left(self, zeros: Size) -> Int { @addition.carries - zeros * @base_exponent }
+
+fn Residues.join(edit self, parts: Parts, zeros: Size) -> Int {
+  var has_tables = true
+  for edit factor in @factors {
+    // Each time that the prime still divides it, one less digit of the unit is needed.
+    digits = factor.exponent - factor.times_left(zeros)
+    factor.shape = if digits > 0 {
+      unit.table_needed(parts, edit factor.addition, factor.powers[digits - 1])
+    } else {
+      none
+    }
+
+    if factor.shape is some(shape) and @tables.get(shape) is none { has_tables = false }
+  }
+
+  // Tables that are already held fit the allowance, and so do any that they stand in for.
+  if not has_tables { @tables.prepare(@factors.filter_map(factor => factor.shape)) }
 
   var sum: u64 = 0
-  for piece in pieces {
-    piece_unit = unit.find(parts, piece.addition, piece.unit_power, @tables)
-    sum = @ring.add(sum, @ring.mul(piece.scale, piece_unit))
+  for factor in @factors {
+    times = factor.times_left(zeros)
+    if times >= factor.exponent { continue }
+
+    var piece: u64 = if times == 0 { 1 } else { u64(factor.powers[times - 1].value) }
+    if zeros > 0 {
+      // Dropping a zero also divides by the base's other primes.
+      piece = factor.ring.mul(piece, factor.ring.pow(factor.others_inverse, zeros))
+    }
+
+    piece = @ring.mul(piece, factor.weight)
+    if factor.shape is some(shape) {
+      piece = @ring.mul(piece, unit.find(parts, factor.addition, shape, edit @tables))
+    }
+
+    sum = @ring.add(sum, piece)
   }
 
   Int(sum)
-}
-
-// `additions` has the coefficient's addition for each of the base's primes, in the same order.
-fn count_zeros(base_factors: [PrimePower], edit additions: [Addition]) -> Size {
-  require additions.size == base_factors.size, not base_factors.is_empty()
-
-  // The largest prime usually has the fewest carries, and then the other additions can stop early.
-  last = base_factors.size - 1
-  var zeros = additions[last].count_carries() / base_factors[last].exponent
-  for at, power in base_factors[..last] {
-    if not additions[at].has_carries(zeros * power.exponent) {
-      zeros = additions[at].carries / power.exponent
-    }
-  }
-
-  zeros
 }

@@ -15,11 +15,24 @@ pub inline fn nearest(x: F64, y: F64) -> F64 { x.mul_add(y, rounder) - rounder }
 
 pub inline fn whole(x: F64) -> Int { x.to_int() else panic("the float holds a whole number") }
 
+// Returns the low 32 bits of x + y. Beside the rounder, they're the low bits of the float itself.
+pub inline fn low_bits(x: F64, y: F64) -> u32 { u32.wrap((x + (y + rounder)).bits()) }
+
 // Moves each lane up by one, and brings in the top lane of the row below.
 pub inline fn shifted_up(row: Row, below: Row) -> Row {
   var shifted = zeros
   for k in 0..lanes {
     shifted[k] = if k == 0 { below[lanes - 1] } else { row[k - 1] }
+  }
+
+  shifted
+}
+
+// Moves each lane down by one, and brings in the bottom lane of the row above.
+pub inline fn shifted_down(row: Row, above: Row) -> Row {
+  var shifted = zeros
+  for k in 0..lanes {
+    shifted[k] = if k == lanes - 1 { above[0] } else { row[k + 1] }
   }
 
   shifted
@@ -32,9 +45,24 @@ pub inline fn sum(row: Row) -> F64 {
   twos[0] + twos[1]
 }
 
+// Returns the number nearest to zero that's congruent to x.
+pub inline fn reduce(x: F64, modulus: F64, reciprocal: F64) -> F64 {
+  nearest(x, reciprocal).mul_add(-modulus, x)
+}
+
 // Returns a number that's congruent to x * y, and not much over half the modulus in size. The
 // product must be under 2^50 times the modulus.
 pub inline fn mul_mod(x: F64, y: F64, modulus: F64, reciprocal: F64) -> F64 {
   product = x * y
   nearest(product, reciprocal).mul_add(-modulus, product) + x.mul_add(y, -product)
+}
+
+// Returns the product of the lanes, from 0 up to the modulus. None may be larger than that.
+pub inline fn product_mod(row: Row, modulus: Int) -> u64 {
+  (float, reciprocal) = (F64(modulus), 1.0 / F64(modulus))
+  var fours = zeros, twos = zeros
+  for k in 0..lanes { fours[k] = mul_mod(row[k], row[k ^ 4], float, reciprocal) }
+  for k in 0..lanes { twos[k] = mul_mod(fours[k], fours[k ^ 2], float, reciprocal) }
+  product = whole(mul_mod(twos[0], twos[1], float, reciprocal))
+  u64(product + modulus * Int(product < 0))
 }

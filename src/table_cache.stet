@@ -1,6 +1,8 @@
 // Keeps tables from one question to the next, within a memory allowance.
 
+import ./carries { Addition }
 import ./factorials { Shape, Table }
+import ./parts { Parts }
 
 // The tables for one answer would take more than the allowance. None of them was built.
 pub data TablesTooLarge { needed_bytes: i128, max_table_bytes: Size }
@@ -52,8 +54,14 @@ pub fn TableCache.prepare(edit self, shapes: [Shape]) fails TablesTooLarge {
 }
 
 // Returns a table that can stand in for one of this shape.
-pub fn TableCache.get(self, shape: Shape) -> read Table? {
+pub inline fn TableCache.get(self, shape: Shape) -> read Table? {
   @tables.first_where(held => held.shape.covers(shape))
+}
+
+// Asks the table that `prepare` made sure of for this shape.
+pub fn TableCache.ratio(edit self, shape: Shape, parts: Parts, addition: Addition) -> u64 {
+  at = @tables.find_where(held => held.shape.covers(shape)) else panic("the table was prepared")
+  @tables[at].ratio(shape.power, parts, addition)
 }
 
 fn total_bytes(shapes: [Shape]) -> i128 { shapes.sum(shape => shape.bytes()) }

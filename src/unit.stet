@@ -2,47 +2,61 @@
 // modulo a power q of that prime.
 //
 // Write F(m) for the product of the numbers up to m that the prime p doesn't divide. Then n! with p
-// divided out is F(n) F(n / p) F(n / p^2) and so on. Each whole run of q numbers gives the same
-// product, 1 or -1, so apart from its sign F(m) is the table's entry at m % q, which is a window of
-// n's digits. This is Theorem 1 of Granville's "Binomial coefficients modulo prime powers", for any
-// number of parts.
+// divided out is F(n) F(n / p) F(n / p^2) and so on. For an odd prime, each whole run of q numbers
+// gives the product -1, so G(m) = (-1)^m F(m) depends only on m % q, which is a *window* of n's
+// digits. What's left over is a factor of -1 for each carry. This is Theorem 1 of Granville's
+// "Binomial coefficients modulo prime powers", for any number of parts.
 
-import ./addition { Addition }
+import big { Nat }
+import ./carries { Addition }
 import ./factorials { Shape }
-import ./modular { Ring }
 import ./parts { Parts }
-import ./primes { PrimePower }
+import ./primes { Prime, PrimePower }
 import ./table_cache { TableCache }
 import ./twos
 
-// Returns the table that `find` will read, or none if the unit is plainly 1.
-pub fn table_needed(addition: Addition, power: PrimePower) -> Shape? {
-  require addition.is_finished
-
-  if addition.parts.size < 2 or power.value == 2 { return none }
+// Returns the table that `find` will need, or none if the unit is plainly 1. The addition must have
+// counted all its carries.
+pub inline fn table_needed(parts: Parts, edit addition: Addition, power: PrimePower) -> Shape? {
+  if parts.count() < 2 or power.value == 2 { return none }
+  if addition.low_total >= power.value { return Shape { power, size: power.value } }
 
   // No window of the total or of a part is larger than the total.
-  is_one_word = addition.total[1..].all(word => word == 0)
-  Shape.reaching(power, if is_one_word { addition.total[0] } else { u64.max_value() })
+  if parts.long_count() == 0 { return Shape.reaching(power, u64(parts.short_total)) }
+  (longest, total) = without_high_digits(parts, power.prime)
+    else return Shape { power, size: power.value }
+  if parts.long_count() == 1 and total < power.value { addition.use_stand_in(Int(longest)) }
+  Shape.reaching(power, total)
 }
 
-// Returns the unit modulo `power`. The cache must have been prepared with `table_needed`.
-pub fn find(parts: Parts, addition: Addition, power: PrimePower, tables: TableCache) -> u64 {
-  if power.prime == 2 { return twos.unit(parts, power.exponent) % u64(power.value) }
-  shape = table_needed(addition, power) else return 1
-  factorials = tables.get(shape) else panic("the table was prepared")
+// Take as many digits as fit in 64 bits. If the parts' sum fits in those, and the longest part then
+// has as many zeros, no window that matters reaches its digits above the zeros. This returns that
+// part and the total without them.
+fn without_high_digits(parts: Parts, prime: Prime) -> (u64, u64)? {
+  if parts.long_count() > 1 and parts.long(1).size > 1 { return none }
+  var limit = u64(prime)
+  while limit.checked_mul(u64(prime)) is some(larger) {
+    decreases u64.max_value() - limit
 
-  // The table may be for a higher power, so its products are reduced again.
-  ring = Ring(power.value)
-  numerator = ring.reduce(factorials.window_product(addition.radix, addition.total, power.exponent))
-  var denominator: u64 = 1
-  for part in addition.parts {
-    product = factorials.window_product(addition.radix, part.words, power.exponent)
-    denominator = ring.mul(denominator, ring.reduce(product))
+    limit = larger
   }
 
-  // The total has one more whole run than its parts for each carry out of a window.
-  is_negated = addition.carries_from(power.exponent) % 2 == 1
-  quotient = ring.mul(numerator, ring.inverse(denominator))
-  if is_negated { ring.modulus - quotient } else { quotient }
+  numbers = parts.numbers()
+  division = numbers[0].div_rem(Nat.from_u64(limit).pow(2)) else panic("the limit isn't zero")
+  longest = try division.remainder.to_u64()
+  var total = longest
+  for number in numbers[1..] { total = try total.checked_add(try number.to_u64()) }
+  if total < limit { (longest, total) } else { none }
+}
+
+// Returns a number that's congruent to the unit modulo `power`, and is below the largest power that
+// the cache has a table for. The cache must have been prepared with `shape`, from `table_needed`.
+pub inline fn find(parts: Parts, addition: Addition, shape: Shape, edit tables: TableCache) -> u64 {
+  power = shape.power
+  if power.prime == 2 {
+    return twos.unit(parts, power.exponent) & u64(power.value - 1)
+  }
+
+  ratio = tables.ratio(shape, parts, addition)
+  if addition.carries % 2 == 0 { ratio } else { u64(power.value) - ratio % u64(power.value) }
 }

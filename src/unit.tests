@@ -1,5 +1,15 @@
-import ../tests/plain { nat }
-import ../tests/samples { parts_of }
+import random
+import ../tests/plain { Factorials, nat }
+import ../tests/samples { any_parts, parts_of }
+
+fn unit_of(numbers: [Nat], power: PrimePower, edit tables: TableCache) -> Int {
+  parts = parts_of(numbers)
+  var addition = Addition(power.prime, power.exponent)
+  _ = addition.count_carries(parts, Int.max_value())
+  shape = table_needed(parts, edit addition, power) else return 1
+  tables.prepare([shape])
+  Int(find(parts, addition, shape, edit tables)) % power.value
+}
 
 test "a unit matches the full coefficient with the prime divided out" {
   (prime, exponent) = each((2, 1), (2, 2), (2, 3), (2, 4), (2, 62), (3, 1), (3, 3), (5, 2), (41, 1))
@@ -7,13 +17,28 @@ test "a unit matches the full coefficient with the prime divided out" {
   var tables = TableCache(1024)
   for a in 0..30 {
     for (b, c) in [(0, 0), (1, 0), (7, 0), (16, 0), (5, 13), (26, 26)] {
-      var addition = Addition([nat(a), nat(b), nat(c)], prime)
-      _ = addition.count_carries()
-      if table_needed(addition, power) is some(shape) { tables.prepare([shape]) }
-
       (_, full_unit) = plain.strip_zeros(plain.full_coefficient(nat(a), [b, c]), prime)
       expected = plain.int(plain.divide(full_unit, power.value).remainder)
-      expect find(parts_of([nat(a), nat(b), nat(c)]), addition, power, tables) == expected
+      expect unit_of([nat(a), nat(b), nat(c)], power, edit tables) == expected
     }
   }
+}
+
+test "the unit of long parts matches the slow version, from a table of any higher power" {
+  (prime, exponent) = each((3, 1), (3, 3), (3, 5), (7, 2), (61, 1), (67, 1), (1009, 1))
+  var tables = TableCache(1 << 30), rng = random.new(prime + exponent)
+  held = each(
+    Shape.reaching(PrimePower(prime, exponent), u64.max_value()),
+    Shape.reaching(PrimePower(prime, exponent + 1), u64.max_value()),
+    Shape.reaching(PrimePower(prime, 62 / u64(prime).bit_width()), 1023),
+  )
+
+  tables.prepare([held])
+  slow = Factorials(prime, prime.pow(exponent))
+  for _ in 0..8 {
+    numbers = any_parts(edit rng, prime, 1 + rng.below(800))
+    expect unit_of(numbers, PrimePower(prime, exponent), edit tables) == slow.split(numbers).1
+  }
+
+  expect tables.bytes() == held.bytes()
 }

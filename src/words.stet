@@ -29,6 +29,7 @@ pub data Radix {
   reciprocal: F64,
   middle: F64,                           // This is the word whose digits are all (p - 1) / 2.
   row_bits: Int,                         // A row of words can hold any number of this many bits.
+  places: [F64; max_places],             // These are 1, p, p^2 and so on, up to the base.
   place_reciprocals: [Row; place_rows],  // These are 1 / p, 1 / p^2 and so on.
   weights: [Row; group_rows + 1],        // What each chunk is worth, modulo the base.
 } where 1 <= digits_per_word < max_places and 3 <= word_base <= max_word_base and row_bits >= 1
@@ -43,9 +44,10 @@ pub simd fn Radix.new(prime: Prime) -> Radix {
     (digits_per_word, word_base) = (digits_per_word + 1, larger)
   }
 
-  var place_reciprocals = [rows.zeros; place_rows], power = 1.0
+  var place_reciprocals = [rows.zeros; place_rows], places = [1.0; max_places], power = 1.0
   for place in 0..digits_per_word {
     power *= F64(prime)
+    places[place + 1] = power
     place_reciprocals[place / lanes][place % lanes] = 1.0 / power
   }
 
@@ -70,6 +72,7 @@ pub simd fn Radix.new(prime: Prime) -> Radix {
     reciprocal,
     middle: F64(word_base / 2),
     row_bits: lanes * (u64(word_base).bit_width() - 1),
+    places,
     place_reciprocals,
     weights,
   }
@@ -120,11 +123,17 @@ inline fn Radix.divide(self, high: F64, low: F64) -> (F64, F64) {
   (quotient, quotient.mul_add(-@base, high) + low)
 }
 
+// Returns 1 / p^place.
+inline fn Radix.place_reciprocal(self, place: Int) -> F64 {
+  require 1 <= place <= max_places
+
+  @place_reciprocals[(place - 1) / lanes][(place - 1) % lanes]
+}
+
 // Returns whether adding to a word leaves its top digits alone, and doesn't carry out of it.
 pub inline fn Radix.keeps_top(self, word: F64, added: F64, top_digits: Size) -> Bool {
   if top_digits >= @digits_per_word { return false }
-  place = @digits_per_word - top_digits - 1
-  reciprocal = @place_reciprocals[place / lanes][place % lanes]
+  reciprocal = @place_reciprocal(@digits_per_word - top_digits)
   nearest(word + added - @middle, reciprocal) == nearest(word - @middle, reciprocal)
 }
 
@@ -229,6 +238,44 @@ pub inline fn Radix.digit_sum(self, words: [Row]) -> i128 {
   }
 
   total + i128(words.size * lanes * @digits_per_word) * (@prime / 2)
+}
+
+// A number has a *window* at each place: the `width` digits from that place up, read as a number.
+// This visits the windows at every `stride`th place of each word, a row at a time, and centers them
+// by taking p^width / 2 from each.
+pub inline fn Radix.each_window(self, words: [Row], stride: Int, width: Int, visit: fn(Row)) {
+  require stride >= 1, 1 <= width <= @digits_per_word
+
+  for at, row in words {
+    above = words.get(at + 1) else rows.zeros
+    var own = rows.zeros, next = rows.shifted_down(row, above)
+    for k in 0..lanes { (own[k], next[k]) = (row[k] - @middle, next[k] - @middle) }
+
+    var high = copy own, place = 0
+    loop {
+      decreases @digits_per_word - place
+
+      var windows = rows.zeros
+      if place + width <= @digits_per_word {
+        (end, scale) = (@place_reciprocal(place + width), -@places[width])
+        for k in 0..lanes { windows[k] = nearest(own[k], end).mul_add(scale, high[k]) }
+      } else {
+        // The window takes the low digits of the next word.
+        taken = place + width - @digits_per_word
+        (modulus, reciprocal) = (@places[taken], @place_reciprocal(taken))
+        scale = @places[@digits_per_word - place]
+        for k in 0..lanes {
+          windows[k] = rows.reduce(next[k], modulus, reciprocal).mul_add(scale, high[k])
+        }
+      }
+
+      visit(windows)
+      place += stride
+      if place >= @digits_per_word { break }
+      start = @place_reciprocal(place)
+      for k in 0..lanes { high[k] = nearest(own[k], start) }
+    }
+  }
 }
 
 // Adds up words modulo the base, and counts the carries at each place.

@@ -78,3 +78,33 @@ test "a sum of words counts the carries that its digits lose" (numbers: List<u64
     expect sum.count_carries() == (lost - total / base) / (prime - 1)
   }
 }
+
+test "the windows match repeated division, at every width" (limbs: [u64; 8], stride: u8) {
+  number = Nat.from_limbs(limbs).add(nat(1 << 44))
+  for prime in [3, 7, 251, 16_777_259] {
+    radix = Radix(prime)
+    var words = List.filled(3, rows.zeros)
+    radix.convert(parts_of([number]).long(0), edit words)
+    digits = plain_words(number, prime, (3 * lanes + 1) * radix.digits_per_word)
+    step = 1 + Int(stride) % 6
+    for width in 1..=radix.digits_per_word {
+      var row_at = 0, place = 0
+      radix.each_window(words, step, width, centered => {
+        start = (row_at * lanes + 7) * radix.digits_per_word + place
+        for k in [Int(stride) % 7, 7] {
+          var expected = 0
+          for digit in reverse digits[start - (7 - k) * radix.digits_per_word..][..width] {
+            expected = expected * prime + digit
+          }
+
+          expect whole(centered[k]) + prime.pow(width) / 2 == expected
+        }
+
+        place += step
+        if place >= radix.digits_per_word { (row_at, place) = (row_at + 1, 0) }
+      })
+
+      expect row_at == 3
+    }
+  }
+}
