@@ -22,6 +22,8 @@ pub type Columns { words: List<Row> = [], ends: List<Size> = [] }
 
 pub inline fn Columns.count(self) -> Size { @ends.size }
 
+pub inline fn Columns.row_count(self) -> Size { @ends.last() else 0 }
+
 pub inline fn Columns.number(self, at: Size) -> [Row] {
   @words[(if at == 0 { 0 } else { @ends[at - 1] })..@ends[at]]
 }

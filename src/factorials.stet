@@ -1,6 +1,7 @@
 // Tables of factorials with a prime removed.
 
 import ./carries { Addition }
+import ./logarithms { Logarithms }
 import ./modular { Positive, max_narrow_modulus }
 import ./parts { Parts }
 import ./primes { PrimePower }
@@ -30,36 +31,50 @@ pub fn Shape.covers(self, other: Shape) -> Bool {
 }
 
 // The table for powers of 2 is a constant, in twos.stet.
-type Contents = built_in | products(Products)
+type Contents = built_in | products(Products) | logarithms(Logarithms)
 
 pub type Table { pub readonly shape: Shape, contents: Contents }
 
 pub fn Table.new(shape: Shape) -> Table {
   tested claim result.shape == shape
 
+  Table { shape, contents: build(shape) }
+}
+
+fn build(shape: Shape) -> Contents {
   power = shape.power
-  Table {
-    shape,
-    contents: if power.prime == 2 { :built_in } else { :products(Products(power, shape.size)) },
+  if power.prime == 2 { return :built_in }
+  if shape.size == power.value and power.value > products.max_tiny_size {
+    if logarithms.low_digits_for(power) is some(digits) {
+      return :logarithms(Logarithms(power, digits))
+    }
   }
+
+  :products(Products(power, shape.size))
 }
 
 fn Table.bytes(self) -> Size {
   match @contents {
     :built_in => 0
     :products(held) => held.bytes()
+    :logarithms(held) => held.bytes()
   }
 }
 
 // Returns the product of G at the total's windows, divided by that at the parts'. It's below the
 // table's own power, but only its remainder by `power` is right.
 pub inline fn Table.ratio(edit self, power: PrimePower, parts: Parts, addition: Addition) -> u64 {
-  match @contents {
+  match edit @contents {
     :built_in => panic("powers of 2 have their own code")
     :products(held) => if addition.small(parts) is some(small) {
       held.small_ratio(small, power)
     } else {
       held.long_ratio(addition.radix(), addition.columns, power)
+    }
+    :logarithms(held) => if addition.small(parts) is some(small) {
+      held.small_ratio(small)
+    } else {
+      held.long_ratio(addition.radix(), addition.columns)
     }
   }
 }

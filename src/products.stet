@@ -8,7 +8,7 @@ import ./rows { Row, lanes, whole }
 import ./words { Radix }
 
 // A table of this many bytes is read by a shuffle.
-const max_tiny_size = 64
+pub const max_tiny_size = 64
 
 // This many entries of such a table can be multiplied by a residue before it's reduced again.
 const tiny_batch = 7

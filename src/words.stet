@@ -34,18 +34,24 @@ pub data Radix {
   weights: [Row; group_rows + 1],        // What each chunk is worth, modulo the base.
 } where 1 <= digits_per_word < max_places and 3 <= word_base <= max_word_base and row_bits >= 1
 
+pub fn digits_per_word(prime: Prime) -> Int {
+  var digits = 1, power: Int = prime
+  while power.checked_mul(prime) is some(larger) and larger <= max_word_base {
+    decreases max_word_base - power
+
+    (digits, power) = (digits + 1, larger)
+  }
+
+  digits
+}
+
 pub simd fn Radix.new(prime: Prime) -> Radix {
   require prime % 2 == 1, prime <= max_word_base
 
-  var digits_per_word = 1, word_base: Int = prime
-  while word_base.checked_mul(prime) is some(larger) and larger <= max_word_base {
-    decreases max_word_base - word_base
-
-    (digits_per_word, word_base) = (digits_per_word + 1, larger)
-  }
-
+  digits = digits_per_word(prime)
+  word_base = prime.pow(digits)
   var place_reciprocals = [rows.zeros; place_rows], places = [1.0; max_places], power = 1.0
-  for place in 0..digits_per_word {
+  for place in 0..digits {
     power *= F64(prime)
     places[place + 1] = power
     place_reciprocals[place / lanes][place % lanes] = 1.0 / power
@@ -66,7 +72,7 @@ pub simd fn Radix.new(prime: Prime) -> Radix {
 
   Radix {
     prime,
-    digits_per_word,
+    digits_per_word: digits,
     word_base,
     base,
     reciprocal,

@@ -1,0 +1,260 @@
+// The table of factorials for a higher power p^e of an odd prime, as discrete logarithms, so that
+// products and quotients become sums and differences.
+//
+// Cut a window into its low h digits b and the rest a, where h is about a third of e. Then
+// log G(a p^h + b) is a quadratic in a, since the later terms of its Taylor series are multiples of
+// p^e. So the table needs only an entry for each b. A sum of such quadratics is another, so a
+// longer table can cover the windows at several places with one entry.
+
+import ./carries { Columns, Small }
+import ./divisor { Divisor }
+import ./modular { Ring, max_narrow_modulus }
+import ./primes { PrimePower }
+import ./products
+import ./rows { lanes }
+import ./words { Radix }
+
+// Both pieces of a window fit in 16 bits.
+const piece_limit = 1 << 16
+
+// A longer table than this is too slow to read.
+const max_block_size = 1 << 15
+
+// Building an entry takes about as long as reading this many.
+const reads_per_build = 16
+
+// The logarithm is constant + cycle * (linear * a + square * a^2).
+data Entry { constant: u32, linear: u16, square: u16 }
+
+// Each entry covers `stride` places, and is chosen by `low_digits` digits.
+type Level { stride: Int, low_digits: Int, step: Divisor, size: Divisor, entries: List<Entry> }
+
+pub type Logarithms {
+  power: PrimePower,
+  ring: Ring,
+  high: Divisor,      // This is p^(e - h), which a is below.
+  cycle: Divisor,     // The generator's powers repeat modulo p^h after this many,
+  order: Divisor,     // and modulo p^e after this many.
+  powers: List<u32>,  // These are its powers up to `cycle`.
+  level: Level,
+  best_stride: Int,  // The level is lengthened to this once it has had enough use.
+  reads_left: Int,
+}
+
+// Returns h, or none if this kind of table doesn't suit the power.
+pub fn low_digits_for(power: PrimePower) -> Int? {
+  if power.value > max_narrow_modulus { return none }
+
+  // The series' cubic term has 9 in its denominator if p is 3.
+  (prime, exponent) = (power.prime, power.exponent)
+  var digits = (if prime == 3 { exponent + 2 } else { exponent }).ceil_div(3)
+  while prime.pow(exponent - digits) > piece_limit {
+    decreases exponent - digits
+
+    digits += 1
+  }
+
+  // With fewer high values than this, building it would take more memory than the plain table.
+  if prime.pow(digits) > piece_limit or prime.pow(exponent - digits) < 7 { none } else { digits }
+}
+
+// `low_digits` must come from `low_digits_for`.
+pub fn Logarithms.new(power: PrimePower, low_digits: Int) -> Logarithms {
+  (prime, ring) = (power.prime, Ring(power.value))
+  size = Divisor(prime.pow(low_digits))
+  high = Divisor(power.value / size.value)
+  cycle = Divisor(size.value / prime * (prime - 1))
+
+  generator = find_generator(prime)
+  var powers = List.filled(cycle.value + 1, u32(1)), exponents = List.filled(size.value, u32(0))
+  for exponent in 0..cycle.value {
+    exponents[size.remainder(powers[exponent])] = u32(exponent)
+    powers[exponent + 1] = u32(ring.mul(powers[exponent], generator))
+  }
+
+  // What's left after the low digits' exponent is 1 modulo p^h, where two terms of a series do.
+  high_ring = Ring(high.value)
+  per_cycle = high_ring.inverse(series(powers[cycle.value], ring, size))
+  var cycles = List.filled(3 * size.value, u16(0)), entries = List<Entry>()
+  entries.reserve(size.value)
+  products.each_entry(power, 3 * size.value, (window, factorial) => {
+    exponent = Int(exponents[size.remainder(Int(factorial))])
+    left = ring.mul(factorial, powers[cycle.value - exponent])
+    count = high.remainder(Int(series(left, ring, size) * per_cycle) + high.value - 1)
+    cycles[window] = u16(count)
+    if window < size.value {
+      entries.push(Entry { constant: u32(exponent + cycle.value * count), linear: 0, square: 0 })
+    }
+  })
+
+  // Each quadratic is fitted to its values where a is 0, 1 and 2.
+  for b, edit entry in entries {
+    (at_0, at_1, at_2) =
+      (Int(cycles[b]), Int(cycles[b + size.value]), Int(cycles[b + 2 * size.value]))
+    square = high.remainder((at_2 + 2 * (high.value - at_1) + at_0) * (high.value / 2 + 1))
+    entry.square = u16(square)
+    entry.linear = u16(high.remainder(at_1 + 2 * high.value - at_0 - square))
+  }
+
+  best_stride = best_stride_for(power, low_digits)
+  Logarithms {
+    power,
+    ring,
+    high,
+    cycle,
+    order: Divisor(cycle.value * high.value),
+    powers,
+    level: Level { stride: 1, low_digits, step: Divisor(prime), size, entries },
+    best_stride,
+    reads_left: reads_per_build * size.value * prime.pow(best_stride - 1),
+  }
+}
+
+// Returns a number whose powers are all the units, modulo every power of the prime.
+fn find_generator(prime: Int) -> u64 {
+  (ring, square_ring) = (Ring(prime), Ring(prime * prime))
+  factors = primes.factor(prime - 1)
+  for candidate in 2..square_ring.modulus {
+    residue = ring.reduce(candidate)
+    if residue != 0
+        and factors.all(factor => ring.pow(residue, (prime - 1) / factor.prime) != 1)
+        and square_ring.pow(candidate, prime - 1) != 1 {
+      return candidate
+    }
+  }
+
+  panic("the square of an odd prime has a primitive root")
+}
+
+// Returns log(1 + z) = z - z^2 / 2, divided by `size`, which must divide z.
+inline fn series(number: u64, ring: Ring, size: Divisor) -> u64 {
+  z = number - 1
+  half_square = ring.mul(ring.mul(z, z), ring.modulus / 2)
+  u64(size.quotient(Int(ring.add(z, half_square))))
+}
+
+// A stride has to divide a word. Its level has to fit, beside the first, in the plain table's
+// bytes.
+fn best_stride_for(power: PrimePower, low_digits: Int) -> Int {
+  digits_per_word = words.digits_per_word(power.prime)
+  first_size = power.prime.pow(low_digits)
+  var best = 1, size = first_size
+  for stride in 2..=digits_per_word - power.exponent + 1 {
+    size *= power.prime
+    if size > max_block_size or 8 * size + 12 * first_size > 4 * power.value { break }
+    if digits_per_word % stride == 0 { best = stride }
+  }
+
+  best
+}
+
+pub fn Logarithms.bytes(self) -> Size { 4 * @powers.size + 8 * @level.entries.size }
+
+// Replaces the first level with one for the best stride.
+fn Logarithms.lengthen(edit self) {
+  require @level.stride == 1
+
+  (prime, high) = (@level.step, @high)
+  top_scale = prime.value.pow(@best_stride - 1)
+  size = Divisor(@level.size.value * top_scale)
+  entries = List.filled_by(size.value, low => {
+    // At each place, the first level's a is `offset` plus `scale` times this one's.
+    var constant = 0, cycles = 0, linear = 0, square = 0, rest = low, scale = top_scale
+    for _ in 0..@best_stride {
+      (entry, offset) = (@level.entries[@level.size.remainder(rest)], @level.size.quotient(rest))
+      constant += entry.constant
+      cycles += offset * (entry.linear + offset * entry.square)
+      linear += scale * (entry.linear + 2 * offset * entry.square)
+      square += scale * scale * entry.square
+      (rest, scale) = (prime.quotient(rest), prime.quotient(scale))
+    }
+
+    Entry {
+      constant: u32(@fold(constant, cycles)),
+      linear: u16(high.remainder(linear)),
+      square: u16(high.remainder(square)),
+    }
+  })
+
+  low_digits = @level.low_digits + @best_stride - 1
+  step = Divisor(top_scale * prime.value)
+  @level = Level { stride: @best_stride, low_digits, step, size, entries }
+}
+
+// Returns constant + cycle * cycles, modulo the order.
+inline fn Logarithms.fold(self, constant: Int, cycles: Int) -> Int {
+  @order.remainder(constant + @cycle.value * @high.remainder(cycles))
+}
+
+// Returns the generator to the power above - below, by the binomial series for its whole cycles.
+// Both must be less than the order.
+inline fn Logarithms.ratio(self, above: Int, below: Int) -> u64 {
+  logarithm = @order.remainder(above + @order.value - below)
+  cycles = u64(@cycle.quotient(logarithm))
+  z = u64(@powers[@cycle.value]) - 1
+  pairs = (cycles * cycles - cycles) / 2
+  @ring.mul(
+    @ring.reduce(1 + cycles * z + pairs * @ring.mul(z, z)),
+    @powers[@cycle.remainder(logarithm)],
+  )
+}
+
+// Adds the entry for this number's lowest window, modulo the order.
+inline fn Logarithms.add(self, logarithm: Int, number: Int) -> Int {
+  entry = @level.entries[@level.size.remainder(number)]
+  a = @high.remainder(@level.size.quotient(number))
+  @fold(logarithm + entry.constant, a * (entry.linear + a * entry.square))
+}
+
+// Returns the product of G at the total's windows, divided by that at the parts'.
+pub fn Logarithms.small_ratio(self, small: Small) -> u64 {
+  var above = 0, below = 0
+  small.each_quotient(
+    @level.step,
+    number => { above = @add(above, number) },
+    number => { below = @add(below, number) },
+  )
+
+  @ratio(above, below)
+}
+
+// The same, for long parts.
+pub fn Logarithms.long_ratio(edit self, radix: Radix, columns: Columns) -> u64 {
+  if @level.stride < @best_stride {
+    @reads_left -= columns.row_count() * lanes * radix.digits_per_word
+    if @reads_left < 0 { @lengthen() }
+  }
+
+  @read_columns(radix, columns)
+}
+
+simd fn Logarithms.read_columns(self, radix: Radix, columns: Columns) -> u64 {
+  size = @level.size.value
+  (per_size, spread) = (1.0 / F64(size), F64(piece_limit - size))
+  middle = F64(@high.value / 2 * piece_limit + size / 2)
+  width = @level.stride - 1 + @power.exponent
+
+  var above = 0, logarithm = 0
+  for at in 0..columns.count() {
+    radix.each_window(columns.number(at), @level.stride, width, centered => {
+      // This puts a in the high half of each lane, and b in the low.
+      var pieces = [u32(0); lanes], constant = 0, cycles = 0
+      for k in 0..lanes {
+        pieces[k] =
+          rows.low_bits(rows.nearest(centered[k], per_size).mul_add(spread, centered[k]), middle)
+      }
+
+      for k in 0..lanes {
+        (entry, a) = (@level.entries[Int(pieces[k] % piece_limit)], Int(pieces[k] / piece_limit))
+        constant += entry.constant
+        cycles += a * (entry.linear + a * entry.square)
+      }
+
+      logarithm = @fold(logarithm + constant, cycles)
+    })
+
+    if at == 0 { (above, logarithm) = (logarithm, 0) }
+  }
+
+  @ratio(above, logarithm)
+}

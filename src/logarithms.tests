@@ -1,0 +1,69 @@
+import random
+import ../tests/samples { any_parts, parts_of }
+import ./carries { Addition }
+import ./products
+
+fn table_for(power: PrimePower) -> Logarithms {
+  Logarithms(power, low_digits_for(power) else panic("the power suits logarithms"))
+}
+
+test "the first level gives every entry of the plain table" {
+  (prime, exponent) =
+    each((3, 4), (3, 5), (3, 7), (3, 10), (5, 3), (5, 4), (5, 6), (7, 3), (7, 5), (11, 2), (29, 3))
+
+  power = PrimePower(prime, exponent)
+  logarithms = table_for(power)
+  products.each_entry(power, power.value, (window, entry) => {
+    expect logarithms.ratio(logarithms.add(0, window), 0) == entry
+  })
+}
+
+test "in a table too long to list, each entry follows from the one before" {
+  // For 40,487, the least primitive root isn't one for its square.
+  (prime, exponent) =
+    each((3, 13), (3, 16), (3, 20), (5, 9), (5, 10), (5, 12), (7, 9), (251, 3), (40_487, 2))
+  power = PrimePower(prime, exponent)
+  logarithms = table_for(power)
+  var rng = random.new(power.value)
+  for _ in 0..300 {
+    window = 1 + rng.below(power.value)
+    factor = if window % prime == 0 { 1 } else { window }
+    expect logarithms.ratio(logarithms.add(0, window), logarithms.add(0, window - 1))
+      == power.value - factor
+  }
+}
+
+test "a longer level gives the same answers, within the plain table's bytes" {
+  (prime, exponent) = each((3, 4), (3, 6), (3, 13), (5, 3), (5, 6), (5, 9), (13, 3), (17, 4))
+  power = PrimePower(prime, exponent)
+  first = table_for(power)
+  var longer = copy first, rng = random.new(power.value)
+  longer.lengthen()
+  expect longer.bytes() + 8 * first.level.entries.size <= 4 * power.value or longer.best_stride == 1
+  for _ in 0..20 {
+    parts = parts_of(any_parts(edit rng, prime, 1 + rng.below(1000)))
+    var addition = Addition(prime, exponent)
+    _ = addition.count_carries(parts, Int.max_value())
+    if addition.small(parts) is some(small) {
+      expect longer.small_ratio(small) == first.small_ratio(small)
+    } else {
+      (radix, columns) = (addition.radix(), addition.columns)
+      expect longer.read_columns(radix, columns) == first.read_columns(radix, columns)
+    }
+  }
+}
+
+test "a table is lengthened only once it has had enough use" {
+  var logarithms = table_for(PrimePower(5, 6)), addition = Addition(5, 6), rng = random.new(1)
+  _ = addition.count_carries(
+    parts_of(List.filled(2, samples.random_part(edit rng, 3000))),
+    Int.max_value(),
+  )
+  expected = logarithms.long_ratio(addition.radix(), addition.columns)
+  expect logarithms.level.stride == 1
+  for _ in 0..15 {
+    expect logarithms.long_ratio(addition.radix(), addition.columns) == expected
+  }
+
+  expect logarithms.level.stride == 4
+}
