@@ -94,8 +94,11 @@ pub inline fn Addition.small(self, parts: Parts) -> Small? {
 }
 
 // Returns the radix that the columns are in.
-pub inline fn Addition.radix(self) -> read Radix {
-  (@made_radix else panic("long parts were added")).value
+pub inline fn Addition.radix(self) -> read Radix { radix_of(@prime, @made_radix) }
+
+inline fn radix_of(prime: Prime, made: Box<Radix>?) -> read Radix {
+  if made is some(radix) { return radix.value }
+  words.common_radix(prime) else panic("a radix is made before long parts are added")
 }
 
 // This is Legendre's formula.
@@ -138,8 +141,11 @@ fn count_by_limbs(parts: Parts, prime: u64, enough: Int) -> Size {
 }
 
 simd fn Addition.count_long(edit self, parts: Parts, enough: Int) {
-  if @made_radix is none { @made_radix = Box.of(Radix(@prime)) }
-  radix = (@made_radix else panic("it was just made")).value
+  if words.common_radix(@prime) is none and @made_radix is none {
+    @made_radix = Box.of(Radix(@prime))
+  }
+
+  radix = radix_of(@prime, @made_radix)
   @stand_in = none
 
   // Each part after the first usually carries at about half of the places.

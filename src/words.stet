@@ -4,6 +4,7 @@
 // first. If `middle` is taken from a word, its digits run from -(p - 1) / 2 to (p - 1) / 2.
 // Dropping low digits is then rounding to the nearest, which a fused multiply-add does by itself.
 
+import arrays
 import hint
 import ./parts { bits_at, chunk_bits }
 import ./primes { Prime }
@@ -21,8 +22,18 @@ const group_rows = 10
 // A sum of such products is split into a multiple of 2^47 and a rest, which are each exact.
 const splitter = rounder * F64(1 << 47)
 
+// These primes' radixes are constants, and each has a matrix that converts a group of rows.
+const common_primes = [3, 5, 7, 11, 13]
+const common_radixes = arrays.map(common_primes, prime => Radix(prime))
+const matrices: List<Row> = common_radixes.flat_map(radix => radix.make_matrix())
+
+// A chunk is smaller than these primes' words, so a row of chunks adds nothing to higher rows of
+// words.
+const matrix_rows = lanes * group_rows * (group_rows + 1) / 2
+
 pub data Radix {
   prime: Prime,
+  common_at: Int?,  // This is its position among the common primes.
   digits_per_word: Int,
   word_base: Int,  // This is the prime to the power `digits_per_word`.
   base: F64,       // So is this.
@@ -72,6 +83,7 @@ pub simd fn Radix.new(prime: Prime) -> Radix {
 
   Radix {
     prime,
+    common_at: common_primes.find(prime),
     digits_per_word: digits,
     word_base,
     base,
@@ -82,6 +94,32 @@ pub simd fn Radix.new(prime: Prime) -> Radix {
     place_reciprocals,
     weights,
   }
+}
+
+// Returns the prime's radix, if that's a constant.
+pub inline fn common_radix(prime: Prime) -> read Radix? {
+  if prime > 13 { return none }
+  common_radixes[[0, 0, 1, 2, 0, 3, 4][prime / 2]]
+}
+
+// For each row of words in turn, this lists what each chunk is worth there, beginning with the
+// first row of chunks that reaches it. The words are centered on zero.
+fn Radix.make_matrix(self) -> List<Row> {
+  var worths = List<[Row; group_rows]>(), worth = [rows.zeros; group_rows]
+  worth[0][0] = 1.0
+  for _ in 0..group_rows * lanes {
+    worths.push(worth)
+    var carry = i128(@word_base / 2)
+    for edit row in worth {
+      for edit word in row {
+        sum = (i128(whole(word)) << chunk_bits) + carry
+        word = F64(Int(sum.floor_mod(@word_base)) - @word_base / 2)
+        carry = sum.floor_div(@word_base) + @word_base / 2
+      }
+    }
+  }
+
+  List.filled_by(group_rows, at => worths[at * lanes..].map(chunk => chunk[at])).flatten()
 }
 
 // Returns the lowest word of a number, from its chunks.
@@ -152,8 +190,48 @@ pub inline fn Radix.short_words(self, number: F64) -> Row {
 
 // Fills `words` with the lowest words of a number, from its chunks.
 pub simd fn Radix.convert(self, chunks: [Row], edit words: [Row]) {
-  @convert_by_pieces(chunks, edit words)
+  if @common_at is some(at) and words.size <= chunks.size <= group_rows {
+    @convert_by_matrix(matrices[at * matrix_rows..][..matrix_rows], chunks, edit words)
+  } else {
+    @convert_by_pieces(chunks, edit words)
+  }
+
   _ = @settle(edit words)
+}
+
+// Adds up what each chunk is worth. The words are left below 2^53 in size.
+inline fn Radix.convert_by_matrix(self, matrix: [Row], chunks: [Row], edit words: [Row]) {
+  require words.size <= chunks.size <= group_rows, matrix.size == matrix_rows
+
+  var below = rows.zeros, start = 0
+  for at, edit word_row in words {
+    reaching = chunks[at..]
+    worths = matrix[start..][..reaching.size * lanes]
+    start += (group_rows - at) * lanes
+
+    // With four sums, no product has to wait for the one before.
+    var high = [[splitter; lanes]; 4], low = [rows.zeros; 4]
+    for row_at, row in reaching {
+      block = worths[row_at * lanes..][..lanes]
+      for lane in 0..lanes {
+        for k in 0..lanes {
+          add_product(edit high[lane % 4][k], edit low[lane % 4][k], row[lane], block[lane][k])
+        }
+      }
+    }
+
+    var excess = rows.zeros, left = rows.zeros
+    for k in 0..lanes {
+      (excess[k], left[k]) = @divide(
+        (high[0][k] - 2.0 * splitter + high[1][k]) + (high[2][k] - 2.0 * splitter + high[3][k]),
+        (low[0][k] + low[1][k]) + (low[2][k] + low[3][k]),
+      )
+    }
+
+    incoming = shifted_up(excess, below)
+    for k in 0..lanes { word_row[k] = left[k] + incoming[k] }
+    below = excess
+  }
 }
 
 // This is Horner's rule, with all the words multiplied at once. Each hands its excess to the next,

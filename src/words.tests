@@ -108,3 +108,24 @@ test "the windows match repeated division, at every width" (limbs: [u64; 8], str
     }
   }
 }
+
+test "each common prime has its own radix" {
+  for prime in [3, 5, 7, 11, 13, 17, 19] {
+    expect common_radix(prime)?.prime == if prime <= 13 { some(prime) } else { none }
+  }
+}
+
+test "a matrix's sums are exact even where its words all have one sign" {
+  radix = Radix(each(common_primes))
+  matrix = radix.make_matrix()
+  for (k, sign) in [(0, 1.0), (0, -1.0), (5, 1.0), (7, -1.0)] {
+    var number = nat(1).shl(group_rows * lanes * chunk_bits - 1)
+    for at, worths in matrix[..group_rows * lanes - 1] {
+      if worths[k] * sign > 0.0 {
+        number = number.add(nat((1 << chunk_bits) - 1).shl(at * chunk_bits))
+      }
+    }
+
+    expect_conversion(radix, number, group_rows)
+  }
+}
