@@ -1,6 +1,7 @@
 // Tables of factorials with a prime removed.
 
 import ./carries { Addition }
+import ./checkpoints { Checkpoints }
 import ./logarithms { Logarithms }
 import ./modular { Positive, max_narrow_modulus }
 import ./parts { Parts }
@@ -31,7 +32,7 @@ pub fn Shape.covers(self, other: Shape) -> Bool {
 }
 
 // The table for powers of 2 is a constant, in twos.stet.
-type Contents = built_in | products(Products) | logarithms(Logarithms)
+type Contents = built_in | products(Products) | logarithms(Logarithms) | checkpoints(Checkpoints)
 
 pub type Table { pub readonly shape: Shape, contents: Contents }
 
@@ -45,6 +46,10 @@ fn build(shape: Shape) -> Contents {
   power = shape.power
   if power.prime == 2 { return :built_in }
   if shape.size == power.value and power.value > products.max_tiny_size {
+    if power.exponent == 1 and power.prime >= checkpoints.min_prime and shape.is_narrow() {
+      return :checkpoints(Checkpoints(power.prime))
+    }
+
     if logarithms.low_digits_for(power) is some(digits) {
       return :logarithms(Logarithms(power, digits))
     }
@@ -58,6 +63,7 @@ fn Table.bytes(self) -> Size {
     :built_in => 0
     :products(held) => held.bytes()
     :logarithms(held) => held.bytes()
+    :checkpoints(held) => held.bytes()
   }
 }
 
@@ -70,6 +76,11 @@ pub inline fn Table.ratio(edit self, power: PrimePower, parts: Parts, addition: 
       held.small_ratio(small, power)
     } else {
       held.long_ratio(addition.radix(), addition.columns, power)
+    }
+    :checkpoints(held) => if addition.small(parts) is some(small) {
+      held.small_ratio(small)
+    } else {
+      held.long_ratio(addition.radix(), addition.columns)
     }
     :logarithms(held) => if addition.small(parts) is some(small) {
       held.small_ratio(small)

@@ -1,0 +1,31 @@
+import random
+import ../tests/plain { Factorials }
+import ../tests/samples { parts_of }
+import ./carries { Addition }
+import ./primes { PrimePower }
+import ./products
+
+test "checkpoints give every entry of the plain table" {
+  prime = each(8209, 8219, 8221, 8231, 8263, 8273, 65_537)
+  checkpoints = Checkpoints(prime)
+  products.each_entry(PrimePower(prime, 1), prime, (digit, entry) => {
+    var own: u64 = 1, other: u64 = 1
+    checkpoints.multiply(edit own, edit other, digit)
+    expect own == entry * other % u64(prime)
+  })
+
+  expect checkpoints.bytes() < prime / 3
+}
+
+test "long parts match the slow version" {
+  prime = each(8209, 8219, 65_537, 70_001)
+  (checkpoints, slow) = (Checkpoints(prime), Factorials(prime, prime))
+  var rng = random.new(prime), addition = Addition(prime, 1)
+  for _ in 0..10 {
+    numbers =
+      List.filled_by(2 + rng.below(3), _ => samples.random_part(edit rng, 100 + rng.below(900)))
+    carries = addition.count_carries(parts_of(numbers), Int.max_value())
+    ratio = Int(checkpoints.long_ratio(addition.radix(), addition.columns))
+    expect (carries, if carries % 2 == 0 { ratio } else { prime - ratio }) == slow.split(numbers)
+  }
+}
