@@ -93,31 +93,42 @@ pub simd fn Checkpoints.long_ratio(self, radix: Radix, columns: Columns) -> u64 
   middle = F64(@prime.value / 2)
   var own = [1.0; lanes], other = [1.0; lanes]
   for at in 0..columns.count() {
-    radix.each_window(columns.number(at), 1, 1, centered => {
-      var folded = rows.zeros, kept_at = rows.zeros, values = rows.zeros, indexes = [u32(0); lanes]
-      for k in 0..lanes {
-        folded[k] = middle - centered[k].abs()
-        kept_at[k] = (folded[k] / F64(spacing)).floor()
-        indexes[k] = rows.low_bits(kept_at[k], 0.0)
-      }
-
-      for k in 0..lanes { values[k] = F64(@factorials[Int(indexes[k])]) }
-      for step in 1..spacing {
+    number = columns.number(at)
+    for row_at in 0..number.size {
+      radix.each_window(number, row_at, 1, 1, centered => {
+        var folded = rows.zeros
+        var kept_at = rows.zeros
+        var values = rows.zeros
+        var indexes = [u32(0); lanes]
         for k in 0..lanes {
-          factor = kept_at[k].mul_add(F64(spacing), F64(step))
-          values[k] =
-            mul_mod(values[k], if factor <= folded[k] { factor } else { 1.0 }, modulus, reciprocal)
+          folded[k] = middle - centered[k].abs()
+          kept_at[k] = (folded[k] / F64(spacing)).floor()
+          indexes[k] = rows.low_bits(kept_at[k], 0.0)
         }
-      }
 
-      for k in 0..lanes {
-        is_even = (folded[k] / 2.0).floor() * 2.0 == folded[k]
-        signed = if is_even { values[k] } else { -values[k] }
-        own[k] = mul_mod(own[k], if centered[k] > 0.0 { 1.0 } else { signed }, modulus, reciprocal)
-        other[k] =
-          mul_mod(other[k], if centered[k] > 0.0 { -values[k] } else { 1.0 }, modulus, reciprocal)
-      }
-    })
+        for k in 0..lanes { values[k] = F64(@factorials[Int(indexes[k])]) }
+        for step in 1..spacing {
+          for k in 0..lanes {
+            factor = kept_at[k].mul_add(F64(spacing), F64(step))
+            values[k] = mul_mod(
+              values[k],
+              if factor <= folded[k] { factor } else { 1.0 },
+              modulus,
+              reciprocal,
+            )
+          }
+        }
+
+        for k in 0..lanes {
+          is_even = (folded[k] / 2.0).floor() * 2.0 == folded[k]
+          signed = if is_even { values[k] } else { -values[k] }
+          own[k] =
+            mul_mod(own[k], if centered[k] > 0.0 { 1.0 } else { signed }, modulus, reciprocal)
+          other[k] =
+            mul_mod(other[k], if centered[k] > 0.0 { -values[k] } else { 1.0 }, modulus, reciprocal)
+        }
+      })
+    }
 
     // From here on, a number's own side is the denominator.
     if at == 0 { (own, other) = (other, own) }

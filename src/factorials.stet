@@ -7,6 +7,7 @@ import ./modular { Positive, max_narrow_modulus }
 import ./parts { Parts }
 import ./primes { PrimePower }
 import ./products { Products }
+import ./tiny { Tiny }
 
 // Describes a table, so that its cost is known before it's built.
 pub data Shape { power: PrimePower, size: Positive } where size <= power.value
@@ -32,7 +33,12 @@ pub fn Shape.covers(self, other: Shape) -> Bool {
 }
 
 // The table for powers of 2 is a constant, in twos.stet.
-type Contents = built_in | products(Products) | logarithms(Logarithms) | checkpoints(Checkpoints)
+type Contents =
+  | built_in
+  | products(Products)
+  | logarithms(Logarithms)
+  | checkpoints(Checkpoints)
+  | tiny(Tiny)
 
 pub type Table { pub readonly shape: Shape, contents: Contents }
 
@@ -45,7 +51,8 @@ pub fn Table.new(shape: Shape) -> Table {
 fn build(shape: Shape) -> Contents {
   power = shape.power
   if power.prime == 2 { return :built_in }
-  if shape.size == power.value and power.value > products.max_tiny_size {
+  if shape.size == power.value {
+    if power.value <= tiny.max_size { return :tiny(Tiny(power)) }
     if power.exponent == 1 and power.prime >= checkpoints.min_prime and shape.is_narrow() {
       return :checkpoints(Checkpoints(power.prime))
     }
@@ -63,6 +70,7 @@ fn Table.bytes(self) -> Size {
     :built_in => 0
     :products(held) => held.bytes()
     :logarithms(held) => held.bytes()
+    :tiny(held) => held.bytes()
     :checkpoints(held) => held.bytes()
   }
 }
@@ -78,6 +86,11 @@ pub inline fn Table.ratio(edit self, power: PrimePower, parts: Parts, addition: 
       held.long_ratio(addition.radix(), addition.columns, power)
     }
     :checkpoints(held) => if addition.small(parts) is some(small) {
+      held.small_ratio(small)
+    } else {
+      held.long_ratio(addition.radix(), addition.columns)
+    }
+    :tiny(held) => if addition.small(parts) is some(small) {
       held.small_ratio(small)
     } else {
       held.long_ratio(addition.radix(), addition.columns)

@@ -10,8 +10,8 @@ test "a table is no longer than its arguments or its power call for" {
   expect shape_for(7, 2, u64.max_value()).size == 49
 }
 
-test "a shape tells the bytes that its table takes" {
-  shape = shape_for(3, each(3, 20, 21), 100)
+test "a shape tells the bytes that a plain table takes" {
+  shape = shape_for(3, each(5, 20, 21), 100)
   expect shape.bytes() == Table(shape).bytes()
 }
 

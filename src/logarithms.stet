@@ -12,7 +12,7 @@ import ./modular { Ring, max_narrow_modulus }
 import ./primes { PrimePower }
 import ./products
 import ./rows { lanes }
-import ./words { Radix }
+import ./words { Radix, max_places }
 
 // Both pieces of a window fit in 16 bits.
 const piece_limit = 1 << 16
@@ -23,8 +23,20 @@ const max_block_size = 1 << 15
 // Building an entry takes about as long as reading this many.
 const reads_per_build = 16
 
-// The logarithm is constant + cycle * (linear * a + square * a^2).
-data Entry { constant: u32, linear: u16, square: u16 }
+// Windows are cut out of the words, and then looked up, this many rows at a time.
+const max_batch = 64
+
+// The logarithm is constant + cycle * (linear * a + square * a^2). The three share a u64, so that a
+// row of entries can be fetched and then taken apart together.
+type Entry = u64
+
+inline fn pack(constant: u32, linear: u16, square: u16) -> Entry {
+  u64(constant) | (u64(linear) << 32) | (u64(square) << 48)
+}
+
+inline fn unpack(entry: Entry) -> (Int, Int, Int) {
+  (Int(entry % (1 << 32)), Int((entry >> 32) % piece_limit), Int(entry >> 48))
+}
 
 // Each entry covers `stride` places, and is chosen by `low_digits` digits.
 type Level { stride: Int, low_digits: Int, step: Divisor, size: Divisor, entries: List<Entry> }
@@ -83,7 +95,7 @@ pub fn Logarithms.new(power: PrimePower, low_digits: Int) -> Logarithms {
     count = high.remainder(Int(series(left, ring, size) * per_cycle) + high.value - 1)
     cycles[window] = u16(count)
     if window < size.value {
-      entries.push(Entry { constant: u32(exponent + cycle.value * count), linear: 0, square: 0 })
+      entries.push(pack(u32(exponent + cycle.value * count), 0, 0))
     }
   })
 
@@ -92,8 +104,8 @@ pub fn Logarithms.new(power: PrimePower, low_digits: Int) -> Logarithms {
     (at_0, at_1, at_2) =
       (Int(cycles[b]), Int(cycles[b + size.value]), Int(cycles[b + 2 * size.value]))
     square = high.remainder((at_2 + 2 * (high.value - at_1) + at_0) * (high.value / 2 + 1))
-    entry.square = u16(square)
-    entry.linear = u16(high.remainder(at_1 + 2 * high.value - at_0 - square))
+    linear = high.remainder(at_1 + 2 * high.value - at_0 - square)
+    entry |= pack(0, u16(linear), u16(square))
   }
 
   best_stride = best_stride_for(power, low_digits)
@@ -111,7 +123,7 @@ pub fn Logarithms.new(power: PrimePower, low_digits: Int) -> Logarithms {
 }
 
 // Returns a number whose powers are all the units, modulo every power of the prime.
-fn find_generator(prime: Int) -> u64 {
+pub fn find_generator(prime: Int) -> u64 {
   (ring, square_ring) = (Ring(prime), Ring(prime * prime))
   factors = primes.factor(prime - 1)
   for candidate in 2..square_ring.modulus {
@@ -161,19 +173,16 @@ fn Logarithms.lengthen(edit self) {
     // At each place, the first level's a is `offset` plus `scale` times this one's.
     var constant = 0, cycles = 0, linear = 0, square = 0, rest = low, scale = top_scale
     for _ in 0..@best_stride {
-      (entry, offset) = (@level.entries[@level.size.remainder(rest)], @level.size.quotient(rest))
-      constant += entry.constant
-      cycles += offset * (entry.linear + offset * entry.square)
-      linear += scale * (entry.linear + 2 * offset * entry.square)
-      square += scale * scale * entry.square
+      (own_constant, own_linear, own_square) = unpack(@level.entries[@level.size.remainder(rest)])
+      offset = @level.size.quotient(rest)
+      constant += own_constant
+      cycles += offset * (own_linear + offset * own_square)
+      linear += scale * (own_linear + 2 * offset * own_square)
+      square += scale * scale * own_square
       (rest, scale) = (prime.quotient(rest), prime.quotient(scale))
     }
 
-    Entry {
-      constant: u32(@fold(constant, cycles)),
-      linear: u16(high.remainder(linear)),
-      square: u16(high.remainder(square)),
-    }
+    pack(u32(@fold(constant, cycles)), u16(high.remainder(linear)), u16(high.remainder(square)))
   })
 
   low_digits = @level.low_digits + @best_stride - 1
@@ -201,9 +210,9 @@ inline fn Logarithms.ratio(self, above: Int, below: Int) -> u64 {
 
 // Adds the entry for this number's lowest window, modulo the order.
 inline fn Logarithms.add(self, logarithm: Int, number: Int) -> Int {
-  entry = @level.entries[@level.size.remainder(number)]
+  (constant, linear, square) = unpack(@level.entries[@level.size.remainder(number)])
   a = @high.remainder(@level.size.quotient(number))
-  @fold(logarithm + entry.constant, a * (entry.linear + a * entry.square))
+  @fold(logarithm + constant, a * (linear + a * square))
 }
 
 // Returns the product of G at the total's windows, divided by that at the parts'.
@@ -229,32 +238,60 @@ pub fn Logarithms.long_ratio(edit self, radix: Radix, columns: Columns) -> u64 {
 }
 
 simd fn Logarithms.read_columns(self, radix: Radix, columns: Columns) -> u64 {
-  size = @level.size.value
-  (per_size, spread) = (1.0 / F64(size), F64(piece_limit - size))
-  middle = F64(@high.value / 2 * piece_limit + size / 2)
+  (size, per_size) = (F64(@level.size.value), 1.0 / F64(@level.size.value))
+  (low_middle, high_middle) = (F64(@level.size.value / 2), F64(@high.value / 2))
   width = @level.stride - 1 + @power.exponent
 
-  var above = 0, logarithm = 0
+  // Each window is cut into b and a, and they're looked up a batch at a time.
+  var lows = [[u32(0); lanes]; max_batch], highs = [[u32(0); lanes]; max_batch]
+  var count = 0, above = 0, logarithm = 0
   for at in 0..columns.count() {
-    radix.each_window(columns.number(at), @level.stride, width, centered => {
-      // This puts a in the high half of each lane, and b in the low.
-      var pieces = [u32(0); lanes], constant = 0, cycles = 0
-      for k in 0..lanes {
-        pieces[k] =
-          rows.low_bits(rows.nearest(centered[k], per_size).mul_add(spread, centered[k]), middle)
-      }
+    number = columns.number(at)
+    for row_at in 0..number.size {
+      radix.each_window(number, row_at, @level.stride, width, centered => {
+        var low = [u32(0); lanes], high = [u32(0); lanes]
+        for k in 0..lanes {
+          quotient = rows.nearest(centered[k], per_size)
+          low[k] = rows.low_bits(quotient.mul_add(-size, centered[k]), low_middle)
+          high[k] = rows.low_bits(quotient, high_middle)
+        }
 
-      for k in 0..lanes {
-        (entry, a) = (@level.entries[Int(pieces[k] % piece_limit)], Int(pieces[k] / piece_limit))
-        constant += entry.constant
-        cycles += a * (entry.linear + a * entry.square)
-      }
+        (lows[count], highs[count]) = (low, high)
+        count += 1
+      })
 
-      logarithm = @fold(logarithm + constant, cycles)
-    })
+      is_last = row_at + 1 == number.size and (at == 0 or at + 1 == columns.count())
+      if is_last or count > max_batch - max_places {
+        (logarithm, count) = (@add_all(logarithm, lows[..count], highs[..count]), 0)
+      }
+    }
 
     if at == 0 { (above, logarithm) = (logarithm, 0) }
   }
 
   @ratio(above, logarithm)
+}
+
+inline fn Logarithms.add_all(
+  self,
+  logarithm: Int,
+  lows: [[u32; lanes]],
+  highs: [[u32; lanes]],
+) -> Int {
+  require lows.size <= max_batch, highs.size == lows.size
+
+  entries = @level.entries[..]
+  var constants = [u64(0); lanes], cycles = [u64(0); lanes]
+  for at in 0..lows.size {
+    var fetched = [u64(0); lanes]
+    for k in 0..lanes { fetched[k] = entries[Int(lows[at][k])] }
+    for k in 0..lanes {
+      (constant, linear, square) = unpack(fetched[k])
+      a = Int(highs[at][k] % piece_limit)
+      constants[k] += u64(constant)
+      cycles[k] += u64(a * (linear + a * square))
+    }
+  }
+
+  @fold(logarithm + rows.sum_integers(constants), rows.sum_integers(cycles))
 }

@@ -7,12 +7,6 @@ import ./primes { PrimePower }
 import ./rows { Row, lanes, whole }
 import ./words { Radix }
 
-// A table of this many bytes is read by a shuffle.
-pub const max_tiny_size = 64
-
-// This many entries of such a table can be multiplied by a residue before it's reduced again.
-const tiny_batch = 7
-
 type Entries = narrow(List<u32>) | wide(List<u64>)
 
 // Entry i is G(i) modulo the power, for the G of unit.stet.
@@ -91,32 +85,13 @@ pub fn Products.small_ratio(self, small: Small, power: PrimePower) -> u64 {
 // The same, for long parts.
 pub simd fn Products.long_ratio(self, radix: Radix, columns: Columns, power: PrimePower) -> u64 {
   ring = Ring(power.value)
-  var tiny = [u8(0); max_tiny_size]
-  if power.value <= max_tiny_size {
-    for window in 0..power.value { tiny[window] = u8(ring.reduce(@entry(window))) }
-  }
-
   (modulus, reciprocal) = (F64(power.value), 1.0 / F64(power.value))
   middle = F64(power.value / 2)
   var products = [1.0; lanes], above: u64 = 1
   for at in 0..columns.count() {
-    if power.value <= max_tiny_size {
-      var room = tiny_batch
-      radix.each_window(columns.number(at), 1, power.exponent, centered => {
-        for k in 0..lanes {
-          products[k] *= F64(tiny[Int(rows.low_bits(centered[k], middle) % max_tiny_size)])
-        }
-
-        room -= 1
-        if room == 0 {
-          for k in 0..lanes { products[k] = rows.reduce(products[k], modulus, reciprocal) }
-          room = tiny_batch
-        }
-      })
-
-      for k in 0..lanes { products[k] = rows.reduce(products[k], modulus, reciprocal) }
-    } else {
-      radix.each_window(columns.number(at), 1, power.exponent, centered => {
+    number = columns.number(at)
+    for row_at in 0..number.size {
+      radix.each_window(number, row_at, 1, power.exponent, centered => {
         var entries = rows.zeros
         for k in 0..lanes {
           entries[k] = F64(Int(ring.reduce(@entry(whole(centered[k] + middle)))))

@@ -45,6 +45,12 @@ pub inline fn sum(row: Row) -> F64 {
   twos[0] + twos[1]
 }
 
+pub inline fn sum_integers(row: [u64; lanes]) -> Int {
+  var total: u64 = 0
+  for k in 0..lanes { total += row[k] }
+  Int(total)
+}
+
 // Returns the number nearest to zero that's congruent to x.
 pub inline fn reduce(x: F64, modulus: F64, reciprocal: F64) -> F64 {
   nearest(x, reciprocal).mul_add(-modulus, x)

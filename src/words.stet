@@ -14,7 +14,8 @@ pub const max_word_base = 1 << 48
 
 // A word has at most 30 digits, which is in base 3.
 const place_rows = 4
-const max_places = place_rows * lanes
+pub const max_places = place_rows * lanes
+pub type Place = Int where 0 <= it <= 30
 
 // The products of this many rows of chunks can be added up before they're reduced.
 const group_rows = 10
@@ -34,16 +35,16 @@ const matrix_rows = lanes * group_rows * (group_rows + 1) / 2
 pub data Radix {
   prime: Prime,
   common_at: Int?,  // This is its position among the common primes.
-  digits_per_word: Int,
+  digits_per_word: Place,
   word_base: Int,  // This is the prime to the power `digits_per_word`.
   base: F64,       // So is this.
   reciprocal: F64,
-  middle: F64,                           // This is the word whose digits are all (p - 1) / 2.
-  row_bits: Int,                         // A row of words can hold any number of this many bits.
-  places: [F64; max_places],             // These are 1, p, p^2 and so on, up to the base.
-  place_reciprocals: [Row; place_rows],  // These are 1 / p, 1 / p^2 and so on.
-  weights: [Row; group_rows + 1],        // What each chunk is worth, modulo the base.
-} where 1 <= digits_per_word < max_places and 3 <= word_base <= max_word_base and row_bits >= 1
+  middle: F64,  // This is the word whose digits are all (p - 1) / 2.
+  row_bits: Int,  // A row of words can hold any number of this many bits.
+  places: [F64; max_places],  // These are 1, p, p^2 and so on, up to the base.
+  place_reciprocals: [F64; max_places + 1],  // These are 1 over each, and then zeros.
+  weights: [Row; group_rows + 1],  // What each chunk is worth, modulo the base.
+} where digits_per_word >= 1 and 3 <= word_base <= max_word_base and row_bits >= 1
 
 pub fn digits_per_word(prime: Prime) -> Int {
   var digits = 1, power: Int = prime
@@ -61,11 +62,10 @@ pub simd fn Radix.new(prime: Prime) -> Radix {
 
   digits = digits_per_word(prime)
   word_base = prime.pow(digits)
-  var place_reciprocals = [rows.zeros; place_rows], places = [1.0; max_places], power = 1.0
-  for place in 0..digits {
+  var places = [0.0; max_places], place_reciprocals = [0.0; max_places + 1], power = 1.0
+  for place in 0..=digits {
+    (places[place], place_reciprocals[place]) = (power, 1.0 / power)
     power *= F64(prime)
-    places[place + 1] = power
-    place_reciprocals[place / lanes][place % lanes] = 1.0 / power
   }
 
   (base, reciprocal) = (F64(word_base), 1.0 / F64(word_base))
@@ -167,17 +167,10 @@ inline fn Radix.divide(self, high: F64, low: F64) -> (F64, F64) {
   (quotient, quotient.mul_add(-@base, high) + low)
 }
 
-// Returns 1 / p^place.
-inline fn Radix.place_reciprocal(self, place: Int) -> F64 {
-  require 1 <= place <= max_places
-
-  @place_reciprocals[(place - 1) / lanes][(place - 1) % lanes]
-}
-
 // Returns whether adding to a word leaves its top digits alone, and doesn't carry out of it.
 pub inline fn Radix.keeps_top(self, word: F64, added: F64, top_digits: Size) -> Bool {
   if top_digits >= @digits_per_word { return false }
-  reciprocal = @place_reciprocal(@digits_per_word - top_digits)
+  reciprocal = @place_reciprocals[@digits_per_word - top_digits]
   nearest(word + added - @middle, reciprocal) == nearest(word - @middle, reciprocal)
 }
 
@@ -303,7 +296,7 @@ pub inline fn Radix.digit_sum(self, words: [Row]) -> i128 {
       for k in 0..lanes { centered[k] = row[k] - @middle }
       for place in 0..@digits_per_word - 1 by 4 {
         for offset in 0..4 {
-          reciprocal = @place_reciprocals[place / lanes][place % lanes + offset]
+          reciprocal = @place_reciprocals[1 + place + offset]
           for k in 0..lanes {
             quotients[offset][k] = centered[k].mul_add(reciprocal, quotients[offset][k])
           }
@@ -325,40 +318,49 @@ pub inline fn Radix.digit_sum(self, words: [Row]) -> i128 {
 }
 
 // A number has a *window* at each place: the `width` digits from that place up, read as a number.
-// This visits the windows at every `stride`th place of each word, a row at a time, and centers them
-// by taking p^width / 2 from each.
-pub inline fn Radix.each_window(self, words: [Row], stride: Int, width: Int, visit: fn(Row)) {
+// This visits the windows at every `stride`th place of the words in one row, and centers them by
+// taking p^width / 2 from each.
+pub inline fn Radix.each_window(
+  self,
+  words: [Row],
+  at: Size,
+  stride: Place,
+  width: Place,
+  visit: fn(Row),
+) {
   require stride >= 1, 1 <= width <= @digits_per_word
 
-  for at, row in words {
-    above = words.get(at + 1) else rows.zeros
-    var own = rows.zeros, next = rows.shifted_down(row, above)
-    for k in 0..lanes { (own[k], next[k]) = (row[k] - @middle, next[k] - @middle) }
+  (row, above) = (words[at], words.get(at + 1) else rows.zeros)
+  var own = rows.zeros, next = rows.shifted_down(row, above), windows = rows.zeros
+  for k in 0..lanes { (own[k], next[k]) = (row[k] - @middle, next[k] - @middle) }
 
-    var high = copy own, place = 0
-    loop {
-      decreases @digits_per_word - place
+  var place = 0
+  window_base = @places[width]
+  while place + width <= @digits_per_word {
+    decreases @digits_per_word - place
 
-      var windows = rows.zeros
-      if place + width <= @digits_per_word {
-        (end, scale) = (@place_reciprocal(place + width), -@places[width])
-        for k in 0..lanes { windows[k] = nearest(own[k], end).mul_add(scale, high[k]) }
-      } else {
-        // The window takes the low digits of the next word.
-        taken = place + width - @digits_per_word
-        (modulus, reciprocal) = (@places[taken], @place_reciprocal(taken))
-        scale = @places[@digits_per_word - place]
-        for k in 0..lanes {
-          windows[k] = rows.reduce(next[k], modulus, reciprocal).mul_add(scale, high[k])
-        }
-      }
-
-      visit(windows)
-      place += stride
-      if place >= @digits_per_word { break }
-      start = @place_reciprocal(place)
-      for k in 0..lanes { high[k] = nearest(own[k], start) }
+    (start, end) = (@place_reciprocals[place], @place_reciprocals[place + width])
+    for k in 0..lanes {
+      windows[k] = nearest(own[k], end).mul_add(-window_base, nearest(own[k], start))
     }
+
+    visit(windows)
+    place += stride
+  }
+
+  // These windows take the low digits of the next word.
+  while place < @digits_per_word {
+    decreases @digits_per_word - place
+
+    taken = place + width - @digits_per_word
+    (start, scale) = (@place_reciprocals[place], @places[@digits_per_word - place])
+    (modulus, reciprocal) = (@places[taken], @place_reciprocals[taken])
+    for k in 0..lanes {
+      windows[k] = rows.reduce(next[k], modulus, reciprocal).mul_add(scale, nearest(own[k], start))
+    }
+
+    visit(windows)
+    place += stride
   }
 }
 
@@ -375,7 +377,7 @@ pub inline fn WordSum.add(edit self, radix: Radix, word: F64) {
   sum = @total + word
   for at in 0..place_rows {
     for k in 0..lanes {
-      reciprocal = radix.place_reciprocals[at][k]
+      reciprocal = radix.place_reciprocals[1 + at * lanes + k]
       var count = (-radix.middle).mul_add(reciprocal, @carries[at][k])
       count = (radix.middle - word).mul_add(reciprocal, count)
       count = (radix.middle - @total).mul_add(reciprocal, count)

@@ -88,23 +88,21 @@ test "the windows match repeated division, at every width" (limbs: [u64; 8], str
     digits = plain_words(number, prime, (3 * lanes + 1) * radix.digits_per_word)
     step = 1 + Int(stride) % 6
     for width in 1..=radix.digits_per_word {
-      var row_at = 0, place = 0
-      radix.each_window(words, step, width, centered => {
-        start = (row_at * lanes + 7) * radix.digits_per_word + place
-        for k in [Int(stride) % 7, 7] {
-          var expected = 0
-          for digit in reverse digits[start - (7 - k) * radix.digits_per_word..][..width] {
-            expected = expected * prime + digit
+      for at in 0..3 {
+        var place = 0
+        radix.each_window(words, at, step, width, centered => {
+          for k in [Int(stride) % 7, 7] {
+            var expected = 0
+            start = (at * lanes + k) * radix.digits_per_word + place
+            for digit in reverse digits[start..][..width] { expected = expected * prime + digit }
+            expect whole(centered[k]) + prime.pow(width) / 2 == expected
           }
 
-          expect whole(centered[k]) + prime.pow(width) / 2 == expected
-        }
+          place += step
+        })
 
-        place += step
-        if place >= radix.digits_per_word { (row_at, place) = (row_at + 1, 0) }
-      })
-
-      expect row_at == 3
+        expect place == radix.digits_per_word.round_up(step)
+      }
     }
   }
 }
