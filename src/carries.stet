@@ -4,6 +4,7 @@
 // Most questions are settled by the parts' lowest words, so those are tried first, and then more
 // and more rows of words.
 
+import hint
 import ./divisor { Divisor }
 import ./parts as chunked { Parts, chunk_bits }
 import ./primes { Exponent, Prime }
@@ -149,24 +150,34 @@ simd fn Addition.count_long(edit self, parts: Parts, enough: Int) {
   @stand_in = none
 
   // Each part after the first usually carries at about half of the places.
-  usual_carries = (parts.count() - 1) * radix.digits_per_word
-  var row_count = enough / usual_carries / 3 + 1
-  if parts.long_count() == 1 or enough <= usual_carries {
+  if parts.long_count() == 1 or enough <= (parts.count() - 1) * radix.digits_per_word {
     first = radix.low_word(parts.long(0))
     var sum = WordSum(first)
     for at in 1..parts.long_count() { sum.add(radix, radix.low_word(parts.long(at))) }
     for part in parts.short { sum.add(radix, radix.reduce(F64(part))) }
-    (@carries, @low_total) = (sum.count_carries(), whole(sum.total))
+    @carries = sum.count_carries()
     if @carries >= enough { return }
 
     if parts.long_count() == 1 and radix.keeps_top(first, F64(parts.short_total), @width - 1) {
-      @stand_in = whole(first)
+      (@stand_in, @low_total) = (whole(first), whole(sum.total))
       return
     }
 
     // Parts that don't carry at all in many places were probably chosen not to.
-    if @carries == 0 and radix.digits_per_word >= 8 { row_count = growth }
+    @count_by_rows(
+      parts,
+      enough,
+      if @carries == 0 and radix.digits_per_word >= 8 { growth } else { 1 },
+    )
+  } else {
+    @count_by_rows(parts, enough, 1)
   }
+}
+
+simd fn Addition.count_by_rows(edit self, parts: Parts, enough: Int, least_rows: Size) {
+  hint.no_inline()
+  radix = radix_of(@prime, @made_radix)
+  likely_rows = enough / (3 * (parts.count() - 1) * radix.digits_per_word) + 1
 
   // The other parts and their carries usually end within these rows.
   other_bits = if parts.long_count() > 1 {
@@ -176,7 +187,7 @@ simd fn Addition.count_long(edit self, parts: Parts, enough: Int) {
   }
 
   all_rows = parts.total_bits.ceil_div(radix.row_bits)
-  row_count = min(row_count, other_bits / radix.row_bits + 2)
+  var row_count = min(max(likely_rows, least_rows), other_bits / radix.row_bits + 2)
   loop {
     decreases all_rows - row_count
 

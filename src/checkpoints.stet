@@ -12,6 +12,9 @@ import ./words { Radix }
 pub const min_prime = 1 << 13
 
 const spacing = 8
+
+// This many rows are built side by side, since each step of a row waits for the last.
+const tile_rows = 4
 const lane_numbers: Row = [0.0, 1.0, 2.0, 3.0, 4.0, 5.0, 6.0, 7.0]
 
 pub type Checkpoints { prime: Divisor, ring: Ring, factorials: List<u32> }
@@ -20,41 +23,50 @@ pub simd fn Checkpoints.new(prime: Prime) -> Checkpoints {
   require min_prime <= prime <= max_narrow_modulus
 
   (modulus, reciprocal) = (F64(prime), 1.0 / F64(prime))
-  row_count = (prime / 2 / spacing).ceil_div(lanes)
-  var factorials = List.filled(1 + row_count * lanes, u32(1)), before = 1.0
-  for at in 0..row_count {
+  tile_count = (prime / 2 / spacing).ceil_div(tile_rows * lanes)
+  var factorials = List.filled(1 + tile_count * tile_rows * lanes, u32(1)), before = 1.0
+  for tile in 0..tile_count {
     // If y is (x + 1)(x + 8), the pairs between those are y + 6, y + 10 and y + 12.
-    var blocks = rows.zeros
-    for k in 0..lanes {
-      x = F64(at * lanes * spacing) + lane_numbers[k] * F64(spacing)
-      y = mul_mod(x + 1.0, x + 8.0, modulus, reciprocal)
-      outer = mul_mod(y, y + 12.0, modulus, reciprocal)
-      blocks[k] = mul_mod(outer, y.mul_add(4.0, outer + 60.0), modulus, reciprocal)
+    var blocks = [rows.zeros; tile_rows]
+    for at in 0..tile_rows {
+      for k in 0..lanes {
+        x = (F64((tile * tile_rows + at) * lanes) + lane_numbers[k]) * F64(spacing)
+        y = mul_mod(x + 1.0, x + 8.0, modulus, reciprocal)
+        outer = mul_mod(y, y + 12.0, modulus, reciprocal)
+        blocks[at][k] = mul_mod(outer, y.mul_add(4.0, outer + 60.0), modulus, reciprocal)
+      }
     }
 
     // Each lane takes in the ones below it, and then the rows before.
     take_in<1>(edit blocks, modulus, reciprocal)
     take_in<2>(edit blocks, modulus, reciprocal)
     take_in<4>(edit blocks, modulus, reciprocal)
-    for k in 0..lanes { blocks[k] = mul_mod(blocks[k], before, modulus, reciprocal) }
-    before = blocks[lanes - 1]
+    for at in 0..tile_rows {
+      var row = rows.zeros
+      for k in 0..lanes { row[k] = mul_mod(blocks[at][k], before, modulus, reciprocal) }
+      before = row[lanes - 1]
 
-    edit filled = factorials[1 + at * lanes..][..lanes]
-    for k in 0..lanes {
-      filled[k] = rows.low_bits(if blocks[k] < 0.0 { blocks[k] + modulus } else { blocks[k] }, 0.0)
+      edit filled = factorials[1 + (tile * tile_rows + at) * lanes..][..lanes]
+      for k in 0..lanes {
+        filled[k] = u32.wrap(rows.low_bits(row[k], if row[k] < 0.0 { modulus } else { 0.0 }))
+      }
     }
   }
 
   Checkpoints { prime: Divisor(prime), ring: Ring(prime), factorials }
 }
 
-inline fn take_in<distance>(edit row: Row, modulus: F64, reciprocal: F64) {
-  var lower = rows.zeros
-  for k in 0..lanes {
-    lower[k] = if k < distance { 1.0 } else { row[k - distance] }
-  }
+inline fn take_in<distance>(edit tile: [Row; tile_rows], modulus: F64, reciprocal: F64) {
+  for at in 0..tile_rows {
+    var lower = rows.zeros
+    for k in 0..lanes {
+      lower[k] = if k < distance { 1.0 } else { tile[at][k - distance] }
+    }
 
-  for k in 0..lanes { row[k] = mul_mod(row[k], lower[k], modulus, reciprocal) }
+    for k in 0..lanes {
+      tile[at][k] = mul_mod(tile[at][k], lower[k], modulus, reciprocal)
+    }
+  }
 }
 
 pub fn Checkpoints.bytes(self) -> Size { 4 * @factorials.size }
@@ -103,7 +115,7 @@ pub simd fn Checkpoints.long_ratio(self, radix: Radix, columns: Columns) -> u64 
         for k in 0..lanes {
           folded[k] = middle - centered[k].abs()
           kept_at[k] = (folded[k] / F64(spacing)).floor()
-          indexes[k] = rows.low_bits(kept_at[k], 0.0)
+          indexes[k] = u32.wrap(rows.low_bits(kept_at[k], 0.0))
         }
 
         for k in 0..lanes { values[k] = F64(@factorials[Int(indexes[k])]) }

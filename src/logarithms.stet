@@ -238,25 +238,26 @@ pub fn Logarithms.long_ratio(edit self, radix: Radix, columns: Columns) -> u64 {
 }
 
 simd fn Logarithms.read_columns(self, radix: Radix, columns: Columns) -> u64 {
-  (size, per_size) = (F64(@level.size.value), 1.0 / F64(@level.size.value))
-  (low_middle, high_middle) = (F64(@level.size.value / 2), F64(@high.value / 2))
+  size = @level.size.value
+  (per_size, spread) = (1.0 / F64(size), F64(piece_limit - size))
+  middle = F64(@high.value / 2 * piece_limit + size / 2)
   width = @level.stride - 1 + @power.exponent
 
-  // Each window is cut into b and a, and they're looked up a batch at a time.
-  var lows = [[u32(0); lanes]; max_batch], highs = [[u32(0); lanes]; max_batch]
+  // A window is cut, with b in its low 16 bits and a in the next 16. One copy is read a lane at a
+  // time and the other a row at a time, which is faster than moving lanes out of a vector.
+  var lows = [[u64(0); lanes]; max_batch], highs = [[u64(0); lanes]; max_batch]
   var count = 0, above = 0, logarithm = 0
   for at in 0..columns.count() {
     number = columns.number(at)
     for row_at in 0..number.size {
       radix.each_window(number, row_at, @level.stride, width, centered => {
-        var low = [u32(0); lanes], high = [u32(0); lanes]
+        var cut = [u64(0); lanes]
         for k in 0..lanes {
-          quotient = rows.nearest(centered[k], per_size)
-          low[k] = rows.low_bits(quotient.mul_add(-size, centered[k]), low_middle)
-          high[k] = rows.low_bits(quotient, high_middle)
+          cut[k] =
+            rows.low_bits(rows.nearest(centered[k], per_size).mul_add(spread, centered[k]), middle)
         }
 
-        (lows[count], highs[count]) = (low, high)
+        (lows[count], highs[count]) = (cut, cut)
         count += 1
       })
 
@@ -275,8 +276,8 @@ simd fn Logarithms.read_columns(self, radix: Radix, columns: Columns) -> u64 {
 inline fn Logarithms.add_all(
   self,
   logarithm: Int,
-  lows: [[u32; lanes]],
-  highs: [[u32; lanes]],
+  lows: [[u64; lanes]],
+  highs: [[u64; lanes]],
 ) -> Int {
   require lows.size <= max_batch, highs.size == lows.size
 
@@ -284,10 +285,10 @@ inline fn Logarithms.add_all(
   var constants = [u64(0); lanes], cycles = [u64(0); lanes]
   for at in 0..lows.size {
     var fetched = [u64(0); lanes]
-    for k in 0..lanes { fetched[k] = entries[Int(lows[at][k])] }
+    for k in 0..lanes { fetched[k] = entries[Int(lows[at][k] % piece_limit)] }
     for k in 0..lanes {
       (constant, linear, square) = unpack(fetched[k])
-      a = Int(highs[at][k] % piece_limit)
+      a = Int(highs[at][k] / piece_limit % piece_limit)
       constants[k] += u64(constant)
       cycles[k] += u64(a * (linear + a * square))
     }

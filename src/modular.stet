@@ -59,9 +59,11 @@ pub inline fn Ring.mul(self, a: u64, b: u64) -> u64 {
 pub fn Ring.pow(self, base: u64, exponent: Int) -> u64 {
   require base < @modulus, exponent >= 0
 
-  var power = @reduce(1), square = base, rest = exponent
+  one = @reduce(1)
+  var power = one, square = base, rest = exponent
   while rest > 0 {
-    if rest % 2 == 1 { power = @mul(power, square) }
+    // Multiplying by 1 is quicker than a branch that can't be predicted.
+    power = @mul(power, [one, square][rest % 2])
     square = @mul(square, square)
     rest /= 2
   }

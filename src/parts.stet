@@ -2,7 +2,7 @@
 
 import big { Nat }
 import ./limbs
-import ./rows { Row, lanes, whole }
+import ./rows { Row, lanes }
 
 // A long part is cut into *chunks* of this many bits, with the lowest first. Eighty products of a
 // chunk and a word can then be added up exactly.
@@ -88,9 +88,15 @@ pub inline fn bits_at(part: [Row], place: Size) -> u64 {
   (chunk(part, at) >> shift) | (above <<% (chunk_bits - shift))
 }
 
+// The same, but only a chunk's worth of the bits are right.
+pub inline fn few_bits_at(part: [Row], place: Size) -> u64 {
+  (at, shift) = (place / chunk_bits, place % chunk_bits)
+  (chunk(part, at) >> shift) | (chunk(part, at + 1) <<% (chunk_bits - shift))
+}
+
 inline fn chunk(part: [Row], at: Int) -> u64 {
   row = part.get(at / lanes) else return 0
-  u64(whole(row[at % lanes]))
+  rows.low_bits(row[at % lanes], 0.0) % (1 << chunk_bits)
 }
 
 pub inline fn bit_length(part: [Row]) -> Size {

@@ -15,8 +15,9 @@ pub inline fn nearest(x: F64, y: F64) -> F64 { x.mul_add(y, rounder) - rounder }
 
 pub inline fn whole(x: F64) -> Int { x.to_int() else panic("the float holds a whole number") }
 
-// Returns the low 32 bits of x + y. Beside the rounder, they're the low bits of the float itself.
-pub inline fn low_bits(x: F64, y: F64) -> u32 { u32.wrap((x + (y + rounder)).bits()) }
+// Returns a number whose low 51 bits are those of x + y. Beside the rounder, they're in the float
+// itself.
+pub inline fn low_bits(x: F64, y: F64) -> u64 { (x + (y + rounder)).bits() }
 
 // Moves each lane up by one, and brings in the top lane of the row below.
 pub inline fn shifted_up(row: Row, below: Row) -> Row {

@@ -97,13 +97,13 @@ pub simd fn unit(parts: Parts, exponent: Exponent) -> u64 {
   for at in 1..parts.long_count() {
     part = chunked.limbs_of(parts.long(at))
     limbs.add(edit total, part)
-    below.multiply(part, limbs.bit_length(part))
+    below.multiply_long(part, limbs.bit_length(part).ceil_div(64))
   }
 
   var size = total.size
   while size > 0 and total[size - 1] == (first.get(size - 1) else 0) { size -= 1 }
-  above.multiply(total, 64 * size)
-  below.multiply(first, 64 * size)
+  above.multiply_long(total, size)
+  below.multiply_long(first, size)
   above.value() *% inverse(below.value())
 }
 
@@ -129,6 +129,30 @@ inline fn Product.multiply(edit self, number: [u64], places: Size) {
   }
 }
 
+// The same, for the places in this many limbs. The usual degrees get loops of their own.
+simd fn Product.multiply_long(edit self, number: [u64], size: Size) {
+  match degrees[@exponent] {
+    0 => multiply_limbs<0>(edit @narrow, number, size)
+    1 => multiply_limbs<1>(edit @narrow, number, size)
+    2 => multiply_limbs<2>(edit @narrow, number, size)
+    3 => multiply_limbs<3>(edit @narrow, number, size)
+    else => @multiply(number, 64 * size)
+  }
+}
+
+inline fn multiply_limbs<degree>(edit products: [u32; lanes], number: [u64], size: Size) {
+  var lower = copy products, upper = [u32(1); lanes]
+  for at in 0..min(size, number.size) {
+    (limb, next) = (number[at], number.get(at + 1) else 0)
+    multiply_windows(edit lower, limb, degree)
+    multiply_windows(edit upper, limb >> 16, degree)
+    multiply_windows(edit lower, (limb >> 32) | (next <<% 32), degree)
+    multiply_windows(edit upper, (limb >> 48) | (next <<% 16), degree)
+  }
+
+  for lane in 0..lanes { products[lane] = lower[lane] *% upper[lane] }
+}
+
 inline fn Product.value(self) -> u64 {
   var eights = @narrow, fours = @narrow, pairs = @narrow
   for k in 0..lanes { eights[k] = @narrow[k] *% @narrow[k ^ 8] }
@@ -147,7 +171,8 @@ fn odd_factorial(number: u64, degree: Int) -> u64 {
 
 // Multiplies lane k by F(bits >> k).
 inline fn multiply_windows(edit products: [u32; lanes], bits: u64, degree: Int) {
-  (low, high) = (u32.wrap(bits), u32(bits >> 32) <<% 1)
+  // A low degree is for an exponent below 16, and then no window reaches the high half.
+  (low, high) = (u32.wrap(bits), if degree <= 2 { 0 } else { u32(bits >> 32) <<% 1 })
   var counts = [u32(0); lanes], values = [u32(0); lanes]
   for lane in 0..lanes {
     counts[lane] = (((low >> lane) | (high <<% (31 - lane))) +% 1) >> 1

@@ -6,7 +6,7 @@
 
 import arrays
 import hint
-import ./parts { bits_at, chunk_bits }
+import ./parts { chunk_bits }
 import ./primes { Prime }
 import ./rows { Row, lanes, nearest, rounder, shifted_up, whole }
 
@@ -227,29 +227,89 @@ inline fn Radix.convert_by_matrix(self, matrix: [Row], chunks: [Row], edit words
   }
 }
 
-// This is Horner's rule, with all the words multiplied at once. Each hands its excess to the next,
-// and no further. A piece is under half of the base, so the words stay about as small as the base.
-inline fn Radix.convert_by_pieces(self, chunks: [Row], edit words: [Row]) {
-  piece_bits = @row_bits / lanes - 1
-  scale = F64(1 << piece_bits)
-  (ratio, minus_inverse) = (scale * @reciprocal, -@base / scale)
-  pieces = parts.bit_length(chunks).ceil_div(piece_bits)
+// This is Horner's rule, with all the words multiplied at once. The number is fed in from the top,
+// a *piece* at a time, and each piece fills one more word.
+simd fn Radix.convert_by_pieces(self, chunks: [Row], edit words: [Row]) {
+  var horner = Horner(self, chunks), held = [rows.zeros; held_rows]
+  horner.grow<1>(edit held, words.size)
+  horner.grow<2>(edit held, words.size)
+  horner.grow<3>(edit held, words.size)
+  horner.grow<4>(edit held, words.size)
+  horner.grow<5>(edit held, words.size)
+  horner.grow<6>(edit held, words.size)
 
   words.fill(rows.zeros)
-  for step in 0..pieces {
-    piece = bits_at(chunks, (pieces - 1 - step) * piece_bits) % (1 << piece_bits)
-    var below = [F64(Int(piece)); lanes]
-    for edit row in words[..min(step / lanes + 1, words.size)] {
-      var excess = rows.zeros
-      for k in 0..lanes { excess[k] = nearest(row[k], ratio) }
-      incoming = shifted_up(excess, below)
-      for k in 0..lanes {
-        row[k] = excess[k].mul_add(minus_inverse, row[k]).mul_add(scale, incoming[k])
-      }
-
-      below = excess
-    }
+  for at in 0..held_rows {
+    if at < words.size { words[at] = held[at] }
   }
+
+  var filled = held_rows * lanes
+  while horner.place > 0 {
+    decreases horner.place
+
+    var below = [horner.next_piece(); lanes]
+    for edit row in words[..min(filled / lanes + 1, words.size)] {
+      horner.step(edit row, edit below)
+    }
+
+    filled += 1
+  }
+}
+
+// While there are no more rows than this, they stay in registers.
+const held_rows = 6
+
+// The pieces below `place` haven't been fed in yet.
+type Horner {
+  chunks: [Row],
+  piece_bits: Int,
+  place: Size,
+  scale: F64,
+  ratio: F64,
+  minus_inverse: F64,
+} where 1 <= piece_bits <= chunk_bits
+
+// A piece is under half of the base, so the words stay about as small as the base.
+inline fn Horner.new(radix: Radix, chunks: [Row]) -> Horner {
+  piece_bits = min(radix.row_bits / lanes - 1, chunk_bits)
+  place = parts.bit_length(chunks).round_up(piece_bits)
+  scale = F64(1 << piece_bits)
+  Horner {
+    chunks,
+    piece_bits,
+    place,
+    scale,
+    ratio: scale * radix.reciprocal,
+    minus_inverse: -radix.base / scale,
+  }
+}
+
+// Feeds in pieces until this many rows are full, or until the end if no more rows are wanted.
+inline fn Horner.grow<count>(edit self, edit held: [Row; held_rows], wanted_rows: Size) {
+  end = if count < wanted_rows { max(0, @place - lanes * @piece_bits) } else { 0 }
+  while @place > end {
+    decreases @place
+
+    var below = [@next_piece(); lanes]
+    for at in 0..count { @step(edit held[at], edit below) }
+  }
+}
+
+inline fn Horner.next_piece(edit self) -> F64 {
+  @place -= @piece_bits
+  F64(Int(parts.few_bits_at(@chunks, @place) & ((1 << @piece_bits) - 1)))
+}
+
+// Multiplies a row by the scale. Each word hands its excess to the next, and no further.
+inline fn Horner.step(self, edit row: Row, edit below: Row) {
+  var excess = rows.zeros
+  for k in 0..lanes { excess[k] = nearest(row[k], @ratio) }
+  incoming = shifted_up(excess, below)
+  for k in 0..lanes {
+    row[k] = excess[k].mul_add(@minus_inverse, row[k]).mul_add(@scale, incoming[k])
+  }
+
+  below = excess
 }
 
 // Carries between words until each is from 0 up to the base, and returns the carry out of the top.
