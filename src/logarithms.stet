@@ -24,7 +24,7 @@ const max_block_size = 1 << 15
 const reads_per_build = 16
 
 // Windows are cut out of the words, and then looked up, this many rows at a time.
-const max_batch = 64
+const max_batch = max_places
 
 // The logarithm is constant + cycle * (linear * a + square * a^2). The three share a u64, so that a
 // row of entries can be fetched and then taken apart together.
@@ -241,6 +241,7 @@ simd fn Logarithms.read_columns(self, radix: Radix, columns: Columns) -> u64 {
   size = @level.size.value
   (per_size, spread) = (1.0 / F64(size), F64(piece_limit - size))
   middle = F64(@high.value / 2 * piece_limit + size / 2)
+  per_row = radix.digits_per_word / @level.stride
   width = @level.stride - 1 + @power.exponent
 
   // A window is cut, with b in its low 16 bits and a in the next 16. One copy is read a lane at a
@@ -262,7 +263,7 @@ simd fn Logarithms.read_columns(self, radix: Radix, columns: Columns) -> u64 {
       })
 
       is_last = row_at + 1 == number.size and (at == 0 or at + 1 == columns.count())
-      if is_last or count > max_batch - max_places {
+      if is_last or count + per_row > max_batch {
         (logarithm, count) = (@add_all(logarithm, lows[..count], highs[..count]), 0)
       }
     }

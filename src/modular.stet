@@ -45,7 +45,7 @@ pub inline fn Ring.add(self, a: u64, b: u64) -> u64 {
   require a < @modulus, b < @modulus
   claim result == (a + b) % @modulus
 
-  if a + b >= @modulus { a + b - @modulus } else { a + b }
+  a + b - @modulus * u64(a + b >= @modulus)
 }
 
 pub inline fn Ring.mul(self, a: u64, b: u64) -> u64 {

@@ -105,7 +105,10 @@ fn Residues.join(edit self, parts: Parts, zeros: Size) -> Int {
 
     piece = @ring.mul(piece, factor.weight)
     if factor.shape is some(shape) {
-      piece = @ring.mul(piece, unit.find(parts, factor.addition, shape, edit @tables))
+      piece = @ring.mul(
+        piece,
+        unit.find(parts, factor.addition, shape, factor.ring.modulus, edit @tables),
+      )
     }
 
     sum = @ring.add(sum, piece)

@@ -49,14 +49,20 @@ fn without_high_digits(parts: Parts, prime: Prime) -> (u64, u64)? {
   if total < limit { (longest, total) } else { none }
 }
 
-// Returns a number that's congruent to the unit modulo `power`, and is below the largest power that
-// the cache has a table for. The cache must have been prepared with `shape`, from `table_needed`.
-pub inline fn find(parts: Parts, addition: Addition, shape: Shape, edit tables: TableCache) -> u64 {
+// Returns a number below `whole_power` that's congruent to the unit modulo the shape's power. The
+// cache must have been prepared with that shape, and has no table for a higher power than the
+// first.
+pub inline fn find(
+  parts: Parts,
+  addition: Addition,
+  shape: Shape,
+  whole_power: u64,
+  edit tables: TableCache,
+) -> u64 {
   power = shape.power
-  if power.prime == 2 {
-    return twos.unit(parts, power.exponent) & u64(power.value - 1)
-  }
+  if power.prime == 2 { return twos.unit(parts, power.exponent) & (whole_power - 1) }
 
+  // An index takes the place of a branch, which couldn't be predicted.
   ratio = tables.ratio(shape, parts, addition)
-  if addition.carries % 2 == 0 { ratio } else { u64(power.value) - ratio % u64(power.value) }
+  [ratio, whole_power - ratio][addition.carries % 2]
 }

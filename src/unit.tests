@@ -8,7 +8,15 @@ fn unit_of(numbers: [Nat], power: PrimePower, edit tables: TableCache) -> Int {
   _ = addition.count_carries(parts, Int.max_value())
   shape = table_needed(parts, edit addition, power) else return 1
   tables.prepare([shape])
-  Int(find(parts, addition, shape, edit tables)) % power.value
+  Int(
+    find(
+      parts,
+      addition,
+      shape,
+      u64(power.prime.pow(62 / u64(power.prime - 1).bit_width())),
+      edit tables,
+    )
+  ) % power.value
 }
 
 test "a unit matches the full coefficient with the prime divided out" {

@@ -445,7 +445,7 @@ pub inline fn WordSum.add(edit self, radix: Radix, word: F64) {
     }
   }
 
-  @total = if sum >= radix.base { sum - radix.base } else { sum }
+  @total = radix.reduce(sum)
 }
 
 pub inline fn WordSum.count_carries(self) -> Size {
