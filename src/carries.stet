@@ -4,7 +4,6 @@
 // Most questions are settled by the parts' lowest words, so those are tried first, and then more
 // and more rows of words.
 
-import hint
 import ./divisor { Divisor }
 import ./parts as chunked { Parts, chunk_bits }
 import ./primes { Exponent, Prime }
@@ -175,7 +174,6 @@ simd fn Addition.count_long(edit self, parts: Parts, enough: Int) {
 }
 
 simd fn Addition.count_by_rows(edit self, parts: Parts, enough: Int, least_rows: Size) {
-  hint.no_inline()
   radix = radix_of(@prime, @made_radix)
   likely_rows = enough / (3 * (parts.count() - 1) * radix.digits_per_word) + 1
 

@@ -43,7 +43,7 @@ type Contents =
 pub type Table { pub readonly shape: Shape, contents: Contents }
 
 pub fn Table.new(shape: Shape) -> Table {
-  tested claim result.shape == shape
+  claim result.shape == shape
 
   Table { shape, contents: build(shape) }
 }

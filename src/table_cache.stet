@@ -14,12 +14,12 @@ pub TablesTooLarge is Shown {
 }
 
 pub type TableCache { pub readonly max_bytes: Size, tables: List<Table> }
-  tested claim @tables.sum(held => held.shape.bytes()) <= @max_bytes
+  claim @tables.sum(held => held.shape.bytes()) <= @max_bytes
 
 pub fn TableCache.new(max_bytes: Size) -> TableCache { TableCache { max_bytes, tables: [] } }
 
 pub fn TableCache.bytes(self) -> Size {
-  tested claim result <= @max_bytes
+  claim result <= @max_bytes
 
   Size(@tables.sum(held => held.shape.bytes()))
 }
@@ -27,9 +27,9 @@ pub fn TableCache.bytes(self) -> Size {
 // Builds whatever is missing, so that `get` finds a table for each of these shapes.
 pub fn TableCache.prepare(edit self, shapes: [Shape]) fails TablesTooLarge {
   // What's in the cache has no say in a refusal, and a refusal changes nothing.
-  tested claim fails == (shapes.sum(shape => shape.bytes()) > @max_bytes)
-  tested claim if fails { identical(self, old self) and Table.new never called }
-  tested claim @max_bytes == old @max_bytes
+  claim fails == (shapes.sum(shape => shape.bytes()) > @max_bytes)
+  claim if fails { identical(self, old self) and Table.new never called }
+  claim @max_bytes == old @max_bytes
 
   needed_bytes = total_bytes(shapes)
   if needed_bytes > @max_bytes {

@@ -3,7 +3,6 @@
 // Write F(m) for the product of the odd numbers up to m. Modulo a power of 2, F(32a + b) is a
 // polynomial in a, so one small table of polynomials serves every power, and none has to be built.
 
-import arrays
 import ./limbs { bits_at }
 import ./parts as chunked { Parts }
 import ./primes { Exponent }
@@ -23,7 +22,7 @@ const differences: Terms = find_differences()
 
 // These are the coefficients of 1, a, a(a - 1) and so on.
 const terms: Terms = divide_by_factorials(differences)
-const narrow_terms = arrays.map(terms, row => arrays.map(row, term => u32.wrap(term)))
+const narrow_terms: [[u32; lanes]; max_terms] = low_halves(terms)
 
 // The terms above degrees[e] are zero modulo 2^e.
 const degrees: [Int; 63] = find_degrees()
@@ -54,6 +53,15 @@ fn divide_by_factorials(take rows: Terms) -> Terms {
   }
 
   rows
+}
+
+fn low_halves(rows: Terms) -> [[u32; lanes]; max_terms] {
+  var halves = [[u32(0); lanes]; max_terms]
+  for k, row in rows {
+    for b, term in row { halves[k][b] = u32.wrap(term) }
+  }
+
+  halves
 }
 
 fn find_degrees() -> [Int; 63] {

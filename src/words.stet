@@ -4,8 +4,6 @@
 // first. If `middle` is taken from a word, its digits run from -(p - 1) / 2 to (p - 1) / 2.
 // Dropping low digits is then rounding to the nearest, which a fused multiply-add does by itself.
 
-import arrays
-import hint
 import ./parts { chunk_bits }
 import ./primes { Prime }
 import ./rows { Row, lanes, nearest, rounder, shifted_up, whole }
@@ -25,7 +23,7 @@ const splitter = rounder * F64(1 << 47)
 
 // These primes' radixes are constants, and each has a matrix that converts a group of rows.
 const common_primes = [3, 5, 7, 11, 13]
-const common_radixes = arrays.map(common_primes, prime => Radix(prime))
+const common_radixes: List<Radix> = common_primes.map(prime => Radix(prime))
 const matrices: List<Row> = common_radixes.flat_map(radix => radix.make_matrix())
 
 // A chunk is smaller than these primes' words, so a row of chunks adds nothing to higher rows of
@@ -332,7 +330,6 @@ pub inline fn Radix.settle(self, edit words: [Row]) -> F64 {
 }
 
 fn Radix.ripple(self, edit words: [Row]) -> F64 {
-  hint.no_inline()
   var carry = 0
   for edit row in words {
     for edit word in row {
