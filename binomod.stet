@@ -26,7 +26,7 @@ pub TooManyDigits is Shown {
 // This is 64 MiB, which holds the table for any one prime power up to 2^24.
 pub const default_max_table_bytes = 64 << 20
 
-// Stands for a binomial or multinomial coefficient, and holds only its arguments.
+// Stands for a binomial or multinomial coefficient, and holds its arguments but no answers.
 pub type Coefficient {
   // The coefficient is (a + b + …)! / (a! b! …) for these parts, or zero if this is none.
   parts: Parts?,
@@ -83,7 +83,7 @@ pub fn Modulus.remainder_of(edit self, coefficient: Coefficient) -> Int fails Ta
   @residues.remainder(parts)
 }
 
-// Returns how many bytes its tables take now.
+// Returns how many bytes of the allowance its tables use now. They may really take less.
 pub fn Modulus.table_bytes(self) -> Size { @residues.tables.bytes() }
 
 // Finds a set number of final nonzero digits, and keeps its tables for later coefficients.
@@ -105,5 +105,5 @@ pub fn Ending.digits_of(edit self, coefficient: Coefficient) -> Int? fails Table
   @residues.remainder_without_zeros(try coefficient.parts)
 }
 
-// Returns how many bytes its tables take now.
+// Returns how many bytes of the allowance its tables use now. They may really take less.
 pub fn Ending.table_bytes(self) -> Size { @residues.tables.bytes() }

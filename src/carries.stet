@@ -7,7 +7,7 @@
 import ./divisor { Divisor }
 import ./parts as chunked { Parts, chunk_bits }
 import ./primes { Exponent, Prime }
-import ./rows { Row, lanes, nearest, whole }
+import ./rows { Row, lanes, whole }
 import ./words { Radix, WordSum, max_word_base }
 
 // This many words can be added before their sum has to be settled.
@@ -50,8 +50,8 @@ pub inline fn Small.each_quotient(self, step: Divisor, of_total: fn(Int), of_par
   }
 }
 
-// It keeps its memory from one coefficient to the next. The last three fields are only complete
-// after a count that was below `enough`.
+// Counts carries for one prime, and keeps its memory from one coefficient to the next. The last
+// three fields are only complete after a count that was below `enough`.
 pub type Addition {
   prime: Prime,
   width: Exponent,  // This is how many digits the caller will read from each place up.
@@ -140,6 +140,7 @@ fn count_by_limbs(parts: Parts, prime: u64, enough: Int) -> Size {
   carries
 }
 
+// Tries the lowest words, if they may be enough.
 simd fn Addition.count_long(edit self, parts: Parts, enough: Int) {
   if words.common_radix(@prime) is none and @made_radix is none {
     @made_radix = Box.of(Radix(@prime))
@@ -163,11 +164,8 @@ simd fn Addition.count_long(edit self, parts: Parts, enough: Int) {
     }
 
     // Parts that don't carry at all in many places were probably chosen not to.
-    @count_by_rows(
-      parts,
-      enough,
-      if @carries == 0 and radix.digits_per_word >= 8 { growth } else { 1 },
-    )
+    least_rows = if @carries == 0 and radix.digits_per_word >= 8 { growth } else { 1 }
+    @count_by_rows(parts, enough, least_rows)
   } else {
     @count_by_rows(parts, enough, 1)
   }

@@ -1,4 +1,4 @@
-// Tables of factorials with a prime removed.
+// Plans tables of factorials with a prime removed, and chooses the form that each is kept in.
 
 import ./carries { Addition }
 import ./checkpoints { Checkpoints }
@@ -9,7 +9,8 @@ import ./primes { PrimePower }
 import ./products { Products }
 import ./tiny { Tiny }
 
-// Describes a table, so that its cost is known before it's built.
+// Describes a table, so that its cost is known before it's built. The cost is that of an entry for
+// each window, and most forms take far less.
 pub data Shape { power: PrimePower, size: Positive } where size <= power.value
 
 // Returns the shape of a table that has an entry for each window of any number up to `largest`. The
@@ -65,6 +66,7 @@ fn build(shape: Shape) -> Contents {
   :products(Products(power, shape.size))
 }
 
+// Returns what its entries really take.
 fn Table.bytes(self) -> Size {
   match @contents {
     :built_in => 0

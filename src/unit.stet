@@ -49,9 +49,9 @@ fn without_high_digits(parts: Parts, prime: Prime) -> (u64, u64)? {
   if total < limit { (longest, total) } else { none }
 }
 
-// Returns a number below `whole_power` that's congruent to the unit modulo the shape's power. The
-// cache must have been prepared with that shape, and has no table for a higher power than the
-// first.
+// Returns a number below `whole_power` that's congruent to the unit modulo the shape's power.
+// `whole_power` is a power of the prime, at least as high as that of any table in the cache. The
+// cache must have been prepared with `shape`, from `table_needed`.
 pub inline fn find(
   parts: Parts,
   addition: Addition,

@@ -2,7 +2,7 @@
 // integers: by the full coefficient where it can be formed, and otherwise by splitting factorials.
 
 import big { Nat }
-import binomod { Modulus, binomial, multinomial }
+import binomod { Coefficient, Modulus, binomial, multinomial }
 
 data WrongAnswer { question: Text, answer: Int?, expected: Int }
 
@@ -11,6 +11,26 @@ fn check(question: Str, answer: Int?, expected: Int) {
 }
 
 fn power(base: u64, exponent: Size) -> Nat { Nat.from_u64(base).pow(exponent) }
+
+// Returns a binomial of 845 digits whose parts never carry in this base.
+fn without_carries(prime: u64) -> Coefficient {
+  (n, base) = (power(7, 1000), Nat.from_u64(prime))
+  var rest = copy n, k = Nat.zero(), place = Nat.from_u64(1)
+  while not rest.is_zero() {
+    division = rest.div_rem(base) else panic("the base isn't zero")
+    digit = division.remainder.to_u64() else panic("a digit is small")
+    rest = division.quotient
+    share = if prime > 2 { digit * 2 / 3 } else if is_multiple(rest, 3) { digit } else { 0 }
+    k = k.add(place.mul(Nat.from_u64(share)))
+    place = place.mul(base)
+  }
+
+  binomial(n, k)
+}
+
+fn is_multiple(number: Nat, divisor: u64) -> Bool {
+  (number.div_rem(Nat.from_u64(divisor)) else panic("the divisor isn't zero")).remainder.is_zero()
+}
 
 fn main() {
   long = multinomial([power(7, 12_000), power(3, 20_000)])
@@ -23,6 +43,21 @@ fn main() {
   factorial = multinomial(List.filled(100_000, Nat.from_u64(1)))
   check("zeros, for 100,000 parts", factorial.times_divisible_by(10), 24_999)
   check("ending, for 100,000 parts", factorial.last_nonzero_digits(6), 162_496)
+
+  // Each is asked often enough for its table to be lengthened.
+  for (prime, exponent, expected) in [
+    (2, 20, 712_035),
+    (3, 13, 1_292_398),
+    (5, 9, 1_686_226),
+    (1_000_003, 1, 721_149),
+    (16_777_259, 1, 7_175_868),
+  ] {
+    coefficient = without_carries(u64(prime))
+    var kept = Modulus(prime.pow(exponent), 128 << 20)
+    for _ in 0..100 {
+      check("no carries in base {prime}", kept.remainder_of(coefficient), expected)
+    }
+  }
 
   // This is the largest prime whose table fits in the default allowance.
   var modulus = Modulus(16_777_213)
