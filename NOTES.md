@@ -5,6 +5,9 @@
   in practice is the memory allowance.
 - **Is the allowance for each table, or for all of them?** For all that one answer needs, together.
   The spec gives no amount, so the caller sets it, and it's 64 MiB otherwise.
+- **Should a table count against the allowance at its real size?** It counts at its planned size, of
+  an entry for each window, though most tables are kept in a far smaller form. So some questions
+  are refused whose real tables would fit, such as 11 final digits by default.
 - **Do "final nonzero digits" skip the zeros between digits?** No. Only the trailing zeros are
   dropped, so the last three of 1,204,000 are 204.
 
@@ -21,7 +24,8 @@
 
 ## Other rules
 - The allowance counts only table entries. Working copies of the arguments, a few times their own
-  size for each prime, are outside it.
+  size for each prime and at least 64 bytes a part, are outside it, and a Modulus or an Ending keeps
+  that memory for its next question. So are about 150 KB of constants in the program itself.
 - The allowance is taken on trust. If it's more than the machine has, a table can run it out of
   memory.
 - A table that needn't cover its whole prime power is rounded up to a power of two entries, and the

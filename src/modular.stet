@@ -32,6 +32,7 @@ proof fn estimate_is_close(x: u64, modulus: u64, reciprocal: u64, quotient: u64)
   claim 0 <= x - quotient * modulus < 2 * modulus
   claim x % modulus == (x - quotient * modulus) % modulus
 
+  // The reciprocal was rounded down, by less than 1.
   prove (1 << 64) - modulus <= reciprocal * modulus < 1 << 64
 
   // So before it's rounded down, the estimate is short by at most x / 2^64, which is less than 1.
