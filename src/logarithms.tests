@@ -20,8 +20,21 @@ test "the first level gives every entry of the plain table" {
 
 test "in a table too long to list, each entry follows from the one before" {
   // For 40,487, the least primitive root isn't one for its square.
-  (prime, exponent) =
-    each((3, 13), (3, 16), (3, 20), (5, 9), (5, 10), (5, 12), (7, 9), (251, 3), (40_487, 2))
+  (prime, exponent) = each(
+    (3, 13),
+    (3, 16),
+    (3, 20),
+    (5, 9),
+    (5, 10),
+    (5, 12),
+    (7, 9),
+    (13, 8),
+    (37, 6),
+    (251, 3),
+    (251, 4),
+    (40_487, 2),
+    (65_521, 2),
+  )
   power = PrimePower(prime, exponent)
   logarithms = table_for(power)
   var rng = random.new(power.value)
@@ -34,7 +47,8 @@ test "in a table too long to list, each entry follows from the one before" {
 }
 
 test "a longer level gives the same answers, within the plain table's bytes" {
-  (prime, exponent) = each((3, 4), (3, 6), (3, 13), (5, 3), (5, 6), (5, 9), (13, 3), (17, 4))
+  (prime, exponent) =
+    each((3, 4), (3, 6), (3, 13), (3, 16), (5, 3), (5, 6), (5, 9), (13, 3), (17, 4))
   power = PrimePower(prime, exponent)
   first = table_for(power)
   var longer = copy first, rng = random.new(power.value)
@@ -66,4 +80,18 @@ test "a table is lengthened only once it has had enough use" {
   }
 
   expect logarithms.level.stride == 4
+}
+
+test "a power is turned down if a piece of its windows wouldn't fit in 16 bits" {
+  (prime, exponent) = each((3, 21), (5, 13), (7, 11), (257, 3), (257, 4), (65_537, 2))
+  expect low_digits_for(PrimePower(prime, exponent)) is none
+}
+
+test "a batch of the largest entries is added exactly" {
+  var logarithms = table_for(PrimePower(65_521, 2))
+  (order, top) = (logarithms.order.value, logarithms.high.value - 1)
+  logarithms.level.entries.fill(pack(u32(order - 1), u16(top), u16(top)))
+  cuts = [[u64(top * piece_limit + top); lanes]; max_batch]
+  one = i128(order - 1) + i128(logarithms.cycle.value) * top * (top + top * top)
+  expect logarithms.add_all(order - 1, cuts, cuts) == (order - 1 + one * max_batch * lanes) % order
 }

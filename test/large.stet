@@ -1,5 +1,6 @@
 // Asks the largest kinds of question in a built program. The expected answers came from Python's
 // integers: by the full coefficient where it can be formed, and otherwise by splitting factorials.
+// For the primes above 10^9, they came from Lucas's theorem and a plain running product.
 
 import big { Nat }
 import binomod { Coefficient, Modulus, binomial, multinomial }
@@ -12,9 +13,9 @@ fn check(question: Str, answer: Int?, expected: Int) {
 
 fn power(base: u64, exponent: Size) -> Nat { Nat.from_u64(base).pow(exponent) }
 
-// Returns a binomial of 845 digits whose parts never carry in this base.
-fn without_carries(prime: u64) -> Coefficient {
-  (n, base) = (power(7, 1000), Nat.from_u64(prime))
+// Returns a binomial whose parts never carry in this base. By default, n has 845 digits.
+fn without_carries(prime: u64, sevens: Size = 1000) -> Coefficient {
+  (n, base) = (power(7, sevens), Nat.from_u64(prime))
   var rest = copy n, k = Nat.zero(), place = Nat.from_u64(1)
   while not rest.is_zero() {
     division = rest.div_rem(base) else panic("the base isn't zero")
@@ -30,6 +31,24 @@ fn without_carries(prime: u64) -> Coefficient {
 
 fn is_multiple(number: Nat, divisor: u64) -> Bool {
   (number.div_rem(Nat.from_u64(divisor)) else panic("the divisor isn't zero")).remainder.is_zero()
+}
+
+// The table for the last prime below 2^32 really takes 1 GB.
+fn check_large_prime(prime: Int, long: Int, short: Int) {
+  var modulus = Modulus(prime, max_table_bytes: 4 * prime)
+  check("long parts, modulo {prime}", modulus.remainder_of(without_carries(u64(prime))), long)
+  check("short parts, modulo {prime}", modulus.remainder_of(without_carries(u64(prime), 15)), short)
+
+  // Choosing k from p - 1 gives (-1)^k. These read the ends of the table, and both sides of its
+  // fold. Each is asked in one digit, and then in three, which is too long for the short path.
+  ones = power(u64(prime), 2).add(Nat.from_u64(u64(prime + 1)))
+  for k in [1, 2, 7, 8, 9, prime / 2 - 8, prime / 2 - 1, prime / 2, prime / 2 + 1, prime - 2] {
+    for scale in [Nat.from_u64(1), ones] {
+      row = binomial(scale.mul(Nat.from_u64(u64(prime - 1))), scale.mul(Nat.from_u64(u64(k))))
+      expected = if k % 2 == 0 { 1 } else { prime - 1 }
+      check("{k} from {prime - 1}", modulus.remainder_of(row), expected)
+    }
+  }
 }
 
 fn main() {
@@ -58,6 +77,10 @@ fn main() {
       check("no carries in base {prime}", kept.remainder_of(coefficient), expected)
     }
   }
+
+  check_large_prime(1_000_000_007, 226_434_602, 464_484_426)
+  check_large_prime(2_147_483_659, 1_423_519_058, 242_693_681)
+  check_large_prime(4_294_967_291, 2_176_650_303, 864_978_956)
 
   // This is the largest prime whose table fits in the default allowance.
   var modulus = Modulus(16_777_213)
