@@ -1,5 +1,7 @@
 // Arithmetic modulo a number that fits in an Int.
 
+import ./congruence { is_congruent }
+
 pub type Positive = Int where it >= 1
 
 // The product of two residues fits in 64 bits if the modulus is no larger than this.
@@ -59,10 +61,16 @@ pub inline fn Ring.mul(self, a: u64, b: u64) -> u64 {
 
 pub fn Ring.pow(self, base: u64, exponent: Int) -> u64 {
   require base < @modulus, exponent >= 0
+  claim result == Int(base).power(exponent) % @modulus
 
   one = @reduce(1)
   var power = one, square = base, rest = exponent
   while rest > 0 {
+    invariant power < @modulus and square < @modulus and rest >= 0
+    invariant power * Int(square).power(rest) % @modulus == Int(base).power(exponent) % @modulus
+
+    proof squaring_step(power, square, rest, @modulus)
+
     // Multiplying by 1 is quicker than a branch that can't be predicted.
     power = @mul(power, [one, square][rest % 2])
     square = @mul(square, square)
@@ -72,22 +80,65 @@ pub fn Ring.pow(self, base: u64, exponent: Int) -> u64 {
   power
 }
 
+proof fn squaring_step(power: Int, square: Int, rest: Int, modulus: Int) {
+  require 0 <= power < modulus, square >= 0, rest >= 1
+
+  spec taken = if rest % 2 == 0 { power } else { power * square % modulus }
+  claim taken * (square * square % modulus).power(rest / 2) % modulus
+    == power * square.power(rest) % modulus
+
+  half = rest / 2
+  (exact, reduced) = ((square * square).power(half), (square * square % modulus).power(half))
+  power_of_product(square, square, half)
+  power_of_sum(square, half, half)
+  power_of_remainder(square * square, half, modulus)
+  congruence.product_of_remainders(reduced, taken, modulus)
+  congruence.product_of_remainders(exact, taken, modulus)
+  congruence.product_of_remainders(power * square, exact, modulus)
+  prove square.power(rest) == if rest % 2 == 0 { exact } else { square * exact }
+}
+
 // Returns the residue that gives 1 when multiplied by `unit`, which must share no factor with the
 // modulus.
 pub fn Ring.inverse(self, unit: u64) -> u64 {
   require unit < @modulus
+  claim result < @modulus and is_congruent(result * unit, 1, @modulus)
 
   // This is Euclid's algorithm. Each remainder is congruent to its multiplier times `unit`.
   var previous = Int(@modulus), current = Int(unit)
   var previous_multiplier = 0, multiplier = 1
   while current > 0 {
+    invariant is_congruent(previous_multiplier * unit, previous, @modulus)
+    invariant is_congruent(multiplier * unit, current, @modulus)
     decreases current
 
     quotient = previous / current
+    proof {
+      congruence.congruent_products(-quotient, -quotient, multiplier * unit, current, @modulus)
+      congruence.congruent_sums(
+        previous_multiplier * unit,
+        previous,
+        -quotient * (multiplier * unit),
+        -quotient * current,
+        @modulus,
+      )
+    }
+
     (previous, current) = (current, previous % current)
     (previous_multiplier, multiplier) = (multiplier, previous_multiplier - quotient * multiplier)
   }
 
   if previous != 1 { panic("only a unit has an inverse") }
-  u64(previous_multiplier.floor_mod(Int(@modulus)))
+  inverse = previous_multiplier.floor_mod(Int(@modulus))
+  proof {
+    congruence.multiple_is_divisible(
+      @modulus,
+      -previous_multiplier.floor_div(Int(@modulus)),
+      inverse - previous_multiplier,
+    )
+    congruence.congruent_products(inverse, previous_multiplier, unit, unit, @modulus)
+    congruence.congruence_chains(inverse * unit, previous_multiplier * unit, 1, @modulus)
+  }
+
+  u64(inverse)
 }

@@ -41,9 +41,9 @@ fn check_large_prime(prime: Int, long: Int, short: Int) {
 
   // Choosing k from p - 1 gives (-1)^k. These read the ends of the table, and both sides of its
   // fold. Each is asked in one digit, and then in three, which is too long for the short path.
-  ones = power(u64(prime), 2).add(Nat.from_u64(u64(prime + 1)))
+  scales = [Nat.from_u64(1), power(u64(prime), 2).add(Nat.from_u64(u64(prime + 1)))]
   for k in [1, 2, 7, 8, 9, prime / 2 - 8, prime / 2 - 1, prime / 2, prime / 2 + 1, prime - 2] {
-    for scale in [Nat.from_u64(1), ones] {
+    for scale in scales {
       row = binomial(scale.mul(Nat.from_u64(u64(prime - 1))), scale.mul(Nat.from_u64(u64(k))))
       expected = if k % 2 == 0 { 1 } else { prime - 1 }
       check("{k} from {prime - 1}", modulus.remainder_of(row), expected)
