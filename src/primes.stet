@@ -13,21 +13,36 @@ pub type PrimePower {
   pub readonly exponent: Exponent,
   pub readonly value: Positive,
 }
+  claim @value == Int(@prime).power(@exponent)
 
 pub fn PrimePower.new(prime: Prime, exponent: Exponent) -> PrimePower {
+  claim result.prime == prime and result.exponent == exponent
+
   PrimePower { prime, exponent, value: prime.pow(exponent) }
 }
 
 // Returns the prime, its square, and so on.
 pub fn powers_up_to(prime: Prime, highest: Exponent) -> List<PrimePower> {
+  claim result.size == highest
+  claim every at, power in result { power.prime == prime and power.exponent == at + 1 }
+
   var value = 1
   List.filled_by(highest, at => {
+    invariant value == Int(prime).power(at)
+
     value *= prime
     PrimePower { prime, exponent: at + 1, value }
   })
 }
 
-// These are divided out first, and are then the witnesses of the Miller-Rabin test. No composite
+pub spec fn product(powers: [PrimePower]) -> Int {
+  claim result >= 1
+
+  last = powers.last() else return 1
+  product(powers[..powers.size - 1]) * last.value
+}
+
+// These are tried first, and are then the witnesses of the Miller-Rabin test. No composite
 // number below 2^64 passes that test for all twelve.
 const small_primes = [2, 3, 5, 7, 11, 13, 17, 19, 23, 29, 31, 37]
 
@@ -39,48 +54,56 @@ const steps_per_gcd = 64
 
 // Returns the powers whose product is `number`, with the smallest prime first.
 pub fn factor(number: Positive) -> List<PrimePower> {
-  var powers = List<PrimePower>()
-  each_power(number, (prime, exponent) => powers.push(PrimePower(prime, exponent)))
+  claim product(result) == number
+
+  var powers = List<PrimePower>(), rest: Positive = number
+  while rest > 1 {
+    invariant product(powers) * rest == number
+
+    powers.push(take_least_power(edit rest))
+  }
+
   powers
 }
 
-// Visits the same powers, and needs no memory if the primes are small.
-pub inline fn each_power(number: Positive, visit: fn(Prime, Exponent)) {
-  twos = number.trailing_zeros()
-  if twos > 0 { visit(2, twos) }
+// Divides a number by its smallest prime as often as that goes, and returns the power that it took.
+// This needs no memory.
+pub inline fn take_least_power(edit number: Positive) -> PrimePower {
+  require number >= 2
+  claim old number == number * result.value and number % result.prime != 0
 
-  var rest = number >> twos
-  for prime in small_primes[1..] {
-    if rest == 1 { return }
-    var exponent = 0
-    while u64(rest) % u64(prime) == 0 {
-      decreases rest
-
-      (rest, exponent) = (rest / prime, exponent + 1)
-    }
-
-    if exponent > 0 { visit(prime, exponent) }
-  }
-
-  if rest > 1 {
-    for power in factor_rough(rest) { visit(power.prime, power.exponent) }
-  }
+  if number % 2 == 0 { return take_power(edit number, 2) }
+  take_power(edit number, least_odd_prime(number))
 }
 
-// `number` must have no factor among the small primes.
-fn factor_rough(number: Positive) -> List<PrimePower> {
-  var primes = List<Prime>(), unsplit: List<Int> = [number]
-  while unsplit.pop() is some(rough) {
-    if is_prime(rough) {
-      primes.push(rough)
-    } else {
-      divisor = find_divisor(rough)
-      unsplit.extend([divisor, rough / divisor])
-    }
+inline fn take_power(edit number: Positive, prime: Prime) -> PrimePower {
+  claim old number == number * result.value and number % prime != 0 and result.prime == prime
+
+  var exponent = 0, value = 1
+  while number % prime == 0 {
+    invariant exponent >= 0 and value == Int(prime).power(exponent) and number * value == old number
+    decreases number
+
+    (number, exponent, value) = (number / prime, exponent + 1, value * prime)
   }
 
-  primes.sort()
-  primes.chunks_by(prime => prime).map(run => PrimePower(run[0], run.size))
+  PrimePower { prime, exponent, value }
+}
+
+inline fn least_odd_prime(odd: Positive) -> Prime {
+  for prime in small_primes[1..] {
+    if u64(odd) % u64(prime) == 0 { return prime }
+  }
+
+  least_rough_prime(odd)
+}
+
+// `rough` must have no factor among the small primes.
+// allow(may-not-terminate): each call is given a proper divisor, so there are at most 11 levels.
+fn least_rough_prime(rough: Int) -> Prime {
+  if is_prime(rough) { return rough }
+  divisor = find_divisor(rough)
+  min(least_rough_prime(divisor), least_rough_prime(rough / divisor))
 }
 
 // `rough` must have no factor among the small primes.
