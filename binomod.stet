@@ -4,6 +4,7 @@
 pub module
 
 import big { Nat }
+import ./src/meaning { factorial, without_zeros }
 import ./src/modular
 import ./src/parts { Parts }
 import ./src/residues { Residues }
@@ -32,14 +33,31 @@ pub type Coefficient {
   parts: Parts?,
 }
 
+// The full coefficient, for claims.
+pub spec fn Coefficient.value(self) -> Int {
+  if @parts is some(parts) { parts.coefficient() } else { 0 }
+}
+
 // The number of ways to choose `k` things from `n`, which is zero if `k` is more than `n`.
 pub fn binomial(n: Nat, k: Nat) -> Coefficient {
+  claim result.value()
+    == if k.value() > n.value() {
+      0
+    } else {
+      factorial(n.value()) / (factorial(k.value()) * factorial(n.value() - k.value()))
+    }
+
   rest = n.checked_sub(k) else return Coefficient { parts: none }
-  Coefficient { parts: Parts([k.limbs[..], rest.limbs[..]]) }
+  parts = Parts([k.limbs[..], rest.limbs[..]])
+  prove parts.values() == [k.value(), rest.value()]
+  proof meaning.two_parts(k.value(), rest.value())
+  Coefficient { parts }
 }
 
 // The number of ways to deal things into groups of these sizes. With no groups, that's 1.
 pub fn multinomial(take parts: List<Nat>) -> Coefficient {
+  claim result.value() == meaning.multinomial(parts.map(part => part.value()))
+
   Coefficient { parts: Parts(parts.map(part => part.limbs[..])) }
 }
 
@@ -71,14 +89,22 @@ pub fn Coefficient.last_nonzero_digits(
 
 // A modulus that's factored once, and keeps its tables for later coefficients.
 pub type Modulus { residues: Residues }
+  claim @residues.shares.count == 1
 
 // No table is built until a coefficient needs it.
 pub fn Modulus.new(modulus: Positive, max_table_bytes: Size = default_max_table_bytes) -> Modulus {
+  claim result.residues.shares.base == modulus
+
   Modulus { residues: Residues(modulus, 1, max_table_bytes) }
 }
 
 // Returns the coefficient modulo this modulus.
 pub fn Modulus.remainder_of(edit self, coefficient: Coefficient) -> Int fails TablesTooLarge {
+  claim identical(@residues.shares, old @residues.shares)
+  claim if succeeds and (coefficient.parts is none or @residues.has_found(coefficient.value())) {
+    result == coefficient.value() % @residues.shares.base
+  }
+
   parts = coefficient.parts else return 0
   @residues.remainder(parts)
 }
@@ -88,6 +114,7 @@ pub fn Modulus.table_bytes(self) -> Size { @residues.tables.bytes() }
 
 // Finds a set number of final nonzero digits, and keeps its tables for later coefficients.
 pub type Ending { residues: Residues }
+  claim @residues.shares.base >= 2
 
 // No table is built until a coefficient needs it.
 pub fn Ending.new(
@@ -95,6 +122,11 @@ pub fn Ending.new(
   base: Base = 10,
   max_table_bytes: Size = default_max_table_bytes,
 ) -> Ending fails TooManyDigits {
+  claim fails == (Int(base).power(count) > Int.max_value())
+  claim if succeeds {
+    result.residues.shares.base == base and result.residues.shares.count == count
+  }
+
   if base.checked_pow(count) is none { fail TooManyDigits { count, base } }
   Ending { residues: Residues(base, count, max_table_bytes) }
 }
@@ -102,6 +134,16 @@ pub fn Ending.new(
 // Returns the last digits before the coefficient's trailing zeros, as a number, or none if the
 // coefficient is zero.
 pub fn Ending.digits_of(edit self, coefficient: Coefficient) -> Int? fails TablesTooLarge {
+  spec base = Int(old @residues.shares.base)
+  spec count = old @residues.shares.count
+
+  claim identical(@residues.shares, old @residues.shares)
+  claim if coefficient.parts is none { succeeds and result is none }
+  claim if succeeds and coefficient.parts is not none and @residues.has_found(coefficient.value()) {
+    result is some(digits)
+      and digits == without_zeros(coefficient.value(), base) % base.power(count)
+  }
+
   @residues.remainder_without_zeros(try coefficient.parts)
 }
 

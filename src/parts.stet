@@ -2,6 +2,7 @@
 
 import big { Nat }
 import ./limbs
+import ./meaning
 import ./rows { Row, lanes }
 
 // A long part is cut into *chunks* of this many bits, with the lowest first. Eighty products of a
@@ -18,10 +19,20 @@ pub type Parts {
   pub readonly low_total: Int,  // This is the lowest chunk of the total.
   pub readonly total_bits: Size,
   pub readonly binary_carries: Size,
+  given: ProofOnly<Given>,
 }
+
+// The numbers that the parts were made from, for claims.
+spec data Given { values: List<Int> }
+
+pub spec fn Parts.values(self) -> [Int] { @given.values }
+
+pub spec fn Parts.coefficient(self) -> Int { meaning.multinomial(@values()) }
 
 // Each number is given by its limbs.
 pub fn Parts.new(numbers: [[u64]]) -> Parts {
+  claim result.values() == numbers.map(number => big.limbs_value(number))
+
   var short = List<Int>(), short_total = 0, long = List<[u64]>(), ones = 0
   for number in numbers {
     if number.is_empty() { continue }
@@ -48,6 +59,7 @@ pub fn Parts.new(numbers: [[u64]]) -> Parts {
     low_total: Int(total[0] % (1 << chunk_bits)),
     total_bits: limbs.bit_length(total),
     binary_carries: ones - limbs.count_ones(total),  // Each carry turns two ones into one.
+    given: proof_only(Given { values: numbers.map(number => big.limbs_value(number)) }),
   }
 }
 

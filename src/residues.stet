@@ -1,118 +1,127 @@
-// Works modulo each prime power of a modulus, and joins the pieces by the Chinese remainder
-// theorem.
+// Finds what a coefficient is like modulo each prime power of a modulus, and has the pieces joined.
 
 import ./carries { Addition }
 import ./factorials { Shape }
-import ./modular { Positive, Ring }
+import ./meaning { without_zeros }
+import ./modular { Positive }
 import ./parts { Parts }
-import ./primes { Exponent, PrimePower }
+import ./shares { Finding, Shares, Unbounded }
 import ./table_cache { TableCache }
 import ./unit
 
-// The modulus is a power of a base, and this is one of its primes.
-type Factor {
-  exponent: Exponent,        // The prime divides the modulus this many times,
-  base_exponent: Exponent,   // and the base this many.
-  powers: List<PrimePower>,  // These run from the prime to its power in the modulus.
-  ring: Ring,                // This is for the last of those.
-  others_inverse: u64,       // This is the inverse there of the rest of the base.
-  weight: u64,               // This is 1 there, and 0 modulo the other primes' powers.
-  addition: Addition,
-  shape: Shape? = none,  // The latest question needs this table.
+// The lists have an item for each share, which is about the latest question.
+pub type Residues {
+  pub readonly shares: Shares,
+  additions: List<Addition>,
+  shapes: List<Shape?>,
+  findings: List<Finding>,
+  pub readonly tables: TableCache,
 }
-
-pub type Residues { ring: Ring, factors: List<Factor>, pub readonly tables: TableCache }
+  claim @additions.size == @shares.all.size
+    and @shapes.size == @shares.all.size
+    and @findings.size == @shares.all.size
 
 // The modulus is base^count, which must fit in an Int.
 pub fn Residues.new(base: Positive, count: Positive, max_table_bytes: Size) -> Residues {
-  modulus = base.pow(count)
-  factors = primes.factor(base).map(in_base => {
-    exponent = in_base.exponent * count
-    powers = primes.powers_up_to(in_base.prime, exponent)
-    power = powers[exponent - 1].value
-    ring = Ring(power)
-    others_inverse = ring.inverse(ring.reduce(u64(base / in_base.value)))
-    weight = u64(modulus / power) * ring.pow(others_inverse, count)
-    addition = Addition(in_base.prime, exponent)
-    Factor {
-      exponent,
-      base_exponent: in_base.exponent,
-      powers,
-      ring,
-      others_inverse,
-      weight,
-      addition,
-    }
-  })
+  claim result.shares.base == base and result.shares.count == count
 
-  Residues { ring: Ring(modulus), factors, tables: TableCache(max_table_bytes) }
+  all = Shares(base, count)
+  additions = all.all.map(share => Addition(share.in_base.prime, share.exponent))
+  Residues {
+    shapes: List.filled(additions.size, none),
+    findings: List.filled(additions.size, Finding { times: 0 }),
+    shares: all,
+    additions,
+    tables: TableCache(max_table_bytes),
+  }
 }
+
+// Each prime's count of carries and unit, as they were found for the latest question, are those of
+// this number. That's only tested, and the claims on answers start from it.
+pub spec fn Residues.has_found(self, number: Int) -> Bool { @shares.are_true_of(@findings, number) }
 
 // Returns the remainder of the multinomial coefficient of these parts.
 pub fn Residues.remainder(edit self, parts: Parts) -> Int {
-  var is_zero = true
-  for edit factor in @factors {
-    if factor.addition.count_carries(parts, factor.exponent) < factor.exponent { is_zero = false }
+  claim identical(@shares, old @shares)
+  claim if succeeds and @has_found(parts.coefficient()) {
+    result == parts.coefficient() % @shares.ring.modulus
   }
 
-  if is_zero { 0 } else { @join(parts, 0) }
+  var is_zero = true
+  for at, share in @shares.all {
+    invariant is_zero == every done in 0..at { @findings[done].times >= @shares.all[done].exponent }
+
+    times = @additions[at].count_carries(parts, share.exponent)
+    @findings[at] = Finding { times }
+    if times < share.exponent { is_zero = false }
+  }
+
+  if not is_zero { @find_units(parts, 0) }
+  @shares.join(@findings, 0, proof_only(Unbounded { value: parts.coefficient() }))
 }
 
 // Returns the remainder of the coefficient once its trailing zeros in the base are dropped.
 pub fn Residues.remainder_without_zeros(edit self, parts: Parts) -> Int {
+  claim identical(@shares, old @shares)
+  claim if succeeds and @shares.base >= 2 and @has_found(parts.coefficient()) {
+    result == without_zeros(parts.coefficient(), @shares.base) % @shares.ring.modulus
+  }
+
   // Once one prime has limited the zeros, the other additions can stop early.
-  var zeros: Int? = none
-  for edit factor in @factors {
-    enough = zeros.map(limit => limit * factor.base_exponent + factor.exponent) else Int.max_value()
-    own_zeros = factor.addition.count_carries(parts, enough) / factor.base_exponent
+  var zeros: Size? = none
+  spec var scarcest = 0
+  for at, share in @shares.all {
+    invariant (zeros is none) == (at == 0)
+    invariant if zeros is some(limit) {
+      0 <= scarcest < at
+        and @shares.all[scarcest].times_left(@findings[scarcest].times, limit)
+          < @shares.all[scarcest].in_base.exponent
+        and every done in 0..at {
+          limit * @shares.all[done].in_base.exponent <= @findings[done].times
+        }
+    }
+
+    enough =
+      zeros.map(limit => limit * share.in_base.exponent + share.exponent) else Int.max_value()
+    times = @additions[at].count_carries(parts, enough)
+    @findings[at] = Finding { times }
+    own_zeros = times / share.in_base.exponent
+    spec scarcest = if own_zeros <= (zeros else own_zeros) { at } else { scarcest }
     zeros = min(own_zeros, zeros else own_zeros)
   }
 
-  @join(parts, zeros else 0)
+  @find_units(parts, zeros else 0)
+  @shares.join(@findings, zeros else 0, proof_only(Unbounded { value: parts.coefficient() }))
 }
 
-// Returns how many times the prime divides the coefficient once these zeros are dropped. If that's
-// less than its exponent, the count is exact, and otherwise its piece of the answer is zero.
-inline fn Factor.times_left(self, zeros: Size) -> Int { @addition.carries - zeros * @base_exponent }
+// Finds as many digits of each prime's unit as matter, once these zeros are dropped.
+fn Residues.find_units(edit self, parts: Parts, zeros: Size) {
+  claim identical(@shares, old @shares)
+  claim every at, share in @shares.all {
+    @findings[at].times == (old @findings)[at].times
+      and @findings[at].digits
+        == max(0, share.exponent - (@findings[at].times - zeros * share.in_base.exponent))
+  }
 
-fn Residues.join(edit self, parts: Parts, zeros: Size) -> Int {
   var has_tables = true
-  for edit factor in @factors {
+  for at, share in @shares.all {
     // Each time that the prime still divides it, one less digit of the unit is needed.
-    digits = factor.exponent - factor.times_left(zeros)
-    factor.shape = if digits > 0 {
-      unit.table_needed(parts, edit factor.addition, factor.powers[digits - 1])
+    digits = max(0, share.exponent - share.times_left(@findings[at].times, zeros))
+    @findings[at].digits = digits
+    @shapes[at] = if digits > 0 {
+      unit.table_needed(parts, edit @additions[at], share.powers[digits - 1])
     } else {
       none
     }
 
-    if factor.shape is some(shape) and @tables.get(shape) is none { has_tables = false }
+    if @shapes[at] is some(shape) and @tables.get(shape) is none { has_tables = false }
   }
 
   // Tables that are already held fit the allowance, and so do any that they stand in for.
-  if not has_tables { @tables.prepare(@factors.filter_map(factor => factor.shape)) }
+  if not has_tables { @tables.prepare(@shapes.filter_map(shape => shape)) }
 
-  var sum: u64 = 0
-  for factor in @factors {
-    times = factor.times_left(zeros)
-    if times >= factor.exponent { continue }
-
-    var piece: u64 = if times == 0 { 1 } else { u64(factor.powers[times - 1].value) }
-    if zeros > 0 {
-      // Dropping a zero also divides by the base's other primes.
-      piece = factor.ring.mul(piece, factor.ring.pow(factor.others_inverse, zeros))
-    }
-
-    piece = @ring.mul(piece, factor.weight)
-    if factor.shape is some(shape) {
-      piece = @ring.mul(
-        piece,
-        unit.find(parts, factor.addition, shape, factor.ring.modulus, edit @tables),
-      )
-    }
-
-    sum = @ring.add(sum, piece)
+  for at, share in @shares.all {
+    shape = @shapes[at] else continue
+    @findings[at].unit = unit.find(parts, @additions[at], shape, share.ring.modulus, edit @tables)
   }
-
-  Int(sum)
 }

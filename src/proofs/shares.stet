@@ -1,0 +1,408 @@
+// Why joining the shares gives the remainder.
+
+part of shares
+
+// This is what the code takes the number to be in one share, once the zeros are dropped.
+spec fn Share.piece(self, finding: Finding, zeros: Int) -> Int {
+  claim result >= 0
+
+  times = finding.times - zeros * @in_base.exponent
+  if times >= @exponent { return 0 }
+  scale = Int(@in_base.prime).power(times)
+  if zeros <= 0 { return scale * finding.unit }
+  scale * (Int(@others_inverse).power(zeros) % @ring.modulus) % @ring.modulus * finding.unit
+}
+
+spec fn Shares.weighted_sum(self, findings: [Finding], zeros: Int, end: Int) -> Int {
+  require 0 <= end <= @all.size, findings.size == @all.size
+  decreases end
+  claim result >= 0
+
+  if end == 0 { return 0 }
+  share = @all[end - 1]
+  @weighted_sum(findings, zeros, end - 1) + share.weight * share.piece(findings[end - 1], zeros)
+}
+
+proof fn sum_of_remainders(a: Int, b: Int, modulus: Int) {
+  require a >= 0, b >= 0, modulus >= 1
+  claim (a % modulus + b % modulus) % modulus == (a + b) % modulus
+
+  congruence.congruent_to_remainder(a, modulus)
+  congruence.congruent_to_remainder(b, modulus)
+  congruence.congruent_sums(a % modulus, a, b % modulus, b, modulus)
+  congruence.same_remainder(a % modulus + b % modulus, a + b, modulus)
+}
+
+proof fn weight_is_one(others: Int, inverse: Int, count: Int, power: Int) {
+  require others >= 1, inverse >= 0, count >= 1, power >= 1
+  require is_congruent(inverse * (others % power), 1, power)
+
+  spec weight = others.power(count) * (inverse.power(count) % power)
+  claim is_congruent(inverse * others, 1, power)
+  claim is_congruent(weight, 1, power) and divides(others.power(count), weight)
+
+  congruence.congruent_to_remainder(others, power)
+  congruence.congruent_products(inverse, inverse, others, others % power, power)
+  congruence.congruence_chains(inverse * others, inverse * (others % power), 1, power)
+  congruence.inverse_of_power(others, inverse, count, power)
+  (exact, cofactor) = (inverse.power(count), others.power(count))
+  congruence.congruent_to_remainder(exact, power)
+  congruence.congruent_products(exact % power, exact, cofactor, cofactor, power)
+  congruence.congruence_chains(weight, exact * cofactor, 1, power)
+  congruence.multiple_is_divisible(cofactor, exact % power, weight)
+}
+
+proof fn each_divides_product(powers: [PrimePower]) {
+  claim every power in powers { divides(power.value, primes.product(powers)) }
+
+  prove every at in 0..powers.size { divides(powers[at].value, primes.product(powers)) } by {
+    divides_product(powers, at)
+  }
+}
+
+proof fn divides_product(powers: [PrimePower], at: Int) {
+  require 0 <= at < powers.size
+  decreases powers.size
+  claim divides(powers[at].value, primes.product(powers))
+
+  (before, last) = (powers[..powers.size - 1], powers[powers.size - 1])
+  if at == powers.size - 1 {
+    congruence.multiple_is_divisible(last.value, primes.product(before), primes.product(powers))
+  } else {
+    divides_product(before, at)
+    congruence.divides_multiple(powers[at].value, primes.product(before), last.value)
+  }
+}
+
+proof fn product_splits(powers: [PrimePower], at: Int) {
+  require 0 <= at <= powers.size
+  decreases powers.size
+  claim primes.product(powers) == primes.product(powers[..at]) * primes.product(powers[at..])
+
+  if at < powers.size {
+    before = powers[..powers.size - 1]
+    product_splits(before, at)
+    prove before[..at] == powers[..at] and before[at..] == powers[at..][..powers.size - at - 1]
+  } else {
+    prove powers[..at] == powers
+  }
+}
+
+spec fn Shares.factors(self) -> [PrimePower] { @all.map(share => share.in_base) }
+
+// The rest of the base is the product of the shares before this one, and of those after it.
+proof fn rest_of_base(shares: Shares, at: Int) {
+  require 0 <= at < shares.all.size
+
+  spec factors = shares.factors()
+  claim shares.base / shares.all[at].in_base.value
+    == primes.product(factors[..at]) * primes.product(factors[at + 1..])
+  claim primes.product(factors[..at + 1])
+    == primes.product(factors[..at]) * shares.all[at].in_base.value
+
+  product_splits(factors, at + 1)
+  prove factors[..at + 1][..at] == factors[..at]
+  congruence.multiple_is_divisible(
+    factors[at].value,
+    primes.product(factors[..at]) * primes.product(factors[at + 1..]),
+    shares.base,
+  )
+}
+
+// This is the Chinese remainder theorem: what each share's power divides, their product divides.
+proof fn product_divides(shares: Shares, exponent: Int, number: Int, end: Int) {
+  require exponent >= 0, 0 <= end <= shares.all.size
+  require every share in shares.all { divides(Int(share.in_base.value).power(exponent), number) }
+  decreases end
+  claim divides(primes.product(shares.factors()[..end]).power(exponent), number)
+
+  if end == 0 {
+    prove Int(1).power(exponent) == 1 by { power_of_one(exponent) }
+  } else {
+    (share, factors) = (shares.all[end - 1], shares.factors())
+    (before, after) = (primes.product(factors[..end - 1]), primes.product(factors[end..]))
+    product_divides(shares, exponent, number, end - 1)
+    rest_of_base(shares, end - 1)
+    prove share.is_part_of(shares.base, shares.count)
+    congruence.lower_power_divides(share.in_base.prime, share.in_base.exponent, share.exponent)
+    congruence.divides_chains(
+      share.in_base.value,
+      share.ring.modulus,
+      share.others_inverse * (before * after) - 1,
+    )
+    congruence.coprime_powers_divide(
+      before,
+      share.others_inverse * after,
+      share.in_base.value,
+      exponent,
+      number,
+    )
+  }
+}
+
+proof fn power_of_one(exponent: Int) { claim Int(1).power(exponent) == 1 }
+
+proof fn weight_vanishes(shares: Shares, own: Int, other: Int) {
+  require 0 <= own < shares.all.size, 0 <= other < shares.all.size, own != other
+  claim divides(shares.all[other].ring.modulus, shares.all[own].weight)
+
+  (share, factors) = (shares.all[other], shares.factors())
+  (before, after) = (primes.product(factors[..own]), primes.product(factors[own + 1..]))
+  prove share.is_part_of(shares.base, shares.count)
+  prove shares.all[own].is_part_of(shares.base, shares.count)
+  rest_of_base(shares, own)
+  if other < own {
+    divides_product(factors[..own], other)
+    congruence.divides_multiple(share.in_base.value, before, after)
+  } else {
+    divides_product(factors[own + 1..], other - own - 1)
+    congruence.divides_multiple(share.in_base.value, after, before)
+  }
+
+  congruence.powers_divide(share.in_base.value, before * after, shares.count)
+  power_of_power(share.in_base.prime, share.in_base.exponent, shares.count)
+  congruence.divides_chains(
+    share.ring.modulus,
+    (before * after).power(shares.count),
+    shares.all[own].weight,
+  )
+}
+
+// In each share, the sum is congruent to that share's own piece.
+proof fn sum_keeps_piece(shares: Shares, findings: [Finding], zeros: Int, at: Int, end: Int) {
+  require findings.size == shares.all.size, 0 <= at < shares.all.size, 0 <= end <= shares.all.size
+  decreases end
+
+  spec piece = shares.all[at].piece(findings[at], zeros)
+  spec modulus = shares.all[at].ring.modulus
+  claim is_congruent(
+    shares.weighted_sum(findings, zeros, end),
+    if at < end { piece } else { 0 },
+    modulus,
+  )
+
+  if end > 0 {
+    sum_keeps_piece(shares, findings, zeros, at, end - 1)
+    (last, sum) = (shares.all[end - 1], shares.weighted_sum(findings, zeros, end - 1))
+    added = last.piece(findings[end - 1], zeros)
+    if at == end - 1 {
+      prove last.is_part_of(shares.base, shares.count)
+      congruence.congruent_products(last.weight, 1, added, added, modulus)
+      congruence.congruent_sums(sum, 0, last.weight * added, added, modulus)
+    } else {
+      weight_vanishes(shares, end - 1, at)
+      congruence.divides_multiple(modulus, last.weight, added)
+      congruence.congruent_sums(
+        sum,
+        if at < end { piece } else { 0 },
+        last.weight * added,
+        0,
+        modulus,
+      )
+    }
+  }
+}
+
+proof fn finding_shows_zeros(share: Share, finding: Finding, zeros: Int, number: Int) {
+  require zeros >= 0, zeros * share.in_base.exponent <= finding.times
+  require finding.is_true_of(number, share.in_base.prime)
+  claim divides(Int(share.in_base.value).power(zeros), number)
+
+  prime = Int(share.in_base.prime)
+  finding.shows_divisor(number, prime, zeros * share.in_base.exponent)
+  power_of_power(prime, share.in_base.exponent, zeros)
+}
+
+pub proof fn Finding.shows_divisor(self, number: Int, prime: Int, times: Int) {
+  require prime >= 2, 0 <= times <= @times, @is_true_of(number, prime)
+  claim divides(prime.power(times), number)
+
+  (divisor, found) = (prime.power(times), prime.power(@times) * @unit)
+  congruence.lower_power_divides(prime, times, @times + @digits)
+  congruence.lower_power_divides(prime, times, @times)
+  congruence.divides_chains(divisor, prime.power(@times + @digits), number - found)
+  congruence.divides_multiple(divisor, prime.power(@times), @unit)
+  congruence.congruence_chains(number, found, 0, divisor)
+}
+
+// The zeros' own factors of the prime cancel on both sides of a finding.
+proof fn finding_without_zeros(
+  finding: Finding,
+  prime: Int,
+  dropped: Int,
+  exponent: Int,
+  rest: Int,
+) {
+  require prime >= 2, 0 <= dropped <= finding.times, exponent >= 0
+  require dropped + exponent <= finding.times + finding.digits
+  require finding.is_true_of(prime.power(dropped) * rest, prime)
+  claim is_congruent(
+    rest,
+    prime.power(finding.times - dropped) * finding.unit,
+    prime.power(exponent),
+  )
+
+  gap = rest - prime.power(finding.times - dropped) * finding.unit
+  power_of_sum(prime, dropped, finding.times - dropped)
+  power_of_sum(prime, dropped, exponent)
+  congruence.lower_power_divides(prime, dropped + exponent, finding.times + finding.digits)
+  prove prime.power(dropped) * gap
+    == prime.power(dropped) * rest - prime.power(finding.times) * finding.unit
+  congruence.divides_chains(
+    prime.power(dropped + exponent),
+    prime.power(finding.times + finding.digits),
+    prime.power(dropped) * gap,
+  )
+  congruence.common_factor_cancels(prime.power(dropped), prime.power(exponent), gap)
+}
+
+proof fn piece_is_plain(share: Share, finding: Finding, zeros: Int) {
+  require zeros >= 0, zeros * share.in_base.exponent <= finding.times
+
+  spec times = finding.times - zeros * share.in_base.exponent
+  spec scale = Int(share.in_base.prime).power(times)
+  spec undo = Int(share.others_inverse).power(zeros)
+  claim is_congruent(share.piece(finding, zeros), scale * undo * finding.unit, share.ring.modulus)
+
+  modulus = Int(share.ring.modulus)
+  if times >= share.exponent {
+    congruence.lower_power_divides(share.in_base.prime, share.exponent, times)
+    congruence.divides_multiple(modulus, scale, -undo * finding.unit)
+  } else if zeros > 0 {
+    power_of_remainder(share.others_inverse, zeros, modulus)
+    congruence.product_of_remainders(undo, scale, modulus)
+    congruence.congruent_to_remainder(scale * undo, modulus)
+    congruence.congruent_products(
+      scale * undo % modulus,
+      scale * undo,
+      finding.unit,
+      finding.unit,
+      modulus,
+    )
+  }
+}
+
+proof fn piece_is_right(
+  share: Share,
+  base: Int,
+  count: Int,
+  finding: Finding,
+  zeros: Int,
+  stripped: Int,
+) {
+  require zeros >= 0, share.is_part_of(base, count), share.is_settled_by(finding, zeros)
+  require finding.is_true_of(base.power(zeros) * stripped, share.in_base.prime)
+  claim is_congruent(share.piece(finding, zeros), stripped, share.ring.modulus)
+
+  (prime, modulus) = (Int(share.in_base.prime), Int(share.ring.modulus))
+  (others, dropped) = (base / share.in_base.value, zeros * share.in_base.exponent)
+  (done, undo) = (others.power(zeros), Int(share.others_inverse).power(zeros))
+  found = prime.power(finding.times - dropped) * finding.unit
+  power_of_product(others, share.in_base.value, zeros)
+  power_of_power(prime, share.in_base.exponent, zeros)
+  prove base.power(zeros) * stripped == prime.power(dropped) * (done * stripped)
+  finding_without_zeros(finding, prime, dropped, share.exponent, done * stripped)
+  congruence.inverse_of_power(others, share.others_inverse, zeros, modulus)
+  congruence.congruent_products(undo, undo, found, done * stripped, modulus)
+  congruence.congruent_products(undo * done, 1, stripped, stripped, modulus)
+  congruence.congruence_chains(undo * found, undo * done * stripped, stripped, modulus)
+  piece_is_plain(share, finding, zeros)
+  congruence.congruence_chains(share.piece(finding, zeros), undo * found, stripped, modulus)
+}
+
+proof fn sum_is_remainder(shares: Shares, findings: [Finding], zeros: Int, number: Int) {
+  require zeros >= 0, number >= 0, shares.are_true_of(findings, number)
+  require every at, share in shares.all { share.is_settled_by(findings[at], zeros) }
+
+  spec scale = Int(shares.base).power(zeros)
+  spec sum = shares.weighted_sum(findings, zeros, shares.all.size)
+  claim divides(scale, number) and sum % shares.ring.modulus == number / scale % shares.ring.modulus
+
+  size = shares.all.size
+  prove shares.factors()[..size] == shares.factors()
+  prove every at in 0..size {
+    divides(Int(shares.all[at].in_base.value).power(zeros), number)
+  } by {
+    finding_shows_zeros(shares.all[at], findings[at], zeros, number)
+  }
+
+  product_divides(shares, zeros, number, size)
+  stripped = number / scale
+  prove number == scale * stripped
+  prove every at in 0..size {
+    is_congruent(sum, stripped, Int(shares.all[at].in_base.value).power(shares.count))
+  } by {
+    share = shares.all[at]
+    piece_is_right(share, shares.base, shares.count, findings[at], zeros, stripped)
+    sum_keeps_piece(shares, findings, zeros, at, size)
+    congruence.congruence_chains(
+      sum,
+      share.piece(findings[at], zeros),
+      stripped,
+      share.ring.modulus,
+    )
+    power_of_power(share.in_base.prime, share.in_base.exponent, shares.count)
+  }
+
+  product_divides(shares, shares.count, sum - stripped, size)
+  congruence.same_remainder(sum, stripped, shares.ring.modulus)
+}
+
+pub proof fn Finding.shows_limit(self, number: Int, prime: Int, times: Int) {
+  require prime >= 2, times > @times, @digits >= 1, @is_true_of(number, prime)
+  claim not divides(prime.power(times), number)
+
+  (next, found) = (prime.power(@times + 1), prime.power(@times) * @unit)
+  if divides(prime.power(times), number) {
+    congruence.lower_power_divides(prime, @times + 1, times)
+    congruence.lower_power_divides(prime, @times + 1, @times + @digits)
+    congruence.divides_chains(next, prime.power(times), number)
+    congruence.divides_chains(next, prime.power(@times + @digits), number - found)
+    congruence.congruence_chains(found, number, 0, next)
+    congruence.common_factor_cancels(prime.power(@times), prime, @unit)
+  }
+}
+
+proof fn share_limits_zeros(
+  share: Share,
+  base: Int,
+  count: Int,
+  finding: Finding,
+  zeros: Int,
+  rest: Int,
+) {
+  require zeros >= 0, count >= 1, share.is_part_of(base, count), share.is_settled_by(finding, zeros)
+  require base >= 1, finding.is_true_of(base.power(zeros) * rest, share.in_base.prime)
+  require finding.times < (zeros + 1) * share.in_base.exponent
+  claim base >= 2 and not divides(base, rest)
+
+  (power, number) = (share.in_base, base.power(zeros) * rest)
+  finding.shows_limit(number, power.prime, power.exponent * (zeros + 1))
+  power_of_power(power.prime, power.exponent, zeros + 1)
+  if divides(base, rest) {
+    congruence.common_factor_cancels(base.power(zeros), base, rest)
+    congruence.powers_divide(power.value, base, zeros + 1)
+    congruence.divides_chains(Int(power.value).power(zeros + 1), base.power(zeros + 1), number)
+  }
+}
+
+proof fn zeros_are_all(shares: Shares, findings: [Finding], zeros: Int, number: Int) {
+  spec scale = Int(shares.base).power(zeros)
+
+  require zeros >= 0, number >= 0, shares.are_true_of(findings, number), divides(scale, number)
+  require every at, share in shares.all { share.is_settled_by(findings[at], zeros) }
+  require shares.has_no_more_zeros(findings, zeros)
+
+  claim without_zeros(number, shares.base) == number / scale
+
+  prove number == scale * (number / scale)
+  prove every at, share in shares.all {
+    if findings[at].times < (zeros + 1) * share.in_base.exponent {
+      shares.base >= 2 and not divides(shares.base, number / scale)
+    }
+  } by {
+    share_limits_zeros(share, shares.base, shares.count, findings[at], zeros, number / scale)
+  }
+
+  meaning.zeros_are_dropped(number / scale, shares.base, zeros)
+}

@@ -1,0 +1,30 @@
+import big { Nat }
+import ../tests/plain { nat }
+import ../tests/samples { Formable, parts_of }
+
+// This tests `has_found`, which the claims on answers start from.
+fn Residues.expect_found(self, full: Nat) {
+  for at, finding in @findings {
+    prime = @shares.all[at].in_base.prime
+    (times, left) = plain.strip_zeros(full, prime)
+    if finding.digits == 0 {
+      expect finding.times <= times
+    } else {
+      power = prime.pow(finding.digits)
+      expect finding.times == times
+      expect Int(finding.unit) % power == plain.int(plain.divide(left, power).remainder)
+    }
+  }
+}
+
+test "what's found for each prime is true of the full coefficient" (sample: Formable) {
+  parts = parts_of([Nat.from_limbs(sample.limbs)] + sample.short_parts.map(part => nat(part)))
+  full = sample.full()
+  for (base, count) in [(720_720, 1), (12, 4), (50, 3), (67 * 8209, 1)] {
+    var residues = Residues(base, count, 1 << 20)
+    _ = residues.remainder(parts)
+    residues.expect_found(full)
+    _ = residues.remainder_without_zeros(parts)
+    residues.expect_found(full)
+  }
+}
