@@ -4,6 +4,7 @@
 pub module
 
 import big { Nat }
+import ./src/factorials { Table }
 import ./src/meaning { factorial, without_zeros }
 import ./src/modular
 import ./src/parts { Parts }
@@ -94,13 +95,17 @@ pub type Modulus { residues: Residues }
 // No table is built until a coefficient needs it.
 pub fn Modulus.new(modulus: Positive, max_table_bytes: Size = default_max_table_bytes) -> Modulus {
   claim result.residues.shares.base == modulus
+  claim result.residues.tables.max_bytes == max_table_bytes
 
   Modulus { residues: Residues(modulus, 1, max_table_bytes) }
 }
 
 // Returns the coefficient modulo this modulus.
 pub fn Modulus.remainder_of(edit self, coefficient: Coefficient) -> Int fails TablesTooLarge {
-  claim identical(@residues.shares, old @residues.shares)
+  claim @residues.has_settings_of(old @residues)
+  claim fails == (coefficient.parts is not none and @residues.is_over_allowance())
+  claim if fails { identical(@residues.tables, old @residues.tables) }
+  claim every Table.new(shape) returned _ { succeeds and @residues.had_use_for(shape, 0) }
   claim if succeeds and (coefficient.parts is none or @residues.has_found(coefficient.value())) {
     result == coefficient.value() % @residues.shares.base
   }
@@ -124,7 +129,9 @@ pub fn Ending.new(
 ) -> Ending fails TooManyDigits {
   claim fails == (Int(base).power(count) > Int.max_value())
   claim if succeeds {
-    result.residues.shares.base == base and result.residues.shares.count == count
+    result.residues.shares.base == base
+      and result.residues.shares.count == count
+      and result.residues.tables.max_bytes == max_table_bytes
   }
 
   if base.checked_pow(count) is none { fail TooManyDigits { count, base } }
@@ -137,7 +144,13 @@ pub fn Ending.digits_of(edit self, coefficient: Coefficient) -> Int? fails Table
   spec base = Int(old @residues.shares.base)
   spec count = old @residues.shares.count
 
-  claim identical(@residues.shares, old @residues.shares)
+  claim @residues.has_settings_of(old @residues)
+  claim fails == (coefficient.parts is not none and @residues.is_over_allowance())
+  claim if fails { identical(@residues.tables, old @residues.tables) }
+  claim every Table.new(shape) returned _ {
+    succeeds and @residues.had_use_for(shape, @residues.zeros())
+  }
+
   claim if coefficient.parts is none { succeeds and result is none }
   claim if succeeds and coefficient.parts is not none and @residues.has_found(coefficient.value()) {
     result is some(digits)

@@ -95,3 +95,16 @@ test "a batch of the largest entries is added exactly" {
   one = i128(order - 1) + i128(logarithms.cycle.value) * top * (top + top * top)
   expect logarithms.add_all(order - 1, cuts, cuts) == (order - 1 + one * max_batch * lanes) % order
 }
+
+test "each entry of a longer level is the sum of those that it stands for" {
+  // Both sides are quadratics in a, so if they agree at three values, they agree at all.
+  (prime, exponent) = each((3, 6), (3, 13), (5, 9), (13, 5), (17, 4))
+  first = table_for(PrimePower(prime, exponent))
+  var longer = copy first
+  longer.lengthen()
+  for window in 0..3 * longer.level.size.value {
+    var sum = 0
+    for place in 0..longer.level.stride { sum = first.add(sum, window / prime.pow(place)) }
+    expect longer.add(0, window) == sum
+  }
+}

@@ -1,12 +1,12 @@
 // Finds what a coefficient is like modulo each prime power of a modulus, and has the pieces joined.
 
 import ./carries { Addition }
-import ./factorials { Shape }
+import ./factorials { Shape, Table }
 import ./meaning { without_zeros }
 import ./modular { Positive }
 import ./parts { Parts }
-import ./shares { Finding, Shares, Unbounded }
-import ./table_cache { TableCache }
+import ./shares { least_count_is_zeros, Finding, Shares, Unbounded }
+import ./table_cache { TableCache, planned_bytes }
 import ./unit
 
 // The lists have an item for each share, which is about the latest question.
@@ -24,6 +24,7 @@ pub type Residues {
 // The modulus is base^count, which must fit in an Int.
 pub fn Residues.new(base: Positive, count: Positive, max_table_bytes: Size) -> Residues {
   claim result.shares.base == base and result.shares.count == count
+  claim result.tables.max_bytes == max_table_bytes and Table.new never called
 
   all = Shares(base, count)
   additions = all.all.map(share => Addition(share.in_base.prime, share.exponent))
@@ -40,9 +41,42 @@ pub fn Residues.new(base: Positive, count: Positive, max_table_bytes: Size) -> R
 // this number. That's only tested, and the claims on answers start from it.
 pub spec fn Residues.has_found(self, number: Int) -> Bool { @shares.are_true_of(@findings, number) }
 
+pub spec fn Residues.has_settings_of(self, other: Residues) -> Bool {
+  identical(@shares, other.shares) and @tables.max_bytes == other.tables.max_bytes
+}
+
+// The latest question's tables are planned to take more than the allowance. `unit.table_needed`
+// makes that plan, and isn't shown which tables are kept.
+pub spec fn Residues.is_over_allowance(self) -> Bool { planned_bytes(@shapes) > @tables.max_bytes }
+
+// Each table in the plan is for its share's prime, and for just the digits that are needed.
+spec fn Residues.has_planned(self) -> Bool {
+  every at, share in @shares.all {
+    if @shapes[at] is some(shape) {
+      shape.power.prime == share.in_base.prime and shape.power.exponent == @findings[at].digits
+    }
+  }
+}
+
+// The latest question's carries left room for a table of this shape: some share of its prime isn't
+// zero once these zeros are dropped, and the table's power is what remains of that share.
+pub spec fn Residues.had_use_for(self, shape: Shape, zeros: Int) -> Bool {
+  any at, share in @shares.all {
+    shape.power.prime == share.in_base.prime
+      and shape.power.exponent
+        == share.exponent + zeros * share.in_base.exponent - @findings[at].times
+  }
+}
+
+// The latest question's carries showed this many zeros, and no more.
+pub spec fn Residues.zeros(self) -> Int { @shares.zeros_shown(@findings, @findings.size) }
+
 // Returns the remainder of the multinomial coefficient of these parts.
 pub fn Residues.remainder(edit self, parts: Parts) -> Int {
-  claim identical(@shares, old @shares)
+  claim @has_settings_of(old self)
+  claim fails == @is_over_allowance()
+  claim if fails { identical(@tables, old @tables) and Table.new never called }
+  claim every Table.new(shape) returned _ { @had_use_for(shape, 0) }
   claim if succeeds and @has_found(parts.coefficient()) {
     result == parts.coefficient() % @shares.ring.modulus
   }
@@ -52,7 +86,7 @@ pub fn Residues.remainder(edit self, parts: Parts) -> Int {
     invariant is_zero == every done in 0..at { @findings[done].times >= @shares.all[done].exponent }
 
     times = @additions[at].count_carries(parts, share.exponent)
-    @findings[at] = Finding { times }
+    (@findings[at], @shapes[at]) = (Finding { times }, none)
     if times < share.exponent { is_zero = false }
   }
 
@@ -62,7 +96,10 @@ pub fn Residues.remainder(edit self, parts: Parts) -> Int {
 
 // Returns the remainder of the coefficient once its trailing zeros in the base are dropped.
 pub fn Residues.remainder_without_zeros(edit self, parts: Parts) -> Int {
-  claim identical(@shares, old @shares)
+  claim @has_settings_of(old self)
+  claim fails == @is_over_allowance()
+  claim if fails { identical(@tables, old @tables) and Table.new never called }
+  claim every Table.new(shape) returned _ { @had_use_for(shape, @zeros()) }
   claim if succeeds and @shares.base >= 2 and @has_found(parts.coefficient()) {
     result == without_zeros(parts.coefficient(), @shares.base) % @shares.ring.modulus
   }
@@ -90,22 +127,25 @@ pub fn Residues.remainder_without_zeros(edit self, parts: Parts) -> Int {
     zeros = min(own_zeros, zeros else own_zeros)
   }
 
+  proof if zeros is some(limit) { least_count_is_zeros(@shares, @findings, limit, scarcest) }
   @find_units(parts, zeros else 0)
   @shares.join(@findings, zeros else 0, proof_only(Unbounded { value: parts.coefficient() }))
 }
 
 // Finds as many digits of each prime's unit as matter, once these zeros are dropped.
 fn Residues.find_units(edit self, parts: Parts, zeros: Size) {
-  claim identical(@shares, old @shares)
+  claim @has_settings_of(old self)
   claim every at, share in @shares.all {
     @findings[at].times == (old @findings)[at].times
-      and @findings[at].digits
-        == max(0, share.exponent - (@findings[at].times - zeros * share.in_base.exponent))
+      and @findings[at].digits == share.digits_needed(@findings[at].times, zeros)
   }
 
-  var has_tables = true
+  claim @has_planned()
+  claim fails == @is_over_allowance()
+  claim if fails { identical(@tables, old @tables) and Table.new never called }
+  claim every Table.new(shape) returned _ { @shapes.has(some(shape)) }
+
   for at, share in @shares.all {
-    // Each time that the prime still divides it, one less digit of the unit is needed.
     digits = max(0, share.exponent - share.times_left(@findings[at].times, zeros))
     @findings[at].digits = digits
     @shapes[at] = if digits > 0 {
@@ -113,13 +153,9 @@ fn Residues.find_units(edit self, parts: Parts, zeros: Size) {
     } else {
       none
     }
-
-    if @shapes[at] is some(shape) and @tables.get(shape) is none { has_tables = false }
   }
 
-  // Tables that are already held fit the allowance, and so do any that they stand in for.
-  if not has_tables { @tables.prepare(@shapes.filter_map(shape => shape)) }
-
+  @tables.prepare(@shapes)
   for at, share in @shares.all {
     shape = @shapes[at] else continue
     @findings[at].unit = unit.find(parts, @additions[at], shape, share.ring.modulus, edit @tables)

@@ -88,6 +88,11 @@ pub inline fn Share.times_left(self, times: Size, zeros: Size) -> Int {
   times - zeros * @in_base.exponent
 }
 
+// Each time that the prime still divides it, one less digit of the unit is needed.
+pub spec fn Share.digits_needed(self, times: Int, zeros: Int) -> Int {
+  max(0, @exponent - (times - zeros * @in_base.exponent))
+}
+
 // The finding shows these zeros, and enough digits before them.
 pub spec fn Share.is_settled_by(self, finding: Finding, zeros: Int) -> Bool {
   dropped = zeros * @in_base.exponent
@@ -145,6 +150,15 @@ pub spec fn Shares.are_true_of(self, findings: [Finding], number: Int) -> Bool {
 pub spec fn Shares.has_no_more_zeros(self, findings: [Finding], zeros: Int) -> Bool {
   findings.size == @all.size
     and any at, share in @all { findings[at].times < (zeros + 1) * share.in_base.exponent }
+}
+
+// This is the fewest zeros that any of the first `end` findings allows.
+pub spec fn Shares.zeros_shown(self, findings: [Finding], end: Int) -> Int {
+  decreases end
+
+  if not 1 <= end <= min(findings.size, @all.size) { return 0 }
+  own = findings[end - 1].times / @all[end - 1].in_base.exponent
+  if end == 1 { own } else { min(own, @zeros_shown(findings, end - 1)) }
 }
 
 // Returns what this share adds to the remainder.

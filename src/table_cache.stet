@@ -16,7 +16,11 @@ pub TablesTooLarge is Shown {
 pub type TableCache { pub readonly max_bytes: Size, tables: List<Table> }
   claim @tables.sum(held => held.shape.bytes()) <= @max_bytes
 
-pub fn TableCache.new(max_bytes: Size) -> TableCache { TableCache { max_bytes, tables: [] } }
+pub fn TableCache.new(max_bytes: Size) -> TableCache {
+  claim result.max_bytes == max_bytes and result.bytes() == 0
+
+  TableCache { max_bytes, tables: [] }
+}
 
 pub fn TableCache.bytes(self) -> Size {
   claim result <= @max_bytes
@@ -24,22 +28,72 @@ pub fn TableCache.bytes(self) -> Size {
   Size(@tables.sum(held => held.shape.bytes()))
 }
 
+// What the tables for one answer count against the allowance. A prime may need none.
+pub spec fn planned_bytes(shapes: [Shape?]) -> Int {
+  shapes.sum(shape => if shape is some(wanted) {
+    Int(wanted.size) * (if wanted.power.value <= 1 << 32 { 4 } else { 8 })
+  } else {
+    0
+  })
+}
+
 // Builds whatever is missing, so that `get` finds a table for each of these shapes.
-pub fn TableCache.prepare(edit self, shapes: [Shape]) fails TablesTooLarge {
+pub inline fn TableCache.prepare(edit self, shapes: [Shape?]) fails TablesTooLarge {
   // What's in the cache has no say in a refusal, and a refusal changes nothing.
-  claim fails == (shapes.sum(shape => shape.bytes()) > @max_bytes)
+  claim fails == (planned_bytes(shapes) > @max_bytes)
   claim if fails { identical(self, old self) and Table.new never called }
   claim @max_bytes == old @max_bytes
 
-  needed_bytes = total_bytes(shapes)
+  // Every table that was asked for is there, and no other is built.
+  claim if succeeds {
+    every shape in shapes {
+      if shape is some(wanted) { @has(wanted) }
+    }
+  }
+
+  claim every Table.new(shape) returned _ { shapes.has(some(shape)) }
+
+  var needed_bytes = i128(0), has_all = true
+  for at, shape in shapes {
+    invariant needed_bytes == planned_bytes(shapes[..at])
+    invariant if has_all {
+      every done in shapes[..at] {
+        if done is some(wanted) { @has(wanted) }
+      }
+    }
+
+    wanted = shape else continue
+    needed_bytes += wanted.bytes()
+    if @get(wanted) is none { has_all = false }
+  }
+
   if needed_bytes > @max_bytes {
     fail TablesTooLarge { needed_bytes, max_table_bytes: @max_bytes }
   }
 
-  var missing = shapes.filter(shape => @get(shape) is none)
-  if missing.is_empty() { return }
+  if not has_all {
+    wanted = shapes.filter_map(shape => shape)
+    proof plan_is_total(shapes)
+    @build_missing(wanted)
+  }
+}
+
+proof fn plan_is_total(shapes: [Shape?]) {
+  claim shapes.filter_map(shape => shape).sum(shape => shape.bytes()) == planned_bytes(shapes)
+}
+
+spec fn TableCache.has(self, shape: Shape) -> Bool {
+  any held in @tables { held.shape.covers(shape) }
+}
+
+fn TableCache.build_missing(edit self, shapes: [Shape]) {
+  proved require shapes.sum(shape => shape.bytes()) <= @max_bytes
+  claim @max_bytes == old @max_bytes
+  claim every shape in shapes { @has(shape) }
+  claim every Table.new(shape) returned _ { shapes.has(shape) }
 
   // Old tables are dropped before new ones are built, so the allowance holds in between too.
+  var missing = shapes.filter(shape => @get(shape) is none)
   @tables.retain(held => not missing.any(shape => shape.covers(held.shape)))
   if @tables.sum(held => held.shape.bytes()) + total_bytes(missing) > @max_bytes {
     @tables.clear()
@@ -48,6 +102,10 @@ pub fn TableCache.prepare(edit self, shapes: [Shape]) fails TablesTooLarge {
 
   for at, shape in missing {
     invariant @tables.sum(held => held.shape.bytes()) + total_bytes(missing[at..]) <= @max_bytes
+    invariant every wanted in shapes {
+      (any held in @tables { held.shape.covers(wanted) })
+        or (any later in missing[at..] { later.covers(wanted) })
+    }
 
     @tables.push(Table(shape))
   }
@@ -60,6 +118,9 @@ pub inline fn TableCache.get(self, shape: Shape) -> read Table? {
 
 // Asks the table that `prepare` made sure of for this shape.
 pub fn TableCache.ratio(edit self, shape: Shape, parts: Parts, addition: Addition) -> u64 {
+  claim @max_bytes == old @max_bytes
+  claim Table.new never called
+
   at = @tables.find_where(held => held.shape.covers(shape)) else panic("the table was prepared")
   @tables[at].ratio(shape.power, parts, addition)
 }

@@ -5,7 +5,7 @@ fn shape_for(prime: Prime, exponent: Exponent, largest: u64 = u64.max_value()) -
 }
 
 test "tables that just fit are built, and one byte less is refused" {
-  shapes = [shape_for(3, 2), shape_for(5, 2)]
+  shapes: List<Shape?> = [shape_for(3, 2), none, shape_for(5, 2)]
   var enough = TableCache(136), too_little = TableCache(135)
   enough.prepare(shapes)
   expect enough.bytes() == 136
@@ -53,10 +53,11 @@ test "any series of questions gets its tables within the allowance" (
       shapes.push(shape_for(prime, need.exponent, need.largest))
     }
 
+    asked = shapes.map(shape => some(shape))
     if shapes.sum(shape => shape.size) > allowance {
-      expect cache.prepare(shapes) fails TablesTooLarge { .. }
+      expect cache.prepare(asked) fails TablesTooLarge { .. }
     } else {
-      cache.prepare(shapes)
+      cache.prepare(asked)
       expect shapes.all(shape => cache.get(shape) is not none)
     }
 

@@ -18,6 +18,8 @@ import ./twos
 // Returns the table that `find` will need, or none if the unit is plainly 1. The addition must have
 // counted all its carries.
 pub inline fn table_needed(parts: Parts, edit addition: Addition, power: PrimePower) -> Shape? {
+  claim if result is some(shape) { shape.power == power }
+
   if parts.count() < 2 or power.value == 2 { return none }
   if addition.low_total >= power.value { return Shape { power, size: power.value } }
 

@@ -406,3 +406,15 @@ proof fn zeros_are_all(shares: Shares, findings: [Finding], zeros: Int, number: 
 
   meaning.zeros_are_dropped(number / scale, shares.base, zeros)
 }
+
+pub proof fn least_count_is_zeros(shares: Shares, findings: [Finding], zeros: Int, scarcest: Int) {
+  require findings.size == shares.all.size, 0 <= scarcest < findings.size
+  require every at, share in shares.all { zeros * share.in_base.exponent <= findings[at].times }
+  require findings[scarcest].times < (zeros + 1) * shares.all[scarcest].in_base.exponent
+  claim shares.zeros_shown(findings, findings.size) == zeros
+
+  prove findings[scarcest].times / shares.all[scarcest].in_base.exponent == zeros
+  prove every at, share in shares.all { findings[at].times / share.in_base.exponent >= zeros }
+  prove every end in 1..findings.size + 1 { shares.zeros_shown(findings, end) >= zeros }
+  prove every end in scarcest + 1..findings.size + 1 { shares.zeros_shown(findings, end) <= zeros }
+}

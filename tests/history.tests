@@ -1,0 +1,66 @@
+// A Modulus or an Ending keeps tables and working lists, and a kept table of a higher power, or a
+// lengthened one, may answer in place of the one that was asked for. None of that may show.
+
+import random
+import ../binomod { Ending, Modulus, multinomial }
+import ./plain { Factorials, nat }
+import ./samples { any_parts, parts_with_few_carries }
+
+type Outcome = answer(Int?) | refused(i128)
+
+test "a series of long questions is answered and refused as each would be alone" (seed: u64) {
+  var rng = random.new(seed)
+  (base, count) = [(2 * 3 * 5, 4), (3 * 3 * 7, 3), (5 * 67, 2), (3, 8)][rng.below(4)]
+  (number, allowance) = (base.pow(count), rng.below(1 << (6 + rng.below(10))))
+  factors = [2, 3, 5, 7, 67].filter(prime => base % prime == 0)
+  var modulus = Modulus(number, allowance), ending = Ending(count, base, allowance)
+  for _ in 0..12 {
+    prime = factors[rng.below(factors.size)]
+    coefficient = multinomial(any_parts(edit rng, prime, 1 + rng.below(1 << (2 + rng.below(8)))))
+
+    kept = Outcome.answer(modulus.remainder_of(coefficient)) catch e {
+      Outcome.refused(e.needed_bytes)
+    }
+
+    fresh = Outcome.answer(coefficient.remainder(number, allowance)) catch e {
+      Outcome.refused(e.needed_bytes)
+    }
+
+    expect kept == fresh
+
+    var new_ending = Ending(count, base, allowance)
+    kept_digits = Outcome.answer(ending.digits_of(coefficient)) catch e {
+      Outcome.refused(e.needed_bytes)
+    }
+
+    fresh_digits = Outcome.answer(new_ending.digits_of(coefficient)) catch e {
+      Outcome.refused(e.needed_bytes)
+    }
+
+    expect kept_digits == fresh_digits
+  }
+}
+
+test "a well-used table of the highest power answers for every lower one" {
+  (prime, exponent) = each((3, 3), (3, 9), (5, 6), (7, 5), (13, 4), (17, 4))
+  power = prime.pow(exponent)
+  slow = Factorials(prime, power)
+  var rng = random.new(power), modulus = Modulus(power)
+
+  // These parts never carry, and are long enough that they soon get the table lengthened.
+  half = nat(prime).pow(2000).shr(1)
+  for _ in 0..60 { _ = modulus.remainder_of(multinomial([half, half])) }
+
+  for carries in 0..=exponent {
+    // The first two parts carry this many times in their lowest digits.
+    run = nat(prime).pow(carries).checked_sub(nat(1)) else panic("a power is positive")
+    for digits in [1, 3, 25, 150] {
+      var parts = parts_with_few_carries(edit rng, prime, digits)
+      parts = parts.map(part => part.mul(nat(prime).pow(carries + 1)))
+      (parts[0], parts[1]) = (parts[0].add(run), parts[1].add(nat(1)))
+      expect modulus.remainder_of(multinomial(parts)) == slow.remainder(parts)
+    }
+  }
+
+  expect modulus.table_bytes() == 4 * power
+}
