@@ -42,6 +42,15 @@ type Contents =
   | tiny(Tiny)
 
 pub type Table { pub readonly shape: Shape, contents: Contents }
+  claim @contents.fits(@shape)
+
+// Logarithms can be lengthened later, but never beyond 4 bytes for each window of their power.
+spec fn Contents.fits(self, shape: Shape) -> Bool {
+  match self {
+    :logarithms(held) => held.power.value <= shape.size
+    else => @bytes() <= shape.bytes()
+  }
+}
 
 pub fn Table.new(shape: Shape) -> Table {
   claim result.shape == shape
@@ -50,6 +59,8 @@ pub fn Table.new(shape: Shape) -> Table {
 }
 
 fn build(shape: Shape) -> Contents {
+  claim result.fits(shape)
+
   power = shape.power
   if power.prime == 2 { return :built_in }
   if shape.size == power.value {
@@ -67,8 +78,14 @@ fn build(shape: Shape) -> Contents {
 }
 
 // Returns what its entries really take.
-fn Table.bytes(self) -> Size {
-  match @contents {
+pub fn Table.bytes(self) -> Size {
+  claim result <= @shape.bytes()
+
+  @contents.bytes()
+}
+
+fn Contents.bytes(self) -> Size {
+  match self {
     :built_in => 0
     :products(held) => held.bytes()
     :logarithms(held) => held.bytes()
@@ -80,6 +97,8 @@ fn Table.bytes(self) -> Size {
 // Returns the product of G at the total's windows, divided by that at the parts'. It's below the
 // table's own power, but only its remainder by `power` is right.
 pub inline fn Table.ratio(edit self, power: PrimePower, parts: Parts, addition: Addition) -> u64 {
+  claim @shape == old @shape
+
   match edit @contents {
     :built_in => panic("powers of 2 have their own code")
     :products(held) => if addition.small(parts) is some(small) {

@@ -42,7 +42,7 @@ inline fn unpack(entry: Entry) -> (Int, Int, Int) {
 type Level { stride: Int, low_digits: Int, step: Divisor, size: Divisor, entries: List<Entry> }
 
 pub type Logarithms {
-  power: PrimePower,
+  pub readonly power: PrimePower,
   ring: Ring,
   high: Divisor,      // This is p^(e - h), which a is below.
   cycle: Divisor,     // The generator's powers repeat modulo p^h after this many,
@@ -52,9 +52,29 @@ pub type Logarithms {
   best_stride: Int,  // The level is lengthened to this once it has had enough use.
   reads_left: Int,
 }
+  claim @bytes() <= 4 * @power.value
+
+  // There's room for the longer level beside this one.
+  claim if @level.stride < @best_stride {
+    @level.stride == 1
+      and @bytes() + 8 * @level.size.value * @level.step.value.power(@best_stride - 1)
+        <= 4 * @power.value
+  }
+
+// The table and its working lists take 22 bytes for each b, and the plan has 4 for each a and b.
+pub spec fn suits(power: PrimePower, low_digits: Int) -> Bool {
+  low_digits >= 1 and 22 * Int(power.prime).power(low_digits) <= 4 * power.value
+}
+
+// This does nothing, but each caller has to prove that the lists which it's holding fit.
+inline fn holding(bytes: ProofOnly<Int>, power: PrimePower) {
+  proved require bytes <= 4 * power.value
+}
 
 // Returns h, or none if this kind of table doesn't suit the power.
 pub fn low_digits_for(power: PrimePower) -> Int? {
+  claim if result is some(found) { suits(power, found) }
+
   if power.value > max_narrow_modulus { return none }
 
   // The series' cubic term has 9 in its denominator if p is 3.
@@ -66,12 +86,17 @@ pub fn low_digits_for(power: PrimePower) -> Int? {
     digits += 1
   }
 
+  proof power_of_sum(prime, digits, exponent - digits)
+
   // With fewer high values than this, building it would take more memory than the plain table.
   if prime.pow(digits) > piece_limit or prime.pow(exponent - digits) < 7 { none } else { digits }
 }
 
 // `low_digits` must come from `low_digits_for`.
 pub fn Logarithms.new(power: PrimePower, low_digits: Int) -> Logarithms {
+  proved require suits(power, low_digits)
+  claim result.power == power
+
   (prime, ring) = (power.prime, Ring(power.value))
   size = Divisor(prime.pow(low_digits))
   high = Divisor(power.value / size.value)
@@ -90,6 +115,8 @@ pub fn Logarithms.new(power: PrimePower, low_digits: Int) -> Logarithms {
   var cycles = List.filled(3 * size.value, u16(0)), entries = List<Entry>()
   entries.reserve(size.value)
   products.each_entry(power, 3 * size.value, (window, factorial) => {
+    invariant entries.size <= min(window, size.value)
+
     exponent = Int(exponents[size.remainder(Int(factorial))])
     left = ring.mul(factorial, powers[cycle.value - exponent])
     count = high.remainder(Int(series(left, ring, size) * per_cycle) + high.value - 1)
@@ -108,6 +135,10 @@ pub fn Logarithms.new(power: PrimePower, low_digits: Int) -> Logarithms {
     entry |= pack(0, u16(linear), u16(square))
   }
 
+  holding(
+    proof_only(4 * powers.size + 4 * exponents.size + 2 * cycles.size + 8 * entries.size),
+    power,
+  )
   best_stride = best_stride_for(power, low_digits)
   Logarithms {
     power,
@@ -148,10 +179,20 @@ inline fn series(number: u64, ring: Ring, size: Divisor) -> u64 {
 // A stride has to divide a word. Its level has to fit, beside the first, in the plain table's
 // bytes.
 fn best_stride_for(power: PrimePower, low_digits: Int) -> Int {
+  spec first = Int(power.prime).power(low_digits)
+
+  claim result == 1
+    or (result > 1
+      and 12 * first + 8 * first * Int(power.prime).power(result - 1) <= 4 * power.value)
+
   digits_per_word = words.digits_per_word(power.prime)
   first_size = power.prime.pow(low_digits)
   var best = 1, size = first_size
   for stride in 2..=digits_per_word - power.exponent + 1 {
+    invariant size == first * Int(power.prime).power(stride - 2)
+    invariant best == 1
+      or (best > 1 and 12 * first + 8 * first * Int(power.prime).power(best - 1) <= 4 * power.value)
+
     size *= power.prime
     if size > max_block_size or 8 * size + 12 * first_size > 4 * power.value { break }
     if digits_per_word % stride == 0 { best = stride }
@@ -165,6 +206,8 @@ pub fn Logarithms.bytes(self) -> Size { 4 * @powers.size + 8 * @level.entries.si
 // Replaces the first level with one for the best stride.
 fn Logarithms.lengthen(edit self) {
   require @level.stride == 1
+  proved require @best_stride > 1
+  claim @power == old @power
 
   (prime, high) = (@level.step, @high)
   top_scale = prime.value.pow(@best_stride - 1)
@@ -185,6 +228,7 @@ fn Logarithms.lengthen(edit self) {
     pack(u32(@fold(constant, cycles)), u16(high.remainder(linear)), u16(high.remainder(square)))
   })
 
+  holding(proof_only(@bytes() + 8 * entries.size), @power)
   low_digits = @level.low_digits + @best_stride - 1
   step = Divisor(top_scale * prime.value)
   @level = Level { stride: @best_stride, low_digits, step, size, entries }
@@ -229,6 +273,8 @@ pub fn Logarithms.small_ratio(self, small: Small) -> u64 {
 
 // The same, for long parts.
 pub fn Logarithms.long_ratio(edit self, radix: Radix, columns: Columns) -> u64 {
+  claim @power == old @power
+
   if @level.stride < @best_stride {
     @reads_left -= columns.row_count() * lanes * radix.digits_per_word
     if @reads_left < 0 { @lengthen() }

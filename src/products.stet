@@ -19,6 +19,8 @@ pub type Products {
 }
 
 pub fn Products.new(power: PrimePower, size: Size) -> Products {
+  claim result.bytes() == size * if power.value <= max_narrow_modulus { 4 } else { 8 }
+
   ring = Ring(power.value)
   entries: Entries = if power.value <= max_narrow_modulus {
     var narrow = List.filled(size, u32(0))

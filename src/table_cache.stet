@@ -16,6 +16,13 @@ pub TablesTooLarge is Shown {
 pub type TableCache { pub readonly max_bytes: Size, tables: List<Table> }
   claim @tables.sum(held => held.shape.bytes()) <= @max_bytes
 
+// So the tables' real entries fit too.
+pub proof fn entries_fit_allowance(cache: TableCache) {
+  claim cache.tables.sum(held => held.bytes()) <= cache.max_bytes
+
+  sum_le(cache.tables, held => held.bytes(), held => held.shape.bytes())
+}
+
 pub fn TableCache.new(max_bytes: Size) -> TableCache {
   claim result.max_bytes == max_bytes and result.bytes() == 0
 
@@ -24,6 +31,7 @@ pub fn TableCache.new(max_bytes: Size) -> TableCache {
 
 pub fn TableCache.bytes(self) -> Size {
   claim result <= @max_bytes
+  claim result == @tables.sum(held => held.shape.bytes())
 
   Size(@tables.sum(held => held.shape.bytes()))
 }
@@ -90,6 +98,7 @@ fn TableCache.build_missing(edit self, shapes: [Shape]) {
   proved require shapes.sum(shape => shape.bytes()) <= @max_bytes
   claim @max_bytes == old @max_bytes
   claim every shape in shapes { @has(shape) }
+  claim never uses Table.new except [build_beside]
   claim every Table.new(shape) returned _ { shapes.has(shape) }
 
   // Old tables are dropped before new ones are built, so the allowance holds in between too.
@@ -107,8 +116,16 @@ fn TableCache.build_missing(edit self, shapes: [Shape]) {
         or (any later in missing[at..] { later.covers(wanted) })
     }
 
-    @tables.push(Table(shape))
+    table = build_beside(@tables, shape, @max_bytes)
+    @tables.push(table)
   }
+}
+
+// Every table is built here, so there's room for it from the moment that it's begun.
+inline fn build_beside(tables: [Table], shape: Shape, max_bytes: Size) -> Table {
+  proved require tables.sum(held => held.shape.bytes()) + shape.bytes() <= max_bytes
+
+  Table(shape)
 }
 
 // Returns a table that can stand in for one of this shape.

@@ -22,6 +22,7 @@ pub type Tiny {
 
 pub fn Tiny.new(power: PrimePower) -> Tiny {
   require power.value <= max_size
+  claim result.bytes() <= 2 * power.value
 
   (size, order) = (power.value, power.value / power.prime * (power.prime - 1))
   (ring, generator) = (Ring(size), u64(generators[power.prime]))
