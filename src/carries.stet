@@ -5,6 +5,8 @@
 // and more rows of words.
 
 import ./divisor { Divisor }
+import ./legendre { in_factorial }
+import ./meaning { is_prime, times_dividing }
 import ./parts as chunked { Parts, chunk_bits }
 import ./primes { Exponent, Prime }
 import ./rows { Row, lanes, whole }
@@ -53,7 +55,7 @@ pub inline fn Small.each_quotient(self, step: Divisor, of_total: fn(Int), of_par
 // Counts carries for one prime, and keeps its memory from one coefficient to the next. The last
 // three fields are only complete after a count that was below `enough`.
 pub type Addition {
-  prime: Prime,
+  pub readonly prime: Prime,
   width: Exponent,  // This is how many digits the caller will read from each place up.
   made_radix: Box<Radix>? = none,
   pub readonly carries: Size = 0,
@@ -66,8 +68,18 @@ pub type Addition {
 
 pub inline fn Addition.new(prime: Prime, width: Exponent) -> Addition { Addition { prime, width } }
 
+// The other counts need floats, and are only tested.
+pub spec fn is_proved_case(parts: Parts, prime: Int) -> Bool {
+  prime != 2 and is_prime(prime) and parts.long_count() == 0
+}
+
 // Returns how many carries there are, or if there are at least `enough`, any count from that up.
 pub inline fn Addition.count_carries(edit self, parts: Parts, enough: Int) -> Size {
+  claim result == @carries and @prime == old @prime
+  claim if is_proved_case(parts, @prime) and enough > 0 {
+    result == times_dividing(parts.coefficient(), @prime)
+  }
+
   (@low_total, @stand_in) = (parts.short_total, some(0))
   if @prime == 2 {
     @carries = parts.binary_carries
@@ -103,13 +115,21 @@ inline fn radix_of(prime: Prime, made: Box<Radix>?) -> read Radix {
 
 // This is Legendre's formula.
 fn count_short(parts: Parts, prime: Prime) -> Size {
+  claim if is_prime(prime) and parts.long_count() == 0 {
+    result == times_dividing(parts.coefficient(), prime)
+  }
+
+  proof if is_prime(prime) { legendre.counts_multinomial(parts.short, prime) }
   times_in_factorial(parts.short_total, prime)
     - parts.short.sum(part => times_in_factorial(part, prime))
 }
 
 fn times_in_factorial(number: Int, prime: Prime) -> Int {
+  claim result == in_factorial(number, prime)
+
   var times = 0, rest = number
   while rest >= prime {
+    invariant times + in_factorial(rest, prime) == in_factorial(number, prime)
     decreases rest
 
     rest /= prime

@@ -28,6 +28,22 @@ pub proof fn two_parts(a: Int, b: Int) {
   prove [a, b].sum() == a + b
 }
 
+pub spec fn is_prime(number: Int) -> Bool {
+  number >= 2 and every divisor in 2..number { number % divisor != 0 }
+}
+
+// Counts the zeros that a number ends with in this base.
+pub spec fn times_dividing(number: Int, base: Int) -> Int {
+  decreases number
+  claim result >= 0
+
+  if number >= 1 and base >= 2 and number % base == 0 {
+    1 + times_dividing(number / base, base)
+  } else {
+    0
+  }
+}
+
 // Drops the zeros that a number ends with in this base.
 pub spec fn without_zeros(number: Int, base: Int) -> Int {
   decreases number

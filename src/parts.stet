@@ -2,7 +2,7 @@
 
 import big { Nat }
 import ./limbs
-import ./meaning
+import ./meaning { multinomial, product_of_factorials }
 import ./rows { Row, lanes }
 
 // A long part is cut into *chunks* of this many bits, with the lowest first. Eighty products of a
@@ -21,20 +21,32 @@ pub type Parts {
   pub readonly binary_carries: Size,
   given: ProofOnly<Given>,
 }
+  claim every part in @short { part >= 0 }
+  claim @short_total == @short.sum()
+  claim if @ends.size == 0 { multinomial(@short) == multinomial(@given.values) }
 
 // The numbers that the parts were made from, for claims.
 spec data Given { values: List<Int> }
 
 pub spec fn Parts.values(self) -> [Int] { @given.values }
 
-pub spec fn Parts.coefficient(self) -> Int { meaning.multinomial(@values()) }
+pub spec fn Parts.coefficient(self) -> Int { multinomial(@values()) }
 
 // Each number is given by its limbs.
 pub fn Parts.new(numbers: [[u64]]) -> Parts {
-  claim result.values() == numbers.map(number => big.limbs_value(number))
+  spec values = numbers.map(number => big.limbs_value(number))
+
+  claim result.values() == values
 
   var short = List<Int>(), short_total = 0, long = List<[u64]>(), ones = 0
-  for number in numbers {
+  for at, number in numbers {
+    invariant short_total == short.sum() and every part in short { part >= 0 }
+    invariant short_total + long.sum(part => big.limbs_value(part)) == values[..at].sum()
+    invariant if long.size == 0 {
+      product_of_factorials(short) == product_of_factorials(values[..at])
+    }
+
+    prove values[..at + 1][..at] == values[..at] and values[at] == big.limbs_value(number)
     if number.is_empty() { continue }
     ones += limbs.count_ones(number)
     if number.size == 1 and number[0] < (1 << chunk_bits) - short_total {
@@ -59,11 +71,13 @@ pub fn Parts.new(numbers: [[u64]]) -> Parts {
     low_total: Int(total[0] % (1 << chunk_bits)),
     total_bits: limbs.bit_length(total),
     binary_carries: ones - limbs.count_ones(total),  // Each carry turns two ones into one.
-    given: proof_only(Given { values: numbers.map(number => big.limbs_value(number)) }),
+    given: proof_only(Given { values }),
   }
 }
 
 fn cut_into_chunks(numbers: [[u64]]) -> (List<Row>, List<Size>) {
+  claim result.1.size == numbers.size
+
   var end: Size = 0
   ends = numbers.map(number => {
     end += limbs.bit_length(number).ceil_div(row_bits)
