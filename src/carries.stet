@@ -70,7 +70,7 @@ pub inline fn Addition.new(prime: Prime, width: Exponent) -> Addition { Addition
 
 // The other counts need floats, and are only tested.
 pub spec fn is_proved_case(parts: Parts, prime: Int) -> Bool {
-  prime != 2 and is_prime(prime) and parts.long_count() == 0
+  prime == 2 or (is_prime(prime) and parts.long_count() == 0)
 }
 
 // Returns how many carries there are, or if there are at least `enough`, any count from that up.

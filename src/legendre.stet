@@ -2,6 +2,7 @@
 // Nothing here runs.
 
 import ./congruence { divides, is_congruent }
+import ./limbs { ones_in }
 import ./meaning { factorial, is_prime, multinomial, product_of_factorials, times_dividing }
 
 // This is n / p + n / p^2 and so on.
@@ -20,6 +21,29 @@ pub proof fn counts_multinomial(parts: [Int], prime: Int) {
   counts_add(multinomial(parts), product_of_factorials(parts), prime)
   counts_factorial(parts.sum(), prime)
   counts_factorials(parts, prime)
+}
+
+// In base 2, each carry turns two ones into one.
+pub proof fn counts_twos(parts: [Int]) {
+  require every part in parts { part >= 0 }
+  claim times_dividing(multinomial(parts), 2)
+    == parts.sum(part => ones_in(part)) - ones_in(parts.sum())
+
+  counts_multinomial(parts, 2)
+  twos_in_factorial(parts.sum())
+  prove every part in parts { in_factorial(part, 2) == part - ones_in(part) } by {
+    twos_in_factorial(part)
+  }
+
+  prove parts.sum(part => in_factorial(part, 2)) == parts.sum() - parts.sum(part => ones_in(part))
+}
+
+proof fn twos_in_factorial(n: Int) {
+  require n >= 0
+  decreases n
+  claim in_factorial(n, 2) == n - ones_in(n)
+
+  if n > 0 { twos_in_factorial(n / 2) }
 }
 
 proof fn counts_factorials(parts: [Int], prime: Int) {

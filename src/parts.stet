@@ -1,8 +1,9 @@
 // The parts of a multinomial coefficient, in the form that vector code reads fastest.
 
 import big { Nat }
-import ./limbs
-import ./meaning { multinomial, product_of_factorials }
+import ./legendre
+import ./limbs { ones_in }
+import ./meaning { multinomial, product_of_factorials, times_dividing }
 import ./rows { Row, lanes }
 
 // A long part is cut into *chunks* of this many bits, with the lowest first. Eighty products of a
@@ -23,6 +24,10 @@ pub type Parts {
 }
   claim every part in @short { part >= 0 }
   claim @short_total == @short.sum()
+  claim every value in @given.values { value >= 0 }
+  claim @low_total == @given.values.sum() % (1 << chunk_bits)
+  claim @given.values.sum() < 1 << @total_bits
+  claim @binary_carries == times_dividing(multinomial(@given.values), 2)
   claim if @ends.size == 0 { multinomial(@short) == multinomial(@given.values) }
 
 // The numbers that the parts were made from, for claims.
@@ -41,6 +46,7 @@ pub fn Parts.new(numbers: [[u64]]) -> Parts {
   var short = List<Int>(), short_total = 0, long = List<[u64]>(), ones = 0
   for at, number in numbers {
     invariant short_total == short.sum() and every part in short { part >= 0 }
+    invariant ones == values[..at].sum(value => ones_in(value))
     invariant short_total + long.sum(part => big.limbs_value(part)) == values[..at].sum()
     invariant if long.size == 0 {
       product_of_factorials(short) == product_of_factorials(values[..at])
@@ -60,7 +66,15 @@ pub fn Parts.new(numbers: [[u64]]) -> Parts {
   long.sort_with((a, b) => limbs.bit_length(a) > limbs.bit_length(b))
   var total = List.filled((long.first()?.size else 0) + 1, u64(0))
   total[0] = u64(short_total)
-  for number in long { limbs.add(edit total, number) }
+  proof limbs.only_lowest_limb(total)
+  for at, number in long {
+    invariant big.limbs_value(total) == short_total + long[..at].sum(part => big.limbs_value(part))
+
+    limbs.add(edit total, number)
+  }
+
+  prove big.limbs_value(total) == values.sum()
+  proof legendre.counts_twos(values)
 
   (chunks, ends) = cut_into_chunks(long)
   Parts {
