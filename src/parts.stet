@@ -89,28 +89,70 @@ pub fn Parts.new(numbers: [[u64]]) -> Parts {
   }
 }
 
+spec fn start_of(ends: [Size], at: Int) -> Int {
+  if 1 <= at <= ends.size { ends[at - 1] } else { 0 }
+}
+
+// These rows hold the number's chunks exactly, and it has no bits above them.
+spec fn is_cut(number: [u64], chunks: [Row], start: Int, end: Int) -> Bool {
+  0 <= start <= end <= chunks.size
+    and big.limbs_value(number) < 1 << ((end - start) * row_bits)
+    and every at in start..end { is_row_of(number, at - start, chunks[at]) }
+}
+
+spec fn is_row_of(number: [u64], row_at: Int, row: Row) -> Bool {
+  opaque
+
+  row_at >= 0 and every k in 0..lanes {
+    row[k] == F64(
+      big.limbs_value(number) / (1 << ((row_at * lanes + k) * chunk_bits)) % (1 << chunk_bits)
+    )
+  }
+}
+
 fn cut_into_chunks(numbers: [[u64]]) -> (List<Row>, List<Size>) {
   claim result.1.size == numbers.size
+  claim every at, number in numbers {
+    is_cut(number, result.0, start_of(result.1, at), result.1[at])
+  }
 
-  var end: Size = 0
-  ends = numbers.map(number => {
-    end += limbs.bit_length(number).ceil_div(row_bits)
-    end
-  })
-
-  var chunks = List.filled(end, rows.zeros), start = 0
+  var chunks = List<Row>(), ends = List<Size>()
+  chunks.reserve(numbers.sum(number => limbs.bit_length(number).ceil_div(row_bits)))
+  ends.reserve(numbers.size)
   for at, number in numbers {
-    for row_at, edit row in chunks[start..ends[at]] {
-      for k in 0..lanes {
-        bits = limbs.bits_at(number, row_at * row_bits + k * chunk_bits)
-        row[k] = F64(Int(bits % (1 << chunk_bits)))
-      }
+    invariant ends.size == at and start_of(ends, at) == chunks.size
+    invariant every done in 0..at {
+      is_cut(numbers[done], chunks, start_of(ends, done), ends[done])
     }
 
-    start = ends[at]
+    spec before = chunks
+    bits = limbs.bit_length(number)
+    for row_at in 0..bits.ceil_div(row_bits) {
+      invariant chunks.size == before.size + row_at and identical(chunks[..before.size], before)
+      invariant every done in before.size..chunks.size {
+        is_row_of(number, done - before.size, chunks[done])
+      }
+
+      chunks.push(row_of(number, row_at))
+    }
+
+    prove 1 << bits <= 1 << (bits.ceil_div(row_bits) * row_bits)
+    ends.push(chunks.size)
   }
 
   (chunks, ends)
+}
+
+inline fn row_of(number: [u64], row_at: Size) -> Row {
+  claim is_row_of(number, row_at, result)
+
+  var row = rows.zeros
+  for k in 0..lanes {
+    bits = limbs.bits_at(number, (row_at * lanes + k) * chunk_bits)
+    row[k] = F64(Int(bits % (1 << chunk_bits)))
+  }
+
+  row
 }
 
 pub inline fn Parts.count(self) -> Int { @ends.size + @short.size }
