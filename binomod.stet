@@ -5,7 +5,8 @@ pub module
 
 import big { Nat }
 import ./src/factorials { Table }
-import ./src/meaning { factorial, without_zeros }
+import ./src/legendre
+import ./src/meaning { factorial, times_dividing, without_zeros }
 import ./src/modular
 import ./src/parts { Parts }
 import ./src/residues { Residues }
@@ -74,7 +75,18 @@ pub fn Coefficient.remainder(
 
 // Returns how many times `base` divides the coefficient, which is how many zeros it ends with in
 // that base. Returns none if the coefficient is zero. This never needs a table.
-pub fn Coefficient.times_divisible_by(self, base: Base) -> Int? { zeros.count(try @parts, base) }
+pub fn Coefficient.times_divisible_by(self, base: Base) -> Int? {
+  claim (result is none) == (@value() == 0)
+  claim if result is some(count) and zeros.were_counts_right(@value()) {
+    count == times_dividing(@value(), base)
+  }
+
+  claim Table.new never called
+
+  parts = try @parts
+  proof legendre.multinomial_is_whole(parts.values())
+  zeros.count(parts, base)
+}
 
 // Returns the last `count` digits before the coefficient's trailing zeros, as a number, or none if
 // the coefficient is zero. For many coefficients, an Ending is faster.

@@ -66,7 +66,11 @@ pub type Addition {
   pub readonly columns: Columns = Columns {},  // These are for when there's no stand-in.
 }
 
-pub inline fn Addition.new(prime: Prime, width: Exponent) -> Addition { Addition { prime, width } }
+pub inline fn Addition.new(prime: Prime, width: Exponent) -> Addition {
+  claim result.prime == prime
+
+  Addition { prime, width }
+}
 
 // The other counts need floats, and are only tested.
 pub spec fn is_proved_case(parts: Parts, prime: Int) -> Bool {

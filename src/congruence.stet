@@ -89,6 +89,8 @@ pub proof fn common_factor_cancels(factor: Int, divisor: Int, number: Int) {
   }
 }
 
+pub proof fn power_of_one(exponent: Int) { claim Int(1).power(exponent) == 1 }
+
 pub proof fn lower_power_divides(base: Int, low: Int, high: Int) {
   require base >= 1, 0 <= low <= high
   claim divides(base.power(low), base.power(high))

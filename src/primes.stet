@@ -1,5 +1,6 @@
 // Splits a modulus or a base into powers of primes.
 
+import ./meaning
 import ./modular { Positive, Ring }
 
 // Nothing in the type says that it's prime. Every one comes from `factor`.
@@ -71,9 +72,15 @@ pub fn factor(number: Positive) -> List<PrimePower> {
 pub inline fn take_least_power(edit number: Positive) -> PrimePower {
   require number >= 2
   claim old number == number * result.value and number % result.prime != 0
+  claim result.prime > 37 or meaning.is_prime(result.prime)
 
+  proof small_primes_are_prime()
   if number % 2 == 0 { return take_power(edit number, 2) }
   take_power(edit number, least_odd_prime(number))
+}
+
+proof fn small_primes_are_prime() {
+  claim every prime in small_primes { meaning.is_prime(prime) }
 }
 
 inline fn take_power(edit number: Positive, prime: Prime) -> PrimePower {
@@ -91,6 +98,8 @@ inline fn take_power(edit number: Positive, prime: Prime) -> PrimePower {
 }
 
 inline fn least_odd_prime(odd: Positive) -> Prime {
+  claim result > 37 or small_primes.has(result)
+
   for prime in small_primes[1..] {
     if u64(odd) % u64(prime) == 0 { return prime }
   }
@@ -101,6 +110,8 @@ inline fn least_odd_prime(odd: Positive) -> Prime {
 // `rough` must have no factor among the small primes.
 // allow(may-not-terminate): each call is given a proper divisor, so there are at most 11 levels.
 fn least_rough_prime(rough: Int) -> Prime {
+  claim result > 37
+
   if is_prime(rough) { return rough }
   divisor = find_divisor(rough)
   min(least_rough_prime(divisor), least_rough_prime(rough / divisor))

@@ -5,7 +5,7 @@ import ./factorials { Shape, Table }
 import ./meaning { without_zeros }
 import ./modular { Positive }
 import ./parts { Parts }
-import ./shares { least_count_is_zeros, Finding, Shares, Unbounded }
+import ./shares { least_count_is_zeros, Finding, Share, Shares, Unbounded }
 import ./table_cache { TableCache, planned_bytes }
 import ./unit
 
@@ -49,23 +49,15 @@ pub spec fn Residues.has_settings_of(self, other: Residues) -> Bool {
 // makes that plan, and isn't shown which tables are kept.
 pub spec fn Residues.is_over_allowance(self) -> Bool { planned_bytes(@shapes) > @tables.max_bytes }
 
-// Each table in the plan is for its share's prime, and for just the digits that are needed.
-spec fn Residues.has_planned(self) -> Bool {
-  every at, share in @shares.all {
-    if @shapes[at] is some(shape) {
-      shape.power.prime == share.in_base.prime and shape.power.exponent == @findings[at].digits
-    }
-  }
-}
-
 // The latest question's carries left room for a table of this shape: some share of its prime isn't
 // zero once these zeros are dropped, and the table's power is what remains of that share.
 pub spec fn Residues.had_use_for(self, shape: Shape, zeros: Int) -> Bool {
-  any at, share in @shares.all {
-    shape.power.prime == share.in_base.prime
-      and shape.power.exponent
-        == share.exponent + zeros * share.in_base.exponent - @findings[at].times
-  }
+  any at, share in @shares.all { is_for(shape, share, @findings[at].times, zeros) }
+}
+
+spec fn is_for(shape: Shape, share: Share, times: Int, zeros: Int) -> Bool {
+  shape.power.prime == share.in_base.prime
+    and shape.power.exponent == share.digits_needed(times, zeros)
 }
 
 // The latest question's carries showed this many zeros, and no more.
@@ -140,12 +132,17 @@ fn Residues.find_units(edit self, parts: Parts, zeros: Size) {
       and @findings[at].digits == share.digits_needed(@findings[at].times, zeros)
   }
 
-  claim @has_planned()
   claim fails == @is_over_allowance()
   claim if fails { identical(@tables, old @tables) and Table.new never called }
-  claim every Table.new(shape) returned _ { @shapes.has(some(shape)) }
+  claim every Table.new(shape) returned _ { @had_use_for(shape, zeros) }
 
   for at, share in @shares.all {
+    invariant every done in 0..at {
+      if @shapes[done] is some(shape) {
+        is_for(shape, @shares.all[done], @findings[done].times, zeros)
+      }
+    }
+
     digits = max(0, share.exponent - share.times_left(@findings[at].times, zeros))
     @findings[at].digits = digits
     @shapes[at] = if digits > 0 {

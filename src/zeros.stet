@@ -1,21 +1,108 @@
 // Counts the zeros that a coefficient ends with in some base.
 
 import ./carries { Addition }
+import ./congruence { divides }
+import ./legendre
+import ./meaning { is_prime, times_dividing }
 import ./modular { Positive }
 import ./parts { Parts }
-import ./primes
+import ./primes { PrimePower }
 
 pub fn count(parts: Parts, base: Positive) -> Size {
   require base >= 2
+  spec exact = times_dividing(parts.coefficient(), base)
+
+  claim if were_counts_right(parts.coefficient()) { result == exact }
+
+  proof legendre.multinomial_is_whole(parts.values())
+  proof count_means_divides(parts.coefficient(), base, exact + 1)
 
   // Once one prime has limited the zeros, the other additions can stop early.
   var zeros: Int? = none, rest: Positive = base
   while rest > 1 {
+    invariant divides(rest, base) and (zeros else 0) >= 0
+    invariant if were_counts_right(parts.coefficient()) {
+      (zeros else exact) >= exact
+        and (zeros == some(exact) or not divides(Int(rest).power(exact + 1), parts.coefficient()))
+    }
+
     power = primes.take_least_power(edit rest)
     var addition = Addition(power.prime, 1)
     enough = zeros.map(limit => limit * power.exponent) else Int.max_value()
-    zeros = min(addition.count_carries(parts, enough), enough) / power.exponent
+    carries = addition.count_carries(parts, enough)
+    proof take_one_prime(parts.coefficient(), base, power, rest)
+    proof quotient_bound(min(carries, enough), power.exponent, exact + 1)
+    zeros = min(carries, enough) / power.exponent
   }
 
+  proof congruence.power_of_one(exact + 1)
   zeros else panic("a base has a prime factor")
+}
+
+// Each count of carries so far was for a prime, and was exact unless it was enough. That's proved
+// of some counts, and only tested of the rest.
+pub spec fn were_counts_right(number: Int) -> Bool {
+  every Addition.count_carries(addition, _, enough) returned carries {
+    is_prime(addition.prime)
+      and min(times_dividing(number, addition.prime), enough)
+        <= carries
+        <= times_dividing(number, addition.prime)
+  }
+}
+
+// The prime allows as many zeros as there are. If it allows one more, the rest of the base decides.
+proof fn take_one_prime(number: Int, base: Int, power: PrimePower, rest: Int) {
+  require number >= 1, base >= 2, rest >= 1, rest % power.prime != 0
+  require divides(rest * power.value, base)
+
+  spec exact = times_dividing(number, base)
+  spec own = times_dividing(number, power.prime)
+  claim divides(rest, base) and own >= exact * power.exponent
+  claim if is_prime(power.prime)
+      and own >= (exact + 1) * power.exponent
+      and divides(rest.power(exact + 1), number) {
+    divides((rest * power.value).power(exact + 1), number)
+  }
+
+  (prime, value) = (Int(power.prime), Int(power.value))
+  congruence.multiple_is_divisible(rest, value, rest * value)
+  congruence.multiple_is_divisible(value, rest, rest * value)
+  congruence.divides_chains(rest, rest * value, base)
+  congruence.divides_chains(value, rest * value, base)
+  count_means_divides(number, base, exact)
+  congruence.powers_divide(value, base, exact)
+  congruence.divides_chains(value.power(exact), base.power(exact), number)
+  power_of_power(prime, power.exponent, exact)
+  count_means_divides(number, prime, power.exponent * exact)
+  if is_prime(prime)
+      and own >= (exact + 1) * power.exponent
+      and divides(rest.power(exact + 1), number) {
+    times = power.exponent * (exact + 1)
+    (others, inverse) = (rest.power(exact + 1), legendre.inverse(rest, prime))
+    prove number == others * (number / others)
+    count_means_divides(number, prime, times)
+    legendre.has_inverse(rest, prime)
+    congruence.inverse_of_power(rest, inverse, exact + 1, prime)
+    congruence.unit_cancels(others, inverse.power(exact + 1), prime, times, number / others)
+    congruence.common_factor_cancels(others, prime.power(times), number / others)
+    power_of_power(prime, power.exponent, exact + 1)
+    power_of_product(rest, value, exact + 1)
+  }
+}
+
+proof fn count_means_divides(number: Int, base: Int, times: Int) {
+  require number >= 1, base >= 2, times >= 0
+  decreases times
+  claim (times_dividing(number, base) >= times) == divides(base.power(times), number)
+
+  if times > 0 {
+    if number % base == 0 {
+      prove number == base * (number / base)
+      count_means_divides(number / base, base, times - 1)
+      congruence.common_factor_cancels(base, base.power(times - 1), number / base)
+    } else if divides(base.power(times), number) {
+      congruence.lower_power_divides(base, 1, times)
+      congruence.divides_chains(base, base.power(times), number)
+    }
+  }
 }

@@ -117,7 +117,7 @@ proof fn product_divides(shares: Shares, exponent: Int, number: Int, end: Int) {
   claim divides(primes.product(shares.factors()[..end]).power(exponent), number)
 
   if end == 0 {
-    prove Int(1).power(exponent) == 1 by { power_of_one(exponent) }
+    prove Int(1).power(exponent) == 1 by { congruence.power_of_one(exponent) }
   } else {
     (share, factors) = (shares.all[end - 1], shares.factors())
     (before, after) = (primes.product(factors[..end - 1]), primes.product(factors[end..]))
@@ -139,8 +139,6 @@ proof fn product_divides(shares: Shares, exponent: Int, number: Int, end: Int) {
     )
   }
 }
-
-proof fn power_of_one(exponent: Int) { claim Int(1).power(exponent) == 1 }
 
 proof fn weight_vanishes(shares: Shares, own: Int, other: Int) {
   require 0 <= own < shares.all.size, 0 <= other < shares.all.size, own != other
