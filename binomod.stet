@@ -69,6 +69,14 @@ pub fn Coefficient.remainder(
   modulus: Positive,
   max_table_bytes: Size = default_max_table_bytes,
 ) -> Int fails TablesTooLarge {
+  claim before Modulus.remainder_of(asked, coefficient) {
+    identical(coefficient, self)
+      and asked.residues.shares.base == modulus
+      and asked.residues.tables.max_bytes == max_table_bytes
+  }
+
+  claim if succeeds { Modulus.remainder_of returned result } else { Modulus.remainder_of failed _ }
+
   var once = Modulus(modulus, max_table_bytes)
   once.remainder_of(self)
 }
@@ -96,6 +104,19 @@ pub fn Coefficient.last_nonzero_digits(
   base: Base = 10,
   max_table_bytes: Size = default_max_table_bytes,
 ) -> Int? fails TooManyDigits | TablesTooLarge {
+  claim before Ending.digits_of(asked, coefficient) {
+    identical(coefficient, self)
+      and asked.residues.shares.base == base
+      and asked.residues.shares.count == count
+      and asked.residues.tables.max_bytes == max_table_bytes
+  }
+
+  claim if succeeds {
+    Ending.digits_of returned result
+  } else {
+    Ending.new failed _ or Ending.digits_of failed _
+  }
+
   var once = Ending(count, base, max_table_bytes)
   once.digits_of(self)
 }
@@ -163,13 +184,15 @@ pub fn Ending.digits_of(edit self, coefficient: Coefficient) -> Int? fails Table
     succeeds and @residues.had_use_for(shape, @residues.zeros())
   }
 
-  claim if coefficient.parts is none { succeeds and result is none }
+  claim if succeeds { (result is none) == (coefficient.value() == 0) }
   claim if succeeds and coefficient.parts is not none and @residues.has_found(coefficient.value()) {
     result is some(digits)
       and digits == without_zeros(coefficient.value(), base) % base.power(count)
   }
 
-  @residues.remainder_without_zeros(try coefficient.parts)
+  parts = try coefficient.parts
+  proof legendre.multinomial_is_whole(parts.values())
+  @residues.remainder_without_zeros(parts)
 }
 
 // Returns how many bytes of the allowance its tables use now. They may really take less.

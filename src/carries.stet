@@ -52,8 +52,8 @@ pub inline fn Small.each_quotient(self, step: Divisor, of_total: fn(Int), of_par
   }
 }
 
-// Counts carries for one prime, and keeps its memory from one coefficient to the next. The last
-// three fields are only complete after a count that was below `enough`.
+// Counts carries for one prime, and keeps its memory from one coefficient to the next. Its
+// `low_total`, `stand_in` and `columns` may only be read if its count is complete.
 pub type Addition {
   pub readonly prime: Prime,
   width: Exponent,  // This is how many digits the caller will read from each place up.
@@ -64,7 +64,11 @@ pub type Addition {
   // If this stands in for the long part, the carries and the unit stay the same.
   pub readonly stand_in: Int? = none,
   pub readonly columns: Columns = Columns {},  // These are for when there's no stand-in.
+  enough: ProofOnly<Int> = proof_only(0),
 }
+
+// The latest count didn't stop early.
+pub spec fn Addition.is_complete(self) -> Bool { @carries < @enough }
 
 pub inline fn Addition.new(prime: Prime, width: Exponent) -> Addition {
   claim result.prime == prime
@@ -79,7 +83,7 @@ pub spec fn is_proved_case(parts: Parts, prime: Int) -> Bool {
 
 // Returns how many carries there are, or if there are at least `enough`, any count from that up.
 pub inline fn Addition.count_carries(edit self, parts: Parts, enough: Int) -> Size {
-  claim result == @carries and @prime == old @prime
+  claim result == @carries and @prime == old @prime and @is_complete() == (result < enough)
   claim if is_proved_case(parts, @prime) and enough > 0 {
     result == times_dividing(parts.coefficient(), @prime)
   }
@@ -89,6 +93,7 @@ pub inline fn Addition.count_carries(edit self, parts: Parts, enough: Int) -> Si
     @carries = parts.binary_carries
     @low_total = parts.low_total
   } else if parts.count() < 2 or enough <= 0 {
+    proof if parts.count() < 2 { legendre.one_part_gives_one(parts.short) }
     @carries = 0
   } else if parts.long_count() == 0 {
     @carries = count_short(parts, @prime)
@@ -98,6 +103,7 @@ pub inline fn Addition.count_carries(edit self, parts: Parts, enough: Int) -> Si
     @count_long(parts, enough)
   }
 
+  @enough = proof_only(enough)
   @carries
 }
 

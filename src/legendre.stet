@@ -23,6 +23,13 @@ pub proof fn counts_multinomial(parts: [Int], prime: Int) {
   counts_factorials(parts, prime)
 }
 
+pub proof fn one_part_gives_one(parts: [Int]) {
+  require parts.size < 2
+  claim multinomial(parts) == 1
+
+  prove product_of_factorials(parts) == factorial(parts.sum())
+}
+
 // In base 2, each carry turns two ones into one.
 pub proof fn counts_twos(parts: [Int]) {
   require every part in parts { part >= 0 }

@@ -1,8 +1,8 @@
 // Finds what a coefficient is like modulo each prime power of a modulus, and has the pieces joined.
 
-import ./carries { Addition }
+import ./carries { Addition, is_proved_case }
 import ./factorials { Shape, Table }
-import ./meaning { without_zeros }
+import ./meaning { times_dividing, without_zeros }
 import ./modular { Positive }
 import ./parts { Parts }
 import ./shares { least_count_is_zeros, Finding, Share, Shares, Unbounded }
@@ -20,6 +20,7 @@ pub type Residues {
   claim @additions.size == @shares.all.size
     and @shapes.size == @shares.all.size
     and @findings.size == @shares.all.size
+  claim every at, share in @shares.all { @additions[at].prime == share.in_base.prime }
 
 // The modulus is base^count, which must fit in an Int.
 pub fn Residues.new(base: Positive, count: Positive, max_table_bytes: Size) -> Residues {
@@ -40,6 +41,15 @@ pub fn Residues.new(base: Positive, count: Positive, max_table_bytes: Size) -> R
 // Each prime's count of carries and unit, as they were found for the latest question, are those of
 // this number. That's only tested, and the claims on answers start from it.
 pub spec fn Residues.has_found(self, number: Int) -> Bool { @shares.are_true_of(@findings, number) }
+
+// This much of that is proved, of the first `end` primes.
+spec fn Residues.has_counted(self, parts: Parts, end: Int) -> Bool {
+  every at, share in @shares.all {
+    if at < end and is_proved_case(parts, share.in_base.prime) {
+      @findings[at].times == times_dividing(parts.coefficient(), share.in_base.prime)
+    }
+  }
+}
 
 pub spec fn Residues.has_settings_of(self, other: Residues) -> Bool {
   identical(@shares, other.shares) and @tables.max_bytes == other.tables.max_bytes
@@ -69,12 +79,14 @@ pub fn Residues.remainder(edit self, parts: Parts) -> Int {
   claim fails == @is_over_allowance()
   claim if fails { identical(@tables, old @tables) and Table.new never called }
   claim every Table.new(shape) returned _ { @had_use_for(shape, 0) }
+  claim @has_counted(parts, @findings.size)
   claim if succeeds and @has_found(parts.coefficient()) {
     result == parts.coefficient() % @shares.ring.modulus
   }
 
   var is_zero = true
   for at, share in @shares.all {
+    invariant @has_counted(parts, at) and @are_complete(0, at)
     invariant is_zero == every done in 0..at { @findings[done].times >= @shares.all[done].exponent }
 
     times = @additions[at].count_carries(parts, share.exponent)
@@ -92,6 +104,7 @@ pub fn Residues.remainder_without_zeros(edit self, parts: Parts) -> Int {
   claim fails == @is_over_allowance()
   claim if fails { identical(@tables, old @tables) and Table.new never called }
   claim every Table.new(shape) returned _ { @had_use_for(shape, @zeros()) }
+  claim @has_counted(parts, @findings.size)
   claim if succeeds and @shares.base >= 2 and @has_found(parts.coefficient()) {
     result == without_zeros(parts.coefficient(), @shares.base) % @shares.ring.modulus
   }
@@ -100,6 +113,7 @@ pub fn Residues.remainder_without_zeros(edit self, parts: Parts) -> Int {
   var zeros: Size? = none
   spec var scarcest = 0
   for at, share in @shares.all {
+    invariant @has_counted(parts, at) and @are_complete(zeros else 0, at)
     invariant (zeros is none) == (at == 0)
     invariant if zeros is some(limit) {
       0 <= scarcest < at
@@ -124,8 +138,18 @@ pub fn Residues.remainder_without_zeros(edit self, parts: Parts) -> Int {
   @shares.join(@findings, zeros else 0, proof_only(Unbounded { value: parts.coefficient() }))
 }
 
+// Among the first `end` primes, a count only stopped early if that prime's share is zero.
+spec fn Residues.are_complete(self, zeros: Int, end: Int) -> Bool {
+  every at, share in @shares.all {
+    if at < end and share.digits_needed(@findings[at].times, zeros) > 0 {
+      @additions[at].is_complete()
+    }
+  }
+}
+
 // Finds as many digits of each prime's unit as matter, once these zeros are dropped.
 fn Residues.find_units(edit self, parts: Parts, zeros: Size) {
+  proved require @are_complete(zeros, @findings.size)
   claim @has_settings_of(old self)
   claim every at, share in @shares.all {
     @findings[at].times == (old @findings)[at].times

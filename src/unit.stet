@@ -15,10 +15,11 @@ import ./primes { Prime, PrimePower }
 import ./table_cache { TableCache }
 import ./twos
 
-// Returns the table that `find` will need, or none if the unit is plainly 1. The addition must have
-// counted all its carries.
+// Returns the table that `find` will need, or none if the unit is plainly 1.
 pub inline fn table_needed(parts: Parts, edit addition: Addition, power: PrimePower) -> Shape? {
+  proved require addition.is_complete() and addition.prime == power.prime
   claim if result is some(shape) { shape.power == power }
+  claim addition.is_complete() and addition.prime == power.prime
 
   if parts.count() < 2 or power.value == 2 { return none }
   if addition.low_total >= power.value { return Shape { power, size: power.value } }
@@ -61,6 +62,8 @@ pub inline fn find(
   whole_power: u64,
   edit tables: TableCache,
 ) -> u64 {
+  proved require addition.is_complete() and addition.prime == shape.power.prime
+
   power = shape.power
   if power.prime == 2 { return twos.unit(parts, power.exponent) & (whole_power - 1) }
 
