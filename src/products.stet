@@ -1,6 +1,7 @@
 // The plain table of factorials with an odd prime removed, which has an entry for each window.
 
 import ./carries { Columns, Small }
+import ./congruence
 import ./divisor { Divisor }
 import ./modular { Ring, max_narrow_modulus }
 import ./primes { PrimePower }
@@ -9,7 +10,28 @@ import ./words { Radix }
 
 type Entries = narrow(List<u32>) | wide(List<u64>)
 
-// Entry i is G(i) modulo the power, for the G of unit.stet.
+// This is the F of unit.stet, the product of the numbers up to m that the prime doesn't divide.
+spec fn plain_product(m: Int, prime: Int) -> Int {
+  require prime >= 2
+  decreases m
+  claim result >= 1
+
+  if m <= 0 {
+    1
+  } else {
+    plain_product(m - 1, prime) * if m % prime == 0 { 1 } else { m }
+  }
+}
+
+// This is its G, which is (-1)^m F(m), modulo the power.
+spec fn plain_entry(m: Int, power: PrimePower) -> Int {
+  opaque
+
+  residue = plain_product(m, power.prime) % power.value
+  if m % 2 == 0 { residue } else { power.value - residue }
+}
+
+// Entry i is G(i) modulo the power.
 pub type Products {
   power: PrimePower,
   ring: Ring,
@@ -20,15 +42,26 @@ pub type Products {
 
 pub fn Products.new(power: PrimePower, size: Size) -> Products {
   claim result.bytes() == size * if power.value <= max_narrow_modulus { 4 } else { 8 }
+  claim every at in 0..size { result.entry(at) == plain_entry(at, power) }
 
   ring = Ring(power.value)
   entries: Entries = if power.value <= max_narrow_modulus {
     var narrow = List.filled(size, u32(0))
-    each_entry(power, size, (at, entry) => { narrow[at] = u32(entry) })
+    each_entry(power, size, (at, entry) => {
+      invariant every done in 0..min(at, size) { narrow[done] == plain_entry(done, power) }
+
+      narrow[at] = u32(entry)
+    })
+
     :narrow(narrow)
   } else {
     var wide = List.filled(size, u64(0))
-    each_entry(power, size, (at, entry) => { wide[at] = entry })
+    each_entry(power, size, (at, entry) => {
+      invariant every done in 0..min(at, size) { wide[done] == plain_entry(done, power) }
+
+      wide[at] = entry
+    })
+
     :wide(wide)
   }
 
@@ -38,22 +71,82 @@ pub fn Products.new(power: PrimePower, size: Size) -> Products {
 // Visits G(0), G(1) and so on, for `size` numbers that are below the power. They're taken in pairs,
 // so that only one multiplication in two has to wait for the last.
 pub inline fn each_entry(power: PrimePower, size: Size, visit: fn(Int, u64)) {
-  ring = Ring(power.value)
-  var product: u64 = 1, next_multiple = 0
+  var walk = Walk { ring: Ring(power.value) }
+  proof walk.starts(power)
   for even in 0..size by 2 {
-    var (first, second) = (u64(even), u64(even + 1))
-    if even == next_multiple {
-      (first, next_multiple) = (1, next_multiple + power.prime)
-    } else if even + 1 == next_multiple {
-      (second, next_multiple) = (1, next_multiple + power.prime)
-    }
+    invariant walk.has_reached(even, power)
 
-    visit(even, ring.mul(product, first))
-    if even + 1 < size {
-      product = ring.mul(product, ring.mul(first, second))
-      visit(even + 1, ring.modulus - product)
+    (first, second) = walk.next_pair(even, power)
+    visit(even, first)
+    if even + 1 < size { visit(even + 1, second) }
+  }
+}
+
+type Walk { ring: Ring, product: u64 = 1, next_multiple: Int = 0 }
+
+spec fn Walk.has_reached(self, even: Int, power: PrimePower) -> Bool {
+  opaque
+
+  @ring.modulus == power.value
+    and even >= 0
+    and even % 2 == 0
+    and @product == plain_product(even - 1, power.prime) % power.value
+    and @next_multiple % power.prime == 0
+    and even <= @next_multiple < even + power.prime
+}
+
+proof fn Walk.starts(self, power: PrimePower) {
+  require @ring.modulus == power.value, @product == 1, @next_multiple == 0
+  claim @has_reached(0, power)
+}
+
+inline fn Walk.next_pair(edit self, even: Int, power: PrimePower) -> (u64, u64) {
+  proved require @has_reached(even, power)
+  claim @has_reached(even + 2, power)
+  claim result.0 == plain_entry(even, power) and result.1 == plain_entry(even + 1, power)
+
+  proof only_multiple(even, @next_multiple, power.prime)
+  var (first, second) = (u64(even), u64(even + 1))
+  if even == @next_multiple {
+    (first, @next_multiple) = (1, @next_multiple + power.prime)
+  } else if even + 1 == @next_multiple {
+    (second, @next_multiple) = (1, @next_multiple + power.prime)
+  }
+
+  proof pair_of_factors(plain_product(even - 1, power.prime), first, second, power.value)
+  prove plain_product(even, power.prime) == plain_product(even - 1, power.prime) * first
+  prove plain_product(even + 1, power.prime) == plain_product(even, power.prime) * second
+  entry = @ring.mul(@product, first)
+  @product = @ring.mul(@product, @ring.mul(first, second))
+  (entry, @ring.modulus - @product)
+}
+
+proof fn only_multiple(even: Int, multiple: Int, prime: Int) {
+  require prime >= 2, multiple % prime == 0, 0 <= even <= multiple < even + prime
+  claim (even % prime == 0) == (even == multiple)
+  claim ((even + 1) % prime == 0) == (even + 1 == multiple)
+  claim (multiple + prime) % prime == 0
+
+  quotient = multiple / prime
+  division_is_unique(multiple + prime, prime, quotient + 1, 0)
+  if even == multiple {
+    division_is_unique(even + 1, prime, quotient, 1)
+  } else {
+    division_is_unique(even, prime, quotient - 1, even + prime - multiple)
+    if even + 1 < multiple {
+      division_is_unique(even + 1, prime, quotient - 1, even + 1 + prime - multiple)
     }
   }
+}
+
+proof fn pair_of_factors(product: Int, first: Int, second: Int, modulus: Int) {
+  require product >= 0, first >= 0, second >= 0, modulus >= 1
+  claim product % modulus * first % modulus == product * first % modulus
+  claim product % modulus * (first * second % modulus) % modulus
+    == product * first * second % modulus
+
+  congruence.product_of_remainders(product, first, modulus)
+  congruence.product_of_remainders(product, first * second, modulus)
 }
 
 pub fn Products.bytes(self) -> Size {
