@@ -14,6 +14,7 @@ import ./words { Radix, WordSum, max_word_base }
 
 // This many words can be added before their sum has to be settled.
 const max_unsettled = 16
+claim (1 + max_unsettled) * max_word_base < rows.exact_limit
 
 // An addition that hasn't gone far enough starts again with this many times the rows.
 const growth = 16
@@ -260,7 +261,8 @@ inline fn Columns.add(edit self, radix: Radix, parts: Parts, row_count: Size) ->
   lost = radix.digit_sum(@words[row_count..end])
     - radix.digit_sum(@words[..row_count])
     - whole(carry_out)
-  carries = u64(lost >> 64).div_wide(u64.wrap(lost), u64(radix.prime - 1)).0
+  (carries, left_over) = u64(lost >> 64).div_wide(u64.wrap(lost), u64(radix.prime - 1))
+  if left_over != 0 { panic("the sums of words and of digits are exact") }
   longest_top = if @ends[1] == 2 * row_count { @words[2 * row_count - 1][lanes - 1] } else { 0.0 }
   (Size(carries), carry_out == 0.0 and @words[row_count - 1][lanes - 1] == longest_top)
 }

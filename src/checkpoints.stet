@@ -13,6 +13,9 @@ pub const min_prime = 1 << 13
 
 const spacing = 8
 
+// In floats, a residue is multiplied by nothing larger than a sum of five residues and 60.
+claim 5 * max_narrow_modulus + 60 < rows.quotient_limit
+
 // This many rows are built side by side, since each step of a row waits for the last.
 const tile_rows = 4
 const lane_numbers: Row = [0.0, 1.0, 2.0, 3.0, 4.0, 5.0, 6.0, 7.0]

@@ -26,6 +26,10 @@ const reads_per_build = 16
 // Windows are cut out of the words, and then looked up, this many rows at a time.
 const max_batch = max_places
 
+// A batch's quadratics are added up before they're reduced, and any level's b is a piece.
+claim max_batch * lanes * piece_limit * piece_limit * piece_limit <= Int.max_value()
+claim max_block_size <= piece_limit
+
 // The logarithm is constant + cycle * (linear * a + square * a^2). The three share a u64, so that a
 // row of entries can be fetched and then taken apart together.
 type Entry = u64
@@ -74,6 +78,13 @@ inline fn holding(bytes: ProofOnly<Int>, power: PrimePower) {
 // Returns h, or none if this kind of table doesn't suit the power.
 pub fn low_digits_for(power: PrimePower) -> Int? {
   claim if result is some(found) { suits(power, found) }
+
+  // Each piece of a window fits in 16 bits, and the terms after the quadratic's vanish.
+  claim if result is some(found) {
+    max(Int(power.prime).power(found), Int(power.prime).power(power.exponent - found))
+        <= piece_limit
+      and 3 * found >= power.exponent + if power.prime == 3 { 2 } else { 0 }
+  }
 
   if power.value > max_narrow_modulus { return none }
 

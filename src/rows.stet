@@ -7,8 +7,20 @@ pub const lanes = 8
 pub type Row = [F64; lanes]
 pub const zeros: Row = [0.0; lanes]
 
-// Floats near this are 1 apart, so adding a number below 2^51 to it rounds that number.
-pub const rounder = 1.5 * F64(1 << 52)
+// The prover can't follow rounding that has to be exact, so this arithmetic is only tested. Code
+// that uses it claims that its worst case, worked out by hand, stays within these limits.
+pub const exact_limit = 1 << 53
+pub const rounding_limit = 1 << 51
+
+// Below this, `nearest` of a number and the reciprocal of an odd one is their nearest quotient. The
+// reciprocal's error moves it by less than half a step of 1 / odd, and it's never that near a tie.
+pub const dividend_limit = 1 << 52
+
+// `mul_mod` needs the product to be under this many times the modulus.
+pub const quotient_limit = 1 << 50
+
+// Floats near this are 1 apart, so adding a number below `rounding_limit` to it rounds that number.
+pub const rounder = F64(3 * rounding_limit)
 
 // Returns the whole number that's nearest to x * y.
 pub inline fn nearest(x: F64, y: F64) -> F64 { x.mul_add(y, rounder) - rounder }
@@ -57,8 +69,7 @@ pub inline fn reduce(x: F64, modulus: F64, reciprocal: F64) -> F64 {
   nearest(x, reciprocal).mul_add(-modulus, x)
 }
 
-// Returns a number that's congruent to x * y, and not much over half the modulus in size. The
-// product must be under 2^50 times the modulus.
+// Returns a number that's congruent to x * y, and not much over half the modulus in size.
 pub inline fn mul_mod(x: F64, y: F64, modulus: F64, reciprocal: F64) -> F64 {
   product = x * y
   nearest(product, reciprocal).mul_add(-modulus, product) + x.mul_add(y, -product)

@@ -19,7 +19,29 @@ pub type Place = Int where 0 <= it <= 30
 const group_rows = 10
 
 // A sum of such products is split into a multiple of 2^47 and a rest, which are each exact.
-const splitter = rounder * F64(1 << 47)
+const split_unit = 1 << 47
+const splitter = rounder * F64(split_unit)
+
+// At worst, each of a group's products has the largest chunk and half of the largest base.
+const group_products = group_rows * lanes
+claim group_products * (1 << chunk_bits) * (max_word_base / 2) < rows.rounding_limit * split_unit
+claim group_products * (split_unit / 2) + max_word_base < rows.exact_limit
+
+// Its quotient is carried to the next word, which then has to be divided in its turn.
+claim group_products * (1 << chunk_bits) / 2 + 2 * max_word_base < rows.rounding_limit
+
+// `low_word` reduces a word and a rest from each lane, and weights are multiplied by each other.
+claim (lanes + 2) * max_word_base < rows.dividend_limit
+claim max(max_word_base, 1 << chunk_bits) < rows.quotient_limit
+
+// `digit_sum` adds this many rows in floats. A digit can be as large as a word, but if a word has
+// several, they add up to less than `small_digits`.
+const large_digit_rows = 4
+const small_digit_rows = 1 << 20
+const small_digits = 1 << 25
+claim large_digit_rows * lanes * (max_word_base / 2) < rows.exact_limit
+claim small_digit_rows * lanes * small_digits < rows.exact_limit
+claim max_word_base <= (small_digits / 2) * (small_digits / 2)  // Two digits are the worst case.
 
 // These primes' radixes are constants, and each has a matrix that converts a group of rows.
 const common_primes = [3, 5, 7, 11, 13]
@@ -29,6 +51,8 @@ const matrices: List<Row> = common_radixes.flat_map(radix => radix.make_matrix()
 // A chunk is smaller than these primes' words, so a row of chunks adds nothing to higher rows of
 // words.
 const matrix_rows = lanes * group_rows * (group_rows + 1) / 2
+const are_words_wider = common_radixes.all(radix => radix.word_base > 1 << chunk_bits)
+claim are_words_wider
 
 pub data Radix {
   prime: Prime,
@@ -45,8 +69,12 @@ pub data Radix {
 } where digits_per_word >= 1 and 3 <= word_base <= max_word_base and row_bits >= 1
 
 pub fn digits_per_word(prime: Prime) -> Int {
+  claim result >= 1 and Int(prime).power(result + 1) > max_word_base
+  claim result == 1 or Int(prime).power(result) <= max_word_base
+
   var digits = 1, power: Int = prime
   while power.checked_mul(prime) is some(larger) and larger <= max_word_base {
+    invariant digits >= 1 and power == Int(prime).power(digits)
     decreases max_word_base - power
 
     (digits, power) = (digits + 1, larger)
@@ -57,6 +85,11 @@ pub fn digits_per_word(prime: Prime) -> Int {
 
 pub simd fn Radix.new(prime: Prime) -> Radix {
   require prime % 2 == 1, prime <= max_word_base
+  claim result.prime == prime and result.word_base == Int(prime).power(result.digits_per_word)
+
+  // Two words hold a chunk, and a row of words holds `row_bits` bits.
+  claim result.word_base * result.word_base > 1 << chunk_bits
+  claim 1 << (result.row_bits / lanes) <= result.word_base and result.row_bits % lanes == 0
 
   digits = digits_per_word(prime)
   word_base = prime.pow(digits)
@@ -343,8 +376,7 @@ fn Radix.ripple(self, edit words: [Row]) -> F64 {
 
 // Returns the sum of all the digits.
 pub inline fn Radix.digit_sum(self, words: [Row]) -> i128 {
-  // A digit can be as large as a word, and only a few rows of those can be added exactly.
-  batch_rows = if @digits_per_word == 1 { 4 } else { 1 << 20 }
+  batch_rows = if @digits_per_word == 1 { large_digit_rows } else { small_digit_rows }
   var total = i128(0)
   for batch in words.chunks(batch_rows) {
     var sums = rows.zeros

@@ -127,3 +127,80 @@ test "a matrix's sums are exact even where its words all have one sign" {
     expect_conversion(radix, number, group_rows)
   }
 }
+
+// For each length of word, these are the primes with the smallest and the largest words, where the
+// samples lack them.
+const extreme_primes = [
+  17, 19, 23, 29, 41, 61, 67, 113, 127, 251, 257, 773, 787, 4093, 4099, 65_537,
+]
+
+test "a word of any length is converted exactly" {
+  radix = Radix(each(extreme_primes))
+  var rng = random.new(radix.prime)
+  for bits in [700, 3520] {
+    ones = nat(1).shl(bits).checked_sub(nat(1)) else panic("it's positive")
+    for number in [random_part(edit rng, bits), ones] {
+      expect_conversion(radix, number, bits.ceil_div(radix.row_bits))
+    }
+  }
+}
+
+test "the lowest word is exact even where the weights all have one sign" {
+  radix = Radix(each(sample_primes))
+  for sign in [1.0, -1.0] {
+    var number = nat(1).shl(3 * group_products * chunk_bits)
+    for at in 0..3 * group_products {
+      if radix.weights[at / lanes % group_rows][at % lanes] * sign > 0.0 {
+        number = number.add(nat((1 << chunk_bits) - 1).shl(at * chunk_bits))
+      }
+    }
+
+    expected = plain_words(number, radix.word_base, 1)[0]
+    expect whole(radix.low_word(parts_of([number]).long(0))) == expected
+  }
+}
+
+test "words of any exact size and either sign are settled" (xs: [u64; 16], shift: u8) {
+  for prime in sample_primes {
+    radix = Radix(prime)
+    (base, limit) = (radix.word_base, rows.exact_limit - max_word_base)
+    var words = [rows.zeros; 2], expected = List<Int>(), carry = 0
+    for at, x in xs {
+      // Half of them are next to a multiple of the base, where a carry is decided or runs on.
+      drawn = (Int(x % u64(2 * limit)) - limit) >> (shift % 8)
+      word = if shift < 128 { drawn } else { drawn / base * base - Int(x % 2) }
+      words[at / lanes][at % lanes] = F64(word)
+      expected.push((word + carry).floor_mod(base))
+      carry = (word + carry).floor_div(base)
+    }
+
+    expect radix.settle(edit words) == F64(carry)
+    expect words.flat_map(row => row.map(word => whole(word))) == expected
+  }
+}
+
+test "the digits of many lowest or highest words are added exactly" {
+  radix = Radix(each(sample_primes))
+  for word in [0, radix.word_base - 1] {
+    // One odd word would be lost by a sum that had outgrown its float.
+    var words = List.filled(300, [F64(word); lanes])
+    words[0][0] = 1.0
+    expect radix.digit_sum(words) == 1 + i128(300 * lanes - 1) * plain_digit_sum(word, radix.prime)
+  }
+}
+
+test "an addition keeps a word's top digits unless it reaches them" (x: u64, y: u64) {
+  for prime in sample_primes {
+    radix = Radix(prime)
+    word = Int(x % u64(radix.word_base))
+    for top_digits in 0..radix.digits_per_word {
+      place = prime.pow(radix.digits_per_word - top_digits)
+      room = place - 1 - word % place
+      for added in [0, room, room + 1, Int(y % (1 << chunk_bits))] {
+        expect radix.keeps_top(F64(word), F64(added), top_digits) == (added <= room)
+      }
+    }
+
+    expect not radix.keeps_top(F64(word), 1.0, radix.digits_per_word)
+  }
+}
