@@ -2,6 +2,7 @@
 
 import ./carries { Addition }
 import ./checkpoints { Checkpoints }
+import ./congruence { divides }
 import ./logarithms { Logarithms }
 import ./modular { Positive, max_narrow_modulus }
 import ./parts { Parts }
@@ -26,8 +27,19 @@ pub fn Shape.bytes(self) -> i128 {
 
 fn Shape.is_narrow(self) -> Bool { @power.value <= max_narrow_modulus }
 
+// Its entries can be reduced to the other's power, and it has as many.
+pub spec fn Shape.can_answer_for(self, other: Shape) -> Bool {
+  divides(other.power.value, @power.value) and @size >= other.size
+}
+
 // Returns whether a table of this shape can stand in for one of the other.
 pub fn Shape.covers(self, other: Shape) -> Bool {
+  claim if result { @can_answer_for(other) }
+
+  proof if @power.exponent >= other.power.exponent {
+    congruence.lower_power_divides(@power.prime, other.power.exponent, @power.exponent)
+  }
+
   @power.prime == other.power.prime
     and @power.exponent >= other.power.exponent
     and @size >= other.size

@@ -5,7 +5,7 @@ import ./factorials { Shape, Table }
 import ./meaning { times_dividing, without_zeros }
 import ./modular { Positive }
 import ./parts { Parts }
-import ./shares { least_count_is_zeros, Finding, Share, Shares, Unbounded }
+import ./shares { Finding, Share, Shares, Unbounded, least_count_is_zeros }
 import ./table_cache { TableCache, planned_bytes }
 import ./unit
 
@@ -70,13 +70,20 @@ spec fn is_for(shape: Shape, share: Share, times: Int, zeros: Int) -> Bool {
     and shape.power.exponent == share.digits_needed(times, zeros)
 }
 
+// The plan asks for no other tables, so it can't bring about a needless refusal.
+spec fn Residues.has_planned(self, zeros: Int, end: Int) -> Bool {
+  every at, share in @shares.all {
+    if at < end and @shapes[at] is some(shape) { is_for(shape, share, @findings[at].times, zeros) }
+  }
+}
+
 // The latest question's carries showed this many zeros, and no more.
 pub spec fn Residues.zeros(self) -> Int { @shares.zeros_shown(@findings, @findings.size) }
 
 // Returns the remainder of the multinomial coefficient of these parts.
 pub fn Residues.remainder(edit self, parts: Parts) -> Int {
   claim @has_settings_of(old self)
-  claim fails == @is_over_allowance()
+  claim fails == @is_over_allowance() and @has_planned(0, @shapes.size)
   claim if fails { identical(@tables, old @tables) and Table.new never called }
   claim every Table.new(shape) returned _ { @had_use_for(shape, 0) }
   claim @has_counted(parts, @findings.size)
@@ -101,7 +108,7 @@ pub fn Residues.remainder(edit self, parts: Parts) -> Int {
 // Returns the remainder of the coefficient once its trailing zeros in the base are dropped.
 pub fn Residues.remainder_without_zeros(edit self, parts: Parts) -> Int {
   claim @has_settings_of(old self)
-  claim fails == @is_over_allowance()
+  claim fails == @is_over_allowance() and @has_planned(@zeros(), @shapes.size)
   claim if fails { identical(@tables, old @tables) and Table.new never called }
   claim every Table.new(shape) returned _ { @had_use_for(shape, @zeros()) }
   claim @has_counted(parts, @findings.size)
@@ -156,16 +163,12 @@ fn Residues.find_units(edit self, parts: Parts, zeros: Size) {
       and @findings[at].digits == share.digits_needed(@findings[at].times, zeros)
   }
 
-  claim fails == @is_over_allowance()
+  claim fails == @is_over_allowance() and @has_planned(zeros, @shapes.size)
   claim if fails { identical(@tables, old @tables) and Table.new never called }
   claim every Table.new(shape) returned _ { @had_use_for(shape, zeros) }
 
   for at, share in @shares.all {
-    invariant every done in 0..at {
-      if @shapes[done] is some(shape) {
-        is_for(shape, @shares.all[done], @findings[done].times, zeros)
-      }
-    }
+    invariant @has_planned(zeros, at)
 
     digits = max(0, share.exponent - share.times_left(@findings[at].times, zeros))
     @findings[at].digits = digits

@@ -137,6 +137,9 @@ pub inline fn TableCache.get(self, shape: Shape) -> read Table? {
 pub fn TableCache.ratio(edit self, shape: Shape, parts: Parts, addition: Addition) -> u64 {
   claim @max_bytes == old @max_bytes
   claim Table.new never called
+  claim before Table.ratio(table, power, _, _) {
+    power == shape.power and table.shape.can_answer_for(shape)
+  }
 
   at = @tables.find_where(held => held.shape.covers(shape)) else panic("the table was prepared")
   @tables[at].ratio(shape.power, parts, addition)
