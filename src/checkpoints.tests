@@ -1,5 +1,5 @@
 import random
-import ../tests/plain { Factorials }
+import ../tests/plain { Factorials, nat }
 import ../tests/samples { parts_of }
 import ./carries { Addition }
 import ./primes { PrimePower }
@@ -24,6 +24,18 @@ test "long parts match the slow version" {
   for _ in 0..10 {
     numbers =
       List.filled_by(2 + rng.below(3), _ => samples.random_part(edit rng, 100 + rng.below(900)))
+    carries = addition.count_carries(parts_of(numbers), Int.max_value())
+    ratio = Int(checkpoints.long_ratio(addition.radix(), addition.columns))
+    expect (carries, if carries % 2 == 0 { ratio } else { prime - ratio }) == slow.split(numbers)
+  }
+}
+
+test "long parts may have digits at the ends of the table, and on each side of its fold" {
+  prime = each(8209, 8219)
+  (checkpoints, slow) = (Checkpoints(prime), Factorials(prime, prime))
+  var addition = Addition(prime, 1)
+  for digit in [1, 7, 8, 9, prime / 2 - 1, prime / 2, prime / 2 + 1, prime - 1] {
+    numbers = [nat(digit).mul(nat(prime).pow(9)), nat(prime).pow(9).mul(nat(prime + 3))]
     carries = addition.count_carries(parts_of(numbers), Int.max_value())
     ratio = Int(checkpoints.long_ratio(addition.radix(), addition.columns))
     expect (carries, if carries % 2 == 0 { ratio } else { prime - ratio }) == slow.split(numbers)

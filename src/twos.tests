@@ -34,3 +34,13 @@ test "a unit matches the slow version" (limbs: [List<u64>; 3]) {
 }
 
 test "an odd number times its inverse is one" (x: u64) { expect inverse(x | 1) *% (x | 1) == 1 }
+
+test "limbs that are empty, full or alike cancel only where they should" {
+  (slow, kinds) = (Factorials(2, 1 << 9), [0, 5, u64.max_value()])
+  second = Nat.from_limbs([each(kinds), 5])
+  for choice in 0..27 {
+    first = Nat.from_limbs([kinds[choice % 3], kinds[choice / 3 % 3], kinds[choice / 9], 0, 5])
+    parts = [first, copy second]
+    expect unit(parts_of(parts), 9) % (1 << 9) == slow.split(parts).1
+  }
+}

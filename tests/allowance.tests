@@ -75,3 +75,11 @@ test "high digits that no window reaches don't enlarge a table" {
     nat(2),
   ])) fails TablesTooLarge { .. }
 }
+
+test "long parts under a larger prime ask for a table that reaches only to their total" {
+  parts = multinomial([nat(1 << 50), nat(1 << 49)])
+  expect parts.remainder((1 << 61) - 1) fails TablesTooLarge {
+    needed_bytes: 18_014_398_509_481_984,
+    ..,
+  }
+}

@@ -99,3 +99,16 @@ test "counts and final digits of long parts match the slow version" (seed: u64) 
     }
   }
 }
+
+test "a carry may stop at any place, though the high digits of the longest part are skipped" {
+  // A word has 6 digits and a row has 48, so these runs cross a word and the rows tried first.
+  prime = 127
+  slow = Factorials(prime, prime * prime)
+  var rng = random.new(1), ending = Ending(2, prime)
+  second = each(nat(1), nat(prime).pow(8).add(nat(1)))
+  for run in List.filled_by(26, at => if at < 13 { 1 + at } else { 75 + at }) {
+    high = samples.random_part(edit rng, 1500).mul(nat(prime).pow(run))
+    parts = [high.checked_sub(nat(1)) else panic("it's positive"), copy second]
+    expect ending.digits_of(multinomial(parts)) == slow.split(parts).1
+  }
+}
