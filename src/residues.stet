@@ -101,7 +101,12 @@ pub fn Residues.remainder(edit self, parts: Parts) -> Int {
     if times < share.exponent { is_zero = false }
   }
 
-  if not is_zero { @find_units(parts, 0) }
+  if is_zero {
+    proof @shares.zero_shares_give_zero(@findings, parts.coefficient())
+    return 0
+  }
+
+  @find_units(parts, 0)
   @shares.join(@findings, 0, proof_only(Unbounded { value: parts.coefficient() }))
 }
 

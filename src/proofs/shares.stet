@@ -416,3 +416,19 @@ pub proof fn least_count_is_zeros(shares: Shares, findings: [Finding], zeros: In
   prove every end in 1..findings.size + 1 { shares.zeros_shown(findings, end) >= zeros }
   prove every end in scarcest + 1..findings.size + 1 { shares.zeros_shown(findings, end) <= zeros }
 }
+
+pub proof fn Shares.zero_shares_give_zero(self, findings: [Finding], number: Int) {
+  require findings.size == @all.size
+  require every at, share in @all { findings[at].times >= share.exponent }
+  claim if @are_true_of(findings, number) { divides(@ring.modulus, number) }
+
+  if @are_true_of(findings, number) {
+    prove every at, share in @all { divides(Int(share.in_base.value).power(@count), number) } by {
+      findings[at].shows_divisor(number, share.in_base.prime, share.exponent)
+      power_of_power(share.in_base.prime, share.in_base.exponent, @count)
+    }
+
+    product_divides(self, @count, number, @all.size)
+    prove @factors()[..@all.size] == @factors()
+  }
+}
