@@ -52,7 +52,7 @@ pub fn binomial(n: Nat, k: Nat) -> Coefficient {
   rest = n.checked_sub(k) else return Coefficient { parts: none }
   parts = Parts([k.limbs[..], rest.limbs[..]])
   prove parts.values() == [k.value(), rest.value()]
-  proof meaning.two_parts(k.value(), rest.value())
+  proof meaning.two_parts(k.value(), rest.value())  // So it's the binomial's formula.
   Coefficient { parts }
 }
 
@@ -92,6 +92,8 @@ pub fn Coefficient.times_divisible_by(self, base: Base) -> Int? {
   claim Table.new never called
 
   parts = try @parts
+
+  // A multinomial is never zero.
   proof legendre.multinomial_is_whole(parts.values())
   zeros.count(parts, base)
 }

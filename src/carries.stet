@@ -140,6 +140,7 @@ fn times_in_factorial(number: Int, prime: Prime) -> Int {
 
   var times = 0, rest = number
   while rest >= prime {
+    // The terms that are left are those for `rest`.
     invariant times + in_factorial(rest, prime) == in_factorial(number, prime)
     decreases rest
 

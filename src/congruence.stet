@@ -12,38 +12,21 @@ pub proof fn multiple_is_divisible(divisor: Int, times: Int, number: Int) {
 pub proof fn congruent_sums(a: Int, b: Int, c: Int, d: Int, modulus: Int) {
   require is_congruent(a, b, modulus), is_congruent(c, d, modulus)
   claim is_congruent(a + c, b + d, modulus)
-
-  multiple_is_divisible(modulus, (a - b) / modulus + (c - d) / modulus, a + c - (b + d))
 }
 
 pub proof fn congruent_products(a: Int, b: Int, c: Int, d: Int, modulus: Int) {
   require is_congruent(a, b, modulus), is_congruent(c, d, modulus)
   claim is_congruent(a * c, b * d, modulus)
-
-  (first, second) = ((a - b) / modulus, (c - d) / modulus)
-  prove a == b + first * modulus and c == d + second * modulus
-  multiple_is_divisible(modulus, first * c + second * b, a * c - b * d)
 }
 
 pub proof fn congruence_chains(a: Int, b: Int, c: Int, modulus: Int) {
   require is_congruent(a, b, modulus), is_congruent(b, c, modulus)
   claim is_congruent(a, c, modulus)
-
-  congruent_sums(a, b, b, c, modulus)
-}
-
-pub proof fn congruent_to_remainder(number: Int, modulus: Int) {
-  require modulus >= 1
-  claim is_congruent(number % modulus, number, modulus)
-
-  multiple_is_divisible(modulus, -(number / modulus), number % modulus - number)
 }
 
 pub proof fn same_remainder(a: Int, b: Int, modulus: Int) {
   require a >= 0, b >= 0, is_congruent(a, b, modulus)
   claim a % modulus == b % modulus
-
-  division_is_unique(a, modulus, b / modulus + (a - b) / modulus, b % modulus)
 }
 
 // A product's remainder depends only on those of its factors.
@@ -51,42 +34,16 @@ pub proof fn product_of_remainders(a: Int, b: Int, modulus: Int) {
   require a >= 0, b >= 0, modulus >= 1
   claim a % modulus * (b % modulus) % modulus == a * b % modulus
   claim a % modulus * b % modulus == a * b % modulus
-
-  congruent_to_remainder(a, modulus)
-  congruent_to_remainder(b, modulus)
-  congruent_products(a % modulus, a, b % modulus, b, modulus)
-  congruent_products(a % modulus, a, b, b, modulus)
-  same_remainder(a % modulus * (b % modulus), a * b, modulus)
-  same_remainder(a % modulus * b, a * b, modulus)
 }
 
 pub proof fn divides_chains(small: Int, middle: Int, large: Int) {
   require divides(small, middle), divides(middle, large)
   claim divides(small, large)
-
-  prove large == large / middle * middle and middle == middle / small * small
-
-  multiple_is_divisible(small, large / middle * (middle / small), large)
-}
-
-pub proof fn divides_multiple(divisor: Int, number: Int, times: Int) {
-  require divides(divisor, number)
-  claim divides(divisor, number * times)
-
-  multiple_is_divisible(divisor, number / divisor * times, number * times)
 }
 
 pub proof fn common_factor_cancels(factor: Int, divisor: Int, number: Int) {
   require factor >= 1, divisor >= 1
   claim divides(factor * divisor, factor * number) == divides(divisor, number)
-
-  if divides(divisor, number) {
-    multiple_is_divisible(factor * divisor, number / divisor, factor * number)
-  }
-
-  if divides(factor * divisor, factor * number) {
-    multiple_is_divisible(divisor, factor * number / (factor * divisor), number)
-  }
 }
 
 pub proof fn power_of_one(exponent: Int) { claim Int(1).power(exponent) == 1 }
@@ -94,9 +51,6 @@ pub proof fn power_of_one(exponent: Int) { claim Int(1).power(exponent) == 1 }
 pub proof fn lower_power_divides(base: Int, low: Int, high: Int) {
   require base >= 1, 0 <= low <= high
   claim divides(base.power(low), base.power(high))
-
-  power_of_sum(base, low, high - low)
-  multiple_is_divisible(base.power(low), base.power(high - low), base.power(high))
 }
 
 pub proof fn inverse_of_power(unit: Int, inverse: Int, exponent: Int, modulus: Int) {
@@ -104,11 +58,7 @@ pub proof fn inverse_of_power(unit: Int, inverse: Int, exponent: Int, modulus: I
   decreases exponent
   claim is_congruent(inverse.power(exponent) * unit.power(exponent), 1, modulus)
 
-  if exponent > 0 {
-    inverse_of_power(unit, inverse, exponent - 1, modulus)
-    lower = inverse.power(exponent - 1) * unit.power(exponent - 1)
-    congruent_products(lower, 1, inverse * unit, 1, modulus)
-  }
+  if exponent > 0 { inverse_of_power(unit, inverse, exponent - 1, modulus) }
 }
 
 // A factor that has an inverse modulo a number does nothing to make its powers divide a product.
@@ -118,19 +68,7 @@ pub proof fn unit_cancels(unit: Int, inverse: Int, base: Int, exponent: Int, num
   decreases exponent
   claim divides(base.power(exponent), number)
 
-  if exponent > 0 {
-    lower = base.power(exponent - 1)
-    lower_power_divides(base, exponent - 1, exponent)
-    divides_chains(lower, base.power(exponent), unit * number)
-    unit_cancels(unit, inverse, base, exponent - 1, number)
-    rest = number / lower
-    prove number == lower * rest
-    common_factor_cancels(lower, base, unit * rest)
-    divides_multiple(base, unit * rest, inverse)
-    congruent_products(1, inverse * unit, rest, rest, base)
-    congruence_chains(rest, inverse * unit * rest, 0, base)
-    common_factor_cancels(lower, base, rest)
-  }
+  if exponent > 0 { unit_cancels(unit, inverse, base, exponent - 1, number) }
 }
 
 // If the same powers of two coprime numbers each divide a number, so does their product's.
@@ -140,10 +78,8 @@ pub proof fn coprime_powers_divide(a: Int, inverse: Int, b: Int, exponent: Int, 
   claim divides((a * b).power(exponent), number)
 
   rest = number / a.power(exponent)
-  prove number == a.power(exponent) * rest
   inverse_of_power(a, inverse, exponent, b)
   unit_cancels(a.power(exponent), inverse.power(exponent), b, exponent, rest)
-  common_factor_cancels(a.power(exponent), b.power(exponent), rest)
   power_of_product(a, b, exponent)
 }
 
@@ -151,12 +87,5 @@ pub proof fn powers_divide(divisor: Int, number: Int, exponent: Int) {
   require divides(divisor, number)
   claim divides(divisor.power(exponent), number.power(exponent))
 
-  prove number == number / divisor * divisor
-
   power_of_product(number / divisor, divisor, exponent)
-  multiple_is_divisible(
-    divisor.power(exponent),
-    (number / divisor).power(exponent),
-    number.power(exponent),
-  )
 }

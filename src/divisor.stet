@@ -30,14 +30,8 @@ proof fn excess_is_harmless(number: Int, value: Int, multiplier: Int, scale: Int
   quotient = number / value
   excess = multiplier * value - (1 << 64) * scale
   prove 0 <= number * excess < (1 << 64) * scale
-  prove number * multiplier * value == number * (1 << 64) * scale + number * excess
-  prove quotient * value <= number and number + 1 <= (quotient + 1) * value
-  prove quotient * value * scale <= number * scale
-  prove (number + 1) * scale <= (quotient + 1) * value * scale
   prove quotient * (1 << 64) * scale * value <= number * multiplier * value
   prove number * multiplier * value < (quotient + 1) * (1 << 64) * scale * value
-  prove quotient * (1 << 64) * scale <= number * multiplier < (quotient + 1) * (1 << 64) * scale
-  prove quotient * scale <= number * multiplier / (1 << 64) < (quotient + 1) * scale
 }
 
 pub inline fn Divisor.remainder(self, number: Int) -> Int {

@@ -26,8 +26,6 @@ pub proof fn counts_multinomial(parts: [Int], prime: Int) {
 pub proof fn one_part_gives_one(parts: [Int]) {
   require parts.size < 2
   claim multinomial(parts) == 1
-
-  prove product_of_factorials(parts) == factorial(parts.sum())
 }
 
 // In base 2, each carry turns two ones into one.
@@ -38,11 +36,7 @@ pub proof fn counts_twos(parts: [Int]) {
 
   counts_multinomial(parts, 2)
   twos_in_factorial(parts.sum())
-  prove every part in parts { in_factorial(part, 2) == part - ones_in(part) } by {
-    twos_in_factorial(part)
-  }
-
-  prove parts.sum(part => in_factorial(part, 2)) == parts.sum() - parts.sum(part => ones_in(part))
+  prove every part in parts { in_factorial(part, 2) == part - ones_in(part) }
 }
 
 proof fn twos_in_factorial(n: Int) {
@@ -84,12 +78,7 @@ proof fn formula_steps(n: Int, prime: Int) {
   decreases n
   claim in_factorial(n, prime) == in_factorial(n - 1, prime) + times_dividing(n, prime)
 
-  if n % prime == 0 {
-    division_is_unique(n - 1, prime, n / prime - 1, prime - 1)
-    formula_steps(n / prime, prime)
-  } else {
-    division_is_unique(n - 1, prime, n / prime, n % prime - 1)
-  }
+  if n % prime == 0 { formula_steps(n / prime, prime) }
 }
 
 proof fn counts_add(a: Int, b: Int, prime: Int) {
@@ -106,7 +95,7 @@ proof fn counts_add(a: Int, b: Int, prime: Int) {
   } else if divides(prime, a * b) {
     // This can't happen, by Euclid's lemma.
     has_inverse(a, prime)
-    congruence.unit_cancels(a, inverse(a, prime), prime, 1, b)
+    congruence.unit_cancels(a, inverse(a, prime), prime, 1, b)  // The prime would divide b.
   }
 }
 
@@ -124,21 +113,7 @@ pub proof fn has_inverse(unit: Int, prime: Int) {
   decreases unit % prime
   claim is_congruent(inverse(unit, prime) * unit, 1, prime)
 
-  (residue, found) = (unit % prime, inverse(unit, prime))
-  if residue > 1 {
-    smaller = prime % residue
-    prove smaller % prime == smaller
-    has_inverse(smaller, prime)
-    congruence.multiple_is_divisible(
-      prime,
-      -inverse(smaller, prime),
-      found * residue - inverse(smaller, prime) * smaller,
-    )
-    congruence.congruence_chains(found * residue, inverse(smaller, prime) * smaller, 1, prime)
-  }
-
-  congruence.multiple_is_divisible(prime, found * (unit / prime), found * unit - found * residue)
-  congruence.congruence_chains(found * unit, found * residue, 1, prime)
+  if unit % prime > 1 { has_inverse(prime % (unit % prime), prime) }
 }
 
 // The division in a multinomial leaves nothing over.
@@ -153,7 +128,6 @@ pub proof fn multinomial_is_whole(parts: [Int]) {
     multinomial_is_whole(before)
     pascal_is_binomial(before.sum(), last)
     ways = multinomial(before) * pascal(before.sum(), last)
-    prove parts.sum() == before.sum() + last
     congruence.multiple_is_divisible(product_of_factorials(parts), ways, factorial(parts.sum()))
   }
 }
@@ -173,7 +147,5 @@ proof fn pascal_is_binomial(a: Int, b: Int) {
   if a > 0 and b > 0 {
     pascal_is_binomial(a - 1, b)
     pascal_is_binomial(a, b - 1)
-    prove pascal(a - 1, b) * factorial(a) * factorial(b) == a * factorial(a + b - 1)
-    prove pascal(a, b - 1) * factorial(a) * factorial(b) == b * factorial(a + b - 1)
   }
 }

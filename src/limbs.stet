@@ -17,7 +17,6 @@ pub inline fn bits_at(limbs: [u64], place: Size) -> u64 {
 pub fn bit_length(limbs: [u64]) -> Size {
   claim limbs_value(limbs) < 1 << result
 
-  proof zero_limbs_add_nothing(limbs, 0)
   top = limbs.find_last_where(limb => limb != 0) else return 0
   proof top_limb_bounds(limbs, top, limbs[top].bit_width())
   64 * top + limbs[top].bit_width()
@@ -52,7 +51,6 @@ pub fn add(edit total: [u64], limbs: [u64]) {
     spec before = total
     (total[at], carry) = (u64.wrap(sum), u64(sum >> 64))
     proof limb_is_replaced(before, total, at)
-    proof above_steps(limbs, at)
     proof shift_of_sum(64 * at, 64)
     prove (1 << (64 * at)) * sum == (1 << (64 * at)) * total[at] + (1 << (64 * (at + 1))) * carry
     at += 1

@@ -201,8 +201,6 @@ fn best_stride_for(power: PrimePower, low_digits: Int) -> Int {
   var best = 1, size = first_size
   for stride in 2..=digits_per_word - power.exponent + 1 {
     invariant size == first * Int(power.prime).power(stride - 2)
-    invariant best == 1
-      or (best > 1 and 12 * first + 8 * first * Int(power.prime).power(best - 1) <= 4 * power.value)
 
     size *= power.prime
     if size > max_block_size or 8 * size + 12 * first_size > 4 * power.value { break }

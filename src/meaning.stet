@@ -23,9 +23,6 @@ pub spec fn multinomial(parts: [Int]) -> Int {
 
 pub proof fn two_parts(a: Int, b: Int) {
   claim multinomial([a, b]) == factorial(a + b) / (factorial(a) * factorial(b))
-
-  prove [a, b][..1] == [a] and product_of_factorials([a]) == factorial(a)
-  prove [a, b].sum() == a + b
 }
 
 pub spec fn is_prime(number: Int) -> Bool {
@@ -60,8 +57,5 @@ pub proof fn zeros_are_dropped(rest: Int, base: Int, zeros: Int) {
   decreases zeros
   claim without_zeros(base.power(zeros) * rest, base) == rest
 
-  if zeros > 0 {
-    zeros_are_dropped(rest, base, zeros - 1)
-    division_is_unique(base.power(zeros) * rest, base, base.power(zeros - 1) * rest, 0)
-  }
+  if zeros > 0 { zeros_are_dropped(rest, base, zeros - 1) }
 }

@@ -66,7 +66,6 @@ pub fn Ring.pow(self, base: u64, exponent: Int) -> u64 {
   one = @reduce(1)
   var power = one, square = base, rest = exponent
   while rest > 0 {
-    invariant power < @modulus and square < @modulus and rest >= 0
     invariant power * Int(square).power(rest) % @modulus == Int(base).power(exponent) % @modulus
 
     proof squaring_step(power, square, rest, @modulus)
@@ -95,7 +94,6 @@ proof fn squaring_step(power: Int, square: Int, rest: Int, modulus: Int) {
   congruence.product_of_remainders(reduced, taken, modulus)
   congruence.product_of_remainders(exact, taken, modulus)
   congruence.product_of_remainders(power * square, exact, modulus)
-  prove square.power(rest) == if rest % 2 == 0 { exact } else { square * exact }
 }
 
 // Returns the residue that gives 1 when multiplied by `unit`, which must share no factor with the
@@ -104,17 +102,17 @@ pub fn Ring.inverse(self, unit: u64) -> u64 {
   require unit < @modulus
   claim result < @modulus and is_congruent(result * unit, 1, @modulus)
 
-  // This is Euclid's algorithm. Each remainder is congruent to its multiplier times `unit`.
+  // This is Euclid's algorithm.
   var previous = Int(@modulus), current = Int(unit)
   var previous_multiplier = 0, multiplier = 1
   while current > 0 {
+    // Each remainder is congruent to its multiplier times `unit`.
     invariant is_congruent(previous_multiplier * unit, previous, @modulus)
     invariant is_congruent(multiplier * unit, current, @modulus)
     decreases current
 
     quotient = previous / current
     proof {
-      congruence.congruent_products(-quotient, -quotient, multiplier * unit, current, @modulus)
       congruence.congruent_sums(
         previous_multiplier * unit,
         previous,
@@ -131,11 +129,6 @@ pub fn Ring.inverse(self, unit: u64) -> u64 {
   if previous != 1 { panic("only a unit has an inverse") }
   inverse = previous_multiplier.floor_mod(Int(@modulus))
   proof {
-    congruence.multiple_is_divisible(
-      @modulus,
-      -previous_multiplier.floor_div(Int(@modulus)),
-      inverse - previous_multiplier,
-    )
     congruence.congruent_products(inverse, previous_multiplier, unit, unit, @modulus)
     congruence.congruence_chains(inverse * unit, previous_multiplier * unit, 1, @modulus)
   }

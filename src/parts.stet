@@ -120,6 +120,7 @@ fn cut_into_chunks(numbers: [[u64]]) -> (List<Row>, List<Size>) {
   chunks.reserve(numbers.sum(number => limbs.bit_length(number).ceil_div(row_bits)))
   ends.reserve(numbers.size)
   for at, number in numbers {
+    // Each number's rows follow those of the one before, and leave them as they were.
     invariant ends.size == at and start_of(ends, at) == chunks.size
     invariant every done in 0..at {
       is_cut(numbers[done], chunks, start_of(ends, done), ends[done])
@@ -136,7 +137,6 @@ fn cut_into_chunks(numbers: [[u64]]) -> (List<Row>, List<Size>) {
       chunks.push(row_of(number, row_at))
     }
 
-    prove 1 << bits <= 1 << (bits.ceil_div(row_bits) * row_bits)
     ends.push(chunks.size)
   }
 

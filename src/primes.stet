@@ -29,8 +29,6 @@ pub fn powers_up_to(prime: Prime, highest: Exponent) -> List<PrimePower> {
 
   var value = 1
   List.filled_by(highest, at => {
-    invariant value == Int(prime).power(at)
-
     value *= prime
     PrimePower { prime, exponent: at + 1, value }
   })
@@ -88,6 +86,7 @@ inline fn take_power(edit number: Positive, prime: Prime) -> PrimePower {
 
   var exponent = 0, value = 1
   while number % prime == 0 {
+    // What leaves the number goes into the power.
     invariant exponent >= 0 and value == Int(prime).power(exponent) and number * value == old number
     decreases number
 

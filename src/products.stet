@@ -57,6 +57,7 @@ pub fn Products.new(power: PrimePower, size: Size) -> Products {
   } else {
     var wide = List.filled(size, u64(0))
     each_entry(power, size, (at, entry) => {
+      // This is filled just as the narrow list is.
       invariant every done in 0..min(at, size) { wide[done] == plain_entry(done, power) }
 
       wide[at] = entry
@@ -74,6 +75,7 @@ pub inline fn each_entry(power: PrimePower, size: Size, visit: fn(Int, u64)) {
   var walk = Walk { ring: Ring(power.value) }
   proof walk.starts(power)
   for even in 0..size by 2 {
+    // This is what `next_pair` needs, and what it leaves.
     invariant walk.has_reached(even, power)
 
     (first, second) = walk.next_pair(even, power)
@@ -115,7 +117,6 @@ inline fn Walk.next_pair(edit self, even: Int, power: PrimePower) -> (u64, u64) 
 
   proof pair_of_factors(plain_product(even - 1, power.prime), first, second, power.value)
   prove plain_product(even, power.prime) == plain_product(even - 1, power.prime) * first
-  prove plain_product(even + 1, power.prime) == plain_product(even, power.prime) * second
   entry = @ring.mul(@product, first)
   @product = @ring.mul(@product, @ring.mul(first, second))
   (entry, @ring.modulus - @product)
@@ -126,17 +127,6 @@ proof fn only_multiple(even: Int, multiple: Int, prime: Int) {
   claim (even % prime == 0) == (even == multiple)
   claim ((even + 1) % prime == 0) == (even + 1 == multiple)
   claim (multiple + prime) % prime == 0
-
-  quotient = multiple / prime
-  division_is_unique(multiple + prime, prime, quotient + 1, 0)
-  if even == multiple {
-    division_is_unique(even + 1, prime, quotient, 1)
-  } else {
-    division_is_unique(even, prime, quotient - 1, even + prime - multiple)
-    if even + 1 < multiple {
-      division_is_unique(even + 1, prime, quotient - 1, even + 1 + prime - multiple)
-    }
-  }
 }
 
 proof fn pair_of_factors(product: Int, first: Int, second: Int, modulus: Int) {
@@ -144,9 +134,6 @@ proof fn pair_of_factors(product: Int, first: Int, second: Int, modulus: Int) {
   claim product % modulus * first % modulus == product * first % modulus
   claim product % modulus * (first * second % modulus) % modulus
     == product * first * second % modulus
-
-  congruence.product_of_remainders(product, first, modulus)
-  congruence.product_of_remainders(product, first * second, modulus)
 }
 
 pub fn Products.bytes(self) -> Size {

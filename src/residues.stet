@@ -93,6 +93,7 @@ pub fn Residues.remainder(edit self, parts: Parts) -> Int {
 
   var is_zero = true
   for at, share in @shares.all {
+    // A count only stops early once it has shown that its share is zero.
     invariant @has_counted(parts, at) and @are_complete(0, at)
     invariant is_zero == every done in 0..at { @findings[done].times >= @shares.all[done].exponent }
 

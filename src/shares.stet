@@ -123,11 +123,6 @@ pub inline fn Shares.join(
     invariant sum == @weighted_sum(findings, zeros, at) % @ring.modulus
 
     term = share.term(@ring, findings[at], zeros)
-    proof sum_of_remainders(
-      @weighted_sum(findings, zeros, at),
-      share.weight * share.piece(findings[at], zeros),
-      @ring.modulus,
-    )
     sum = @ring.add(sum, term)
   }
 

@@ -19,8 +19,6 @@ pub type TableCache { pub readonly max_bytes: Size, tables: List<Table> }
 // So the tables' real entries fit too.
 pub proof fn entries_fit_allowance(cache: TableCache) {
   claim cache.tables.sum(held => held.bytes()) <= cache.max_bytes
-
-  sum_le(cache.tables, held => held.bytes(), held => held.shape.bytes())
 }
 
 pub fn TableCache.new(max_bytes: Size) -> TableCache {

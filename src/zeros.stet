@@ -65,26 +65,17 @@ proof fn take_one_prime(number: Int, base: Int, power: PrimePower, rest: Int) {
   }
 
   (prime, value) = (Int(power.prime), Int(power.value))
-  congruence.multiple_is_divisible(rest, value, rest * value)
-  congruence.multiple_is_divisible(value, rest, rest * value)
-  congruence.divides_chains(rest, rest * value, base)
-  congruence.divides_chains(value, rest * value, base)
   count_means_divides(number, base, exact)
   congruence.powers_divide(value, base, exact)
-  congruence.divides_chains(value.power(exact), base.power(exact), number)
-  power_of_power(prime, power.exponent, exact)
   count_means_divides(number, prime, power.exponent * exact)
   if is_prime(prime)
       and own >= (exact + 1) * power.exponent
       and divides(rest.power(exact + 1), number) {
     times = power.exponent * (exact + 1)
     (others, inverse) = (rest.power(exact + 1), legendre.inverse(rest, prime))
-    prove number == others * (number / others)
-    count_means_divides(number, prime, times)
     legendre.has_inverse(rest, prime)
     congruence.inverse_of_power(rest, inverse, exact + 1, prime)
     congruence.unit_cancels(others, inverse.power(exact + 1), prime, times, number / others)
-    congruence.common_factor_cancels(others, prime.power(times), number / others)
     power_of_power(prime, power.exponent, exact + 1)
     power_of_product(rest, value, exact + 1)
   }
@@ -95,14 +86,5 @@ proof fn count_means_divides(number: Int, base: Int, times: Int) {
   decreases times
   claim (times_dividing(number, base) >= times) == divides(base.power(times), number)
 
-  if times > 0 {
-    if number % base == 0 {
-      prove number == base * (number / base)
-      count_means_divides(number / base, base, times - 1)
-      congruence.common_factor_cancels(base, base.power(times - 1), number / base)
-    } else if divides(base.power(times), number) {
-      congruence.lower_power_divides(base, 1, times)
-      congruence.divides_chains(base, base.power(times), number)
-    }
-  }
+  if times > 0 and number % base == 0 { count_means_divides(number / base, base, times - 1) }
 }

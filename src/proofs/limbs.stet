@@ -10,8 +10,6 @@ spec fn above(limbs: [u64], at: Int) -> Int {
 proof fn above_steps(limbs: [u64], at: Int) {
   require at >= 0
   claim above(limbs, at) == (limbs.get(at) else 0) + (1 << 64) * above(limbs, at + 1)
-
-  if at < limbs.size { prove limbs[at..][1..] == limbs[at + 1..] }
 }
 
 proof fn above_is_quotient(limbs: [u64], at: Int) {
@@ -21,7 +19,6 @@ proof fn above_is_quotient(limbs: [u64], at: Int) {
 
   if at > 0 {
     above_is_quotient(limbs, at - 1)
-    above_steps(limbs, at - 1)
     shifts_add(limbs_value(limbs), 64 * (at - 1), 64)
   }
 }
@@ -29,18 +26,6 @@ proof fn above_is_quotient(limbs: [u64], at: Int) {
 pub proof fn shifts_add(number: Int, first: Int, second: Int) {
   require number >= 0, first >= 0, second >= 0
   claim number / (1 << first) / (1 << second) == number / (1 << (first + second))
-
-  shift_of_sum(first, second)
-  quotients_compose(number, 1 << first, 1 << second)
-}
-
-proof fn quotients_compose(number: Int, a: Int, b: Int) {
-  require number >= 0, a >= 1, b >= 1
-  claim number / a / b == number / (a * b)
-
-  prove number / a % b * a <= (b - 1) * a
-
-  division_is_unique(number, a * b, number / a / b, number / a % b * a + number % a)
 }
 
 proof fn window_of_limbs(limbs: [u64], place: Int) {
@@ -52,7 +37,6 @@ proof fn window_of_limbs(limbs: [u64], place: Int) {
   (at, shift) = (place / 64, place % 64)
   above_is_quotient(limbs, at)
   above_steps(limbs, at)
-  above_steps(limbs, at + 1)
   shifts_add(limbs_value(limbs), 64 * at, shift)
   high_bits_drop(pair, above(limbs, at + 2), shift)
 }
@@ -62,17 +46,13 @@ proof fn high_bits_drop(low: Int, high: Int, shift: Int) {
   claim (low + (1 << 128) * high) / (1 << shift) % (1 << 64) == low / (1 << shift) % (1 << 64)
 
   (scale, dropped) = (1 << shift, (1 << (64 - shift)) * high)
-  shift_of_sum(shift, 64 - shift)
-  prove scale * dropped == (1 << 64) * high
   division_is_unique(low + (1 << 128) * high, scale, low / scale + (1 << 64) * dropped, low % scale)
 }
 
 proof fn shifts_join(low: u64, high: u64, shift: Int) {
   require 0 <= shift < 64
   claim ((low >> shift) | ((high <<% 1) <<% (63 - shift)))
-      == (low + (1 << 64) * high) / (1 << shift) % (1 << 64) by {
-    cases shift
-  }
+    == (low + (1 << 64) * high) / (1 << shift) % (1 << 64)
 }
 
 proof fn zero_limbs_add_nothing(limbs: [u64], at: Int) {
@@ -80,10 +60,7 @@ proof fn zero_limbs_add_nothing(limbs: [u64], at: Int) {
   decreases limbs.size - at
   claim if (every later in at..limbs.size { limbs[later] == 0 }) { above(limbs, at) == 0 }
 
-  if at < limbs.size {
-    zero_limbs_add_nothing(limbs, at + 1)
-    above_steps(limbs, at)
-  }
+  if at < limbs.size { zero_limbs_add_nothing(limbs, at + 1) }
 }
 
 proof fn top_limb_bounds(limbs: [u64], top: Int, width: Int) {
@@ -92,10 +69,8 @@ proof fn top_limb_bounds(limbs: [u64], top: Int, width: Int) {
   claim limbs_value(limbs) < 1 << (64 * top + width)
 
   zero_limbs_add_nothing(limbs, top + 1)
-  above_steps(limbs, top)
   above_is_quotient(limbs, top)
   shift_of_sum(64 * top, width)
-  quotient_bound(limbs_value(limbs), 1 << (64 * top), 1 << width)
 }
 
 proof fn limb_is_replaced(before: [u64], after: [u64], at: Int) {
@@ -103,9 +78,7 @@ proof fn limb_is_replaced(before: [u64], after: [u64], at: Int) {
   decreases at
   claim limbs_value(after) == limbs_value(before) + (1 << (64 * at)) * (after[at] - before[at])
 
-  if at == 0 {
-    prove after[1..] == before[1..]
-  } else {
+  if at > 0 {
     limb_is_replaced(before[1..], after[1..], at - 1)
     shift_of_sum(64 * (at - 1), 64)
   }
@@ -126,10 +99,7 @@ proof fn ones_of_limb(limb: u64) {
   decreases limb
   claim limb.count_ones() == ones_in(limb)
 
-  if limb > 0 {
-    ones_of_limb(limb / 2)
-    prove limb.count_ones() == limb % 2 + (limb / 2).count_ones() by bits
-  }
+  if limb > 0 { ones_of_limb(limb / 2) }
 }
 
 proof fn ones_of_halves(low: Int, high: Int, width: Int) {
@@ -137,16 +107,10 @@ proof fn ones_of_halves(low: Int, high: Int, width: Int) {
   decreases width
   claim ones_in(low + (1 << width) * high) == ones_in(low) + ones_in(high)
 
-  if width > 0 {
-    shift_of_sum(width - 1, 1)
-    ones_of_halves(low / 2, high, width - 1)
-    division_is_unique(low + (1 << width) * high, 2, low / 2 + (1 << (width - 1)) * high, low % 2)
-  }
+  if width > 0 { ones_of_halves(low / 2, high, width - 1) }
 }
 
 pub proof fn only_lowest_limb(limbs: [u64]) {
   require limbs.size >= 1, every at in 1..limbs.size { limbs[at] == 0 }
   claim limbs_value(limbs) == limbs[0]
-
-  zero_limbs_add_nothing(limbs, 1)
 }

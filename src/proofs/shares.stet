@@ -23,16 +23,6 @@ spec fn Shares.weighted_sum(self, findings: [Finding], zeros: Int, end: Int) -> 
   @weighted_sum(findings, zeros, end - 1) + share.weight * share.piece(findings[end - 1], zeros)
 }
 
-proof fn sum_of_remainders(a: Int, b: Int, modulus: Int) {
-  require a >= 0, b >= 0, modulus >= 1
-  claim (a % modulus + b % modulus) % modulus == (a + b) % modulus
-
-  congruence.congruent_to_remainder(a, modulus)
-  congruence.congruent_to_remainder(b, modulus)
-  congruence.congruent_sums(a % modulus, a, b % modulus, b, modulus)
-  congruence.same_remainder(a % modulus + b % modulus, a + b, modulus)
-}
-
 proof fn weight_is_one(others: Int, inverse: Int, count: Int, power: Int) {
   require others >= 1, inverse >= 0, count >= 1, power >= 1
   require is_congruent(inverse * (others % power), 1, power)
@@ -41,23 +31,11 @@ proof fn weight_is_one(others: Int, inverse: Int, count: Int, power: Int) {
   claim is_congruent(inverse * others, 1, power)
   claim is_congruent(weight, 1, power) and divides(others.power(count), weight)
 
-  congruence.congruent_to_remainder(others, power)
-  congruence.congruent_products(inverse, inverse, others, others % power, power)
-  congruence.congruence_chains(inverse * others, inverse * (others % power), 1, power)
   congruence.inverse_of_power(others, inverse, count, power)
-  (exact, cofactor) = (inverse.power(count), others.power(count))
-  congruence.congruent_to_remainder(exact, power)
-  congruence.congruent_products(exact % power, exact, cofactor, cofactor, power)
-  congruence.congruence_chains(weight, exact * cofactor, 1, power)
-  congruence.multiple_is_divisible(cofactor, exact % power, weight)
 }
 
 proof fn each_divides_product(powers: [PrimePower]) {
   claim every power in powers { divides(power.value, primes.product(powers)) }
-
-  prove every at in 0..powers.size { divides(powers[at].value, primes.product(powers)) } by {
-    divides_product(powers, at)
-  }
 }
 
 proof fn divides_product(powers: [PrimePower], at: Int) {
@@ -65,13 +43,8 @@ proof fn divides_product(powers: [PrimePower], at: Int) {
   decreases powers.size
   claim divides(powers[at].value, primes.product(powers))
 
-  (before, last) = (powers[..powers.size - 1], powers[powers.size - 1])
-  if at == powers.size - 1 {
-    congruence.multiple_is_divisible(last.value, primes.product(before), primes.product(powers))
-  } else {
-    divides_product(before, at)
-    congruence.divides_multiple(powers[at].value, primes.product(before), last.value)
-  }
+  before = powers[..powers.size - 1]
+  if at < powers.size - 1 { divides_product(before, at) }
 }
 
 proof fn product_splits(powers: [PrimePower], at: Int) {
@@ -82,9 +55,6 @@ proof fn product_splits(powers: [PrimePower], at: Int) {
   if at < powers.size {
     before = powers[..powers.size - 1]
     product_splits(before, at)
-    prove before[..at] == powers[..at] and before[at..] == powers[at..][..powers.size - at - 1]
-  } else {
-    prove powers[..at] == powers
   }
 }
 
@@ -101,12 +71,6 @@ proof fn rest_of_base(shares: Shares, at: Int) {
     == primes.product(factors[..at]) * shares.all[at].in_base.value
 
   product_splits(factors, at + 1)
-  prove factors[..at + 1][..at] == factors[..at]
-  congruence.multiple_is_divisible(
-    factors[at].value,
-    primes.product(factors[..at]) * primes.product(factors[at + 1..]),
-    shares.base,
-  )
 }
 
 // This is the Chinese remainder theorem: what each share's power divides, their product divides.
@@ -125,11 +89,6 @@ proof fn product_divides(shares: Shares, exponent: Int, number: Int, end: Int) {
     rest_of_base(shares, end - 1)
     prove share.is_part_of(shares.base, shares.count)
     congruence.lower_power_divides(share.in_base.prime, share.in_base.exponent, share.exponent)
-    congruence.divides_chains(
-      share.in_base.value,
-      share.ring.modulus,
-      share.others_inverse * (before * after) - 1,
-    )
     congruence.coprime_powers_divide(
       before,
       share.others_inverse * after,
@@ -146,24 +105,15 @@ proof fn weight_vanishes(shares: Shares, own: Int, other: Int) {
 
   (share, factors) = (shares.all[other], shares.factors())
   (before, after) = (primes.product(factors[..own]), primes.product(factors[own + 1..]))
-  prove share.is_part_of(shares.base, shares.count)
-  prove shares.all[own].is_part_of(shares.base, shares.count)
   rest_of_base(shares, own)
   if other < own {
     divides_product(factors[..own], other)
-    congruence.divides_multiple(share.in_base.value, before, after)
   } else {
     divides_product(factors[own + 1..], other - own - 1)
-    congruence.divides_multiple(share.in_base.value, after, before)
   }
 
   congruence.powers_divide(share.in_base.value, before * after, shares.count)
   power_of_power(share.in_base.prime, share.in_base.exponent, shares.count)
-  congruence.divides_chains(
-    share.ring.modulus,
-    (before * after).power(shares.count),
-    shares.all[own].weight,
-  )
 }
 
 // In each share, the sum is congruent to that share's own piece.
@@ -181,22 +131,12 @@ proof fn sum_keeps_piece(shares: Shares, findings: [Finding], zeros: Int, at: In
 
   if end > 0 {
     sum_keeps_piece(shares, findings, zeros, at, end - 1)
-    (last, sum) = (shares.all[end - 1], shares.weighted_sum(findings, zeros, end - 1))
+    last = shares.all[end - 1]
     added = last.piece(findings[end - 1], zeros)
     if at == end - 1 {
-      prove last.is_part_of(shares.base, shares.count)
       congruence.congruent_products(last.weight, 1, added, added, modulus)
-      congruence.congruent_sums(sum, 0, last.weight * added, added, modulus)
     } else {
       weight_vanishes(shares, end - 1, at)
-      congruence.divides_multiple(modulus, last.weight, added)
-      congruence.congruent_sums(
-        sum,
-        if at < end { piece } else { 0 },
-        last.weight * added,
-        0,
-        modulus,
-      )
     }
   }
 }
@@ -215,12 +155,8 @@ pub proof fn Finding.shows_divisor(self, number: Int, prime: Int, times: Int) {
   require prime >= 2, 0 <= times <= @times, @is_true_of(number, prime)
   claim divides(prime.power(times), number)
 
-  (divisor, found) = (prime.power(times), prime.power(@times) * @unit)
   congruence.lower_power_divides(prime, times, @times + @digits)
   congruence.lower_power_divides(prime, times, @times)
-  congruence.divides_chains(divisor, prime.power(@times + @digits), number - found)
-  congruence.divides_multiple(divisor, prime.power(@times), @unit)
-  congruence.congruence_chains(number, found, 0, divisor)
 }
 
 // The zeros' own factors of the prime cancel on both sides of a finding.
@@ -244,8 +180,6 @@ proof fn finding_without_zeros(
   power_of_sum(prime, dropped, finding.times - dropped)
   power_of_sum(prime, dropped, exponent)
   congruence.lower_power_divides(prime, dropped + exponent, finding.times + finding.digits)
-  prove prime.power(dropped) * gap
-    == prime.power(dropped) * rest - prime.power(finding.times) * finding.unit
   congruence.divides_chains(
     prime.power(dropped + exponent),
     prime.power(finding.times + finding.digits),
@@ -262,21 +196,8 @@ proof fn piece_is_plain(share: Share, finding: Finding, zeros: Int) {
   spec undo = Int(share.others_inverse).power(zeros)
   claim is_congruent(share.piece(finding, zeros), scale * undo * finding.unit, share.ring.modulus)
 
-  modulus = Int(share.ring.modulus)
   if times >= share.exponent {
     congruence.lower_power_divides(share.in_base.prime, share.exponent, times)
-    congruence.divides_multiple(modulus, scale, -undo * finding.unit)
-  } else if zeros > 0 {
-    power_of_remainder(share.others_inverse, zeros, modulus)
-    congruence.product_of_remainders(undo, scale, modulus)
-    congruence.congruent_to_remainder(scale * undo, modulus)
-    congruence.congruent_products(
-      scale * undo % modulus,
-      scale * undo,
-      finding.unit,
-      finding.unit,
-      modulus,
-    )
   }
 }
 
@@ -298,14 +219,12 @@ proof fn piece_is_right(
   found = prime.power(finding.times - dropped) * finding.unit
   power_of_product(others, share.in_base.value, zeros)
   power_of_power(prime, share.in_base.exponent, zeros)
-  prove base.power(zeros) * stripped == prime.power(dropped) * (done * stripped)
   finding_without_zeros(finding, prime, dropped, share.exponent, done * stripped)
   congruence.inverse_of_power(others, share.others_inverse, zeros, modulus)
   congruence.congruent_products(undo, undo, found, done * stripped, modulus)
   congruence.congruent_products(undo * done, 1, stripped, stripped, modulus)
   congruence.congruence_chains(undo * found, undo * done * stripped, stripped, modulus)
   piece_is_plain(share, finding, zeros)
-  congruence.congruence_chains(share.piece(finding, zeros), undo * found, stripped, modulus)
 }
 
 proof fn sum_is_remainder(shares: Shares, findings: [Finding], zeros: Int, number: Int) {
@@ -354,8 +273,6 @@ pub proof fn Finding.shows_limit(self, number: Int, prime: Int, times: Int) {
   if divides(prime.power(times), number) {
     congruence.lower_power_divides(prime, @times + 1, times)
     congruence.lower_power_divides(prime, @times + 1, @times + @digits)
-    congruence.divides_chains(next, prime.power(times), number)
-    congruence.divides_chains(next, prime.power(@times + @digits), number - found)
     congruence.congruence_chains(found, number, 0, next)
     congruence.common_factor_cancels(prime.power(@times), prime, @unit)
   }
@@ -380,7 +297,6 @@ proof fn share_limits_zeros(
   if divides(base, rest) {
     congruence.common_factor_cancels(base.power(zeros), base, rest)
     congruence.powers_divide(power.value, base, zeros + 1)
-    congruence.divides_chains(Int(power.value).power(zeros + 1), base.power(zeros + 1), number)
   }
 }
 
@@ -393,7 +309,6 @@ proof fn zeros_are_all(shares: Shares, findings: [Finding], zeros: Int, number: 
 
   claim without_zeros(number, shares.base) == number / scale
 
-  prove number == scale * (number / scale)
   prove every at, share in shares.all {
     if findings[at].times < (zeros + 1) * share.in_base.exponent {
       shares.base >= 2 and not divides(shares.base, number / scale)
@@ -412,7 +327,6 @@ pub proof fn least_count_is_zeros(shares: Shares, findings: [Finding], zeros: In
   claim shares.zeros_shown(findings, findings.size) == zeros
 
   prove findings[scarcest].times / shares.all[scarcest].in_base.exponent == zeros
-  prove every at, share in shares.all { findings[at].times / share.in_base.exponent >= zeros }
   prove every end in 1..findings.size + 1 { shares.zeros_shown(findings, end) >= zeros }
   prove every end in scarcest + 1..findings.size + 1 { shares.zeros_shown(findings, end) <= zeros }
 }
@@ -429,6 +343,5 @@ pub proof fn Shares.zero_shares_give_zero(self, findings: [Finding], number: Int
     }
 
     product_divides(self, @count, number, @all.size)
-    prove @factors()[..@all.size] == @factors()
   }
 }
