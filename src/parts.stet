@@ -42,10 +42,17 @@ pub fn Parts.new(numbers: [[u64]]) -> Parts {
   spec values = numbers.map(number => big.limbs_value(number))
 
   claim result.values() == values
+  claim if values.sum() < 1 << chunk_bits and numbers.all(number => number.last() != some(0)) {
+    result.long_count() == 0
+  }
 
   var short = List<Int>(), short_total = 0, long = List<[u64]>(), ones = 0
   for at, number in numbers {
     invariant short_total == short.sum() and every part in short { part >= 0 }
+    invariant if long.size > 0 and numbers.all(each => each.last() != some(0)) {
+      values[..at].sum() >= 1 << chunk_bits
+    }
+
     invariant ones == values[..at].sum(value => ones_in(value))
     invariant short_total + long.sum(part => big.limbs_value(part)) == values[..at].sum()
     invariant if long.size == 0 {
@@ -59,6 +66,7 @@ pub fn Parts.new(numbers: [[u64]]) -> Parts {
       short.push(Int(number[0]))
       short_total += Int(number[0])
     } else {
+      proof limbs.two_limbs_are_large(number)
       long.push(number)
     }
   }

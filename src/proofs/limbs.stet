@@ -114,3 +114,12 @@ pub proof fn only_lowest_limb(limbs: [u64]) {
   require limbs.size >= 1, every at in 1..limbs.size { limbs[at] == 0 }
   claim limbs_value(limbs) == limbs[0]
 }
+
+pub proof fn two_limbs_are_large(limbs: [u64]) {
+  decreases limbs.size
+  claim if limbs.size >= 1 and limbs.last() != some(0) {
+    limbs_value(limbs) >= if limbs.size == 1 { Int(limbs[0]) } else { 1 << 64 }
+  }
+
+  if limbs.size > 1 { two_limbs_are_large(limbs[1..]) }
+}
