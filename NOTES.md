@@ -23,9 +23,10 @@
    how large.
 
 ## Other rules
-- The allowance counts only table entries. Working copies of the arguments, a few times their own
-  size for each prime and at least 64 bytes a part, are outside it, and a Modulus or an Ending keeps
-  that memory for its next question. So are about 150 KB of constants in the program itself.
+- The allowance counts only table entries, and the lists that a table is built with. Working copies
+  of the arguments, a few times their own size for each prime and at least 64 bytes a part, are
+  outside it, and a Modulus or an Ending keeps that memory for its next question. So are about 150
+  KB of constants in the program itself.
 - The allowance is taken on trust. If it's more than the machine has, a table can run it out of
   memory.
 - A table that needn't cover its whole prime power is rounded up to a power of two entries, and the

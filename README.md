@@ -58,17 +58,28 @@ These are from bench/main.stet, for arguments of 500 digits, on one core of an E
 bench/counting.stet asks a million mixed questions in under 0.4 s and 2.6 MB, or in 0.65 s with only AVX2. Long arguments are worked on by fused multiply-adds, so expect them to be much slower on a target that has to emulate those, such as JavaScript or Wasm.
 
 ## What's proved, and what's tested
-Proved:
-- The tables that are kept never add up to more than the allowance, counting each at its planned size. That a table takes no more than its planned size is only tested.
-- A set of tables is refused exactly when their planned sizes add up to more than the allowance, whatever is already kept. A refusal builds no table, and drops none. Choosing which tables an answer needs, and skipping this step when they're all kept already, are only tested.
-- Reducing, adding and multiplying one integer at a time in src/modular.stet give the exact remainder. The faster arithmetic that most of the work uses, in floats and by reciprocals, is only tested.
+An answer is made in two stages. For each prime, the package finds how often it divides the coefficient (the *count*) and the last digits of what's left (the *unit*). Then it joins those. The joining is proved, and most of the finding is only tested. The proofs cover calls that return or are refused, and not ones that panic.
+
+Proved, with the coefficient defined by its factorials (src/meaning.stet):
+- **Joining.** If each prime's count and unit are right, a remainder or an ending is that of the full coefficient. If each prime's count is right, and the base's factors are really primes, so is a divisibility count. The last two are none exactly when the coefficient is zero. A count that stopped early is never used to find a unit.
+- **Some counts.** The count for 2 is right for arguments of any length. The count for an odd prime is right if the parts add up to less than 2^44.
+- **Zeros get no table.** A table is only planned or built for a prime whose count, as it was found, doesn't show a zero, and only for the power that remains. A divisibility count builds none.
+- **Refusals.** A question is refused exactly when its planned tables add up to more than the allowance, whatever is already kept. A refusal builds no table, and drops none. How many entries are planned within that power is only tested.
+- **Memory.** The entries that the kept tables really hold never add up to more than the allowance, and a table is only begun when there's room for its plan beside the others. The four lists that a table of logarithms is built with fit in its plan, and so do both levels while it's lengthened.
+- **Kept tables.** One only answers for a power that divides its own, and only if it was planned at least as long as the one that was asked for. That it then gives the same answer is only tested.
+- **Integer arithmetic.** `Ring` and `Divisor` are exact. A modulus's factors multiply back to it, and those up to 37 are prime. A long part is cut into exactly its own chunks. Each entry of a plain table is the product that it stands for.
+- **Limits for floats.** The sizes of chunks, words and batches stay within the bounds that keep the floats exact. Those bounds were worked out by hand, so this catches a constant that has grown too large, and doesn't show that the float code is right.
 
 Only tested:
-- That remainders, counts and final digits are right. They're compared with the full coefficient wherever it can be formed. When every part is long, they're compared with slow versions, known identities and a few answers from Python.
-- That a prime whose carries show a zero gets no table, and that earlier questions don't change an answer.
-- Factoring, inverses, conversion to a prime's base, and that each compact table agrees with a plain product.
+- **Every unit, and an odd prime's count for longer parts.** This takes in all the arithmetic in floats, reading chunks back, conversion to a prime's base, the compact tables and the polynomials for powers of 2. Answers are compared with the full coefficient wherever it can be formed. When every part is long, they're compared with slow versions, known identities and a few answers from other programs. Each kind of compact table is tried at the largest size that it serves, up to 2^32, and the float helpers at their stated limits.
+- **That a factor above 37 is prime.** Remainders and endings rest on this through their counts and units.
+- **That earlier questions change no answer and no plan.** Series of long questions are compared with fresh calls, and higher and lengthened tables with a slow version.
+- **That the heap holds no more than the lists that the proofs count.** Tests run each kind of table under a limit on the heap, with 8 KB for everything else.
+- **That the coefficient is never formed.** Arguments of hundreds of digits are answered under those same limits, and test/large.stet asks about ones of 10,000 digits. No bound on the work is proved.
 
-Indexes and arithmetic that the compiler couldn't prove safe are checked at run time.
+Checked at run time, by a panic:
+- Indexes and arithmetic that the compiler couldn't prove safe.
+- That a number which is inverted has an inverse, and that the digits lost in a long addition come to a whole number of carries.
 
 ## How it works
 | File in src/ | Its job |
@@ -80,4 +91,6 @@ Indexes and arithmetic that the compiler couldn't prove safe are checked at run 
 | factorials.stet, table_cache.stet | Plan and keep tables of factorials with the prime removed |
 | twos.stet, tiny.stet, logarithms.stet, checkpoints.stet, products.stet | The forms of table: for powers of 2, powers up to 64, higher powers, large primes, and the rest |
 | unit.stet | Finds the rest of the coefficient from a table (Granville's theorem) |
-| residues.stet, modular.stet, divisor.stet | Join the primes' pieces (the Chinese remainder theorem) |
+| residues.stet | Takes a question through those steps for each prime |
+| shares.stet, modular.stet, divisor.stet | Join the primes' pieces (the Chinese remainder theorem) |
+| meaning.stet, legendre.stet, congruence.stet, proofs/ | Define the answers and prove lemmas. Nothing in them runs |
