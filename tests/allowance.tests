@@ -14,6 +14,16 @@ test "a remainder that the carries show to be zero needs no memory at all" {
   expect modulus.table_bytes() == 0
 }
 
+test "a power of 2 has no table, so it isn't refused for the size of one" {
+  n = nat(7).pow(300)
+  full = plain.full_coefficient(n, [2])
+  for modulus in [1 << 25, 1 << 32, 1 << 62] {
+    expected = plain.int(plain.divide(full, modulus).remainder)
+    expect multinomial([copy n, nat(2)]).remainder(modulus) == expected
+    expect multinomial([copy n, nat(2)]).remainder(modulus, max_table_bytes: 0) == expected
+  }
+}
+
 test "a prime whose piece is zero gets no table, though another does" {
   // Modulo 1009, the two parts carry. Modulo 3^2 they don't.
   var modulus = Modulus(9 * 1009)
