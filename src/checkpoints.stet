@@ -24,7 +24,7 @@ pub type Checkpoints { prime: Divisor, ring: Ring, factorials: List<u32> }
 
 pub simd fn Checkpoints.new(prime: Prime) -> Checkpoints {
   require min_prime <= prime <= max_narrow_modulus
-  claim result.bytes() <= prime / 4 + 132
+  claim 0 < result.bytes() <= prime / 4 + 132
 
   (modulus, reciprocal) = (F64(prime), 1.0 / F64(prime))
   tile_count = (prime / 2 / spacing).ceil_div(tile_rows * lanes)

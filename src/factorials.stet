@@ -67,11 +67,14 @@ spec fn Contents.fits(self, shape: Shape) -> Bool {
 pub fn Table.new(shape: Shape) -> Table {
   claim result.shape == shape
 
+  // Every plan counts against the allowance, so it has to be for something that takes memory.
+  claim result.contents.bytes() > 0
+
   Table { shape, contents: build(shape) }
 }
 
 fn build(shape: Shape) -> Contents {
-  claim result.fits(shape)
+  claim result.fits(shape) and result.bytes() > 0
 
   power = shape.power
   if power.prime == 2 { return :built_in }

@@ -106,7 +106,7 @@ pub fn low_digits_for(power: PrimePower) -> Int? {
 // `low_digits` must come from `low_digits_for`.
 pub fn Logarithms.new(power: PrimePower, low_digits: Int) -> Logarithms {
   proved require suits(power, low_digits)
-  claim result.power == power
+  claim result.power == power and result.bytes() > 0
 
   (prime, ring) = (power.prime, Ring(power.value))
   size = Divisor(prime.pow(low_digits))

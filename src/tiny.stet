@@ -22,7 +22,7 @@ pub type Tiny {
 
 pub fn Tiny.new(power: PrimePower) -> Tiny {
   require power.value <= max_size
-  claim result.bytes() <= 2 * power.value
+  claim 0 < result.bytes() <= 2 * power.value
 
   (size, order) = (power.value, power.value / power.prime * (power.prime - 1))
   (ring, generator) = (Ring(size), u64(generators[power.prime]))
