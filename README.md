@@ -37,11 +37,12 @@ A modulus or count below 1, or a base below 2, is the caller's mistake, and pani
 
 Say that the modulus has the factor p^e, and the parts carry c times when they're added in base p.
 - If c is at least e, the remainder modulo p^e is zero, and p gets no table.
-- Otherwise its table is planned with at most p^(e - c) entries, and never more than twice n. An entry takes 4 bytes, or 8 if p^(e - c) is above 2^32.
+- A power of 2 needs no table either, so it takes none of the allowance.
+- Otherwise p's table is planned with at most p^(e - c) entries, and never more than twice n. An entry takes 4 bytes, or 8 if p^(e - c) is above 2^32.
 
 So the default allows any modulus up to 2^24, and up to 10 final decimal digits, whatever the arguments. A larger prime such as 1,000,000,007 fits while n is below 2^24, and beyond that can need an allowance of up to 4 GB.
 
-A table never takes more than was planned, and one that covers its whole power usually takes far less. The table for 5^9 is planned at 7.8 MB and takes 125 KB, that of a large prime takes a sixteenth of its plan, and a power of 2 needs none.
+A table never takes more than was planned, and one that covers its whole power usually takes far less. The table for 5^9 is planned at 7.8 MB and takes 125 KB, and that of a large prime takes a sixteenth of its plan.
 
 ## Speed
 These are from bench/main.stet, for arguments of 500 digits, on one core of an EPYC server with AVX-512. The time grows with the square of the arguments' length, and the last six digits take 5 ms at 100,000 digits.

@@ -11,8 +11,8 @@ import ./products { Products }
 import ./tiny { Tiny }
 
 // Describes a table, so that its cost is known before it's built. The cost is that of an entry for
-// each window, and most forms take far less.
-pub data Shape { power: PrimePower, size: Positive } where size <= power.value
+// each window, and most forms take far less. A power of 2 has no table (see twos.stet).
+pub data Shape { power: PrimePower, size: Positive } where size <= power.value and power.prime != 2
 
 // Returns the shape of a table that has an entry for each window of any number up to `largest`. The
 // size is rounded up to a power of two, so that rising arguments seldom need a new table.
@@ -45,13 +45,7 @@ pub fn Shape.covers(self, other: Shape) -> Bool {
     and @size >= other.size
 }
 
-// The table for powers of 2 is a constant, in twos.stet.
-type Contents =
-  | built_in
-  | products(Products)
-  | logarithms(Logarithms)
-  | checkpoints(Checkpoints)
-  | tiny(Tiny)
+type Contents = products(Products) | logarithms(Logarithms) | checkpoints(Checkpoints) | tiny(Tiny)
 
 pub type Table { pub readonly shape: Shape, contents: Contents }
   claim @contents.fits(@shape)
@@ -77,7 +71,6 @@ fn build(shape: Shape) -> Contents {
   claim result.fits(shape) and result.bytes() > 0
 
   power = shape.power
-  if power.prime == 2 { return :built_in }
   if shape.size == power.value {
     if power.value <= tiny.max_size { return :tiny(Tiny(power)) }
     if power.exponent == 1 and power.prime >= checkpoints.min_prime and shape.is_narrow() {
@@ -101,7 +94,6 @@ pub fn Table.bytes(self) -> Size {
 
 fn Contents.bytes(self) -> Size {
   match self {
-    :built_in => 0
     :products(held) => held.bytes()
     :logarithms(held) => held.bytes()
     :tiny(held) => held.bytes()
@@ -115,7 +107,6 @@ pub inline fn Table.ratio(edit self, power: PrimePower, parts: Parts, addition: 
   claim @shape == old @shape
 
   match edit @contents {
-    :built_in => panic("powers of 2 have their own code")
     :products(held) => if addition.small(parts) is some(small) {
       held.small_ratio(small, power)
     } else {

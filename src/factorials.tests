@@ -16,7 +16,7 @@ test "a shape tells the bytes that a plain table takes" {
 }
 
 test "no kind of table takes more than its shape says" {
-  for prime in [2, 3, 5, 7, 11, 61, 67, 251, 257, 8191, 8209, 1_000_003] {
+  for prime in [3, 5, 7, 11, 61, 67, 251, 257, 8191, 8209, 1_000_003] {
     var exponent = 1
     while prime.pow(exponent) <= 1 << 24 {
       shape = shape_for(prime, exponent, u64.max_value())

@@ -187,7 +187,10 @@ fn Residues.find_units(edit self, parts: Parts, zeros: Size) {
 
   @tables.prepare(@shapes)
   for at, share in @shares.all {
-    shape = @shapes[at] else continue
-    @findings[at].unit = unit.find(parts, @additions[at], shape, share.ring.modulus, edit @tables)
+    digits = @findings[at].digits
+    if digits == 0 { continue }
+    power = share.powers[digits - 1]
+    @findings[at].unit =
+      unit.find(parts, @additions[at], power, @shapes[at], share.ring.modulus, edit @tables)
   }
 }

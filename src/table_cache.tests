@@ -16,13 +16,13 @@ test "tables that just fit are built, and one byte less is refused" {
 test "a need that's too large for an Int is still reported" {
   var cache = TableCache(1000)
   message = {
-    cache.prepare([shape_for(2, 62)])
+    cache.prepare([shape_for(3, 39)])
     "built"
   } catch refusal {
     "{refusal}"
   }
 
-  expect message == "the tables need 36893488147419103232 bytes, but max_table_bytes is 1000"
+  expect message == "the tables need 32420441224151810136 bytes, but max_table_bytes is 1000"
 }
 
 test "a larger table replaces a smaller one, and then stands in for it" {
@@ -48,7 +48,7 @@ test "any series of questions gets its tables within the allowance" (
   var cache = TableCache(4 * Int(allowance))
   for question in questions {
     var shapes = List<Shape>()
-    for at, prime in [2, 3, 5] {
+    for at, prime in [3, 5, 7] {
       need = question[at] else continue
       shapes.push(shape_for(prime, need.exponent, need.largest))
     }

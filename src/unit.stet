@@ -15,13 +15,13 @@ import ./primes { Prime, PrimePower }
 import ./table_cache { TableCache }
 import ./twos
 
-// Returns the table that `find` will need, or none if the unit is plainly 1.
+// Returns the table that `find` will need, or none if it needs none.
 pub inline fn table_needed(parts: Parts, edit addition: Addition, power: PrimePower) -> Shape? {
   proved require addition.is_complete() and addition.prime == power.prime
   claim if result is some(shape) { shape.power == power }
   claim addition.is_complete() and addition.prime == power.prime
 
-  if parts.count() < 2 or power.value == 2 { return none }
+  if parts.count() < 2 or power.prime == 2 { return none }
   if addition.low_total >= power.value { return Shape { power, size: power.value } }
 
   // No window of the total or of a part is larger than the total.
@@ -52,20 +52,23 @@ fn without_high_digits(parts: Parts, prime: Prime) -> (u64, u64)? {
   if total < limit { (longest, total) } else { none }
 }
 
-// Returns a number below `whole_power` that's congruent to the unit modulo the shape's power.
-// `whole_power` is a power of the prime, at least as high as that of any table in the cache. The
-// cache must have been prepared with `shape`, from `table_needed`.
+// Returns a number below `whole_power` that's congruent to the unit modulo `power`. `whole_power`
+// is a power of the prime, at least as high as that of any table in the cache. The cache must have
+// been prepared with `needed`, from `table_needed`.
 pub inline fn find(
   parts: Parts,
   addition: Addition,
-  shape: Shape,
+  power: PrimePower,
+  needed: Shape?,
   whole_power: u64,
   edit tables: TableCache,
 ) -> u64 {
-  proved require addition.is_complete() and addition.prime == shape.power.prime
+  proved require addition.is_complete() and addition.prime == power.prime
+  proved require if needed is some(shape) { shape.power == power }
 
-  power = shape.power
+  if parts.count() < 2 or power.value == 2 { return 1 }
   if power.prime == 2 { return twos.unit(parts, power.exponent) & (whole_power - 1) }
+  shape = needed else panic("an odd prime's table was planned")
 
   // An index takes the place of a branch, which couldn't be predicted.
   ratio = tables.ratio(shape, parts, addition)

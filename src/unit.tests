@@ -6,12 +6,13 @@ fn unit_of(numbers: [Nat], power: PrimePower, edit tables: TableCache) -> Int {
   parts = parts_of(numbers)
   var addition = Addition(power.prime, power.exponent)
   _ = addition.count_carries(parts, Int.max_value())
-  shape = table_needed(parts, edit addition, power) else return 1
+  shape = table_needed(parts, edit addition, power)
   tables.prepare([shape])
   Int(
     find(
       parts,
       addition,
+      power,
       shape,
       u64(power.prime.pow(62 / u64(power.prime - 1).bit_width())),
       edit tables,

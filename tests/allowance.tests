@@ -2,6 +2,8 @@ import ../binomod { Coefficient, Modulus, TablesTooLarge, binomial, multinomial 
 import ./plain { nat }
 import ./samples { Formable }
 
+type Twos = Int where 0 <= it <= 55  // This leaves room in an Int for a byte.
+
 // The prime divides this exactly `carries` times.
 fn with_carries(prime: Int, carries: Int) -> Coefficient {
   binomial(nat(prime).pow(200), nat(prime).pow(200 - carries))
@@ -22,6 +24,21 @@ test "a power of 2 has no table, so it isn't refused for the size of one" {
     expect multinomial([copy n, nat(2)]).remainder(modulus) == expected
     expect multinomial([copy n, nat(2)]).remainder(modulus, max_table_bytes: 0) == expected
   }
+}
+
+test "only the odd part of a modulus counts against the allowance" (
+  sample: Formable,
+  twos: Twos,
+  odd: u8,
+) {
+  number = Int(odd | 1)
+  var alone = Modulus(number)
+  _ = alone.remainder_of(sample.coefficient())
+
+  var modulus = Modulus(number << twos, alone.table_bytes())
+  expect modulus.remainder_of(sample.coefficient())
+    == plain.int(plain.divide(sample.full(), number << twos).remainder)
+  expect modulus.table_bytes() == alone.table_bytes()
 }
 
 test "a prime whose piece is zero gets no table, though another does" {

@@ -31,7 +31,16 @@ test "small binomials end as the full ones do, in every small base" {
 
 test "a long part and some short ones end as the full coefficient does" (sample: Formable) {
   full = sample.full()
-  for (count, base) in [(1, 10), (5, 10), (9, 2), (3, 12), (2, 16), (2, 360), (1, 30_030)] {
+  for (count, base) in [
+    (1, 10),
+    (5, 10),
+    (9, 2),
+    (62, 2),
+    (3, 12),
+    (2, 16),
+    (2, 360),
+    (1, 30_030),
+  ] {
     expect sample.coefficient().last_nonzero_digits(count, base) == full_ending(full, count, base)
   }
 }

@@ -45,6 +45,5 @@ test "the largest power of each kind matches the slow version" {
     }
   }
 
-  expect modulus.table_bytes()
-    == prime.pow(exponent) * if prime.pow(exponent) > 1 << 32 { 8 } else { 4 }
+  expect modulus.table_bytes() == if prime == 2 { 0 } else { 4 * prime.pow(exponent) }
 }

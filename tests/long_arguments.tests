@@ -49,6 +49,15 @@ test "Pascal's rule holds for long arguments and a composite modulus" (seed: u64
   }
 }
 
+test "the highest power of 2 follows the rule for the next binomial in a row" (seed: u64) {
+  // C(n, k + 1) (k + 1) is C(n, k) (n - k).
+  var rng = random.new(seed), modulus = Modulus(1 << 62, max_table_bytes: 0)
+  parts = parts_with_few_carries(edit rng, 2, 1 + rng.below(1000))
+  (n, k, next) = (parts[0].add(parts[1]), parts[0], parts[0].add(nat(1)))
+  expect nat(modulus.remainder_of(binomial(n, next))).mul(next).low_bits(62)
+    == nat(modulus.remainder_of(binomial(n, k))).mul(parts[1]).low_bits(62)
+}
+
 test "multiplying both arguments by a prime above 3 changes nothing modulo its cube" {
   // This is Ljunggren's congruence.
   prime = each(5, 7, 31)
