@@ -33,6 +33,19 @@ test "the compact tables are as small as the README says" {
     == 4 * prime.pow(exponent)
 }
 
+test "arguments below a power don't get a plain table where a compact one is smaller" {
+  (power, n, bytes) = each(
+    (3.pow(20), 2_000_000_000, 1_300_000),
+    (5.pow(12), 100_000_001, 350_000),
+    (1_000_003, 500_000, 251_000),
+  )
+  answer = tasks.isolated(limits: limits(bytes), () => {
+    binomial(nat(n), nat(1)).remainder(power, 4 * power)
+  })
+
+  expect answer == n
+}
+
 test "a plain table is dropped before a longer one is built" {
   (prime, entry_bytes) = each((1_000_000_007, 4), (4_294_967_311, 8))
   allowance = entry_bytes << 16
