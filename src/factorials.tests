@@ -25,3 +25,17 @@ test "no kind of table takes more than its shape says" {
     }
   }
 }
+
+test "a table for smaller arguments is never much larger than the one for any arguments" {
+  prime = each(3, 5, 7, 11, 61, 67, 251, 257, 8191, 8209, 1_000_003)
+  var exponent = 1
+  while prime.pow(exponent) <= 1 << 22 {
+    // A compact form also needs room for the lists that it's built with.
+    limit = 3 * Table(shape_for(prime, exponent, u64.max_value())).bytes()
+    for bits in 0..u64(prime.pow(exponent)).bit_width() {
+      expect Table(shape_for(prime, exponent, (1 << bits) - 1)).bytes() <= limit
+    }
+
+    exponent += 1
+  }
+}
