@@ -42,7 +42,7 @@ Say that the modulus has the factor p^e, and the parts carry c times when they'r
 
 So the default allows any modulus up to 2^24, and up to 10 final decimal digits, whatever the arguments. A larger prime such as 1,000,000,007 fits while n is below 2^24, and beyond that can need an allowance of up to 4 GB.
 
-A table never takes more than was planned, and one that covers its whole power usually takes far less. The table for 5^9 is planned at 7.8 MB and takes 125 KB, and that of a large prime takes a sixteenth of its plan.
+A table never takes more than was planned. Most powers up to 2^32 have a compact form, which is used whenever it fits in the plan, however small the arguments are. The table for 5^9 is planned at 7.8 MB and takes 125 KB, and that of a prime from 2^13 to 2^32 takes a quarter as many bytes as the prime.
 
 ## Speed
 These are from bench/main.stet, for arguments of 500 digits, on one core of an EPYC server with AVX-512. The time grows with the square of the arguments' length, and the last six digits take 5 ms at 100,000 digits.

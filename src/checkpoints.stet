@@ -22,9 +22,11 @@ const lane_numbers: Row = [0.0, 1.0, 2.0, 3.0, 4.0, 5.0, 6.0, 7.0]
 
 pub type Checkpoints { prime: Divisor, ring: Ring, factorials: List<u32> }
 
+pub fn max_bytes(prime: Prime) -> Int { prime / 4 + 132 }
+
 pub simd fn Checkpoints.new(prime: Prime) -> Checkpoints {
   require min_prime <= prime <= max_narrow_modulus
-  claim 0 < result.bytes() <= prime / 4 + 132
+  claim 0 < result.bytes() <= max_bytes(prime)
 
   (modulus, reciprocal) = (F64(prime), 1.0 / F64(prime))
   tile_count = (prime / 2 / spacing).ceil_div(tile_rows * lanes)

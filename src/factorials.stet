@@ -50,10 +50,10 @@ type Contents = products(Products) | logarithms(Logarithms) | checkpoints(Checkp
 pub type Table { pub readonly shape: Shape, contents: Contents }
   claim @contents.fits(@shape)
 
-// Logarithms can be lengthened later, but never beyond 4 bytes for each window of their power.
+// Logarithms can be lengthened later, but never beyond the limit that they were given.
 spec fn Contents.fits(self, shape: Shape) -> Bool {
   match self {
-    :logarithms(held) => held.power.value <= shape.size
+    :logarithms(held) => held.max_bytes <= shape.bytes()
     else => @bytes() <= shape.bytes()
   }
 }
@@ -67,18 +67,22 @@ pub fn Table.new(shape: Shape) -> Table {
   Table { shape, contents: build(shape) }
 }
 
+// A compact form covers its whole power, so it serves a shape of any size that has room for it.
 fn build(shape: Shape) -> Contents {
   claim result.fits(shape) and result.bytes() > 0
 
   power = shape.power
-  if shape.size == power.value {
-    if power.value <= tiny.max_size { return :tiny(Tiny(power)) }
-    if power.exponent == 1 and power.prime >= checkpoints.min_prime and shape.is_narrow() {
+  if shape.is_narrow() {
+    room = Size(shape.bytes())
+    if power.value <= tiny.max_size and tiny.max_bytes(power) <= room { return :tiny(Tiny(power)) }
+    if power.exponent == 1
+        and power.prime >= checkpoints.min_prime
+        and checkpoints.max_bytes(power.prime) <= room {
       return :checkpoints(Checkpoints(power.prime))
     }
 
-    if logarithms.low_digits_for(power) is some(digits) {
-      return :logarithms(Logarithms(power, digits))
+    if logarithms.low_digits_for(power, room) is some(digits) {
+      return :logarithms(Logarithms(power, digits, room))
     }
   }
 

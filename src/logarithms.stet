@@ -17,6 +17,9 @@ import ./words { Radix, max_places }
 // Both pieces of a window fit in 16 bits.
 const piece_limit = 1 << 16
 
+// The table and its working lists take this many bytes for each b.
+const building_bytes = 22
+
 // A longer table than this is too slow to read.
 const max_block_size = 1 << 15
 
@@ -46,7 +49,8 @@ inline fn unpack(entry: Entry) -> (Int, Int, Int) {
 type Level { stride: Int, low_digits: Int, step: Divisor, size: Divisor, entries: List<Entry> }
 
 pub type Logarithms {
-  pub readonly power: PrimePower,
+  power: PrimePower,
+  pub readonly max_bytes: Size,
   ring: Ring,
   high: Divisor,      // This is p^(e - h), which a is below.
   cycle: Divisor,     // The generator's powers repeat modulo p^h after this many,
@@ -56,28 +60,28 @@ pub type Logarithms {
   best_stride: Int,  // The level is lengthened to this once it has had enough use.
   reads_left: Int,
 }
-  claim @bytes() <= 4 * @power.value
+  claim @bytes() <= @max_bytes
 
   // There's room for the longer level beside this one.
   claim if @level.stride < @best_stride {
     @level.stride == 1
-      and @bytes() + 8 * @level.size.value * @level.step.value.power(@best_stride - 1)
-        <= 4 * @power.value
+      and @bytes() + 8 * @level.size.value * @level.step.value.power(@best_stride - 1) <= @max_bytes
   }
 
-// The table and its working lists take 22 bytes for each b, and the plan has 4 for each a and b.
-pub spec fn suits(power: PrimePower, low_digits: Int) -> Bool {
-  low_digits >= 1 and 22 * Int(power.prime).power(low_digits) <= 4 * power.value
+pub spec fn suits(power: PrimePower, low_digits: Int, max_bytes: Size) -> Bool {
+  low_digits >= 1 and building_bytes * Int(power.prime).power(low_digits) <= max_bytes
 }
 
 // This does nothing, but each caller has to prove that the lists which it's holding fit.
-inline fn holding(bytes: ProofOnly<Int>, power: PrimePower) {
-  proved require bytes <= 4 * power.value
+inline fn holding(bytes: ProofOnly<Int>, max_bytes: Size) {
+  proved require bytes <= max_bytes
 }
 
-// Returns h, or none if this kind of table doesn't suit the power.
-pub fn low_digits_for(power: PrimePower) -> Int? {
-  claim if result is some(found) { suits(power, found) }
+// Returns h, or none if this kind of table doesn't suit the power, or can't be built in these
+// bytes.
+pub fn low_digits_for(power: PrimePower, max_bytes: Size) -> Int? {
+  require max_bytes <= 4 * power.value  // So a has room for the three values that are fitted.
+  claim if result is some(found) { suits(power, found, max_bytes) }
 
   // Each piece of a window fits in 16 bits, and the terms after the quadratic's vanish.
   claim if result is some(found) {
@@ -97,16 +101,14 @@ pub fn low_digits_for(power: PrimePower) -> Int? {
     digits += 1
   }
 
-  proof power_of_sum(prime, digits, exponent - digits)
-
-  // With fewer high values than this, building it would take more memory than the plain table.
-  if prime.pow(digits) > piece_limit or prime.pow(exponent - digits) < 7 { none } else { digits }
+  size = prime.pow(digits)
+  if size > piece_limit or building_bytes * size > max_bytes { none } else { digits }
 }
 
 // `low_digits` must come from `low_digits_for`.
-pub fn Logarithms.new(power: PrimePower, low_digits: Int) -> Logarithms {
-  proved require suits(power, low_digits)
-  claim result.power == power and result.bytes() > 0
+pub fn Logarithms.new(power: PrimePower, low_digits: Int, max_bytes: Size) -> Logarithms {
+  proved require suits(power, low_digits, max_bytes)
+  claim result.max_bytes == max_bytes and result.bytes() > 0
 
   (prime, ring) = (power.prime, Ring(power.value))
   size = Divisor(prime.pow(low_digits))
@@ -148,11 +150,12 @@ pub fn Logarithms.new(power: PrimePower, low_digits: Int) -> Logarithms {
 
   holding(
     proof_only(4 * powers.size + 4 * exponents.size + 2 * cycles.size + 8 * entries.size),
-    power,
+    max_bytes,
   )
-  best_stride = best_stride_for(power, low_digits)
+  best_stride = best_stride_for(power, low_digits, max_bytes)
   Logarithms {
     power,
+    max_bytes,
     ring,
     high,
     cycle,
@@ -187,14 +190,12 @@ inline fn series(number: u64, ring: Ring, size: Divisor) -> u64 {
   u64(size.quotient(Int(ring.add(z, half_square))))
 }
 
-// A stride has to divide a word. Its level has to fit, beside the first, in the plain table's
-// bytes.
-fn best_stride_for(power: PrimePower, low_digits: Int) -> Int {
+// A stride has to divide a word. Its level has to fit, beside the first, in `max_bytes`.
+fn best_stride_for(power: PrimePower, low_digits: Int, max_bytes: Size) -> Int {
   spec first = Int(power.prime).power(low_digits)
 
   claim result == 1
-    or (result > 1
-      and 12 * first + 8 * first * Int(power.prime).power(result - 1) <= 4 * power.value)
+    or (result > 1 and 12 * first + 8 * first * Int(power.prime).power(result - 1) <= max_bytes)
 
   digits_per_word = words.digits_per_word(power.prime)
   first_size = power.prime.pow(low_digits)
@@ -203,7 +204,7 @@ fn best_stride_for(power: PrimePower, low_digits: Int) -> Int {
     invariant size == first * Int(power.prime).power(stride - 2)
 
     size *= power.prime
-    if size > max_block_size or 8 * size + 12 * first_size > 4 * power.value { break }
+    if size > max_block_size or 8 * size + 12 * first_size > max_bytes { break }
     if digits_per_word % stride == 0 { best = stride }
   }
 
@@ -216,7 +217,7 @@ pub fn Logarithms.bytes(self) -> Size { 4 * @powers.size + 8 * @level.entries.si
 fn Logarithms.lengthen(edit self) {
   require @level.stride == 1
   proved require @best_stride > 1
-  claim @power == old @power
+  claim @max_bytes == old @max_bytes
 
   (prime, high) = (@level.step, @high)
   top_scale = prime.value.pow(@best_stride - 1)
@@ -237,7 +238,7 @@ fn Logarithms.lengthen(edit self) {
     pack(u32(@fold(constant, cycles)), u16(high.remainder(linear)), u16(high.remainder(square)))
   })
 
-  holding(proof_only(@bytes() + 8 * entries.size), @power)
+  holding(proof_only(@bytes() + 8 * entries.size), @max_bytes)
   low_digits = @level.low_digits + @best_stride - 1
   step = Divisor(top_scale * prime.value)
   @level = Level { stride: @best_stride, low_digits, step, size, entries }
@@ -282,7 +283,7 @@ pub fn Logarithms.small_ratio(self, small: Small) -> u64 {
 
 // The same, for long parts.
 pub fn Logarithms.long_ratio(edit self, radix: Radix, columns: Columns) -> u64 {
-  claim @power == old @power
+  claim @max_bytes == old @max_bytes
 
   if @level.stride < @best_stride {
     @reads_left -= columns.row_count() * lanes * radix.digits_per_word

@@ -4,7 +4,8 @@ import ./carries { Addition }
 import ./products
 
 fn table_for(power: PrimePower) -> Logarithms {
-  Logarithms(power, low_digits_for(power) else panic("the power suits logarithms"))
+  plan = 4 * power.value
+  Logarithms(power, low_digits_for(power, plan) else panic("the power suits logarithms"), plan)
 }
 
 test "the first level gives every entry of the plain table" {
@@ -84,7 +85,7 @@ test "a table is lengthened only once it has had enough use" {
 
 test "a power is turned down if a piece of its windows wouldn't fit in 16 bits" {
   (prime, exponent) = each((3, 21), (5, 13), (7, 11), (257, 3), (257, 4), (65_537, 2))
-  expect low_digits_for(PrimePower(prime, exponent)) is none
+  expect low_digits_for(PrimePower(prime, exponent), 4 * prime.pow(exponent)) is none
 }
 
 test "a batch of the largest entries is added exactly" {

@@ -64,3 +64,24 @@ test "a well-used table of the highest power answers for every lower one" {
 
   expect modulus.table_bytes() == 4 * power
 }
+
+test "a compact table for short arguments also answers long ones, for a lower power" {
+  (prime, exponent, bits) = each((3, 3, 4), (3, 9, 14), (5, 6, 12), (7, 5, 12))
+  power = prime.pow(exponent)
+  slow = Factorials(prime, power)
+  var rng = random.new(power), modulus = Modulus(power)
+  total = 1 << (bits - 1)
+  expect modulus.remainder_of(multinomial([nat(total - 1), nat(1)])) == total
+
+  // These carry once, and are asked often enough to get the table lengthened if there's room.
+  high = nat(prime).pow(2000).shr(1).mul(nat(prime * prime))
+  long = [high.add(nat(prime - 1)), high.add(nat(1))]
+  expected = slow.remainder(long)
+  for _ in 0..60 {
+    short = List.filled_by(2, _ => nat(rng.below(1 << (bits - 1))))
+    expect modulus.remainder_of(multinomial(short)) == slow.remainder(short)
+    expect modulus.remainder_of(multinomial(long)) == expected
+  }
+
+  expect modulus.table_bytes() == 4 << bits
+}
