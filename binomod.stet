@@ -4,6 +4,7 @@
 pub module
 
 import big { Nat }
+import ./src/carries { Addition }
 import ./src/factorials { Table }
 import ./src/legendre
 import ./src/meaning { factorial, times_dividing, without_zeros }
@@ -89,6 +90,8 @@ pub fn Coefficient.times_divisible_by(self, base: Base) -> Int? {
     count == times_dividing(@value(), base)
   }
 
+  // Counting some other coefficient's carries would meet that claim, by making its premise false.
+  claim before Addition.count_carries(_, counted, _) { counted.coefficient() == @value() }
   claim Table.new never called
 
   parts = try @parts
@@ -141,6 +144,10 @@ pub fn Modulus.remainder_of(edit self, coefficient: Coefficient) -> Int fails Ta
   claim fails == (coefficient.parts is not none and @residues.is_over_allowance())
   claim if fails { identical(@residues.tables, old @residues.tables) }
   claim every Table.new(shape) returned _ { succeeds and @residues.had_use_for(shape, 0) }
+  claim before Addition.count_carries(_, counted, _) {
+    counted.coefficient() == coefficient.value()
+  }
+
   claim if succeeds and (coefficient.parts is none or @residues.has_found(coefficient.value())) {
     result == coefficient.value() % @residues.shares.base
   }
@@ -184,6 +191,10 @@ pub fn Ending.digits_of(edit self, coefficient: Coefficient) -> Int? fails Table
   claim if fails { identical(@residues.tables, old @residues.tables) }
   claim every Table.new(shape) returned _ {
     succeeds and @residues.had_use_for(shape, @residues.zeros())
+  }
+
+  claim before Addition.count_carries(_, counted, _) {
+    counted.coefficient() == coefficient.value()
   }
 
   claim if succeeds { (result is none) == (coefficient.value() == 0) }
