@@ -7,7 +7,13 @@
   The spec gives no amount, so the caller sets it, and it's 64 MiB otherwise.
 - **Should a table count against the allowance at its real size?** It counts at its planned size, of
   an entry for each window, though most tables are kept in a far smaller form. So some questions
-  are refused whose real tables would fit, such as 11 final digits by default.
+  are refused whose real tables would fit. By default, 11 final digits are refused as needing 195
+  MB, and would take under 200 KB. Counting the real size would answer those, but refusals would
+  then depend on which powers have a compact form, and could change with each tuning.
+- **May a table be for a higher power than its question needs?** No, it's only for the power that
+  the carries leave. So if two questions' tables don't fit together, asking them in turn rebuilds
+  one each time. Modulo 3^39, C(3^14, 1) and C(10, 1) in turn take 25 ms each by default, and no
+  time to speak of with twice the allowance. One table of the highest power would serve both.
 - **Do "final nonzero digits" skip the zeros between digits?** No. Only the trailing zeros are
   dropped, so the last three of 1,204,000 are 204.
 
@@ -31,6 +37,8 @@
   memory.
 - A table that needn't cover its whole prime power is rounded up to a power of two entries, and the
   rounded size is what counts against the allowance.
+- Building a table is work beyond rule 6, in proportion to the table's size. For a power with no
+  compact form, such as 257^3 or any above 2^32, that grows with n until n reaches the power.
 - When a new question's tables don't fit beside the kept ones, all the kept ones are dropped.
 - Every coefficient is 0 modulo 1, and a multinomial of no parts is 1.
 - If a coefficient has fewer digits than were asked for, all of them are returned.

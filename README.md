@@ -33,14 +33,14 @@ fn main() {
 A modulus or count below 1, or a base below 2, is the caller's mistake, and panics. Test one from outside with `Positive.of(x)` or `Base.of(x)`. demo/main.stet is a longer example.
 
 ## Memory
-`remainder`, `last_nonzero_digits`, `Modulus` and `Ending` take `max_table_bytes`, which is 64 MiB by default. Each table counts against that at its planned size, given below. If one answer's tables together come to more, the call builds nothing, and fails with `TablesTooLarge`, which says how many bytes they need. A Modulus or an Ending tells how much of the allowance it uses now by `table_bytes()`.
+`remainder`, `last_nonzero_digits`, `Modulus` and `Ending` take `max_table_bytes`, which is 64 MiB by default. Each table counts against that at its planned size, given below, which can be far more than it really takes. If one answer's tables together come to more, the call builds nothing, and fails with `TablesTooLarge`, which gives that total. A Modulus or an Ending tells how much of the allowance it uses now by `table_bytes()`.
 
 Say that the modulus has the factor p^e, and the parts carry c times when they're added in base p.
 - If c is at least e, the remainder modulo p^e is zero, and p gets no table.
 - A power of 2 needs no table either, so it takes none of the allowance.
 - Otherwise p's table is planned with at most p^(e - c) entries, and never more than twice n. An entry takes 4 bytes, or 8 if p^(e - c) is above 2^32.
 
-So the default allows any modulus up to 2^24, and up to 10 final decimal digits, whatever the arguments. A larger prime such as 1,000,000,007 fits while n is below 2^24, and beyond that can need an allowance of up to 4 GB.
+So the default allows any modulus whose odd part is at most 2^24, and up to 10 final decimal digits, whatever the arguments. A larger prime fits while n is below 2^24, or 2^23 if the prime is above 2^32. Beyond that, 1,000,000,007 can need an allowance of up to 4 GB.
 
 A table never takes more than was planned. Most powers up to 2^32 have a compact form, which is used whenever it fits in the plan, however small the arguments are. The table for 5^9 is planned at 7.8 MB and takes 125 KB, and that of a prime from 2^13 to 2^32 takes a quarter as many bytes as the prime.
 
@@ -62,10 +62,10 @@ bench/counting.stet asks a million mixed questions in under 0.4 s and 2.6 MB, or
 An answer is made in two stages. For each prime, the package finds how often it divides the coefficient (the *count*) and the last digits of what's left (the *unit*). Then it joins those. The joining is proved, and most of the finding is only tested. The proofs cover calls that return or are refused, and not ones that panic.
 
 Proved, with the coefficient defined by its factorials (src/meaning.stet):
-- **Joining.** If each prime's count and unit are right, a remainder or an ending is that of the full coefficient. If each prime's count is right, and the base's factors are really primes, so is a divisibility count. The last two are none exactly when the coefficient is zero. A count that stopped early is never used to find a unit.
+- **Joining.** If each prime's count and unit are right, a remainder or an ending is that of the full coefficient. If each prime's count is right, and the base's factors are really primes, so is a divisibility count. The last two are none exactly when the coefficient is zero. The carries that are counted are always those of the coefficient that was asked about. A count that stopped early is never used to find a unit.
 - **Some counts.** The count for 2 is right for arguments of any length. The count for an odd prime is right if the parts add up to less than 2^44.
 - **Zeros get no table.** A table is only planned or built for a prime whose count, as it was found, doesn't show a zero, and only for the power that remains. A divisibility count builds none.
-- **Refusals.** A question is refused exactly when its planned tables add up to more than the allowance, whatever is already kept. A refusal builds no table, and drops none. How many entries are planned within that power is only tested.
+- **Refusals.** A question is refused exactly when its planned tables add up to more than the allowance, whatever is already kept. A refusal builds no table, and drops none. Every table that's counted holds something, but it may be far smaller than its plan. How many entries are planned is only tested.
 - **Memory.** The entries that the kept tables really hold never add up to more than the allowance, and a table is only begun when there's room for its plan beside the others. The four lists that a table of logarithms is built with fit in its plan, and so do both levels while it's lengthened.
 - **Kept tables.** One only answers for a power that divides its own, and only if it was planned at least as long as the one that was asked for. That it then gives the same answer is only tested.
 - **Integer arithmetic.** `Ring` and `Divisor` are exact. A modulus's factors multiply back to it, and those up to 37 are prime. A long part is cut into exactly its own chunks. Each entry of a plain table is the product that it stands for.
@@ -75,6 +75,7 @@ Only tested:
 - **Every unit, and an odd prime's count for longer parts.** This takes in all the arithmetic in floats, reading chunks back, conversion to a prime's base, the compact tables and the polynomials for powers of 2. Answers are compared with the full coefficient wherever it can be formed. When every part is long, they're compared with slow versions, known identities and a few answers from other programs. Each kind of compact table is tried at the largest size that it serves, up to 2^32, and the float helpers at their stated limits.
 - **That a factor above 37 is prime.** Remainders and endings rest on this through their counts and units.
 - **That earlier questions change no answer and no plan.** Series of long questions are compared with fresh calls, and higher and lengthened tables with a slow version.
+- **That smaller arguments don't get a much larger table** than the longest ones would.
 - **That the heap holds no more than the lists that the proofs count.** Tests run each kind of table under a limit on the heap, with 8 KB for everything else.
 - **That the coefficient is never formed.** Arguments of hundreds of digits are answered under those same limits, and test/large.stet asks about ones of 10,000 digits. No bound on the work is proved.
 
