@@ -1,44 +1,41 @@
 # Notes
 
 ## Open questions about the spec
-- **How large is a "modest" modulus?** Any positive Int is taken, so up to 2^63 - 1. What limits it
-  in practice is the memory allowance.
-- **Is the allowance for each table, or for all of them?** For all that one answer needs, together.
-  The spec gives no amount, so the caller sets it, and it's 64 MiB otherwise.
-- **Should a table count against the allowance at its real size?** It counts at its planned size, of
-  an entry for each window, though most tables are kept in a far smaller form. So some questions
-  are refused whose real tables would fit. By default, 11 final digits are refused as needing 195
-  MB, and would take under 200 KB. Counting the real size would answer those, but refusals would
-  then depend on which powers have a compact form, and could change with each tuning.
-- **May a table be for a higher power than its question needs?** No, it's only for the power that
-  the carries leave. So if two questions' tables don't fit together, asking them in turn rebuilds
-  one each time. Modulo 3^39, C(3^14, 1) and C(10, 1) in turn take 25 ms each by default, and no
-  time to speak of with twice the allowance. One table of the highest power would serve both.
-- **Do "final nonzero digits" skip the zeros between digits?** No. Only the trailing zeros are
-  dropped, so the last three of 1,204,000 are 204.
+None.
 
 ## Rules that must always hold
 1. A remainder is the one that I'd get by dividing the full coefficient, even if the modulus has
    repeated prime factors.
 2. A divisibility count and the final nonzero digits are those of the full coefficient too.
 3. If the carries show that a prime's share of the remainder is zero, no table is built for it.
-4. The tables never take more memory than I allowed. A question that needs more is refused before
-   anything is built for it.
-5. What I asked earlier never changes an answer, or whether a question is refused.
-6. The coefficient is never formed, so the work depends on how long my arguments are, and not on
-   how large.
+4. The tables never take more memory than I allowed, and a refusal rests on their real sizes. A
+   question that needs more is refused before anything is built for it.
+5. What I asked earlier never changes an answer, a refusal, or the size that a refusal gives.
+6. The coefficient is never formed. Apart from building tables, the work depends on how long my
+   arguments are, and not on how large.
+7. A question that was answered when tables counted at 4 or 8 bytes a window still gets the same
+   answer with the same allowance.
 
 ## Other rules
+- A table counts at the most that it holds at once while it's built. A question needs the sum of
+  that over its tables, each for the power that its own carries leave, and is refused exactly when
+  the sum is above the allowance. A later tuning may change what a question needs.
 - The allowance counts only table entries, and the lists that a table is built with. Working copies
   of the arguments, a few times their own size for each prime and at least 64 bytes a part, are
-  outside it, and a Modulus or an Ending keeps that memory for its next question. So are about 150
-  KB of constants in the program itself.
+  outside it, and a Modulus or an Ending keeps that memory for its next question. So are a few
+  hundred bytes that describe each table, and about 150 KB of constants in the program itself.
 - The allowance is taken on trust. If it's more than the machine has, a table can run it out of
   memory.
-- A table that needn't cover its whole prime power is rounded up to a power of two entries, and the
-  rounded size is what counts against the allowance.
-- Building a table is work beyond rule 6, in proportion to the table's size. For a power with no
-  compact form, such as 257^3 or any above 2^32, that grows with n until n reaches the power.
-- When a new question's tables don't fit beside the kept ones, all the kept ones are dropped.
+- Growth that's only for speed is no part of the need, and happens only where the allowance has room
+  for it beside the other tables. That's lengthening a well-used table, and rounding a plain one up
+  to a power of two entries.
+- Building a table may take time in proportion to its size. For a power with no compact form, such
+  as 257^3 or any above 2^32, that grows with n until n reaches the power.
+- Where one table within the allowance could serve two questions, asking them in turn doesn't keep
+  rebuilding tables. So a table may be for a higher power than its question needs.
+- When a new question's tables don't fit beside the kept ones, all the kept ones are dropped. If
+  there's room, those that replace them serve the earlier questions too, so a small question can be
+  the one that builds a large table.
+- Only trailing zeros are dropped from the final digits, so the last three of 1,204,000 are 204.
 - Every coefficient is 0 modulo 1, and a multinomial of no parts is 1.
 - If a coefficient has fewer digits than were asked for, all of them are returned.
