@@ -22,11 +22,13 @@ const lane_numbers: Row = [0.0, 1.0, 2.0, 3.0, 4.0, 5.0, 6.0, 7.0]
 
 pub type Checkpoints { prime: Divisor, ring: Ring, factorials: List<u32> }
 
-pub fn max_bytes(prime: Prime) -> Int { prime / 4 + 132 }
+pub fn bytes_for(prime: Prime) -> Int {
+  4 * (1 + (prime / 2 / spacing).round_up(tile_rows * lanes))
+}
 
 pub simd fn Checkpoints.new(prime: Prime) -> Checkpoints {
   require min_prime <= prime <= max_narrow_modulus
-  claim 0 < result.bytes() <= max_bytes(prime)
+  claim 0 < result.bytes() == bytes_for(prime)
 
   (modulus, reciprocal) = (F64(prime), 1.0 / F64(prime))
   tile_count = (prime / 2 / spacing).ceil_div(tile_rows * lanes)

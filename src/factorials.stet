@@ -21,8 +21,42 @@ pub fn Shape.reaching(power: PrimePower, largest: u64) -> Shape {
   Shape { power, size: Int(min(rounded_up, i128(power.value))) }
 }
 
-pub fn Shape.bytes(self) -> i128 {
+pub fn Shape.bytes(self) -> i128 { @plain_bytes() }
+
+fn Shape.plain_bytes(self) -> i128 {
   i128(@size) * if @is_narrow() { 4 } else { 8 }
+}
+
+// Returns the most that a table of this shape holds at once while it's built.
+pub fn Shape.building_bytes(self) -> i128 {
+  claim 0 < result <= @plain_bytes()
+
+  match @form() {
+    :products => @plain_bytes()
+    :logarithms(low_digits) => logarithms.building_bytes(@power, low_digits)
+    :checkpoints => checkpoints.bytes_for(@power.prime)
+    :tiny => tiny.bytes_for(@power)
+  }
+}
+
+type Form = products | logarithms(Int) | checkpoints | tiny
+
+// A compact form covers its whole power, so it's used wherever it takes no more than the plain one.
+fn Shape.form(self) -> Form {
+  if not @is_narrow() { return :products }
+  room = Size(@plain_bytes())
+  if @power.value <= tiny.max_size and tiny.bytes_for(@power) <= room { return :tiny }
+  if @power.exponent == 1
+      and @power.prime >= checkpoints.min_prime
+      and checkpoints.bytes_for(@power.prime) <= room {
+    return :checkpoints
+  }
+
+  if logarithms.low_digits_for(@power, room) is some(digits) {
+    :logarithms(digits)
+  } else {
+    :products
+  }
 }
 
 fn Shape.is_narrow(self) -> Bool { @power.value <= max_narrow_modulus }
@@ -67,26 +101,15 @@ pub fn Table.new(shape: Shape) -> Table {
   Table { shape, contents: build(shape) }
 }
 
-// A compact form covers its whole power, so it serves a shape of any size that has room for it.
 fn build(shape: Shape) -> Contents {
   claim result.fits(shape) and result.bytes() > 0
 
-  power = shape.power
-  if shape.is_narrow() {
-    room = Size(shape.bytes())
-    if power.value <= tiny.max_size and tiny.max_bytes(power) <= room { return :tiny(Tiny(power)) }
-    if power.exponent == 1
-        and power.prime >= checkpoints.min_prime
-        and checkpoints.max_bytes(power.prime) <= room {
-      return :checkpoints(Checkpoints(power.prime))
-    }
-
-    if logarithms.low_digits_for(power, room) is some(digits) {
-      return :logarithms(Logarithms(power, digits, room))
-    }
+  match shape.form() {
+    :products => :products(Products(shape.power, shape.size))
+    :logarithms(low_digits) => :logarithms(Logarithms(shape.power, low_digits, Size(shape.bytes())))
+    :checkpoints => :checkpoints(Checkpoints(shape.power.prime))
+    :tiny => :tiny(Tiny(shape.power))
   }
-
-  :products(Products(power, shape.size))
 }
 
 // Returns what its entries really take.

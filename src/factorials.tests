@@ -1,3 +1,4 @@
+import sim
 import ./primes { Exponent, Prime }
 
 fn shape_for(prime: Prime, exponent: Exponent, largest: u64) -> Shape {
@@ -23,6 +24,33 @@ test "no kind of table takes more than its shape says" {
       expect Table(shape).bytes() <= shape.bytes()
       exponent += 1
     }
+  }
+}
+
+test "a table is counted at what building it asks of the heap" {
+  prime = each(3, 5, 7, 11, 61, 67, 251, 257, 8191, 8209, 1_000_003, 4_294_967_311)
+  var exponent = 1
+  while prime.checked_pow(exponent) is some(power) {
+    for largest in [0, 9, 100, 3000, u64(if power <= 1 << 24 { power } else { 30_000 })] {
+      shape = shape_for(prime, exponent, largest)
+      var table: Table? = none
+      allocated = sim.bytes_allocated(() => { table = Table(shape) })
+
+      // Logarithms begin by finding a generator, whose short list is gone before theirs are made.
+      if shape.form() is :logarithms(_) {
+        search = sim.bytes_allocated(() => { _ = logarithms.find_generator(prime) })
+        expect shape.building_bytes() == allocated - search
+      } else {
+        expect shape.building_bytes() == allocated
+      }
+
+      // A copy has just the lists that are kept.
+      built = table else panic("it was built")
+      expect built.bytes() == sim.bytes_allocated(() => { table = copy built })
+      expect built.bytes() > 0
+    }
+
+    exponent += 1
   }
 }
 

@@ -17,9 +17,6 @@ import ./words { Radix, max_places }
 // Both pieces of a window fit in 16 bits.
 const piece_limit = 1 << 16
 
-// The table and its working lists take this many bytes for each b.
-const building_bytes = 22
-
 // A longer table than this is too slow to read.
 const max_block_size = 1 << 15
 
@@ -69,12 +66,23 @@ pub type Logarithms {
   }
 
 pub spec fn suits(power: PrimePower, low_digits: Int, max_bytes: Size) -> Bool {
-  low_digits >= 1 and building_bytes * Int(power.prime).power(low_digits) <= max_bytes
+  low_digits >= 1 and building_bytes(power, low_digits) <= max_bytes
+}
+
+// Returns what the table and its working lists take together, just before it's finished.
+pub fn building_bytes(power: PrimePower, low_digits: Int) -> Int {
+  size = power.prime.pow(low_digits)
+  22 * size - 4 * (size / power.prime) + 4
 }
 
 // This does nothing, but each caller has to prove that the lists which it's holding fit.
 inline fn holding(bytes: ProofOnly<Int>, max_bytes: Size) {
   proved require bytes <= max_bytes
+}
+
+// The same, but they have to come to just what was counted for them.
+inline fn holding_exactly(bytes: ProofOnly<Int>, counted: ProofOnly<Int>) {
+  proved require bytes == counted
 }
 
 // Returns h, or none if this kind of table doesn't suit the power, or can't be built in these
@@ -101,8 +109,8 @@ pub fn low_digits_for(power: PrimePower, max_bytes: Size) -> Int? {
     digits += 1
   }
 
-  size = prime.pow(digits)
-  if size > piece_limit or building_bytes * size > max_bytes { none } else { digits }
+  if prime.pow(digits) > piece_limit or building_bytes(power, digits) > max_bytes { return none }
+  digits
 }
 
 // `low_digits` must come from `low_digits_for`.
@@ -148,9 +156,9 @@ pub fn Logarithms.new(power: PrimePower, low_digits: Int, max_bytes: Size) -> Lo
     entry |= pack(0, u16(linear), u16(square))
   }
 
-  holding(
+  holding_exactly(
     proof_only(4 * powers.size + 4 * exponents.size + 2 * cycles.size + 8 * entries.size),
-    max_bytes,
+    proof_only(building_bytes(power, low_digits)),
   )
   best_stride = best_stride_for(power, low_digits, max_bytes)
   Logarithms {

@@ -20,11 +20,11 @@ pub type Tiny {
   entries: List<u8>,  // This has the logarithm of G at each window, and then a generator's powers.
 }
 
-pub fn max_bytes(power: PrimePower) -> Int { 2 * power.value }
+pub fn bytes_for(power: PrimePower) -> Int { 2 * power.value - power.value / power.prime }
 
 pub fn Tiny.new(power: PrimePower) -> Tiny {
   require power.value <= max_size
-  claim 0 < result.bytes() <= max_bytes(power)
+  claim 0 < result.bytes() == bytes_for(power)
 
   (size, order) = (power.value, power.value / power.prime * (power.prime - 1))
   (ring, generator) = (Ring(size), u64(generators[power.prime]))
