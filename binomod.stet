@@ -27,7 +27,7 @@ pub TooManyDigits is Shown {
   }
 }
 
-// This is 64 MiB, which holds the table for any one prime power up to 2^24.
+// This is 64 MiB, which holds the table for any one power up to 2^24, or prime up to 268,434,949.
 pub const default_max_table_bytes = 64 << 20
 
 // Stands for a binomial or multinomial coefficient, and holds its arguments but no answers.
@@ -156,7 +156,7 @@ pub fn Modulus.remainder_of(edit self, coefficient: Coefficient) -> Int fails Ta
   @residues.remainder(parts)
 }
 
-// Returns how many bytes of the allowance its tables use now. They may really take less.
+// Returns how many bytes its tables hold now, which is never more than the allowance.
 pub fn Modulus.table_bytes(self) -> Size { @residues.tables.bytes() }
 
 // Finds a set number of final nonzero digits, and keeps its tables for later coefficients.
@@ -208,5 +208,5 @@ pub fn Ending.digits_of(edit self, coefficient: Coefficient) -> Int? fails Table
   @residues.remainder_without_zeros(parts)
 }
 
-// Returns how many bytes of the allowance its tables use now. They may really take less.
+// Returns how many bytes its tables hold now, which is never more than the allowance.
 pub fn Ending.table_bytes(self) -> Size { @residues.tables.bytes() }

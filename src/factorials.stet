@@ -10,8 +10,8 @@ import ./primes { PrimePower }
 import ./products { Products }
 import ./tiny { Tiny }
 
-// Describes a table, so that its cost is known before it's built. The cost is that of an entry for
-// each window, and most forms take far less. A power of 2 has no table (see twos.stet).
+// Describes a table, so that its cost is known before it's built. A power of 2 has no table (see
+// twos.stet).
 pub data Shape { power: PrimePower, size: Positive } where size <= power.value and power.prime != 2
 
 // Returns the shape of a table that has an entry for each window of any number up to `largest`. The
@@ -21,14 +21,13 @@ pub fn Shape.reaching(power: PrimePower, largest: u64) -> Shape {
   Shape { power, size: Int(min(rounded_up, i128(power.value))) }
 }
 
-pub fn Shape.bytes(self) -> i128 { @plain_bytes() }
-
-fn Shape.plain_bytes(self) -> i128 {
+// Returns what an entry for each window would take. No form takes more, and this is quick to find.
+pub fn Shape.plain_bytes(self) -> i128 {
   i128(@size) * if @is_narrow() { 4 } else { 8 }
 }
 
 // Returns the most that a table of this shape holds at once while it's built.
-pub fn Shape.building_bytes(self) -> i128 {
+pub fn Shape.bytes(self) -> i128 {
   claim 0 < result <= @plain_bytes()
 
   match @form() {
@@ -82,45 +81,30 @@ pub fn Shape.covers(self, other: Shape) -> Bool {
 type Contents = products(Products) | logarithms(Logarithms) | checkpoints(Checkpoints) | tiny(Tiny)
 
 pub type Table { pub readonly shape: Shape, contents: Contents }
-  claim @contents.fits(@shape)
-
-// Logarithms can be lengthened later, but never beyond the limit that they were given.
-spec fn Contents.fits(self, shape: Shape) -> Bool {
-  match self {
-    :logarithms(held) => held.max_bytes <= shape.bytes()
-    else => @bytes() <= shape.bytes()
-  }
-}
 
 pub fn Table.new(shape: Shape) -> Table {
-  claim result.shape == shape
+  claim result.shape == shape and 0 < result.bytes() <= shape.bytes()
 
-  // Every plan counts against the allowance, so it has to be for something that takes memory.
-  claim result.contents.bytes() > 0
+  // Only logarithms are built with lists that they don't keep, and they account for those
+  // themselves.
+  claim result.bytes() == shape.bytes() or result.contents is :logarithms(_)
+  claim before Logarithms.new(power, digits) {
+    logarithms.building_bytes(power, digits) == shape.bytes()
+  }
 
-  Table { shape, contents: build(shape) }
-}
-
-fn build(shape: Shape) -> Contents {
-  claim result.fits(shape) and result.bytes() > 0
-
-  match shape.form() {
+  contents: Contents = match shape.form() {
     :products => :products(Products(shape.power, shape.size))
-    :logarithms(low_digits) => :logarithms(Logarithms(shape.power, low_digits, Size(shape.bytes())))
+    :logarithms(low_digits) => :logarithms(Logarithms(shape.power, low_digits))
     :checkpoints => :checkpoints(Checkpoints(shape.power.prime))
     :tiny => :tiny(Tiny(shape.power))
   }
+
+  Table { shape, contents }
 }
 
 // Returns what its entries really take.
 pub fn Table.bytes(self) -> Size {
-  claim result <= @shape.bytes()
-
-  @contents.bytes()
-}
-
-fn Contents.bytes(self) -> Size {
-  match self {
+  match @contents {
     :products(held) => held.bytes()
     :logarithms(held) => held.bytes()
     :tiny(held) => held.bytes()
@@ -128,12 +112,29 @@ fn Contents.bytes(self) -> Size {
   }
 }
 
-// Returns the product of G at the total's windows, divided by that at the parts'. It's below the
-// table's own power, but only its remainder by `power` is right.
-pub inline fn Table.ratio(edit self, power: PrimePower, parts: Parts, addition: Addition) -> u64 {
-  claim @shape == old @shape
+// Counts the reads that this addition will take, and returns whether it's time to lengthen the
+// table.
+pub inline fn Table.count_reads(edit self, addition: Addition) -> Bool {
+  claim @shape == old @shape and @bytes() == old @bytes()
 
   match edit @contents {
+    :logarithms(held) =>
+      addition.stand_in is none and held.count_reads(addition.radix(), addition.columns)
+    else => false
+  }
+}
+
+// Makes the table quicker to read, if that can be done without ever holding more than `max_bytes`.
+pub fn Table.lengthen(edit self, max_bytes: Size) {
+  claim @shape == old @shape and @bytes() <= max(old @bytes(), max_bytes)
+
+  if edit @contents is :logarithms(held) { held.lengthen(max_bytes) }
+}
+
+// Returns the product of G at the total's windows, divided by that at the parts'. It's below the
+// table's own power, but only its remainder by `power` is right.
+pub inline fn Table.ratio(self, power: PrimePower, parts: Parts, addition: Addition) -> u64 {
+  match @contents {
     :products(held) => if addition.small(parts) is some(small) {
       held.small_ratio(small, power)
     } else {

@@ -39,9 +39,9 @@ test "a table is counted at what building it asks of the heap" {
       // Logarithms begin by finding a generator, whose short list is gone before theirs are made.
       if shape.form() is :logarithms(_) {
         search = sim.bytes_allocated(() => { _ = logarithms.find_generator(prime) })
-        expect shape.building_bytes() == allocated - search
+        expect shape.bytes() == allocated - search
       } else {
-        expect shape.building_bytes() == allocated
+        expect shape.bytes() == allocated
       }
 
       // A copy has just the lists that are kept.

@@ -47,26 +47,14 @@ type Level { stride: Int, low_digits: Int, step: Divisor, size: Divisor, entries
 
 pub type Logarithms {
   power: PrimePower,
-  pub readonly max_bytes: Size,
   ring: Ring,
   high: Divisor,      // This is p^(e - h), which a is below.
   cycle: Divisor,     // The generator's powers repeat modulo p^h after this many,
   order: Divisor,     // and modulo p^e after this many.
   powers: List<u32>,  // These are its powers up to `cycle`.
   level: Level,
-  best_stride: Int,  // The level is lengthened to this once it has had enough use.
+  best_stride: Int,  // The level is lengthened to this once it has had enough use, if there's room.
   reads_left: Int,
-}
-  claim @bytes() <= @max_bytes
-
-  // There's room for the longer level beside this one.
-  claim if @level.stride < @best_stride {
-    @level.stride == 1
-      and @bytes() + 8 * @level.size.value * @level.step.value.power(@best_stride - 1) <= @max_bytes
-  }
-
-pub spec fn suits(power: PrimePower, low_digits: Int, max_bytes: Size) -> Bool {
-  low_digits >= 1 and building_bytes(power, low_digits) <= max_bytes
 }
 
 // Returns what the table and its working lists take together, just before it's finished.
@@ -89,7 +77,7 @@ inline fn holding_exactly(bytes: ProofOnly<Int>, counted: ProofOnly<Int>) {
 // bytes.
 pub fn low_digits_for(power: PrimePower, max_bytes: Size) -> Int? {
   require max_bytes <= 4 * power.value  // So a has room for the three values that are fitted.
-  claim if result is some(found) { suits(power, found, max_bytes) }
+  claim if result is some(found) { found >= 1 and building_bytes(power, found) <= max_bytes }
 
   // Each piece of a window fits in 16 bits, and the terms after the quadratic's vanish.
   claim if result is some(found) {
@@ -114,9 +102,9 @@ pub fn low_digits_for(power: PrimePower, max_bytes: Size) -> Int? {
 }
 
 // `low_digits` must come from `low_digits_for`.
-pub fn Logarithms.new(power: PrimePower, low_digits: Int, max_bytes: Size) -> Logarithms {
-  proved require suits(power, low_digits, max_bytes)
-  claim result.max_bytes == max_bytes and result.bytes() > 0
+pub fn Logarithms.new(power: PrimePower, low_digits: Int) -> Logarithms {
+  proved require low_digits >= 1
+  claim 0 < result.bytes() <= building_bytes(power, low_digits)
 
   (prime, ring) = (power.prime, Ring(power.value))
   size = Divisor(prime.pow(low_digits))
@@ -160,19 +148,21 @@ pub fn Logarithms.new(power: PrimePower, low_digits: Int, max_bytes: Size) -> Lo
     proof_only(4 * powers.size + 4 * exponents.size + 2 * cycles.size + 8 * entries.size),
     proof_only(building_bytes(power, low_digits)),
   )
-  best_stride = best_stride_for(power, low_digits, max_bytes)
-  Logarithms {
+  var made = Logarithms {
     power,
-    max_bytes,
     ring,
     high,
     cycle,
     order: Divisor(cycle.value * high.value),
     powers,
     level: Level { stride: 1, low_digits, step: Divisor(prime), size, entries },
-    best_stride,
-    reads_left: reads_per_build * size.value * prime.pow(best_stride - 1),
+    best_stride: 1,
+    reads_left: 0,
   }
+
+  made.best_stride = made.stride_within(Int.max_value())
+  made.restart_count()
+  made
 }
 
 // Returns a number whose powers are all the units, modulo every power of the prime.
@@ -198,42 +188,58 @@ inline fn series(number: u64, ring: Ring, size: Divisor) -> u64 {
   u64(size.quotient(Int(ring.add(z, half_square))))
 }
 
-// A stride has to divide a word. Its level has to fit, beside the first, in `max_bytes`.
-fn best_stride_for(power: PrimePower, low_digits: Int, max_bytes: Size) -> Int {
-  spec first = Int(power.prime).power(low_digits)
+pub fn Logarithms.bytes(self) -> Size { 4 * @powers.size + 8 * @level.entries.size }
 
+// A stride has to divide a word. Its level has to fit beside this first one, in `max_bytes` and in
+// what the plain table would take.
+fn Logarithms.stride_within(self, max_bytes: Int) -> Int {
   claim result == 1
-    or (result > 1 and 12 * first + 8 * first * Int(power.prime).power(result - 1) <= max_bytes)
+    or (result > 1
+      and @bytes() + 8 * @level.size.value * @level.step.value.power(result - 1) <= max_bytes)
 
-  digits_per_word = words.digits_per_word(power.prime)
-  first_size = power.prime.pow(low_digits)
-  var best = 1, size = first_size
-  for stride in 2..=digits_per_word - power.exponent + 1 {
-    invariant size == first * Int(power.prime).power(stride - 2)
+  digits_per_word = words.digits_per_word(@power.prime)
+  room = min(max_bytes, 4 * @power.value) - @bytes()
+  var best = 1, size = @level.size.value
+  for stride in 2..=digits_per_word - @power.exponent + 1 {
+    invariant size == @level.size.value * @level.step.value.power(stride - 2)
 
-    size *= power.prime
-    if size > max_block_size or 8 * size + 12 * first_size > max_bytes { break }
+    size *= @level.step.value
+    if size > max_block_size or 8 * size > room { break }
     if digits_per_word % stride == 0 { best = stride }
   }
 
   best
 }
 
-pub fn Logarithms.bytes(self) -> Size { 4 * @powers.size + 8 * @level.entries.size }
+fn Logarithms.restart_count(edit self) {
+  @reads_left = reads_per_build * @level.size.value * @power.prime.pow(@best_stride - 1)
+}
 
-// Replaces the first level with one for the best stride.
-fn Logarithms.lengthen(edit self) {
+// Counts the reads that these columns will take, and returns whether a longer level is now due.
+pub inline fn Logarithms.count_reads(edit self, radix: Radix, columns: Columns) -> Bool {
+  if @level.stride > 1 or @best_stride == 1 { return false }
+  @reads_left -= columns.row_count() * lanes * radix.digits_per_word
+  @reads_left < 0
+}
+
+// Replaces the first level with the best one that fits beside it in `max_bytes`, if any does.
+pub fn Logarithms.lengthen(edit self, max_bytes: Size) {
   require @level.stride == 1
-  proved require @best_stride > 1
-  claim @max_bytes == old @max_bytes
+  claim @bytes() <= max(old @bytes(), max_bytes)
+
+  stride = @stride_within(max_bytes)
+  if stride == 1 {
+    @restart_count()
+    return
+  }
 
   (prime, high) = (@level.step, @high)
-  top_scale = prime.value.pow(@best_stride - 1)
+  top_scale = prime.value.pow(stride - 1)
   size = Divisor(@level.size.value * top_scale)
   entries = List.filled_by(size.value, low => {
     // At each place, the first level's a is `offset` plus `scale` times this one's.
     var constant = 0, cycles = 0, linear = 0, square = 0, rest = low, scale = top_scale
-    for _ in 0..@best_stride {
+    for _ in 0..stride {
       (own_constant, own_linear, own_square) = unpack(@level.entries[@level.size.remainder(rest)])
       offset = @level.size.quotient(rest)
       constant += own_constant
@@ -246,10 +252,10 @@ fn Logarithms.lengthen(edit self) {
     pack(u32(@fold(constant, cycles)), u16(high.remainder(linear)), u16(high.remainder(square)))
   })
 
-  holding(proof_only(@bytes() + 8 * entries.size), @max_bytes)
-  low_digits = @level.low_digits + @best_stride - 1
+  holding(proof_only(@bytes() + 8 * entries.size), max_bytes)
+  low_digits = @level.low_digits + stride - 1
   step = Divisor(top_scale * prime.value)
-  @level = Level { stride: @best_stride, low_digits, step, size, entries }
+  @level = Level { stride, low_digits, step, size, entries }
 }
 
 // Returns constant + cycle * cycles, modulo the order.
@@ -290,18 +296,7 @@ pub fn Logarithms.small_ratio(self, small: Small) -> u64 {
 }
 
 // The same, for long parts.
-pub fn Logarithms.long_ratio(edit self, radix: Radix, columns: Columns) -> u64 {
-  claim @max_bytes == old @max_bytes
-
-  if @level.stride < @best_stride {
-    @reads_left -= columns.row_count() * lanes * radix.digits_per_word
-    if @reads_left < 0 { @lengthen() }
-  }
-
-  @read_columns(radix, columns)
-}
-
-simd fn Logarithms.read_columns(self, radix: Radix, columns: Columns) -> u64 {
+pub simd fn Logarithms.long_ratio(self, radix: Radix, columns: Columns) -> u64 {
   size = @level.size.value
   (per_size, spread) = (1.0 / F64(size), F64(piece_limit - size))
   middle = F64(@high.value / 2 * piece_limit + size / 2)

@@ -4,8 +4,7 @@ import ./carries { Addition }
 import ./products
 
 fn table_for(power: PrimePower) -> Logarithms {
-  plan = 4 * power.value
-  Logarithms(power, low_digits_for(power, plan) else panic("the power suits logarithms"), plan)
+  Logarithms(power, low_digits_for(power, 4 * power.value) else panic("the power suits logarithms"))
 }
 
 test "the first level gives every entry of the plain table" {
@@ -53,7 +52,7 @@ test "a longer level gives the same answers, within the plain table's bytes" {
   power = PrimePower(prime, exponent)
   first = table_for(power)
   var longer = copy first, rng = random.new(power.value)
-  longer.lengthen()
+  longer.lengthen(1 << 30)
   expect longer.bytes() + 8 * first.level.entries.size <= 4 * power.value or longer.best_stride == 1
   for _ in 0..20 {
     parts = parts_of(any_parts(edit rng, prime, 1 + rng.below(1000)))
@@ -63,7 +62,7 @@ test "a longer level gives the same answers, within the plain table's bytes" {
       expect longer.small_ratio(small) == first.small_ratio(small)
     } else {
       (radix, columns) = (addition.radix(), addition.columns)
-      expect longer.read_columns(radix, columns) == first.read_columns(radix, columns)
+      expect longer.long_ratio(radix, columns) == first.long_ratio(radix, columns)
     }
   }
 }
@@ -74,13 +73,23 @@ test "a table is lengthened only once it has had enough use" {
     parts_of(List.filled(2, samples.random_part(edit rng, 3000))),
     Int.max_value(),
   )
-  expected = logarithms.long_ratio(addition.radix(), addition.columns)
-  expect logarithms.level.stride == 1
+  (radix, columns) = (addition.radix(), addition.columns)
+  expected = logarithms.long_ratio(radix, columns)
+  expect not logarithms.count_reads(radix, columns)
   for _ in 0..15 {
-    expect logarithms.long_ratio(addition.radix(), addition.columns) == expected
+    if logarithms.count_reads(radix, columns) { logarithms.lengthen(1 << 30) }
+    expect logarithms.long_ratio(radix, columns) == expected
   }
 
   expect logarithms.level.stride == 4
+}
+
+test "a table is lengthened only as far as there's room for both levels" {
+  // The first level and the powers take 284 bytes, and a stride of 2 takes 1,000 more.
+  (max_bytes, stride) = each((0, 1), (1283, 1), (1284, 2), (25_283, 2), (25_284, 4), (1 << 30, 4))
+  var logarithms = table_for(PrimePower(5, 6))
+  logarithms.lengthen(max_bytes)
+  expect logarithms.level.stride == stride
 }
 
 test "a power is turned down if a piece of its windows wouldn't fit in 16 bits" {
@@ -102,7 +111,7 @@ test "each entry of a longer level is the sum of those that it stands for" {
   (prime, exponent) = each((3, 6), (3, 13), (5, 9), (13, 5), (17, 4))
   first = table_for(PrimePower(prime, exponent))
   var longer = copy first
-  longer.lengthen()
+  longer.lengthen(1 << 30)
   for window in 0..3 * longer.level.size.value {
     var sum = 0
     for place in 0..longer.level.stride { sum = first.add(sum, window / prime.pow(place)) }

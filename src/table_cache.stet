@@ -14,12 +14,10 @@ pub TablesTooLarge is Shown {
 }
 
 pub type TableCache { pub readonly max_bytes: Size, tables: List<Table> }
-  claim @tables.sum(held => held.shape.bytes()) <= @max_bytes
+  claim @tables.sum(held => room_for(held)) <= @max_bytes
 
-// So the tables' real entries fit too.
-pub proof fn entries_fit_allowance(cache: TableCache) {
-  claim cache.tables.sum(held => held.bytes()) <= cache.max_bytes
-}
+// A table keeps the room that it was built in, and takes more if it's lengthened.
+fn room_for(table: Table) -> i128 { max(table.shape.bytes(), table.bytes()) }
 
 pub fn TableCache.new(max_bytes: Size) -> TableCache {
   claim result.max_bytes == max_bytes and result.bytes() == 0
@@ -27,20 +25,17 @@ pub fn TableCache.new(max_bytes: Size) -> TableCache {
   TableCache { max_bytes, tables: [] }
 }
 
+// Returns what the tables really hold.
 pub fn TableCache.bytes(self) -> Size {
   claim result <= @max_bytes
-  claim result == @tables.sum(held => held.shape.bytes())
+  claim result == @tables.sum(held => held.bytes())
 
-  Size(@tables.sum(held => held.shape.bytes()))
+  @tables.sum(held => held.bytes())
 }
 
 // What the tables for one answer count against the allowance. A prime may need none.
 pub spec fn planned_bytes(shapes: [Shape?]) -> Int {
-  shapes.sum(shape => if shape is some(wanted) {
-    Int(wanted.size) * (if wanted.power.value <= 1 << 32 { 4 } else { 8 })
-  } else {
-    0
-  })
+  shapes.sum(shape => if shape is some(wanted) { wanted.bytes() } else { 0 })
 }
 
 // Builds whatever is missing, so that `get` finds a table for each of these shapes.
@@ -59,9 +54,10 @@ pub inline fn TableCache.prepare(edit self, shapes: [Shape?]) fails TablesTooLar
 
   claim every Table.new(shape) returned _ { shapes.has(some(shape)) }
 
-  var needed_bytes = i128(0), has_all = true
+  // Most questions are far inside the allowance, and a quick bound shows that.
+  var bound = i128(0), has_all = true
   for at, shape in shapes {
-    invariant needed_bytes == planned_bytes(shapes[..at])
+    invariant bound >= planned_bytes(shapes[..at])
     invariant if has_all {
       every done in shapes[..at] {
         if done is some(wanted) { @has(wanted) }
@@ -69,18 +65,22 @@ pub inline fn TableCache.prepare(edit self, shapes: [Shape?]) fails TablesTooLar
     }
 
     wanted = shape else continue
-    needed_bytes += wanted.bytes()
+    bound += wanted.plain_bytes()
     if @get(wanted) is none { has_all = false }
   }
 
-  if needed_bytes > @max_bytes {
-    fail TablesTooLarge { needed_bytes, max_table_bytes: @max_bytes }
-  }
-
+  if bound > @max_bytes { check_need(shapes, @max_bytes) }
   if not has_all {
     wanted = shapes.filter_map(shape => shape)
     proof plan_is_total(shapes)
     @build_missing(wanted)
+  }
+}
+
+fn check_need(shapes: [Shape?], max_bytes: Size) fails TablesTooLarge {
+  needed_bytes = shapes.sum(shape => if shape is some(wanted) { wanted.bytes() } else { 0 })
+  if needed_bytes > max_bytes {
+    fail TablesTooLarge { needed_bytes, max_table_bytes: max_bytes }
   }
 }
 
@@ -102,13 +102,13 @@ fn TableCache.build_missing(edit self, shapes: [Shape]) {
   // Old tables are dropped before new ones are built, so the allowance holds in between too.
   var missing = shapes.filter(shape => @get(shape) is none)
   @tables.retain(held => not missing.any(shape => shape.covers(held.shape)))
-  if @tables.sum(held => held.shape.bytes()) + total_bytes(missing) > @max_bytes {
+  if @tables.sum(held => room_for(held)) + total_bytes(missing) > @max_bytes {
     @tables.clear()
     missing = shapes
   }
 
   for at, shape in missing {
-    invariant @tables.sum(held => held.shape.bytes()) + total_bytes(missing[at..]) <= @max_bytes
+    invariant @tables.sum(held => room_for(held)) + total_bytes(missing[at..]) <= @max_bytes
     invariant every wanted in shapes {
       (any held in @tables { held.shape.covers(wanted) })
         or (any later in missing[at..] { later.covers(wanted) })
@@ -121,7 +121,7 @@ fn TableCache.build_missing(edit self, shapes: [Shape]) {
 
 // Every table is built here, so there's room for it from the moment that it's begun.
 inline fn build_beside(tables: [Table], shape: Shape, max_bytes: Size) -> Table {
-  proved require tables.sum(held => held.shape.bytes()) + shape.bytes() <= max_bytes
+  proved require tables.sum(held => room_for(held)) + shape.bytes() <= max_bytes
 
   Table(shape)
 }
@@ -140,7 +140,14 @@ pub fn TableCache.ratio(edit self, shape: Shape, parts: Parts, addition: Additio
   }
 
   at = @tables.find_where(held => held.shape.covers(shape)) else panic("the table was prepared")
+  if @tables[at].count_reads(addition) { @lengthen(at) }
   @tables[at].ratio(shape.power, parts, addition)
+}
+
+// A table may grow into its own room, and whatever the others leave.
+fn TableCache.lengthen(edit self, at: Size) {
+  room = @max_bytes - @tables.sum(held => room_for(held)) + room_for(@tables[at])
+  @tables[at].lengthen(Size(room))
 }
 
 fn total_bytes(shapes: [Shape]) -> i128 { shapes.sum(shape => shape.bytes()) }

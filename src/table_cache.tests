@@ -5,11 +5,12 @@ fn shape_for(prime: Prime, exponent: Exponent, largest: u64 = u64.max_value()) -
 }
 
 test "tables that just fit are built, and one byte less is refused" {
+  // These have a byte for each window and each unit, so 9 + 6 and 25 + 20.
   shapes: List<Shape?> = [shape_for(3, 2), none, shape_for(5, 2)]
-  var enough = TableCache(136), too_little = TableCache(135)
+  var enough = TableCache(60), too_little = TableCache(59)
   enough.prepare(shapes)
-  expect enough.bytes() == 136
-  expect too_little.prepare(shapes) fails TablesTooLarge { needed_bytes: 136, max_table_bytes: 135 }
+  expect enough.bytes() == 60
+  expect too_little.prepare(shapes) fails TablesTooLarge { needed_bytes: 60, max_table_bytes: 59 }
   expect too_little.bytes() == 0
 }
 
@@ -28,14 +29,23 @@ test "a need that's too large for an Int is still reported" {
 test "a larger table replaces a smaller one, and then stands in for it" {
   var cache = TableCache(1000)
   for exponent in [2, 3, 1] { cache.prepare([shape_for(3, exponent)]) }
-  expect cache.bytes() == 4 * 27
+  expect cache.bytes() == 27 + 18
 }
 
 test "a short table of a high power is kept beside a long one of a lower power" {
   var cache = TableCache(1000)
   cache.prepare([shape_for(3, 10, 7)])
   cache.prepare([shape_for(3, 3)])
-  expect cache.bytes() == 4 * 8 + 4 * 27
+  expect cache.bytes() == 4 * 8 + 27 + 18
+}
+
+test "a need counts the lists that every table is built with, whichever were built before" {
+  // These are built in 190 and 110 bytes, and then hold 100 and 60.
+  (threes, fives) = (shape_for(3, 4), shape_for(5, 3))
+  var cache = TableCache(299)
+  cache.prepare([threes])
+  cache.prepare([fives])
+  expect cache.prepare([threes, fives]) fails TablesTooLarge { needed_bytes: 300, .. }
 }
 
 type SmallExponent = Int where 1 <= it <= 4
@@ -54,7 +64,7 @@ test "any series of questions gets its tables within the allowance" (
     }
 
     asked = shapes.map(shape => some(shape))
-    if shapes.sum(shape => shape.size) > allowance {
+    if shapes.sum(shape => shape.bytes()) > 4 * Int(allowance) {
       expect cache.prepare(asked) fails TablesTooLarge { .. }
     } else {
       cache.prepare(asked)

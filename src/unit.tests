@@ -49,5 +49,7 @@ test "the unit of long parts matches the slow version, from a table of any highe
     expect unit_of(numbers, PrimePower(prime, exponent), edit tables) == slow.split(numbers).1
   }
 
-  expect tables.bytes() == held.bytes()
+  // That table answered every time, though it may have been lengthened.
+  kept = tables.get(held) else panic("it was prepared")
+  expect tables.bytes() == kept.bytes()
 }

@@ -35,7 +35,7 @@ fn is_multiple(number: Nat, divisor: u64) -> Bool {
 
 // The table for the last prime below 2^32 really takes 1 GB.
 fn check_large_prime(prime: Int, long: Int, short: Int) {
-  var modulus = Modulus(prime, max_table_bytes: 4 * prime)
+  var modulus = Modulus(prime, max_table_bytes: prime / 4 + 132)
   check("long parts, modulo {prime}", modulus.remainder_of(without_carries(u64(prime))), long)
   check("short parts, modulo {prime}", modulus.remainder_of(without_carries(u64(prime), 15)), short)
 
@@ -78,16 +78,27 @@ fn main() {
     }
   }
 
+  pairs = binomial(power(10, 18), Nat.from_u64(2))
+  check("with just the allowance that it needs", pairs.remainder(1_000_000_007, 250_000_004), 1176)
+
   check_large_prime(1_000_000_007, 226_434_602, 464_484_426)
   check_large_prime(2_147_483_659, 1_423_519_058, 242_693_681)
   check_large_prime(4_294_967_291, 2_176_650_303, 864_978_956)
 
-  // This is the largest prime whose table fits in the default allowance.
   var modulus = Modulus(16_777_213)
   nines = power(10, 300).checked_sub(Nat.from_u64(1)) else panic("the power is large")
   thousand = Nat.from_u64(1000)
-  check("the largest narrow table", modulus.remainder_of(binomial(nines, thousand)), 13_902_706)
-  check("its bytes", modulus.table_bytes(), 4 * 16_777_213)
+  check("the last prime below 2^24", modulus.remainder_of(binomial(nines, thousand)), 13_902_706)
+  check("its bytes", modulus.table_bytes(), 4_194_308)
+
+  // This is the largest prime whose table fits in the default allowance.
+  var largest = Modulus(268_434_949)
+  check(
+    "the largest table by default",
+    largest.remainder_of(binomial(nines, thousand)),
+    203_079_755,
+  )
+  check("its bytes", largest.table_bytes(), 67_108_740)
 
   wide = binomial(Nat.from_u64(3_000_000), thousand).remainder(Int.max_value() - 24)
   check("the largest prime modulus", wide, 7_161_691_280_087_637_013)

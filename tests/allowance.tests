@@ -1,6 +1,6 @@
 import ../binomod { Coefficient, Modulus, TablesTooLarge, binomial, multinomial }
 import ./plain { nat }
-import ./samples { Formable }
+import ./samples { Formable, need }
 
 type Twos = Int where 0 <= it <= 55  // This leaves room in an Int for a byte.
 
@@ -32,10 +32,11 @@ test "only the odd part of a modulus counts against the allowance" (
   odd: u8,
 ) {
   number = Int(odd | 1)
-  var alone = Modulus(number)
+  needed_bytes = Size(need(sample.coefficient(), number))
+  var alone = Modulus(number, needed_bytes)
   _ = alone.remainder_of(sample.coefficient())
 
-  var modulus = Modulus(number << twos, alone.table_bytes())
+  var modulus = Modulus(number << twos, needed_bytes)
   expect modulus.remainder_of(sample.coefficient())
     == plain.int(plain.divide(sample.full(), number << twos).remainder)
   expect modulus.table_bytes() == alone.table_bytes()
@@ -45,14 +46,15 @@ test "a prime whose piece is zero gets no table, though another does" {
   // Modulo 1009, the two parts carry. Modulo 3^2 they don't.
   var modulus = Modulus(9 * 1009)
   expect modulus.remainder_of(binomial(nat(1009), nat(1))) == 1009
-  expect modulus.table_bytes() == 4 * 9
+  expect modulus.table_bytes() == 9 + 6
 }
 
-test "each carry shrinks the table by a factor of the prime" {
-  carries = each(1..=5)
+test "each carry shrinks the table to that of the next lower power" {
+  // These parts are long enough to get the table for 3^4 lengthened, from 100 bytes.
+  (carries, bytes) = each((1, 292), (2, 244), (3, 45), (4, 15), (5, 5))
   var modulus = Modulus(3.pow(6))
   expect modulus.remainder_of(with_carries(3, carries)) != 0
-  expect modulus.table_bytes() == 4 * 3.pow(6 - carries)
+  expect modulus.table_bytes() == bytes
 }
 
 test "the allowance covers the tables of all the primes together" {
@@ -69,7 +71,7 @@ test "the allowance covers the tables of all the primes together" {
 test "a huge table is refused, nothing is built, and the modulus still works" {
   var modulus = Modulus(7 * 1_000_000_007)
   expect modulus.remainder_of(binomial(nat(10).pow(300), nat(1))) fails TablesTooLarge {
-    needed_bytes: 4_000_000_056,
+    needed_bytes: 250_000_017,
     ..,
   }
 

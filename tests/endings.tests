@@ -75,8 +75,8 @@ test "digits that don't fit in an Int, or whose tables don't fit in memory, are 
   expect coefficient.last_nonzero_digits(19) fails TooManyDigits { count: 19, base: 10 }
   expect coefficient.last_nonzero_digits(Int.max_value(), 2) fails TooManyDigits { .. }
   expect coefficient.last_nonzero_digits(18) fails TablesTooLarge { .. }
-  expect coefficient.last_nonzero_digits(3, max_table_bytes: 499) fails TablesTooLarge {
-    needed_bytes: 500,
+  expect coefficient.last_nonzero_digits(3, max_table_bytes: 109) fails TablesTooLarge {
+    needed_bytes: 110,
     ..,
   }
 }

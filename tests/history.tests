@@ -42,7 +42,8 @@ test "a series of long questions is answered and refused as each would be alone"
 }
 
 test "a well-used table of the highest power answers for every lower one" {
-  (prime, exponent) = each((3, 3), (3, 9), (5, 6), (7, 5), (13, 4), (17, 4))
+  (prime, exponent, bytes) =
+    each((3, 3, 45), (3, 9, 52_708), (5, 6, 25_084), (7, 5, 564), (13, 4, 18_204), (17, 4, 3404))
   power = prime.pow(exponent)
   slow = Factorials(prime, power)
   var rng = random.new(power), modulus = Modulus(power)
@@ -62,11 +63,12 @@ test "a well-used table of the highest power answers for every lower one" {
     }
   }
 
-  expect modulus.table_bytes() == 4 * power
+  expect modulus.table_bytes() == bytes
 }
 
 test "a compact table for short arguments also answers long ones, for a lower power" {
-  (prime, exponent, bits) = each((3, 3, 4), (3, 9, 14), (5, 6, 12), (7, 5, 12))
+  (prime, exponent, bits, bytes) =
+    each((3, 3, 4, 45), (3, 9, 14, 52_708), (5, 6, 12, 25_084), (7, 5, 12, 564))
   power = prime.pow(exponent)
   slow = Factorials(prime, power)
   var rng = random.new(power), modulus = Modulus(power)
@@ -83,5 +85,5 @@ test "a compact table for short arguments also answers long ones, for a lower po
     expect modulus.remainder_of(multinomial(long)) == expected
   }
 
-  expect modulus.table_bytes() == 4 << bits
+  expect modulus.table_bytes() == bytes
 }

@@ -2,8 +2,9 @@
 // work ever holds more than the limit.
 
 import tasks
-import ../binomod { Modulus, TablesTooLarge, binomial, multinomial }
+import ../binomod { Coefficient, Modulus, TablesTooLarge, binomial, multinomial }
 import ./plain { nat }
+import ./samples { need }
 
 // This is for all that isn't a table's entries: 4 KB for the task itself, and then the factors, a
 // radix and copies of the arguments.
@@ -11,26 +12,59 @@ const overhead = 8 << 10
 
 fn limits(table_bytes: Int) -> tasks.Limits { tasks.Limits { memory: table_bytes + overhead } }
 
-// Builds the whole table for a power, uses it until it has been lengthened, and returns its plan.
-fn use_whole_table(prime: Int, exponent: Int, uses: Int) -> Int {
-  power = prime.pow(exponent)
+// These parts never carry, and need the whole table for any power of the prime.
+fn without_carries(prime: Int) -> Coefficient {
   half = nat(prime).pow(1200 / u64(prime).bit_width()).shr(1)
-  coefficient = multinomial([half, half])
-  var modulus = Modulus(power, 4 * power)
+  multinomial([half, half])
+}
+
+// Builds the whole table for a power, uses it until it's due to be lengthened, and returns its
+// bytes.
+fn use_whole_table(prime: Int, exponent: Int, allowance: Size, uses: Int) -> Int {
+  coefficient = without_carries(prime)
+  var modulus = Modulus(prime.pow(exponent), allowance)
   for _ in 0..uses { _ = modulus.remainder_of(coefficient) }
   modulus.table_bytes()
 }
 
-test "building and lengthening a table never takes more than its plan" {
+test "building and lengthening a table never takes more than the allowance" {
   (prime, exponent) = each((61, 1), (3, 6), (3, 8), (5, 6), (11, 2), (17, 4), (7, 4), (8191, 1))
-  plan = 4 * prime.pow(exponent)
-  expect tasks.isolated(limits: limits(plan), () => use_whole_table(prime, exponent, 100)) == plan
+  least = Size(need(without_carries(prime), prime.pow(exponent)))
+  allowance = each(least, 4 * prime.pow(exponent))
+  held = tasks.isolated(
+    limits: limits(allowance),
+    () => use_whole_table(prime, exponent, allowance, 100),
+  )
+  expect 0 < held <= allowance
 }
 
 test "the compact tables are as small as the README says" {
-  (prime, exponent, bytes) = each((5, 9, 127_000), (1_000_003, 1, 4 * 1_000_003 / 16 + 132))
-  expect tasks.isolated(limits: limits(bytes), () => use_whole_table(prime, exponent, 450))
-    == 4 * prime.pow(exponent)
+  // The table for 5^9 is lengthened if both of its levels fit.
+  (prime, exponent, allowance, held) = each(
+    (5, 9, 2654, 1404),
+    (5, 9, 126_403, 5404),
+    (5, 9, 126_404, 125_404),
+    (1_000_003, 1, 250_116, 250_116),
+  )
+  expect tasks.isolated(
+    limits: limits(allowance),
+    () => use_whole_table(prime, exponent, allowance, 450),
+  ) == held
+}
+
+test "a table is lengthened only into the room that the others leave" {
+  // The table for 8191 takes 32,764 bytes. That for 5^6 holds 284, and then 1,084 or 25,084.
+  (spare, held) = each((534, 284), (25_283, 1084), (25_284, 25_084))
+  allowance = 32_764 + spare
+  (long, short) = (without_carries(5), binomial(nat(5.pow(6)), nat(1)))
+  used = tasks.isolated(limits: limits(allowance), () => {
+    var modulus = Modulus(5.pow(6) * 8191, allowance)
+    _ = modulus.remainder_of(short)
+    for _ in 0..100 { _ = modulus.remainder_of(long) }
+    modulus.table_bytes()
+  })
+
+  expect used == 32_764 + held
 }
 
 test "arguments below a power don't get a plain table where a compact one is smaller" {

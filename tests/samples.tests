@@ -2,7 +2,7 @@
 
 import big { Nat }
 import random
-import ../binomod { Coefficient }
+import ../binomod { Coefficient, Positive }
 import ../src/parts { Parts }
 import ./plain { nat }
 
@@ -65,3 +65,12 @@ pub fn any_parts(edit rng: random.Rng, prime: Int, bits: Int) -> List<Nat> {
 }
 
 pub fn parts_of(numbers: [Nat]) -> Parts { Parts(numbers.map(number => number.limbs[..])) }
+
+// Returns the size that a refusal gives when nothing is allowed, or 0 if there's no refusal.
+pub fn need(coefficient: Coefficient, modulus: Positive) -> i128 {
+  _ = coefficient.remainder(modulus, max_table_bytes: 0) catch refusal {
+    return refusal.needed_bytes
+  }
+
+  0
+}

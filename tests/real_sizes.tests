@@ -1,0 +1,87 @@
+// Questions that fit their allowance only because each table counts at its real size.
+
+import big { Nat }
+import ../binomod { Ending, Modulus, TablesTooLarge, binomial }
+import ./plain { nat }
+import ./samples { need }
+
+fn nines(count: Size) -> Nat {
+  nat(10).pow(count).checked_sub(nat(1)) else panic("it's positive")
+}
+
+test "each form of table needs just its entries, and the lists that it's built with" {
+  (power, bytes) = each(
+    (61, 61 + 60),
+    (8191, 4 * 8191),
+    (257.pow(3), 4 * 257.pow(3)),
+    (3.pow(21), 8 * 3.pow(21)),
+    (1_000_003, 4 * (1 + 62_528)),
+    (5.pow(9), 4 * 101 + (4 + 6 + 8) * 125),
+  )
+
+  expect need(binomial(nat(7).pow(300), nat(1)), power) == bytes
+}
+
+test "11 and 12 final digits fit in 1 MiB, and 13 are refused by default" {
+  n = nat(7).pow(300)
+  central = binomial(n.add(n), n)
+  expect central.last_nonzero_digits(11, max_table_bytes: 1 << 20) == 41_900_826_624
+  expect central.last_nonzero_digits(12, max_table_bytes: 1 << 20) == 641_900_826_624
+  expect central.last_nonzero_digits(13) fails TablesTooLarge { needed_bytes: 4_882_812_500, .. }
+}
+
+test "high powers of small primes fit in a small allowance" {
+  expect binomial(nines(100), nat(3)).remainder(10.pow(12)) == 999_999_999_999
+  expect binomial(nat(7).pow(300).add(nat(2)), nat(2)).remainder(3.pow(20), 2 << 20) == 312_423_528
+}
+
+test "a prime of nine digits fits by default" {
+  var modulus = Modulus(100_000_007)
+  expect modulus.remainder_of(binomial(nat(10).pow(18), nat(2))) == 12_002_550
+  expect modulus.table_bytes() == 25_000_068
+}
+
+// test/large.stet builds this table, with just the allowance that the refusal gives.
+test "a prime of ten digits is refused for its real size, and nothing is built" {
+  var modulus = Modulus(1_000_000_007, each(64 << 20, 250_000_003))
+  expect modulus.remainder_of(binomial(nat(10).pow(18), nat(2))) fails TablesTooLarge {
+    needed_bytes: 250_000_004,
+    ..,
+  }
+
+  expect modulus.table_bytes() == 0
+}
+
+test "two primes' tables count together, though either fits alone" {
+  coefficient = binomial(nines(100), nat(3))
+  expect coefficient.remainder(999_985_999_949, 600_000) == 572_079_738_897
+  expect coefficient.remainder(999_985_999_949, 400_000) fails TablesTooLarge {
+    needed_bytes: 500_232,
+    ..,
+  }
+
+  expect coefficient.remainder(1_000_003, 400_000) == 22_663
+  expect coefficient.remainder(999_983, 400_000) == 464_410
+}
+
+test "an Ending with just the allowance that a refusal gives stays within it" {
+  n = nat(7).pow(300)
+  central = binomial(n.add(n), n)
+  needed_bytes = 66_254
+  expect central.last_nonzero_digits(11, max_table_bytes: 0) fails TablesTooLarge {
+    needed_bytes: 66_254,
+    ..,
+  }
+
+  var ending = Ending(11, max_table_bytes: needed_bytes)
+  for _ in 0..2000 {
+    expect ending.digits_of(central) == 41_900_826_624
+    expect ending.table_bytes() <= needed_bytes
+  }
+}
+
+test "a zero needs no allowance, and small arguments need little" {
+  prime = 1_000_000_007
+  expect binomial(nat(prime).pow(30), nat(1)).remainder(prime, 0) == 0
+  expect binomial(nat(10), nat(3)).remainder(prime, 100) == 120
+}
