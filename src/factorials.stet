@@ -14,51 +14,62 @@ import ./tiny { Tiny }
 // twos.stet).
 pub data Shape { power: PrimePower, size: Positive } where size <= power.value and power.prime != 2
 
-// Returns the shape of a table that has an entry for each window of any number up to `largest`. The
-// size is rounded up to a power of two, so that rising arguments seldom need a new table.
+// Returns the shape of a table that has an entry for each window of any number up to `largest`.
 pub fn Shape.reaching(power: PrimePower, largest: u64) -> Shape {
-  rounded_up = i128(1) << largest.bit_width()
-  Shape { power, size: Int(min(rounded_up, i128(power.value))) }
+  claim result.power == power and result.size == min(largest + 1, power.value)
+
+  Shape { power, size: Int(min(largest, u64(power.value - 1))) + 1 }
+}
+
+// Returns the most that a table of this shape holds at once while it's built. A compact form covers
+// its whole power, so it's used wherever it takes no more than the plain one.
+pub fn Shape.bytes(self) -> i128 {
+  claim 0 < result <= @size * if @power.value <= 1 << 32 { 4 } else { 8 }
+
+  min(@plain_bytes(), whole_bytes(@power))
 }
 
 // Returns what an entry for each window would take. No form takes more, and this is quick to find.
-pub fn Shape.plain_bytes(self) -> i128 {
-  i128(@size) * if @is_narrow() { 4 } else { 8 }
-}
+pub fn Shape.plain_bytes(self) -> i128 { i128(@size) * entry_bytes(@power) }
 
-// Returns the most that a table of this shape holds at once while it's built.
-pub fn Shape.bytes(self) -> i128 {
-  claim 0 < result <= @plain_bytes()
-
-  match @form() {
-    :products => @plain_bytes()
-    :logarithms(low_digits) => logarithms.building_bytes(@power, low_digits)
-    :checkpoints => checkpoints.bytes_for(@power.prime)
-    :tiny => tiny.bytes_for(@power)
-  }
+fn entry_bytes(power: PrimePower) -> Int {
+  if power.value <= max_narrow_modulus { 4 } else { 8 }
 }
 
 type Form = products | logarithms(Int) | checkpoints | tiny
 
-// A compact form covers its whole power, so it's used wherever it takes no more than the plain one.
 fn Shape.form(self) -> Form {
-  if not @is_narrow() { return :products }
-  room = Size(@plain_bytes())
-  if @power.value <= tiny.max_size and tiny.bytes_for(@power) <= room { return :tiny }
-  if @power.exponent == 1
-      and @power.prime >= checkpoints.min_prime
-      and checkpoints.bytes_for(@power.prime) <= room {
-    return :checkpoints
-  }
+  if @plain_bytes() < whole_bytes(@power) { :products } else { whole_form(@power) }
+}
 
-  if logarithms.low_digits_for(@power, room) is some(digits) {
-    :logarithms(digits)
-  } else {
-    :products
+// Returns the form of a table that covers this whole power.
+fn whole_form(power: PrimePower) -> Form {
+  if power.value > max_narrow_modulus { return :products }
+  if power.value <= tiny.max_size { return :tiny }
+  if power.exponent == 1 and power.prime >= checkpoints.min_prime { return :checkpoints }
+  digits = logarithms.low_digits_for(power, 4 * power.value) else return :products
+  :logarithms(digits)
+}
+
+fn whole_bytes(power: PrimePower) -> i128 {
+  match whole_form(power) {
+    :products => i128(power.value) * entry_bytes(power)
+    :logarithms(low_digits) => logarithms.building_bytes(power, low_digits)
+    :checkpoints => checkpoints.bytes_for(power.prime)
+    :tiny => tiny.bytes_for(power)
   }
 }
 
-fn Shape.is_narrow(self) -> Bool { @power.value <= max_narrow_modulus }
+// Rounds the size up to a power of two, or as far toward it as `max_bytes` allows, so that rising
+// arguments seldom need a new table. If that reaches a compact form, it takes in the whole power.
+pub fn Shape.rounded_up(self, max_bytes: Size) -> Shape {
+  proved require @bytes() <= max_bytes
+  claim result.power == @power and result.size >= @size and @bytes() <= result.bytes() <= max_bytes
+
+  room = min((i128(1) << u64(@size - 1).bit_width()) * entry_bytes(@power), max_bytes)
+  size = if whole_bytes(@power) <= room { @power.value } else { Int(room) / entry_bytes(@power) }
+  Shape { power: @power, size }
+}
 
 // Its entries can be reduced to the other's power, and it has as many.
 pub spec fn Shape.can_answer_for(self, other: Shape) -> Bool {

@@ -7,8 +7,20 @@ fn shape_for(prime: Prime, exponent: Exponent, largest: u64) -> Shape {
 
 test "a table is no longer than its arguments or its power call for" {
   expect shape_for(1_000_000_007, 1, 1023).size == 1024
-  expect shape_for(1_000_000_007, 1, 1024).size == 2048
+  expect shape_for(1_000_000_007, 1, 1024).size == 1025
   expect shape_for(7, 2, u64.max_value()).size == 49
+}
+
+test "a table is rounded up to a power of two entries, as far as there's room" {
+  (max_bytes, size) = each((4100, 1025), (6003, 1500), (8192, 2048), (1 << 40, 2048))
+  expect shape_for(1_000_000_007, 1, 1024).rounded_up(max_bytes).size == size
+}
+
+test "a table that's rounded up to a compact form covers its whole power" {
+  // The compact form takes 2,654 bytes, and 600 plain entries take 2,400.
+  expect shape_for(5, 9, 599).rounded_up(2653).size == 663
+  expect shape_for(5, 9, 599).rounded_up(2654).size == 5.pow(9)
+  expect shape_for(5, 9, 511).rounded_up(1 << 40).size == 512
 }
 
 test "a shape tells the bytes that a plain table takes" {

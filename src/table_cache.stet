@@ -13,25 +13,42 @@ pub TablesTooLarge is Shown {
   }
 }
 
-pub type TableCache { pub readonly max_bytes: Size, tables: List<Table> }
-  claim @tables.sum(held => room_for(held)) <= @max_bytes
+pub type TableCache { pub readonly max_bytes: Size, slots: List<Slot> }
+  claim @slots.sum(slot => slot.room) <= @max_bytes
 
-// A table keeps the room that it was built in, and takes more if it's lengthened.
-fn room_for(table: Table) -> i128 { max(table.shape.bytes(), table.bytes()) }
+// A part of the allowance, which is set aside for one table before that's built. It starts as what
+// `needed` takes, and grows if the table is rounded up or lengthened.
+type Slot { needed: Shape, room: Size, table: Table? = none }
+  claim @needed.bytes() <= @room and @bytes() <= @room
+  claim if @table is some(table) { table.shape.covers(@needed) }
+
+fn Slot.new(needed: Shape) -> Slot { Slot { needed, room: Size(needed.bytes()) } }
+
+fn Slot.bytes(self) -> Size { @table?.bytes() else 0 }
+
+// Returns the shape that its table has, or will at least have.
+inline fn Slot.shape(self) -> Shape { @table?.shape else @needed }
+
+inline fn Slot.can_answer(self, shape: Shape) -> Bool {
+  @table is some(table) and table.shape.covers(shape)
+}
 
 pub fn TableCache.new(max_bytes: Size) -> TableCache {
   claim result.max_bytes == max_bytes and result.bytes() == 0
 
-  TableCache { max_bytes, tables: [] }
+  TableCache { max_bytes, slots: [] }
 }
 
 // Returns what the tables really hold.
 pub fn TableCache.bytes(self) -> Size {
   claim result <= @max_bytes
-  claim result == @tables.sum(held => held.bytes())
+  claim result == @slots.sum(slot => slot.bytes())
 
-  @tables.sum(held => held.bytes())
+  @slots.sum(slot => slot.bytes())
 }
+
+// Returns how much of the allowance isn't set aside.
+fn TableCache.spare_bytes(self) -> Size { @max_bytes - @slots.sum(slot => slot.room) }
 
 // What the tables for one answer count against the allowance. A prime may need none.
 pub spec fn planned_bytes(shapes: [Shape?]) -> Int {
@@ -45,14 +62,17 @@ pub inline fn TableCache.prepare(edit self, shapes: [Shape?]) fails TablesTooLar
   claim if fails { identical(self, old self) and Table.new never called }
   claim @max_bytes == old @max_bytes
 
-  // Every table that was asked for is there, and no other is built.
+  // A table is there for each shape that was asked for, and none is built that serves no such
+  // shape.
   claim if succeeds {
     every shape in shapes {
       if shape is some(wanted) { @has(wanted) }
     }
   }
 
-  claim every Table.new(shape) returned _ { shapes.has(some(shape)) }
+  claim every Table.new(built) returned _ {
+    any shape in shapes { shape is some(wanted) and built.covers(wanted) }
+  }
 
   // Most questions are far inside the allowance, and a quick bound shows that.
   var bound = i128(0), has_all = true
@@ -89,7 +109,11 @@ proof fn plan_is_total(shapes: [Shape?]) {
 }
 
 spec fn TableCache.has(self, shape: Shape) -> Bool {
-  any held in @tables { held.shape.covers(shape) }
+  any slot in @slots { slot.can_answer(shape) }
+}
+
+spec fn TableCache.has_room_for(self, shape: Shape) -> Bool {
+  any slot in @slots { slot.shape().covers(shape) }
 }
 
 fn TableCache.build_missing(edit self, shapes: [Shape]) {
@@ -97,38 +121,58 @@ fn TableCache.build_missing(edit self, shapes: [Shape]) {
   claim @max_bytes == old @max_bytes
   claim every shape in shapes { @has(shape) }
   claim never uses Table.new except [build_beside]
-  claim every Table.new(shape) returned _ { shapes.has(shape) }
-
-  // Old tables are dropped before new ones are built, so the allowance holds in between too.
-  var missing = shapes.filter(shape => @get(shape) is none)
-  @tables.retain(held => not missing.any(shape => shape.covers(held.shape)))
-  if @tables.sum(held => room_for(held)) + total_bytes(missing) > @max_bytes {
-    @tables.clear()
-    missing = shapes
+  claim every Table.new(built) returned _ {
+    any shape in shapes { built.covers(shape) }
   }
 
-  for at, shape in missing {
-    invariant @tables.sum(held => room_for(held)) + total_bytes(missing[at..]) <= @max_bytes
-    invariant every wanted in shapes {
-      (any held in @tables { held.shape.covers(wanted) })
-        or (any later in missing[at..] { later.covers(wanted) })
-    }
+  @make_room(shapes)
+  for at, shape in shapes {
+    invariant every done in shapes[..at] { @has(done) }
+    invariant every wanted in shapes { @has_room_for(wanted) }
 
-    table = build_beside(@tables, shape, @max_bytes)
-    @tables.push(table)
+    if @get(shape) is none { @build(shape) }
   }
 }
 
+// Old tables are dropped before new ones are built, so the allowance holds in between too.
+fn TableCache.make_room(edit self, shapes: [Shape]) {
+  proved require shapes.sum(shape => shape.bytes()) <= @max_bytes
+  claim @max_bytes == old @max_bytes
+  claim every shape in shapes { @has_room_for(shape) }
+
+  var missing = shapes.filter(shape => not @slots.any(slot => slot.shape().covers(shape)))
+  @slots.retain(slot => not missing.any(shape => shape.covers(slot.shape())))
+  if total_bytes(missing) > @spare_bytes() {
+    @slots.clear()
+    missing = shapes
+  }
+
+  for shape in missing { @slots.push(Slot(shape)) }
+}
+
+// Builds the table that has room set aside for this shape.
+fn TableCache.build(edit self, shape: Shape) {
+  at = @slots.find_where(slot => slot.shape().covers(shape)) else panic("room was made for it")
+
+  // If one table took all that's spare, rising arguments would soon crowd the others again.
+  share = @spare_bytes() / @slots.count(slot => slot.table is none)
+  needed = @slots[at].needed
+  longer = needed.rounded_up(@slots[at].room + share)
+  table = build_beside(@slots, longer, @max_bytes)
+  @slots[at] = Slot { needed, room: Size(longer.bytes()), table }
+}
+
 // Every table is built here, so there's room for it from the moment that it's begun.
-inline fn build_beside(tables: [Table], shape: Shape, max_bytes: Size) -> Table {
-  proved require tables.sum(held => room_for(held)) + shape.bytes() <= max_bytes
+inline fn build_beside(slots: [Slot], shape: Shape, max_bytes: Size) -> Table {
+  proved require slots.sum(slot => slot.bytes()) + shape.bytes() <= max_bytes
 
   Table(shape)
 }
 
 // Returns a table that can stand in for one of this shape.
 pub inline fn TableCache.get(self, shape: Shape) -> read Table? {
-  @tables.first_where(held => held.shape.covers(shape))
+  slot = try @slots.first_where(slot => slot.can_answer(shape))
+  slot.table
 }
 
 // Asks the table that `prepare` made sure of for this shape.
@@ -139,15 +183,19 @@ pub fn TableCache.ratio(edit self, shape: Shape, parts: Parts, addition: Additio
     power == shape.power and table.shape.can_answer_for(shape)
   }
 
-  at = @tables.find_where(held => held.shape.covers(shape)) else panic("the table was prepared")
-  if @tables[at].count_reads(addition) { @lengthen(at) }
-  @tables[at].ratio(shape.power, parts, addition)
+  at = @slots.find_where(slot => slot.can_answer(shape)) else panic("the table was prepared")
+  if edit @slots[at].table is some(table) and table.count_reads(addition) { @lengthen(at) }
+  table = @slots[at].table else panic("the slot has a table")
+  table.ratio(shape.power, parts, addition)
 }
 
 // A table may grow into its own room, and whatever the others leave.
 fn TableCache.lengthen(edit self, at: Size) {
-  room = @max_bytes - @tables.sum(held => room_for(held)) + room_for(@tables[at])
-  @tables[at].lengthen(Size(room))
+  spare_bytes = @spare_bytes()
+  edit slot = @slots[at]
+  edit table = slot.table else panic("the slot has a table")
+  table.lengthen(slot.room + spare_bytes)
+  slot.room = max(slot.room, table.bytes())
 }
 
 fn total_bytes(shapes: [Shape]) -> i128 { shapes.sum(shape => shape.bytes()) }

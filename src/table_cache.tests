@@ -48,6 +48,24 @@ test "a need counts the lists that every table is built with, whichever were bui
   expect cache.prepare([threes, fives]) fails TablesTooLarge { needed_bytes: 300, .. }
 }
 
+// Prepares the tables, and returns whether any had to be built.
+fn TableCache.builds_for(edit self, shapes: [Shape]) -> Bool {
+  is_missing = shapes.any(shape => @get(shape) is none)
+  @prepare(shapes.map(shape => some(shape)))
+  is_missing
+}
+
+test "rising arguments seldom need a new table, right up to the allowance" {
+  (table_count, most_builds) = each((1, 13), (2, 26))
+  var cache = TableCache(4 * 3000 * table_count), builds = 0
+  for largest in 0..3000 {
+    shapes = [1_000_003, 1_000_033][..table_count].map(prime => shape_for(prime, 1, u64(largest)))
+    if cache.builds_for(shapes) { builds += 1 }
+  }
+
+  expect builds <= most_builds
+}
+
 type SmallExponent = Int where 1 <= it <= 4
 data Need { exponent: SmallExponent, largest: u8 }
 

@@ -42,6 +42,19 @@ test "only the odd part of a modulus counts against the allowance" (
   expect modulus.table_bytes() == alone.table_bytes()
 }
 
+test "just the allowance that a refusal gives is enough, and one byte less isn't" (
+  sample: Formable,
+) {
+  number = each(3.pow(9) * 5.pow(6), 61 * 67 * 8209, 3.pow(4) * 1_000_003)
+  (coefficient, expected) =
+    (sample.coefficient(), plain.int(plain.divide(sample.full(), number).remainder))
+  needed_bytes = Size(need(coefficient, number))
+  expect coefficient.remainder(number, needed_bytes) == expected
+  if needed_bytes > 0 {
+    expect need(coefficient, number, needed_bytes - 1) == needed_bytes
+  }
+}
+
 test "a prime whose piece is zero gets no table, though another does" {
   // Modulo 1009, the two parts carry. Modulo 3^2 they don't.
   var modulus = Modulus(9 * 1009)
@@ -108,7 +121,7 @@ test "high digits that no window reaches don't enlarge a table" {
 test "long parts under a larger prime ask for a table that reaches only to their total" {
   parts = multinomial([nat(1 << 50), nat(1 << 49)])
   expect parts.remainder((1 << 61) - 1) fails TablesTooLarge {
-    needed_bytes: 18_014_398_509_481_984,
+    needed_bytes: 13_510_798_882_111_496,
     ..,
   }
 }

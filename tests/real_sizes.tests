@@ -22,6 +22,15 @@ test "each form of table needs just its entries, and the lists that it's built w
   expect need(binomial(nat(7).pow(300), nat(1)), power) == bytes
 }
 
+test "rounding a plain table up is no part of the need" {
+  coefficient = binomial(nat(1024), nat(1))
+  expect need(coefficient, 1_000_000_007) == 4 * 1025
+  (allowance, held) = each((4 * 1025, 4 * 1025), (4 * 1500, 4 * 1500), (64 << 20, 4 * 2048))
+  var modulus = Modulus(1_000_000_007, allowance)
+  expect modulus.remainder_of(coefficient) == 1024
+  expect modulus.table_bytes() == held
+}
+
 test "11 and 12 final digits fit in 1 MiB, and 13 are refused by default" {
   n = nat(7).pow(300)
   central = binomial(n.add(n), n)

@@ -66,11 +66,9 @@ pub fn any_parts(edit rng: random.Rng, prime: Int, bits: Int) -> List<Nat> {
 
 pub fn parts_of(numbers: [Nat]) -> Parts { Parts(numbers.map(number => number.limbs[..])) }
 
-// Returns the size that a refusal gives when nothing is allowed, or 0 if there's no refusal.
-pub fn need(coefficient: Coefficient, modulus: Positive) -> i128 {
-  _ = coefficient.remainder(modulus, max_table_bytes: 0) catch refusal {
-    return refusal.needed_bytes
-  }
+// Returns the size that a refusal gives, or 0 if there's no refusal.
+pub fn need(coefficient: Coefficient, modulus: Positive, allowance: Size = 0) -> i128 {
+  _ = coefficient.remainder(modulus, allowance) catch refusal { return refusal.needed_bytes }
 
   0
 }
