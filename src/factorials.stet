@@ -89,6 +89,19 @@ pub fn Shape.covers(self, other: Shape) -> Bool {
     and @size >= other.size
 }
 
+// Returns the least shape that covers both, if they're for the same prime and it takes no more than
+// the two of them would.
+pub fn Shape.merged_with(self, other: Shape) -> Shape? {
+  claim if result is some(both) {
+    both.covers(self) and both.covers(other) and both.bytes() <= @bytes() + other.bytes()
+  }
+
+  if @power.prime != other.power.prime { return none }
+  power = if @power.exponent >= other.power.exponent { @power } else { other.power }
+  both = Shape { power, size: max(@size, other.size) }
+  if both.bytes() <= @bytes() + other.bytes() { both } else { none }
+}
+
 type Contents = products(Products) | logarithms(Logarithms) | checkpoints(Checkpoints) | tiny(Tiny)
 
 pub type Table { pub readonly shape: Shape, contents: Contents }

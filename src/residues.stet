@@ -60,9 +60,12 @@ pub spec fn Residues.has_settings_of(self, other: Residues) -> Bool {
 pub spec fn Residues.is_over_allowance(self) -> Bool { planned_bytes(@shapes) > @tables.max_bytes }
 
 // The latest question's carries left room for a table of this shape: some share of its prime isn't
-// zero once these zeros are dropped, and the table's power is what remains of that share.
+// zero once these zeros are dropped, and the table's power is at least what remains of that share.
 pub spec fn Residues.had_use_for(self, shape: Shape, zeros: Int) -> Bool {
-  any at, share in @shares.all { is_for(shape, share, @findings[at].times, zeros) }
+  any at, share in @shares.all {
+    shape.power.prime == share.in_base.prime
+      and 0 < share.digits_needed(@findings[at].times, zeros) <= shape.power.exponent
+  }
 }
 
 spec fn is_for(shape: Shape, share: Share, times: Int, zeros: Int) -> Bool {

@@ -74,6 +74,13 @@ pub inline fn TableCache.prepare(edit self, shapes: [Shape?]) fails TablesTooLar
     any shape in shapes { shape is some(wanted) and built.covers(wanted) }
   }
 
+  // Nothing is built if the kept tables will do.
+  claim if every shape in shapes {
+    if shape is some(wanted) { (old self).has(wanted) }
+  } {
+    Table.new never called
+  }
+
   // Most questions are far inside the allowance, and a quick bound shows that.
   var bound = i128(0), has_all = true
   for at, shape in shapes {
@@ -143,11 +150,37 @@ fn TableCache.make_room(edit self, shapes: [Shape]) {
   var missing = shapes.filter(shape => not @slots.any(slot => slot.shape().covers(shape)))
   @slots.retain(slot => not missing.any(shape => shape.covers(slot.shape())))
   if total_bytes(missing) > @spare_bytes() {
+    // Room is kept for the earlier questions too if it can be, or else asking them in turn would
+    // rebuild tables forever. A table that this question doesn't need is left until one does.
+    missing = merge(@slots.map(slot => slot.needed) + shapes)
+    if total_bytes(missing) > @max_bytes { missing = shapes }
     @slots.clear()
-    missing = shapes
   }
 
   for shape in missing { @slots.push(Slot(shape)) }
+}
+
+// Returns shapes that cover all of these, with one in place of two wherever that takes no more.
+fn merge(shapes: [Shape]) -> List<Shape> {
+  claim every shape in shapes {
+    any kept in result { kept.covers(shape) }
+  }
+
+  claim total_bytes(result) <= total_bytes(shapes)
+
+  var merged = List<Shape>()
+  for shape in shapes {
+    var latest = shape
+    while merged.find_where(other => latest.merged_with(other) is not none) is some(at) {
+      decreases merged.size
+
+      latest = latest.merged_with(merged.remove(at)) else panic("they were found to merge")
+    }
+
+    merged.push(latest)
+  }
+
+  merged
 }
 
 // Builds the table that has room set aside for this shape.

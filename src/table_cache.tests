@@ -1,3 +1,4 @@
+import random
 import ./primes { Exponent, Prime, PrimePower }
 
 fn shape_for(prime: Prime, exponent: Exponent, largest: u64 = u64.max_value()) -> Shape {
@@ -90,5 +91,71 @@ test "any series of questions gets its tables within the allowance" (
     }
 
     expect cache.bytes() <= 4 * Int(allowance)
+  }
+}
+
+test "a long table and one of a high power give way to one that serves both" {
+  (long, high) = (shape_for(3, 25, 999), shape_for(3, 39, 10))
+  var cache = TableCache(8 * 1000)
+  expect [long, high, long, high].map(shape => cache.builds_for([shape]))
+    == [true, true, false, false]
+  expect cache.slots.map(slot => slot.shape()) == [shape_for(3, 39, 999)]
+}
+
+test "room is kept for another prime's table, but it isn't built until it's needed" {
+  // Each would be rounded up to 1,024 entries if it had the allowance to itself.
+  (first, second) = (shape_for(1_000_003, 1, 599), shape_for(1_000_033, 1, 599))
+  var cache = TableCache(2 * 4 * 600)
+  cache.prepare([first])
+  cache.prepare([second])
+  expect cache.get(first) is none and cache.bytes() == 4 * 600
+  expect [first, second, first].map(shape => cache.builds_for([shape])) == [true, false, false]
+}
+
+test "a compact table is merged by what was needed of it, and not by all that it covers" {
+  (compact, high) = (shape_for(257, 2, 1999), shape_for(257, 3, 1899))
+  var cache = TableCache(4 * 2000)
+  expect [compact, high, compact, high].map(shape => cache.builds_for([shape]))
+    == [true, true, false, false]
+}
+
+// Returns the shapes of a question about some of three primes, in any of the forms.
+fn any_question(edit rng: random.Rng) -> List<Shape> {
+  [(3, 39), (257, 5), (8209, 3)].filter_map(((prime, highest)) => {
+    (exponent, largest) = (1 + rng.below(highest), rng.below(1 << rng.below(12)))
+    if rng.chance(0.7) { shape_for(prime, exponent, u64(largest)) } else { none }
+  })
+}
+
+// Returns what it would take to serve all of these with one table for each prime.
+fn bytes_to_serve(shapes: [Shape]) -> Size {
+  [3, 257, 8209].sum(prime => {
+    own = shapes.filter(shape => shape.power.prime == prime)
+    highest = own.max_by(shape => shape.power.exponent) else return 0
+    Size(Shape { power: highest.power, size: own.map(shape => shape.size).max() else 1 }.bytes())
+  })
+}
+
+test "questions that one table for each prime could serve soon need no more building" (seed: u64) {
+  var rng = random.new(seed)
+  for _ in 0..20 {
+    questions = List.filled_by(2 + rng.below(2), _ => any_question(edit rng))
+    least = bytes_to_serve(questions.flat_map(shapes => shapes))
+    var cache = TableCache(least + rng.below(1 + least) * rng.below(2))
+    for _ in 0..rng.below(4) {
+      _ = cache.builds_for(any_question(edit rng)) catch _ { false }
+    }
+
+    for round in 0..6 {
+      for shapes in questions {
+        has_built = cache.builds_for(shapes)
+        expect not has_built or round <= questions.size
+
+        // Each table is used enough to be lengthened.
+        for at, slot in copy cache.slots {
+          if slot.table is some(table) and table.bytes() < slot.room { cache.lengthen(at) }
+        }
+      }
+    }
   }
 }

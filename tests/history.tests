@@ -2,7 +2,8 @@
 // lengthened one, may answer in place of the one that was asked for. None of that may show.
 
 import random
-import ../binomod { Ending, Modulus, multinomial }
+import sim
+import ../binomod { Ending, Modulus, binomial, multinomial }
 import ./plain { Factorials, nat }
 import ./samples { any_parts, parts_with_few_carries }
 
@@ -86,4 +87,30 @@ test "a compact table for short arguments also answers long ones, for a lower po
   }
 
   expect modulus.table_bytes() == bytes
+}
+
+test "two questions that one table can serve don't keep rebuilding it" {
+  set_time_limit(120s)
+  var modulus = Modulus(3.pow(39))
+  (long, short) = (binomial(nat(3.pow(14)), nat(1)), binomial(nat(10), nat(1)))
+  for round in 0..200 {
+    allocated = sim.bytes_allocated(() => {
+      expect modulus.remainder_of(long) == 4_782_969
+      expect modulus.remainder_of(short) == 10
+    })
+
+    expect round == 0 or allocated == 0
+  }
+}
+
+test "merged tables give the remainders of the full coefficients" (seed: u64) {
+  // The allowance has little room beside the longest tables, so they're often merged.
+  var rng = random.new(seed)
+  number = [3.pow(39), 10.pow(18), 257.pow(4), 3.pow(22) * 5.pow(12)][rng.below(4)]
+  var modulus = Modulus(number, 12 * 3000)
+  for _ in 0..30 {
+    (rest, k) = (nat(rng.below(2990 >> rng.below(10))), rng.below(10))
+    expected = plain.int(plain.divide(plain.full_coefficient(rest, [k]), number).remainder)
+    expect modulus.remainder_of(multinomial([rest, nat(k)])) == expected
+  }
 }
