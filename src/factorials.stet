@@ -25,6 +25,8 @@ pub fn Shape.reaching(power: PrimePower, largest: u64) -> Shape {
 // its whole power, so it's used wherever it takes no more than the plain one.
 pub fn Shape.bytes(self) -> i128 {
   claim 0 < result <= @size * if @power.value <= 1 << 32 { 4 } else { 8 }
+  claim never panics
+  claim terminates
 
   min(@plain_bytes(), whole_bytes(@power))
 }

@@ -91,7 +91,12 @@ pub fn low_digits_for(power: PrimePower, max_bytes: Size) -> Int? {
   // The series' cubic term has 9 in its denominator if p is 3.
   (prime, exponent) = (power.prime, power.exponent)
   var digits = (if prime == 3 { exponent + 2 } else { exponent }).ceil_div(3)
+  prove every lower in 0..=exponent { 1 <= Int(prime).power(lower) <= power.value } by {
+    power_grows_with_exponent(prime, lower, exponent)
+  }
+
   while prime.pow(exponent - digits) > piece_limit {
+    invariant 1 <= digits <= exponent
     decreases exponent - digits
 
     digits += 1
@@ -124,7 +129,7 @@ pub fn Logarithms.new(power: PrimePower, low_digits: Int) -> Logarithms {
   var cycles = List.filled(3 * size.value, u16(0)), entries = List<Entry>()
   entries.reserve(size.value)
   products.each_entry(power, 3 * size.value, (window, factorial) => {
-    invariant entries.size <= min(window, size.value)
+    invariant entries.size == min(window, size.value)
 
     exponent = Int(exponents[size.remainder(Int(factorial))])
     left = ring.mul(factorial, powers[cycle.value - exponent])

@@ -22,7 +22,11 @@ type Slot { needed: Shape, room: Size, table: Table? = none }
   claim @needed.bytes() <= @room and @bytes() <= @room
   claim if @table is some(table) { table.shape.covers(@needed) }
 
-fn Slot.new(needed: Shape) -> Slot { Slot { needed, room: Size(needed.bytes()) } }
+fn Slot.new(needed: Shape) -> Slot {
+  claim result.needed == needed and result.room == needed.bytes() and result.table is none
+
+  Slot { needed, room: Size(needed.bytes()) }
+}
 
 fn Slot.bytes(self) -> Size { @table?.bytes() else 0 }
 
@@ -31,6 +35,11 @@ inline fn Slot.shape(self) -> Shape { @table?.shape else @needed }
 
 inline fn Slot.can_answer(self, shape: Shape) -> Bool {
   @table is some(table) and table.shape.covers(shape)
+}
+
+// So the tables' real entries fit too.
+pub proof fn entries_fit_allowance(cache: TableCache) {
+  claim cache.slots.sum(slot => slot.bytes()) <= cache.max_bytes
 }
 
 pub fn TableCache.new(max_bytes: Size) -> TableCache {
@@ -60,6 +69,7 @@ pub inline fn TableCache.prepare(edit self, shapes: [Shape?]) fails TablesTooLar
   // What's in the cache has no say in a refusal, and a refusal changes nothing.
   claim fails == (planned_bytes(shapes) > @max_bytes)
   claim if fails { identical(self, old self) and Table.new never called }
+  claim if fails TablesTooLarge(refusal) { refusal.needed_bytes == planned_bytes(shapes) }
   claim @max_bytes == old @max_bytes
 
   // A table is there for each shape that was asked for, and none is built that serves no such
@@ -157,7 +167,15 @@ fn TableCache.make_room(edit self, shapes: [Shape]) {
     @slots.clear()
   }
 
-  for shape in missing { @slots.push(Slot(shape)) }
+  for at, shape in missing {
+    invariant @slots.sum(slot => slot.room) + total_bytes(missing[at..]) <= @max_bytes
+    invariant every wanted in shapes {
+      (any slot in @slots { slot.shape().covers(wanted) })
+        or (any later in missing[at..] { later.covers(wanted) })
+    }
+
+    @slots.push(Slot(shape))
+  }
 }
 
 // Returns shapes that cover all of these, with one in place of two wherever that takes no more.
@@ -166,12 +184,18 @@ fn merge(shapes: [Shape]) -> List<Shape> {
     any kept in result { kept.covers(shape) }
   }
 
-  claim total_bytes(result) <= total_bytes(shapes)
-
   var merged = List<Shape>()
-  for shape in shapes {
+  for done, shape in shapes {
+    invariant every earlier in shapes[..done] {
+      any kept in merged { kept.covers(earlier) }
+    }
+
     var latest = shape
     while merged.find_where(other => latest.merged_with(other) is not none) is some(at) {
+      invariant every earlier in shapes[..=done] {
+        latest.covers(earlier) or any kept in merged { kept.covers(earlier) }
+      }
+
       decreases merged.size
 
       latest = latest.merged_with(merged.remove(at)) else panic("they were found to merge")
@@ -185,12 +209,17 @@ fn merge(shapes: [Shape]) -> List<Shape> {
 
 // Builds the table that has room set aside for this shape.
 fn TableCache.build(edit self, shape: Shape) {
+  proved require not @has(shape)
+  claim @max_bytes == old @max_bytes and @has(shape)
+  claim every Table.new(built) returned _ { built.covers(shape) }
+
   at = @slots.find_where(slot => slot.shape().covers(shape)) else panic("room was made for it")
 
   // If one table took all that's spare, rising arguments would soon crowd the others again.
   share = @spare_bytes() / @slots.count(slot => slot.table is none)
   needed = @slots[at].needed
   longer = needed.rounded_up(@slots[at].room + share)
+  proof others_fit_their_room(@slots, at)
   table = build_beside(@slots, longer, @max_bytes)
   @slots[at] = Slot { needed, room: Size(longer.bytes()), table }
 }
@@ -224,11 +253,27 @@ pub fn TableCache.ratio(edit self, shape: Shape, parts: Parts, addition: Additio
 
 // A table may grow into its own room, and whatever the others leave.
 fn TableCache.lengthen(edit self, at: Size) {
+  require at < @slots.size
+  claim before Table.lengthen(table, limit) {
+    (old @slots).sum(slot => slot.bytes()) - table.bytes() + limit <= old @max_bytes
+  }
+
+  proof others_fit_their_room(@slots, at)
   spare_bytes = @spare_bytes()
   edit slot = @slots[at]
   edit table = slot.table else panic("the slot has a table")
   table.lengthen(slot.room + spare_bytes)
   slot.room = max(slot.room, table.bytes())
+}
+
+proof fn others_fit_their_room(slots: [Slot], at: Int) {
+  require 0 <= at < slots.size
+  claim slots.sum(slot => slot.bytes()) - slots[at].bytes()
+    <= slots.sum(slot => slot.room) - slots[at].room
+
+  sum_le(slots.without(at), slot => slot.bytes(), slot => slot.room)
+  sum_without(slots, at, slot => slot.bytes())
+  sum_without(slots, at, slot => slot.room)
 }
 
 fn total_bytes(shapes: [Shape]) -> i128 { shapes.sum(shape => shape.bytes()) }
