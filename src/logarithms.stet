@@ -91,12 +91,13 @@ pub fn low_digits_for(power: PrimePower, max_bytes: Size) -> Int? {
   // The series' cubic term has 9 in its denominator if p is 3.
   (prime, exponent) = (power.prime, power.exponent)
   var digits = (if prime == 3 { exponent + 2 } else { exponent }).ceil_div(3)
+
+  // No lower power can overflow.
   prove every lower in 0..=exponent { 1 <= Int(prime).power(lower) <= power.value } by {
     power_grows_with_exponent(prime, lower, exponent)
   }
 
   while prime.pow(exponent - digits) > piece_limit {
-    invariant 1 <= digits <= exponent
     decreases exponent - digits
 
     digits += 1

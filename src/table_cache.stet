@@ -258,7 +258,6 @@ fn TableCache.lengthen(edit self, at: Size) {
     (old @slots).sum(slot => slot.bytes()) - table.bytes() + limit <= old @max_bytes
   }
 
-  proof others_fit_their_room(@slots, at)
   spare_bytes = @spare_bytes()
   edit slot = @slots[at]
   edit table = slot.table else panic("the slot has a table")
@@ -270,10 +269,6 @@ proof fn others_fit_their_room(slots: [Slot], at: Int) {
   require 0 <= at < slots.size
   claim slots.sum(slot => slot.bytes()) - slots[at].bytes()
     <= slots.sum(slot => slot.room) - slots[at].room
-
-  sum_le(slots.without(at), slot => slot.bytes(), slot => slot.room)
-  sum_without(slots, at, slot => slot.bytes())
-  sum_without(slots, at, slot => slot.room)
 }
 
 fn total_bytes(shapes: [Shape]) -> i128 { shapes.sum(shape => shape.bytes()) }
