@@ -33,16 +33,24 @@ fn main() {
 A modulus or count below 1, or a base below 2, is the caller's mistake, and panics. Test one from outside with `Positive.of(x)` or `Base.of(x)`. demo/main.stet is a longer example.
 
 ## Memory
-`remainder`, `last_nonzero_digits`, `Modulus` and `Ending` take `max_table_bytes`, which is 64 MiB by default. Each table counts against that at its planned size, given below, which can be far more than it really takes. If one answer's tables together come to more, the call builds nothing, and fails with `TablesTooLarge`, which gives that total. A Modulus or an Ending tells how much of the allowance it uses now by `table_bytes()`.
+`remainder`, `last_nonzero_digits`, `Modulus` and `Ending` take `max_table_bytes`, which is 64 MiB by default. A table counts against that at what it really takes: the most that it holds at once while it's built. If one answer's tables together need more, the call builds nothing, and fails with `TablesTooLarge`, which gives that sum. An allowance of just that size is enough, though a later version may need a different amount. A Modulus or an Ending tells what its tables hold now by `table_bytes()`.
 
 Say that the modulus has the factor p^e, and the parts carry c times when they're added in base p.
 - If c is at least e, the remainder modulo p^e is zero, and p gets no table.
 - A power of 2 needs no table either, so it takes none of the allowance.
-- Otherwise p's table is planned with at most p^(e - c) entries, and never more than twice n. An entry takes 4 bytes, or 8 if p^(e - c) is above 2^32.
+- Otherwise p needs a table for p^(e - c). A plain one has that many entries, or n + 1 if that's fewer. An entry takes 4 bytes, or 8 if the power is above 2^32.
+- Many powers up to 2^32 have a compact form, which is used wherever it takes no more than the plain one. That of a prime from 2^13 up takes a quarter as many bytes as the prime. That of a higher power never needs more than 1.5 MB, and 5^9 needs 2,654 bytes.
 
-So the default allows any modulus whose odd part is at most 2^24, and up to 10 final decimal digits, whatever the arguments. A larger prime fits while n is below 2^24, or 2^23 if the prime is above 2^32. Beyond that, 1,000,000,007 can need an allowance of up to 4 GB.
+| By default | Allowed, whatever the arguments | Refused, unless n is small or the carries lower the power |
+|-|-|-|
+| Final decimal digits | Up to 12 | 13 or more |
+| A prime | Up to 268,434,949 | Any larger. 1,000,000,007 needs 250 MB |
+| A higher power p^e of an odd prime | If p^⌈e/2⌉ is below 2^16, as for 3^20, 5^12, 7^10, 251^4 or 65,521^2 | The rest, which have no compact form, such as 5^13, 7^11, 257^3 or one above 2^32 |
+| Several primes | Whenever their tables fit together, as they do if the odd part of the modulus is at most 2^24 | The rest |
 
-A table never takes more than was planned. Most powers up to 2^32 have a compact form, which is used whenever it fits in the plan, however small the arguments are. The table for 5^9 is planned at 7.8 MB and takes 125 KB, and that of a prime from 2^13 to 2^32 takes a quarter as many bytes as the prime.
+For one table, n is small enough if it's below 2^24, or below 2^23 if the power is above 2^32.
+
+Spare room in the allowance is used for speed, and is no part of what a question needs. A plain table is rounded up toward a power of two entries, and a well-used compact one may be lengthened, to 125 KB for 5^9. When the kept tables get crowded, one of a higher power replaces several, so questions that one table can serve don't keep rebuilding it.
 
 ## Speed
 These are from bench/main.stet, for arguments of 500 digits, on one core of an EPYC server with AVX-512. The time grows with the square of the arguments' length, and the last six digits take 5 ms at 100,000 digits.
@@ -64,10 +72,11 @@ An answer is made in two stages. For each prime, the package finds how often it 
 Proved, with the coefficient defined by its factorials (src/meaning.stet):
 - **Joining.** If each prime's count and unit are right, a remainder or an ending is that of the full coefficient. If each prime's count is right, and the base's factors are really primes, so is a divisibility count. The last two are none exactly when the coefficient is zero. The carries that are counted are always those of the coefficient that was asked about. A count that stopped early is never used to find a unit.
 - **Some counts.** The count for 2 is right for arguments of any length. The count for an odd prime is right if the parts add up to less than 2^44.
-- **Zeros get no table.** A table is only planned or built for a prime whose count, as it was found, doesn't show a zero, and only for the power that remains. A divisibility count builds none.
-- **Refusals.** A question is refused exactly when its planned tables add up to more than the allowance, whatever is already kept. A refusal builds no table, and drops none. Every table that's counted holds something, but it may be far smaller than its plan. How many entries are planned is only tested.
-- **Memory.** The entries that the kept tables really hold never add up to more than the allowance, and a table is only begun when there's room for its plan beside the others. The four lists that a table of logarithms is built with fit in its plan, and so do both levels while it's lengthened.
-- **Kept tables.** One only answers for a power that divides its own, and only if it was planned at least as long as the one that was asked for. That it then gives the same answer is only tested.
+- **Zeros get no table.** A table is only planned or built for a prime whose count, as it was found, doesn't show a zero. What a question needs is for just the power that remains, though the table that's built may be for a higher one. A divisibility count builds none.
+- **Refusals.** A question is refused exactly when the tables that it needs add up to more than the allowance, whatever is already kept, and the refusal is made with that sum. A refusal builds no table, and drops none. How many entries a question needs is only tested.
+- **Real sizes.** A table that's just been built holds exactly the bytes that its shape counts for, or for logarithms, the four lists that it's built with do. That's never more than 4 bytes for each entry needed, or 8 above 2^32. These proofs count the items in lists, and the heap is only tested.
+- **Memory.** The entries that the kept tables hold never add up to more than the allowance. A table is only begun when there's room to build it beside the others, and only lengthened when there's room for both levels.
+- **Kept tables.** One only answers for a power that divides its own, and only if it covers at least as many entries as were asked for. That it then gives the same answer is only tested. Nothing is built for a question if the kept tables cover it.
 - **Integer arithmetic.** `Ring` and `Divisor` are exact. A modulus's factors multiply back to it, and those up to 37 are prime. A long part is cut into exactly its own chunks. Each entry of a plain table is the product that it stands for.
 - **Limits for floats.** The sizes of chunks, words and batches stay within the bounds that keep the floats exact. Those bounds were worked out by hand, so this catches a constant that has grown too large, and doesn't show that the float code is right.
 
@@ -75,8 +84,9 @@ Only tested:
 - **Every unit, and an odd prime's count for longer parts.** This takes in all the arithmetic in floats, reading chunks back, conversion to a prime's base, the compact tables and the polynomials for powers of 2. Answers are compared with the full coefficient wherever it can be formed. When every part is long, they're compared with slow versions, known identities and a few answers from other programs. Each kind of compact table is tried at the largest size that it serves, up to 2^32, and the float helpers at their stated limits.
 - **That a factor above 37 is prime.** Remainders and endings rest on this through their counts and units.
 - **That earlier questions change no answer and no plan.** Series of long questions are compared with fresh calls, and higher and lengthened tables with a slow version.
+- **That questions asked in turn soon stop building tables,** if one table for each prime could serve them all, and that rising arguments seldom need a new one.
 - **That smaller arguments don't get a much larger table** than the longest ones would.
-- **That the heap holds no more than the lists that the proofs count.** Tests run each kind of table under a limit on the heap, with 8 KB for everything else.
+- **That the heap holds no more than the lists that the proofs count.** Each form of table is compared, to the byte, with what building it asks of the heap. Tests also run each under a limit on the heap, with 8 KB for everything else.
 - **That the coefficient is never formed.** Arguments of hundreds of digits are answered under those same limits, and test/large.stet asks about ones of 10,000 digits. No bound on the work is proved.
 
 Checked at run time, by a panic:
