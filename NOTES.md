@@ -24,6 +24,8 @@ None.
   of the arguments, a few times their own size for each prime and at least 64 bytes a part, are
   outside it, and a Modulus or an Ending keeps that memory for its next question. So are a few
   hundred bytes that describe each table, and about 150 KB of constants in the program itself.
+- A dropped table is freed at once, but the runtime may be slow to return its pages to the system,
+  so the process can stay above the allowance for a while.
 - The allowance is taken on trust. If it's more than the machine has, a table can run it out of
   memory.
 - Growth that's only for speed is no part of the need, and happens only where the allowance has room
