@@ -5,21 +5,32 @@ None.
 
 ## Rules that must always hold
 1. A remainder is the one that I'd get by dividing the full coefficient, even if the modulus has
-   repeated prime factors.
-2. A divisibility count and the final nonzero digits are those of the full coefficient too.
-3. If the carries show that a prime's share of the remainder is zero, no table is built for it.
+   repeated prime factors. For a ratio, it's that of the exact fraction in lowest terms, however I
+   wrote it.
+2. A divisibility count and the final nonzero digits are those of the full coefficient, or of that
+   fraction, too. A count is exact, however long it is.
+3. If a prime's count shows that its share of the remainder is zero, no table is built for it.
 4. The tables never take more memory than I allowed, and a refusal rests on their real sizes. A
    question that needs more is refused before anything is built for it.
 5. What I asked earlier never changes an answer, a refusal, or the size that a refusal gives.
-6. The coefficient is never formed. Apart from building tables, the work depends on how long my
-   arguments are, and not on how large.
+6. The coefficient or fraction is never formed. Apart from building tables, the work depends on how
+   many arguments there are and how long, and not on how large.
 7. A question that was answered when tables counted at 4 or 8 bytes a window still gets the same
    answer with the same allowance.
+8. If a fraction's denominator in lowest terms shares a prime with the modulus or the base, I get a
+   failure that gives the least such prime, and never a number. That's so even if other shares are
+   zero or the tables wouldn't fit, and it builds no table and drops none.
 
 ## Other rules
 - A table counts at the most that it holds at once while it's built. A question needs the sum of
-  that over its tables, each for the power that its own carries leave, and is refused exactly when
+  that over its tables, each for the power that its own count leaves, and is refused exactly when
   the sum is above the allowance. A later tuning may change what a question needs.
+- A ratio needs at most one table for each odd prime, which reaches no further than its largest
+  argument. A factorial that's both above and below cancels first, across products and quotients
+  too, and 0! and 1! need nothing. The order of its lists changes no answer, refusal or size.
+- A binomial or multinomial in a product or a quotient counts as its factorials. So it may need a
+  table where it needed a smaller one, or none, when it was asked about alone.
+- If too many final digits are asked for, that's the failure, whatever the ratio is.
 - The allowance counts only table entries, and the lists that a table is built with. Working copies
   of the arguments, a few times their own size for each prime and at least 64 bytes a part, are
   outside it, and a Modulus or an Ending keeps that memory for its next question. So are a few
