@@ -1,14 +1,14 @@
 // Plans tables of factorials with a prime removed, and chooses the form that each is kept in.
 
-import ./carries { Addition }
+import ./carries { Columns, Small }
 import ./checkpoints { Checkpoints }
 import ./congruence { divides }
 import ./logarithms { Logarithms }
 import ./modular { Positive, max_narrow_modulus }
-import ./parts { Parts }
 import ./primes { PrimePower }
 import ./products { Products }
 import ./tiny { Tiny }
+import ./words { Radix }
 
 // Describes a table, so that its cost is known before it's built. A power of 2 has no table (see
 // twos.stet).
@@ -138,14 +138,13 @@ pub fn Table.bytes(self) -> Size {
   }
 }
 
-// Counts the reads that this addition will take, and returns whether it's time to lengthen the
+// Counts the reads that these columns will take, and returns whether it's time to lengthen the
 // table.
-pub inline fn Table.count_reads(edit self, addition: Addition) -> Bool {
+pub inline fn Table.count_reads(edit self, radix: Radix, columns: Columns) -> Bool {
   claim @shape == old @shape and @bytes() == old @bytes()
 
   match edit @contents {
-    :logarithms(held) =>
-      addition.stand_in is none and held.count_reads(addition.radix(), addition.columns)
+    :logarithms(held) => held.count_reads(radix, columns)
     else => false
   }
 }
@@ -159,27 +158,21 @@ pub fn Table.lengthen(edit self, max_bytes: Size) {
 
 // Returns the product of G at the total's windows, divided by that at the parts'. It's below the
 // table's own power, but only its remainder by `power` is right.
-pub inline fn Table.ratio(self, power: PrimePower, parts: Parts, addition: Addition) -> u64 {
+pub inline fn Table.small_ratio(self, power: PrimePower, small: Small) -> u64 {
   match @contents {
-    :products(held) => if addition.small(parts) is some(small) {
-      held.small_ratio(small, power)
-    } else {
-      held.long_ratio(addition.radix(), addition.columns, power)
-    }
-    :checkpoints(held) => if addition.small(parts) is some(small) {
-      held.small_ratio(small)
-    } else {
-      held.long_ratio(addition.radix(), addition.columns)
-    }
-    :tiny(held) => if addition.small(parts) is some(small) {
-      held.small_ratio(small)
-    } else {
-      held.long_ratio(addition.radix(), addition.columns)
-    }
-    :logarithms(held) => if addition.small(parts) is some(small) {
-      held.small_ratio(small)
-    } else {
-      held.long_ratio(addition.radix(), addition.columns)
-    }
+    :products(held) => held.small_ratio(small, power)
+    :checkpoints(held) => held.small_ratio(small)
+    :tiny(held) => held.small_ratio(small)
+    :logarithms(held) => held.small_ratio(small)
+  }
+}
+
+// The same, for long parts.
+pub inline fn Table.long_ratio(self, power: PrimePower, radix: Radix, columns: Columns) -> u64 {
+  match @contents {
+    :products(held) => held.long_ratio(radix, columns, power)
+    :checkpoints(held) => held.long_ratio(radix, columns)
+    :tiny(held) => held.long_ratio(radix, columns)
+    :logarithms(held) => held.long_ratio(radix, columns)
   }
 }

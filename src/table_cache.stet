@@ -1,8 +1,8 @@
 // Keeps tables from one question to the next, within a memory allowance.
 
-import ./carries { Addition }
+import ./carries { Columns, Small }
 import ./factorials { Shape, Table }
-import ./parts { Parts }
+import ./words { Radix }
 
 // The tables for one answer would take more than the allowance. None of them was built.
 pub data TablesTooLarge { needed_bytes: i128, max_table_bytes: Size }
@@ -238,17 +238,28 @@ pub inline fn TableCache.get(self, shape: Shape) -> read Table? {
 }
 
 // Asks the table that `prepare` made sure of for this shape.
-pub fn TableCache.ratio(edit self, shape: Shape, parts: Parts, addition: Addition) -> u64 {
+pub fn TableCache.small_ratio(self, shape: Shape, small: Small) -> u64 {
+  claim Table.new never called
+  claim before Table.small_ratio(table, power, _) {
+    power == shape.power and table.shape.can_answer_for(shape)
+  }
+
+  table = @get(shape) else panic("the table was prepared")
+  table.small_ratio(shape.power, small)
+}
+
+// The same, for long parts, whose reads may get the table lengthened.
+pub fn TableCache.long_ratio(edit self, shape: Shape, radix: Radix, columns: Columns) -> u64 {
   claim @max_bytes == old @max_bytes
   claim Table.new never called
-  claim before Table.ratio(table, power, _, _) {
+  claim before Table.long_ratio(table, power, _, _) {
     power == shape.power and table.shape.can_answer_for(shape)
   }
 
   at = @slots.find_where(slot => slot.can_answer(shape)) else panic("the table was prepared")
-  if edit @slots[at].table is some(table) and table.count_reads(addition) { @lengthen(at) }
+  if edit @slots[at].table is some(table) and table.count_reads(radix, columns) { @lengthen(at) }
   table = @slots[at].table else panic("the slot has a table")
-  table.ratio(shape.power, parts, addition)
+  table.long_ratio(shape.power, radix, columns)
 }
 
 // A table may grow into its own room, and whatever the others leave.

@@ -69,8 +69,12 @@ pub inline fn find(
   if parts.count() < 2 or power.value == 2 { return 1 }
   if power.prime == 2 { return twos.unit(parts, power.exponent) & (whole_power - 1) }
   shape = needed else panic("an odd prime's table was planned")
+  ratio = if addition.small(parts) is some(small) {
+    tables.small_ratio(shape, small)
+  } else {
+    tables.long_ratio(shape, addition.radix(), addition.columns)
+  }
 
   // An index takes the place of a branch, which couldn't be predicted.
-  ratio = tables.ratio(shape, parts, addition)
   [ratio, whole_power - ratio][addition.carries % 2]
 }
