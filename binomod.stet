@@ -1,22 +1,25 @@
 // Finds remainders, divisibility counts and final nonzero digits of binomial and multinomial
-// coefficients that are far too large to calculate.
+// coefficients, and of other ratios of factorials, that are far too large to calculate.
 
 pub module
 
 import big { Nat }
 import ./src/carries { Addition }
 import ./src/factorials { Table }
+import ./src/fraction as fractions { Fraction }
 import ./src/legendre
-import ./src/meaning { factorial, times_dividing, without_zeros }
+import ./src/meaning { times_dividing, without_zeros }
 import ./src/modular
 import ./src/parts { Parts }
 import ./src/residues { Residues }
+import ./src/shares { Shares }
 import ./src/table_cache
 import ./src/zeros
 
 pub type Positive = modular.Positive
 pub type Base = Int where it >= 2
 pub type TablesTooLarge = table_cache.TablesTooLarge
+pub type SharedPrime = fractions.SharedPrime
 
 // The digits are a remainder modulo base^count, and that doesn't fit in an Int.
 pub data TooManyDigits { count: Int, base: Int }
@@ -47,7 +50,8 @@ pub fn binomial(n: Nat, k: Nat) -> Coefficient {
     == if k.value() > n.value() {
       0
     } else {
-      factorial(n.value()) / (factorial(k.value()) * factorial(n.value() - k.value()))
+      meaning.factorial(n.value())
+        / (meaning.factorial(k.value()) * meaning.factorial(n.value() - k.value()))
     }
 
   rest = n.checked_sub(k) else return Coefficient { parts: none }
@@ -124,6 +128,27 @@ pub fn Coefficient.last_nonzero_digits(
 
   var once = Ending(count, base, max_table_bytes)
   once.digits_of(self)
+}
+
+// Stands for a ratio of factorials, which needn't be whole. It holds its arguments but no answers.
+// A question about it fails with SharedPrime if its denominator in lowest terms shares a prime with
+// the modulus or the base.
+pub type Ratio {
+  fraction: Fraction?,  // The ratio is zero if this is none.
+}
+
+// The product of the factorials of the numbers above, divided by that of those below.
+pub fn ratio(above: [Nat], below: [Nat]) -> Ratio { Ratio { fraction: Fraction(above, below) } }
+
+// The number of ways to put `n` things in order.
+pub fn factorial(n: Nat) -> Ratio { ratio([n], []) }
+
+// Returns how many times `base` divides the numerator in lowest terms, or none if the ratio is
+// zero. This never needs a table.
+pub fn Ratio.times_divisible_by(self, base: Base) -> Nat? fails SharedPrime {
+  fraction = try @fraction
+  shares = Shares(base, 1)
+  zeros.from_counts(fraction.counts(shares), shares)
 }
 
 // A modulus that's factored once, and keeps its tables for later coefficients.

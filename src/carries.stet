@@ -135,7 +135,7 @@ fn count_short(parts: Parts, prime: Prime) -> Size {
     - parts.short.sum(part => times_in_factorial(part, prime))
 }
 
-fn times_in_factorial(number: Int, prime: Prime) -> Int {
+pub fn times_in_factorial(number: Int, prime: Prime) -> Int {
   claim result == in_factorial(number, prime)
 
   var times = 0, rest = number

@@ -1,5 +1,6 @@
-// Counts the zeros that a coefficient ends with in some base.
+// Counts the zeros that a coefficient or a fraction ends with in some base.
 
+import big { Nat }
 import ./carries { Addition }
 import ./congruence { divides }
 import ./legendre
@@ -7,6 +8,7 @@ import ./meaning { is_prime, times_dividing }
 import ./modular { Positive }
 import ./parts { Parts }
 import ./primes { PrimePower }
+import ./shares { Shares }
 
 pub fn count(parts: Parts, base: Positive) -> Size {
   require base >= 2
@@ -36,6 +38,19 @@ pub fn count(parts: Parts, base: Positive) -> Size {
   }
 
   proof congruence.power_of_one(exact + 1)
+  zeros else panic("a base has a prime factor")
+}
+
+// Returns how many zeros a number ends with, given how often each prime of the base divides it.
+pub fn from_counts(counts: [Nat], shares: Shares) -> Nat {
+  var zeros: Nat? = none
+  for at, share in shares.all {
+    exponent = Nat.from_u64(u64(share.in_base.exponent))
+    own = (counts[at].div_rem(exponent) else panic("an exponent isn't zero")).quotient
+    if zeros is some(fewest) and fewest.compare(own) <= 0 { continue }
+    zeros = own
+  }
+
   zeros else panic("a base has a prime factor")
 }
 

@@ -6,6 +6,10 @@ pub fn nat(number: Int) -> Nat { Nat.from_u64(u64(number)) }
 
 pub fn int(number: Nat) -> Int { Int(number.to_u64() else panic("the number is small")) }
 
+pub fn minus(number: Nat, less: Int) -> Nat {
+  number.checked_sub(nat(less)) else panic("the number is large enough")
+}
+
 pub fn divide(number: Nat, divisor: Int) -> NatDivision {
   number.div_rem(nat(divisor)) else panic("the divisor isn't zero")
 }
@@ -36,7 +40,7 @@ pub fn strip_zeros(number: Nat, base: Int) -> (Int, Nat) {
 }
 
 // This is Legendre's formula.
-fn times_prime_divides_factorial(number: Nat, prime: Int) -> Nat {
+pub fn times_prime_divides_factorial(number: Nat, prime: Int) -> Nat {
   var count = Nat.zero(), rest = number
   while not rest.is_zero() {
     rest = divide(rest, prime).quotient

@@ -1,0 +1,46 @@
+// Slow, obvious answers for ratios, from the fraction itself. They call none of the package's code.
+
+import big { Nat }
+import ./plain { divide, int, nat }
+
+// This is what any question about a ratio can come to.
+pub type Outcome = answer(Nat?) | shared(Int) | refused(i128)
+
+// A positive fraction in lowest terms.
+pub data Exact { numerator: Nat, denominator: Nat }
+
+pub fn Exact.new(above: Nat, below: Nat) -> Exact {
+  common = above.gcd(below)
+  Exact { numerator: quotient(above, common), denominator: quotient(below, common) }
+}
+
+fn quotient(number: Nat, divisor: Nat) -> Nat {
+  (number.div_rem(divisor) else panic("the divisor isn't zero")).quotient
+}
+
+pub fn of_factorials(above: [Int], below: [Int]) -> Exact {
+  Exact(product_of_factorials(above), product_of_factorials(below))
+}
+
+fn product_of_factorials(numbers: [Int]) -> Nat {
+  var product = nat(1)
+  for number in numbers {
+    for factor in 1..=number { product = product.mul(nat(factor)) }
+  }
+
+  product
+}
+
+// The denominator's primes must be small, since they're tried in turn.
+fn Exact.least_shared_prime(self, number: Int) -> Int? {
+  common = int(@denominator.gcd(nat(number)))
+  if common == 1 { return none }
+  var prime = 2
+  while common % prime != 0 { prime += 1 }
+  prime
+}
+
+pub fn Exact.count(self, base: Int) -> Outcome {
+  if @least_shared_prime(base) is some(prime) { return :shared(prime) }
+  :answer(nat(plain.strip_zeros(@numerator, base).0))
+}

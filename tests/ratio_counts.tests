@@ -1,0 +1,42 @@
+import big { Nat }
+import ../binomod { Base, SharedPrime, factorial, ratio }
+import ./plain { minus, nat }
+import ./questions { FormableRatio, ratio_of }
+
+test "a ratio divides as often as its numerator in lowest terms" (
+  sample: FormableRatio,
+  any_base: Base,
+) {
+  full = sample.exact()
+  for base in [2, 3, 10, 12, 49, 61 * 67, 720_720, any_base] {
+    expect questions.count(sample.ratio(), base) == full.count(base)
+  }
+}
+
+test "long factorials agree with Legendre's formula, taken a digit at a time" (limbs: List<u64>) {
+  n = Nat.from_limbs(limbs)
+  for prime in [2, 3, 7, 1_000_003, 3_037_000_493, 4_294_967_311, Int.max_value() - 24] {
+    expect factorial(n).times_divisible_by(prime) == plain.times_prime_divides_factorial(n, prime)
+  }
+}
+
+test "the scarcest prime sets the count, however long that is" {
+  // In base 12, that's 3 for some factorials and 2 for others.
+  n = each(nat(2).pow(900), nat(3).pow(600), minus(nat(2).pow(900), 1), minus(nat(3).pow(600), 1))
+  fours = plain.times_prime_divides_factorial(n, 2).shr(1)
+  threes = plain.times_prime_divides_factorial(n, 3)
+  expect factorial(n).times_divisible_by(12)
+    == if fours.compare(threes) < 0 { fours } else { threes }
+}
+
+test "a shared prime fails the count, though an earlier prime shows that there are no zeros" {
+  expect ratio_of([6], [7]).times_divisible_by(2 * 7) fails SharedPrime { prime: 7 }
+}
+
+test "the least shared prime is given, when there are large ones too" {
+  (small, large) = (1_000_003, 1_000_000_007)
+  reciprocal = ratio([], [nat(10).pow(200)])
+  expect reciprocal.times_divisible_by(small * large) fails SharedPrime { prime: 1_000_003 }
+  expect "{SharedPrime { prime: 7 }}"
+    == "the denominator shares the prime 7 with the modulus or the base"
+}
