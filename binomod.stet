@@ -143,12 +143,35 @@ pub fn ratio(above: [Nat], below: [Nat]) -> Ratio { Ratio { fraction: Fraction(a
 // The number of ways to put `n` things in order.
 pub fn factorial(n: Nat) -> Ratio { ratio([n], []) }
 
+// If the ratio is u / v in lowest terms, this returns the r below `modulus` for which that divides
+// r * v - u. For many ratios, a Modulus is faster.
+pub fn Ratio.remainder(
+  self,
+  modulus: Positive,
+  max_table_bytes: Size = default_max_table_bytes,
+) -> Int fails SharedPrime | TablesTooLarge {
+  var once = Modulus(modulus, max_table_bytes)
+  once.remainder_of_ratio(self)
+}
+
 // Returns how many times `base` divides the numerator in lowest terms, or none if the ratio is
 // zero. This never needs a table.
 pub fn Ratio.times_divisible_by(self, base: Base) -> Nat? fails SharedPrime {
   fraction = try @fraction
   shares = Shares(base, 1)
   zeros.from_counts(fraction.counts(shares), shares)
+}
+
+// Returns the ratio modulo base^count, once its numerator's trailing zeros are dropped, or none if
+// the ratio is zero. For many ratios, an Ending is faster.
+pub fn Ratio.last_nonzero_digits(
+  self,
+  count: Positive,
+  base: Base = 10,
+  max_table_bytes: Size = default_max_table_bytes,
+) -> Int? fails TooManyDigits | SharedPrime | TablesTooLarge {
+  var once = Ending(count, base, max_table_bytes)
+  once.digits_of_ratio(self)
 }
 
 // A modulus that's factored once, and keeps its tables for later coefficients.
@@ -179,6 +202,13 @@ pub fn Modulus.remainder_of(edit self, coefficient: Coefficient) -> Int fails Ta
 
   parts = coefficient.parts else return 0
   @residues.remainder(parts)
+}
+
+// The same, for a ratio, as in `Ratio.remainder`.
+pub fn Modulus.remainder_of_ratio(edit self, asked: Ratio) -> Int
+    fails SharedPrime | TablesTooLarge {
+  fraction = asked.fraction else return 0
+  @residues.fraction_remainder(fraction)
 }
 
 // Returns how many bytes its tables hold now, which is never more than the allowance.
@@ -231,6 +261,11 @@ pub fn Ending.digits_of(edit self, coefficient: Coefficient) -> Int? fails Table
   parts = try coefficient.parts
   proof legendre.multinomial_is_whole(parts.values())
   @residues.remainder_without_zeros(parts)
+}
+
+// The same, for a ratio, as in `Ratio.last_nonzero_digits`.
+pub fn Ending.digits_of_ratio(edit self, asked: Ratio) -> Int? fails SharedPrime | TablesTooLarge {
+  @residues.fraction_without_zeros(try asked.fraction)
 }
 
 // Returns how many bytes its tables hold now, which is never more than the allowance.

@@ -23,6 +23,13 @@ const growth = 16
 // part may be left out, since they cancel in the coefficient.
 pub type Columns { words: List<Row> = [], ends: List<Size> = [] }
 
+// Returns a total that has no parts, from its chunks.
+pub fn Columns.of_total(radix: Radix, chunks: [Row]) -> Columns {
+  var total = List.filled(chunked.bit_length(chunks).ceil_div(radix.row_bits), rows.zeros)
+  radix.convert(chunks, edit total)
+  Columns { ends: [total.size], words: total }
+}
+
 pub inline fn Columns.count(self) -> Size { @ends.size }
 
 pub inline fn Columns.row_count(self) -> Size { @ends.last() else 0 }
@@ -33,6 +40,9 @@ pub inline fn Columns.number(self, at: Size) -> [Row] {
 
 // Parts whose total fits in an Int.
 pub type Small { first: Int, others: [Int], total: Int }
+
+// Returns a total that has no parts.
+pub fn Small.of_total(total: Int) -> Small { Small { first: 0, others: [], total } }
 
 // Divides each number by `step` again and again, and visits all the quotients, beginning with the
 // number itself. It leaves out zeros, and those that the total shares with the first part.

@@ -1,5 +1,6 @@
 // Arithmetic modulo a number that fits in an Int.
 
+import big { Nat }
 import ./congruence { is_congruent }
 
 pub type Positive = Int where it >= 1
@@ -77,6 +78,16 @@ pub fn Ring.pow(self, base: u64, exponent: Int) -> u64 {
   }
 
   power
+}
+
+// The same, for an exponent of any length.
+pub fn Ring.long_pow(self, base: u64, exponent: Nat) -> u64 {
+  require base < @modulus
+
+  if exponent.to_u64() is some(short) and short <= Int.max_value() { return @pow(base, Int(short)) }
+  power = big.pow_mod(Nat.from_u64(base), exponent, Nat.from_u64(@modulus))
+    else panic("the modulus isn't zero, and the exponent fits in memory")
+  power.to_u64() else panic("a residue is below the modulus")
 }
 
 proof fn squaring_step(power: Int, square: Int, rest: Int, modulus: Int) {

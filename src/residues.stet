@@ -1,13 +1,17 @@
-// Finds what a coefficient is like modulo each prime power of a modulus, and has the pieces joined.
+// Finds what a coefficient or a fraction is like modulo each prime power of a modulus, and has the
+// pieces joined.
 
+import big { Nat }
 import ./carries { Addition, is_proved_case }
 import ./factorials { Shape, Table }
+import ./fraction as fractions { Fraction }
 import ./meaning { times_dividing, without_zeros }
 import ./modular { Positive }
 import ./parts { Parts }
 import ./shares { Finding, Share, Shares, Unbounded, least_count_is_zeros }
 import ./table_cache { TableCache, planned_bytes }
 import ./unit
+import ./zeros as trailing
 
 // The lists have an item for each share, which is about the latest question.
 pub type Residues {
@@ -196,4 +200,41 @@ fn Residues.find_units(edit self, parts: Parts, zeros: Size) {
     @findings[at].unit =
       unit.find(parts, @additions[at], power, @shapes[at], share.ring.modulus, edit @tables)
   }
+}
+
+// Returns the remainder of a fraction.
+pub fn Residues.fraction_remainder(edit self, fraction: Fraction) -> Int {
+  @join_fraction(fraction, fraction.counts(@shares), Nat.zero())
+}
+
+// Returns the remainder of a fraction once its numerator's trailing zeros in the base are dropped.
+pub fn Residues.fraction_without_zeros(edit self, fraction: Fraction) -> Int {
+  counts = fraction.counts(@shares)
+  @join_fraction(fraction, counts, trailing.from_counts(counts, @shares))
+}
+
+// A fraction's counts can be too long for a finding, so its findings are about what's left once the
+// zeros are dropped.
+fn Residues.join_fraction(edit self, fraction: Fraction, counts: [Nat], zeros: Nat) -> Int {
+  for at, share in @shares.all {
+    times = share.long_times_left(counts[at], zeros)
+    digits = share.exponent - times
+    @findings[at] = Finding { times, digits }
+    @shapes[at] = if digits > 0 {
+      unit.table_for_fraction(fraction, share.powers[digits - 1])
+    } else {
+      none
+    }
+  }
+
+  @tables.prepare(@shapes)
+  for at, share in @shares.all {
+    digits = @findings[at].digits
+    if digits == 0 { continue }
+    power = share.powers[digits - 1]
+    found = unit.of_fraction(fraction, counts[at], power, @shapes[at], edit @tables)
+    @findings[at].unit = share.unit_left(found, zeros)
+  }
+
+  @shares.join(@findings, 0, proof_only(Unbounded { value: 0 }))
 }

@@ -3,6 +3,7 @@
 
 part proofs/shares
 
+import big { Nat }
 import ./congruence { divides, is_congruent }
 import ./meaning { without_zeros }
 import ./modular { Positive, Ring }
@@ -86,6 +87,18 @@ fn Share.new(in_base: PrimePower, base: Positive, count: Positive, modulus: Posi
 // Returns how many times the prime still divides a number, once these zeros are dropped.
 pub inline fn Share.times_left(self, times: Size, zeros: Size) -> Int {
   times - zeros * @in_base.exponent
+}
+
+// The same, for counts of any length. From its exponent up, the share is zero, so this stops there.
+pub fn Share.long_times_left(self, times: Nat, zeros: Nat) -> Size {
+  left = times.checked_sub(zeros.mul(Nat.from_u64(u64(@in_base.exponent))))
+    else panic("the number has that many zeros")
+  if left.to_u64() is some(short) and short < @exponent { Int(short) } else { @exponent }
+}
+
+// Dropping a zero also divides a unit by the base's other primes.
+pub fn Share.unit_left(self, unit: u64, zeros: Nat) -> u64 {
+  @ring.mul(unit, @ring.long_pow(@others_inverse, zeros))
 }
 
 // Each time that the prime still divides it, one less digit of the unit is needed.

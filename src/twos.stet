@@ -1,4 +1,4 @@
-// Finds what's left of a coefficient once 2 has been divided out.
+// Finds what's left of a coefficient or a factorial once 2 has been divided out.
 //
 // Write F(m) for the product of the odd numbers up to m. Modulo a power of 2, F(32a + b) is a
 // polynomial in a, so one small table of polynomials serves every power, and none has to be built.
@@ -113,6 +113,13 @@ pub simd fn unit(parts: Parts, exponent: Exponent) -> u64 {
   above.multiply_long(total, size)
   below.multiply_long(first, size)
   above.value() *% inverse(below.value())
+}
+
+// The same, for the factorial of the number that has these limbs.
+pub simd fn factorial_unit(number: [u64], exponent: Exponent) -> u64 {
+  var product = Product(exponent)
+  product.multiply_long(number, number.size)
+  product.value()
 }
 
 // A product of values of F, whose low `exponent` bits are right. It's in lanes if they're wide

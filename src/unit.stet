@@ -6,14 +6,20 @@
 // gives the product -1, so G(m) = (-1)^m F(m) depends only on m % q, which is a *window* of n's
 // digits. What's left over is a factor of -1 for each carry. This is Theorem 1 of Granville's
 // "Binomial coefficients modulo prime powers", for any number of parts.
+//
+// In a fraction, the numbers above and below needn't have the same sum. So there, what's left over
+// is a factor of -1 for each time that p divides it, and one for each odd argument.
 
 import big { Nat }
-import ./carries { Addition }
+import ./carries { Addition, Columns, Small }
 import ./factorials { Shape }
+import ./fraction as fractions { Fraction }
+import ./modular { Ring }
 import ./parts { Parts }
 import ./primes { Prime, PrimePower }
 import ./table_cache { TableCache }
 import ./twos
+import ./words { Radix }
 
 // Returns the table that `find` will need, or none if it needs none.
 pub inline fn table_needed(parts: Parts, edit addition: Addition, power: PrimePower) -> Shape? {
@@ -77,4 +83,55 @@ pub inline fn find(
 
   // An index takes the place of a branch, which couldn't be predicted.
   [ratio, whole_power - ratio][addition.carries % 2]
+}
+
+// Returns the table that `of_fraction` will need, or none if it needs none.
+pub fn table_for_fraction(fraction: Fraction, power: PrimePower) -> Shape? {
+  if power.prime == 2 or fraction.exponents.is_empty() { return none }
+  var largest: u64 = 0
+  for number, _ in fraction.exponents {
+    short = number.to_u64() else return Shape { power, size: power.value }
+    largest = max(largest, short)
+  }
+
+  Shape.reaching(power, largest)
+}
+
+// Returns a fraction's unit modulo `power`, where `count` is how often the prime divides it. The
+// cache must have been prepared with `needed`, from `table_for_fraction`.
+pub fn of_fraction(
+  fraction: Fraction,
+  count: Nat,
+  power: PrimePower,
+  needed: Shape?,
+  edit tables: TableCache,
+) -> u64 {
+  ring = Ring(power.value)
+  var above: u64 = 1, below: u64 = 1
+  for number, exponent in fraction.exponents {
+    own = if power.prime == 2 {
+      ring.reduce(twos.factorial_unit(number.limbs, power.exponent))
+    } else {
+      shape = needed else panic("an odd prime's table was planned")
+      product = ring.reduce(product_of_windows(number, shape, edit tables))
+      if number.is_odd() { ring.modulus - product } else { product }
+    }
+
+    edit side = if exponent.negative { below } else { above }
+    side = ring.mul(side, ring.long_pow(own, exponent.magnitude))
+  }
+
+  ratio = ring.mul(above, ring.inverse(below))
+  if power.prime != 2 and count.is_odd() { ring.modulus - ratio } else { ratio }
+}
+
+// Returns the product of G at a number's windows. Only its remainder by the shape's power is right.
+fn product_of_windows(number: Nat, shape: Shape, edit tables: TableCache) -> u64 {
+  if number.to_u64() is some(short) and short <= Int.max_value() {
+    return tables.small_ratio(shape, Small.of_total(Int(short)))
+  }
+
+  // The table for so long a number covers its whole power, so a window is no wider than a word.
+  (radix, parts) = (Radix(shape.power.prime), Parts([number.limbs[..]]))
+  tables.long_ratio(shape, radix, Columns.of_total(radix, parts.long(0)))
 }

@@ -81,6 +81,9 @@ fn main() {
   pairs = binomial(power(10, 18), Nat.from_u64(2))
   check("with just the allowance that it needs", pairs.remainder(1_000_000_007, 250_000_004), 1176)
 
+  wilson = binomod.factorial(Nat.from_u64(1_000_000_006))
+  check("Wilson's theorem", wilson.remainder(1_000_000_007, 250_000_004), 1_000_000_006)
+
   check_large_prime(1_000_000_007, 226_434_602, 464_484_426)
   check_large_prime(2_147_483_659, 1_423_519_058, 242_693_681)
   check_large_prime(4_294_967_291, 2_176_650_303, 864_978_956)

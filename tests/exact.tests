@@ -44,3 +44,20 @@ pub fn Exact.count(self, base: Int) -> Outcome {
   if @least_shared_prime(base) is some(prime) { return :shared(prime) }
   :answer(nat(plain.strip_zeros(@numerator, base).0))
 }
+
+pub fn Exact.remainder(self, modulus: Int) -> Outcome {
+  if @least_shared_prime(modulus) is some(prime) { return :shared(prime) }
+  (above, below) = (divide(@numerator, modulus).remainder, divide(@denominator, modulus).remainder)
+  :answer(divide(above.mul(nat(inverse(int(below), modulus))), modulus).remainder)
+}
+
+// If a * x is 1 + modulus * y, then y comes from the inverse of the modulus modulo a.
+fn inverse(a: Int, modulus: Int) -> Int {
+  if a <= 1 { return 1 }
+  y = a - inverse(modulus % a, a)
+  Int((1 + i128(modulus) * y) / a)
+}
+
+pub fn Exact.digits(self, count: Int, base: Int) -> Outcome {
+  Exact { ..self, numerator: plain.strip_zeros(@numerator, base).1 }.remainder(base.pow(count))
+}
