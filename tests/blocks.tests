@@ -48,7 +48,7 @@ fn Blocks.product(self, n: Nat) -> Int {
   )
 }
 
-fn Blocks.factorial_unit(self, n: Nat) -> Int {
+pub fn Blocks.factorial_unit(self, n: Nat) -> Int {
   var left = 1, rest = n
   while not rest.is_zero() {
     left = @mul(left, @product(rest))

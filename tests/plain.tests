@@ -81,7 +81,7 @@ pub fn Factorials.new(prime: Int, power: Int) -> Factorials {
 // Returns how many times the prime divides n!, and what's left modulo the power. The multiples of
 // the prime in n! are (n / prime)! times a power of it, and the other numbers repeat their residues
 // in runs of `power`.
-fn Factorials.split_factorial(self, n: Nat) -> (Nat, Int) {
+pub fn Factorials.split_factorial(self, n: Nat) -> (Nat, Int) {
   var count = Nat.zero(), left = 1, rest = n
   while not rest.is_zero() {
     runs = divide(rest, @power)
