@@ -30,6 +30,12 @@ pub TooManyDigits is Shown {
   }
 }
 
+pub data DivisionByZero {}
+
+pub DivisionByZero is Shown {
+  fn text(self) -> Text { "the divisor is zero" }
+}
+
 // This is 64 MiB, which holds the table for any one power up to 2^24, or prime up to 268,434,949.
 pub const default_max_table_bytes = 64 << 20
 
@@ -142,6 +148,57 @@ pub fn ratio(above: [Nat], below: [Nat]) -> Ratio { Ratio { fraction: Fraction(a
 
 // The number of ways to put `n` things in order.
 pub fn factorial(n: Nat) -> Ratio { ratio([n], []) }
+
+// The number of ways to line up `k` things from `n`, which is zero if `k` is more than `n`.
+pub fn arrangements(n: Nat, k: Nat) -> Ratio {
+  rest = n.checked_sub(k) else return Ratio { fraction: none }
+  ratio([n], [rest])
+}
+
+// The Catalan number (2n)! / (n! (n + 1)!).
+pub fn catalan(n: Nat) -> Ratio { ratio([n.add(n)], [n, n.add(Nat.from_u64(1))]) }
+
+// A Coefficient or a Ratio, either of which can be multiplied and divided.
+pub trait Operand { to_ratio(take self) -> Ratio }
+
+pub Ratio is Operand {
+  fn to_ratio(take self) -> Ratio { self }
+}
+
+pub Coefficient is Operand {
+  fn to_ratio(take self) -> Ratio {
+    parts = @parts else return Ratio { fraction: none }
+    below = parts.numbers()
+    var total = Nat.zero()
+    for part in below { total = total.add(part) }
+    ratio([total], below)
+  }
+}
+
+pub fn product(take a: any Operand, take b: any Operand) -> Ratio {
+  multiply(a.to_ratio(), b.to_ratio())
+}
+
+pub fn quotient(take a: any Operand, take b: any Operand) -> Ratio fails DivisionByZero {
+  divide(a.to_ratio(), b.to_ratio())
+}
+
+fn multiply(take a: Ratio, take b: Ratio) -> Ratio {
+  var longer = take a.fraction else return Ratio { fraction: none }
+  var shorter = take b.fraction else return Ratio { fraction: none }
+
+  // This keeps a running product quick, whichever side it's on.
+  if longer.exponents.size < shorter.exponents.size { swap(edit longer, edit shorter) }
+  longer.multiply(shorter)
+  Ratio { fraction: longer }
+}
+
+fn divide(take a: Ratio, b: Ratio) -> Ratio fails DivisionByZero {
+  divisor = b.fraction else fail DivisionByZero {}
+  var fraction = take a.fraction else return Ratio { fraction: none }
+  fraction.divide(divisor)
+  Ratio { fraction }
+}
 
 // If the ratio is u / v in lowest terms, this returns the r below `modulus` for which that divides
 // r * v - u. For many ratios, a Modulus is faster.

@@ -26,6 +26,14 @@ pub fn Fraction.new(above: [Nat], below: [Nat]) -> Fraction {
   Fraction { exponents }
 }
 
+pub fn Fraction.multiply(edit self, other: Fraction) {
+  for number, exponent in other.exponents { add_exponent(edit @exponents, number, exponent) }
+}
+
+pub fn Fraction.divide(edit self, other: Fraction) {
+  for number, exponent in other.exponents { add_exponent(edit @exponents, number, exponent.neg()) }
+}
+
 fn add_exponent(edit exponents: Map<Nat, Integer>, number: Nat, added: Integer) {
   if number.to_u64() is some(short) and short <= 1 { return }
   sum = if exponents.get(number) is some(held) { held.add(added) } else { added }

@@ -1,7 +1,8 @@
 // The owner's worked cases for ratios of factorials.
 
 import big { Nat }
-import ../binomod { Ratio, SharedPrime, TablesTooLarge, factorial, ratio }
+import ../binomod { DivisionByZero, Ratio, SharedPrime, TablesTooLarge }
+import ../binomod { arrangements, binomial, catalan, factorial, product, quotient, ratio }
 import ./plain { minus, nat }
 import ./questions { ratio_of }
 
@@ -25,6 +26,31 @@ test "the factorial of a googol" {
   expect giant.remainder(large_prime, max_table_bytes: 0) == 0
 }
 
+test "Catalan numbers" {
+  expect catalan(nat(10)).remainder(1_000_000) == 16_796
+  expect catalan(minus(nat(2).pow(1000), 1)).remainder(1 << 62, max_table_bytes: 0)
+    == 4_268_129_305_816_850_141
+
+  giant = catalan(nat(7).pow(300))
+  expect giant.remainder(7.pow(5)) == 3432
+  expect giant.times_divisible_by(10) == nat(166)
+  expect giant.last_nonzero_digits(9) == 848_333_312
+}
+
+test "arrangements" {
+  three = arrangements(nat(10).pow(100), nat(3))
+  expect three.remainder(1_000_003) == 712_147
+  expect three.times_divisible_by(10) == nat(100)
+  expect three.last_nonzero_digits(6) == 2
+
+  zero = arrangements(nat(3), nat(4))
+  expect zero.remainder(10) == 0
+  expect zero.times_divisible_by(10) is none and zero.last_nonzero_digits(6) is none
+  expect product(zero, ratio_of([2], [3])).remainder(3) == 0
+  expect quotient(factorial(nat(5)), zero) fails DivisionByZero {}
+  expect quotient(zero, zero) fails DivisionByZero {}
+}
+
 fn chebyshev(n: Nat) -> Ratio {
   ratio([n.mul(nat(30)), n], [n.mul(nat(15)), n.mul(nat(10)), n.mul(nat(6))])
 }
@@ -36,6 +62,16 @@ test "ratios of giant factorials" {
   expect chebyshev(n).last_nonzero_digits(6) == 124_032
   expect ratio([n], [minus(n, 1)]).times_divisible_by(7) == nat(300)
   expect ratio([minus(n, 1)], [n]).times_divisible_by(7) fails SharedPrime { prime: 7 }
+}
+
+test "the chance of two hearts in five cards" {
+  hands = product(binomial(nat(13), nat(2)), binomial(nat(39), nat(3)))
+  chance = quotient(hands, binomial(nat(52), nat(5)))
+  expect chance.remainder(998_244_353) == 382_190_973
+  expect chance.remainder(81) == 47
+  expect chance.remainder(247) == 0
+  expect chance.remainder(1000) fails SharedPrime { prime: 2 }
+  expect chance.remainder(221) fails SharedPrime { prime: 17 }
 }
 
 test "a third" {

@@ -1,0 +1,102 @@
+import big { Nat }
+import random
+import ../binomod { DivisionByZero, Ratio, SharedPrime }
+import ../binomod { arrangements, binomial, catalan, factorial, multinomial, product, quotient }
+import ./exact { Exact }
+import ./plain { int, nat }
+import ./questions { FormableRatio, ratio_of }
+import ./samples { Formable, any_parts }
+
+fn expect_answers(asked: Ratio, full: Exact) {
+  for base in [7, 10, 12, 71 * 73] {
+    expect questions.remainder(asked, base.pow(2)) == full.remainder(base.pow(2))
+    expect questions.count(asked, base) == full.count(base)
+    expect questions.digits(asked, 2, base) == full.digits(2, base)
+  }
+}
+
+test "arrangements and Catalan numbers are those of their recurrences" {
+  var trees = nat(1)
+  for n in 0..24 {
+    expect_answers(catalan(nat(n)), Exact(trees, nat(1)))
+    trees = plain.divide(trees.mul(nat(4 * n + 2)), n + 2).quotient
+
+    var lines = nat(1)
+    for k in 0..=n {
+      expect_answers(arrangements(nat(n), nat(k)), Exact(lines, nat(1)))
+      lines = lines.mul(nat(n - k))
+    }
+
+    expect arrangements(nat(n), nat(n + 1)).times_divisible_by(2) is none
+  }
+}
+
+type Step = times(FormableRatio) | over(FormableRatio) | under(FormableRatio) | dealt(Formable)
+
+test "products and quotients have the answers of the exact fraction" (steps: List<Step>) {
+  var asked = factorial(nat(0)), above = nat(1), below = nat(1)
+  for step in steps.first_items(4) {
+    (asked, above, below) = match step {
+      :times(other) => (
+        product(asked, other.ratio()),
+        above.mul(other.exact().numerator),
+        below.mul(other.exact().denominator),
+      )
+      :over(other) => (
+        quotient(asked, other.ratio()),
+        above.mul(other.exact().denominator),
+        below.mul(other.exact().numerator),
+      )
+      :under(other) => (
+        quotient(other.ratio(), asked),
+        below.mul(other.exact().numerator),
+        above.mul(other.exact().denominator),
+      )
+      :dealt(other) => (product(other.coefficient(), asked), above.mul(other.full()), below)
+    }
+  }
+
+  expect_answers(asked, Exact(above, below))
+}
+
+test "a coefficient is the same as the ratio of its factorials" (seed: u64) {
+  var rng = random.new(seed)
+  parts = any_parts(edit rng, 3, 1 + rng.below(800))
+  var total = Nat.zero()
+  for part in parts { total = total.add(part) }
+
+  // Unless everything cancels, this needs a table.
+  one = quotient(multinomial(parts), binomod.ratio([total], parts))
+  expect one.remainder(1_000_000_007, max_table_bytes: 0) == 1
+}
+
+test "zero stays zero, and nothing can be divided by it" {
+  (zero, third) = (binomial(nat(3), nat(4)), ratio_of([2], [3]))
+  for asked in [product(zero, third), product(third, zero), quotient(zero, third)] {
+    expect asked.remainder(6, max_table_bytes: 0) == 0
+    expect asked.times_divisible_by(6) is none and asked.last_nonzero_digits(2, base: 6) is none
+    expect quotient(third, asked) fails DivisionByZero {}
+  }
+
+  expect quotient(multinomial([]), zero) fails DivisionByZero {}
+  expect "{DivisionByZero {}}" == "the divisor is zero"
+}
+
+test "squaring again and again doesn't double the work" {
+  // This comes to (2 / 3)^(2^200).
+  var power = ratio_of([2, 2], [3])
+  for _ in 0..200 { power = product(power, power) }
+  exponent = nat(1).shl(200)
+  expect power.times_divisible_by(2) == exponent
+  expect power.remainder(6) fails SharedPrime { prime: 3 }
+
+  // Modulo 1009, 2 / 3 is 337.
+  expect power.remainder(1009)
+    == big.pow_mod(nat(337), exponent, nat(1009)).map(found => int(found))
+}
+
+test "a running product cancels as it goes" {
+  var running = factorial(nat(0))
+  for n in 1..=2000 { running = product(binomial(nat(n), nat(1)), running) }
+  expect quotient(running, factorial(nat(2000))).remainder(1009, max_table_bytes: 0) == 1
+}
