@@ -40,6 +40,8 @@ fn main() {
   free_of_2 = samples(() => carry_free_binomial(edit rng, 2))
   free_of_3 = samples(() => carry_free_binomial(edit rng, 3))
   free_of_large = samples(() => carry_free_binomial(edit rng, 1_000_003))
+  factorials = timing.inputs(List.filled_by(64, _ => binomod.factorial(random_argument(edit rng))))
+  catalans = timing.inputs(List.filled_by(64, _ => binomod.catalan(random_argument(edit rng))))
   semiprime = timing.inputs([3_037_000_453 * 3_037_000_493])
 
   var million = Modulus(1_000_000), twos = Modulus(1 << 16), threes = Modulus(3.pow(10))
@@ -53,6 +55,9 @@ fn main() {
     bench.time("the same, building its table", free_of_large, c => c.remainder(1_000_003))
     bench.time("trailing zeros", typical, c => c.times_divisible_by(10))
     bench.time("last 6 nonzero digits", typical, c => ending.digits_of(c))
+    bench.time("a factorial's trailing zeros", factorials, r => r.times_divisible_by(10))
+    bench.time("a factorial's last 6 digits", factorials, r => ending.digits_of_ratio(r))
+    bench.time("a Catalan number's last 6 digits", catalans, r => ending.digits_of_ratio(r))
     bench.time("factoring a 63-bit semiprime", semiprime, number => Modulus(number).table_bytes())
   })
 

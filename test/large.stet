@@ -51,7 +51,31 @@ fn check_large_prime(prime: Int, long: Int, short: Int) {
   }
 }
 
+fn check_ratios() {
+  n = power(7, 12_000)
+  zeros = binomod.factorial(n).times_divisible_by(10) else panic("a factorial isn't zero")
+  check("the length of a count", zeros.decimal().size, 10_141)
+  check("the end of that count", zeros.decimal().last_bytes(18).to_int(), 616_573_133_841_792_718)
+  check("a factorial, for 10,000 digits", binomod.factorial(n).last_nonzero_digits(9), 403_606_016)
+  check("a Catalan number, for those", binomod.catalan(n).last_nonzero_digits(9), 624_782_848)
+
+  numbers = List.filled_by(100_000, at => Nat.from_u64(u64(at + 1)))
+  check("100,000 factorials", binomod.ratio(numbers, []).remainder(1_000_000_007), 649_112_004)
+
+  var running = binomod.ratio([], [])
+  for number in numbers {
+    running = binomod.product(binomod.factorial(number), running)
+  }
+
+  check("the same, one at a time", running.remainder(1_000_000_007), 649_112_004)
+
+  wilson = binomod.factorial(Nat.from_u64(1_000_000_006))
+  check("Wilson's theorem", wilson.remainder(1_000_000_007, 250_000_004), 1_000_000_006)
+}
+
 fn main() {
+  check_ratios()
+
   long = multinomial([power(7, 12_000), power(3, 20_000)])
   check("zeros, for 10,000 digits", long.times_divisible_by(10), 6820)
   check("ending, for 10,000 digits", long.last_nonzero_digits(10), 6_841_865_216)
@@ -80,9 +104,6 @@ fn main() {
 
   pairs = binomial(power(10, 18), Nat.from_u64(2))
   check("with just the allowance that it needs", pairs.remainder(1_000_000_007, 250_000_004), 1176)
-
-  wilson = binomod.factorial(Nat.from_u64(1_000_000_006))
-  check("Wilson's theorem", wilson.remainder(1_000_000_007, 250_000_004), 1_000_000_006)
 
   check_large_prime(1_000_000_007, 226_434_602, 464_484_426)
   check_large_prime(2_147_483_659, 1_423_519_058, 242_693_681)
