@@ -8,13 +8,16 @@ import ./src/carries { Addition }
 import ./src/factorials { Table }
 import ./src/fraction as fractions { Fraction }
 import ./src/legendre
+import ./src/meaning { is_least_shared_prime, product_of_factorials, share_a_prime }
 import ./src/meaning { times_dividing, without_zeros }
 import ./src/modular
 import ./src/parts { Parts }
 import ./src/residues { Residues }
-import ./src/shares { Shares }
+import ./src/shares { Shares, Unbounded }
 import ./src/table_cache
 import ./src/zeros
+
+pub type Rational = meaning.Rational
 
 pub type Positive = modular.Positive
 pub type Base = Int where it >= 2
@@ -143,20 +146,42 @@ pub type Ratio {
   fraction: Fraction?,  // The ratio is zero if this is none.
 }
 
+// The full fraction, for claims.
+pub spec fn Ratio.value(self) -> Rational {
+  if @fraction is some(fraction) { fraction.value() } else { Rational { above: 0, below: 1 } }
+}
+
 // The product of the factorials of the numbers above, divided by that of those below.
-pub fn ratio(above: [Nat], below: [Nat]) -> Ratio { Ratio { fraction: Fraction(above, below) } }
+pub fn ratio(above: [Nat], below: [Nat]) -> Ratio {
+  claim result.value().above == product_of_factorials(above.map(number => number.value()))
+  claim result.value().below == product_of_factorials(below.map(number => number.value()))
+
+  Ratio { fraction: Fraction(above, below) }
+}
 
 // The number of ways to put `n` things in order.
-pub fn factorial(n: Nat) -> Ratio { ratio([n], []) }
+pub fn factorial(n: Nat) -> Ratio {
+  claim result.value().above == meaning.factorial(n.value()) and result.value().below == 1
+
+  ratio([n], [])
+}
 
 // The number of ways to line up `k` things from `n`, which is zero if `k` is more than `n`.
 pub fn arrangements(n: Nat, k: Nat) -> Ratio {
+  claim result.value().above == if k.value() > n.value() { 0 } else { meaning.factorial(n.value()) }
+  claim result.value().below == meaning.factorial(n.value() - k.value())
+
   rest = n.checked_sub(k) else return Ratio { fraction: none }
   ratio([n], [rest])
 }
 
 // The Catalan number (2n)! / (n! (n + 1)!).
-pub fn catalan(n: Nat) -> Ratio { ratio([n.add(n)], [n, n.add(Nat.from_u64(1))]) }
+pub fn catalan(n: Nat) -> Ratio {
+  claim result.value().above == meaning.factorial(2 * n.value())
+  claim result.value().below == meaning.factorial(n.value()) * meaning.factorial(n.value() + 1)
+
+  ratio([n.add(n)], [n, n.add(Nat.from_u64(1))])
+}
 
 // A Coefficient or a Ratio, either of which can be multiplied and divided.
 pub trait Operand { to_ratio(take self) -> Ratio }
@@ -184,6 +209,9 @@ pub fn quotient(take a: any Operand, take b: any Operand) -> Ratio fails Divisio
 }
 
 fn multiply(take a: Ratio, take b: Ratio) -> Ratio {
+  claim result.value().above == a.value().above * b.value().above
+  claim result.value().above == 0 or result.value().below == a.value().below * b.value().below
+
   var longer = take a.fraction else return Ratio { fraction: none }
   var shorter = take b.fraction else return Ratio { fraction: none }
 
@@ -194,6 +222,12 @@ fn multiply(take a: Ratio, take b: Ratio) -> Ratio {
 }
 
 fn divide(take a: Ratio, b: Ratio) -> Ratio fails DivisionByZero {
+  claim fails == (b.value().above == 0)
+  claim if succeeds {
+    result.value().above == a.value().above * b.value().below
+      and (result.value().above == 0 or result.value().below == a.value().below * b.value().above)
+  }
+
   divisor = b.fraction else fail DivisionByZero {}
   var fraction = take a.fraction else return Ratio { fraction: none }
   fraction.divide(divisor)
@@ -214,9 +248,30 @@ pub fn Ratio.remainder(
 // Returns how many times `base` divides the numerator in lowest terms, or none if the ratio is
 // zero. This never needs a table.
 pub fn Ratio.times_divisible_by(self, base: Base) -> Nat? fails SharedPrime {
+  spec denominator = @value().denominator()
+
+  claim if were_factors_prime() { fails == share_a_prime(denominator, base) }
+  claim if were_factors_prime() and fails SharedPrime(shared) {
+    is_least_shared_prime(shared.prime, denominator, base)
+  }
+
+  claim if succeeds { (result is none) == (@value().above == 0) }
+  claim if succeeds and were_factors_prime() and result is some(count) {
+    count.value() == times_dividing(@value().numerator(), base)
+  }
+
+  claim Table.new never called
+
   fraction = try @fraction
   shares = Shares(base, 1)
-  zeros.from_counts(fraction.counts(shares), shares)
+  proof fractions.terms_are_positive(@value())
+  spec numerator = Unbounded { value: @value().numerator() }
+  zeros.from_counts(fraction.counts(shares), shares, proof_only(numerator))
+}
+
+// That's proved of the factors up to 37, and only tested of the rest.
+spec fn were_factors_prime() -> Bool {
+  every Shares.new(_, _) returned shares { shares.are_prime() }
 }
 
 // Returns the ratio modulo base^count, once its numerator's trailing zeros are dropped, or none if

@@ -23,6 +23,23 @@ pub proof fn counts_multinomial(parts: [Int], prime: Int) {
   counts_factorials(parts, prime)
 }
 
+// So the formula can be taken for several digits at a time.
+pub proof fn formula_splits(high: Int, low: Int, prime: Int, digits: Int) {
+  require prime >= 2, digits >= 0, high >= 0, 0 <= low < prime.power(digits)
+  decreases digits
+  claim in_factorial(high * prime.power(digits) + low, prime)
+    == high * in_factorial(prime.power(digits), prime)
+      + in_factorial(high, prime)
+      + in_factorial(low, prime)
+
+  if digits > 0 {
+    lower = prime.power(digits - 1)
+    prove (high * prime.power(digits) + low) / prime == high * lower + low / prime
+    prove in_factorial(prime.power(digits), prime) == lower + in_factorial(lower, prime)
+    formula_splits(high, low / prime, prime, digits - 1)
+  }
+}
+
 pub proof fn one_part_gives_one(parts: [Int]) {
   require parts.size < 2
   claim multinomial(parts) == 1
@@ -47,7 +64,7 @@ proof fn twos_in_factorial(n: Int) {
   if n > 0 { twos_in_factorial(n / 2) }
 }
 
-proof fn counts_factorials(parts: [Int], prime: Int) {
+pub proof fn counts_factorials(parts: [Int], prime: Int) {
   require is_prime(prime), every part in parts { part >= 0 }
   decreases parts.size
   claim times_dividing(product_of_factorials(parts), prime)
@@ -81,7 +98,7 @@ proof fn formula_steps(n: Int, prime: Int) {
   if n % prime == 0 { formula_steps(n / prime, prime) }
 }
 
-proof fn counts_add(a: Int, b: Int, prime: Int) {
+pub proof fn counts_add(a: Int, b: Int, prime: Int) {
   require is_prime(prime), a >= 1, b >= 1
   decreases a + b
   claim times_dividing(a * b, prime) == times_dividing(a, prime) + times_dividing(b, prime)

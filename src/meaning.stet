@@ -1,5 +1,5 @@
-// What the answers mean, in terms of the full coefficient. Only claims use these, so they never
-// run, and their numbers can be of any size.
+// What the answers mean, in terms of the full coefficient or fraction. Only claims use these, so
+// they never run, and their numbers can be of any size.
 
 pub spec fn factorial(n: Int) -> Int {
   decreases n
@@ -58,4 +58,34 @@ pub proof fn zeros_are_dropped(rest: Int, base: Int, zeros: Int) {
   claim without_zeros(base.power(zeros) * rest, base) == rest
 
   if zeros > 0 { zeros_are_dropped(rest, base, zeros - 1) }
+}
+
+// A fraction as it was written, which needn't be in lowest terms.
+pub spec data Rational { above: Int, below: Int }
+
+// These two give it in lowest terms.
+pub spec fn Rational.numerator(self) -> Int { @above / common_divisor(@above, @below, @below) }
+
+pub spec fn Rational.denominator(self) -> Int { @below / common_divisor(@above, @below, @below) }
+
+// This is the greatest number up to `limit` that divides both.
+pub spec fn common_divisor(a: Int, b: Int, limit: Int) -> Int {
+  decreases limit
+  claim result >= 1 and a % result == 0 and b % result == 0
+  claim every larger in result + 1..limit + 1 { a % larger != 0 or b % larger != 0 }
+
+  if limit <= 1 { return 1 }
+  if a % limit == 0 and b % limit == 0 { limit } else { common_divisor(a, b, limit - 1) }
+}
+
+pub spec fn is_shared_prime(prime: Int, a: Int, b: Int) -> Bool {
+  is_prime(prime) and a % prime == 0 and b % prime == 0
+}
+
+pub spec fn share_a_prime(a: Int, b: Int) -> Bool {
+  any prime: Int { is_shared_prime(prime, a, b) }
+}
+
+pub spec fn is_least_shared_prime(prime: Int, a: Int, b: Int) -> Bool {
+  is_shared_prime(prime, a, b) and every lower in 2..prime { not is_shared_prime(lower, a, b) }
 }

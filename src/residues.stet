@@ -210,7 +210,8 @@ pub fn Residues.fraction_remainder(edit self, fraction: Fraction) -> Int {
 // Returns the remainder of a fraction once its numerator's trailing zeros in the base are dropped.
 pub fn Residues.fraction_without_zeros(edit self, fraction: Fraction) -> Int {
   counts = fraction.counts(@shares)
-  @join_fraction(fraction, counts, trailing.from_counts(counts, @shares))
+  spec numerator = Unbounded { value: fraction.value().numerator() }
+  @join_fraction(fraction, counts, trailing.from_counts(counts, @shares, proof_only(numerator)))
 }
 
 // A fraction's counts can be too long for a finding, so its findings are about what's left once the

@@ -5,7 +5,8 @@ part proofs/shares
 
 import big { Nat }
 import ./congruence { divides, is_congruent }
-import ./meaning { without_zeros }
+import ./legendre
+import ./meaning { is_prime, times_dividing, without_zeros }
 import ./modular { Positive, Ring }
 import ./primes { Exponent, PrimePower }
 
@@ -37,6 +38,18 @@ spec fn Share.is_part_of(self, base: Int, count: Int) -> Bool {
     and is_congruent(@others_inverse * others, 1, @ring.modulus)
     and is_congruent(@weight, 1, @ring.modulus)
     and divides(others.power(count), @weight)
+}
+
+// That's proved of the factors up to 37, and only tested of the rest.
+pub spec fn Shares.are_prime(self) -> Bool {
+  every share in @all { is_prime(share.in_base.prime) }
+}
+
+// Each share's prime divides the number this many times.
+pub spec fn Shares.are_counts_of(self, counts: [Nat], number: Int) -> Bool {
+  counts.size == @all.size and every at, share in @all {
+    counts[at].value() == times_dividing(number, share.in_base.prime)
+  }
 }
 
 // What has been found out about a number, for one prime. The prime divides it `times` times, and

@@ -8,7 +8,7 @@ import ./meaning { is_prime, times_dividing }
 import ./modular { Positive }
 import ./parts { Parts }
 import ./primes { PrimePower }
-import ./shares { Shares }
+import ./shares { Shares, Unbounded }
 
 pub fn count(parts: Parts, base: Positive) -> Size {
   require base >= 2
@@ -42,16 +42,70 @@ pub fn count(parts: Parts, base: Positive) -> Size {
 }
 
 // Returns how many zeros a number ends with, given how often each prime of the base divides it.
-pub fn from_counts(counts: [Nat], shares: Shares) -> Nat {
+// The number itself is only there for the claim.
+pub fn from_counts(counts: [Nat], shares: Shares, number: ProofOnly<Unbounded>) -> Nat {
+  claim if number.value >= 1 and shares.are_counts_of(counts, number.value) {
+    result.value() == times_dividing(number.value, shares.base)
+  }
+
   var zeros: Nat? = none
+  spec var scarcest = 0
   for at, share in shares.all {
+    invariant (zeros is none) == (at == 0) and at <= counts.size
+    invariant if zeros is some(fewest) {
+      0 <= scarcest < at
+        and counts[scarcest].value() < (fewest.value() + 1) * shares.all[scarcest].in_base.exponent
+        and every done in 0..at {
+          fewest.value() * shares.all[done].in_base.exponent <= counts[done].value()
+        }
+    }
+
     exponent = Nat.from_u64(u64(share.in_base.exponent))
     own = (counts[at].div_rem(exponent) else panic("an exponent isn't zero")).quotient
     if zeros is some(fewest) and fewest.compare(own) <= 0 { continue }
     zeros = own
+    spec scarcest = at
   }
 
-  zeros else panic("a base has a prime factor")
+  found = zeros else panic("a base has a prime factor")
+  proof if number.value >= 1 and shares.are_counts_of(counts, number.value) {
+    scarcest_sets_zeros(shares, number.value, found.value(), scarcest)
+  }
+
+  found
+}
+
+proof fn scarcest_sets_zeros(shares: Shares, number: Int, zeros: Int, scarcest: Int) {
+  require number >= 1, zeros >= 0, 0 <= scarcest < shares.all.size
+  require every share in shares.all {
+    zeros * share.in_base.exponent <= times_dividing(number, share.in_base.prime)
+  }
+
+  spec power = shares.all[scarcest].in_base
+
+  require times_dividing(number, power.prime) < (zeros + 1) * power.exponent
+
+  claim times_dividing(number, shares.base) == zeros
+
+  shares.prime_divides_base(scarcest)
+  prove every share in shares.all { divides(Int(share.in_base.value).power(zeros), number) } by {
+    count_means_divides(number, share.in_base.prime, share.in_base.exponent * zeros)
+    power_of_power(share.in_base.prime, share.in_base.exponent, zeros)
+  }
+
+  shares.base_divides(zeros, number)
+  count_means_divides(number, shares.base, zeros)
+  count_means_divides(number, shares.base, zeros + 1)
+  count_means_divides(number, power.prime, power.exponent * (zeros + 1))
+  power_of_power(power.prime, power.exponent, zeros + 1)
+  congruence.powers_divide(power.value, shares.base, zeros + 1)
+  if divides(Int(shares.base).power(zeros + 1), number) {
+    congruence.divides_chains(
+      Int(power.value).power(zeros + 1),
+      Int(shares.base).power(zeros + 1),
+      number,
+    )
+  }
 }
 
 // Each count of carries so far was for a prime, and was exact unless it was enough. That's proved

@@ -345,3 +345,60 @@ pub proof fn Shares.zero_shares_give_zero(self, findings: [Finding], number: Int
     product_divides(self, @count, number, @all.size)
   }
 }
+
+pub proof fn Shares.prime_divides_base(self, at: Int) {
+  require 0 <= at < @all.size
+  claim divides(@all[at].in_base.value, @base) and divides(@all[at].in_base.prime, @base)
+
+  power = @all[at].in_base
+  divides_product(@factors(), at)
+  congruence.lower_power_divides(power.prime, 1, power.exponent)
+  congruence.divides_chains(power.prime, power.value, @base)
+}
+
+pub proof fn Shares.has_every_prime(self) {
+  require @are_prime()
+  claim every prime: Int {
+    if is_prime(prime) and @base % prime == 0 {
+      any share in @all { share.in_base.prime == prime }
+    }
+  } by {
+    if is_prime(prime) and every share in @all { share.in_base.prime != prime } {
+      product_lacks_prime(@factors(), prime)
+    }
+  }
+}
+
+proof fn product_lacks_prime(powers: [PrimePower], prime: Int) {
+  require is_prime(prime), every power in powers { is_prime(power.prime) and power.prime != prime }
+  decreases powers.size
+  claim times_dividing(primes.product(powers), prime) == 0
+
+  if powers.last() is some(last) {
+    before = powers[..powers.size - 1]
+    product_lacks_prime(before, prime)
+    power_lacks_prime(last.prime, last.exponent, prime)
+    legendre.counts_add(primes.product(before), last.value, prime)
+  }
+}
+
+proof fn power_lacks_prime(other: Int, exponent: Int, prime: Int) {
+  require is_prime(prime), is_prime(other), other != prime, exponent >= 0
+  decreases exponent
+  claim times_dividing(other.power(exponent), prime) == 0
+
+  if exponent > 0 {
+    power_lacks_prime(other, exponent - 1, prime)
+    legendre.counts_add(other, other.power(exponent - 1), prime)
+  }
+}
+
+pub proof fn Shares.base_divides(self, exponent: Int, number: Int) {
+  require exponent >= 0
+  require every share in @all { divides(Int(share.in_base.value).power(exponent), number) }
+  claim divides(Int(@base).power(exponent), number)
+
+  prove @factors()[..@all.size] == @factors()
+
+  product_divides(self, exponent, number, @all.size)
+}
