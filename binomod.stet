@@ -9,12 +9,13 @@ import ./src/factorials { Table }
 import ./src/fraction as fractions { Fraction }
 import ./src/legendre
 import ./src/meaning { is_least_shared_prime, product_of_factorials, share_a_prime }
-import ./src/meaning { times_dividing, without_zeros }
+import ./src/meaning { is_remainder, times_dividing, without_zeros }
 import ./src/modular
 import ./src/parts { Parts }
 import ./src/residues { Residues }
 import ./src/shares { Shares, Unbounded }
 import ./src/table_cache
+import ./src/unit
 import ./src/zeros
 
 pub type Rational = meaning.Rational
@@ -241,6 +242,18 @@ pub fn Ratio.remainder(
   modulus: Positive,
   max_table_bytes: Size = default_max_table_bytes,
 ) -> Int fails SharedPrime | TablesTooLarge {
+  claim before Modulus.remainder_of_ratio(kept, asked) {
+    identical(asked, self)
+      and kept.residues.shares.base == modulus
+      and kept.residues.tables.max_bytes == max_table_bytes
+  }
+
+  claim if succeeds {
+    Modulus.remainder_of_ratio returned result
+  } else {
+    Modulus.remainder_of_ratio failed _
+  }
+
   var once = Modulus(modulus, max_table_bytes)
   once.remainder_of_ratio(self)
 }
@@ -282,6 +295,19 @@ pub fn Ratio.last_nonzero_digits(
   base: Base = 10,
   max_table_bytes: Size = default_max_table_bytes,
 ) -> Int? fails TooManyDigits | SharedPrime | TablesTooLarge {
+  claim before Ending.digits_of_ratio(kept, asked) {
+    identical(asked, self)
+      and kept.residues.shares.base == base
+      and kept.residues.shares.count == count
+      and kept.residues.tables.max_bytes == max_table_bytes
+  }
+
+  claim if succeeds {
+    Ending.digits_of_ratio returned result
+  } else {
+    Ending.new failed _ or Ending.digits_of_ratio failed _
+  }
+
   var once = Ending(count, base, max_table_bytes)
   once.digits_of_ratio(self)
 }
@@ -319,8 +345,32 @@ pub fn Modulus.remainder_of(edit self, coefficient: Coefficient) -> Int fails Ta
 // The same, for a ratio, as in `Ratio.remainder`.
 pub fn Modulus.remainder_of_ratio(edit self, asked: Ratio) -> Int
     fails SharedPrime | TablesTooLarge {
+  spec shares = old @residues.shares
+  spec numerator = asked.value().numerator()
+  spec denominator = asked.value().denominator()
+
+  claim @residues.has_settings_of(old @residues)
+  claim if shares.are_prime() {
+    (fails SharedPrime(_)) == share_a_prime(denominator, shares.base)
+  }
+
+  claim if shares.are_prime() and fails SharedPrime(shared) {
+    is_least_shared_prime(shared.prime, denominator, shares.base)
+  }
+
+  claim fails SharedPrime(_) or fails == (numerator != 0 and @residues.is_over_allowance())
+  claim if fails { identical(@residues.tables, old @residues.tables) }
+  claim every Table.new(shape) returned _ { succeeds and @residues.had_use_for(shape, 0) }
+
+  // Finding some other fraction's units would meet the last claim, by making its premise false.
+  claim before unit.of_fraction(found, _, _, _, _) { identical(found.value(), asked.value()) }
+  claim if succeeds and shares.are_prime() and unit.were_units_right(asked.value()) {
+    is_remainder(result, numerator, denominator, shares.base)
+  }
+
   fraction = asked.fraction else return 0
-  @residues.fraction_remainder(fraction)
+  proof fractions.terms_are_positive(asked.value())
+  @residues.fraction_remainder(fraction, drops_zeros: false)
 }
 
 // Returns how many bytes its tables hold now, which is never more than the allowance.
@@ -377,7 +427,41 @@ pub fn Ending.digits_of(edit self, coefficient: Coefficient) -> Int? fails Table
 
 // The same, for a ratio, as in `Ratio.last_nonzero_digits`.
 pub fn Ending.digits_of_ratio(edit self, asked: Ratio) -> Int? fails SharedPrime | TablesTooLarge {
-  @residues.fraction_without_zeros(try asked.fraction)
+  spec shares = old @residues.shares
+  spec numerator = asked.value().numerator()
+  spec denominator = asked.value().denominator()
+
+  claim @residues.has_settings_of(old @residues)
+  claim if shares.are_prime() {
+    (fails SharedPrime(_)) == share_a_prime(denominator, shares.base)
+  }
+
+  claim if shares.are_prime() and fails SharedPrime(shared) {
+    is_least_shared_prime(shared.prime, denominator, shares.base)
+  }
+
+  claim fails SharedPrime(_) or fails == (numerator != 0 and @residues.is_over_allowance())
+  claim if fails { identical(@residues.tables, old @residues.tables) }
+  claim every Table.new(shape) returned _ { succeeds and @residues.had_use_for(shape, 0) }
+
+  // Finding some other fraction's units would meet the last claim, by making its premise false.
+  claim before unit.of_fraction(found, _, _, _, _) { identical(found.value(), asked.value()) }
+  claim if succeeds { (result is none) == (numerator == 0) }
+  claim if succeeds
+      and result is some(digits)
+      and shares.are_prime()
+      and unit.were_units_right(asked.value()) {
+    is_remainder(
+      digits,
+      without_zeros(numerator, shares.base),
+      denominator,
+      Int(shares.base).power(shares.count),
+    )
+  }
+
+  fraction = try asked.fraction
+  proof fractions.terms_are_positive(asked.value())
+  @residues.fraction_remainder(fraction, drops_zeros: true)
 }
 
 // Returns how many bytes its tables hold now, which is never more than the allowance.

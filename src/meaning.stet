@@ -60,6 +60,14 @@ pub proof fn zeros_are_dropped(rest: Int, base: Int, zeros: Int) {
   if zeros > 0 { zeros_are_dropped(rest, base, zeros - 1) }
 }
 
+pub proof fn zeros_and_rest(number: Int, base: Int) {
+  require number >= 1, base >= 2
+  decreases number
+  claim number == base.power(times_dividing(number, base)) * without_zeros(number, base)
+
+  if number % base == 0 { zeros_and_rest(number / base, base) }
+}
+
 // A fraction as it was written, which needn't be in lowest terms.
 pub spec data Rational { above: Int, below: Int }
 
@@ -88,4 +96,9 @@ pub spec fn share_a_prime(a: Int, b: Int) -> Bool {
 
 pub spec fn is_least_shared_prime(prime: Int, a: Int, b: Int) -> Bool {
   is_shared_prime(prime, a, b) and every lower in 2..prime { not is_shared_prime(lower, a, b) }
+}
+
+// This is what a remainder means for a fraction in lowest terms.
+pub spec fn is_remainder(found: Int, numerator: Int, denominator: Int, modulus: Int) -> Bool {
+  0 <= found < modulus and (found * denominator - numerator) % modulus == 0
 }

@@ -83,11 +83,20 @@ pub fn Ring.pow(self, base: u64, exponent: Int) -> u64 {
 // The same, for an exponent of any length.
 pub fn Ring.long_pow(self, base: u64, exponent: Nat) -> u64 {
   require base < @modulus
+  claim result == Int(base).power(exponent.value()) % @modulus
 
   if exponent.to_u64() is some(short) and short <= Int.max_value() { return @pow(base, Int(short)) }
   power = big.pow_mod(Nat.from_u64(base), exponent, Nat.from_u64(@modulus))
     else panic("the modulus isn't zero, and the exponent fits in memory")
+  proof powers_agree(base, exponent.value())
   power.to_u64() else panic("a residue is below the modulus")
+}
+
+proof fn powers_agree(base: Int, exponent: Int) {
+  decreases exponent
+  claim big.power(base, exponent) == base.power(exponent)
+
+  if exponent > 0 { powers_agree(base, exponent - 1) }
 }
 
 proof fn squaring_step(power: Int, square: Int, rest: Int, modulus: Int) {

@@ -4,12 +4,13 @@
 import big { Nat }
 import ./carries { Addition, is_proved_case }
 import ./factorials { Shape, Table }
-import ./fraction as fractions { Fraction }
+import ./fraction as fractions { Fraction, SharedPrime }
+import ./meaning { Rational, is_least_shared_prime, is_remainder, share_a_prime }
 import ./meaning { times_dividing, without_zeros }
 import ./modular { Positive }
 import ./parts { Parts }
 import ./shares { Finding, Share, Shares, Unbounded, least_count_is_zeros }
-import ./table_cache { TableCache, planned_bytes }
+import ./table_cache { TableCache, TablesTooLarge, planned_bytes }
 import ./unit
 import ./zeros as trailing
 
@@ -202,22 +203,75 @@ fn Residues.find_units(edit self, parts: Parts, zeros: Size) {
   }
 }
 
-// Returns the remainder of a fraction.
-pub fn Residues.fraction_remainder(edit self, fraction: Fraction) -> Int {
-  @join_fraction(fraction, fraction.counts(@shares), Nat.zero())
-}
+// Returns the remainder of a fraction, after dropping its numerator's trailing zeros if it's asked
+// to.
+pub fn Residues.fraction_remainder(edit self, fraction: Fraction, drops_zeros: Bool) -> Int
+    fails SharedPrime | TablesTooLarge {
+  spec base = Int(old @shares.base)
+  spec numerator = fraction.value().numerator()
+  spec denominator = fraction.value().denominator()
+  spec dropped = if drops_zeros { times_dividing(numerator, base) } else { 0 }
+  spec kept = if drops_zeros { without_zeros(numerator, base) } else { numerator }
 
-// Returns the remainder of a fraction once its numerator's trailing zeros in the base are dropped.
-pub fn Residues.fraction_without_zeros(edit self, fraction: Fraction) -> Int {
+  proved require not drops_zeros or @shares.base >= 2
+  claim @has_settings_of(old self)
+  claim if @shares.are_prime() { (fails SharedPrime(_)) == share_a_prime(denominator, base) }
+  claim if @shares.are_prime() and fails SharedPrime(shared) {
+    is_least_shared_prime(shared.prime, denominator, base)
+  }
+
+  claim fails SharedPrime(_) or (fails == @is_over_allowance() and @has_planned(0, @shapes.size))
+  claim if fails { identical(@tables, old @tables) and Table.new never called }
+  claim every Table.new(shape) returned _ { @had_use_for(shape, 0) }
+  claim fails SharedPrime(_) or not @shares.are_prime() or @has_counts_left(numerator, dropped)
+  claim if succeeds and @shares.are_prime() and unit.were_units_right(fraction.value()) {
+    is_remainder(result, kept, denominator, @shares.ring.modulus)
+  }
+
   counts = fraction.counts(@shares)
-  spec numerator = Unbounded { value: fraction.value().numerator() }
-  @join_fraction(fraction, counts, trailing.from_counts(counts, @shares, proof_only(numerator)))
+  zeros = if drops_zeros {
+    trailing.from_counts(counts, @shares, proof_only(Unbounded { value: numerator }))
+  } else {
+    Nat.zero()
+  }
+
+  proof fractions.terms_are_positive(fraction.value())
+  proof if drops_zeros { meaning.zeros_and_rest(numerator, base) }
+  @plan_fraction(fraction, counts, zeros)
+  @tables.prepare(@shapes)
+
+  spec left = Rational { above: kept, below: denominator }
+  @find_fraction_units(fraction, counts, zeros, proof_only(left))
+  @shares.join_fraction(@findings, proof_only(left))
 }
 
-// A fraction's counts can be too long for a finding, so its findings are about what's left once the
-// zeros are dropped.
-fn Residues.join_fraction(edit self, fraction: Fraction, counts: [Nat], zeros: Nat) -> Int {
+// A fraction's counts can be too long for a finding. So each finding has the count that's left once
+// the zeros are dropped, or else the share's exponent, which is enough to show a zero.
+pub spec fn Residues.has_counts_left(self, numerator: Int, zeros: Int) -> Bool {
+  every at, share in @shares.all {
+    @findings[at].times == min(
+      times_dividing(numerator, share.in_base.prime) - zeros * share.in_base.exponent,
+      share.exponent,
+    )
+  }
+}
+
+fn Residues.plan_fraction(edit self, fraction: Fraction, counts: [Nat], zeros: Nat) {
+  claim identical(@shares, old @shares) and identical(@tables, old @tables)
+  claim @has_planned(0, @shapes.size)
+  claim if @shares.are_counts_of(counts, fraction.value().numerator()) {
+    @has_counts_left(fraction.value().numerator(), zeros.value())
+  }
+
   for at, share in @shares.all {
+    invariant @has_planned(0, at) and at <= counts.size
+    invariant every done in 0..at {
+      @findings[done].times == min(
+        counts[done].value() - zeros.value() * @shares.all[done].in_base.exponent,
+        @shares.all[done].exponent,
+      )
+    }
+
     times = share.long_times_left(counts[at], zeros)
     digits = share.exponent - times
     @findings[at] = Finding { times, digits }
@@ -227,15 +281,44 @@ fn Residues.join_fraction(edit self, fraction: Fraction, counts: [Nat], zeros: N
       none
     }
   }
+}
 
-  @tables.prepare(@shapes)
-  for at, share in @shares.all {
-    digits = @findings[at].digits
-    if digits == 0 { continue }
-    power = share.powers[digits - 1]
-    found = unit.of_fraction(fraction, counts[at], power, @shapes[at], edit @tables)
-    @findings[at].unit = share.unit_left(found, zeros)
+// `left` is the fraction once the zeros are dropped, and is only there for the claims.
+fn Residues.find_fraction_units(
+  edit self,
+  fraction: Fraction,
+  counts: [Nat],
+  zeros: Nat,
+  left: ProofOnly<Rational>,
+) {
+  spec numerator = fraction.value().numerator()
+  spec is_counted = numerator >= 1
+    and (old self).has_counts_left(numerator, zeros.value())
+    and numerator == Int(old @shares.base).power(zeros.value()) * left.above
+    and left.below == fraction.value().denominator()
+
+  claim @has_settings_of(old self) and identical(@shapes, old @shapes) and Table.new never called
+  claim every at, finding in @findings { finding.times == (old @findings)[at].times }
+  claim if is_counted and unit.were_units_right(fraction.value()) {
+    every at, share in @shares.all { share.agrees_with(@findings[at], left) }
   }
 
-  @shares.join(@findings, 0, proof_only(Unbounded { value: 0 }))
+  for at, share in @shares.all {
+    invariant every each, finding in @findings { finding.times == (old @findings)[each].times }
+    invariant if is_counted and unit.were_units_right(fraction.value()) {
+      every done in 0..at { @shares.all[done].agrees_with(@findings[done], left) }
+    }
+
+    digits = share.exponent - @findings[at].times
+    var found: u64 = 1
+    if digits > 0 {
+      power = share.powers[digits - 1]
+      found = unit.of_fraction(fraction, counts[at], power, @shapes[at], edit @tables)
+      @findings[at].unit = share.unit_left(found, zeros)
+    }
+
+    proof if is_counted and unit.were_units_right(fraction.value()) {
+      @shares.zeros_leave_finding(at, @findings[at], found, numerator, zeros.value(), left)
+    }
+  }
 }

@@ -6,7 +6,7 @@ part proofs/shares
 import big { Nat }
 import ./congruence { divides, is_congruent }
 import ./legendre
-import ./meaning { is_prime, times_dividing, without_zeros }
+import ./meaning { Rational, is_prime, times_dividing, without_zeros }
 import ./modular { Positive, Ring }
 import ./primes { Exponent, PrimePower }
 
@@ -104,6 +104,8 @@ pub inline fn Share.times_left(self, times: Size, zeros: Size) -> Int {
 
 // The same, for counts of any length. From its exponent up, the share is zero, so this stops there.
 pub fn Share.long_times_left(self, times: Nat, zeros: Nat) -> Size {
+  claim 0 <= result == min(times.value() - zeros.value() * @in_base.exponent, @exponent)
+
   left = times.checked_sub(zeros.mul(Nat.from_u64(u64(@in_base.exponent))))
     else panic("the number has that many zeros")
   if left.to_u64() is some(short) and short < @exponent { Int(short) } else { @exponent }
@@ -111,7 +113,13 @@ pub fn Share.long_times_left(self, times: Nat, zeros: Nat) -> Size {
 
 // Dropping a zero also divides a unit by the base's other primes.
 pub fn Share.unit_left(self, unit: u64, zeros: Nat) -> u64 {
+  claim result == @unit_without(unit, zeros.value())
+
   @ring.mul(unit, @ring.long_pow(@others_inverse, zeros))
+}
+
+pub spec fn Share.unit_without(self, unit: Int, zeros: Int) -> Int {
+  unit * (Int(@others_inverse).power(zeros) % @ring.modulus) % @ring.modulus
 }
 
 // Each time that the prime still divides it, one less digit of the unit is needed.
@@ -144,17 +152,46 @@ pub inline fn Shares.join(
       and result == number.value / Int(@base).power(zeros) % @ring.modulus
   }
 
+  sum = @add_terms(findings, zeros)
+  proof if @are_true_of(findings, number.value) {
+    sum_is_remainder(self, findings, zeros, number.value)
+    if @has_no_more_zeros(findings, zeros) { zeros_are_all(self, findings, zeros, number.value) }
+  }
+
+  sum
+}
+
+// Returns the remainder of a fraction, which is only there for the claim.
+pub fn Shares.join_fraction(self, findings: [Finding], value: ProofOnly<Rational>) -> Int {
+  proved require findings.size == @all.size
+  claim 0 <= result < @ring.modulus
+  claim if every at, share in @all { share.agrees_with(findings[at], value) } {
+    is_congruent(result * value.below, value.above, @ring.modulus)
+  }
+
+  proof if every at, share in @all { share.agrees_with(findings[at], value) } {
+    sum_is_fraction(self, findings, value)
+  }
+
+  @add_terms(findings, 0)
+}
+
+// In this share, the finding comes to the same as the fraction.
+pub spec fn Share.agrees_with(self, finding: Finding, value: Rational) -> Bool {
+  found = Int(@in_base.prime).power(finding.times) * finding.unit
+  is_congruent(found * value.below, value.above, @ring.modulus)
+}
+
+inline fn Shares.add_terms(self, findings: [Finding], zeros: Size) -> Int {
+  proved require findings.size == @all.size
+  claim result == @weighted_sum(findings, zeros, @all.size) % @ring.modulus
+
   var sum: u64 = 0
   for at, share in @all {
     invariant sum == @weighted_sum(findings, zeros, at) % @ring.modulus
 
     term = share.term(@ring, findings[at], zeros)
     sum = @ring.add(sum, term)
-  }
-
-  proof if @are_true_of(findings, number.value) {
-    sum_is_remainder(self, findings, zeros, number.value)
-    if @has_no_more_zeros(findings, zeros) { zeros_are_all(self, findings, zeros, number.value) }
   }
 
   Int(sum)

@@ -12,8 +12,10 @@
 
 import big { Nat }
 import ./carries { Addition, Columns, Small }
-import ./factorials { Shape }
+import ./congruence { is_congruent }
+import ./factorials { Shape, Table }
 import ./fraction as fractions { Fraction }
+import ./meaning { Rational, without_zeros }
 import ./modular { Ring }
 import ./parts { Parts }
 import ./primes { Prime, PrimePower }
@@ -87,6 +89,17 @@ pub inline fn find(
 
 // Returns the table that `of_fraction` will need, or none if it needs none.
 pub fn table_for_fraction(fraction: Fraction, power: PrimePower) -> Shape? {
+  claim (result is none) == (power.prime == 2 or fraction.exponents.is_empty())
+
+  // It's for this power, and as large as the largest argument calls for, but no larger.
+  claim if result is some(shape) {
+    shape.power == power
+      and (every number, _ in fraction.exponents {
+        shape.size >= min(number.value() + 1, power.value)
+      })
+      and (any number, _ in fraction.exponents { shape.size <= number.value() + 1 })
+  }
+
   if power.prime == 2 or fraction.exponents.is_empty() { return none }
   var largest: u64 = 0
   for number, _ in fraction.exponents {
@@ -106,6 +119,8 @@ pub fn of_fraction(
   needed: Shape?,
   edit tables: TableCache,
 ) -> u64 {
+  claim tables.max_bytes == (old tables).max_bytes and Table.new never called
+
   ring = Ring(power.value)
   var above: u64 = 1, below: u64 = 1
   for number, exponent in fraction.exponents {
@@ -123,6 +138,17 @@ pub fn of_fraction(
 
   ratio = ring.mul(above, ring.inverse(below))
   if power.prime != 2 and count.is_odd() { ring.modulus - ratio } else { ratio }
+}
+
+// Each unit that has been found so far is that of this fraction. That's only tested.
+pub spec fn were_units_right(value: Rational) -> Bool {
+  every of_fraction(_, _, power, _, _) returned found {
+    is_congruent(
+      found * value.denominator(),
+      without_zeros(value.numerator(), power.prime),
+      power.value,
+    )
+  }
 }
 
 // Returns the product of G at a number's windows. Only its remainder by the shape's power is right.

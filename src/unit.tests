@@ -1,5 +1,6 @@
 import random
 import ../tests/plain { Factorials, nat }
+import ../tests/questions { FormableRatio }
 import ../tests/samples { any_parts, parts_of }
 
 fn unit_of(numbers: [Nat], power: PrimePower, edit tables: TableCache) -> Int {
@@ -52,4 +53,20 @@ test "the unit of long parts matches the slow version, from a table of any highe
   // That table answered every time, though it may have been lengthened.
   kept = tables.get(held) else panic("it was prepared")
   expect tables.bytes() == kept.bytes()
+}
+
+// This tests `were_units_right`, which the claims on a ratio's answers start from.
+test "a fraction's unit is that of its lowest terms" (sample: FormableRatio) {
+  full = sample.exact()
+  fraction = Fraction(sample.above.map(n => nat(n)), sample.below.map(n => nat(n)))
+  for (prime, exponent) in [(2, 1), (2, 2), (2, 62), (3, 3), (5, 2), (7, 20), (41, 1), (73, 2)] {
+    if plain.strip_zeros(full.denominator, prime).0 > 0 { continue }
+    (power, (count, rest)) = (PrimePower(prime, exponent), plain.strip_zeros(full.numerator, prime))
+    shape = table_for_fraction(fraction, power)
+    var tables = TableCache(1024)
+    tables.prepare([shape])
+    found = Nat.from_u64(of_fraction(fraction, nat(count), power, shape, edit tables))
+    expect plain.divide(found.mul(full.denominator), power.value).remainder
+      == plain.divide(rest, power.value).remainder
+  }
 }

@@ -402,3 +402,145 @@ pub proof fn Shares.base_divides(self, exponent: Int, number: Int) {
 
   product_divides(self, exponent, number, @all.size)
 }
+
+proof fn sum_is_fraction(shares: Shares, findings: [Finding], value: Rational) {
+  require findings.size == shares.all.size
+  require every at, share in shares.all { share.agrees_with(findings[at], value) }
+
+  spec sum = shares.weighted_sum(findings, 0, shares.all.size)
+  claim is_congruent(sum % shares.ring.modulus * value.below, value.above, shares.ring.modulus)
+
+  (above, below, whole) = (value.above, value.below, Int(shares.ring.modulus))
+  prove every at in 0..shares.all.size {
+    is_congruent(sum * below, above, Int(shares.all[at].in_base.value).power(shares.count))
+  } by {
+    share = shares.all[at]
+    found = Int(share.in_base.prime).power(findings[at].times) * findings[at].unit
+    sum_keeps_piece(shares, findings, 0, at, shares.all.size)
+    piece_is_plain(share, findings[at], 0)
+    congruence.congruence_chains(sum, share.piece(findings[at], 0), found, share.ring.modulus)
+    congruence.congruent_products(sum, found, below, below, share.ring.modulus)
+    congruence.congruence_chains(sum * below, found * below, above, share.ring.modulus)
+    power_of_power(share.in_base.prime, share.in_base.exponent, shares.count)
+  }
+
+  shares.base_divides(shares.count, sum * below - above)
+  congruence.congruent_products(sum % whole, sum, below, below, whole)
+  congruence.congruence_chains(sum % whole * below, sum * below, above, whole)
+}
+
+// If a fraction's unit was found, the finding that's made from it agrees with what's left of the
+// fraction once these zeros are dropped.
+pub proof fn Shares.zeros_leave_finding(
+  self,
+  at: Int,
+  finding: Finding,
+  unit: Int,
+  numerator: Int,
+  zeros: Int,
+  left: Rational,
+) {
+  require 0 <= at < @all.size, numerator >= 1, zeros >= 0, unit >= 0
+  require numerator == Int(@base).power(zeros) * left.above
+
+  spec share = @all[at]
+  spec prime = Int(share.in_base.prime)
+  spec times = times_dividing(numerator, prime) - zeros * share.in_base.exponent
+
+  require finding.times == min(times, share.exponent)
+  require if times < share.exponent {
+    finding.unit == share.unit_without(unit, zeros)
+      and is_congruent(
+        unit * left.below,
+        without_zeros(numerator, prime),
+        prime.power(share.exponent - times),
+      )
+  }
+
+  claim share.agrees_with(finding, left)
+
+  (modulus, rest) = (Int(share.ring.modulus), without_zeros(numerator, prime))
+  (scale, undo) = (prime.power(times), Int(share.others_inverse).power(zeros))
+  prove share.is_part_of(@base, @count)
+  meaning.zeros_and_rest(numerator, prime)
+  zeros_leave_rest(share, @base, @count, zeros, times, rest, left.above)
+  if times >= share.exponent {
+    congruence.lower_power_divides(prime, share.exponent, times)
+    congruence.congruent_products(scale, 0, undo * rest, undo * rest, modulus)
+    congruence.congruence_chains(0, undo * (scale * rest), left.above, modulus)
+    congruence.multiple_is_divisible(
+      modulus,
+      finding.unit * left.below,
+      modulus * finding.unit * left.below,
+    )
+    congruence.congruence_chains(modulus * finding.unit * left.below, 0, left.above, modulus)
+  } else {
+    power_of_sum(prime, times, share.exponent - times)
+    unit_is_scaled(unit, undo, finding.unit, left, rest, scale, prime.power(share.exponent - times))
+  }
+}
+
+proof fn zeros_leave_rest(
+  share: Share,
+  base: Int,
+  count: Int,
+  zeros: Int,
+  times: Int,
+  rest: Int,
+  stripped: Int,
+) {
+  spec prime = Int(share.in_base.prime)
+  spec dropped = zeros * share.in_base.exponent
+  spec undo = Int(share.others_inverse).power(zeros)
+
+  require zeros >= 0, times >= 0, share.is_part_of(base, count)
+  require base.power(zeros) * stripped == prime.power(times + dropped) * rest
+
+  claim is_congruent(undo * (prime.power(times) * rest), stripped, share.ring.modulus)
+
+  others = base / share.in_base.value
+  power_of_product(others, share.in_base.value, zeros)
+  power_of_power(prime, share.in_base.exponent, zeros)
+  power_of_sum(prime, times, dropped)
+  prove others.power(zeros) * stripped == prime.power(times) * rest
+  congruence.inverse_of_power(others, share.others_inverse, zeros, share.ring.modulus)
+  congruence.congruent_products(
+    undo * others.power(zeros),
+    1,
+    stripped,
+    stripped,
+    share.ring.modulus,
+  )
+}
+
+// The unit only has to be right modulo `power`, since the scale makes up the rest of the modulus.
+proof fn unit_is_scaled(
+  unit: Int,
+  undo: Int,
+  found: Int,
+  left: Rational,
+  rest: Int,
+  scale: Int,
+  power: Int,
+) {
+  spec modulus = scale * power
+
+  require unit >= 0, undo >= 0, scale >= 1, power >= 1, found == unit * (undo % modulus) % modulus
+  require is_congruent(unit * left.below, rest, power)
+  require is_congruent(undo * (scale * rest), left.above, modulus)
+
+  claim is_congruent(scale * found * left.below, left.above, modulus)
+
+  below = left.below
+  congruence.common_factor_cancels(scale, power, unit * below - rest)
+  congruence.congruent_products(undo, undo, scale * unit * below, scale * rest, modulus)
+  congruence.product_of_remainders(undo, unit, modulus)
+  congruence.congruent_products(found, undo * unit, scale * below, scale * below, modulus)
+  congruence.congruence_chains(
+    scale * found * below,
+    undo * (scale * unit * below),
+    undo * (scale * rest),
+    modulus,
+  )
+  congruence.congruence_chains(scale * found * below, undo * (scale * rest), left.above, modulus)
+}
