@@ -277,7 +277,6 @@ pub fn Ratio.times_divisible_by(self, base: Base) -> Nat? fails SharedPrime {
 
   fraction = try @fraction
   shares = Shares(base, 1)
-  proof fractions.terms_are_positive(@value())
   spec numerator = Unbounded { value: @value().numerator() }
   zeros.from_counts(fraction.counts(shares), shares, proof_only(numerator))
 }
@@ -460,7 +459,6 @@ pub fn Ending.digits_of_ratio(edit self, asked: Ratio) -> Int? fails SharedPrime
   }
 
   fraction = try asked.fraction
-  proof fractions.terms_are_positive(asked.value())
   @residues.fraction_remainder(fraction, drops_zeros: true)
 }
 

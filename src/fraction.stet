@@ -73,8 +73,8 @@ pub fn Fraction.multiply(edit self, other: Fraction) {
   claim @value().below == (old self).value().below * other.value().below
 
   add_all(edit @exponents, other.exponents, 1)
-  proof each_count_adds(@given.above, other.given.above)
-  proof each_count_adds(@given.below, other.given.below)
+  proof each_count_adds(@given.above, other.given.above)  // The counts add up above,
+  proof each_count_adds(@given.below, other.given.below)  // and below.
   @given = proof_only(
     Rational { above: @given.above * other.given.above, below: @given.below * other.given.below }
   )
@@ -85,8 +85,8 @@ pub fn Fraction.divide(edit self, other: Fraction) {
   claim @value().below == (old self).value().below * other.value().above
 
   add_all(edit @exponents, other.exponents, -1)
-  proof each_count_adds(@given.above, other.given.below)
-  proof each_count_adds(@given.below, other.given.above)
+  proof each_count_adds(@given.above, other.given.below)  // The counts add up above,
+  proof each_count_adds(@given.below, other.given.above)  // and below.
   @given = proof_only(
     Rational { above: @given.above * other.given.below, below: @given.below * other.given.above }
   )
@@ -99,15 +99,7 @@ fn add_each(edit exponents: Map<Nat, Integer>, numbers: [Nat], sign: Int) {
         + sign * numbers.sum(number => in_factorial(number.value(), prime))
   }
 
-  for at, number in numbers {
-    invariant every prime: Int {
-      in_factorials(exponents, prime)
-        == in_factorials(old exponents, prime)
-          + sign * numbers[..at].sum(done => in_factorial(done.value(), prime))
-    }
-
-    add_exponent(edit exponents, number, Integer.from_int(sign))
-  }
+  for number in numbers { add_exponent(edit exponents, number, Integer.from_int(sign)) }
 }
 
 fn add_all(edit exponents: Map<Nat, Integer>, others: Map<Nat, Integer>, sign: Int) {

@@ -235,7 +235,6 @@ pub fn Residues.fraction_remainder(edit self, fraction: Fraction, drops_zeros: B
     Nat.zero()
   }
 
-  proof fractions.terms_are_positive(fraction.value())
   proof if drops_zeros { meaning.zeros_and_rest(numerator, base) }
   @plan_fraction(fraction, counts, zeros)
   @tables.prepare(@shapes)
@@ -264,14 +263,6 @@ fn Residues.plan_fraction(edit self, fraction: Fraction, counts: [Nat], zeros: N
   }
 
   for at, share in @shares.all {
-    invariant @has_planned(0, at) and at <= counts.size
-    invariant every done in 0..at {
-      @findings[done].times == min(
-        counts[done].value() - zeros.value() * @shares.all[done].in_base.exponent,
-        @shares.all[done].exponent,
-      )
-    }
-
     times = share.long_times_left(counts[at], zeros)
     digits = share.exponent - times
     @findings[at] = Finding { times, digits }
@@ -304,7 +295,6 @@ fn Residues.find_fraction_units(
   }
 
   for at, share in @shares.all {
-    invariant every each, finding in @findings { finding.times == (old @findings)[each].times }
     invariant if is_counted and unit.were_units_right(fraction.value()) {
       every done in 0..at { @shares.all[done].agrees_with(@findings[done], left) }
     }

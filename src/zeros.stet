@@ -87,25 +87,16 @@ proof fn scarcest_sets_zeros(shares: Shares, number: Int, zeros: Int, scarcest: 
 
   claim times_dividing(number, shares.base) == zeros
 
-  shares.prime_divides_base(scarcest)
   prove every share in shares.all { divides(Int(share.in_base.value).power(zeros), number) } by {
     count_means_divides(number, share.in_base.prime, share.in_base.exponent * zeros)
     power_of_power(share.in_base.prime, share.in_base.exponent, zeros)
   }
 
   shares.base_divides(zeros, number)
-  count_means_divides(number, shares.base, zeros)
   count_means_divides(number, shares.base, zeros + 1)
   count_means_divides(number, power.prime, power.exponent * (zeros + 1))
   power_of_power(power.prime, power.exponent, zeros + 1)
   congruence.powers_divide(power.value, shares.base, zeros + 1)
-  if divides(Int(shares.base).power(zeros + 1), number) {
-    congruence.divides_chains(
-      Int(power.value).power(zeros + 1),
-      Int(shares.base).power(zeros + 1),
-      number,
-    )
-  }
 }
 
 // Each count of carries so far was for a prime, and was exact unless it was enough. That's proved

@@ -42,14 +42,12 @@ proof fn Fraction.counts_in_lowest_terms(self, prime: Int) {
 
   common = meaning.common_divisor(value.above, value.below, value.below)
   (numerator, denominator) = (value.numerator(), value.denominator())
-  terms_are_positive(value)
   prove value.above == numerator * common and value.below == denominator * common
   legendre.counts_add(numerator, common, prime)
   legendre.counts_add(denominator, common, prime)
   if numerator % prime == 0 and denominator % prime == 0 {
     // This can't happen, since the common divisor is the greatest.
     congruence.multiple_is_divisible(common * prime, numerator / prime, value.above)
-    congruence.multiple_is_divisible(common * prime, denominator / prime, value.below)
     prove common < common * prime <= value.below
   }
 }

@@ -349,11 +349,6 @@ pub proof fn Shares.zero_shares_give_zero(self, findings: [Finding], number: Int
 pub proof fn Shares.prime_divides_base(self, at: Int) {
   require 0 <= at < @all.size
   claim divides(@all[at].in_base.value, @base) and divides(@all[at].in_base.prime, @base)
-
-  power = @all[at].in_base
-  divides_product(@factors(), at)
-  congruence.lower_power_divides(power.prime, 1, power.exponent)
-  congruence.divides_chains(power.prime, power.value, @base)
 }
 
 pub proof fn Shares.has_every_prime(self) {
@@ -398,8 +393,6 @@ pub proof fn Shares.base_divides(self, exponent: Int, number: Int) {
   require every share in @all { divides(Int(share.in_base.value).power(exponent), number) }
   claim divides(Int(@base).power(exponent), number)
 
-  prove @factors()[..@all.size] == @factors()
-
   product_divides(self, exponent, number, @all.size)
 }
 
@@ -419,14 +412,10 @@ proof fn sum_is_fraction(shares: Shares, findings: [Finding], value: Rational) {
     sum_keeps_piece(shares, findings, 0, at, shares.all.size)
     piece_is_plain(share, findings[at], 0)
     congruence.congruence_chains(sum, share.piece(findings[at], 0), found, share.ring.modulus)
-    congruence.congruent_products(sum, found, below, below, share.ring.modulus)
-    congruence.congruence_chains(sum * below, found * below, above, share.ring.modulus)
     power_of_power(share.in_base.prime, share.in_base.exponent, shares.count)
   }
 
   shares.base_divides(shares.count, sum * below - above)
-  congruence.congruent_products(sum % whole, sum, below, below, whole)
-  congruence.congruence_chains(sum % whole * below, sum * below, above, whole)
 }
 
 // If a fraction's unit was found, the finding that's made from it agrees with what's left of the
@@ -532,7 +521,6 @@ proof fn unit_is_scaled(
   claim is_congruent(scale * found * left.below, left.above, modulus)
 
   below = left.below
-  congruence.common_factor_cancels(scale, power, unit * below - rest)
   congruence.congruent_products(undo, undo, scale * unit * below, scale * rest, modulus)
   congruence.product_of_remainders(undo, unit, modulus)
   congruence.congruent_products(found, undo * unit, scale * below, scale * below, modulus)
@@ -542,5 +530,4 @@ proof fn unit_is_scaled(
     undo * (scale * rest),
     modulus,
   )
-  congruence.congruence_chains(scale * found * below, undo * (scale * rest), left.above, modulus)
 }
