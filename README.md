@@ -1,5 +1,5 @@
 # binomod
-Finds remainders, divisibility counts and final nonzero digits of binomial and multinomial coefficients whose arguments are hundreds of digits long, without forming the coefficient. The modulus may be composite, and may have repeated prime factors.
+Finds remainders, divisibility counts and final nonzero digits of binomial and multinomial coefficients, factorials and ratios of factorials whose arguments are hundreds of digits long, without forming the number itself. The modulus may be composite, and may have repeated prime factors.
 
 Add it with `stet add DIR local/binomod`, where DIR is this folder.
 
@@ -23,7 +23,7 @@ fn main() {
 | Call | What it gives |
 |-|-|
 | `binomial(n, k)` | A Coefficient, which holds its arguments and no answers. It's zero if k is more than n. |
-| `multinomial(parts)` | The Coefficient (a + b + …)! / (a! b! …). For n!, pass n ones. |
+| `multinomial(parts)` | The Coefficient (a + b + …)! / (a! b! …). |
 | `c.remainder(modulus)` | Its remainder, for any positive Int. |
 | `c.times_divisible_by(base)` | How many times a base of 2 or more divides it, or none if it's zero. This needs no table. |
 | `c.last_nonzero_digits(count, base = 10)` | The last digits before its trailing zeros, as a number, or none if it's zero. It fails with `TooManyDigits` unless base^count fits in an Int. |
@@ -31,6 +31,49 @@ fn main() {
 | `Ending(count, base = 10)`, then `digits_of(c)` | The same, for final nonzero digits. |
 
 A modulus or count below 1, or a base below 2, is the caller's mistake, and panics. Test one from outside with `Positive.of(x)` or `Base.of(x)`. demo/main.stet is a longer example.
+
+## Factorials, and ratios of them
+```stet
+import big { Nat }
+import local/binomod { Coefficient }
+
+fn choose(n: u64, k: u64) -> Coefficient { binomod.binomial(Nat.from_u64(n), Nat.from_u64(k)) }
+
+fn main() {
+  giant = binomod.factorial(Nat.from_u64(10).pow(100))
+  if giant.times_divisible_by(10) is some(zeros) { Console.print("{zeros}") }  // 2499…9982
+  if giant.last_nonzero_digits(12) is some(digits) { Console.print("{digits}") }  // 473738735616
+
+  trees = binomod.catalan(Nat.from_u64(7).pow(300))
+  if trees.last_nonzero_digits(9) is some(digits) { Console.print("{digits}") }  // 848333312
+
+  // The chance of exactly two hearts in five cards is 9,139 / 33,320.
+  chance = binomod.quotient(binomod.product(choose(13, 2), choose(39, 3)), choose(52, 5))
+  Console.print("{chance.remainder(998_244_353)}")  // 382190973
+  _ = chance.remainder(1000) catch binomod.SharedPrime(shared) {
+    Console.print("{shared.prime}")  // 2
+  }
+}
+```
+
+| Call | What it gives |
+|-|-|
+| `ratio(above, below)` | The Ratio (a! b! …) / (c! d! …). Either list may be empty, and their sums needn't match. |
+| `factorial(n)` | The Ratio n!. |
+| `arrangements(n, k)` | The Ratio n! / (n − k)!, which is zero if k is more than n. |
+| `catalan(n)` | The Ratio (2n)! / (n! (n + 1)!). |
+| `product(a, b)`, `quotient(a, b)` | A Ratio, from any two Ratios or Coefficients. A quotient fails with `DivisionByZero` if b is zero. |
+| `c.to_ratio()` | A Coefficient as a Ratio. |
+| `r.remainder(modulus)`, `r.last_nonzero_digits(count, base = 10)` | The same as for a Coefficient, in the sense below. |
+| `r.times_divisible_by(base)` | The exact count as a Nat, however long, or none if the ratio is zero. This needs no table. |
+| `modulus.remainder_of_ratio(r)`, `ending.digits_of_ratio(r)` | The same answers from a Modulus or an Ending, with the tables and allowance that it has for coefficients. |
+
+A ratio needn't be whole. Say that it's u / v in lowest terms.
+- Its remainder modulo m is the r from 0 to m − 1 for which m divides r·v − u.
+- Its divisibility count is that of u. Its final digits are the remainder, in that same sense, modulo base^count, once those zeros are dropped from u.
+- If v shares a prime with the modulus or the base, the question fails with `SharedPrime`, which gives the least such prime. That comes before any refusal for memory, and builds no table and drops none.
+
+**So an answer doesn't show that a ratio is whole.** 2! / 3! is a third, but it's 7 modulo 10, and its last three digits are 667.
 
 ## Memory
 `remainder`, `last_nonzero_digits`, `Modulus` and `Ending` take `max_table_bytes`, which is 64 MiB by default. A table counts against that at what it really takes: the most that it holds at once while it's built. If one answer's tables together need more, the call builds nothing, and fails with `TablesTooLarge`, which gives that sum. An allowance of just that size is enough, though a later version may need a different amount. A Modulus or an Ending tells what its tables hold now by `table_bytes()`.
@@ -40,6 +83,8 @@ Say that the modulus has the factor p^e, and the parts carry c times when they'r
 - A power of 2 needs no table either, so it takes none of the allowance.
 - Otherwise p needs a table for p^(e - c). A plain one has that many entries, or n + 1 if that's fewer. An entry takes 4 bytes, or 8 if the power is above 2^32.
 - Many powers up to 2^32 have a compact form, which is used wherever it takes no more than the plain one. That of a prime from 2^13 up takes a quarter as many bytes as the prime. That of a higher power never needs more than 1.5 MB, and 5^9 needs 2,654 bytes.
+
+For a ratio, c is how often p divides it, and n is its largest argument, once the factorials that are both above and below have canceled. All its factorials share one table for each prime. For final digits, c is what's left once the zeros are dropped.
 
 | By default | Allowed, whatever the arguments | Refused, unless n is small or the carries lower the power |
 |-|-|-|
@@ -61,6 +106,8 @@ These are from bench/main.stet, for arguments of 500 digits, on one core of an E
 | A remainder modulo 3^10 with no carries, once its table is built | 0.7 µs |
 | How many times 10 divides it | 0.3 µs |
 | The last six nonzero digits, once the table is built | 0.7 µs |
+| A factorial's count of zeros | 16 µs |
+| The last six nonzero digits of a factorial, or of a Catalan number | 25 µs, or 50 µs |
 | Building the table for 1,000,003 | 0.1 ms |
 | Factoring a modulus with two 32-bit primes | 1 ms |
 
@@ -80,14 +127,23 @@ Proved, with the coefficient defined by its factorials (src/meaning.stet):
 - **Integer arithmetic.** `Ring` and `Divisor` are exact. A modulus's factors multiply back to it, and those up to 37 are prime. A long part is cut into exactly its own chunks. Each entry of a plain table is the product that it stands for.
 - **Limits for floats.** The sizes of chunks, words and batches stay within the bounds that keep the floats exact. Those bounds were worked out by hand, so this catches a constant that has grown too large, and doesn't show that the float code is right.
 
+Proved of ratios, with the fraction defined by its factorials and then put in lowest terms:
+- **What a ratio stands for.** `ratio`, `factorial`, `arrangements` and `catalan` give the fractions above. Multiplying or dividing two ratios gives the exact product or quotient, and dividing fails exactly when the divisor is zero. Canceling doesn't change how often any prime divides the fraction.
+- **Counts and shared primes,** for arguments of any length, if the factors of the modulus or base are really primes. A divisibility count is exact. A question fails with `SharedPrime` exactly when the denominator shares a prime, and gives the least one. A count or an ending is none exactly when the ratio is zero.
+- **Joining.** If those factors are primes and each one's unit is right, a remainder or an ending is that of the fraction, however many zeros are dropped. The units that are found are always those of the fraction that was asked about.
+- **Tables.** If those factors are primes, none is planned or built for one whose share is zero, and what's needed is for just the power that remains. A divisibility count builds none. A question that shares no prime is refused exactly when its tables add up to more than the allowance. Neither failure builds a table or drops one. What's proved above of sizes, memory and kept tables holds for ratios too.
+
 Only tested:
 - **Every unit, and an odd prime's count for longer parts.** This takes in all the arithmetic in floats, reading chunks back, conversion to a prime's base, the compact tables and the polynomials for powers of 2. Answers are compared with the full coefficient wherever it can be formed. When every part is long, they're compared with slow versions, known identities and a few answers from other programs. Each kind of compact table is tried at the largest size that it serves, up to 2^32, and the float helpers at their stated limits.
-- **That a factor above 37 is prime.** Remainders and endings rest on this through their counts and units.
+- **Every unit of a ratio.** Answers are compared with the exact fraction wherever it can be formed. Long factorials are compared with slow versions, for each compact form of table and the plain one, and long ratios with multinomials and known identities.
+- **That `product` and `quotient` turn their operands into the right ratios,** which for a Coefficient takes reading its chunks back.
+- **How much a ratio needs:** that what cancels adds nothing, that the order of the lists doesn't matter, and that the table which is planned reaches just to the largest argument. Only the function that sizes it is proved.
+- **That a factor above 37 is prime.** Remainders and endings rest on this through their counts and units, and so do a ratio's counts and failures.
 - **That earlier questions change no answer and no plan.** Series of long questions are compared with fresh calls, and higher and lengthened tables with a slow version.
 - **That questions asked in turn soon stop building tables,** if one table for each prime could serve them all, and that rising arguments seldom need a new one.
 - **That smaller arguments don't get a much larger table** than the longest ones would.
 - **That the heap holds no more than the lists that the proofs count.** Each form of table is compared, to the byte, with what building it asks of the heap. Tests also run each under a limit on the heap, with 8 KB for everything else.
-- **That the coefficient is never formed.** Arguments of hundreds of digits are answered under those same limits, and test/large.stet asks about ones of 10,000 digits. No bound on the work is proved.
+- **That the coefficient or fraction is never formed.** Arguments of hundreds of digits are answered under those same limits, and test/large.stet asks about ones of 10,000 digits. No bound on the work is proved.
 
 Checked at run time, by a panic:
 - Indexes and arithmetic that the compiler couldn't prove safe.
@@ -100,9 +156,10 @@ Checked at run time, by a panic:
 | parts.stet, limbs.stet | Hold the arguments, cut into chunks for vector code |
 | words.stet, rows.stet | Write them in a prime's base, by exact arithmetic on rows of floats |
 | carries.stet, zeros.stet | Count carries, which is how often the prime divides the coefficient (Kummer's theorem) |
+| fraction.stet | Holds a ratio as an exponent for each factorial, and counts how often a prime divides it (Legendre's formula) |
 | factorials.stet, table_cache.stet | Plan and keep tables of factorials with the prime removed |
 | twos.stet, tiny.stet, logarithms.stet, checkpoints.stet, products.stet | The forms of table: for powers of 2, powers up to 64, higher powers, large primes, and the rest |
-| unit.stet | Finds the rest of the coefficient from a table (Granville's theorem) |
+| unit.stet | Finds the rest of the coefficient or ratio from a table (Granville's theorem) |
 | residues.stet | Takes a question through those steps for each prime |
 | shares.stet, modular.stet, divisor.stet | Join the primes' pieces (the Chinese remainder theorem) |
 | meaning.stet, legendre.stet, congruence.stet, proofs/ | Define the answers and prove lemmas. Nothing in them runs |

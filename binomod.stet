@@ -201,10 +201,12 @@ pub Coefficient is Operand {
   }
 }
 
+// Zero times anything is zero.
 pub fn product(take a: any Operand, take b: any Operand) -> Ratio {
   multiply(a.to_ratio(), b.to_ratio())
 }
 
+// Returns a / b, which needn't be whole. Even zero can't be divided by zero.
 pub fn quotient(take a: any Operand, take b: any Operand) -> Ratio fails DivisionByZero {
   divide(a.to_ratio(), b.to_ratio())
 }
