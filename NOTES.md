@@ -11,7 +11,7 @@ None.
    fraction, too. A count is exact, however long it is.
 3. If a prime's count shows that its share of the remainder is zero, no table is built for it.
 4. The tables never take more memory than I allowed, and a refusal rests on their real sizes. A
-   question that needs more is refused before anything is built for it.
+   question that needs more is refused before anything is built for it, unless rule 9 covers it.
 5. What I asked earlier never changes an answer, a refusal, or the size that a refusal gives.
 6. The coefficient or fraction is never formed. Apart from building tables, the work depends on how
    many arguments there are and how long, and not on how large.
@@ -20,11 +20,19 @@ None.
 8. If a fraction's denominator in lowest terms shares a prime with the modulus or the base, I get a
    failure that gives the least such prime, and never a number. That's so even if other shares are
    zero or the tables wouldn't fit, and it builds no table and drops none.
+9. A short coefficient is never refused for memory, whatever the allowance. It's short if its parts,
+   leaving out one largest, add up to at most 1,000, and the parts of C(n, k) are k and n − k. If
+   its tables don't fit, it's answered with none built and none dropped.
+10. A question whose tables fit gets the answer that it got before rule 9, and no more slowly.
 
 ## Other rules
 - A table counts at the most that it holds at once while it's built. A question needs the sum of
-  that over its tables, each for the power that its own count leaves, and is refused exactly when
-  the sum is above the allowance. A later tuning may change what a question needs.
+  that over its tables, each for the power that its own count leaves. Unless it's about a short
+  coefficient, it's refused exactly when the sum is above the allowance. A later tuning may change
+  what a question needs.
+- A short coefficient whose tables fit still builds and uses them, even where that's slower than
+  doing without. If they don't all fit, it uses none of them.
+- A ratio is never short, even if it's made from short coefficients, or by `to_ratio` from just one.
 - A ratio needs at most one table for each odd prime, which reaches no further than its largest
   argument. A factorial that's both above and below cancels first, across products and quotients
   too, and 0! and 1! need nothing. The order of its lists changes no answer, refusal or size.
