@@ -102,8 +102,10 @@ fn main() {
     }
   }
 
-  pairs = binomial(power(10, 18), Nat.from_u64(2))
-  check("with just the allowance that it needs", pairs.remainder(1_000_000_007, 250_000_004), 1176)
+  for (n, k, expected) in [(power(10, 18), 2, 1176), (power(10, 17), 1001, 318_469_781)] {
+    answer = binomial(n, Nat.from_u64(u64(k))).remainder(1_000_000_007, 250_000_004)
+    check("{k} things, with just the allowance that it needs", answer, expected)
+  }
 
   check_large_prime(1_000_000_007, 226_434_602, 464_484_426)
   check_large_prime(2_147_483_659, 1_423_519_058, 242_693_681)

@@ -1,6 +1,6 @@
 import ../binomod { Coefficient, Modulus, TablesTooLarge, binomial, multinomial }
 import ./plain { nat }
-import ./samples { Formable, need }
+import ./samples { Refusable, need }
 
 type Twos = Int where 0 <= it <= 55  // This leaves room in an Int for a byte.
 
@@ -17,17 +17,17 @@ test "a remainder that the carries show to be zero needs no memory at all" {
 }
 
 test "a power of 2 has no table, so it isn't refused for the size of one" {
-  n = nat(7).pow(300)
-  full = plain.full_coefficient(n, [2])
+  (n, k) = (nat(7).pow(300), each(2, 1001))
+  full = plain.full_coefficient(n, [k])
   for modulus in [1 << 25, 1 << 32, 1 << 62] {
     expected = plain.int(plain.divide(full, modulus).remainder)
-    expect multinomial([copy n, nat(2)]).remainder(modulus) == expected
-    expect multinomial([copy n, nat(2)]).remainder(modulus, max_table_bytes: 0) == expected
+    expect multinomial([copy n, nat(k)]).remainder(modulus) == expected
+    expect multinomial([copy n, nat(k)]).remainder(modulus, max_table_bytes: 0) == expected
   }
 }
 
 test "only the odd part of a modulus counts against the allowance" (
-  sample: Formable,
+  sample: Refusable,
   twos: Twos,
   odd: u8,
 ) {
@@ -43,15 +43,16 @@ test "only the odd part of a modulus counts against the allowance" (
 }
 
 test "just the allowance that a refusal gives is enough, and one byte less isn't" (
-  sample: Formable,
+  sample: Refusable,
 ) {
-  number = each(3.pow(9) * 5.pow(6), 61 * 67 * 8209, 3.pow(4) * 1_000_003)
-  (coefficient, expected) =
-    (sample.coefficient(), plain.int(plain.divide(sample.full(), number).remainder))
-  needed_bytes = Size(need(coefficient, number))
-  expect coefficient.remainder(number, needed_bytes) == expected
-  if needed_bytes > 0 {
-    expect need(coefficient, number, needed_bytes - 1) == needed_bytes
+  (coefficient, full) = (sample.coefficient(), sample.full())
+  for number in [3.pow(9) * 5.pow(6), 61 * 67 * 8209, 3.pow(4) * 1_000_003] {
+    needed_bytes = Size(need(coefficient, number))
+    expect coefficient.remainder(number, needed_bytes)
+      == plain.int(plain.divide(full, number).remainder)
+    if needed_bytes > 0 {
+      expect need(coefficient, number, needed_bytes - 1) == needed_bytes
+    }
   }
 }
 
@@ -74,8 +75,8 @@ test "the allowance covers the tables of all the primes together" {
   // This is -3 modulo each prime, and has high digits, so both tables are needed in full.
   n = nat(101 * 103).pow(50).checked_sub(nat(3)) else panic("the power is large")
   needed_bytes = 4 * (101 + 103)
-  expect binomial(n, nat(2)).remainder(101 * 103, needed_bytes) == 6
-  expect binomial(n, nat(2)).remainder(101 * 103, needed_bytes - 1) fails TablesTooLarge {
+  expect binomial(n, nat(1002)).remainder(101 * 103, needed_bytes) == 4162
+  expect binomial(n, nat(1002)).remainder(101 * 103, needed_bytes - 1) fails TablesTooLarge {
     needed_bytes: 816,
     max_table_bytes: 815,
   }
@@ -83,7 +84,7 @@ test "the allowance covers the tables of all the primes together" {
 
 test "a huge table is refused, nothing is built, and the modulus still works" {
   var modulus = Modulus(7 * 1_000_000_007)
-  expect modulus.remainder_of(binomial(nat(10).pow(300), nat(1))) fails TablesTooLarge {
+  expect modulus.remainder_of(binomial(nat(10).pow(300), nat(1029))) fails TablesTooLarge {
     needed_bytes: 250_000_017,
     ..,
   }
@@ -93,16 +94,18 @@ test "a huge table is refused, nothing is built, and the modulus still works" {
 }
 
 test "earlier questions change neither an answer nor a refusal" (
-  samples: List<Formable>,
+  samples: List<Refusable>,
   allowance: u8,
 ) {
   number = 32 * 27 * 25 * 7
   var reused = Modulus(number, allowance)
   for sample in samples.first_items(12) {
-    fresh = some(sample.coefficient().remainder(number, allowance)) catch _ { none }
-    again = some(reused.remainder_of(sample.coefficient())) catch _ { none }
-    expect again == fresh
-    expect reused.table_bytes() <= allowance
+    for coefficient in [sample.rest.coefficient(), sample.coefficient()] {
+      fresh = some(coefficient.remainder(number, allowance)) catch _ { none }
+      again = some(reused.remainder_of(coefficient)) catch _ { none }
+      expect again == fresh
+      expect reused.table_bytes() <= allowance
+    }
   }
 }
 
@@ -114,7 +117,7 @@ test "high digits that no window reaches don't enlarge a table" {
   expect modulus.table_bytes() == 4 * 8
   expect modulus.remainder_of(multinomial([
     nat(prime).pow(3).add(nat(3)),
-    nat(2),
+    nat(1001),
   ])) fails TablesTooLarge { .. }
 }
 

@@ -113,7 +113,7 @@ test "a refusal, or a zero that the carries show, takes no memory for tables" {
   (large, small) = (1_000_000_007, 8191)
   tasks.isolated(limits: limits(0), () => {
     var modulus = Modulus(small * large)
-    expect modulus.remainder_of(binomial(nat(10).pow(300), nat(1))) fails TablesTooLarge { .. }
+    expect modulus.remainder_of(binomial(nat(10).pow(300), nat(1029))) fails TablesTooLarge { .. }
     expect modulus.remainder_of(binomial(nat(small * large).pow(9), nat(1))) == 0
   })
 }

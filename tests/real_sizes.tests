@@ -19,15 +19,17 @@ test "each form of table needs just its entries, and the lists that it's built w
     (5.pow(9), 4 * 101 + (4 + 6 + 8) * 125),
   )
 
-  expect need(binomial(nat(7).pow(300), nat(1)), power) == bytes
+  // Nothing that's chosen from this carries.
+  n = plain.minus(nat(power).pow(30), 1)
+  expect need(binomial(n, nat(1001)), power) == bytes
 }
 
 test "rounding a plain table up is no part of the need" {
-  coefficient = binomial(nat(1024), nat(1))
-  expect need(coefficient, 1_000_000_007) == 4 * 1025
-  (allowance, held) = each((4 * 1025, 4 * 1025), (4 * 1500, 4 * 1500), (64 << 20, 4 * 2048))
+  coefficient = binomial(nat(2048), nat(1001))
+  expect need(coefficient, 1_000_000_007) == 4 * 2049
+  (allowance, held) = each((4 * 2049, 4 * 2049), (4 * 3000, 4 * 3000), (64 << 20, 4 * 4096))
   var modulus = Modulus(1_000_000_007, allowance)
-  expect modulus.remainder_of(coefficient) == 1024
+  expect modulus.remainder_of(coefficient) == 249_089_271
   expect modulus.table_bytes() == held
 }
 
@@ -40,8 +42,9 @@ test "11 and 12 final digits fit in 1 MiB, and 13 are refused by default" {
 }
 
 test "high powers of small primes fit in a small allowance" {
-  expect binomial(nines(100), nat(3)).remainder(10.pow(12)) == 999_999_999_999
-  expect binomial(nat(7).pow(300).add(nat(2)), nat(2)).remainder(3.pow(20), 2 << 20) == 312_423_528
+  expect binomial(nines(100), nat(each(3, 1001))).remainder(10.pow(12)) == 999_999_999_999
+  (k, expected) = each((2, 312_423_528), (1001, 1_152_785_754))
+  expect binomial(nat(7).pow(300).add(nat(2)), nat(k)).remainder(3.pow(20), 2 << 20) == expected
 }
 
 test "a prime of nine digits fits by default" {
@@ -53,7 +56,7 @@ test "a prime of nine digits fits by default" {
 // test/large.stet builds this table, with just the allowance that the refusal gives.
 test "a prime of ten digits is refused for its real size, and nothing is built" {
   var modulus = Modulus(1_000_000_007, each(64 << 20, 250_000_003))
-  expect modulus.remainder_of(binomial(nat(10).pow(18), nat(2))) fails TablesTooLarge {
+  expect modulus.remainder_of(binomial(nat(10).pow(17), nat(1001))) fails TablesTooLarge {
     needed_bytes: 250_000_004,
     ..,
   }
@@ -62,15 +65,15 @@ test "a prime of ten digits is refused for its real size, and nothing is built" 
 }
 
 test "two primes' tables count together, though either fits alone" {
-  coefficient = binomial(nines(100), nat(3))
-  expect coefficient.remainder(999_985_999_949, 600_000) == 572_079_738_897
+  coefficient = binomial(nines(100), nat(1001))
+  expect coefficient.remainder(999_985_999_949, 600_000) == 693_225_350_983
   expect coefficient.remainder(999_985_999_949, 400_000) fails TablesTooLarge {
     needed_bytes: 500_232,
     ..,
   }
 
-  expect coefficient.remainder(1_000_003, 400_000) == 22_663
-  expect coefficient.remainder(999_983, 400_000) == 464_410
+  expect coefficient.remainder(1_000_003, 400_000) == 271_314
+  expect coefficient.remainder(999_983, 400_000) == 136_012
 }
 
 test "an Ending with just the allowance that a refusal gives stays within it" {
@@ -91,6 +94,7 @@ test "an Ending with just the allowance that a refusal gives stays within it" {
 
 test "a zero needs no allowance, and small arguments need little" {
   prime = 1_000_000_007
-  expect binomial(nat(prime).pow(30), nat(1)).remainder(prime, 0) == 0
+  expect binomial(nat(prime).pow(30), nat(each(1, 1001))).remainder(prime, 0) == 0
   expect binomial(nat(10), nat(3)).remainder(prime, 100) == 120
+  expect binomial(nat(2002), nat(1001)).remainder(prime, 8012) == 67_979_922
 }

@@ -22,6 +22,19 @@ pub fn Formable.full(self) -> Nat {
   plain.full_coefficient(Nat.from_limbs(@limbs), @short_parts.map(part => Int(part)))
 }
 
+// The same, but with two parts above 1,000, so it isn't short and can be refused.
+pub data Refusable { rest: Formable }
+
+pub fn Refusable.coefficient(self) -> Coefficient {
+  binomod.multinomial([@long_part()] + @other_parts().map(part => nat(part)))
+}
+
+pub fn Refusable.full(self) -> Nat { plain.full_coefficient(@long_part(), @other_parts()) }
+
+fn Refusable.long_part(self) -> Nat { Nat.from_limbs(@rest.limbs).add(nat(1001)) }
+
+fn Refusable.other_parts(self) -> List<Int> { @rest.short_parts.map(part => Int(part)) + [1001] }
+
 // Random parts would carry hundreds of times, and every remainder would be zero. So this deals each
 // digit of a total among the parts, and then disturbs a few places.
 pub fn parts_with_few_carries(edit rng: random.Rng, prime: Int, digits: Int) -> List<Nat> {
