@@ -22,6 +22,14 @@ pub fn bit_length(limbs: [u64]) -> Size {
   64 * top + limbs[top].bit_width()
 }
 
+// Returns the number, or `limit` if that's less.
+pub inline fn at_most(limbs: [u64], limit: Size) -> Size {
+  claim result == min(limbs_value(limbs), limit)
+
+  top = limbs.find_last_where(limb => limb != 0) else return 0
+  if top == 0 and limbs[0] < limit { Int(limbs[0]) } else { limit }
+}
+
 pub fn count_ones(limbs: [u64]) -> Size {
   claim result == ones_in(limbs_value(limbs))
 

@@ -25,6 +25,17 @@ pub proof fn two_parts(a: Int, b: Int) {
   claim multinomial([a, b]) == factorial(a + b) / (factorial(a) * factorial(b))
 }
 
+// The parts, leaving out one largest, add up to at most 1,000.
+pub spec fn is_short(parts: [Int]) -> Bool { parts.sum() - largest(parts) <= 1000 }
+
+pub spec fn largest(parts: [Int]) -> Int {
+  claim result >= 0 and every part in parts { part <= result }
+  claim result == 0 or parts.has(result)
+
+  last = parts.last() else return 0
+  max(largest(parts[..parts.size - 1]), last)
+}
+
 pub spec fn is_prime(number: Int) -> Bool {
   number >= 2 and every divisor in 2..number { number % divisor != 0 }
 }

@@ -3,13 +3,16 @@
 import big { Nat }
 import ./legendre
 import ./limbs { ones_in }
-import ./meaning { multinomial, product_of_factorials, times_dividing }
+import ./meaning { is_short, multinomial, product_of_factorials, times_dividing }
 import ./rows { Row, lanes }
 
 // A long part is cut into *chunks* of this many bits, with the lowest first. Eighty products of a
 // chunk and a word can then be added up exactly.
 pub const chunk_bits = 44
 pub const row_bits = lanes * chunk_bits
+
+// A coefficient is *short* if its parts, leaving out one largest, add up to at most this.
+const max_beside_largest = 1000
 
 // Parts that are zero are left out.
 pub type Parts {
@@ -20,6 +23,7 @@ pub type Parts {
   pub readonly low_total: Int,  // This is the lowest chunk of the total.
   pub readonly total_bits: Size,
   pub readonly binary_carries: Size,
+  pub readonly has_short_coefficient: Bool,
   given: ProofOnly<Given>,
 }
   claim every part in @short { part >= 0 }
@@ -29,6 +33,7 @@ pub type Parts {
   claim @given.values.sum() < 1 << @total_bits
   claim @binary_carries == times_dividing(multinomial(@given.values), 2)
   claim if @ends.size == 0 { multinomial(@short) == multinomial(@given.values) }
+  claim @has_short_coefficient == is_short(@given.values)
 
 // The numbers that the parts were made from, for claims.
 spec data Given { values: List<Int> }
@@ -93,8 +98,23 @@ pub fn Parts.new(numbers: [[u64]]) -> Parts {
     low_total: Int(total[0] % (1 << chunk_bits)),
     total_bits: limbs.bit_length(total),
     binary_carries: ones - limbs.count_ones(total),  // Each carry turns two ones into one.
+    has_short_coefficient: is_coefficient_short(numbers),
     given: proof_only(Given { values }),
   }
+}
+
+inline fn is_coefficient_short(numbers: [[u64]]) -> Bool {
+  claim result == is_short(numbers.map(number => big.limbs_value(number)))
+
+  // Past the limit, it doesn't matter how large a part is.
+  var largest = 0, others = 0
+  for number in numbers {
+    part = limbs.at_most(number, max_beside_largest + 1)
+    others += min(part, largest)
+    largest = max(part, largest)
+  }
+
+  others <= max_beside_largest
 }
 
 spec fn start_of(ends: [Size], at: Int) -> Int {

@@ -27,6 +27,30 @@ test "a part is short only while the short ones fit in a chunk together" {
   expect parts.long_count() == 2 and parts.long(0).size == 2 and parts.long(1).size == 1
 }
 
+test "a coefficient is short if its parts, but for one largest, add up to at most 1,000" {
+  (numbers, is_short_one) = each<(List<Int>, Bool)>(
+    ([], true),
+    ([5000], true),
+    ([1000, 1000], true),
+    ([1001, 0, 1000], true),
+    ([1001, 1001], false),
+    ([500, 500, 500], true),
+    ([500, 501, 501], false),
+    ([(1 << 44) - 1, 400, 600], true),
+    ([400, 1 << 60, 601], false),
+    (List.filled(1001, 1), true),
+    (List.filled(1002, 1), false),
+  )
+
+  expect parts_of(numbers.map(number => nat(number))).has_short_coefficient == is_short_one
+}
+
+test "a part isn't taken for its lowest limb" {
+  wide = nat(1).shl(64).add(nat(2))
+  expect parts_of([wide, nat(1000)]).has_short_coefficient
+  expect not parts_of([wide, nat(1001)]).has_short_coefficient
+}
+
 test "bits can be read from any place" (limbs: [u64; 7], place: u16) {
   number = Nat.from_limbs(limbs).add(nat(1).shl(64))
   expected = number.shr(place % 800).low_bits(64).to_u64()

@@ -1,0 +1,48 @@
+// Finds a short coefficient's unit with no table (see unit.stet for what a unit is).
+//
+// The largest part's factorial cancels all but the last few factors of the total's, and the other
+// parts' factorials have just as few. So the factors can be multiplied one at a time.
+
+import big { Nat }
+import ./modular { Ring }
+import ./parts { Parts }
+import ./primes { Prime, PrimePower }
+
+// Returns the coefficient's unit modulo `power`.
+pub fn find_unit(parts: Parts, power: PrimePower) -> u64 {
+  proved require parts.has_short_coefficient
+
+  var numbers = parts.numbers()
+  numbers.sort_with((a, b) => a.compare(b) < 0)
+  largest = numbers.pop() else return 1
+
+  ring = Ring(power.value)
+  var below: u64 = 1, count: u64 = 0
+  for number in numbers {
+    part = number.to_u64() else panic("only the largest part can be long")
+    below = ring.mul(below, unit_of_run(Nat.zero(), part, power.prime, ring))
+    count += part
+  }
+
+  ring.mul(unit_of_run(largest, count, power.prime, ring), ring.inverse(below))
+}
+
+// Returns the product of the `length` numbers after `start`, with the prime divided out. The ring
+// must be for a power of the prime.
+fn unit_of_run(take start: Nat, length: u64, prime: Prime, ring: Ring) -> u64 {
+  (base, modulus) = (Nat.from_u64(u64(prime)), Nat.from_u64(ring.modulus))
+  var product: u64 = 1, before = start, left = length
+  while left > 0 {
+    division = before.div_rem(modulus) else panic("the modulus isn't zero")
+    low = division.remainder.to_u64() else panic("a remainder is below its divisor")
+    for factor in low + 1..=low + left {
+      if factor % u64(prime) != 0 { product = ring.mul(product, ring.reduce(factor)) }
+    }
+
+    // The multiples of the prime were skipped. Once they're divided by it, they're a run too.
+    left = (low % u64(prime) + left) / u64(prime)
+    before = (before.div_rem(base) else panic("a prime isn't zero")).quotient
+  }
+
+  product
+}
