@@ -54,6 +54,12 @@ pub spec fn Coefficient.value(self) -> Int {
   if @parts is some(parts) { parts.coefficient() } else { 0 }
 }
 
+// It's zero, or it's *short*: its parts, leaving out one largest, add up to at most 1,000. Either
+// way, it's answered whatever the allowance.
+pub spec fn Coefficient.is_never_refused(self) -> Bool {
+  if @parts is some(parts) { meaning.is_short(parts.values()) } else { true }
+}
+
 // The number of ways to choose `k` things from `n`, which is zero if `k` is more than `n`.
 pub fn binomial(n: Nat, k: Nat) -> Coefficient {
   claim result.value()
@@ -63,6 +69,8 @@ pub fn binomial(n: Nat, k: Nat) -> Coefficient {
       meaning.factorial(n.value())
         / (meaning.factorial(k.value()) * meaning.factorial(n.value() - k.value()))
     }
+
+  claim result.is_never_refused() == (k.value() <= 1000 or n.value() - k.value() <= 1000)
 
   rest = n.checked_sub(k) else return Coefficient { parts: none }
   parts = Parts([k.limbs[..], rest.limbs[..]])
@@ -74,6 +82,7 @@ pub fn binomial(n: Nat, k: Nat) -> Coefficient {
 // The number of ways to deal things into groups of these sizes. With no groups, that's 1.
 pub fn multinomial(take parts: List<Nat>) -> Coefficient {
   claim result.value() == meaning.multinomial(parts.map(part => part.value()))
+  claim result.is_never_refused() == meaning.is_short(parts.map(part => part.value()))
 
   Coefficient { parts: Parts(parts.map(part => part.limbs[..])) }
 }
@@ -91,6 +100,7 @@ pub fn Coefficient.remainder(
   }
 
   claim if succeeds { Modulus.remainder_of returned result } else { Modulus.remainder_of failed _ }
+  claim if @is_never_refused() { succeeds }
 
   var once = Modulus(modulus, max_table_bytes)
   once.remainder_of(self)
@@ -135,6 +145,8 @@ pub fn Coefficient.last_nonzero_digits(
   } else {
     Ending.new failed _ or Ending.digits_of failed _
   }
+
+  claim if @is_never_refused() { fails == (Int(base).power(count) > Int.max_value()) }
 
   var once = Ending(count, base, max_table_bytes)
   once.digits_of(self)
@@ -328,8 +340,11 @@ pub fn Modulus.new(modulus: Positive, max_table_bytes: Size = default_max_table_
 // Returns the coefficient modulo this modulus.
 pub fn Modulus.remainder_of(edit self, coefficient: Coefficient) -> Int fails TablesTooLarge {
   claim @residues.has_settings_of(old @residues)
-  claim fails == (coefficient.parts is not none and @residues.is_over_allowance())
-  claim if fails { identical(@residues.tables, old @residues.tables) }
+  claim fails == (@residues.is_over_allowance() and not coefficient.is_never_refused())
+  claim if @residues.is_over_allowance() {
+    identical(@residues.tables, old @residues.tables) and Table.new never called
+  }
+
   claim every Table.new(shape) returned _ { succeeds and @residues.had_use_for(shape, 0) }
   claim before Addition.count_carries(_, counted, _) {
     counted.coefficient() == coefficient.value()
@@ -405,8 +420,11 @@ pub fn Ending.digits_of(edit self, coefficient: Coefficient) -> Int? fails Table
   spec count = old @residues.shares.count
 
   claim @residues.has_settings_of(old @residues)
-  claim fails == (coefficient.parts is not none and @residues.is_over_allowance())
-  claim if fails { identical(@residues.tables, old @residues.tables) }
+  claim fails == (@residues.is_over_allowance() and not coefficient.is_never_refused())
+  claim if @residues.is_over_allowance() {
+    identical(@residues.tables, old @residues.tables) and Table.new never called
+  }
+
   claim every Table.new(shape) returned _ {
     succeeds and @residues.had_use_for(shape, @residues.zeros())
   }

@@ -10,6 +10,7 @@ import ./meaning { times_dividing, without_zeros }
 import ./modular { Positive }
 import ./parts { Parts }
 import ./shares { Finding, Share, Shares, Unbounded, least_count_is_zeros }
+import ./short
 import ./table_cache { TableCache, TablesTooLarge, planned_bytes }
 import ./unit
 import ./zeros as trailing
@@ -91,8 +92,9 @@ pub spec fn Residues.zeros(self) -> Int { @shares.zeros_shown(@findings, @findin
 // Returns the remainder of the multinomial coefficient of these parts.
 pub fn Residues.remainder(edit self, parts: Parts) -> Int {
   claim @has_settings_of(old self)
-  claim fails == @is_over_allowance() and @has_planned(0, @shapes.size)
-  claim if fails { identical(@tables, old @tables) and Table.new never called }
+  claim fails == (@is_over_allowance() and not parts.has_short_coefficient)
+  claim @has_planned(0, @shapes.size)
+  claim if @is_over_allowance() { identical(@tables, old @tables) and Table.new never called }
   claim every Table.new(shape) returned _ { @had_use_for(shape, 0) }
   claim @has_counted(parts, @findings.size)
   claim if succeeds and @has_found(parts.coefficient()) {
@@ -122,8 +124,9 @@ pub fn Residues.remainder(edit self, parts: Parts) -> Int {
 // Returns the remainder of the coefficient once its trailing zeros in the base are dropped.
 pub fn Residues.remainder_without_zeros(edit self, parts: Parts) -> Int {
   claim @has_settings_of(old self)
-  claim fails == @is_over_allowance() and @has_planned(@zeros(), @shapes.size)
-  claim if fails { identical(@tables, old @tables) and Table.new never called }
+  claim fails == (@is_over_allowance() and not parts.has_short_coefficient)
+  claim @has_planned(@zeros(), @shapes.size)
+  claim if @is_over_allowance() { identical(@tables, old @tables) and Table.new never called }
   claim every Table.new(shape) returned _ { @had_use_for(shape, @zeros()) }
   claim @has_counted(parts, @findings.size)
   claim if succeeds and @shares.base >= 2 and @has_found(parts.coefficient()) {
@@ -177,8 +180,9 @@ fn Residues.find_units(edit self, parts: Parts, zeros: Size) {
       and @findings[at].digits == share.digits_needed(@findings[at].times, zeros)
   }
 
-  claim fails == @is_over_allowance() and @has_planned(zeros, @shapes.size)
-  claim if fails { identical(@tables, old @tables) and Table.new never called }
+  claim fails == (@is_over_allowance() and not parts.has_short_coefficient)
+  claim @has_planned(zeros, @shapes.size)
+  claim if @is_over_allowance() { identical(@tables, old @tables) and Table.new never called }
   claim every Table.new(shape) returned _ { @had_use_for(shape, zeros) }
 
   for at, share in @shares.all {
@@ -193,13 +197,30 @@ fn Residues.find_units(edit self, parts: Parts, zeros: Size) {
     }
   }
 
-  @tables.prepare(@shapes)
+  @tables.prepare(@shapes) catch refusal {
+    if not parts.has_short_coefficient { fail refusal }
+    @find_short_units(parts)
+    return
+  }
+
   for at, share in @shares.all {
     digits = @findings[at].digits
     if digits == 0 { continue }
     power = share.powers[digits - 1]
     @findings[at].unit =
       unit.find(parts, @additions[at], power, @shapes[at], share.ring.modulus, edit @tables)
+  }
+}
+
+// Finds the units that were planned for, but without their tables.
+fn Residues.find_short_units(edit self, parts: Parts) {
+  proved require parts.has_short_coefficient
+
+  for at, share in @shares.all {
+    digits = @findings[at].digits
+    if digits > 0 {
+      @findings[at].unit = short.find_unit(parts, share.powers[digits - 1])
+    }
   }
 }
 

@@ -21,10 +21,12 @@ test "what's found for each prime is true of the full coefficient" (sample: Form
   parts = parts_of([Nat.from_limbs(sample.limbs)] + sample.short_parts.map(part => nat(part)))
   full = sample.full()
   for (base, count) in [(720_720, 1), (12, 4), (50, 3), (67 * 8209, 1)] {
-    var residues = Residues(base, count, 1 << 20)
-    _ = residues.remainder(parts)
-    residues.expect_found(full)
-    _ = residues.remainder_without_zeros(parts)
-    residues.expect_found(full)
+    for allowance in [1 << 20, 0] {
+      var residues = Residues(base, count, allowance)
+      _ = residues.remainder(parts)
+      residues.expect_found(full)
+      _ = residues.remainder_without_zeros(parts)
+      residues.expect_found(full)
+    }
   }
 }

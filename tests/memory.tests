@@ -117,3 +117,13 @@ test "a refusal, or a zero that the carries show, takes no memory for tables" {
     expect modulus.remainder_of(binomial(nat(small * large).pow(9), nat(1))) == 0
   })
 }
+
+test "a short coefficient whose tables don't fit takes no memory for them, and is never formed" {
+  // The coefficient itself would take over 100 KB.
+  (modulus, expected) = each((1_000_000_007, 874_495_345), (3.pow(39), 454_916_189_096_039_319))
+  answer = tasks.isolated(limits: limits(0), () => {
+    binomial(nat(7).pow(300), nat(1000)).remainder(modulus)
+  })
+
+  expect answer == expected
+}

@@ -1,0 +1,84 @@
+// A short coefficient can always be formed, so these compare with the full one.
+
+import big { Nat }
+import random
+import ../binomod { Base, Ending, Modulus, Positive, binomial, multinomial }
+import ./plain { divide, int, minus, nat }
+import ./samples { Formable, random_part }
+
+test "any modulus or base gets the right answer with no allowance" (
+  sample: Formable,
+  modulus: Positive,
+  base: Base,
+) {
+  (coefficient, full) = (sample.coefficient(), sample.full())
+  expect coefficient.remainder(modulus, 0) == int(divide(full, modulus).remainder)
+  expect coefficient.last_nonzero_digits(1, base, 0)
+    == int(divide(plain.strip_zeros(full, base).1, base).remainder)
+}
+
+// Returns a part that's near the edge of a chunk or a limb, or just below a multiple of a power of
+// the prime, so that a carry runs through its digits.
+fn awkward_part(edit rng: random.Rng, prime: Int, below: Int) -> Nat {
+  edge = match rng.below(4) {
+    0 => nat(1).shl([44, 63, 64][rng.below(3)])
+    1 => random_part(edit rng, rng.below(200))
+    else => {
+      power = nat(prime).pow(rng.below(2 + 200 / u64(prime).bit_width()))
+      power.mul(random_part(edit rng, rng.below(70)))
+    }
+  }
+
+  edge.checked_sub(nat(rng.below(below + 2))) else edge
+}
+
+test "a series of short coefficients matches the full ones, whatever the allowance" (seed: u64) {
+  var rng = random.new(seed)
+  (prime, base, count) = [
+    (5, 10, 18),
+    (3, 3, 39),
+    (3, 360, 7),
+    (13, 30_030, 4),
+    (997, 997, 6),
+    (1009, 3 * 1009, 5),
+    (998_244_353, 998_244_353, 2),
+    (1_000_000_007, 9 * 1_000_000_007, 1),
+    ((1 << 48) - 59, (1 << 48) - 59, 1),
+    ((1 << 48) + 21, 10 * ((1 << 48) + 21), 1),
+    (Int.max_value() - 24, Int.max_value() - 24, 1),
+  ][rng.below(11)]
+
+  (number, allowance) = (base.pow(count), rng.below(1 << rng.below(18)))
+  var modulus = Modulus(number, allowance), ending = Ending(count, base, allowance)
+  for _ in 0..6 {
+    var left = if rng.chance(0.1) { 1000 } else { rng.below(60) }, others = List<Int>()
+    first = awkward_part(edit rng, prime, left)
+    while left > 0 {
+      part = min(left, rng.below(2 * left + 1))
+      others.push(part)
+      left -= part
+    }
+
+    var parts = [first] + others.map(part => nat(part))
+    rng.shuffle(edit parts)
+    (coefficient, full) = (multinomial(parts), plain.full_coefficient(first, others))
+    expect modulus.remainder_of(coefficient) == int(divide(full, number).remainder)
+    expect ending.digits_of(coefficient)
+      == int(divide(plain.strip_zeros(full, base).1, number).remainder)
+  }
+}
+
+test "no table is built for one prime if another's doesn't fit" {
+  var modulus = Modulus(7 * 1_000_000_007), ending = Ending(1, 7 * 1_000_000_007)
+  pairs = binomial(nat(10.pow(18) + 1), nat(2))
+  expect modulus.remainder_of(pairs) == 6_000_001_267 and ending.digits_of(pairs) == 6_000_001_267
+  expect modulus.table_bytes() == 0 and ending.table_bytes() == 0
+}
+
+test "an Ending keeps its table through a short coefficient that would need a larger one" {
+  var ending = Ending(18, max_table_bytes: 1 << 20)
+  expect ending.digits_of(binomial(nat(100), nat(50))) == 564_193_334_812_497_256
+  held = ending.table_bytes()
+  expect ending.digits_of(binomial(minus(nat(10).pow(300), 1), nat(1))) == 999_999_999_999_999_999
+  expect held > 0 and ending.table_bytes() == held
+}
