@@ -7,6 +7,7 @@ import big { Nat }
 import ./modular { Ring }
 import ./parts { Parts }
 import ./primes { Prime, PrimePower }
+import ./words
 
 // Returns the coefficient's unit modulo `power`.
 pub fn find_unit(parts: Parts, power: PrimePower) -> u64 {
@@ -16,7 +17,8 @@ pub fn find_unit(parts: Parts, power: PrimePower) -> u64 {
   numbers.sort_with((a, b) => a.compare(b) < 0)
   largest = numbers.pop() else return 1
 
-  ring = Ring(power.value)
+  // A higher power lets `unit_of_run` drop more zeros at a time.
+  ring = Ring(max(power.value, power.prime.pow(words.digits_per_word(power.prime))))
   var below: u64 = 1, count: u64 = 0
   for number in numbers {
     part = number.to_u64() else panic("only the largest part can be long")
@@ -24,7 +26,7 @@ pub fn find_unit(parts: Parts, power: PrimePower) -> u64 {
     count += part
   }
 
-  ring.mul(unit_of_run(largest, count, power.prime, ring), ring.inverse(below))
+  ring.mul(unit_of_run(largest, count, power.prime, ring), ring.inverse(below)) % u64(power.value)
 }
 
 // Returns the product of the `length` numbers after `start`, with the prime divided out. The ring
@@ -35,6 +37,13 @@ fn unit_of_run(take start: Nat, length: u64, prime: Prime, ring: Ring) -> u64 {
   while left > 0 {
     division = before.div_rem(modulus) else panic("the modulus isn't zero")
     low = division.remainder.to_u64() else panic("a remainder is below its divisor")
+
+    // The last number that's left may end in thousands of zeros.
+    if left == 1 and low + 1 == ring.modulus {
+      before = division.quotient
+      continue
+    }
+
     for factor in low + 1..=low + left {
       if factor % u64(prime) != 0 { product = ring.mul(product, ring.reduce(factor)) }
     }
