@@ -104,12 +104,21 @@ pub fn Parts.new(numbers: [[u64]]) -> Parts {
 }
 
 inline fn is_coefficient_short(numbers: [[u64]]) -> Bool {
-  claim result == is_short(numbers.map(number => big.limbs_value(number)))
+  spec values = numbers.map(number => big.limbs_value(number))
+
+  claim result == is_short(values)
 
   // Past the limit, it doesn't matter how large a part is.
+  past_limit = max_beside_largest + 1
   var largest = 0, others = 0
-  for number in numbers {
-    part = limbs.at_most(number, max_beside_largest + 1)
+  for at, number in numbers {
+    invariant largest == min(meaning.largest(values[..at]), past_limit)
+    invariant 0 <= others
+      and min(others, past_limit)
+        == min(values[..at].sum() - meaning.largest(values[..at]), past_limit)
+
+    prove values[..at + 1][..at] == values[..at] and values[at] == big.limbs_value(number)
+    part = limbs.at_most(number, past_limit)
     others += min(part, largest)
     largest = max(part, largest)
   }
