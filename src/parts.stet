@@ -117,7 +117,6 @@ inline fn is_coefficient_short(numbers: [[u64]]) -> Bool {
       and min(others, past_limit)
         == min(values[..at].sum() - meaning.largest(values[..at]), past_limit)
 
-    prove values[..at + 1][..at] == values[..at] and values[at] == big.limbs_value(number)
     part = limbs.at_most(number, past_limit)
     others += min(part, largest)
     largest = max(part, largest)
