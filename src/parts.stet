@@ -51,13 +51,14 @@ pub fn Parts.new(numbers: [[u64]]) -> Parts {
     result.long_count() == 0
   }
 
-  var short = List<Int>(), short_total = 0, long = List<[u64]>(), ones = 0
+  var short = List<Int>(), short_total = 0, long = List<[u64]>(), ones = 0, tally = Tally {}
   for at, number in numbers {
     invariant short_total == short.sum() and every part in short { part >= 0 }
     invariant if long.size > 0 and numbers.all(each => each.last() != some(0)) {
       values[..at].sum() >= 1 << chunk_bits
     }
 
+    invariant tally.is_of(values[..at])
     invariant ones == values[..at].sum(value => ones_in(value))
     invariant short_total + long.sum(part => big.limbs_value(part)) == values[..at].sum()
     invariant if long.size == 0 {
@@ -70,9 +71,11 @@ pub fn Parts.new(numbers: [[u64]]) -> Parts {
     if number.size == 1 and number[0] < (1 << chunk_bits) - short_total {
       short.push(Int(number[0]))
       short_total += Int(number[0])
+      tally.add(Int(number[0]))
     } else {
       proof limbs.two_limbs_are_large(number)
       long.push(number)
+      tally.add(limbs.at_most(number, past_limit))
     }
   }
 
@@ -98,31 +101,24 @@ pub fn Parts.new(numbers: [[u64]]) -> Parts {
     low_total: Int(total[0] % (1 << chunk_bits)),
     total_bits: limbs.bit_length(total),
     binary_carries: ones - limbs.count_ones(total),  // Each carry turns two ones into one.
-    has_short_coefficient: is_coefficient_short(numbers),
+    has_short_coefficient: tally.others <= max_beside_largest,
     given: proof_only(Given { values }),
   }
 }
 
-inline fn is_coefficient_short(numbers: [[u64]]) -> Bool {
-  spec values = numbers.map(number => big.limbs_value(number))
+// The largest of some parts, and the sum of the others. Each is only right up to `past_limit`.
+type Tally { largest: Size = 0, others: Int = 0 }
 
-  claim result == is_short(values)
+const past_limit = max_beside_largest + 1
 
-  // Past the limit, it doesn't matter how large a part is.
-  past_limit = max_beside_largest + 1
-  var largest = 0, others = 0
-  for at, number in numbers {
-    invariant largest == min(meaning.largest(values[..at]), past_limit)
-    invariant 0 <= others
-      and min(others, past_limit)
-        == min(values[..at].sum() - meaning.largest(values[..at]), past_limit)
+spec fn Tally.is_of(self, values: [Int]) -> Bool {
+  min(@largest, past_limit) == min(meaning.largest(values), past_limit)
+    and 0 <= min(@others, past_limit) == min(values.sum() - meaning.largest(values), past_limit)
+}
 
-    part = limbs.at_most(number, past_limit)
-    others += min(part, largest)
-    largest = max(part, largest)
-  }
-
-  others <= max_beside_largest
+inline fn Tally.add(edit self, part: Size) {
+  @others += min(part, @largest)
+  @largest = max(part, @largest)
 }
 
 spec fn start_of(ends: [Size], at: Int) -> Int {
