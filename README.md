@@ -75,8 +75,19 @@ A ratio needn't be whole. Say that it's u / v in lowest terms.
 
 **So an answer doesn't show that a ratio is whole.** 2! / 3! is a third, but it's 7 modulo 10, and its last three digits are 667.
 
+## Short coefficients are never refused
+A coefficient is *short* if it's
+- a binomial C(n, k) where k or n − k is at most 1,000, or
+- a multinomial whose parts, leaving out one largest, add up to at most 1,000.
+
+The largest part may be of any length. A short coefficient's remainder and final digits are never refused for memory, even with an allowance of 0, in a single call or by a Modulus or an Ending. So C(10^18, 2) modulo 1,000,000,007 is simply 1,176. If its tables fit, it uses them. If they don't, its few factors are multiplied, and no table is built or dropped. That takes about 10 µs for C(n, 1,000) modulo 1,000,000,007, where n has 500 digits.
+
+That it's never refused is proved. **Its answers are only tested,** against the full coefficient, though the last step, which joins the primes' pieces, is proved.
+
+Asking for too many digits still fails. A Ratio is never short, so `arrangements`, and a product or a quotient of short coefficients, can be refused.
+
 ## Memory
-`remainder`, `last_nonzero_digits`, `Modulus` and `Ending` take `max_table_bytes`, which is 64 MiB by default. A table counts against that at what it really takes: the most that it holds at once while it's built. If one answer's tables together need more, the call builds nothing, and fails with `TablesTooLarge`, which gives that sum. An allowance of just that size is enough, though a later version may need a different amount. A Modulus or an Ending tells what its tables hold now by `table_bytes()`.
+`remainder`, `last_nonzero_digits`, `Modulus` and `Ending` take `max_table_bytes`, which is 64 MiB by default. A table counts against that at what it really takes: the most that it holds at once while it's built. If one answer's tables together need more, the call builds nothing, and fails with `TablesTooLarge`, which gives that sum. An allowance of just that size is enough, though a later version may need a different amount. A short coefficient is answered instead, with no tables. A Modulus or an Ending tells what its tables hold now by `table_bytes()`.
 
 Say that the modulus has the factor p^e, and the parts carry c times when they're added in base p.
 - If c is at least e, the remainder modulo p^e is zero, and p gets no table.
@@ -86,7 +97,7 @@ Say that the modulus has the factor p^e, and the parts carry c times when they'r
 
 For a ratio, c is how often p divides it, and n is its largest argument, once the factorials that are both above and below have canceled. All its factorials share one table for each prime. For final digits, c is what's left once the zeros are dropped.
 
-| By default | Allowed, whatever the arguments | Refused, unless n is small or the carries lower the power |
+| By default | Allowed, whatever the arguments | Refused, unless the coefficient is short, n is small or the carries lower the power |
 |-|-|-|
 | Final decimal digits | Up to 12 | 13 or more |
 | A prime | Up to 268,434,949 | Any larger. 1,000,000,007 needs 250 MB |
@@ -120,7 +131,8 @@ Proved, with the coefficient defined by its factorials (src/meaning.stet):
 - **Joining.** If each prime's count and unit are right, a remainder or an ending is that of the full coefficient. If each prime's count is right, and the base's factors are really primes, so is a divisibility count. The last two are none exactly when the coefficient is zero. The carries that are counted are always those of the coefficient that was asked about. A count that stopped early is never used to find a unit.
 - **Some counts.** The count for 2 is right for arguments of any length. The count for an odd prime is right if the parts add up to less than 2^44.
 - **Zeros get no table.** A table is only planned or built for a prime whose count, as it was found, doesn't show a zero. What a question needs is for just the power that remains, though the table that's built may be for a higher one. A divisibility count builds none.
-- **Refusals.** A question is refused exactly when the tables that it needs add up to more than the allowance, whatever is already kept, and the refusal is made with that sum. A refusal builds no table, and drops none. How many entries a question needs is only tested.
+- **Short coefficients.** One is never refused for memory, whatever the allowance, and that covers every binomial and multinomial that the rule above calls short. If its tables don't fit, none is built, and the kept ones stay as they are.
+- **Refusals.** A question about any other coefficient is refused exactly when the tables that it needs add up to more than the allowance, whatever is already kept, and the refusal is made with that sum. A refusal builds no table, and drops none. How many entries a question needs is only tested.
 - **Real sizes.** A table that's just been built holds exactly the bytes that its shape counts for, or for logarithms, the four lists that it's built with do. That's never more than 4 bytes for each entry needed, or 8 above 2^32. These proofs count the items in lists, and the heap is only tested.
 - **Memory.** The entries that the kept tables hold never add up to more than the allowance. A table is only begun when there's room to build it beside the others, and only lengthened when there's room for both levels.
 - **Kept tables.** One only answers for a power that divides its own, and only if it covers at least as many entries as were asked for. That it then gives the same answer is only tested. Nothing is built for a question if the kept tables cover it.
@@ -135,6 +147,7 @@ Proved of ratios, with the fraction defined by its factorials and then put in lo
 
 Only tested:
 - **Every unit, and an odd prime's count for longer parts.** This takes in all the arithmetic in floats, reading chunks back, conversion to a prime's base, the compact tables and the polynomials for powers of 2. Answers are compared with the full coefficient wherever it can be formed. When every part is long, they're compared with slow versions, known identities and a few answers from other programs. Each kind of compact table is tried at the largest size that it serves, up to 2^32, and the float helpers at their stated limits.
+- **A short coefficient's units when it has no tables,** and so its answers. They're compared with the full coefficient, for moduli and bases up to the largest Int, and with carries that run far into the largest part.
 - **Every unit of a ratio.** Answers are compared with the exact fraction wherever it can be formed. Long factorials are compared with slow versions, for each compact form of table and the plain one, and long ratios with multinomials and known identities.
 - **That `product` and `quotient` turn their operands into the right ratios,** which for a Coefficient takes reading its chunks back.
 - **How much a ratio needs:** that what cancels adds nothing, that the order of the lists doesn't matter, and that the table which is planned reaches just to the largest argument. Only the function that sizes it is proved.
@@ -147,6 +160,7 @@ Only tested:
 
 Checked at run time, by a panic:
 - Indexes and arithmetic that the compiler couldn't prove safe.
+- That a short coefficient's smaller parts fit in 64 bits when they're read back.
 - That a number which is inverted has an inverse, and that the digits lost in a long addition come to a whole number of carries.
 
 ## How it works
@@ -160,6 +174,7 @@ Checked at run time, by a panic:
 | factorials.stet, table_cache.stet | Plan and keep tables of factorials with the prime removed |
 | twos.stet, tiny.stet, logarithms.stet, checkpoints.stet, products.stet | The forms of table: for powers of 2, powers up to 64, higher powers, large primes, and the rest |
 | unit.stet | Finds the rest of the coefficient or ratio from a table (Granville's theorem) |
+| short.stet | Finds the same for a short coefficient with no table, from its few factors |
 | residues.stet | Takes a question through those steps for each prime |
 | shares.stet, modular.stet, divisor.stet | Join the primes' pieces (the Chinese remainder theorem) |
 | meaning.stet, legendre.stet, congruence.stet, proofs/ | Define the answers and prove lemmas. Nothing in them runs |

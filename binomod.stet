@@ -87,7 +87,8 @@ pub fn multinomial(take parts: List<Nat>) -> Coefficient {
   Coefficient { parts: Parts(parts.map(part => part.limbs[..])) }
 }
 
-// Returns the coefficient modulo `modulus`. For many coefficients, a Modulus is faster.
+// Returns the coefficient modulo `modulus`. For many coefficients, a Modulus is faster. It's never
+// refused if its parts, leaving out one largest, add up to at most 1,000, and nor are its digits.
 pub fn Coefficient.remainder(
   self,
   modulus: Positive,

@@ -45,10 +45,11 @@ fn main() {
   semiprime = timing.inputs([3_037_000_453 * 3_037_000_493])
 
   var million = Modulus(1_000_000), twos = Modulus(1 << 16), threes = Modulus(3.pow(10))
-  var large = Modulus(1_000_003), ending = Ending(6)
+  var large = Modulus(1_000_003), ending = Ending(6), usual = Modulus(1_000_000_007)
   report = timing.run((edit bench) => {
     bench.time("mod 10^6, zero by carries", typical, c => million.remainder_of(c))
     bench.time("mod 10^6, k = 1000", short_k, c => million.remainder_of(c))
+    bench.time("mod 10^9 + 7, k = 1000, no table", short_k, c => usual.remainder_of(c))
     bench.time("mod 2^16, no carries", free_of_2, c => twos.remainder_of(c))
     bench.time("mod 3^10, no carries", free_of_3, c => threes.remainder_of(c))
     bench.time("mod 1000003, no carries", free_of_large, c => large.remainder_of(c))
