@@ -125,31 +125,32 @@ These are from bench/main.stet, for arguments of 500 digits, on one core of an E
 bench/counting.stet asks a million mixed questions in under 0.4 s and 2.6 MB, or in 0.65 s with only AVX2. Long arguments are worked on by fused multiply-adds, so expect them to be much slower on a target that has to emulate those, such as JavaScript or Wasm.
 
 ## What's proved, and what's tested
-An answer is made in two stages. For each prime, the package finds how often it divides the coefficient (the *count*) and the last digits of what's left (the *unit*). Then it joins those. The joining is proved, and most of the finding is only tested. The proofs cover calls that return or are refused, and not ones that panic.
+An answer is made in two stages. For each prime, the package finds how often it divides the coefficient (the *count*) and the last digits of what's left (the *unit*). Then it joins those. The joining is proved, and most of the finding is only tested. **So no remainder or ending (the final nonzero digits) is proved from start to finish.** The proofs cover calls that return or fail, and not ones that panic.
 
 Proved, with the coefficient defined by its factorials (src/meaning.stet):
-- **Joining.** If each prime's count and unit are right, a remainder or an ending is that of the full coefficient. If each prime's count is right, and the base's factors are really primes, so is a divisibility count. The last two are none exactly when the coefficient is zero. The carries that are counted are always those of the coefficient that was asked about. A count that stopped early is never used to find a unit.
+- **Joining.** If each prime's count and unit are right, a remainder or an ending is that of the full coefficient. If each prime's count is right, and the base's factors are really primes, so is a divisibility count. An ending or a divisibility count is none exactly when the coefficient is zero. The carries that are counted are those of the coefficient that was asked about, and a unit is never found from an unfinished count.
 - **Some counts.** The count for 2 is right for arguments of any length. The count for an odd prime is right if the parts add up to less than 2^44.
-- **Zeros get no table.** A table is only planned or built for a prime whose count, as it was found, doesn't show a zero. What a question needs is for just the power that remains, though the table that's built may be for a higher one. A divisibility count builds none.
+- **Zeros get no table.** If the count that was found for p shows that the answer is zero modulo p^e, no table is planned or built for p. Otherwise a question needs a table for just the power that the count leaves, though the one that's built may be for a higher power. A divisibility count builds none.
 - **Short coefficients.** One is never refused for memory, whatever the allowance, and that covers every binomial and multinomial that the rule above calls short. If its tables don't fit, none is built, and the kept ones stay as they are.
-- **Refusals.** A question about any other coefficient is refused exactly when the tables that it needs add up to more than the allowance, whatever is already kept, and the refusal is made with that sum. A refusal builds no table, and drops none. How many entries a question needs is only tested.
-- **Real sizes.** A table that's just been built holds exactly the bytes that its shape counts for, or for logarithms, the four lists that it's built with do. That's never more than 4 bytes for each entry needed, or 8 above 2^32. These proofs count the items in lists, and the heap is only tested.
-- **Memory.** The entries that the kept tables hold never add up to more than the allowance. A table is only begun when there's room to build it beside the others, and only lengthened when there's room for both levels.
-- **Kept tables.** One only answers for a power that divides its own, and only if it covers at least as many entries as were asked for. That it then gives the same answer is only tested. Nothing is built for a question if the kept tables cover it.
-- **Integer arithmetic.** `Ring` and `Divisor` are exact. A modulus's factors multiply back to it, and those up to 37 are prime. A long part is cut into exactly its own chunks. Each entry of a plain table is the product that it stands for.
-- **Limits for floats.** The sizes of chunks, words and batches stay within the bounds that keep the floats exact. Those bounds were worked out by hand, so this catches a constant that has grown too large, and doesn't show that the float code is right.
+- **Refusals.** A question about any other coefficient is refused exactly when the tables that it needs add up to more than the allowance, whatever is already kept. A refusal builds no table, and drops none. How many entries a question needs is only tested.
+- **Real sizes.** A table counts against the allowance at exactly the bytes in its lists, including any that are only used to build it. That's never more than 4 bytes for each entry needed, or 8 if the power is above 2^32.
+- **Memory.** The entries that the kept tables hold never add up to more than the allowance. A table is only begun when there's room to build it beside the others, and only lengthened when there's room for both its old and its new entries.
+- **Kept tables.** A kept table is only used if it has enough entries, and is for the power that's needed or a higher one. That it then gives the same answer is only tested. If the kept tables will do, no new one is built, though one may be lengthened.
+- **Integer arithmetic.** The helpers for modular arithmetic and division are exact. A modulus's factors multiply back to it, and those up to 37 are prime. Cutting a long part into 44-bit *chunks* loses nothing. Each entry of a plain table is right.
+- **Limits for floats.** Long arguments are worked on in floats, and the code's constants stay within the bounds that keep those exact. Those bounds were worked out by hand, so this catches a constant that has grown too large, and doesn't show that the float code is right.
 
-Proved of ratios, with the fraction defined by its factorials and then put in lowest terms:
-- **What a ratio stands for.** `ratio`, `factorial`, `arrangements` and `catalan` give the fractions above. Multiplying or dividing two ratios gives the exact product or quotient, and dividing fails exactly when the divisor is zero. Canceling doesn't change how often any prime divides the fraction.
-- **Counts and shared primes,** for arguments of any length, if the factors of the modulus or base are really primes. A divisibility count is exact. A question fails with `SharedPrime` exactly when the denominator shares a prime, and gives the least one. A count or an ending is none exactly when the ratio is zero.
-- **Joining.** If those factors are primes and each one's unit is right, a remainder or an ending is that of the fraction, however many zeros are dropped. The units that are found are always those of the fraction that was asked about.
-- **Tables.** If those factors are primes, none is planned or built for one whose share is zero, and what's needed is for just the power that remains. A divisibility count builds none. A question that shares no prime is refused exactly when its tables add up to more than the allowance. Neither failure builds a table or drops one. What's proved above of sizes, memory and kept tables holds for ratios too.
+Proved of ratios, with the fraction defined by its factorials and then put in lowest terms. All but the first assume that the factors found for the modulus or base are really primes:
+- **What a ratio stands for.** `ratio`, `factorial`, `arrangements` and `catalan` give the fractions above. The steps inside `product` and `quotient` that multiply and divide two ratios are exact, and dividing fails exactly when the divisor is zero. Canceling doesn't change how often any prime divides the fraction.
+- **Counts and shared primes,** for arguments of any length. A divisibility count is exact. A question fails with `SharedPrime` exactly when the denominator shares a prime, and the least one is found. A count or an ending is none exactly when the ratio is zero.
+- **Joining.** If each prime's unit is right, a remainder or an ending is that of the fraction, however many zeros are dropped. The units that are found are always those of the fraction that was asked about.
+- **Tables.** A question that shares no prime is refused exactly when its tables add up to more than the allowance. Neither failure builds a table or drops one. What's proved above of zeros, sizes, memory and kept tables holds for ratios too.
 
 Only tested:
 - **Every unit, and an odd prime's count for longer parts.** This takes in all the arithmetic in floats, reading chunks back, conversion to a prime's base, the compact tables and the polynomials for powers of 2. Answers are compared with the full coefficient wherever it can be formed. When every part is long, they're compared with slow versions, known identities and a few answers from other programs. Each kind of compact table is tried at the largest size that it serves, up to 2^32, and the float helpers at their stated limits.
 - **A short coefficient's units when it has no tables,** and so its answers. They're compared with the full coefficient, for moduli and bases up to the largest Int, and with carries that run far into the largest part.
 - **Every unit of a ratio.** Answers are compared with the exact fraction wherever it can be formed. Long factorials are compared with slow versions, for each compact form of table and the plain one, and long ratios with multinomials and known identities.
-- **That `product` and `quotient` turn their operands into the right ratios,** which for a Coefficient takes reading its chunks back.
+- **`to_ratio`, and that `product` and `quotient` multiply or divide the right ratios, the right way round.**
+- **That a failure reaches the caller unchanged.** The size in `TablesTooLarge` and the prime in `SharedPrime` are proved where they're worked out, but not in every call that passes them on.
 - **How much a ratio needs:** that what cancels adds nothing, that the order of the lists doesn't matter, and that the table which is planned reaches just to the largest argument. Only the function that sizes it is proved.
 - **That a factor above 37 is prime.** Remainders and endings rest on this through their counts and units, and so do a ratio's counts and failures.
 - **That earlier questions change no answer and no plan.** Series of long questions are compared with fresh calls, and higher and lengthened tables with a slow version.
