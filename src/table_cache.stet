@@ -14,7 +14,7 @@ pub TablesTooLarge is Shown {
 }
 
 pub type TableCache { pub readonly max_bytes: Size, slots: List<Slot> }
-  claim @slots.sum(slot => slot.room) <= @max_bytes
+  claim @slots.sum(slot => slot.room) <= @max_bytes <= 1 << 40
 
 // A part of the allowance, which is set aside for one table before that's built. It starts as what
 // `needed` takes, and grows if the table is rounded up or lengthened.

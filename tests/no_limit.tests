@@ -1,7 +1,7 @@
 // An allowance above 2^40 bytes counts as 2^40.
 
 import tasks
-import ../binomod { TablesTooLarge, binomial, factorial }
+import ../binomod { Ending, Modulus, TablesTooLarge, binomial, factorial }
 import ./plain { nat }
 
 const no_limit = 1 << 56
@@ -35,5 +35,31 @@ test "a short coefficient, or a small table, is still answered with no limit" {
     expect binomial(nat(10.pow(15)), nat(2)).remainder((1 << 61) - 1, no_limit)
       == 232_129_342_779_372_353
     expect factorial(nat(10).pow(100)).last_nonzero_digits(6, 10, no_limit) == 735_616
+  })
+}
+
+test "every call that takes an allowance refuses by that or 2^40, whichever is less" (given: Size) {
+  (n, counted) = (nat(7).pow(300), min(given, 1_099_511_627_776))
+  (prime, coefficient) = ((1 << 61) - 1, binomial(n, nat(1001)))
+  ratio = coefficient.to_ratio()
+  tasks.isolated(limits: limits, () => {
+    var modulus = Modulus(prime, given), ending = Ending(1, prime, given)
+    for call in 0..8 {
+      answer: Int? = match call {
+        0 => coefficient.remainder(prime, given)
+        1 => coefficient.last_nonzero_digits(1, prime, given)
+        2 => ratio.remainder(prime, given)
+        3 => ratio.last_nonzero_digits(1, prime, given)
+        4 => modulus.remainder_of(coefficient)
+        5 => modulus.remainder_of_ratio(ratio)
+        6 => ending.digits_of(coefficient)
+        else => ending.digits_of_ratio(ratio)
+      } catch TablesTooLarge(refusal) {
+        expect refusal.needed_bytes == 8 * i128(prime) and refusal.max_table_bytes == counted
+        continue
+      }
+
+      panic("call {call} answered {answer else 0}")
+    }
   })
 }
