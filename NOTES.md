@@ -12,11 +12,12 @@ None.
 3. If a prime's count shows that its share of the remainder is zero, no table is built for it.
 4. The tables never take more memory than I allowed, and a refusal rests on their real sizes. A
    question that needs more is refused before anything is built for it, unless rule 9 covers it.
+   An allowance above 2^40 bytes counts as 2^40, and that's what a refusal gives as the allowance.
 5. What I asked earlier never changes an answer, a refusal, or the size that a refusal gives.
 6. The coefficient or fraction is never formed. Apart from building tables, the work depends on how
    many arguments there are and how long, and not on how large.
 7. A question that was answered when tables counted at 4 or 8 bytes a window still gets the same
-   answer with the same allowance.
+   answer with the same allowance, up to 2^40.
 8. If a fraction's denominator in lowest terms shares a prime with the modulus or the base, I get a
    failure that gives the least such prime, and never a number. That's so even if other shares are
    zero or the tables wouldn't fit, and it builds no table and drops none.
@@ -45,8 +46,6 @@ None.
   hundred bytes that describe each table, and about 150 KB of constants in the program itself.
 - A dropped table is freed at once, but the runtime may be slow to return its pages to the system,
   so the process can stay above the allowance for a while.
-- The allowance is taken on trust. If it's more than the machine has, a table can run it out of
-  memory.
 - Growth that's only for speed is no part of the need, and happens only where the allowance has room
   for it beside the other tables. That's lengthening a well-used table, and rounding a plain one up
   to a power of two entries.

@@ -87,7 +87,9 @@ That it's never refused is proved. **Its answers are only tested,** against the 
 Asking for too many digits still fails. A Ratio is never short, so `arrangements`, and a product or a quotient of short coefficients, can be refused.
 
 ## Memory
-`remainder`, `last_nonzero_digits`, `Modulus` and `Ending` take `max_table_bytes`, which is 64 MiB by default. A table counts against that at what it really takes: the most that it holds at once while it's built. If one answer's tables together need more, the call builds nothing, and fails with `TablesTooLarge`, which gives that sum. An allowance of just that size is enough, though a later version may need a different amount. A short coefficient is answered instead, with no tables. A Modulus or an Ending tells what its tables hold now by `table_bytes()`.
+`remainder`, `last_nonzero_digits`, `Modulus` and `Ending` take `max_table_bytes`, which is 64 MiB by default. A table counts against that at what it really takes: the most that it holds at once while it's built. If one answer's tables together need more, the call builds nothing, and fails with `TablesTooLarge`, which gives that sum. An allowance of just that size is enough, up to the limit below, though a later version may need a different amount. A short coefficient is answered instead, with no tables. A Modulus or an Ending tells what its tables hold now by `table_bytes()`.
+
+**An allowance above 2^40 bytes (1 TiB) counts as 2^40,** and a refusal then gives 2^40 as the allowance. Up to that limit it's taken on trust, so a smaller allowance can still exhaust the machine and end your program.
 
 Say that the modulus has the factor p^e, and the parts carry c times when they're added in base p.
 - If c is at least e, the remainder modulo p^e is zero, and p gets no table.
@@ -134,7 +136,7 @@ Proved, with the coefficient defined by its factorials (src/meaning.stet):
 - **Short coefficients.** One is never refused for memory, whatever the allowance, and that covers every binomial and multinomial that the rule above calls short. If its tables don't fit, none is built, and the kept ones stay as they are.
 - **Refusals.** A question about any other coefficient is refused exactly when the tables that it needs add up to more than the allowance, whatever is already kept. A refusal builds no table, and drops none. How many entries a question needs is only tested.
 - **Real sizes.** A table counts against the allowance at exactly the bytes in its lists, including any that are only used to build it. That's never more than 4 bytes for each entry needed, or 8 if the power is above 2^32.
-- **Memory.** The entries that the kept tables hold never add up to more than the allowance. A table is only begun when there's room to build it beside the others, and only lengthened when there's room for both its old and its new entries.
+- **Memory.** The entries that the kept tables hold never add up to more than the allowance, which counts as at most 2^40. A table is only begun when there's room to build it beside the others, and only lengthened when there's room for both its old and its new entries.
 - **Kept tables.** A kept table is only used if it has enough entries, and is for the power that's needed or a higher one. That it then gives the same answer is only tested. If the kept tables will do, no new one is built, though one may be lengthened.
 - **Integer arithmetic.** The helpers for modular arithmetic and division are exact. A modulus's factors multiply back to it, and those up to 37 are prime. Cutting a long part into 44-bit *chunks* loses nothing. Each entry of a plain table is right.
 - **Limits for floats.** Long arguments are worked on in floats, and the code's constants stay within the bounds that keep those exact. Those bounds were worked out by hand, so this catches a constant that has grown too large, and doesn't show that the float code is right.

@@ -41,6 +41,7 @@ pub DivisionByZero is Shown {
 }
 
 // This is 64 MiB, which holds the table for any one power up to 2^24, or prime up to 268,434,949.
+// Wherever an allowance is given, one above 2^40 counts as 2^40.
 pub const default_max_table_bytes = 64 << 20
 
 // Stands for a binomial or multinomial coefficient, and holds its arguments but no answers.
@@ -97,7 +98,7 @@ pub fn Coefficient.remainder(
   claim before Modulus.remainder_of(asked, coefficient) {
     identical(coefficient, self)
       and asked.residues.shares.base == modulus
-      and asked.residues.tables.max_bytes == max_table_bytes
+      and asked.residues.tables.max_bytes == min(max_table_bytes, 1 << 40)
   }
 
   claim if succeeds { Modulus.remainder_of returned result } else { Modulus.remainder_of failed _ }
@@ -138,7 +139,7 @@ pub fn Coefficient.last_nonzero_digits(
     identical(coefficient, self)
       and asked.residues.shares.base == base
       and asked.residues.shares.count == count
-      and asked.residues.tables.max_bytes == max_table_bytes
+      and asked.residues.tables.max_bytes == min(max_table_bytes, 1 << 40)
   }
 
   claim if succeeds {
@@ -260,7 +261,7 @@ pub fn Ratio.remainder(
   claim before Modulus.remainder_of_ratio(kept, asked) {
     identical(asked, self)
       and kept.residues.shares.base == modulus
-      and kept.residues.tables.max_bytes == max_table_bytes
+      and kept.residues.tables.max_bytes == min(max_table_bytes, 1 << 40)
   }
 
   claim if succeeds {
@@ -313,7 +314,7 @@ pub fn Ratio.last_nonzero_digits(
     identical(asked, self)
       and kept.residues.shares.base == base
       and kept.residues.shares.count == count
-      and kept.residues.tables.max_bytes == max_table_bytes
+      and kept.residues.tables.max_bytes == min(max_table_bytes, 1 << 40)
   }
 
   claim if succeeds {
@@ -333,7 +334,7 @@ pub type Modulus { residues: Residues }
 // No table is built until a coefficient needs it.
 pub fn Modulus.new(modulus: Positive, max_table_bytes: Size = default_max_table_bytes) -> Modulus {
   claim result.residues.shares.base == modulus
-  claim result.residues.tables.max_bytes == max_table_bytes
+  claim result.residues.tables.max_bytes == min(max_table_bytes, 1 << 40)
 
   Modulus { residues: Residues(modulus, 1, max_table_bytes) }
 }
@@ -407,7 +408,7 @@ pub fn Ending.new(
   claim if succeeds {
     result.residues.shares.base == base
       and result.residues.shares.count == count
-      and result.residues.tables.max_bytes == max_table_bytes
+      and result.residues.tables.max_bytes == min(max_table_bytes, 1 << 40)
   }
 
   if base.checked_pow(count) is none { fail TooManyDigits { count, base } }

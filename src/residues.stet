@@ -31,7 +31,7 @@ pub type Residues {
 // The modulus is base^count, which must fit in an Int.
 pub fn Residues.new(base: Positive, count: Positive, max_table_bytes: Size) -> Residues {
   claim result.shares.base == base and result.shares.count == count
-  claim result.tables.max_bytes == max_table_bytes and Table.new never called
+  claim result.tables.max_bytes == min(max_table_bytes, 1 << 40) and Table.new never called
 
   all = Shares(base, count)
   additions = all.all.map(share => Addition(share.in_base.prime, share.exponent))

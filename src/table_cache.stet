@@ -13,6 +13,9 @@ pub TablesTooLarge is Shown {
   }
 }
 
+// A larger allowance counts as this, so that "no limit" still refuses what no machine could hold.
+const max_allowance = 1 << 40
+
 pub type TableCache { pub readonly max_bytes: Size, slots: List<Slot> }
   claim @slots.sum(slot => slot.room) <= @max_bytes <= 1 << 40
 
@@ -43,9 +46,9 @@ pub proof fn entries_fit_allowance(cache: TableCache) {
 }
 
 pub fn TableCache.new(max_bytes: Size) -> TableCache {
-  claim result.max_bytes == max_bytes and result.bytes() == 0
+  claim result.max_bytes == min(max_bytes, 1 << 40) and result.bytes() == 0
 
-  TableCache { max_bytes, slots: [] }
+  TableCache { max_bytes: min(max_bytes, max_allowance), slots: [] }
 }
 
 // Returns what the tables really hold.
