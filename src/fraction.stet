@@ -69,6 +69,7 @@ pub fn Fraction.new(above: [Nat], below: [Nat]) -> Fraction {
 }
 
 pub fn Fraction.multiply(edit self, other: Fraction) {
+  proved require other.exponents.size <= @exponents.size
   claim @value().above == (old self).value().above * other.value().above
   claim @value().below == (old self).value().below * other.value().below
 
@@ -81,6 +82,7 @@ pub fn Fraction.multiply(edit self, other: Fraction) {
 }
 
 pub fn Fraction.divide(edit self, other: Fraction) {
+  proved require other.exponents.size <= @exponents.size
   claim @value().above == (old self).value().above * other.value().below
   claim @value().below == (old self).value().below * other.value().above
 
@@ -102,7 +104,9 @@ fn add_each(edit exponents: Map<Nat, Integer>, numbers: [Nat], sign: Int) {
   for number in numbers { add_exponent(edit exponents, number, Integer.from_int(sign)) }
 }
 
+// Only the shorter of two fractions is ever read through, or a running value would be slow.
 fn add_all(edit exponents: Map<Nat, Integer>, others: Map<Nat, Integer>, sign: Int) {
+  proved require others.size <= exponents.size
   claim every prime: Int {
     in_factorials(exponents, prime)
       == in_factorials(old exponents, prime) + sign * in_factorials(others, prime)

@@ -1,6 +1,7 @@
 // Building a ratio step by step is about as quick whichever side the running value is on.
 
-import ../binomod { SharedPrime, factorial, quotient }
+import sim
+import ../binomod { Operand, Ratio, SharedPrime, binomial, factorial, product, quotient }
 import ./plain { nat }
 
 test "a running value can be the divisor 60,000 times" {
@@ -14,4 +15,34 @@ test "a running value can be the divisor 60,000 times" {
   inverse = quotient(factorial(nat(0)), running)
   expect inverse.remainder(1_000_000_007) == 957_181_947
   expect inverse.remainder(10) fails SharedPrime { prime: 2 }
+}
+
+type Side = times_left | times_right | dividend | divisor
+data Step { side: Side, n: u8, is_coefficient: Bool }
+
+fn combine(take running: Ratio, side: Side, take other: any Operand) -> Ratio {
+  match side {
+    :times_left => product(running, other)
+    :times_right => product(other, running)
+    :dividend => quotient(running, other)
+    :divisor => quotient(other, running)
+  }
+}
+
+// Reading through the running value, or copying it, would ask the heap for something for each item.
+test "a step's work doesn't grow with the running value, on any side" (steps: List<Step>) {
+  // No step is for more than three factorials, and the map of them has room for every step's.
+  var running = binomod.ratio(List.filled_by(1100, at => nat(1000 + at)), [])
+  for step in steps.first_items(20) {
+    allocated = sim.bytes_allocated(() => {
+      taken = replace(edit running, factorial(nat(0)))
+      running = if step.is_coefficient {
+        combine(taken, step.side, binomial(nat(300), nat(step.n)))
+      } else {
+        combine(taken, step.side, factorial(nat(step.n)))
+      }
+    })
+
+    expect allocated < 4 * 1100
+  }
 }
