@@ -68,6 +68,8 @@ fn main() {
 | `r.times_divisible_by(base)` | The exact count as a Nat, however long, or none if the ratio is zero. This needs no table. |
 | `modulus.remainder_of_ratio(r)`, `ending.digits_of_ratio(r)` | The same answers from a Modulus or an Ending, with the tables and allowance that it has for coefficients. |
 
+A ratio can be built step by step, and that's about as quick whichever side of a product or a quotient the running value is on.
+
 A ratio needn't be whole. Say that it's u / v in lowest terms.
 - Its remainder modulo m is the r from 0 to m − 1 for which m divides r·v − u.
 - Its divisibility count is that of u. Its final digits are the remainder, in that same sense, modulo base^count, once those zeros are dropped from u.
@@ -142,7 +144,7 @@ Proved, with the coefficient defined by its factorials (src/meaning.stet):
 - **Limits for floats.** Long arguments are worked on in floats, and the code's constants stay within the bounds that keep those exact. Those bounds were worked out by hand, so this catches a constant that has grown too large, and doesn't show that the float code is right.
 
 Proved of ratios, with the fraction defined by its factorials and then put in lowest terms. All but the first assume that the factors found for the modulus or base are really primes:
-- **What a ratio stands for.** `ratio`, `factorial`, `arrangements` and `catalan` give the fractions above. The steps inside `product` and `quotient` that multiply and divide two ratios are exact, and dividing fails exactly when the divisor is zero. Canceling doesn't change how often any prime divides the fraction.
+- **What a ratio stands for.** `ratio`, `factorial`, `arrangements` and `catalan` give the fractions above. The steps inside `product` and `quotient` that multiply and divide two ratios are exact, and dividing fails exactly when the divisor is zero. Canceling doesn't change how often any prime divides the fraction, and it's the ratio with fewer factorials that's merged into the other.
 - **Counts and shared primes,** for arguments of any length. A divisibility count is exact. A question fails with `SharedPrime` exactly when the denominator shares a prime, and the least one is found. A count or an ending is none exactly when the ratio is zero.
 - **Joining.** If each prime's unit is right, a remainder or an ending is that of the fraction, however many zeros are dropped. The units that are found are always those of the fraction that was asked about.
 - **Tables.** A question that shares no prime is refused exactly when its tables add up to more than the allowance. Neither failure builds a table or drops one. What's proved above of zeros, sizes, memory and kept tables holds for ratios too.
@@ -151,7 +153,7 @@ Only tested:
 - **Every unit, and an odd prime's count for longer parts.** This takes in all the arithmetic in floats, reading chunks back, conversion to a prime's base, the compact tables and the polynomials for powers of 2. Answers are compared with the full coefficient wherever it can be formed. When every part is long, they're compared with slow versions, known identities and a few answers from other programs. Each kind of compact table is tried at the largest size that it serves, up to 2^32, and the float helpers at their stated limits.
 - **A short coefficient's units when it has no tables,** and so its answers. They're compared with the full coefficient, for moduli and bases up to the largest Int, and with carries that run far into the largest part.
 - **Every unit of a ratio.** Answers are compared with the exact fraction wherever it can be formed. Long factorials are compared with slow versions, for each compact form of table and the plain one, and long ratios with multinomials and known identities.
-- **`to_ratio`, and that `product` and `quotient` multiply or divide the right ratios, the right way round.**
+- **`to_ratio`, and that `product` and `quotient` multiply or divide the right ratios, the right way round.** So is that a step doesn't copy the running value.
 - **That a failure reaches the caller unchanged.** The size in `TablesTooLarge` and the prime in `SharedPrime` are proved where they're worked out, but not in every call that passes them on.
 - **How much a ratio needs:** that what cancels adds nothing, that the order of the lists doesn't matter, and that the table which is planned reaches just to the largest argument. Only the function that sizes it is proved.
 - **That a factor above 37 is prime.** Remainders and endings rest on this through their counts and units, and so do a ratio's counts and failures.

@@ -232,23 +232,22 @@ fn multiply(take a: Ratio, take b: Ratio) -> Ratio {
   var longer = take a.fraction else return Ratio { fraction: none }
   var shorter = take b.fraction else return Ratio { fraction: none }
 
-  // This keeps a running product quick, whichever side it's on.
+  // This keeps a running product or quotient quick, whichever side it's on.
   if longer.exponents.size < shorter.exponents.size { swap(edit longer, edit shorter) }
   longer.multiply(shorter)
   Ratio { fraction: longer }
 }
 
-fn divide(take a: Ratio, b: Ratio) -> Ratio fails DivisionByZero {
+fn divide(take a: Ratio, take b: Ratio) -> Ratio fails DivisionByZero {
   claim fails == (b.value().above == 0)
   claim if succeeds {
     result.value().above == a.value().above * b.value().below
       and (result.value().above == 0 or result.value().below == a.value().below * b.value().above)
   }
 
-  divisor = b.fraction else fail DivisionByZero {}
-  var fraction = take a.fraction else return Ratio { fraction: none }
-  fraction.divide(divisor)
-  Ratio { fraction }
+  var divisor = take b.fraction else fail DivisionByZero {}
+  divisor.invert()
+  multiply(a, Ratio { fraction: divisor })
 }
 
 // If the ratio is u / v in lowest terms, this returns the r below `modulus` for which that divides

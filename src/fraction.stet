@@ -23,18 +23,22 @@ pub SharedPrime is Shown {
 
 // Each argument's factorial is raised to its exponent, which is negative if it's below the line. A
 // factorial that cancels is left out, and so are 0! and 1!.
-pub type Fraction { pub readonly exponents: Map<Nat, Integer>, given: ProofOnly<Rational> }
+pub type Fraction {
+  pub readonly exponents: Map<Nat, Integer>,
+  pub readonly is_inverted: Bool = false,  // If so, each exponent stands for its negative.
+  given: ProofOnly<Rational>,
+}
   claim @given.above >= 1 and @given.below >= 1
-  claim has_counts_of(@exponents, @given)
+  claim has_counts_of(@exponents, @is_inverted, @given)
 
 // The fraction that it was made from, for claims.
 pub spec fn Fraction.value(self) -> Rational { @given }
 
 // Each prime divides these factorials as often as it does the fraction, so they come to the same.
-spec fn has_counts_of(exponents: Map<Nat, Integer>, value: Rational) -> Bool {
+spec fn has_counts_of(exponents: Map<Nat, Integer>, is_inverted: Bool, value: Rational) -> Bool {
   every prime: Int {
     if is_prime(prime) {
-      in_factorials(exponents, prime)
+      in_factorials(exponents, prime) * (if is_inverted { -1 } else { 1 })
         == times_dividing(value.above, prime) - times_dividing(value.below, prime)
     }
   }
@@ -73,7 +77,7 @@ pub fn Fraction.multiply(edit self, other: Fraction) {
   claim @value().above == (old self).value().above * other.value().above
   claim @value().below == (old self).value().below * other.value().below
 
-  add_all(edit @exponents, other.exponents, 1)
+  add_all(edit @exponents, other.exponents, if @is_inverted == other.is_inverted { 1 } else { -1 })
   proof each_count_adds(@given.above, other.given.above)  // The counts add up above,
   proof each_count_adds(@given.below, other.given.below)  // and below.
   @given = proof_only(
@@ -81,17 +85,12 @@ pub fn Fraction.multiply(edit self, other: Fraction) {
   )
 }
 
-pub fn Fraction.divide(edit self, other: Fraction) {
-  proved require other.exponents.size <= @exponents.size
-  claim @value().above == (old self).value().above * other.value().below
-  claim @value().below == (old self).value().below * other.value().above
+// Turns it upside down, in a time that doesn't depend on its size.
+pub fn Fraction.invert(edit self) {
+  claim @value().above == (old self).value().below and @value().below == (old self).value().above
 
-  add_all(edit @exponents, other.exponents, -1)
-  proof each_count_adds(@given.above, other.given.below)  // The counts add up above,
-  proof each_count_adds(@given.below, other.given.above)  // and below.
-  @given = proof_only(
-    Rational { above: @given.above * other.given.below, below: @given.below * other.given.above }
-  )
+  @is_inverted = not @is_inverted
+  @given = proof_only(Rational { above: @given.below, below: @given.above })
 }
 
 fn add_each(edit exponents: Map<Nat, Integer>, numbers: [Nat], sign: Int) {
@@ -178,14 +177,14 @@ pub fn Fraction.counts(self, shares: Shares) -> List<Nat> fails SharedPrime {
 
 // Returns how many more times the prime divides the factorials above than those below.
 fn Fraction.count(self, prime: Prime) -> Integer {
-  claim result.value() == in_factorials(@exponents, prime)
+  claim result.value() == in_factorials(@exponents, prime) * if @is_inverted { -1 } else { 1 }
 
   var count = Integer.from_int(0)
   for number, exponent in @exponents {
     count = count.add(times_in_long_factorial(number, prime).to_integer().mul(exponent))
   }
 
-  count
+  if @is_inverted { count.mul_int(-1) } else { count }
 }
 
 // This is Legendre's formula, taken for as many digits at a time as fit in an Int.

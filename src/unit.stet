@@ -132,7 +132,7 @@ pub fn of_fraction(
       if number.is_odd() { ring.modulus - product } else { product }
     }
 
-    edit side = if exponent.negative { below } else { above }
+    edit side = if exponent.negative != fraction.is_inverted { below } else { above }
     side = ring.mul(side, ring.long_pow(own, exponent.magnitude))
   }
 

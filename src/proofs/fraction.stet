@@ -36,7 +36,7 @@ proof fn Fraction.counts_in_lowest_terms(self, prime: Int) {
   require is_prime(prime)
 
   spec value = @value()
-  spec count = in_factorials(@exponents, prime)
+  spec count = in_factorials(@exponents, prime) * if @is_inverted { -1 } else { 1 }
   claim (value.denominator() % prime == 0) == (count < 0)
   claim if count >= 0 { times_dividing(value.numerator(), prime) == count }
 
