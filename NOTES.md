@@ -25,6 +25,7 @@ None.
    leaving out one largest, add up to at most 1,000, and the parts of C(n, k) are k and n − k. If
    its tables don't fit, it's answered with none built and none dropped.
 10. A question whose tables fit gets the answer that it got before rule 9, and no more slowly.
+11. With very many parts, the working memory doesn't multiply with the number of primes.
 
 ## Other rules
 - A table counts at the most that it holds at once while it's built. A question needs the sum of
@@ -40,10 +41,11 @@ None.
 - A binomial or multinomial in a product or a quotient counts as its factorials. So it may need a
   table where it needed a smaller one, or none, when it was asked about alone.
 - If too many final digits are asked for, that's the failure, whatever the ratio is.
-- The allowance counts only table entries, and the lists that a table is built with. Working copies
-  of the arguments, a few times their own size for each prime and at least 64 bytes a part, are
-  outside it, and a Modulus or an Ending keeps that memory for its next question. So are a few
-  hundred bytes that describe each table, and about 150 KB of constants in the program itself.
+- The allowance counts only table entries, and the lists that a table is built with. Besides the
+  working copies that README.md gives, a few hundred bytes that describe each table are outside it,
+  and so are about 150 KB of constants in the program itself.
+- When the primes share one copy of many parts, it may have to be written twice for a prime, so such
+  a question can take half as long again as it would with a copy for each.
 - A dropped table is freed at once, but the runtime may be slow to return its pages to the system,
   so the process can stay above the allowance for a while.
 - Growth that's only for speed is no part of the need, and happens only where the allowance has room

@@ -112,6 +112,8 @@ For one table, n is small enough if it's below 2^24, or below 2^23 if the power 
 
 Spare room in the allowance is used for speed, and is no part of what a question needs. A plain table is rounded up toward a power of two entries, and a well-used compact one may be lengthened, to 125 KB for 5^9. When the kept tables get crowded, one of a higher power replaces several, so questions that one table can serve don't keep rebuilding it.
 
+**The allowance counts only tables.** Outside it, a question works on a copy of the arguments, which takes about 70 bytes a part, or for a long part one to two times its own size. It may briefly take two or three times that, and a Modulus or an Ending keeps the copy's memory for its next question. Each odd prime has its own copy if there are at most 32 parts, or if a copy is under about half a megabyte. Otherwise they all share one, so a million parts take about 75 MB, however many primes there are.
+
 ## Speed
 These are from bench/main.stet, for arguments of 500 digits, on one core of an EPYC server with AVX-512. The time grows with the square of the arguments' length, and the last six digits take 5 ms at 100,000 digits.
 
@@ -161,6 +163,7 @@ Only tested:
 - **That questions asked in turn soon stop building tables,** if one table for each prime could serve them all, and that rising arguments seldom need a new one.
 - **That smaller arguments don't get a much larger table** than the longest ones would.
 - **That the heap holds no more than the lists that the proofs count.** Each form of table is compared, to the byte, with what building it asks of the heap. Tests also run each under a limit on the heap, with 8 KB for everything else.
+- **That many parts' working memory doesn't multiply with the primes.** Each kind of question is asked under a limit on the heap, and test/large.stet asks about a million parts.
 - **That the coefficient or fraction is never formed.** Arguments of hundreds of digits are answered under those same limits, and test/large.stet asks about ones of 10,000 digits. No bound on the work is proved.
 
 Checked at run time, by a panic:

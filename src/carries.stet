@@ -75,6 +75,7 @@ pub type Addition {
   // If this stands in for the long part, the carries and the unit stay the same.
   pub readonly stand_in: Int? = none,
   pub readonly columns: Columns = Columns {},  // These are for when there's no stand-in.
+  total_rows: Size = 0,                        // The total took this many rows of them.
   enough: ProofOnly<Int> = proof_only(0),
 }
 
@@ -119,6 +120,19 @@ pub inline fn Addition.count_carries(edit self, parts: Parts, enough: Int) -> Si
 }
 
 pub fn Addition.use_stand_in(edit self, stand_in: Int) { @stand_in = stand_in }
+
+// Moves the memory for columns from the addition that holds it to another, which becomes the
+// holder.
+pub fn pass_columns(edit additions: [Addition], edit holder: Size, to: Size) {
+  if to == holder { return }
+  additions.edit_two(holder, to, (first, second) => swap(edit first.columns, edit second.columns))
+  holder = to
+}
+
+// Writes the columns as they were when these parts' carries were counted.
+pub simd fn Addition.rewrite_columns(edit self, parts: Parts) {
+  _ = @columns.add(radix_of(@prime, @made_radix), parts, @total_rows)
+}
 
 // Returns the parts with the stand-in, if there is one.
 pub inline fn Addition.small(self, parts: Parts) -> Small? {
@@ -231,7 +245,7 @@ simd fn Addition.count_by_rows(edit self, parts: Parts, enough: Int, least_rows:
 
     if 3 * row_count >= 2 * all_rows { row_count = all_rows }
     (carries, is_top_unchanged) = @columns.add(radix, parts, row_count)
-    (@carries, @low_total) = (carries, whole(@columns.words[0][0]))
+    (@carries, @low_total, @total_rows) = (carries, whole(@columns.words[0][0]), row_count)
     if carries >= enough or row_count == all_rows { return }
     if is_top_unchanged and other_bits <= row_count * radix.row_bits { return }
     row_count *= growth

@@ -189,6 +189,10 @@ inline fn row_of(number: [u64], row_at: Size) -> Row {
 
 pub inline fn Parts.count(self) -> Int { @ends.size + @short.size }
 
+// Returns whether a copy of the parts for each prime would take too much memory. A part takes at
+// least a row there. A few very long parts don't count, since they're slow to write out twice.
+pub inline fn Parts.are_many(self) -> Bool { @count() > 32 and @chunks.size + @short.size > 4096 }
+
 pub inline fn Parts.long_count(self) -> Size { @ends.size }
 
 pub inline fn Parts.long(self, at: Size) -> [Row] {

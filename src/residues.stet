@@ -2,7 +2,7 @@
 // pieces joined.
 
 import big { Nat }
-import ./carries { Addition, is_proved_case }
+import ./carries { Addition, is_proved_case, pass_columns }
 import ./factorials { Shape, Table }
 import ./fraction as fractions { Fraction, SharedPrime }
 import ./meaning { Rational, is_least_shared_prime, is_remainder, share_a_prime }
@@ -21,6 +21,7 @@ pub type Residues {
   additions: List<Addition>,
   shapes: List<Shape?>,
   findings: List<Finding>,
+  holder: Size = 0,  // Many parts are written out for one prime at a time, and this is the latest.
   pub readonly tables: TableCache,
 }
   claim @additions.size == @shares.all.size
@@ -107,6 +108,7 @@ pub fn Residues.remainder(edit self, parts: Parts) -> Int {
     invariant @has_counted(parts, at) and @are_complete(0, at)
     invariant is_zero == every done in 0..at { @findings[done].times >= @shares.all[done].exponent }
 
+    if parts.are_many() { pass_columns(edit @additions, edit @holder, at) }
     times = @additions[at].count_carries(parts, share.exponent)
     (@findings[at], @shapes[at]) = (Finding { times }, none)
     if times < share.exponent { is_zero = false }
@@ -150,6 +152,7 @@ pub fn Residues.remainder_without_zeros(edit self, parts: Parts) -> Int {
 
     enough =
       zeros.map(limit => limit * share.in_base.exponent + share.exponent) else Int.max_value()
+    if parts.are_many() { pass_columns(edit @additions, edit @holder, at) }
     times = @additions[at].count_carries(parts, enough)
     @findings[at] = Finding { times }
     own_zeros = times / share.in_base.exponent
@@ -206,6 +209,11 @@ fn Residues.find_units(edit self, parts: Parts, zeros: Size) {
   for at, share in @shares.all {
     digits = @findings[at].digits
     if digits == 0 { continue }
+    if parts.are_many() and @additions[at].stand_in is none and at != @holder {
+      pass_columns(edit @additions, edit @holder, at)
+      @additions[at].rewrite_columns(parts)
+    }
+
     power = share.powers[digits - 1]
     @findings[at].unit =
       unit.find(parts, @additions[at], power, @shapes[at], share.ring.modulus, edit @tables)
