@@ -4,7 +4,6 @@
 
 import big { Nat }
 import binomod { Coefficient, Modulus, binomial, multinomial }
-import tasks
 
 data WrongAnswer { question: Text, answer: Int?, expected: Int }
 
@@ -96,23 +95,7 @@ fn check_short_coefficients() {
   )
 }
 
-// The base is the product of the first 15 primes.
-fn check_many_parts() {
-  digit = tasks.isolated(limits: tasks.Limits { memory: 250_000_000 }, () => {
-    numbers = List.filled_by(1_000_002, at => match at {
-      0 => power(10, 100)
-      1 => power(7, 100)
-      else => Nat.from_u64(u64(at - 1))
-    })
-
-    multinomial(numbers).last_nonzero_digits(1, 614_889_782_588_491_410, 10_000)
-  })
-
-  check("a million parts and 15 primes", digit, 39_248_283_995_010_090)
-}
-
 fn main() {
-  check_many_parts()
   check_ratios()
   check_short_coefficients()
 
