@@ -342,6 +342,7 @@ pub fn Modulus.new(modulus: Positive, max_table_bytes: Size = default_max_table_
 pub fn Modulus.remainder_of(edit self, coefficient: Coefficient) -> Int fails TablesTooLarge {
   claim @residues.has_settings_of(old @residues)
   claim fails == (@residues.is_over_allowance() and not coefficient.is_never_refused())
+  claim if coefficient.is_never_refused() { @residues.tables.serves_all_of(old @residues.tables) }
   claim if @residues.is_over_allowance() {
     identical(@residues.tables, old @residues.tables) and Table.new never called
   }
@@ -422,6 +423,7 @@ pub fn Ending.digits_of(edit self, coefficient: Coefficient) -> Int? fails Table
 
   claim @residues.has_settings_of(old @residues)
   claim fails == (@residues.is_over_allowance() and not coefficient.is_never_refused())
+  claim if coefficient.is_never_refused() { @residues.tables.serves_all_of(old @residues.tables) }
   claim if @residues.is_over_allowance() {
     identical(@residues.tables, old @residues.tables) and Table.new never called
   }

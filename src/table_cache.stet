@@ -132,6 +132,11 @@ spec fn TableCache.has(self, shape: Shape) -> Bool {
   any slot in @slots { slot.can_answer(shape) }
 }
 
+// Whatever the other's tables could answer, one of these can.
+pub spec fn TableCache.serves_all_of(self, other: TableCache) -> Bool {
+  every slot in other.slots { slot.table is none or @has(slot.shape()) }
+}
+
 spec fn TableCache.has_room_for(self, shape: Shape) -> Bool {
   any slot in @slots { slot.shape().covers(shape) }
 }

@@ -1,8 +1,11 @@
 // A short coefficient only gets a table that's worth building, and never at a kept one's expense.
 
+import random
 import sim
-import ../binomod { Modulus, binomial }
+import ../binomod { Base, Coefficient, Ending, Modulus, binomial, multinomial }
+import ../src/primes
 import ./plain { nat }
+import ./samples { need, random_part }
 
 const large_prime = 1_000_000_007
 
@@ -58,4 +61,79 @@ test "a long series gets the table that repays it, and then multiplies no more f
   }
 
   expect sum == 511_900_011_553_000
+}
+
+// These have every form of table between them, and several for one prime.
+const moduli = [large_prime, 100_003 * 100_019, 10.pow(14), 3.pow(22) * 5.pow(12), 720_720]
+
+// Returns a short coefficient, and a generous measure of the work of multiplying its factors: the
+// bytes of a table that could be built in that time, for each prime.
+fn any_short(edit rng: random.Rng, bits: Int) -> (Coefficient, Int) {
+  count = if rng.chance(0.8) { 1 } else { 1 + rng.below(5) }
+  others = List.filled_by(count, _ => 1 + rng.below([2, 40, 1000][rng.below(3)] / count + 1))
+  parts = [random_part(edit rng, bits)] + others.map(other => nat(min(other, 1000 / count)))
+  (multinomial(parts), 2500 + 20 * others.sum() + bits)
+}
+
+// Returns what a Modulus, an Ending and the two single calls each ask of the heap.
+fn bytes_to_ask(
+  edit modulus: Modulus,
+  edit ending: Ending,
+  number: Base,
+  allowance: Size,
+  asked: Coefficient,
+) -> [Int; 4] {
+  [
+    sim.bytes_allocated(() => { _ = modulus.remainder_of(asked) }),
+    sim.bytes_allocated(() => { _ = ending.digits_of(asked) }),
+    sim.bytes_allocated(() => { _ = asked.remainder(number, allowance) }),
+    sim.bytes_allocated(() => { _ = asked.last_nonzero_digits(1, number, allowance) }),
+  ]
+}
+
+test "no series spends much more on tables than it would take to do without them" (seed: u64) {
+  var rng = random.new(seed)
+  (number, allowance) = (moduli[rng.below(moduli.size)], 1 << (10 + rng.below(18)))
+  (prime_count, bits) = (primes.factor(number).size, [8, 14, 18, 22, 60, 300][rng.below(6)])
+  var modulus = Modulus(number, allowance), ending = Ending(1, number, allowance)
+  var bare_modulus = Modulus(number, 0), bare_ending = Ending(1, number, 0)
+  var extra = [0; 4], work = 0
+  for _ in 0..150 {
+    (coefficient, own_work) = any_short(edit rng, bits - rng.below(4))
+    work += prime_count * own_work
+    with_tables = bytes_to_ask(edit modulus, edit ending, number, allowance, coefficient)
+    without = bytes_to_ask(edit bare_modulus, edit bare_ending, number, 0, coefficient)
+    for call in 0..4 {
+      extra[call] += with_tables[call] - without[call]
+      expect extra[call] <= work
+    }
+  }
+}
+
+const plain_primes = [8171, 8179, 8191]
+
+// Returns a binomial that needs the whole plain table for one of those primes, and none for the
+// others. Choosing k things from it carries only in their bases.
+fn needing_table(at: Size, k: Int) -> Coefficient {
+  (prime, rest) = (plain_primes[at], 8171 * 8179 * 8191 / plain_primes[at])
+  var n = rest
+  while n % prime < k { n += rest }
+  binomial(nat(n), nat(k))
+}
+
+test "tables that fit together are kept for good, whatever short ones come between" (seed: u64) {
+  var rng = random.new(seed)
+  number = 8171 * 8179 * 8191
+  others = [needing_table(0, 1001), needing_table(1, 1001)]
+  allowance = Size(others.sum(other => need(other, number))) + rng.below(40_000)
+  var modulus = Modulus(number, allowance)
+  for round in 0..4 {
+    for other in others {
+      allocated = sim.bytes_allocated(() => { _ = modulus.remainder_of(other) })
+      expect round == 0 or allocated < working_bytes
+      for _ in 0..rng.below(30) {
+        _ = modulus.remainder_of(needing_table(rng.below(3), 1 + rng.below(1000)))
+      }
+    }
+  }
 }
