@@ -1,7 +1,7 @@
 import random
 import ../tests/plain { Factorials, nat }
 import ../tests/questions { FormableRatio }
-import ../tests/samples { any_parts, parts_of }
+import ../tests/samples { Formable, any_parts, parts_of }
 
 fn unit_of(numbers: [Nat], power: PrimePower, edit tables: TableCache) -> Int {
   parts = parts_of(numbers)
@@ -9,16 +9,10 @@ fn unit_of(numbers: [Nat], power: PrimePower, edit tables: TableCache) -> Int {
   _ = addition.count_carries(parts, Int.max_value())
   shape = table_needed(parts, edit addition, power)
   tables.prepare([shape])
-  Int(
-    find(
-      parts,
-      addition,
-      power,
-      shape,
-      u64(power.prime.pow(62 / u64(power.prime - 1).bit_width())),
-      edit tables,
-    )
-  ) % power.value
+
+  var whole_power = power.value
+  while whole_power.checked_mul(power.prime) is some(higher) { whole_power = higher }
+  Int(find(parts, addition, power, shape, u64(whole_power), edit tables)) % power.value
 }
 
 test "a unit matches the full coefficient with the prime divided out" {
@@ -31,6 +25,55 @@ test "a unit matches the full coefficient with the prime divided out" {
       expected = plain.int(plain.divide(full_unit, power.value).remainder)
       expect unit_of([nat(a), nat(b), nat(c)], power, edit tables) == expected
     }
+  }
+}
+
+// A caller can't make a short coefficient use a table, so the next three read the tables directly.
+fn expect_unit(long_part: Nat, others: [Int], power: PrimePower, edit tables: TableCache) {
+  (_, full_unit) = plain.strip_zeros(plain.full_coefficient(long_part, others), power.prime)
+  expect unit_of([long_part] + others.map(part => nat(part)), power, edit tables)
+    == plain.int(plain.divide(full_unit, power.value).remainder)
+}
+
+test "a long part and some short ones have the full coefficient's unit" (sample: Formable) {
+  for (prime, exponent) in [
+    (3, 2),
+    (3, 7),
+    (5, 4),
+    (7, 1),
+    (13, 1),
+    (37, 1),
+    (1009, 1),
+    (8209, 1),
+  ] {
+    var tables = TableCache(1 << 20)
+    others = sample.short_parts.map(part => Int(part))
+    expect_unit(Nat.from_limbs(sample.limbs), others, PrimePower(prime, exponent), edit tables)
+  }
+}
+
+test "arguments on each side of a prime's powers have the full coefficient's unit" {
+  (prime, exponent) = each((3, 6), (5, 4), (251, 2))
+  var tables = TableCache(1 << 20)
+  for places in 3..135 {
+    for below in [1, 2, 5] {
+      // The low digits carry, the middle ones are zeros, and the high ones differ from them.
+      for high in [nat(0), nat(prime + 1).mul(nat(prime).pow(places))] {
+        long_part = high.add(nat(prime.pow(3) - below))
+        expect_unit(long_part, [3], PrimePower(prime, exponent), edit tables)
+      }
+    }
+  }
+}
+
+test "small arguments have the full coefficient's unit for the largest powers" (
+  a: u8,
+  b: u8,
+  c: u8,
+) {
+  for (prime, exponent) in [(3, 39), (5, 18), (1_000_000_007, 1), (Int.max_value() - 24, 1)] {
+    var tables = TableCache(1 << 20)
+    expect_unit(nat(a), [Int(b), Int(c)], PrimePower(prime, exponent), edit tables)
   }
 }
 

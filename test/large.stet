@@ -47,6 +47,7 @@ fn check_large_prime(prime: Int, long: Int, short: Int) {
       row = binomial(scale.mul(Nat.from_u64(u64(prime - 1))), scale.mul(Nat.from_u64(u64(k))))
       expected = if k % 2 == 0 { 1 } else { prime - 1 }
       check("{k} from {prime - 1}", modulus.remainder_of(row), expected)
+      check("the same, as a ratio", modulus.remainder_of_ratio(row.to_ratio()), expected)
     }
   }
 }
@@ -136,8 +137,9 @@ fn main() {
 
   var modulus = Modulus(16_777_213)
   nines = power(10, 300).checked_sub(Nat.from_u64(1)) else panic("the power is large")
-  thousand = Nat.from_u64(1000)
+  (thousand, more) = (Nat.from_u64(1000), Nat.from_u64(1001))
   check("the last prime below 2^24", modulus.remainder_of(binomial(nines, thousand)), 13_902_706)
+  check("that, from its table", modulus.remainder_of(binomial(nines, more)), 4_455_106)
   check("its bytes", modulus.table_bytes(), 4_194_308)
 
   // This is the largest prime whose table fits in the default allowance.
@@ -147,8 +149,11 @@ fn main() {
     largest.remainder_of(binomial(nines, thousand)),
     203_079_755,
   )
+  check("that, from its table", largest.remainder_of(binomial(nines, more)), 88_087_666)
   check("its bytes", largest.table_bytes(), 67_108_740)
 
   wide = binomial(Nat.from_u64(3_000_000), thousand).remainder(Int.max_value() - 24)
   check("the largest prime modulus", wide, 7_161_691_280_087_637_013)
+  from_table = binomial(Nat.from_u64(3_000_000), more).remainder(Int.max_value() - 24)
+  check("that, from its table", from_table, 2_827_836_460_172_566_261)
 }

@@ -59,7 +59,7 @@ test "just the allowance that a refusal gives is enough, and one byte less isn't
 test "a prime whose piece is zero gets no table, though another does" {
   // Modulo 1009, the two parts carry. Modulo 3^2 they don't.
   var modulus = Modulus(9 * 1009)
-  expect modulus.remainder_of(binomial(nat(1009), nat(1))) == 1009
+  expect modulus.remainder_of(binomial(nat(3.pow(20) - 1), nat(1008))) == 1009
   expect modulus.table_bytes() == 9 + 6
 }
 
@@ -113,8 +113,9 @@ test "high digits that no window reaches don't enlarge a table" {
   // A table reaches only to the low digits if the next 64 bits' worth of the long part are zeros.
   prime = 1_000_000_007
   var modulus = Modulus(prime)
-  expect modulus.remainder_of(multinomial([nat(prime).pow(4).add(nat(3)), nat(2)])) == 10
-  expect modulus.table_bytes() == 4 * 8
+  expect modulus.remainder_of(multinomial([nat(prime).pow(4).add(nat(3)), nat(1020)]))
+    == 177_910_271
+  expect modulus.table_bytes() == 4 * 1024
   expect modulus.remainder_of(multinomial([
     nat(prime).pow(3).add(nat(3)),
     nat(1001),

@@ -1,7 +1,7 @@
 import big { Nat }
 import ../binomod { Base, Ending, TablesTooLarge, TooManyDigits, binomial, multinomial }
 import ./plain { nat }
-import ./samples { Formable }
+import ./samples { Formable, Refusable }
 
 fn full_ending(full: Nat, count: Int, base: Int) -> Int {
   (_, stripped) = plain.strip_zeros(full, base)
@@ -45,6 +45,13 @@ test "a long part and some short ones end as the full coefficient does" (sample:
   }
 }
 
+test "a coefficient that isn't short ends as the full one does" (sample: Refusable) {
+  full = sample.full()
+  for (count, base) in [(5, 10), (3, 12), (2, 360), (1, 30_030)] {
+    expect sample.coefficient().last_nonzero_digits(count, base) == full_ending(full, count, base)
+  }
+}
+
 test "small arguments end as the full coefficient does in any base" (a: u8, b: u8, base: Base) {
   full = plain.full_coefficient(nat(a), [Int(b)])
   expect multinomial([nat(a), nat(b)]).last_nonzero_digits(1, base) == full_ending(full, 1, base)
@@ -63,6 +70,7 @@ test "a prime with carries to spare gets no table" {
   // 12! is 479,001,600, which has 8 more twos than fives. The table for 5 has 16 entries.
   var ending = Ending(3)
   expect ending.digits_of(multinomial(List.filled(12, nat(1)))) == 16
+  expect ending.digits_of_ratio(binomod.factorial(nat(12))) == 16
   expect ending.table_bytes() == 4 * 16
 }
 

@@ -74,7 +74,7 @@ test "a compact table for short arguments also answers long ones, for a lower po
   slow = Factorials(prime, power)
   var rng = random.new(power), modulus = Modulus(power)
   total = 1 << (bits - 1)
-  expect modulus.remainder_of(multinomial([nat(total - 1), nat(1)])) == total
+  expect modulus.remainder_of_ratio(multinomial([nat(total - 1), nat(1)]).to_ratio()) == total
 
   // These carry once, and are asked often enough to get the table lengthened if there's room.
   high = nat(prime).pow(2000).shr(1).mul(nat(prime * prime))
@@ -83,6 +83,7 @@ test "a compact table for short arguments also answers long ones, for a lower po
   for _ in 0..60 {
     short = List.filled_by(2, _ => nat(rng.below(1 << (bits - 1))))
     expect modulus.remainder_of(multinomial(short)) == slow.remainder(short)
+    expect modulus.remainder_of_ratio(multinomial(short).to_ratio()) == slow.remainder(short)
     expect modulus.remainder_of(multinomial(long)) == expected
   }
 
@@ -92,11 +93,11 @@ test "a compact table for short arguments also answers long ones, for a lower po
 test "two questions that one table can serve don't keep rebuilding it" {
   set_time_limit(120s)
   var modulus = Modulus(3.pow(39))
-  (long, short) = (binomial(nat(3.pow(14)), nat(1)), binomial(nat(10), nat(1)))
+  (long, high) = (binomial(nat(3.pow(14)), nat(1001)), binomial(nat(3.pow(7) - 1), nat(1001)))
   for round in 0..200 {
     allocated = sim.bytes_allocated(() => {
-      expect modulus.remainder_of(long) == 4_782_969
-      expect modulus.remainder_of(short) == 10
+      expect modulus.remainder_of(long) == 277_787_716_072_081_416
+      expect modulus.remainder_of(high) == 1_228_219_575_114_627_029
     })
 
     expect round == 0 or allocated == 0
@@ -111,6 +112,8 @@ test "merged tables give the remainders of the full coefficients" (seed: u64) {
   for _ in 0..30 {
     (rest, k) = (nat(rng.below(2990 >> rng.below(10))), rng.below(10))
     expected = plain.int(plain.divide(plain.full_coefficient(rest, [k]), number).remainder)
-    expect modulus.remainder_of(multinomial([rest, nat(k)])) == expected
+    coefficient = multinomial([rest, nat(k)])
+    expect modulus.remainder_of(coefficient) == expected
+    expect modulus.remainder_of_ratio(coefficient.to_ratio()) == expected
   }
 }

@@ -56,10 +56,10 @@ test "a table is lengthened only into the room that the others leave" {
   // The table for 8191 takes 32,764 bytes. That for 5^6 holds 284, and then 1,084 or 25,084.
   (spare, held) = each((534, 284), (25_283, 1084), (25_284, 25_084))
   allowance = 32_764 + spare
-  (long, short) = (without_carries(5), binomial(nat(5.pow(6)), nat(1)))
+  (long, round) = (without_carries(5), binomial(nat(5.pow(6)), nat(1001)))
   used = tasks.isolated(limits: limits(allowance), () => {
     var modulus = Modulus(5.pow(6) * 8191, allowance)
-    _ = modulus.remainder_of(short)
+    _ = modulus.remainder_of(round)
     for _ in 0..100 { _ = modulus.remainder_of(long) }
     modulus.table_bytes()
   })
@@ -74,7 +74,7 @@ test "arguments below a power don't get a plain table where a compact one is sma
     (1_000_003, 500_000, 251_000),
   )
   answer = tasks.isolated(limits: limits(bytes), () => {
-    binomial(nat(n), nat(1)).remainder(power, 4 * power)
+    binomial(nat(n), nat(1)).to_ratio().remainder(power, 4 * power)
   })
 
   expect answer == n
@@ -86,7 +86,7 @@ test "a plain table is dropped before a longer one is built" {
   used = tasks.isolated(limits: limits(allowance), () => {
     var modulus = Modulus(prime, allowance)
     for bits in 13..=16 {
-      _ = modulus.remainder_of(binomial(nat((1 << bits) - 1), nat(2)))
+      _ = modulus.remainder_of(binomial(nat((1 << bits) - 1), nat(1001)))
     }
 
     modulus.table_bytes()
@@ -96,12 +96,12 @@ test "a plain table is dropped before a longer one is built" {
 }
 
 test "one prime's table is dropped before another's is built, if both don't fit" {
-  // Choosing 1 from a prime gives a multiple of it, so only the other prime needs a table.
+  // Choosing from a multiple of a prime carries in its base, so only the other prime needs a table.
   (first, second) = (8179, 8191)
   used = tasks.isolated(limits: limits(4 * second), () => {
     var modulus = Modulus(first * second, 4 * second)
-    [first, 2 * second, first].map(n => {
-      _ = modulus.remainder_of(binomial(nat(n), nat(1)))
+    [first, 100 * second, first].map(n => {
+      _ = modulus.remainder_of(binomial(nat(n), nat(1001)))
       modulus.table_bytes()
     })
   })

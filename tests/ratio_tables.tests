@@ -49,7 +49,7 @@ test "a share that's zero once the zeros are dropped has no table" {
 
 test "a shared prime builds no table, and drops none" {
   var modulus = Modulus(101 * 103, max_table_bytes: 4 * 103)
-  expect modulus.remainder_of(binomial(nat(101), nat(1))) == 101
+  expect modulus.remainder_of_ratio(ratio_of([101], [100])) == 101
   expect modulus.table_bytes() == 4 * 103
 
   // The share for 101 would need the room that the table for 103 has.
@@ -63,6 +63,7 @@ test "binomials and ratios share their tables" {
   expect modulus.remainder_of_ratio(factorial(nat(1008))) == 1008
   expect modulus.table_bytes() == 4 * 1009
   expect modulus.remainder_of(binomial(nat(10), nat(3))) == 120
+  expect modulus.remainder_of(binomial(nat(2017), nat(1001))) == 1008
   expect modulus.table_bytes() == 4 * 1009
 }
 

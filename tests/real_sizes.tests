@@ -50,6 +50,7 @@ test "high powers of small primes fit in a small allowance" {
 test "a prime of nine digits fits by default" {
   var modulus = Modulus(100_000_007)
   expect modulus.remainder_of(binomial(nat(10).pow(18), nat(2))) == 12_002_550
+  expect modulus.remainder_of(binomial(nat(10).pow(18), nat(1001))) == 43_888_272
   expect modulus.table_bytes() == 25_000_068
 }
 

@@ -78,6 +78,7 @@ test "no table is built for one prime if another's doesn't fit" {
 test "an Ending keeps its table through a short coefficient that would need a larger one" {
   var ending = Ending(18, max_table_bytes: 1 << 20)
   expect ending.digits_of(binomial(nat(100), nat(50))) == 564_193_334_812_497_256
+  expect ending.digits_of(binomial(nat(2002), nat(1001))) == 741_747_185_204_053_824
   held = ending.table_bytes()
   expect ending.digits_of(binomial(minus(nat(10).pow(300), 1), nat(1))) == 999_999_999_999_999_999
   expect held > 0 and ending.table_bytes() == held
