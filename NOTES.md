@@ -24,7 +24,10 @@ None.
 9. A short coefficient is never refused for memory, whatever the allowance. It's short if its parts,
    leaving out one largest, add up to at most 1,000, and the parts of C(n, k) are k and n − k. If
    its tables don't fit, it's answered with none built and none dropped.
-10. A question whose tables fit gets the answer that it got before rule 9, and no more slowly.
+10. A series of questions about short coefficients takes at most about four times as long as with an
+    allowance of 0, by single calls or kept ones. A short coefficient never gets a kept table
+    dropped, unless a new one serves all that the old one did. Where its tables fit beside the kept
+    ones and repay their building, a long series gets them.
 11. With very many parts, the working memory doesn't multiply with the number of primes.
 
 ## Other rules
@@ -32,8 +35,12 @@ None.
   that over its tables, each for the power that its own count leaves. Unless it's about a short
   coefficient, it's refused exactly when the sum is above the allowance. A later tuning may change
   what a question needs.
-- A short coefficient whose tables fit still builds and uses them, even where that's slower than
-  doing without. If they don't all fit, it uses none of them.
+- If a short coefficient's tables aren't within the allowance together, it uses none of them.
+  Otherwise each prime uses a kept table only where that's reckoned quicker than multiplying. Times
+  are reckoned from the arguments and never measured, so a series always builds the same tables.
+- A short coefficient's missing tables are built together, once the time that short coefficients
+  have lost for want of tables would pay for them. So the question that builds one can be slow.
+- A short coefficient's table may take room that was only set aside for an earlier question's.
 - A ratio is never short, even if it's made from short coefficients, or by `to_ratio` from just one.
 - A ratio needs at most one table for each odd prime, which reaches no further than its largest
   argument. A factorial that's both above and below cancels first, across products and quotients
@@ -55,9 +62,10 @@ None.
   as 257^3 or any above 2^32, that grows with n until n reaches the power.
 - Where one table within the allowance could serve two questions, asking them in turn doesn't keep
   rebuilding tables. So a table may be for a higher power than its question needs.
-- When a new question's tables don't fit beside the kept ones, all the kept ones are dropped. If
-  there's room, those that replace them serve the earlier questions too, so a small question can be
-  the one that builds a large table.
+- When any other question's tables don't fit beside the kept ones, those that were built for short
+  coefficients are dropped, and if that isn't enough, all the rest. If there's room, those that
+  replace them serve the earlier questions too, so a small question can be the one that builds a
+  large table.
 - Only trailing zeros are dropped from the final digits, so the last three of 1,204,000 are 204.
 - Every coefficient is 0 modulo 1, and a multinomial of no parts is 1.
 - If a coefficient has fewer digits than were asked for, all of them are returned.

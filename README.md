@@ -82,9 +82,11 @@ A coefficient is *short* if it's
 - a binomial C(n, k) where k or n − k is at most 1,000, or
 - a multinomial whose parts, leaving out one largest, add up to at most 1,000.
 
-The largest part may be of any length. A short coefficient's remainder and final digits are never refused for memory, even with an allowance of 0, in a single call or by a Modulus or an Ending. So C(10^18, 2) modulo 1,000,000,007 is simply 1,176. If its tables fit, it uses them. If they don't, its few factors are multiplied, and no table is built or dropped. That takes about 10 µs for C(n, 1,000) modulo 1,000,000,007, where n has 500 digits.
+The largest part may be of any length. A short coefficient's remainder and final digits are never refused for memory, even with an allowance of 0, in a single call or by a Modulus or an Ending. So C(10^18, 2) modulo 1,000,000,007 is simply 1,176. With no table, its few factors are multiplied. That takes about 10 µs for C(n, 1,000) modulo 1,000,000,007, where n has 500 digits.
 
-That it's never refused is proved. **Its answers are only tested,** against the full coefficient, though the last step, which joins the primes' pieces, is proved.
+**It only gets a table that's worth building.** One is built when the time that it would have saved so far pays for it, and only if it fits beside the kept ones, or serves all that those it replaces did. So a series of short coefficients takes at most about four times as long as with an allowance of 0, and a long series on one Modulus or Ending gets the speed of its tables. The times are estimates for native code, and bench/short.stet checks them on your machine.
+
+That it's never refused, and loses nothing that the kept tables could answer, is proved. **Its answers are only tested,** against the full coefficient, though the last step, which joins the primes' pieces, is proved.
 
 Asking for too many digits still fails. A Ratio is never short, so `arrangements`, and a product or a quotient of short coefficients, can be refused.
 
@@ -112,6 +114,8 @@ For one table, n is small enough if it's below 2^24, or below 2^23 if the power 
 
 Spare room in the allowance is used for speed, and is no part of what a question needs. A plain table is rounded up toward a power of two entries, and a well-used compact one may be lengthened, to 125 KB for 5^9. When the kept tables get crowded, one of a higher power replaces several, so questions that one table can serve don't keep rebuilding it.
 
+**Other coefficients, and ratios, may keep rebuilding tables that don't fit together,** and a larger allowance helps. Modulo 10^18, 1,500 random binomials with n below 16,000,000 took 18 s by default, and 0.5 s with 256 MiB.
+
 **The allowance counts only tables.** Outside it, a question works on a copy of the arguments, which takes about 70 bytes a part, or for a long part one to two times its own size. It may briefly take two or three times that, and a Modulus or an Ending keeps the copy's memory for its next question. Each odd prime has its own copy if there are at most 32 parts, or if a copy is under about half a megabyte. Otherwise they all share one, so a million parts take about 75 MB, however many primes there are.
 
 ## Speed
@@ -137,7 +141,7 @@ Proved, with the coefficient defined by its factorials (src/meaning.stet):
 - **Joining.** If each prime's count and unit are right, a remainder or an ending is that of the full coefficient. If each prime's count is right, and the base's factors are really primes, so is a divisibility count. An ending or a divisibility count is none exactly when the coefficient is zero. The carries that are counted are those of the coefficient that was asked about, and a unit is never found from an unfinished count.
 - **Some counts.** The count for 2 is right for arguments of any length. The count for an odd prime is right if the parts add up to less than 2^44.
 - **Zeros get no table.** If the count that was found for p shows that the answer is zero modulo p^e, no table is planned or built for p. Otherwise a question needs a table for just the power that the count leaves, though the one that's built may be for a higher power. A divisibility count builds none.
-- **Short coefficients.** One is never refused for memory, whatever the allowance, and that covers every binomial and multinomial that the rule above calls short. If its tables don't fit, none is built, and the kept ones stay as they are.
+- **Short coefficients.** One is never refused for memory, whatever the allowance, and that covers every binomial and multinomial that the rule above calls short. If its tables don't fit, none is built, and the kept ones stay as they are. If they do, any question that the kept tables covered before it is still covered afterward.
 - **Refusals.** A question about any other coefficient is refused exactly when the tables that it needs add up to more than the allowance, whatever is already kept. A refusal builds no table, and drops none. How many entries a question needs is only tested.
 - **Real sizes.** A table counts against the allowance at exactly the bytes in its lists, including any that are only used to build it. That's never more than 4 bytes for each entry needed, or 8 if the power is above 2^32.
 - **Memory.** The entries that the kept tables hold never add up to more than the allowance, which counts as at most 2^40. A table is only begun when there's room to build it beside the others, and only lengthened when there's room for both its old and its new entries.
@@ -153,6 +157,7 @@ Proved of ratios, with the fraction defined by its factorials and then put in lo
 
 Only tested:
 - **Every unit, and an odd prime's count for longer parts.** This takes in all the arithmetic in floats, reading chunks back, conversion to a prime's base, the compact tables and the polynomials for powers of 2. Answers are compared with the full coefficient wherever it can be formed. When every part is long, they're compared with slow versions, known identities and a few answers from other programs. Each kind of compact table is tried at the largest size that it serves, up to 2^32, and the float helpers at their stated limits.
+- **When a short coefficient gets a table.** Tests limit the bytes that a series builds by the work of doing without, and show that a long series gets its table, and that this doesn't crowd out the others later. The times themselves are only measured, by bench/short.stet.
 - **A short coefficient's units when it has no tables,** and so its answers. They're compared with the full coefficient, for moduli and bases up to the largest Int, and with carries that run far into the largest part.
 - **Every unit of a ratio.** Answers are compared with the exact fraction wherever it can be formed. Long factorials are compared with slow versions, for each compact form of table and the plain one, and long ratios with multinomials and known identities.
 - **`to_ratio`, and that `product` and `quotient` multiply or divide the right ratios, the right way round.** So is that a step doesn't copy the running value.
@@ -182,7 +187,7 @@ Checked at run time, by a panic:
 | factorials.stet, table_cache.stet | Plan and keep tables of factorials with the prime removed |
 | twos.stet, tiny.stet, logarithms.stet, checkpoints.stet, products.stet | The forms of table: for powers of 2, powers up to 64, higher powers, large primes, and the rest |
 | unit.stet | Finds the rest of the coefficient or ratio from a table (Granville's theorem) |
-| short.stet | Finds the same for a short coefficient with no table, from its few factors |
+| short.stet | Finds the same for a short coefficient with no table, from its few factors, and reckons how long that takes |
 | residues.stet | Takes a question through those steps for each prime |
 | shares.stet, modular.stet, divisor.stet | Join the primes' pieces (the Chinese remainder theorem) |
 | meaning.stet, legendre.stet, congruence.stet, proofs/ | Define the answers and prove lemmas. Nothing in them runs |

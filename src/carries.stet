@@ -140,6 +140,11 @@ pub inline fn Addition.small(self, parts: Parts) -> Small? {
   Small { first, others: parts.short, total: first + parts.short_total }
 }
 
+// Returns how many windows its columns have, or 0 if a stand-in takes their place.
+pub inline fn Addition.window_count(self) -> Int {
+  if @stand_in is none { @columns.row_count() * lanes * @radix().digits_per_word } else { 0 }
+}
+
 // Returns the radix that the columns are in.
 pub inline fn Addition.radix(self) -> read Radix { radix_of(@prime, @made_radix) }
 

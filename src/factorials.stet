@@ -73,6 +73,23 @@ pub fn Shape.rounded_up(self, max_bytes: Size) -> Shape {
   Shape { power: @power, size }
 }
 
+// These are rough times in nanoseconds, as in short.stet. Logarithms are slower to build than
+// products, and quicker to read.
+pub fn Shape.building_time(self) -> i128 {
+  100 + if @holds_logarithms() { 2 * @bytes() } else { 3 * @bytes() / 4 }
+}
+
+pub fn Shape.reading_time(self, windows: Int) -> Int {
+  time_to_read(@holds_logarithms(), @power, windows)
+}
+
+fn Shape.holds_logarithms(self) -> Bool { @form() is :logarithms(_) | :tiny }
+
+// A quotient of products needs an inverse, whose time goes by the length of the power.
+inline fn time_to_read(holds_logarithms: Bool, power: PrimePower, windows: Int) -> Int {
+  if holds_logarithms { 30 + windows / 2 } else { 5 * u64(power.value).bit_width() + 5 * windows }
+}
+
 // Its entries can be reduced to the other's power, and it has as many.
 pub spec fn Shape.can_answer_for(self, other: Shape) -> Bool {
   divides(other.power.value, @power.value) and @size >= other.size
@@ -136,6 +153,11 @@ pub fn Table.bytes(self) -> Size {
     :tiny(held) => held.bytes()
     :checkpoints(held) => held.bytes()
   }
+}
+
+// This is its shape's reading time, without working out the form again.
+pub inline fn Table.reading_time(self, windows: Int) -> Int {
+  time_to_read(@contents is :logarithms(_) | :tiny(_), @shape.power, windows)
 }
 
 // Counts the reads that these columns will take, and returns whether it's time to lengthen the

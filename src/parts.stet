@@ -24,6 +24,7 @@ pub type Parts {
   pub readonly total_bits: Size,
   pub readonly binary_carries: Size,
   pub readonly has_short_coefficient: Bool,
+  pub readonly beside_largest: Int,  // If it's short, the parts but one largest add up to this.
   given: ProofOnly<Given>,
 }
   claim every part in @short { part >= 0 }
@@ -102,6 +103,7 @@ pub fn Parts.new(numbers: [[u64]]) -> Parts {
     total_bits: limbs.bit_length(total),
     binary_carries: ones - limbs.count_ones(total),  // Each carry turns two ones into one.
     has_short_coefficient: tally.others <= max_beside_largest,
+    beside_largest: tally.others,
     given: proof_only(Given { values }),
   }
 }
@@ -191,7 +193,9 @@ pub inline fn Parts.count(self) -> Int { @ends.size + @short.size }
 
 // Returns whether a copy of the parts for each prime would take too much memory. A part takes at
 // least a row there. A few very long parts don't count, since they're slow to write out twice.
-pub inline fn Parts.are_many(self) -> Bool { @count() > 32 and @chunks.size + @short.size > 4096 }
+pub inline fn Parts.are_many(self) -> Bool {
+  @count() > 32 and @chunks.size + @short.size > 4096 and not @has_short_coefficient
+}
 
 pub inline fn Parts.long_count(self) -> Size { @ends.size }
 

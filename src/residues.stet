@@ -95,6 +95,7 @@ pub fn Residues.remainder(edit self, parts: Parts) -> Int {
   claim @has_settings_of(old self)
   claim fails == (@is_over_allowance() and not parts.has_short_coefficient)
   claim @has_planned(0, @shapes.size)
+  claim if parts.has_short_coefficient { @tables.serves_all_of(old @tables) }
   claim if @is_over_allowance() { identical(@tables, old @tables) and Table.new never called }
   claim every Table.new(shape) returned _ { @had_use_for(shape, 0) }
   claim @has_counted(parts, @findings.size)
@@ -128,6 +129,7 @@ pub fn Residues.remainder_without_zeros(edit self, parts: Parts) -> Int {
   claim @has_settings_of(old self)
   claim fails == (@is_over_allowance() and not parts.has_short_coefficient)
   claim @has_planned(@zeros(), @shapes.size)
+  claim if parts.has_short_coefficient { @tables.serves_all_of(old @tables) }
   claim if @is_over_allowance() { identical(@tables, old @tables) and Table.new never called }
   claim every Table.new(shape) returned _ { @had_use_for(shape, @zeros()) }
   claim @has_counted(parts, @findings.size)
@@ -185,6 +187,7 @@ fn Residues.find_units(edit self, parts: Parts, zeros: Size) {
 
   claim fails == (@is_over_allowance() and not parts.has_short_coefficient)
   claim @has_planned(zeros, @shapes.size)
+  claim if parts.has_short_coefficient { @tables.serves_all_of(old @tables) }
   claim if @is_over_allowance() { identical(@tables, old @tables) and Table.new never called }
   claim every Table.new(shape) returned _ { @had_use_for(shape, zeros) }
 
@@ -200,12 +203,12 @@ fn Residues.find_units(edit self, parts: Parts, zeros: Size) {
     }
   }
 
-  @tables.prepare(@shapes) catch refusal {
-    if not parts.has_short_coefficient { fail refusal }
+  if parts.has_short_coefficient {
     @find_short_units(parts)
     return
   }
 
+  @tables.prepare(@shapes)
   for at, share in @shares.all {
     digits = @findings[at].digits
     if digits == 0 { continue }
@@ -220,16 +223,60 @@ fn Residues.find_units(edit self, parts: Parts, zeros: Size) {
   }
 }
 
-// Finds the units that were planned for, but without their tables.
-fn Residues.find_short_units(edit self, parts: Parts) {
+// Finds the units that were planned for, but only from the tables that are worth using.
+inline fn Residues.find_short_units(edit self, parts: Parts) {
   proved require parts.has_short_coefficient
+  proved require every at, share in @shares.all {
+    digits = @findings[at].digits
+    digits == 0
+      or (digits <= share.exponent
+        and @additions[at].is_complete()
+        and if @shapes[at] is some(shape) { shape.power == share.powers[digits - 1] })
+  }
 
+  claim @has_settings_of(old self) and @tables.serves_all_of(old @tables)
+  claim if @is_over_allowance() { identical(@tables, old @tables) and Table.new never called }
+  claim every Table.new(built) returned _ {
+    any shape in @shapes { shape is some(wanted) and built.covers(wanted) }
+  }
+
+  is_allowed = @tables.allows(@shapes)
+  if is_allowed { @offer_tables(parts) }
   for at, share in @shares.all {
     digits = @findings[at].digits
-    if digits > 0 {
-      @findings[at].unit = short.find_unit(parts, share.powers[digits - 1])
+    if digits == 0 { continue }
+    power = share.powers[digits - 1]
+    addition = @additions[at]
+    @findings[at].unit = if @shapes[at] is some(shape)
+        and not (is_allowed and @is_table_quicker(parts, addition, shape)) {
+      short.find_unit(parts, power)
+    } else {
+      unit.find(parts, addition, power, @shapes[at], share.ring.modulus, edit @tables)
     }
   }
+}
+
+// Offers the cache whichever of a short coefficient's tables are missing, and would save it time.
+inline fn Residues.offer_tables(edit self, parts: Parts) {
+  var missing = List<Shape>(), time_saved = 0
+  for at, addition in @additions {
+    invariant every wanted in missing { @shapes.has(some(wanted)) }
+
+    shape = @shapes[at] else continue
+    if @tables.get(shape) is not none { continue }
+    saved = short.finding_time(parts, addition) - shape.reading_time(addition.window_count())
+    if saved > 0 {
+      missing.push(shape)
+      time_saved += saved
+    }
+  }
+
+  if not missing.is_empty() { @tables.offer(missing, time_saved) }
+}
+
+inline fn Residues.is_table_quicker(self, parts: Parts, addition: Addition, shape: Shape) -> Bool {
+  @tables.get(shape) is some(table)
+    and table.reading_time(addition.window_count()) < short.finding_time(parts, addition)
 }
 
 // Returns the remainder of a fraction, after dropping its numerator's trailing zeros if it's asked

@@ -4,6 +4,7 @@
 // parts' factorials have just as few. So the factors can be multiplied one at a time.
 
 import big { Nat }
+import ./carries { Addition }
 import ./modular { Ring }
 import ./parts { Parts }
 import ./primes { Prime, PrimePower }
@@ -27,6 +28,21 @@ pub fn find_unit(parts: Parts, power: PrimePower) -> u64 {
   }
 
   ring.mul(unit_of_run(largest, count, power.prime, ring), ring.inverse(below)) % u64(power.value)
+}
+
+// Returns roughly how many nanoseconds `find_unit` takes. That's only weighed against a table's
+// times, so it needn't suit the machine. bench/short.stet shows whether they're in proportion.
+pub inline fn finding_time(parts: Parts, addition: Addition) -> Int {
+  // The largest part is divided again for each word that a carry runs through, and then each digit.
+  (words_carried, digits_carried) = if addition.stand_in is none {
+    width = addition.radix().digits_per_word
+    (addition.carries / width, addition.carries % width)
+  } else {
+    (0, min(addition.carries, words.max_places))
+  }
+
+  multiplying = 10 * parts.beside_largest + 25 * parts.count()
+  multiplying + 40 * (1 + digits_carried) + parts.total_bits * (5 + words_carried) / 32
 }
 
 // Returns the product of the `length` numbers after `start`, with the prime divided out. The ring

@@ -1,4 +1,5 @@
-// Keeps tables from one question to the next, within a memory allowance.
+// Keeps tables from one question to the next, within a memory allowance. A question that has to
+// have its tables calls `prepare`, and a short coefficient, which can do without, calls `offer`.
 
 import ./carries { Columns, Small }
 import ./factorials { Shape, Table }
@@ -16,12 +17,19 @@ pub TablesTooLarge is Shown {
 // A larger allowance counts as this, so that "no limit" still refuses what no machine could hold.
 const max_allowance = 1 << 40
 
-pub type TableCache { pub readonly max_bytes: Size, slots: List<Slot> }
+pub type TableCache {
+  pub readonly max_bytes: Size,
+  slots: List<Slot>,
+
+  // Tables would have saved short coefficients this much time, which hasn't been spent on one yet.
+  credit: i128 = 0,
+}
   claim @slots.sum(slot => slot.room) <= @max_bytes <= 1 << 40
 
 // A part of the allowance, which is set aside for one table before that's built. It starts as what
-// `needed` takes, and grows if the table is rounded up or lengthened.
-type Slot { needed: Shape, room: Size, table: Table? = none }
+// `needed` takes, and grows if the table is rounded up or lengthened. An *optional* table is one
+// that was built for a short coefficient, which could do without it.
+type Slot { needed: Shape, room: Size, table: Table? = none, is_optional: Bool = false }
   claim @needed.bytes() <= @room and @bytes() <= @room
   claim if @table is some(table) { table.shape.covers(@needed) }
 
@@ -38,6 +46,12 @@ inline fn Slot.shape(self) -> Shape { @table?.shape else @needed }
 
 inline fn Slot.can_answer(self, shape: Shape) -> Bool {
   @table is some(table) and table.shape.covers(shape)
+}
+
+fn Slot.is_covered_by(self, shapes: [Shape]) -> Bool { shapes.any(shape => shape.covers(@shape())) }
+
+fn Slot.room_kept_beside(self, shapes: [Shape]) -> Size {
+  if @table is none or @is_covered_by(shapes) { 0 } else { @room }
 }
 
 // So the tables' real entries fit too.
@@ -64,6 +78,25 @@ fn TableCache.spare_bytes(self) -> Size { @max_bytes - @slots.sum(slot => slot.r
 
 // What the tables for one answer count against the allowance. A prime may need none.
 pub spec fn planned_bytes(shapes: [Shape?]) -> Int {
+  shapes.sum(shape => if shape is some(wanted) { wanted.bytes() } else { 0 })
+}
+
+// Returns whether the tables for one answer are within the allowance, whatever is kept.
+pub inline fn TableCache.allows(self, shapes: [Shape?]) -> Bool {
+  claim result == (planned_bytes(shapes) <= @max_bytes)
+
+  // Most questions are far inside the allowance, and a quick bound shows that.
+  var bound = i128(0)
+  for at, shape in shapes {
+    invariant bound >= planned_bytes(shapes[..at])
+
+    if shape is some(wanted) { bound += wanted.plain_bytes() }
+  }
+
+  bound <= @max_bytes or needed_bytes(shapes) <= @max_bytes
+}
+
+fn needed_bytes(shapes: [Shape?]) -> i128 {
   shapes.sum(shape => if shape is some(wanted) { wanted.bytes() } else { 0 })
 }
 
@@ -94,33 +127,14 @@ pub inline fn TableCache.prepare(edit self, shapes: [Shape?]) fails TablesTooLar
     Table.new never called
   }
 
-  // Most questions are far inside the allowance, and a quick bound shows that.
-  var bound = i128(0), has_all = true
-  for at, shape in shapes {
-    invariant bound >= planned_bytes(shapes[..at])
-    invariant if has_all {
-      every done in shapes[..at] {
-        if done is some(wanted) { @has(wanted) }
-      }
-    }
-
-    wanted = shape else continue
-    bound += wanted.plain_bytes()
-    if @get(wanted) is none { has_all = false }
+  if not @allows(shapes) {
+    fail TablesTooLarge { needed_bytes: needed_bytes(shapes), max_table_bytes: @max_bytes }
   }
 
-  if bound > @max_bytes { check_need(shapes, @max_bytes) }
-  if not has_all {
+  if shapes.any(shape => shape is some(wanted) and @get(wanted) is none) {
     wanted = shapes.filter_map(shape => shape)
     proof plan_is_total(shapes)
     @build_missing(wanted)
-  }
-}
-
-fn check_need(shapes: [Shape?], max_bytes: Size) fails TablesTooLarge {
-  needed_bytes = shapes.sum(shape => if shape is some(wanted) { wanted.bytes() } else { 0 })
-  if needed_bytes > max_bytes {
-    fail TablesTooLarge { needed_bytes, max_table_bytes: max_bytes }
   }
 }
 
@@ -134,7 +148,9 @@ spec fn TableCache.has(self, shape: Shape) -> Bool {
 
 // Whatever the other's tables could answer, one of these can.
 pub spec fn TableCache.serves_all_of(self, other: TableCache) -> Bool {
-  every slot in other.slots { slot.table is none or @has(slot.shape()) }
+  every shape: Shape {
+    if other.has(shape) { @has(shape) }
+  }
 }
 
 spec fn TableCache.has_room_for(self, shape: Shape) -> Bool {
@@ -165,8 +181,13 @@ fn TableCache.make_room(edit self, shapes: [Shape]) {
   claim @max_bytes == old @max_bytes
   claim every shape in shapes { @has_room_for(shape) }
 
-  var missing = shapes.filter(shape => not @slots.any(slot => slot.shape().covers(shape)))
-  @slots.retain(slot => not missing.any(shape => shape.covers(slot.shape())))
+  var missing = @give_way_to(shapes)
+  if total_bytes(missing) > @spare_bytes() {
+    // These go first, or else a short coefficient could crowd out the others.
+    @slots.retain(slot => not slot.is_optional)
+    missing = @give_way_to(shapes)
+  }
+
   if total_bytes(missing) > @spare_bytes() {
     // Room is kept for the earlier questions too if it can be, or else asking them in turn would
     // rebuild tables forever. A table that this question doesn't need is left until one does.
@@ -184,6 +205,18 @@ fn TableCache.make_room(edit self, shapes: [Shape]) {
 
     @slots.push(Slot(shape))
   }
+}
+
+// Returns the shapes that have no room yet, and frees the slots that those will stand in for.
+fn TableCache.give_way_to(edit self, shapes: [Shape]) -> List<Shape> {
+  claim @max_bytes == old @max_bytes
+  claim every shape in shapes {
+    @has_room_for(shape) or result.any(other => other.covers(shape))
+  }
+
+  missing = shapes.filter(shape => not @slots.any(slot => slot.shape().covers(shape)))
+  @slots.retain(slot => not slot.is_covered_by(missing))
+  missing
 }
 
 // Returns shapes that cover all of these, with one in place of two wherever that takes no more.
@@ -232,6 +265,92 @@ fn TableCache.build(edit self, shape: Shape) {
   @slots[at] = Slot { needed, room: Size(longer.bytes()), table }
 }
 
+// Notes that these missing tables would have saved a short coefficient this much time, and builds
+// them once the time that has been lost would pay for that. So a series takes at most about twice
+// as long as it would with no tables, or with them from the start.
+pub fn TableCache.offer(edit self, missing: [Shape], time_saved: Int) {
+  claim @max_bytes == old @max_bytes and @serves_all_of(old self)
+  claim never uses Table.new except [build_beside]
+  claim every Table.new(built) returned _ {
+    any shape in missing { built.covers(shape) }
+  }
+
+  var shapes = copy missing, spare = @spare_beside(missing)
+  if spare < 0 {
+    shapes = missing.map(shape => @widened(shape))
+    spare = @spare_beside(shapes)
+    if spare < 0 { return }
+  }
+
+  // Room that's only set aside is given up if it has to be, but never for rounding up.
+  set_aside = @slots.sum(slot => if slot.table is none { slot.room } else { 0 })
+  longer = rounded_up(shapes, Size(max(0, spare - set_aside)))
+  building_time = longer.sum(shape => shape.building_time())
+  @credit += time_saved
+  if @credit < building_time { return }
+  @credit -= building_time
+  proof more_are_covered(@slots, shapes, longer)
+  @build_optional(longer)
+}
+
+// Rounds each shape up, with an equal share of the spare bytes.
+fn rounded_up(shapes: [Shape], spare_bytes: Size) -> List<Shape> {
+  claim result.size == shapes.size and total_bytes(result) <= total_bytes(shapes) + spare_bytes
+  claim every at, shape in shapes { result[at].covers(shape) }
+
+  var longer = List<Shape>(), left = spare_bytes
+  for at, shape in shapes {
+    invariant longer.size == at
+      and total_bytes(longer) + left <= total_bytes(shapes[..at]) + spare_bytes
+    invariant every done in 0..at { longer[done].covers(shapes[done]) }
+
+    share = left / (shapes.size - at)
+    longer.push(shape.rounded_up(Size(shape.bytes() + share)))
+    left -= share
+  }
+
+  longer
+}
+
+// The tables that these stand in for are dropped first, and no others.
+fn TableCache.build_optional(edit self, shapes: [Shape]) {
+  proved require @slots.sum(slot => slot.room_kept_beside(shapes))
+      + shapes.sum(shape => shape.bytes())
+    <= @max_bytes
+  claim @max_bytes == old @max_bytes and @serves_all_of(old self)
+  claim every Table.new(built) returned _ { shapes.has(built) }
+
+  proof kept_room_is_left(@slots, shapes)
+  @slots.retain(slot => not slot.is_covered_by(shapes))
+  if total_bytes(shapes) > @spare_bytes() { @slots.retain(slot => slot.table is not none) }
+  for at, shape in shapes {
+    invariant @slots.sum(slot => slot.room) + total_bytes(shapes[at..]) <= @max_bytes
+    invariant every slot in old @slots {
+      slot.table is none or @has(slot.shape()) or slot.is_covered_by(shapes[at..])
+    }
+
+    table = build_beside(@slots, shape, @max_bytes)
+    @slots.push(Slot { needed: shape, room: Size(shape.bytes()), table, is_optional: true })
+  }
+}
+
+// Returns what these would leave of the allowance, beside the tables that they can't stand in for.
+fn TableCache.spare_beside(self, shapes: [Shape]) -> i128 {
+  @max_bytes - total_bytes(shapes) - @slots.sum(slot => slot.room_kept_beside(shapes))
+}
+
+// Returns a shape that also covers the kept tables, wherever that takes no more room.
+fn TableCache.widened(self, shape: Shape) -> Shape {
+  claim result.covers(shape)
+
+  var wider = shape
+  for slot in @slots {
+    if slot.table is some(table) { wider = wider.merged_with(table.shape) else wider }
+  }
+
+  wider
+}
+
 // Every table is built here, so there's room for it from the moment that it's begun.
 inline fn build_beside(slots: [Slot], shape: Shape, max_bytes: Size) -> Table {
   proved require slots.sum(slot => slot.bytes()) + shape.bytes() <= max_bytes
@@ -258,7 +377,7 @@ pub fn TableCache.small_ratio(self, shape: Shape, small: Small) -> u64 {
 
 // The same, for long parts, whose reads may get the table lengthened.
 pub fn TableCache.long_ratio(edit self, shape: Shape, radix: Radix, columns: Columns) -> u64 {
-  claim @max_bytes == old @max_bytes
+  claim @max_bytes == old @max_bytes and @serves_all_of(old self)
   claim Table.new never called
   claim before Table.long_ratio(table, power, _, _) {
     power == shape.power and table.shape.can_answer_for(shape)
@@ -288,6 +407,19 @@ proof fn others_fit_their_room(slots: [Slot], at: Int) {
   require 0 <= at < slots.size
   claim slots.sum(slot => slot.bytes()) - slots[at].bytes()
     <= slots.sum(slot => slot.room) - slots[at].room
+}
+
+proof fn more_are_covered(slots: [Slot], shapes: [Shape], longer: [Shape]) {
+  require longer.size == shapes.size, every at, shape in shapes { longer[at].covers(shape) }
+  claim slots.sum(slot => slot.room_kept_beside(longer))
+    <= slots.sum(slot => slot.room_kept_beside(shapes))
+}
+
+proof fn kept_room_is_left(slots: [Slot], shapes: [Shape]) {
+  spec uncovered = slots.filter(slot => not slot.is_covered_by(shapes))
+
+  claim uncovered.filter(slot => slot.table is not none).sum(slot => slot.room)
+    == slots.sum(slot => slot.room_kept_beside(shapes))
 }
 
 fn total_bytes(shapes: [Shape]) -> i128 { shapes.sum(shape => shape.bytes()) }

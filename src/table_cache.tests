@@ -159,3 +159,55 @@ test "questions that one table for each prime could serve soon need no more buil
     }
   }
 }
+
+// This would pay for any table here.
+const ample_time = 1 << 40
+
+fn TableCache.shapes(self) -> List<Shape> { @slots.map(slot => slot.shape()) }
+
+test "a table is built once the time that it would have saved pays for it, and that time is spent" {
+  (first, second) = (shape_for(1_000_003, 1, 1023), shape_for(1_000_033, 1, 1023))
+  var cache = TableCache(1 << 20)
+  for shape in [first, second] {
+    cache.offer([shape], Int(shape.building_time()) - 1)
+    expect cache.get(shape) is none
+    cache.offer([shape], 1)
+    expect cache.get(shape) is not none
+  }
+}
+
+test "an offered table replaces a kept one only by serving all that it did" {
+  (long, high) = (shape_for(3, 25, 1023), shape_for(3, 39, 63))
+  (allowance, kept) =
+    each((8 * (1024 + 64), [long, high][..]), (8 * (1024 + 63), [shape_for(3, 39, 1023)][..]))
+  var cache = TableCache(allowance)
+  cache.prepare([long])
+  cache.offer([high], ample_time)
+  expect cache.shapes() == kept
+
+  cache.offer([shape_for(5, 20, 63)], ample_time)
+  expect cache.shapes() == kept
+}
+
+test "an offered table takes room that's set aside for another only if it has to" {
+  (first, second) = (shape_for(1_000_003, 1, 599), shape_for(1_000_033, 1, 599))
+  var cache = TableCache(4 * 1210)
+  cache.prepare([first])
+  cache.prepare([second])
+  (small, large) = (shape_for(1_000_037, 1, 3), shape_for(1_000_039, 1, 599))
+  cache.offer([small], ample_time)
+  expect cache.slots.any(slot => slot.table is none and slot.needed == first)
+
+  cache.offer([large], ample_time)
+  expect [second, small, large].all(shape => cache.get(shape) is not none)
+}
+
+test "tables that are offered together leave each other room as they're rounded up" {
+  var cache = TableCache(2 * 4 * 3000)
+  for largest in 0..3000 {
+    shapes = [1_000_003, 1_000_033].map(prime => shape_for(prime, 1, u64(largest)))
+    missing = shapes.filter(shape => cache.get(shape) is none)
+    if not missing.is_empty() { cache.offer(missing, ample_time) }
+    expect shapes.all(shape => cache.get(shape) is not none)
+  }
+}
