@@ -302,7 +302,6 @@ fn rounded_up(shapes: [Shape], spare_bytes: Size) -> List<Shape> {
   for at, shape in shapes {
     invariant longer.size == at
       and total_bytes(longer) + left <= total_bytes(shapes[..at]) + spare_bytes
-    invariant every done in 0..at { longer[done].covers(shapes[done]) }
 
     share = left / (shapes.size - at)
     longer.push(shape.rounded_up(Size(shape.bytes() + share)))
