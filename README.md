@@ -116,7 +116,7 @@ Spare room in the allowance is used for speed, and is no part of what a question
 
 **Other coefficients, and ratios, may keep rebuilding tables that don't fit together,** and a larger allowance helps. Modulo 10^18, 1,500 random binomials with n below 16,000,000 took 18 s by default, and 0.5 s with 256 MiB.
 
-**The allowance counts only tables.** Outside it, a question works on a copy of the arguments, which takes about 70 bytes a part, or for a long part one to two times its own size. It may briefly take two or three times that, and a Modulus or an Ending keeps the copy's memory for its next question. Each odd prime has its own copy if there are at most 32 parts, or if a copy is under about half a megabyte. Otherwise they all share one, so a million parts take about 75 MB, however many primes there are.
+**The allowance counts only tables.** Outside it, a question works on a copy of the arguments, which takes about 70 bytes a part, or for a long part one to two times its own size. It may briefly take two or three times that, and a Modulus or an Ending keeps the copy's memory for its next question. Each odd prime has its own copy if the coefficient is short or has at most 32 parts, or if a copy is under about half a megabyte. Otherwise they all share one, so a million parts take about 75 MB, however many primes there are.
 
 ## Speed
 These are from bench/main.stet, for arguments of 500 digits, on one core of an EPYC server with AVX-512. The time grows with the square of the arguments' length, and the last six digits take 5 ms at 100,000 digits.

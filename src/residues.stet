@@ -236,8 +236,12 @@ inline fn Residues.find_short_units(edit self, parts: Parts) {
 
   claim @has_settings_of(old self) and @tables.serves_all_of(old @tables)
   claim if @is_over_allowance() { identical(@tables, old @tables) and Table.new never called }
+
+  // A table is only built for a shape that the kept ones don't serve.
   claim every Table.new(built) returned _ {
-    any shape in @shapes { shape is some(wanted) and built.covers(wanted) }
+    any shape in @shapes {
+      shape is some(wanted) and built.covers(wanted) and not (old @tables).has(wanted)
+    }
   }
 
   is_allowed = @tables.allows(@shapes)
@@ -260,7 +264,7 @@ inline fn Residues.find_short_units(edit self, parts: Parts) {
 inline fn Residues.offer_tables(edit self, parts: Parts) {
   var missing = List<Shape>(), time_saved = 0
   for at, addition in @additions {
-    invariant every wanted in missing { @shapes.has(some(wanted)) }
+    invariant every wanted in missing { @shapes.has(some(wanted)) and not @tables.has(wanted) }
 
     shape = @shapes[at] else continue
     if @tables.get(shape) is not none { continue }

@@ -142,7 +142,7 @@ proof fn plan_is_total(shapes: [Shape?]) {
   claim shapes.filter_map(shape => shape).sum(shape => shape.bytes()) == planned_bytes(shapes)
 }
 
-spec fn TableCache.has(self, shape: Shape) -> Bool {
+pub spec fn TableCache.has(self, shape: Shape) -> Bool {
   any slot in @slots { slot.can_answer(shape) }
 }
 
