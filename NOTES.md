@@ -1,7 +1,9 @@
 # Notes
 
 ## Open questions about the spec
-None.
+- Is case 3 of the ticket "Tidy the package" a slip? It gives 295,385,386,496 as the first answer,
+  but those are the digits of C(7^30 + 1, 1,000). The full C(7^30, 1,000) ends in 145,919,866,368,
+  so by rule 1 that's still the answer. The case's sum is right for j from 0 to 999.
 
 ## Rules that must always hold
 1. **Answers.** A remainder, a divisibility count and the final nonzero digits are those of the full

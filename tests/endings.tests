@@ -93,3 +93,9 @@ test "a refusal of too many digits says why" {
   refusal = TooManyDigits { count: 19, base: 10 }
   expect "{refusal}" == "19 digits in base 10 are too many: 10^19 doesn't fit in an Int"
 }
+
+test "the largest Int can be the base" {
+  coefficient = binomial(nat(7).pow(300), nat(3).pow(300))
+  expect coefficient.times_divisible_by(Int.max_value()) == 10
+  expect coefficient.last_nonzero_digits(1, Int.max_value()) == 7_770_690_621_611_012_536
+}

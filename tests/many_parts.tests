@@ -61,3 +61,13 @@ test "many parts match the slow version, whichever prime is scarcest, and so do 
     }
   }
 }
+
+test "thousands of parts have their known remainder, count and final digits" {
+  ones = multinomial([nat(10).pow(23), nat(7).pow(25)] + List.filled(5000, nat(1)))
+  expect ones.remainder(999_985_999_949) == 848_879_769_076
+
+  rising =
+    multinomial([nat(10).pow(100), nat(7).pow(100)] + List.filled_by(5000, at => nat(at + 1)))
+  expect rising.times_divisible_by(1215) == 3775
+  expect rising.last_nonzero_digits(2, 1215) == 542_475
+}

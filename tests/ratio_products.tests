@@ -100,3 +100,15 @@ test "a running product cancels as it goes" {
   for n in 1..=2000 { running = product(binomial(nat(n), nat(1)), running) }
   expect quotient(running, factorial(nat(2000))).remainder(1009, max_table_bytes: 0) == 1
 }
+
+test "one reciprocal can be divided by another" {
+  // This comes to 33 / 66,640.
+  asked = quotient(
+    quotient(factorial(nat(0)), binomial(nat(52), nat(5))),
+    quotient(factorial(nat(0)), binomial(nat(13), nat(5))),
+  )
+
+  expect asked.remainder(1_000_000_007) == 742_512_010
+  expect asked.remainder(99) == 33
+  expect asked.remainder(1001) fails SharedPrime { prime: 7 }
+}

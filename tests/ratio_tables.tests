@@ -112,3 +112,31 @@ test "earlier questions, the lists' order and what cancels change no outcome" (s
     expect max(modulus.table_bytes(), ending.table_bytes()) <= allowance
   }
 }
+
+test "a factorial's final digits in base 16 need no table" {
+  expect factorial(nat(10).pow(100)).last_nonzero_digits(15, 16, max_table_bytes: 0)
+    == 560_982_161_972_052_696
+}
+
+test "a ratio needs no table if only 0! and 1! are left of it" {
+  expect binomod.arrangements(nat(10).pow(100), nat(0)).remainder(large_prime, 0) == 1
+  expect binomod.catalan(nat(each(0, 1))).remainder(large_prime, 0) == 1
+  expect binomod.catalan(nat(2)).remainder(large_prime, 0) fails TablesTooLarge {
+    needed_bytes: 20,
+    ..,
+  }
+}
+
+test "a kept table stays through zeros and all that it reaches, and then doubles" {
+  var modulus = Modulus(large_prime)
+  expect modulus.remainder_of(binomial(nat(2002), nat(1001))) == 67_979_922
+  expect modulus.table_bytes() == 8192
+  expect modulus.remainder_of_ratio(factorial(nat(10).pow(100))) == 0
+  expect modulus.table_bytes() == 8192
+  expect modulus.remainder_of(binomial(nat(3), nat(4))) == 0
+  expect modulus.table_bytes() == 8192
+  expect modulus.remainder_of_ratio(factorial(nat(2047))) == 690_769_186
+  expect modulus.table_bytes() == 8192
+  expect modulus.remainder_of_ratio(factorial(nat(2048))) == 695_283_030
+  expect modulus.table_bytes() == 16_384
+}
