@@ -38,15 +38,16 @@ pub inline fn Columns.number(self, at: Size) -> [Row] {
   @words[(if at == 0 { 0 } else { @ends[at - 1] })..@ends[at]]
 }
 
-// Parts whose total fits in an Int.
-pub type Small { first: Int, others: [Int], total: Int }
+// The total and the parts as Ints, which a table reads more quickly than columns. The others are
+// the small parts, and the first is the stand-in for a long one (see Addition).
+pub type IntParts { first: Int, others: [Int], total: Int }
 
 // Returns a total that has no parts.
-pub fn Small.of_total(total: Int) -> Small { Small { first: 0, others: [], total } }
+pub fn IntParts.of_total(total: Int) -> IntParts { IntParts { first: 0, others: [], total } }
 
 // Divides each number by `step` again and again, and visits all the quotients, beginning with the
 // number itself. It leaves out zeros, and those that the total shares with the first part.
-pub inline fn Small.each_quotient(self, step: Divisor, of_total: fn(Int), of_part: fn(Int)) {
+pub inline fn IntParts.each_quotient(self, step: Divisor, of_total: fn(Int), of_part: fn(Int)) {
   var total = @total, first = @first
   while total != first {
     of_total(total)
@@ -100,15 +101,15 @@ pub inline fn Addition.count_carries(edit self, parts: Parts, enough: Int) -> Si
     result == times_dividing(parts.coefficient(), @prime)
   }
 
-  (@low_total, @stand_in) = (parts.short_total, some(0))
+  (@low_total, @stand_in) = (parts.small_total, some(0))
   if @prime == 2 {
     @carries = parts.binary_carries
     @low_total = parts.low_total
   } else if parts.count() < 2 or enough <= 0 {
-    proof if parts.count() < 2 { legendre.one_part_gives_one(parts.short) }
+    proof if parts.count() < 2 { legendre.one_part_gives_one(parts.small) }
     @carries = 0
   } else if parts.long_count() == 0 {
-    @carries = count_short(parts, @prime)
+    @carries = count_small(parts, @prime)
   } else if @prime > max_word_base {
     (@carries, @low_total, @stand_in) = (count_by_limbs(parts, u64(@prime), enough), 0, none)
   } else {
@@ -135,9 +136,9 @@ pub simd fn Addition.rewrite_columns(edit self, parts: Parts) {
 }
 
 // Returns the parts with the stand-in, if there is one.
-pub inline fn Addition.small(self, parts: Parts) -> Small? {
+pub inline fn Addition.int_parts(self, parts: Parts) -> IntParts? {
   first = try @stand_in
-  Small { first, others: parts.short, total: first + parts.short_total }
+  IntParts { first, others: parts.small, total: first + parts.small_total }
 }
 
 // Returns how many windows its columns have, or 0 if a stand-in takes their place.
@@ -154,14 +155,14 @@ inline fn radix_of(prime: Prime, made: Box<Radix>?) -> read Radix {
 }
 
 // This is Legendre's formula.
-fn count_short(parts: Parts, prime: Prime) -> Size {
+fn count_small(parts: Parts, prime: Prime) -> Size {
   claim if is_prime(prime) and parts.long_count() == 0 {
     result == times_dividing(parts.coefficient(), prime)
   }
 
-  proof if is_prime(prime) { legendre.counts_multinomial(parts.short, prime) }
-  times_in_factorial(parts.short_total, prime)
-    - parts.short.sum(part => times_in_factorial(part, prime))
+  proof if is_prime(prime) { legendre.counts_multinomial(parts.small, prime) }
+  times_in_factorial(parts.small_total, prime)
+    - parts.small.sum(part => times_in_factorial(part, prime))
 }
 
 pub fn times_in_factorial(number: Int, prime: Prime) -> Int {
@@ -215,11 +216,11 @@ simd fn Addition.count_long(edit self, parts: Parts, enough: Int) {
     first = radix.low_word(parts.long(0))
     var sum = WordSum(first)
     for at in 1..parts.long_count() { sum.add(radix, radix.low_word(parts.long(at))) }
-    for part in parts.short { sum.add(radix, radix.reduce(F64(part))) }
+    for part in parts.small { sum.add(radix, radix.reduce(F64(part))) }
     @carries = sum.count_carries()
     if @carries >= enough { return }
 
-    if parts.long_count() == 1 and radix.keeps_top(first, F64(parts.short_total), @width - 1) {
+    if parts.long_count() == 1 and radix.keeps_top(first, F64(parts.small_total), @width - 1) {
       (@stand_in, @low_total) = (whole(first), whole(sum.total))
       return
     }
@@ -278,7 +279,7 @@ inline fn Columns.add(edit self, radix: Radix, parts: Parts, row_count: Size) ->
     if at < parts.long_count() {
       radix.convert(parts.long(at), edit @words[start..start + size])
     } else {
-      @words[start] = radix.short_words(F64(parts.short[at - parts.long_count()]))
+      @words[start] = radix.small_words(F64(parts.small[at - parts.long_count()]))
     }
 
     add_rows(edit @words[..row_count], @words[row_count..][start - row_count..][..size])

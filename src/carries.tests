@@ -32,7 +32,7 @@ test "an addition that has enough carries stops" {
   expect addition.count_carries(twice, 10_001) == 10_000
 }
 
-test "a short part doesn't make the whole of a long one be converted" {
+test "a small part doesn't make the whole of a long one be converted" {
   var addition = Addition(7, 1)
   _ = addition.count_carries(parts_of([nat(12), nat(10).pow(5000)]), Int.max_value())
   expect addition.stand_in is not none and addition.columns.count() == 0

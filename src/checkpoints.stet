@@ -1,7 +1,7 @@
 // The table of factorials modulo a large prime, which keeps only every eighth, up to half the
 // prime. The rest take a few multiplications, and by Wilson's theorem G(p - 1 - m) is -1 / m!.
 
-import ./carries { Columns, Small }
+import ./carries { Columns, IntParts }
 import ./divisor { Divisor }
 import ./modular { Ring, max_narrow_modulus }
 import ./primes { Prime }
@@ -79,7 +79,7 @@ inline fn take_in<distance>(edit tile: [Row; tile_rows], modulus: F64, reciproca
 
 pub fn Checkpoints.bytes(self) -> Size { 4 * @factorials.size }
 
-// Multiplies the ratio own / other by G of this number's lowest digit.
+// Multiplies the quotient own / other by G of this number's lowest digit.
 inline fn Checkpoints.multiply(self, edit own: u64, edit other: u64, number: Int) {
   digit = @prime.remainder(number)
   folded = min(digit, @prime.value - 1 - digit)
@@ -96,9 +96,9 @@ inline fn Checkpoints.multiply(self, edit own: u64, edit other: u64, number: Int
 }
 
 // Returns the product of G at the total's digits, divided by that at the parts'.
-pub fn Checkpoints.small_ratio(self, small: Small) -> u64 {
+pub fn Checkpoints.read_ints(self, ints: IntParts) -> u64 {
   var total: [u64; 2] = [1, 1], parts: [u64; 2] = [1, 1]
-  small.each_quotient(
+  ints.each_quotient(
     @prime,
     number => @multiply(edit total[0], edit total[1], number),
     number => @multiply(edit parts[0], edit parts[1], number),
@@ -108,7 +108,7 @@ pub fn Checkpoints.small_ratio(self, small: Small) -> u64 {
 }
 
 // The same, for long parts.
-pub simd fn Checkpoints.long_ratio(self, radix: Radix, columns: Columns) -> u64 {
+pub simd fn Checkpoints.read_columns(self, radix: Radix, columns: Columns) -> u64 {
   (modulus, reciprocal) = (F64(@prime.value), 1.0 / F64(@prime.value))
   middle = F64(@prime.value / 2)
   var own = [1.0; lanes], other = [1.0; lanes]

@@ -25,8 +25,9 @@ test "long parts match the slow version" {
     numbers =
       List.filled_by(2 + rng.below(3), _ => samples.random_part(edit rng, 100 + rng.below(900)))
     carries = addition.count_carries(parts_of(numbers), Int.max_value())
-    ratio = Int(checkpoints.long_ratio(addition.radix(), addition.columns))
-    expect (carries, if carries % 2 == 0 { ratio } else { prime - ratio }) == slow.split(numbers)
+    unsigned = Int(checkpoints.read_columns(addition.radix(), addition.columns))
+    expect (carries, if carries % 2 == 0 { unsigned } else { prime - unsigned })
+      == slow.split(numbers)
   }
 }
 
@@ -37,7 +38,8 @@ test "long parts may have digits at the ends of the table, and on each side of i
   for digit in [1, 7, 8, 9, prime / 2 - 1, prime / 2, prime / 2 + 1, prime - 1] {
     numbers = [nat(digit).mul(nat(prime).pow(9)), nat(prime).pow(9).mul(nat(prime + 3))]
     carries = addition.count_carries(parts_of(numbers), Int.max_value())
-    ratio = Int(checkpoints.long_ratio(addition.radix(), addition.columns))
-    expect (carries, if carries % 2 == 0 { ratio } else { prime - ratio }) == slow.split(numbers)
+    unsigned = Int(checkpoints.read_columns(addition.radix(), addition.columns))
+    expect (carries, if carries % 2 == 0 { unsigned } else { prime - unsigned })
+      == slow.split(numbers)
   }
 }

@@ -1,6 +1,6 @@
 // Plans tables of factorials with a prime removed, and chooses the form that each is kept in.
 
-import ./carries { Columns, Small }
+import ./carries { Columns, IntParts }
 import ./checkpoints { Checkpoints }
 import ./congruence { divides }
 import ./logarithms { Logarithms }
@@ -180,21 +180,21 @@ pub fn Table.lengthen(edit self, max_bytes: Size) {
 
 // Returns the product of G at the total's windows, divided by that at the parts'. It's below the
 // table's own power, but only its remainder by `power` is right.
-pub inline fn Table.small_ratio(self, power: PrimePower, small: Small) -> u64 {
+pub inline fn Table.read_ints(self, power: PrimePower, ints: IntParts) -> u64 {
   match @contents {
-    :products(held) => held.small_ratio(small, power)
-    :checkpoints(held) => held.small_ratio(small)
-    :tiny(held) => held.small_ratio(small)
-    :logarithms(held) => held.small_ratio(small)
+    :products(held) => held.read_ints(ints, power)
+    :checkpoints(held) => held.read_ints(ints)
+    :tiny(held) => held.read_ints(ints)
+    :logarithms(held) => held.read_ints(ints)
   }
 }
 
 // The same, for long parts.
-pub inline fn Table.long_ratio(self, power: PrimePower, radix: Radix, columns: Columns) -> u64 {
+pub inline fn Table.read_columns(self, power: PrimePower, radix: Radix, columns: Columns) -> u64 {
   match @contents {
-    :products(held) => held.long_ratio(radix, columns, power)
-    :checkpoints(held) => held.long_ratio(radix, columns)
-    :tiny(held) => held.long_ratio(radix, columns)
-    :logarithms(held) => held.long_ratio(radix, columns)
+    :products(held) => held.read_columns(radix, columns, power)
+    :checkpoints(held) => held.read_columns(radix, columns)
+    :tiny(held) => held.read_columns(radix, columns)
+    :logarithms(held) => held.read_columns(radix, columns)
   }
 }

@@ -128,7 +128,7 @@ fn add_exponent(edit exponents: Map<Nat, Integer>, number: Nat, added: Integer) 
       == in_factorials(old exponents, prime) + added.value() * in_factorial(number.value(), prime)
   }
 
-  if number.to_u64() is some(short) and short <= 1 { return }
+  if number.to_u64() is some(value) and value <= 1 { return }
   sum = if exponents.get(number) is some(held) { held.add(added) } else { added }
   if sum.is_zero() { _ = exponents.swap_remove(number) } else { exponents[number] = sum }
 }

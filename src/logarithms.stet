@@ -6,7 +6,7 @@
 // p^e. So the table needs only an entry for each b. A sum of such quadratics is another, so a
 // longer table can cover the windows at several places with one entry.
 
-import ./carries { Columns, Small }
+import ./carries { Columns, IntParts }
 import ./divisor { Divisor }
 import ./modular { Ring, max_narrow_modulus }
 import ./primes { PrimePower }
@@ -271,7 +271,7 @@ inline fn Logarithms.fold(self, constant: Int, cycles: Int) -> Int {
 
 // Returns the generator to the power above - below, by the binomial series for its whole cycles.
 // Both must be less than the order.
-inline fn Logarithms.ratio(self, above: Int, below: Int) -> u64 {
+inline fn Logarithms.antilogarithm(self, above: Int, below: Int) -> u64 {
   logarithm = @order.remainder(above + @order.value - below)
   cycles = u64(@cycle.quotient(logarithm))
   z = u64(@powers[@cycle.value]) - 1
@@ -290,19 +290,19 @@ inline fn Logarithms.add(self, logarithm: Int, number: Int) -> Int {
 }
 
 // Returns the product of G at the total's windows, divided by that at the parts'.
-pub fn Logarithms.small_ratio(self, small: Small) -> u64 {
+pub fn Logarithms.read_ints(self, ints: IntParts) -> u64 {
   var above = 0, below = 0
-  small.each_quotient(
+  ints.each_quotient(
     @level.step,
     number => { above = @add(above, number) },
     number => { below = @add(below, number) },
   )
 
-  @ratio(above, below)
+  @antilogarithm(above, below)
 }
 
 // The same, for long parts.
-pub simd fn Logarithms.long_ratio(self, radix: Radix, columns: Columns) -> u64 {
+pub simd fn Logarithms.read_columns(self, radix: Radix, columns: Columns) -> u64 {
   size = @level.size.value
   (per_size, spread) = (1.0 / F64(size), F64(piece_limit - size))
   middle = F64(@high.value / 2 * piece_limit + size / 2)
@@ -336,7 +336,7 @@ pub simd fn Logarithms.long_ratio(self, radix: Radix, columns: Columns) -> u64 {
     if at == 0 { (above, logarithm) = (logarithm, 0) }
   }
 
-  @ratio(above, logarithm)
+  @antilogarithm(above, logarithm)
 }
 
 inline fn Logarithms.add_all(

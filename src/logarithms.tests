@@ -14,7 +14,7 @@ test "the first level gives every entry of the plain table" {
   power = PrimePower(prime, exponent)
   logarithms = table_for(power)
   products.each_entry(power, power.value, (window, entry) => {
-    expect logarithms.ratio(logarithms.add(0, window), 0) == entry
+    expect logarithms.antilogarithm(logarithms.add(0, window), 0) == entry
   })
 }
 
@@ -41,7 +41,7 @@ test "in a table too long to list, each entry follows from the one before" {
   for _ in 0..300 {
     window = 1 + rng.below(power.value)
     factor = if window % prime == 0 { 1 } else { window }
-    expect logarithms.ratio(logarithms.add(0, window), logarithms.add(0, window - 1))
+    expect logarithms.antilogarithm(logarithms.add(0, window), logarithms.add(0, window - 1))
       == power.value - factor
   }
 }
@@ -58,11 +58,11 @@ test "a longer level gives the same answers, within the plain table's bytes" {
     parts = parts_of(any_parts(edit rng, prime, 1 + rng.below(1000)))
     var addition = Addition(prime, exponent)
     _ = addition.count_carries(parts, Int.max_value())
-    if addition.small(parts) is some(small) {
-      expect longer.small_ratio(small) == first.small_ratio(small)
+    if addition.int_parts(parts) is some(ints) {
+      expect longer.read_ints(ints) == first.read_ints(ints)
     } else {
       (radix, columns) = (addition.radix(), addition.columns)
-      expect longer.long_ratio(radix, columns) == first.long_ratio(radix, columns)
+      expect longer.read_columns(radix, columns) == first.read_columns(radix, columns)
     }
   }
 }
@@ -74,11 +74,11 @@ test "a table is lengthened only once it has had enough use" {
     Int.max_value(),
   )
   (radix, columns) = (addition.radix(), addition.columns)
-  expected = logarithms.long_ratio(radix, columns)
+  expected = logarithms.read_columns(radix, columns)
   expect not logarithms.count_reads(radix, columns)
   for _ in 0..15 {
     if logarithms.count_reads(radix, columns) { logarithms.lengthen(1 << 30) }
-    expect logarithms.long_ratio(radix, columns) == expected
+    expect logarithms.read_columns(radix, columns) == expected
   }
 
   expect logarithms.level.stride == 4

@@ -85,7 +85,7 @@ pub fn Ring.long_pow(self, base: u64, exponent: Nat) -> u64 {
   require base < @modulus
   claim result == Int(base).power(exponent.value()) % @modulus
 
-  if exponent.to_u64() is some(short) and short <= Int.max_value() { return @pow(base, Int(short)) }
+  if exponent.to_u64() is some(value) and value <= Int.max_value() { return @pow(base, Int(value)) }
   power = big.pow_mod(Nat.from_u64(base), exponent, Nat.from_u64(@modulus))
     else panic("the modulus isn't zero, and the exponent fits in memory")
   proof powers_agree(base, exponent.value())

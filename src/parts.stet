@@ -14,12 +14,13 @@ pub const row_bits = lanes * chunk_bits
 // A coefficient is *short* if its parts, leaving out one largest, add up to at most this.
 const max_beside_largest = 1000
 
-// Parts that are zero are left out.
+// A part is *small* if it fits in one chunk together with the small ones before it, and any other
+// is *long*. Parts that are zero are left out.
 pub type Parts {
-  chunks: List<Row>,              // Each long part fills whole rows, and the longest is first.
-  ends: List<Size>,               // The rows of each long part end here.
-  pub readonly short: List<Int>,  // These all fit in one chunk, even when they're added up.
-  pub readonly short_total: Int,
+  chunks: List<Row>,  // Each long part fills whole rows, and the longest is first.
+  ends: List<Size>,   // The rows of each long part end here.
+  pub readonly small: List<Int>,
+  pub readonly small_total: Int,
   pub readonly low_total: Int,  // This is the lowest chunk of the total.
   pub readonly total_bits: Size,
   pub readonly binary_carries: Size,
@@ -27,13 +28,13 @@ pub type Parts {
   pub readonly beside_largest: Int,  // If it's short, the parts but one largest add up to this.
   given: ProofOnly<Given>,
 }
-  claim every part in @short { part >= 0 }
-  claim @short_total == @short.sum()
+  claim every part in @small { part >= 0 }
+  claim @small_total == @small.sum()
   claim every value in @given.values { value >= 0 }
   claim @low_total == @given.values.sum() % (1 << chunk_bits)
   claim @given.values.sum() < 1 << @total_bits
   claim @binary_carries == times_dividing(multinomial(@given.values), 2)
-  claim if @ends.size == 0 { multinomial(@short) == multinomial(@given.values) }
+  claim if @ends.size == 0 { multinomial(@small) == multinomial(@given.values) }
   claim @has_short_coefficient == is_short(@given.values)
 
 // The numbers that the parts were made from, for claims.
@@ -52,26 +53,26 @@ pub fn Parts.new(numbers: [[u64]]) -> Parts {
     result.long_count() == 0
   }
 
-  var short = List<Int>(), short_total = 0, long = List<[u64]>(), ones = 0, tally = Tally {}
+  var small = List<Int>(), small_total = 0, long = List<[u64]>(), ones = 0, tally = Tally {}
   for at, number in numbers {
-    invariant short_total == short.sum() and every part in short { part >= 0 }
+    invariant small_total == small.sum() and every part in small { part >= 0 }
     invariant if long.size > 0 and numbers.all(each => each.last() != some(0)) {
       values[..at].sum() >= 1 << chunk_bits
     }
 
     invariant tally.is_of(values[..at])
     invariant ones == values[..at].sum(value => ones_in(value))
-    invariant short_total + long.sum(part => big.limbs_value(part)) == values[..at].sum()
+    invariant small_total + long.sum(part => big.limbs_value(part)) == values[..at].sum()
     invariant if long.size == 0 {
-      product_of_factorials(short) == product_of_factorials(values[..at])
+      product_of_factorials(small) == product_of_factorials(values[..at])
     }
 
     prove values[..at + 1][..at] == values[..at] and values[at] == big.limbs_value(number)
     if number.is_empty() { continue }
     ones += limbs.count_ones(number)
-    if number.size == 1 and number[0] < (1 << chunk_bits) - short_total {
-      short.push(Int(number[0]))
-      short_total += Int(number[0])
+    if number.size == 1 and number[0] < (1 << chunk_bits) - small_total {
+      small.push(Int(number[0]))
+      small_total += Int(number[0])
       tally.add(Int(number[0]))
     } else {
       proof limbs.two_limbs_are_large(number)
@@ -82,10 +83,10 @@ pub fn Parts.new(numbers: [[u64]]) -> Parts {
 
   long.sort_with((a, b) => limbs.bit_length(a) > limbs.bit_length(b))
   var total = List.filled((long.first()?.size else 0) + 1, u64(0))
-  total[0] = u64(short_total)
+  total[0] = u64(small_total)
   proof limbs.only_lowest_limb(total)
   for at, number in long {
-    invariant big.limbs_value(total) == short_total + long[..at].sum(part => big.limbs_value(part))
+    invariant big.limbs_value(total) == small_total + long[..at].sum(part => big.limbs_value(part))
 
     limbs.add(edit total, number)
   }
@@ -97,8 +98,8 @@ pub fn Parts.new(numbers: [[u64]]) -> Parts {
   Parts {
     chunks,
     ends,
-    short,
-    short_total,
+    small,
+    small_total,
     low_total: Int(total[0] % (1 << chunk_bits)),
     total_bits: limbs.bit_length(total),
     binary_carries: ones - limbs.count_ones(total),  // Each carry turns two ones into one.
@@ -189,12 +190,12 @@ inline fn row_of(number: [u64], row_at: Size) -> Row {
   row
 }
 
-pub inline fn Parts.count(self) -> Int { @ends.size + @short.size }
+pub inline fn Parts.count(self) -> Int { @ends.size + @small.size }
 
 // Returns whether a copy of the parts for each prime would take too much memory. A part takes at
 // least a row there. A few very long parts don't count, since they're slow to write out twice.
 pub inline fn Parts.are_many(self) -> Bool {
-  @count() > 32 and @chunks.size + @short.size > 4096 and not @has_short_coefficient
+  @count() > 32 and @chunks.size + @small.size > 4096 and not @has_short_coefficient
 }
 
 pub inline fn Parts.long_count(self) -> Size { @ends.size }
@@ -235,5 +236,5 @@ pub fn limbs_of(part: [Row]) -> List<u64> {
 // Returns all the parts, with the longest first if any is long.
 pub fn Parts.numbers(self) -> List<Nat> {
   List.filled_by(@ends.size, at => Nat.from_limbs(limbs_of(@long(at))))
-    + @short.map(part => Nat.from_u64(u64(part)))
+    + @small.map(part => Nat.from_u64(u64(part)))
 }

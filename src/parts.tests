@@ -8,9 +8,9 @@ fn in_order(take numbers: List<Nat>) -> List<Nat> {
 
 test "the parts that aren't zero come back as they went in" (
   long: List<List<u64>>,
-  short: List<u32>,
+  small: List<u32>,
 ) {
-  numbers = long.map(part => Nat.from_limbs(part)) + short.map(part => nat(part))
+  numbers = long.map(part => Nat.from_limbs(part)) + small.map(part => nat(part))
   parts = parts_of(numbers)
   expect in_order(parts.numbers()) == in_order(numbers.filter(number => not number.is_zero()))
 
@@ -20,10 +20,10 @@ test "the parts that aren't zero come back as they went in" (
   expect parts.binary_carries == numbers.sum(number => number.count_ones()) - total.count_ones()
 }
 
-test "a part is short only while the short ones fit in a chunk together" {
+test "a part is small only while the small ones fit in a chunk together" {
   half = nat(1 << 43)
   parts = parts_of([half, half, nat(5), nat(1).shl(352)])
-  expect parts.short == [1 << 43, 5] and parts.short_total == (1 << 43) + 5
+  expect parts.small == [1 << 43, 5] and parts.small_total == (1 << 43) + 5
   expect parts.long_count() == 2 and parts.long(0).size == 2 and parts.long(1).size == 1
 }
 

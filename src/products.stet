@@ -1,6 +1,6 @@
 // The plain table of factorials with an odd prime removed, which has an entry for each window.
 
-import ./carries { Columns, Small }
+import ./carries { Columns, IntParts }
 import ./congruence
 import ./divisor { Divisor }
 import ./modular { Ring, max_narrow_modulus }
@@ -152,10 +152,10 @@ inline fn Products.entry(self, window: Int) -> u64 {
 
 // Returns the product of G at the total's windows, divided by that at the parts'. The windows are
 // as wide as `power`, and only the answer's remainder by that is right.
-pub fn Products.small_ratio(self, small: Small, power: PrimePower) -> u64 {
+pub fn Products.read_ints(self, ints: IntParts, power: PrimePower) -> u64 {
   modulus = if power.exponent == @power.exponent { @modulus } else { Divisor(power.value) }
   var above: u64 = 1, below: u64 = 1
-  small.each_quotient(
+  ints.each_quotient(
     @prime,
     number => { above = @ring.mul(above, @entry(modulus.remainder(number))) },
     number => { below = @ring.mul(below, @entry(modulus.remainder(number))) },
@@ -165,7 +165,7 @@ pub fn Products.small_ratio(self, small: Small, power: PrimePower) -> u64 {
 }
 
 // The same, for long parts.
-pub simd fn Products.long_ratio(self, radix: Radix, columns: Columns, power: PrimePower) -> u64 {
+pub simd fn Products.read_columns(self, radix: Radix, columns: Columns, power: PrimePower) -> u64 {
   ring = Ring(power.value)
   (modulus, reciprocal) = (F64(power.value), 1.0 / F64(power.value))
   middle = F64(power.value / 2)

@@ -18,7 +18,7 @@ fn Residues.expect_found(self, full: Nat) {
 }
 
 test "what's found for each prime is true of the full coefficient" (sample: Formable) {
-  parts = parts_of([Nat.from_limbs(sample.limbs)] + sample.short_parts.map(part => nat(part)))
+  parts = parts_of([Nat.from_limbs(sample.limbs)] + sample.small_parts.map(part => nat(part)))
   full = sample.full()
   for (base, count) in [(720_720, 1), (12, 4), (50, 3), (67 * 8209, 1)] {
     for allowance in [1 << 20, 0] {

@@ -108,7 +108,7 @@ pub fn Share.long_times_left(self, times: Nat, zeros: Nat) -> Size {
 
   left = times.checked_sub(zeros.mul(Nat.from_u64(u64(@in_base.exponent))))
     else panic("the number has that many zeros")
-  if left.to_u64() is some(short) and short < @exponent { Int(short) } else { @exponent }
+  if left.to_u64() is some(value) and value < @exponent { Int(value) } else { @exponent }
 }
 
 // Dropping a zero also divides a unit by the base's other primes.

@@ -25,7 +25,7 @@ fn each_power() -> PrimePower {
 }
 
 test "a unit matches the full coefficient with the prime divided out" (sample: Formable) {
-  expect_unit(Nat.from_limbs(sample.limbs), sample.short_parts.map(part => Int(part)), each_power())
+  expect_unit(Nat.from_limbs(sample.limbs), sample.small_parts.map(part => Int(part)), each_power())
 }
 
 test "any one of the factors may be a multiple of any power of the prime" {

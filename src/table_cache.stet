@@ -1,7 +1,7 @@
 // Keeps tables from one question to the next, within a memory allowance. A question that has to
 // have its tables calls `prepare`, and a short coefficient, which can do without, calls `offer`.
 
-import ./carries { Columns, Small }
+import ./carries { Columns, IntParts }
 import ./factorials { Shape, Table }
 import ./words { Radix }
 
@@ -364,28 +364,28 @@ pub inline fn TableCache.get(self, shape: Shape) -> read Table? {
 }
 
 // Asks the table that `prepare` made sure of for this shape.
-pub fn TableCache.small_ratio(self, shape: Shape, small: Small) -> u64 {
+pub fn TableCache.read_ints(self, shape: Shape, ints: IntParts) -> u64 {
   claim Table.new never called
-  claim before Table.small_ratio(table, power, _) {
+  claim before Table.read_ints(table, power, _) {
     power == shape.power and table.shape.can_answer_for(shape)
   }
 
   table = @get(shape) else panic("the table was prepared")
-  table.small_ratio(shape.power, small)
+  table.read_ints(shape.power, ints)
 }
 
 // The same, for long parts, whose reads may get the table lengthened.
-pub fn TableCache.long_ratio(edit self, shape: Shape, radix: Radix, columns: Columns) -> u64 {
+pub fn TableCache.read_columns(edit self, shape: Shape, radix: Radix, columns: Columns) -> u64 {
   claim @max_bytes == old @max_bytes and @serves_all_of(old self)
   claim Table.new never called
-  claim before Table.long_ratio(table, power, _, _) {
+  claim before Table.read_columns(table, power, _, _) {
     power == shape.power and table.shape.can_answer_for(shape)
   }
 
   at = @slots.find_where(slot => slot.can_answer(shape)) else panic("the table was prepared")
   if edit @slots[at].table is some(table) and table.count_reads(radix, columns) { @lengthen(at) }
   table = @slots[at].table else panic("the slot has a table")
-  table.long_ratio(shape.power, radix, columns)
+  table.read_columns(shape.power, radix, columns)
 }
 
 // A table may grow into its own room, and whatever the others leave.

@@ -1,7 +1,7 @@
 // The table of factorials for an odd prime power up to 64, as discrete logarithms. It fits in one
 // vector, so a shuffle reads it, and an answer needs no multiplication or inverse.
 
-import ./carries { Columns, Small }
+import ./carries { Columns, IntParts }
 import ./divisor { Divisor }
 import ./logarithms
 import ./modular { Ring }
@@ -56,24 +56,24 @@ const generators: List<u8> = List.filled_by(max_size, number => {
 pub fn Tiny.bytes(self) -> Size { @entries.size }
 
 // Returns the generator to the power above - below.
-inline fn Tiny.ratio(self, above: Int, below: Int) -> u64 {
+inline fn Tiny.antilogarithm(self, above: Int, below: Int) -> u64 {
   @entries[@modulus.value + @order.remainder(above + below * (@order.value - 1))]
 }
 
 // Returns the product of G at the total's windows, divided by that at the parts'.
-pub inline fn Tiny.small_ratio(self, small: Small) -> u64 {
+pub inline fn Tiny.read_ints(self, ints: IntParts) -> u64 {
   var above = 0, below = 0
-  small.each_quotient(
+  ints.each_quotient(
     @prime,
     number => { above += @entries[@modulus.remainder(number)] },
     number => { below += @entries[@modulus.remainder(number)] },
   )
 
-  @ratio(above, below)
+  @antilogarithm(above, below)
 }
 
 // The same, for long parts.
-pub simd fn Tiny.long_ratio(self, radix: Radix, columns: Columns) -> u64 {
+pub simd fn Tiny.read_columns(self, radix: Radix, columns: Columns) -> u64 {
   var held = [u8(0); max_size]
   held[..@modulus.value].copy_from(@entries[..@modulus.value])
 
@@ -95,5 +95,5 @@ pub simd fn Tiny.long_ratio(self, radix: Radix, columns: Columns) -> u64 {
     if at == 0 { (above, sum) = (sum, 0) }
   }
 
-  @ratio(above, sum)
+  @antilogarithm(above, sum)
 }

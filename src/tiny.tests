@@ -4,8 +4,8 @@ test "every tiny table gives the entries of the plain one" {
     tiny = Tiny(power)
     expect tiny.bytes() <= 4 * size
     products.each_entry(power, size, (window, entry) => {
-      expect tiny.ratio(tiny.entries[window], 0) == entry
-      expect tiny.ratio(0, tiny.entries[window]) * entry % u64(size) == 1
+      expect tiny.antilogarithm(tiny.entries[window], 0) == entry
+      expect tiny.antilogarithm(0, tiny.entries[window]) * entry % u64(size) == 1
     })
   }
 }

@@ -83,13 +83,13 @@ fn inverse(odd: u64) -> u64 {
 // Returns the coefficient's unit. Only its low `exponent` bits are right.
 pub simd fn unit(parts: Parts, exponent: Exponent) -> u64 {
   var above = Product(exponent), below = Product(exponent)
-  for part in parts.short { below.multiply([u64(part)], u64(part).bit_width()) }
+  for part in parts.small { below.multiply([u64(part)], u64(part).bit_width()) }
 
   // The total's windows cancel those of the longest part, above the last place where they differ.
-  // Usually the other parts are short, and then those windows are all in the low 64 bits.
+  // Usually the other parts are small, and then those windows are all in the low 64 bits.
   if parts.long_count() <= 1 {
     first = if parts.long_count() == 0 { 0 } else { chunked.bits_at(parts.long(0), 0) }
-    if first.checked_add(u64(parts.short_total)) is some(total) {
+    if first.checked_add(u64(parts.small_total)) is some(total) {
       places = (first ^ total).bit_width()
       if parts.long_count() == 0 or places + max(exponent, min_width) <= 64 {
         above.multiply([total], places)
@@ -101,7 +101,7 @@ pub simd fn unit(parts: Parts, exponent: Exponent) -> u64 {
 
   first = chunked.limbs_of(parts.long(0))
   var total = first + [0]
-  limbs.add(edit total, [u64(parts.short_total)])
+  limbs.add(edit total, [u64(parts.small_total)])
   for at in 1..parts.long_count() {
     part = chunked.limbs_of(parts.long(at))
     limbs.add(edit total, part)

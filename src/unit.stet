@@ -11,7 +11,7 @@
 // is a factor of -1 for each time that p divides it, and one for each odd argument.
 
 import big { Nat }
-import ./carries { Addition, Columns, Small }
+import ./carries { Addition, Columns, IntParts }
 import ./congruence { is_congruent }
 import ./factorials { Shape, Table }
 import ./fraction as fractions { Fraction }
@@ -33,7 +33,7 @@ pub inline fn table_needed(parts: Parts, edit addition: Addition, power: PrimePo
   if addition.low_total >= power.value { return Shape { power, size: power.value } }
 
   // No window of the total or of a part is larger than the total.
-  if parts.long_count() == 0 { return Shape.reaching(power, u64(parts.short_total)) }
+  if parts.long_count() == 0 { return Shape.reaching(power, u64(parts.small_total)) }
   (longest, total) = without_high_digits(parts, power.prime)
     else return Shape { power, size: power.value }
   if parts.long_count() == 1 and total < power.value { addition.use_stand_in(Int(longest)) }
@@ -77,14 +77,14 @@ pub inline fn find(
   if parts.count() < 2 or power.value == 2 { return 1 }
   if power.prime == 2 { return twos.unit(parts, power.exponent) & (whole_power - 1) }
   shape = needed else panic("an odd prime's table was planned")
-  ratio = if addition.small(parts) is some(small) {
-    tables.small_ratio(shape, small)
+  unsigned = if addition.int_parts(parts) is some(ints) {
+    tables.read_ints(shape, ints)
   } else {
-    tables.long_ratio(shape, addition.radix(), addition.columns)
+    tables.read_columns(shape, addition.radix(), addition.columns)
   }
 
   // An index takes the place of a branch, which couldn't be predicted.
-  [ratio, whole_power - ratio][addition.carries % 2]
+  [unsigned, whole_power - unsigned][addition.carries % 2]
 }
 
 // Returns the table that `of_fraction` will need, or none if it needs none.
@@ -103,8 +103,8 @@ pub fn table_for_fraction(fraction: Fraction, power: PrimePower) -> Shape? {
   if power.prime == 2 or fraction.exponents.is_empty() { return none }
   var largest: u64 = 0
   for number, _ in fraction.exponents {
-    short = number.to_u64() else return Shape { power, size: power.value }
-    largest = max(largest, short)
+    value = number.to_u64() else return Shape { power, size: power.value }
+    largest = max(largest, value)
   }
 
   Shape.reaching(power, largest)
@@ -136,8 +136,8 @@ pub fn of_fraction(
     side = ring.mul(side, ring.long_pow(own, exponent.magnitude))
   }
 
-  ratio = ring.mul(above, ring.inverse(below))
-  if power.prime != 2 and count.is_odd() { ring.modulus - ratio } else { ratio }
+  unsigned = ring.mul(above, ring.inverse(below))
+  if power.prime != 2 and count.is_odd() { ring.modulus - unsigned } else { unsigned }
 }
 
 // Each unit that has been found so far is that of this fraction. That's only tested.
@@ -153,11 +153,11 @@ pub spec fn were_units_right(value: Rational) -> Bool {
 
 // Returns the product of G at a number's windows. Only its remainder by the shape's power is right.
 fn product_of_windows(number: Nat, shape: Shape, edit tables: TableCache) -> u64 {
-  if number.to_u64() is some(short) and short <= Int.max_value() {
-    return tables.small_ratio(shape, Small.of_total(Int(short)))
+  if number.to_u64() is some(value) and value <= Int.max_value() {
+    return tables.read_ints(shape, IntParts.of_total(Int(value)))
   }
 
   // The table for so long a number covers its whole power, so a window is no wider than a word.
   (radix, parts) = (Radix(shape.power.prime), Parts([number.limbs[..]]))
-  tables.long_ratio(shape, radix, Columns.of_total(radix, parts.long(0)))
+  tables.read_columns(shape, radix, Columns.of_total(radix, parts.long(0)))
 }

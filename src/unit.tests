@@ -35,7 +35,7 @@ fn expect_unit(long_part: Nat, others: [Int], power: PrimePower, edit tables: Ta
     == plain.int(plain.divide(full_unit, power.value).remainder)
 }
 
-test "a long part and some short ones have the full coefficient's unit" (sample: Formable) {
+test "a long part and some small ones have the full coefficient's unit" (sample: Formable) {
   for (prime, exponent) in [
     (3, 2),
     (3, 7),
@@ -47,7 +47,7 @@ test "a long part and some short ones have the full coefficient's unit" (sample:
     (8209, 1),
   ] {
     var tables = TableCache(1 << 20)
-    others = sample.short_parts.map(part => Int(part))
+    others = sample.small_parts.map(part => Int(part))
     expect_unit(Nat.from_limbs(sample.limbs), others, PrimePower(prime, exponent), edit tables)
   }
 }

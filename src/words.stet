@@ -206,7 +206,7 @@ pub inline fn Radix.keeps_top(self, word: F64, added: F64, top_digits: Size) -> 
 }
 
 // Returns the words of a number that fits in a chunk, which are at most two.
-pub inline fn Radix.short_words(self, number: F64) -> Row {
+pub inline fn Radix.small_words(self, number: F64) -> Row {
   var row = rows.zeros
   (row[0], row[1]) = (@reduce(number), nearest(number - @middle, @reciprocal))
   row
@@ -296,7 +296,7 @@ type Horner {
   piece_bits: Int,
   place: Size,
   scale: F64,
-  ratio: F64,
+  scale_per_base: F64,
   minus_inverse: F64,
 } where 1 <= piece_bits <= chunk_bits
 
@@ -310,7 +310,7 @@ inline fn Horner.new(radix: Radix, chunks: [Row]) -> Horner {
     piece_bits,
     place,
     scale,
-    ratio: scale * radix.reciprocal,
+    scale_per_base: scale * radix.reciprocal,
     minus_inverse: -radix.base / scale,
   }
 }
@@ -334,7 +334,7 @@ inline fn Horner.next_piece(edit self) -> F64 {
 // Multiplies a row by the scale. Each word hands its excess to the next, and no further.
 inline fn Horner.step(self, edit row: Row, edit below: Row) {
   var excess = rows.zeros
-  for k in 0..lanes { excess[k] = nearest(row[k], @ratio) }
+  for k in 0..lanes { excess[k] = nearest(row[k], @scale_per_base) }
   incoming = shifted_up(excess, below)
   for k in 0..lanes {
     row[k] = excess[k].mul_add(@minus_inverse, row[k]).mul_add(@scale, incoming[k])

@@ -34,13 +34,13 @@ fn is_multiple(number: Nat, divisor: u64) -> Bool {
 }
 
 // The table for the last prime below 2^32 really takes 1 GB.
-fn check_large_prime(prime: Int, long: Int, short: Int) {
+fn check_large_prime(prime: Int, long: Int, small: Int) {
   var modulus = Modulus(prime, max_table_bytes: prime / 4 + 132)
   check("long parts, modulo {prime}", modulus.remainder_of(without_carries(u64(prime))), long)
-  check("short parts, modulo {prime}", modulus.remainder_of(without_carries(u64(prime), 15)), short)
+  check("small parts, modulo {prime}", modulus.remainder_of(without_carries(u64(prime), 15)), small)
 
   // Choosing k from p - 1 gives (-1)^k. These read the ends of the table, and both sides of its
-  // fold. Each is asked in one digit, and then in three, which is too long for the short path.
+  // fold. Each is asked in one digit, and then in three, which is too long for an Int.
   scales = [Nat.from_u64(1), power(u64(prime), 2).add(Nat.from_u64(u64(prime + 1)))]
   for k in [1, 2, 7, 8, 9, prime / 2 - 8, prime / 2 - 1, prime / 2, prime / 2 + 1, prime - 2] {
     for scale in scales {

@@ -29,7 +29,7 @@ test "small binomials end as the full ones do, in every small base" {
   }
 }
 
-test "a long part and some short ones end as the full coefficient does" (sample: Formable) {
+test "a long part and some small ones end as the full coefficient does" (sample: Formable) {
   full = sample.full()
   for (count, base) in [
     (1, 10),

@@ -67,7 +67,7 @@ test "a well-used table of the highest power answers for every lower one" {
   expect modulus.table_bytes() == bytes
 }
 
-test "a compact table for short arguments also answers long ones, for a lower power" {
+test "a compact table for small arguments also answers long ones, for a lower power" {
   (prime, exponent, bits, bytes) =
     each((3, 3, 4, 45), (3, 9, 14, 52_708), (5, 6, 12, 25_084), (7, 5, 12, 564))
   power = prime.pow(exponent)
@@ -81,9 +81,9 @@ test "a compact table for short arguments also answers long ones, for a lower po
   long = [high.add(nat(prime - 1)), high.add(nat(1))]
   expected = slow.remainder(long)
   for _ in 0..60 {
-    short = List.filled_by(2, _ => nat(rng.below(1 << (bits - 1))))
-    expect modulus.remainder_of(multinomial(short)) == slow.remainder(short)
-    expect modulus.remainder_of_ratio(multinomial(short).to_ratio()) == slow.remainder(short)
+    small = List.filled_by(2, _ => nat(rng.below(1 << (bits - 1))))
+    expect modulus.remainder_of(multinomial(small)) == slow.remainder(small)
+    expect modulus.remainder_of_ratio(multinomial(small).to_ratio()) == slow.remainder(small)
     expect modulus.remainder_of(multinomial(long)) == expected
   }
 

@@ -12,13 +12,13 @@ const primorial = 614_889_782_588_491_410
 
 // Two long parts are enough to get them all written out. `round` ones don't carry in their lowest
 // words, so they're written out even for a remainder.
-type Kind = mostly_short | long | round
+type Kind = mostly_small | long | round
 
 // Returns parts that take about this many rows of 64 bytes.
 fn many_parts(edit rng: random.Rng, kind: Kind, rows: Int) -> List<Nat> {
   scale = nat(primorial).pow(30)
   match kind {
-    :mostly_short =>
+    :mostly_small =>
       List.filled_by(rows, at => random_part(edit rng, if at < 2 { 300 } else { 20 }))
     :long => List.filled_by(rows, _ => random_part(edit rng, 100))
     :round => List.filled_by(rows / 6, _ => scale.mul(nat(1 + rng.below(1000))))
@@ -47,7 +47,7 @@ test "many parts match the slow version, whichever prime is scarcest, and so do 
   for (prime, exponent) in powers { base *= prime.pow(exponent) }
 
   var rng = random.new(base), ending = Ending(1, base)
-  for (kind, rows) in [(Kind.long, 5), (each(Kind.mostly_short, Kind.long), 4200), (:long, 5)] {
+  for (kind, rows) in [(Kind.long, 5), (each(Kind.mostly_small, Kind.long), 4200), (:long, 5)] {
     parts = many_parts(edit rng, kind, rows)
     digit = ending.digits_of(multinomial(parts)) else panic("a multinomial isn't zero")
     splits = powers.map(((prime, exponent)) => Factorials(prime, prime.pow(exponent)).split(parts))

@@ -14,11 +14,11 @@ pub fn divide(number: Nat, divisor: Int) -> NatDivision {
   number.div_rem(nat(divisor)) else panic("the divisor isn't zero")
 }
 
-// Forms the coefficient of one part of any size and some short ones, by dealing the things in the
-// short parts one at a time.
-pub fn full_coefficient(long_part: Nat, short_parts: [Int]) -> Nat {
+// Forms the coefficient of one part of any size and some small ones, by dealing the things in the
+// small parts one at a time.
+pub fn full_coefficient(long_part: Nat, small_parts: [Int]) -> Nat {
   var coefficient = nat(1), things = long_part
-  for part in short_parts {
+  for part in small_parts {
     for dealt in 1..=part {
       things = things.add(nat(1))
       coefficient = divide(coefficient.mul(things), dealt).quotient

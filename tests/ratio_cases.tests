@@ -8,7 +8,7 @@ import ./questions { ratio_of }
 
 const large_prime = 1_000_000_007
 
-test "shorter factorials" {
+test "smaller factorials" {
   expect factorial(nat(20)).remainder(large_prime, max_table_bytes: 100) == 146_326_063
   expect factorial(nat(20)).times_divisible_by(10) == nat(4)
   expect factorial(nat(20)).last_nonzero_digits(5) == 17_664

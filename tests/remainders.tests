@@ -20,7 +20,7 @@ test "Pascal's triangle matches for every small modulus" {
   }
 }
 
-test "a long part and some short ones match the full coefficient" (sample: Formable, other: u8) {
+test "a long part and some small ones match the full coefficient" (sample: Formable, other: u8) {
   full = sample.full()
   for modulus in [4, 8, 1 << 12, 3.pow(7), 10_000, 720_720, 142_857, 1009, Int(other) + 1] {
     expect sample.coefficient().remainder(modulus) == full_remainder(full, modulus)

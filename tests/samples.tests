@@ -6,20 +6,20 @@ import ../binomod { Coefficient, Positive }
 import ../src/parts { Parts }
 import ./plain { nat }
 
-type ShortPart = Int where 0 <= it <= 40
+type SmallPart = Int where 0 <= it <= 40
 
 // A coefficient with one long part, which is still small enough to form in full.
-pub data Formable { limbs: List<u64>, short_parts: List<ShortPart>, long_part_at: u8 }
-  where limbs.size <= 6 and short_parts.size <= 3
+pub data Formable { limbs: List<u64>, small_parts: List<SmallPart>, long_part_at: u8 }
+  where limbs.size <= 6 and small_parts.size <= 3
 
 pub fn Formable.coefficient(self) -> Coefficient {
-  var parts = @short_parts.map(part => nat(part))
+  var parts = @small_parts.map(part => nat(part))
   parts.insert(Int(@long_part_at) % (parts.size + 1), Nat.from_limbs(@limbs))
   binomod.multinomial(parts)
 }
 
 pub fn Formable.full(self) -> Nat {
-  plain.full_coefficient(Nat.from_limbs(@limbs), @short_parts.map(part => Int(part)))
+  plain.full_coefficient(Nat.from_limbs(@limbs), @small_parts.map(part => Int(part)))
 }
 
 // The same, but with two parts above 1,000, so it isn't short and can be refused.
@@ -33,7 +33,7 @@ pub fn Refusable.full(self) -> Nat { plain.full_coefficient(@long_part(), @other
 
 fn Refusable.long_part(self) -> Nat { Nat.from_limbs(@rest.limbs).add(nat(1001)) }
 
-fn Refusable.other_parts(self) -> List<Int> { @rest.short_parts.map(part => Int(part)) + [1001] }
+fn Refusable.other_parts(self) -> List<Int> { @rest.small_parts.map(part => Int(part)) + [1001] }
 
 // Random parts would carry hundreds of times, and every remainder would be zero. So this deals each
 // digit of a total among the parts, and then disturbs a few places.
