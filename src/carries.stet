@@ -39,7 +39,7 @@ pub inline fn Columns.number(self, at: Size) -> [Row] {
 }
 
 // The total and the parts as Ints, which a table reads more quickly than columns. The others are
-// the small parts, and the first is the stand-in for a long one (see Addition).
+// the small parts, and the first is any stand-in for a long one.
 pub type IntParts { first: Int, others: [Int], total: Int }
 
 // Returns a total that has no parts.
@@ -64,19 +64,23 @@ pub inline fn IntParts.each_quotient(self, step: Divisor, of_total: fn(Int), of_
   }
 }
 
+// Says what a table is read from, in place of the long parts.
+pub type LongParts =
+  | unread         // There are none, or the unit needs no table.
+  | stand_in(Int)  // There's one, and the carries and the unit are the same with this number.
+  | in_columns
+
 // Counts carries for one prime, and keeps its memory from one coefficient to the next. Its
-// `low_total`, `stand_in` and `columns` may only be read if its count is complete.
+// `low_word`, `long_parts` and `columns` may only be read if its count is complete.
 pub type Addition {
   pub readonly prime: Prime,
   width: Exponent,  // This is how many digits the caller will read from each place up.
   made_radix: Box<Radix>? = none,
   pub readonly carries: Size = 0,
-  pub readonly low_total: Int = 0,  // This is the total, or else its lowest word, or else zero.
-
-  // If this stands in for the long part, the carries and the unit stay the same.
-  pub readonly stand_in: Int? = none,
-  pub readonly columns: Columns = Columns {},  // These are for when there's no stand-in.
-  total_rows: Size = 0,                        // The total took this many rows of them.
+  pub readonly low_word: Int? = none,  // This is the total's lowest, if it was added in words.
+  pub readonly long_parts: LongParts = :unread,
+  pub readonly columns: Columns = Columns {},
+  total_rows: Size = 0,  // The total took this many rows of the columns.
   enough: ProofOnly<Int> = proof_only(0),
 }
 
@@ -101,17 +105,18 @@ pub inline fn Addition.count_carries(edit self, parts: Parts, enough: Int) -> Si
     result == times_dividing(parts.coefficient(), @prime)
   }
 
-  (@low_total, @stand_in) = (parts.small_total, some(0))
+  (@low_word, @long_parts) = (none, :unread)
   if @prime == 2 {
     @carries = parts.binary_carries
-    @low_total = parts.low_total
   } else if parts.count() < 2 or enough <= 0 {
     proof if parts.count() < 2 { legendre.one_part_gives_one(parts.small) }
     @carries = 0
   } else if parts.long_count() == 0 {
     @carries = count_small(parts, @prime)
   } else if @prime > max_word_base {
-    (@carries, @low_total, @stand_in) = (count_by_limbs(parts, u64(@prime), enough), 0, none)
+    // No columns are written. Any table that could be allowed for so large a prime comes with a
+    // stand-in, from `unit.plan_table`.
+    (@carries, @long_parts) = (count_by_limbs(parts, u64(@prime), enough), :in_columns)
   } else {
     @count_long(parts, enough)
   }
@@ -120,7 +125,7 @@ pub inline fn Addition.count_carries(edit self, parts: Parts, enough: Int) -> Si
   @carries
 }
 
-pub fn Addition.use_stand_in(edit self, stand_in: Int) { @stand_in = stand_in }
+pub fn Addition.use_stand_in(edit self, stand_in: Int) { @long_parts = :stand_in(stand_in) }
 
 // Moves the memory for columns from the addition that holds it to another, which becomes the
 // holder.
@@ -135,15 +140,24 @@ pub simd fn Addition.rewrite_columns(edit self, parts: Parts) {
   _ = @columns.add(radix_of(@prime, @made_radix), parts, @total_rows)
 }
 
-// Returns the parts with the stand-in, if there is one.
+// Returns the parts as Ints, or none if they have to be read from the columns.
 pub inline fn Addition.int_parts(self, parts: Parts) -> IntParts? {
-  first = try @stand_in
+  first = match @long_parts {
+    :unread => 0  // A part of 0 changes no coefficient.
+    :stand_in(number) => number
+    :in_columns => return none
+  }
+
   IntParts { first, others: parts.small, total: first + parts.small_total }
 }
 
-// Returns how many windows its columns have, or 0 if a stand-in takes their place.
+// Returns how many windows its columns have, or 0 if they aren't read.
 pub inline fn Addition.window_count(self) -> Int {
-  if @stand_in is none { @columns.row_count() * lanes * @radix().digits_per_word } else { 0 }
+  if @long_parts is :in_columns {
+    @columns.row_count() * lanes * @radix().digits_per_word
+  } else {
+    0
+  }
 }
 
 // Returns the radix that the columns are in.
@@ -209,7 +223,7 @@ simd fn Addition.count_long(edit self, parts: Parts, enough: Int) {
   }
 
   radix = radix_of(@prime, @made_radix)
-  @stand_in = none
+  @long_parts = :in_columns
 
   // Each part after the first usually carries at about half of the places.
   if parts.long_count() == 1 or enough <= (parts.count() - 1) * radix.digits_per_word {
@@ -221,7 +235,7 @@ simd fn Addition.count_long(edit self, parts: Parts, enough: Int) {
     if @carries >= enough { return }
 
     if parts.long_count() == 1 and radix.keeps_top(first, F64(parts.small_total), @width - 1) {
-      (@stand_in, @low_total) = (whole(first), whole(sum.total))
+      (@long_parts, @low_word) = (:stand_in(whole(first)), whole(sum.total))
       return
     }
 
@@ -251,7 +265,7 @@ simd fn Addition.count_by_rows(edit self, parts: Parts, enough: Int, least_rows:
 
     if 3 * row_count >= 2 * all_rows { row_count = all_rows }
     (carries, is_top_unchanged) = @columns.add(radix, parts, row_count)
-    (@carries, @low_total, @total_rows) = (carries, whole(@columns.words[0][0]), row_count)
+    (@carries, @low_word, @total_rows) = (carries, whole(@columns.words[0][0]), row_count)
     if carries >= enough or row_count == all_rows { return }
     if is_top_unchanged and other_bits <= row_count * radix.row_bits { return }
     row_count *= growth

@@ -35,10 +35,10 @@ test "an addition that has enough carries stops" {
 test "a small part doesn't make the whole of a long one be converted" {
   var addition = Addition(7, 1)
   _ = addition.count_carries(parts_of([nat(12), nat(10).pow(5000)]), Int.max_value())
-  expect addition.stand_in is not none and addition.columns.count() == 0
+  expect addition.long_parts is :stand_in(_) and addition.columns.count() == 0
 
   _ = addition.count_carries(parts_of([nat(10).pow(50), nat(10).pow(5000)]), Int.max_value())
-  expect addition.stand_in is none and addition.columns.number(0).size == 2
+  expect addition.long_parts is :in_columns and addition.columns.number(0).size == 2
 }
 
 test "a count is exact unless it's enough" (seed: u64) {

@@ -21,7 +21,6 @@ pub type Parts {
   ends: List<Size>,   // The rows of each long part end here.
   pub readonly small: List<Int>,
   pub readonly small_total: Int,
-  pub readonly low_total: Int,  // This is the lowest chunk of the total.
   pub readonly total_bits: Size,
   pub readonly binary_carries: Size,
   pub readonly has_short_coefficient: Bool,
@@ -31,7 +30,6 @@ pub type Parts {
   claim every part in @small { part >= 0 }
   claim @small_total == @small.sum()
   claim every value in @given.values { value >= 0 }
-  claim @low_total == @given.values.sum() % (1 << chunk_bits)
   claim @given.values.sum() < 1 << @total_bits
   claim @binary_carries == times_dividing(multinomial(@given.values), 2)
   claim if @ends.size == 0 { multinomial(@small) == multinomial(@given.values) }
@@ -100,7 +98,6 @@ pub fn Parts.new(numbers: [[u64]]) -> Parts {
     ends,
     small,
     small_total,
-    low_total: Int(total[0] % (1 << chunk_bits)),
     total_bits: limbs.bit_length(total),
     binary_carries: ones - limbs.count_ones(total),  // Each carry turns two ones into one.
     has_short_coefficient: tally.others <= max_beside_largest,

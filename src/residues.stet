@@ -62,7 +62,7 @@ pub spec fn Residues.has_settings_of(self, other: Residues) -> Bool {
   identical(@shares, other.shares) and @tables.max_bytes == other.tables.max_bytes
 }
 
-// The latest question's tables are planned to take more than the allowance. `unit.table_needed`
+// The latest question's tables are planned to take more than the allowance. `unit.plan_table`
 // makes that plan, and isn't shown which tables are kept.
 pub spec fn Residues.is_over_allowance(self) -> Bool { planned_bytes(@shapes) > @tables.max_bytes }
 
@@ -197,7 +197,7 @@ fn Residues.find_units(edit self, parts: Parts, zeros: Size) {
     digits = max(0, share.exponent - share.times_left(@findings[at].times, zeros))
     @findings[at].digits = digits
     @shapes[at] = if digits > 0 {
-      unit.table_needed(parts, edit @additions[at], share.powers[digits - 1])
+      unit.plan_table(parts, edit @additions[at], share.powers[digits - 1])
     } else {
       none
     }
@@ -212,7 +212,7 @@ fn Residues.find_units(edit self, parts: Parts, zeros: Size) {
   for at, share in @shares.all {
     digits = @findings[at].digits
     if digits == 0 { continue }
-    if parts.are_many() and @additions[at].stand_in is none and at != @holder {
+    if parts.are_many() and @additions[at].long_parts is :in_columns and at != @holder {
       pass_columns(edit @additions, edit @holder, at)
       @additions[at].rewrite_columns(parts)
     }

@@ -34,7 +34,7 @@ pub fn find_unit(parts: Parts, power: PrimePower) -> u64 {
 // times, so it needn't suit the machine. bench/short.stet shows whether they're in proportion.
 pub inline fn finding_time(parts: Parts, addition: Addition) -> Int {
   // The largest part is divided again for each word that a carry runs through, and then each digit.
-  (words_carried, digits_carried) = if addition.stand_in is none {
+  (words_carried, digits_carried) = if addition.long_parts is :in_columns {
     width = addition.radix().digits_per_word
     (addition.carries / width, addition.carries % width)
   } else {

@@ -23,17 +23,24 @@ import ./table_cache { TableCache }
 import ./twos
 import ./words { Radix }
 
-// Returns the table that `find` will need, or none if it needs none.
-pub inline fn table_needed(parts: Parts, edit addition: Addition, power: PrimePower) -> Shape? {
+// Returns the table that `find` will need, or none if it needs none. If that table reaches only to
+// a long part's low digits, this also makes those the addition's stand-in, so that `find` reads no
+// others.
+pub inline fn plan_table(parts: Parts, edit addition: Addition, power: PrimePower) -> Shape? {
   proved require addition.is_complete() and addition.prime == power.prime
   claim if result is some(shape) { shape.power == power }
   claim addition.is_complete() and addition.prime == power.prime
 
   if parts.count() < 2 or power.prime == 2 { return none }
-  if addition.low_total >= power.value { return Shape { power, size: power.value } }
 
   // No window of the total or of a part is larger than the total.
   if parts.long_count() == 0 { return Shape.reaching(power, u64(parts.small_total)) }
+
+  // The lowest word is part of whatever low digits are kept, so this saves dividing to find them.
+  if addition.low_word is some(word) and word >= power.value {
+    return Shape { power, size: power.value }
+  }
+
   (longest, total) = without_high_digits(parts, power.prime)
     else return Shape { power, size: power.value }
   if parts.long_count() == 1 and total < power.value { addition.use_stand_in(Int(longest)) }
@@ -62,7 +69,7 @@ fn without_high_digits(parts: Parts, prime: Prime) -> (u64, u64)? {
 
 // Returns a number below `whole_power` that's congruent to the unit modulo `power`. `whole_power`
 // is a power of the prime, at least as high as that of any table in the cache. The cache must have
-// been prepared with `needed`, from `table_needed`.
+// been prepared with `needed`, from `plan_table`.
 pub inline fn find(
   parts: Parts,
   addition: Addition,

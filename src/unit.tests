@@ -7,7 +7,7 @@ fn unit_of(numbers: [Nat], power: PrimePower, edit tables: TableCache) -> Int {
   parts = parts_of(numbers)
   var addition = Addition(power.prime, power.exponent)
   _ = addition.count_carries(parts, Int.max_value())
-  shape = table_needed(parts, edit addition, power)
+  shape = plan_table(parts, edit addition, power)
   tables.prepare([shape])
 
   var whole_power = power.value
