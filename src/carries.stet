@@ -127,12 +127,8 @@ pub inline fn Addition.count_carries(edit self, parts: Parts, enough: Int) -> Si
 
 pub fn Addition.use_stand_in(edit self, stand_in: Int) { @long_parts = :stand_in(stand_in) }
 
-// Moves the memory for columns from the addition that holds it to another, which becomes the
-// holder.
-pub fn pass_columns(edit additions: [Addition], edit holder: Size, to: Size) {
-  if to == holder { return }
-  additions.edit_two(holder, to, (first, second) => swap(edit first.columns, edit second.columns))
-  holder = to
+pub fn Addition.swap_columns(edit self, edit other: Addition) {
+  swap(edit @columns, edit other.columns)
 }
 
 // Writes the columns as they were when these parts' carries were counted.

@@ -189,11 +189,8 @@ inline fn row_of(number: [u64], row_at: Size) -> Row {
 
 pub inline fn Parts.count(self) -> Int { @ends.size + @small.size }
 
-// Returns whether a copy of the parts for each prime would take too much memory. A part takes at
-// least a row there. A few very long parts don't count, since they're slow to write out twice.
-pub inline fn Parts.are_many(self) -> Bool {
-  @count() > 32 and @chunks.size + @small.size > 4096 and not @has_short_coefficient
-}
+// Returns how many rows of chunks they'd fill, with a row for each small one.
+pub inline fn Parts.row_count(self) -> Int { @chunks.size + @small.size }
 
 pub inline fn Parts.long_count(self) -> Size { @ends.size }
 

@@ -2,7 +2,8 @@
 // pieces joined.
 
 import big { Nat }
-import ./carries { Addition, is_proved_case, pass_columns }
+import ./additions { Additions }
+import ./carries { Addition, is_proved_case }
 import ./factorials { Shape, Table }
 import ./fraction as fractions { Fraction, SharedPrime }
 import ./meaning { Rational, is_least_shared_prime, is_remainder, share_a_prime }
@@ -18,16 +19,15 @@ import ./zeros as trailing
 // The lists have an item for each share, which is about the latest question.
 pub type Residues {
   pub readonly shares: Shares,
-  additions: List<Addition>,
+  additions: Additions,
   shapes: List<Shape?>,
   findings: List<Finding>,
-  holder: Size = 0,  // Many parts are written out for one prime at a time, and this is the latest.
   pub readonly tables: TableCache,
 }
-  claim @additions.size == @shares.all.size
+  claim @additions.all.size == @shares.all.size
     and @shapes.size == @shares.all.size
     and @findings.size == @shares.all.size
-  claim every at, share in @shares.all { @additions[at].prime == share.in_base.prime }
+  claim every at, share in @shares.all { @additions.all[at].prime == share.in_base.prime }
 
 // The modulus is base^count, which must fit in an Int.
 pub fn Residues.new(base: Positive, count: Positive, max_table_bytes: Size) -> Residues {
@@ -35,10 +35,10 @@ pub fn Residues.new(base: Positive, count: Positive, max_table_bytes: Size) -> R
   claim result.tables.max_bytes == min(max_table_bytes, 1 << 40) and Table.new never called
 
   all = Shares(base, count)
-  additions = all.all.map(share => Addition(share.in_base.prime, share.exponent))
+  additions = Additions(all.all)
   Residues {
-    shapes: List.filled(additions.size, none),
-    findings: List.filled(additions.size, Finding { times: 0 }),
+    shapes: List.filled(all.all.size, none),
+    findings: List.filled(all.all.size, Finding { times: 0 }),
     shares: all,
     additions,
     tables: TableCache(max_table_bytes),
@@ -109,8 +109,7 @@ pub fn Residues.remainder(edit self, parts: Parts) -> Int {
     invariant @has_counted(parts, at) and @are_complete(0, at)
     invariant is_zero == every done in 0..at { @findings[done].times >= @shares.all[done].exponent }
 
-    if parts.are_many() { pass_columns(edit @additions, edit @holder, at) }
-    times = @additions[at].count_carries(parts, share.exponent)
+    times = @additions.count_carries(at, parts, share.exponent)
     (@findings[at], @shapes[at]) = (Finding { times }, none)
     if times < share.exponent { is_zero = false }
   }
@@ -154,8 +153,7 @@ pub fn Residues.remainder_without_zeros(edit self, parts: Parts) -> Int {
 
     enough =
       zeros.map(limit => limit * share.in_base.exponent + share.exponent) else Int.max_value()
-    if parts.are_many() { pass_columns(edit @additions, edit @holder, at) }
-    times = @additions[at].count_carries(parts, enough)
+    times = @additions.count_carries(at, parts, enough)
     @findings[at] = Finding { times }
     own_zeros = times / share.in_base.exponent
     spec scarcest = if own_zeros <= (zeros else own_zeros) { at } else { scarcest }
@@ -171,7 +169,7 @@ pub fn Residues.remainder_without_zeros(edit self, parts: Parts) -> Int {
 spec fn Residues.are_complete(self, zeros: Int, end: Int) -> Bool {
   every at, share in @shares.all {
     if at < end and share.digits_needed(@findings[at].times, zeros) > 0 {
-      @additions[at].is_complete()
+      @additions.all[at].is_complete()
     }
   }
 }
@@ -197,7 +195,7 @@ fn Residues.find_units(edit self, parts: Parts, zeros: Size) {
     digits = max(0, share.exponent - share.times_left(@findings[at].times, zeros))
     @findings[at].digits = digits
     @shapes[at] = if digits > 0 {
-      unit.plan_table(parts, edit @additions[at], share.powers[digits - 1])
+      @additions.plan_table(at, parts, share.powers[digits - 1])
     } else {
       none
     }
@@ -212,14 +210,10 @@ fn Residues.find_units(edit self, parts: Parts, zeros: Size) {
   for at, share in @shares.all {
     digits = @findings[at].digits
     if digits == 0 { continue }
-    if parts.are_many() and @additions[at].long_parts is :in_columns and at != @holder {
-      pass_columns(edit @additions, edit @holder, at)
-      @additions[at].rewrite_columns(parts)
-    }
-
+    @additions.restore_columns(at, parts)
     power = share.powers[digits - 1]
     @findings[at].unit =
-      unit.find(parts, @additions[at], power, @shapes[at], share.ring.modulus, edit @tables)
+      unit.find(parts, @additions.all[at], power, @shapes[at], share.ring.modulus, edit @tables)
   }
 }
 
@@ -230,7 +224,7 @@ inline fn Residues.find_short_units(edit self, parts: Parts) {
     digits = @findings[at].digits
     digits == 0
       or (digits <= share.exponent
-        and @additions[at].is_complete()
+        and @additions.all[at].is_complete()
         and if @shapes[at] is some(shape) { shape.power == share.powers[digits - 1] })
   }
 
@@ -250,7 +244,7 @@ inline fn Residues.find_short_units(edit self, parts: Parts) {
     digits = @findings[at].digits
     if digits == 0 { continue }
     power = share.powers[digits - 1]
-    addition = @additions[at]
+    addition = @additions.all[at]
     @findings[at].unit = if @shapes[at] is some(shape)
         and not (is_allowed and @is_table_quicker(parts, addition, shape)) {
       short.find_unit(parts, power)
@@ -263,7 +257,7 @@ inline fn Residues.find_short_units(edit self, parts: Parts) {
 // Offers the cache whichever of a short coefficient's tables are missing, and would save it time.
 inline fn Residues.offer_tables(edit self, parts: Parts) {
   var missing = List<Shape>(), time_saved = 0
-  for at, addition in @additions {
+  for at, addition in @additions.all {
     invariant every wanted in missing { @shapes.has(some(wanted)) and not @tables.has(wanted) }
 
     shape = @shapes[at] else continue
