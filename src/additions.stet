@@ -50,7 +50,7 @@ pub inline fn Additions.plan_table(edit self, at: Size, parts: Parts, power: Pri
 
 // Makes one prime's columns what they were when its carries were counted, if they're to be read.
 pub inline fn Additions.restore_columns(edit self, at: Size, parts: Parts) {
-  if @needs_loan(at, parts) and @all[at].long_parts is :in_columns {
+  if @all[at].long_parts is :in_columns and @needs_loan(at, parts) {
     @lend_columns(at)
     @all[at].rewrite_columns(parts)
   }

@@ -13,6 +13,7 @@ import ./parts { Parts }
 import ./shares { Finding, Share, Shares, Unbounded, least_count_is_zeros }
 import ./short
 import ./table_cache { TableCache, TablesTooLarge, planned_bytes }
+import ./table_use { TableUse }
 import ./unit
 import ./zeros as trailing
 
@@ -189,6 +190,14 @@ fn Residues.find_units(edit self, parts: Parts, zeros: Size) {
   claim if @is_over_allowance() { identical(@tables, old @tables) and Table.new never called }
   claim every Table.new(shape) returned _ { @had_use_for(shape, zeros) }
 
+  @plan_coefficient(parts, zeros)
+  use = table_use.arrange(parts, @additions.all, @shapes, edit @tables)
+  @find_coefficient_units(parts, use)
+}
+
+inline fn Residues.plan_coefficient(edit self, parts: Parts, zeros: Size) {
+  proved require @are_complete(zeros, @findings.size)
+
   for at, share in @shares.all {
     invariant @has_planned(zeros, at)
 
@@ -200,26 +209,10 @@ fn Residues.find_units(edit self, parts: Parts, zeros: Size) {
       none
     }
   }
-
-  if parts.has_short_coefficient {
-    @find_short_units(parts)
-    return
-  }
-
-  @tables.prepare(@shapes)
-  for at, share in @shares.all {
-    digits = @findings[at].digits
-    if digits == 0 { continue }
-    @additions.restore_columns(at, parts)
-    power = share.powers[digits - 1]
-    @findings[at].unit =
-      unit.find(parts, @additions.all[at], power, @shapes[at], share.ring.modulus, edit @tables)
-  }
 }
 
-// Finds the units that were planned for, but only from the tables that are worth using.
-inline fn Residues.find_short_units(edit self, parts: Parts) {
-  proved require parts.has_short_coefficient
+inline fn Residues.find_coefficient_units(edit self, parts: Parts, use: TableUse) {
+  proved require use is :required or parts.has_short_coefficient
   proved require every at, share in @shares.all {
     digits = @findings[at].digits
     digits == 0
@@ -228,53 +221,18 @@ inline fn Residues.find_short_units(edit self, parts: Parts) {
         and if @shapes[at] is some(shape) { shape.power == share.powers[digits - 1] })
   }
 
-  claim @has_settings_of(old self) and @tables.serves_all_of(old @tables)
-  claim if @is_over_allowance() { identical(@tables, old @tables) and Table.new never called }
-
-  // A table is only built for a shape that the kept ones don't serve.
-  claim every Table.new(built) returned _ {
-    any shape in @shapes {
-      shape is some(wanted) and built.covers(wanted) and not (old @tables).has(wanted)
-    }
-  }
-
-  is_allowed = @tables.allows(@shapes)
-  if is_allowed { @offer_tables(parts) }
   for at, share in @shares.all {
     digits = @findings[at].digits
     if digits == 0 { continue }
-    power = share.powers[digits - 1]
-    addition = @additions.all[at]
+    @additions.restore_columns(at, parts)
+    (addition, power) = (@additions.all[at], share.powers[digits - 1])
     @findings[at].unit = if @shapes[at] is some(shape)
-        and not (is_allowed and @is_table_quicker(parts, addition, shape)) {
+        and not use.reads_table(parts, addition, shape, @tables) {
       short.find_unit(parts, power)
     } else {
       unit.find(parts, addition, power, @shapes[at], share.ring.modulus, edit @tables)
     }
   }
-}
-
-// Offers the cache whichever of a short coefficient's tables are missing, and would save it time.
-inline fn Residues.offer_tables(edit self, parts: Parts) {
-  var missing = List<Shape>(), time_saved = 0
-  for at, addition in @additions.all {
-    invariant every wanted in missing { @shapes.has(some(wanted)) and not @tables.has(wanted) }
-
-    shape = @shapes[at] else continue
-    if @tables.get(shape) is not none { continue }
-    saved = short.finding_time(parts, addition) - shape.reading_time(addition.window_count())
-    if saved > 0 {
-      missing.push(shape)
-      time_saved += saved
-    }
-  }
-
-  if not missing.is_empty() { @tables.offer(missing, time_saved) }
-}
-
-inline fn Residues.is_table_quicker(self, parts: Parts, addition: Addition, shape: Shape) -> Bool {
-  @tables.get(shape) is some(table)
-    and table.reading_time(addition.window_count()) < short.finding_time(parts, addition)
 }
 
 // Returns the remainder of a fraction, after dropping its numerator's trailing zeros if it's asked
