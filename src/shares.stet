@@ -52,9 +52,10 @@ pub spec fn Shares.are_counts_of(self, counts: [Nat], number: Int) -> Bool {
   }
 }
 
-// What has been found out about a number, for one prime. The prime divides it `times` times, and
-// what's left is congruent to `unit` in its last `digits` digits. With no digits, the prime may
-// divide it more often than that.
+// What has been found out, for one prime, about the number that's being joined. That's a whole
+// coefficient, or a fraction whose zeros have already been dropped. The prime divides it `times`
+// times, and what's left is congruent to `unit` in its last `digits` digits. With no digits, the
+// prime may divide it more often than that.
 pub data Finding { times: Size, digits: Size = 0, unit: u64 = 1 }
 
 pub spec fn Finding.is_true_of(self, number: Int, prime: Int) -> Bool {
@@ -197,6 +198,7 @@ inline fn Shares.add_terms(self, findings: [Finding], zeros: Size) -> Int {
   Int(sum)
 }
 
+// A ProofOnly<Int> has only 64 bits, but the Int in a spec type can be as large as a coefficient.
 pub spec data Unbounded { value: Int }
 
 pub spec fn Shares.are_true_of(self, findings: [Finding], number: Int) -> Bool {

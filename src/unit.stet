@@ -23,9 +23,9 @@ import ./table_cache { TableCache }
 import ./twos
 import ./words { Radix }
 
-// Returns the table that `find` will need, or none if it needs none. If that table reaches only to
-// a long part's low digits, this also makes those the addition's stand-in, so that `find` reads no
-// others.
+// Returns the table that `of_coefficient` will need, or none if it needs none. If that table
+// reaches only to a long part's low digits, this also makes those the addition's stand-in, so that
+// `of_coefficient` reads no others.
 pub inline fn plan_table(parts: Parts, edit addition: Addition, power: PrimePower) -> Shape? {
   proved require addition.is_complete() and addition.prime == power.prime
   claim if result is some(shape) { shape.power == power }
@@ -68,9 +68,10 @@ fn without_high_digits(parts: Parts, prime: Prime) -> (u64, u64)? {
 }
 
 // Returns a number below `whole_power` that's congruent to the unit modulo `power`. `whole_power`
-// is a power of the prime, at least as high as that of any table in the cache. The cache must have
-// been prepared with `needed`, from `plan_table`.
-pub inline fn find(
+// is a power of the prime, at least as high as that of any table in the cache. `needed` is from
+// `plan_table`, and the cache must have a table that serves it, whether that was prepared or
+// offered.
+pub inline fn of_coefficient(
   parts: Parts,
   addition: Addition,
   power: PrimePower,

@@ -12,7 +12,7 @@ fn unit_of(numbers: [Nat], power: PrimePower, edit tables: TableCache) -> Int {
 
   var whole_power = power.value
   while whole_power.checked_mul(power.prime) is some(higher) { whole_power = higher }
-  Int(find(parts, addition, power, shape, u64(whole_power), edit tables)) % power.value
+  Int(of_coefficient(parts, addition, power, shape, u64(whole_power), edit tables)) % power.value
 }
 
 test "a unit matches the full coefficient with the prime divided out" {
