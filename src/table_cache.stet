@@ -3,6 +3,7 @@
 
 import ./carries { Columns, IntParts }
 import ./factorials { Shape, Table }
+import ./modular { Positive }
 import ./words { Radix }
 
 // The tables for one answer would take more than the allowance. None of them was built.
@@ -31,12 +32,12 @@ pub type TableCache {
 // that was built for a short coefficient, which could do without it.
 type Slot { needed: Shape, room: Size, table: Table? = none, is_optional: Bool = false }
   claim @needed.bytes() <= @room and @bytes() <= @room
-  claim if @table is some(table) { table.shape.covers(@needed) }
+  claim if @table is some(table) { table.shape.covers(@needed) } else { @room == @needed.bytes() }
 
-fn Slot.new(needed: Shape) -> Slot {
+fn Slot.new(needed: Shape, is_optional: Bool = false) -> Slot {
   claim result.needed == needed and result.room == needed.bytes() and result.table is none
 
-  Slot { needed, room: Size(needed.bytes()) }
+  Slot { needed, room: Size(needed.bytes()), is_optional }
 }
 
 fn Slot.bytes(self) -> Size { @table?.bytes() else 0 }
@@ -81,23 +82,21 @@ pub spec fn planned_bytes(shapes: [Shape?]) -> Int {
   shapes.sum(shape => if shape is some(wanted) { wanted.bytes() } else { 0 })
 }
 
-// Returns whether the tables for one answer are within the allowance, whatever is kept.
-pub inline fn TableCache.allows(self, shapes: [Shape?]) -> Bool {
-  claim result == (planned_bytes(shapes) <= @max_bytes)
+// Returns the refusal, if the tables for one answer are over the allowance. What's kept has no say.
+pub inline fn TableCache.refusal(self, shapes: [Shape?]) -> TablesTooLarge? {
+  claim (result is none) == (planned_bytes(shapes) <= @max_bytes)
+  claim if result is some(refusal) { refusal.needed_bytes == planned_bytes(shapes) }
 
   // Most questions are far inside the allowance, and a quick bound shows that.
-  var bound = i128(0)
-  for at, shape in shapes {
-    invariant bound >= planned_bytes(shapes[..at])
-
-    if shape is some(wanted) { bound += wanted.plain_bytes() }
-  }
-
-  bound <= @max_bytes or needed_bytes(shapes) <= @max_bytes
+  if sum_over(shapes, shape => shape.plain_bytes()) <= @max_bytes { return none }
+  needed_bytes = sum_over(shapes, shape => shape.bytes())
+  if needed_bytes <= @max_bytes { return none }
+  TablesTooLarge { needed_bytes, max_table_bytes: @max_bytes }
 }
 
-fn needed_bytes(shapes: [Shape?]) -> i128 {
-  shapes.sum(shape => if shape is some(wanted) { wanted.bytes() } else { 0 })
+// Every question asks this, so it doesn't list the shapes for `total_bytes`, which would allocate.
+inline fn sum_over(shapes: [Shape?], bytes_of: fn(Shape) -> i128) -> i128 {
+  shapes.sum(shape => if shape is some(wanted) { bytes_of(wanted) } else { 0 })
 }
 
 // Builds whatever is missing, so that `get` finds a table for each of these shapes.
@@ -127,10 +126,7 @@ pub inline fn TableCache.prepare(edit self, shapes: [Shape?]) fails TablesTooLar
     Table.new never called
   }
 
-  if not @allows(shapes) {
-    fail TablesTooLarge { needed_bytes: needed_bytes(shapes), max_table_bytes: @max_bytes }
-  }
-
+  if @refusal(shapes) is some(refusal) { fail refusal }
   if shapes.any(shape => shape is some(wanted) and @get(wanted) is none) {
     wanted = shapes.filter_map(shape => shape)
     proof plan_is_total(shapes)
@@ -161,7 +157,7 @@ fn TableCache.build_missing(edit self, shapes: [Shape]) {
   proved require shapes.sum(shape => shape.bytes()) <= @max_bytes
   claim @max_bytes == old @max_bytes
   claim every shape in shapes { @has(shape) }
-  claim never uses Table.new except [build_beside]
+  claim never uses Table.new except [TableCache.build]
   claim every Table.new(built) returned _ {
     any shape in shapes { built.covers(shape) }
   }
@@ -171,7 +167,7 @@ fn TableCache.build_missing(edit self, shapes: [Shape]) {
     invariant every done in shapes[..at] { @has(done) }
     invariant every wanted in shapes { @has_room_for(wanted) }
 
-    if @get(shape) is none { @build(shape) }
+    if @get(shape) is none { @build_required(shape) }
   }
 }
 
@@ -182,13 +178,13 @@ fn TableCache.make_room(edit self, shapes: [Shape]) {
   claim every shape in shapes { @has_room_for(shape) }
 
   var missing = @give_way_to(shapes)
-  if total_bytes(missing) > @spare_bytes() {
+  if not @has_spare_for(missing) {
     // These go first, or else a short coefficient could crowd out the others.
     @slots.retain(slot => not slot.is_optional)
     missing = @give_way_to(shapes)
   }
 
-  if total_bytes(missing) > @spare_bytes() {
+  if not @has_spare_for(missing) {
     // Room is kept for the earlier questions too if it can be, or else asking them in turn would
     // rebuild tables forever. A table that this question doesn't need is left until one does.
     missing = merge(@slots.map(slot => slot.needed) + shapes)
@@ -215,7 +211,7 @@ fn TableCache.give_way_to(edit self, shapes: [Shape]) -> List<Shape> {
   }
 
   missing = shapes.filter(shape => not @slots.any(slot => slot.shape().covers(shape)))
-  @slots.retain(slot => not slot.is_covered_by(missing))
+  @drop_covered_by(missing)
   missing
 }
 
@@ -249,20 +245,15 @@ fn merge(shapes: [Shape]) -> List<Shape> {
 }
 
 // Builds the table that has room set aside for this shape.
-fn TableCache.build(edit self, shape: Shape) {
+fn TableCache.build_required(edit self, shape: Shape) {
   proved require not @has(shape)
   claim @max_bytes == old @max_bytes and @has(shape)
   claim every Table.new(built) returned _ { built.covers(shape) }
 
   at = @slots.find_where(slot => slot.shape().covers(shape)) else panic("room was made for it")
-
-  // If one table took all that's spare, rising arguments would soon crowd the others again.
-  share = @spare_bytes() / @slots.count(slot => slot.table is none)
-  needed = @slots[at].needed
-  longer = needed.rounded_up(@slots[at].room + share)
-  proof others_fit_their_room(@slots, at)
-  table = build_beside(@slots, longer, @max_bytes)
-  @slots[at] = Slot { needed, room: Size(longer.bytes()), table }
+  var spare_bytes = @spare_bytes()
+  unbuilt_count = @slots.count(slot => slot.table is none)
+  @build(at, round_up_in_share(@slots[at].needed, edit spare_bytes, unbuilt_count))
 }
 
 // Notes that these missing tables would have saved a short coefficient this much time, and builds
@@ -270,7 +261,7 @@ fn TableCache.build(edit self, shape: Shape) {
 // as long as it would with no tables, or with them from the start.
 pub fn TableCache.offer(edit self, missing: [Shape], time_saved: Int) {
   claim @max_bytes == old @max_bytes and @serves_all_of(old self)
-  claim never uses Table.new except [build_beside]
+  claim never uses Table.new except [TableCache.build]
   claim every Table.new(built) returned _ {
     any shape in missing { built.covers(shape) }
   }
@@ -303,9 +294,7 @@ fn rounded_up(shapes: [Shape], spare_bytes: Size) -> List<Shape> {
     invariant longer.size == at
       and total_bytes(longer) + left <= total_bytes(shapes[..at]) + spare_bytes
 
-    share = left / (shapes.size - at)
-    longer.push(shape.rounded_up(Size(shape.bytes() + share)))
-    left -= share
+    longer.push(round_up_in_share(shape, edit left, shapes.size - at))
   }
 
   longer
@@ -320,16 +309,16 @@ fn TableCache.build_optional(edit self, shapes: [Shape]) {
   claim every Table.new(built) returned _ { shapes.has(built) }
 
   proof kept_room_is_left(@slots, shapes)
-  @slots.retain(slot => not slot.is_covered_by(shapes))
-  if total_bytes(shapes) > @spare_bytes() { @slots.retain(slot => slot.table is not none) }
+  @drop_covered_by(shapes)
+  if not @has_spare_for(shapes) { @slots.retain(slot => slot.table is not none) }
   for at, shape in shapes {
     invariant @slots.sum(slot => slot.room) + total_bytes(shapes[at..]) <= @max_bytes
     invariant every slot in old @slots {
       slot.table is none or @has(slot.shape()) or slot.is_covered_by(shapes[at..])
     }
 
-    table = build_beside(@slots, shape, @max_bytes)
-    @slots.push(Slot { needed: shape, room: Size(shape.bytes()), table, is_optional: true })
+    @slots.push(Slot(shape, is_optional: true))
+    @build(@slots.size - 1, shape)
   }
 }
 
@@ -350,11 +339,34 @@ fn TableCache.widened(self, shape: Shape) -> Shape {
   wider
 }
 
-// Every table is built here, so there's room for it from the moment that it's begun.
-inline fn build_beside(slots: [Slot], shape: Shape, max_bytes: Size) -> Table {
-  proved require slots.sum(slot => slot.bytes()) + shape.bytes() <= max_bytes
+fn TableCache.has_spare_for(self, shapes: [Shape]) -> Bool { total_bytes(shapes) <= @spare_bytes() }
 
-  Table(shape)
+// Frees the slots that tables of these shapes will stand in for.
+fn TableCache.drop_covered_by(edit self, shapes: [Shape]) {
+  @slots.retain(slot => not slot.is_covered_by(shapes))
+}
+
+// Takes an equal share of the spare bytes for one of this many tables, and rounds it up within
+// that. If one table took all that's spare, rising arguments would soon crowd the others again.
+fn round_up_in_share(shape: Shape, edit spare_bytes: Size, table_count: Positive) -> Shape {
+  share = spare_bytes / table_count
+  spare_bytes -= share
+  shape.rounded_up(Size(shape.bytes() + share))
+}
+
+// Builds a slot's table. Every table is built here, so there's room for it from the moment that
+// it's begun.
+fn TableCache.build(edit self, at: Size, shape: Shape) {
+  proved require at < @slots.size and @slots[at].table is none and shape.covers(@slots[at].needed)
+  proved require @slots[at].room <= shape.bytes() <= @slots[at].room + @spare_bytes()
+  claim before Table.new(begun) {
+    begun == shape and (old @slots).sum(slot => slot.bytes()) + begun.bytes() <= old @max_bytes
+  }
+
+  claim Table.new.calls.size == 1
+
+  proof others_fit_their_room(@slots, at)
+  @slots[at] = Slot { ..@slots[at], room: Size(shape.bytes()), table: Table(shape) }
 }
 
 // Returns a table that can stand in for one of this shape.
@@ -363,14 +375,14 @@ pub inline fn TableCache.get(self, shape: Shape) -> read Table? {
   slot.table
 }
 
-// Asks the table that `prepare` made sure of for this shape.
+// Reads the table that serves this shape. There must be one, whether it was prepared or offered.
 pub fn TableCache.read_ints(self, shape: Shape, ints: IntParts) -> u64 {
   claim Table.new never called
   claim before Table.read_ints(table, power, _) {
     power == shape.power and table.shape.can_answer_for(shape)
   }
 
-  table = @get(shape) else panic("the table was prepared")
+  table = @get(shape) else panic("a kept table serves the shape")
   table.read_ints(shape.power, ints)
 }
 
@@ -382,7 +394,7 @@ pub fn TableCache.read_columns(edit self, shape: Shape, radix: Radix, columns: C
     power == shape.power and table.shape.can_answer_for(shape)
   }
 
-  at = @slots.find_where(slot => slot.can_answer(shape)) else panic("the table was prepared")
+  at = @slots.find_where(slot => slot.can_answer(shape)) else panic("a kept table serves the shape")
   if edit @slots[at].table is some(table) and table.count_reads(radix, columns) { @lengthen(at) }
   table = @slots[at].table else panic("the slot has a table")
   table.read_columns(shape.power, radix, columns)

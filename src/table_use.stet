@@ -34,7 +34,7 @@ pub inline fn arrange(
     return :required
   }
 
-  if not tables.allows(shapes) { return :ruled_out }
+  if tables.refusal(shapes) is not none { return :ruled_out }
   offer_missing(parts, additions, shapes, edit tables)
   :where_quicker
 }
