@@ -34,11 +34,17 @@ pub fn Shape.bytes(self) -> i128 {
 // Returns what an entry for each window would take. No form takes more, and this is quick to find.
 pub fn Shape.plain_bytes(self) -> i128 { i128(@size) * entry_bytes(@power) }
 
+const narrow_entry_bytes = 4
+const wide_entry_bytes = 8
+
 fn entry_bytes(power: PrimePower) -> Int {
-  if power.value <= max_narrow_modulus { 4 } else { 8 }
+  if power.value <= max_narrow_modulus { narrow_entry_bytes } else { wide_entry_bytes }
 }
 
 type Form = products | logarithms(Int) | checkpoints | tiny
+
+// The other forms hold products.
+fn Form.holds_logarithms(self) -> Bool { self is :logarithms(_) | :tiny }
 
 fn Shape.form(self) -> Form {
   if @plain_bytes() < whole_bytes(@power) { :products } else { whole_form(@power) }
@@ -49,7 +55,7 @@ fn whole_form(power: PrimePower) -> Form {
   if power.value > max_narrow_modulus { return :products }
   if power.value <= tiny.max_size { return :tiny }
   if power.exponent == 1 and power.prime >= checkpoints.min_prime { return :checkpoints }
-  digits = logarithms.low_digits_for(power, 4 * power.value) else return :products
+  digits = logarithms.low_digits_for(power, narrow_entry_bytes * power.value) else return :products
   :logarithms(digits)
 }
 
@@ -75,19 +81,34 @@ pub fn Shape.rounded_up(self, max_bytes: Size) -> Shape {
 
 // These are rough times in nanoseconds, as in short.stet. Logarithms are slower to build than
 // products, and quicker to read.
+const time_to_begin_table = 100
+const time_per_logarithm_byte = 2
+const time_per_product = 3  // This is for a narrow entry, and other products go by their bytes.
+const time_per_antilogarithm = 30
+const logarithms_read_per_nanosecond = 2
+const time_per_product_read = 5
+const time_per_bit_inverted = 5
+
 pub fn Shape.building_time(self) -> i128 {
-  100 + if @holds_logarithms() { 2 * @bytes() } else { 3 * @bytes() / 4 }
+  time_to_begin_table
+    + if @form().holds_logarithms() {
+      time_per_logarithm_byte * @bytes()
+    } else {
+      time_per_product * @bytes() / narrow_entry_bytes
+    }
 }
 
 pub fn Shape.reading_time(self, windows: Int) -> Int {
-  time_to_read(@holds_logarithms(), @power, windows)
+  time_to_read(@form().holds_logarithms(), @power, windows)
 }
-
-fn Shape.holds_logarithms(self) -> Bool { @form() is :logarithms(_) | :tiny }
 
 // A quotient of products needs an inverse, whose time goes by the length of the power.
 inline fn time_to_read(holds_logarithms: Bool, power: PrimePower, windows: Int) -> Int {
-  if holds_logarithms { 30 + windows / 2 } else { 5 * u64(power.value).bit_width() + 5 * windows }
+  if holds_logarithms {
+    time_per_antilogarithm + windows / logarithms_read_per_nanosecond
+  } else {
+    time_per_bit_inverted * u64(power.value).bit_width() + time_per_product_read * windows
+  }
 }
 
 // Its entries can be reduced to the other's power, and it has as many.
@@ -123,7 +144,7 @@ pub fn Shape.merged_with(self, other: Shape) -> Shape? {
 
 type Contents = products(Products) | logarithms(Logarithms) | checkpoints(Checkpoints) | tiny(Tiny)
 
-pub type Table { pub readonly shape: Shape, contents: Contents }
+pub type Table { pub readonly shape: Shape, holds_logarithms: Bool, contents: Contents }
 
 pub fn Table.new(shape: Shape) -> Table {
   claim result.shape == shape and 0 < result.bytes() <= shape.bytes()
@@ -135,14 +156,15 @@ pub fn Table.new(shape: Shape) -> Table {
     logarithms.building_bytes(power, digits) == shape.bytes()
   }
 
-  contents: Contents = match shape.form() {
+  form = shape.form()
+  contents: Contents = match form {
     :products => :products(Products(shape.power, shape.size))
     :logarithms(low_digits) => :logarithms(Logarithms(shape.power, low_digits))
     :checkpoints => :checkpoints(Checkpoints(shape.power.prime))
     :tiny => :tiny(Tiny(shape.power))
   }
 
-  Table { shape, contents }
+  Table { shape, holds_logarithms: form.holds_logarithms(), contents }
 }
 
 // Returns what its entries really take.
@@ -157,7 +179,7 @@ pub fn Table.bytes(self) -> Size {
 
 // This is its shape's reading time, without working out the form again.
 pub inline fn Table.reading_time(self, windows: Int) -> Int {
-  time_to_read(@contents is :logarithms(_) | :tiny(_), @shape.power, windows)
+  time_to_read(@holds_logarithms, @shape.power, windows)
 }
 
 // Counts the reads that these columns will take, and returns whether it's time to lengthen the

@@ -30,6 +30,13 @@ const max_batch = max_places
 claim max_batch * lanes * piece_limit * piece_limit * piece_limit <= Int.max_value()
 claim max_block_size <= piece_limit
 
+// Each quadratic is fitted to this many of its values.
+const fitted_values = 3
+
+const u16_bytes = 2
+const u32_bytes = 4
+const entry_bytes = 8
+
 // The logarithm is constant + cycle * (linear * a + square * a^2). The three share a u64, so that a
 // row of entries can be fetched and then taken apart together.
 type Entry = u64
@@ -60,7 +67,13 @@ pub type Logarithms {
 // Returns what the table and its working lists take together, just before it's finished.
 pub fn building_bytes(power: PrimePower, low_digits: Int) -> Int {
   size = power.prime.pow(low_digits)
-  22 * size - 4 * (size / power.prime) + 4
+  cycle = size - size / power.prime
+
+  // These are the lists in `Logarithms.new`.
+  powers = u32_bytes * (cycle + 1)
+  exponents = u32_bytes * size
+  cycles = u16_bytes * fitted_values * size
+  powers + exponents + cycles + entry_bytes * size
 }
 
 // This does nothing, but each caller has to prove that the lists which it's holding fit.
@@ -127,9 +140,9 @@ pub fn Logarithms.new(power: PrimePower, low_digits: Int) -> Logarithms {
   // What's left after the low digits' exponent is 1 modulo p^h, where two terms of a series do.
   high_ring = Ring(high.value)
   per_cycle = high_ring.inverse(series(powers[cycle.value], ring, size))
-  var cycles = List.filled(3 * size.value, u16(0)), entries = List<Entry>()
+  var cycles = List.filled(fitted_values * size.value, u16(0)), entries = List<Entry>()
   entries.reserve(size.value)
-  products.each_entry(power, 3 * size.value, (window, factorial) => {
+  products.each_entry(power, fitted_values * size.value, (window, factorial) => {
     invariant entries.size == min(window, size.value)
 
     exponent = Int(exponents[size.remainder(Int(factorial))])

@@ -30,8 +30,18 @@ pub fn find_unit(parts: Parts, power: PrimePower) -> u64 {
   ring.mul(unit_of_run(largest, count, power.prime, ring), ring.inverse(below)) % u64(power.value)
 }
 
-// Returns roughly how many nanoseconds `find_unit` takes. That's only weighed against a table's
-// times, so it needn't suit the machine. bench/short.stet shows whether they're in proportion.
+// These are rough times in nanoseconds. They're only weighed against a table's times, so they
+// needn't suit the machine. bench/short.stet shows whether they're in proportion.
+const time_per_factor = 10
+const time_per_part = 25
+const time_per_digit = 40
+const bits_divided_per_nanosecond = 32
+
+// Reading the largest part back, and dividing it where nothing carries, come to about this many
+// divisions of it.
+const least_divisions = 5
+
+// Returns roughly how many nanoseconds `find_unit` takes.
 pub inline fn finding_time(parts: Parts, addition: Addition) -> Int {
   // The largest part is divided again for each word that a carry runs through, and then each digit.
   (words_carried, digits_carried) = if addition.long_parts is :in_columns {
@@ -41,8 +51,9 @@ pub inline fn finding_time(parts: Parts, addition: Addition) -> Int {
     (0, min(addition.carries, words.max_places))
   }
 
-  multiplying = 10 * parts.beside_largest + 25 * parts.count()
-  multiplying + 40 * (1 + digits_carried) + parts.total_bits * (5 + words_carried) / 32
+  multiplying = time_per_factor * parts.beside_largest + time_per_part * parts.count()
+  dividing = parts.total_bits * (least_divisions + words_carried) / bits_divided_per_nanosecond
+  multiplying + dividing + time_per_digit * (1 + digits_carried)
 }
 
 // Returns the product of the `length` numbers after `start`, with the prime divided out. The ring

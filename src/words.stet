@@ -45,8 +45,13 @@ claim max_word_base <= (small_digits / 2) * (small_digits / 2)  // Two digits ar
 
 // These primes' radixes are constants, and each has a matrix that converts a group of rows.
 const common_primes = [3, 5, 7, 11, 13]
+const max_common_prime = common_primes[common_primes.size - 1]
 const common_radixes: List<Radix> = common_primes.map(prime => Radix(prime))
 const matrices: List<Row> = common_radixes.flat_map(radix => radix.make_matrix())
+
+// Looking up a prime's position is quicker than searching for it. Only odd primes are looked up.
+const common_positions: List<Int> =
+  List.filled_by(max_common_prime + 1, number => common_primes.find(number) else 0)
 
 // A chunk is smaller than these primes' words, so a row of chunks adds nothing to higher rows of
 // words.
@@ -129,8 +134,8 @@ pub simd fn Radix.new(prime: Prime) -> Radix {
 
 // Returns the prime's radix, if that's a constant.
 pub inline fn common_radix(prime: Prime) -> read Radix? {
-  if prime > 13 { return none }
-  common_radixes[[0, 0, 1, 2, 0, 3, 4][prime / 2]]
+  if prime > max_common_prime { return none }
+  common_radixes[common_positions[prime]]
 }
 
 // For each row of words in turn, this lists what each chunk is worth there, beginning with the
