@@ -18,13 +18,14 @@ pub inline fn arrange(
   shapes: [Shape?],
   edit tables: TableCache,
 ) -> TableUse fails TablesTooLarge {
-  spec is_over_allowance = planned_bytes(shapes) > (old tables).max_bytes
-
   claim tables.max_bytes == (old tables).max_bytes
-  claim fails == (is_over_allowance and not parts.has_short_coefficient)
+  claim fails == (planned_bytes(shapes) > tables.max_bytes and not parts.has_short_coefficient)
   claim if succeeds { (result is :required) == not parts.has_short_coefficient }
   claim if parts.has_short_coefficient { tables.serves_all_of(old tables) }
-  claim if is_over_allowance { identical(tables, old tables) and Table.new never called }
+  claim if planned_bytes(shapes) > tables.max_bytes {
+    identical(tables, old tables) and Table.new never called and (fails or result is :ruled_out)
+  }
+
   claim every Table.new(built) returned _ {
     any shape in shapes { shape is some(wanted) and built.covers(wanted) }
   }

@@ -149,6 +149,9 @@ inline fn Residues.find_coefficient_units(edit self, parts: Parts, use: TableUse
         and if @shapes[at] is some(shape) { shape.power == share.powers[digits - 1] })
   }
 
+  claim @has_settings_of(old self) and @tables.serves_all_of(old @tables) and Table.new never called
+  claim if use is :ruled_out { identical(@tables, old @tables) }
+
   for at, share in @shares.all {
     digits = @findings[at].digits
     if digits == 0 { continue }
