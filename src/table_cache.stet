@@ -139,7 +139,7 @@ fn round_up_in_share(shape: Shape, edit spare_bytes: Size, table_count: Positive
 // it's begun.
 fn TableCache.build(edit self, at: Size, shape: Shape) {
   proved require at < @slots.size and @slots[at].table is none and shape.covers(@slots[at].needed)
-  proved require @slots[at].room <= shape.bytes() <= @slots[at].room + @spare_bytes()
+  proved require 0 <= shape.bytes() - @slots[at].room <= @max_bytes - @slots.sum(slot => slot.room)
   claim before Table.new(begun) {
     begun == shape and (old @slots).sum(slot => slot.bytes()) + begun.bytes() <= old @max_bytes
   }
