@@ -4,6 +4,7 @@
 // Most questions are settled by the parts' lowest words, so those are tried first, and then more
 // and more rows of words.
 
+import hint
 import ./divisor { Divisor }
 import ./legendre { in_factorial }
 import ./meaning { is_prime, times_dividing }
@@ -170,6 +171,7 @@ fn count_small(parts: Parts, prime: Prime) -> Size {
     result == times_dividing(parts.coefficient(), prime)
   }
 
+  hint.no_inline()  // Its loops are quicker with the registers to themselves.
   proof if is_prime(prime) { legendre.counts_multinomial(parts.small, prime) }
   times_in_factorial(parts.small_total, prime)
     - parts.small.sum(part => times_in_factorial(part, prime))

@@ -46,7 +46,7 @@ type Form = products | logarithms(Int) | checkpoints | tiny
 // The other forms hold products.
 fn Form.holds_logarithms(self) -> Bool { self is :logarithms(_) | :tiny }
 
-fn Shape.form(self) -> Form {
+inline fn Shape.form(self) -> Form {
   if @plain_bytes() < whole_bytes(@power) { :products } else { whole_form(@power) }
 }
 
@@ -144,7 +144,7 @@ pub fn Shape.merged_with(self, other: Shape) -> Shape? {
 
 type Contents = products(Products) | logarithms(Logarithms) | checkpoints(Checkpoints) | tiny(Tiny)
 
-pub type Table { pub readonly shape: Shape, holds_logarithms: Bool, contents: Contents }
+pub type Table { pub readonly shape: Shape, contents: Contents, holds_logarithms: Bool }
 
 pub fn Table.new(shape: Shape) -> Table {
   claim result.shape == shape and 0 < result.bytes() <= shape.bytes()

@@ -33,9 +33,13 @@ claim max_block_size <= piece_limit
 // Each quadratic is fitted to this many of its values.
 const fitted_values = 3
 
-const u16_bytes = 2
-const u32_bytes = 4
-const entry_bytes = 8
+// `Logarithms.new` lists the generator's powers. For each b, it also lists an exponent, the values
+// that are fitted, and an entry.
+const bytes_per_power = 4
+const bytes_per_exponent = 4
+const bytes_per_fitted_value = 2
+const bytes_per_entry = 8
+const bytes_per_b = bytes_per_exponent + fitted_values * bytes_per_fitted_value + bytes_per_entry
 
 // The logarithm is constant + cycle * (linear * a + square * a^2). The three share a u64, so that a
 // row of entries can be fetched and then taken apart together.
@@ -65,15 +69,10 @@ pub type Logarithms {
 }
 
 // Returns what the table and its working lists take together, just before it's finished.
-pub fn building_bytes(power: PrimePower, low_digits: Int) -> Int {
+pub inline fn building_bytes(power: PrimePower, low_digits: Int) -> Int {
   size = power.prime.pow(low_digits)
   cycle = size - size / power.prime
-
-  // These are the lists in `Logarithms.new`.
-  powers = u32_bytes * (cycle + 1)
-  exponents = u32_bytes * size
-  cycles = u16_bytes * fitted_values * size
-  powers + exponents + cycles + entry_bytes * size
+  bytes_per_power * (cycle + 1) + bytes_per_b * size
 }
 
 // This does nothing, but each caller has to prove that the lists which it's holding fit.

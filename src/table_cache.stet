@@ -118,7 +118,7 @@ pub spec fn TableCache.serves_all_of(self, other: TableCache) -> Bool {
 // Returns how much of the allowance isn't set aside.
 fn TableCache.spare_bytes(self) -> Size { @max_bytes - @slots.sum(slot => slot.room) }
 
-fn total_bytes(shapes: [Shape]) -> i128 { shapes.sum(shape => shape.bytes()) }
+inline fn total_bytes(shapes: [Shape]) -> i128 { shapes.sum(shape => shape.bytes()) }
 
 fn TableCache.has_spare_for(self, shapes: [Shape]) -> Bool { total_bytes(shapes) <= @spare_bytes() }
 
@@ -129,7 +129,7 @@ fn TableCache.drop_covered_by(edit self, shapes: [Shape]) {
 
 // Takes an equal share of the spare bytes for one of this many tables, and rounds it up within
 // that. If one table took all that's spare, rising arguments would soon crowd the others again.
-fn round_up_in_share(shape: Shape, edit spare_bytes: Size, table_count: Positive) -> Shape {
+inline fn round_up_in_share(shape: Shape, edit spare_bytes: Size, table_count: Positive) -> Shape {
   share = spare_bytes / table_count
   spare_bytes -= share
   shape.rounded_up(Size(shape.bytes() + share))
