@@ -74,10 +74,7 @@ pub fn binomial(n: Nat, k: Nat) -> Coefficient {
   claim result.is_never_refused() == (k.value() <= 1000 or n.value() - k.value() <= 1000)
 
   rest = n.checked_sub(k) else return Coefficient { parts: none }
-  parts = Parts([k.limbs[..], rest.limbs[..]])
-  prove parts.values() == [k.value(), rest.value()]
-  proof meaning.two_parts(k.value(), rest.value())  // So it's the binomial's formula.
-  Coefficient { parts }
+  Coefficient { parts: Parts([k.limbs[..], rest.limbs[..]]) }
 }
 
 // The number of ways to deal things into groups of these sizes. With no groups, that's 1.
@@ -121,9 +118,6 @@ pub fn Coefficient.times_divisible_by(self, base: Base) -> Int? {
   claim Table.new never called
 
   parts = try @parts
-
-  // A multinomial is never zero.
-  proof legendre.multinomial_is_whole(parts.values())
   zeros.count(parts, base)
 }
 

@@ -24,11 +24,6 @@ pub proof fn congruence_chains(a: Int, b: Int, c: Int, modulus: Int) {
   claim is_congruent(a, c, modulus)
 }
 
-pub proof fn same_remainder(a: Int, b: Int, modulus: Int) {
-  require a >= 0, b >= 0, is_congruent(a, b, modulus)
-  claim a % modulus == b % modulus
-}
-
 // A product's remainder depends only on those of its factors.
 pub proof fn product_of_remainders(a: Int, b: Int, modulus: Int) {
   require a >= 0, b >= 0, modulus >= 1
@@ -86,6 +81,4 @@ pub proof fn coprime_powers_divide(a: Int, inverse: Int, b: Int, exponent: Int, 
 pub proof fn powers_divide(divisor: Int, number: Int, exponent: Int) {
   require divides(divisor, number)
   claim divides(divisor.power(exponent), number.power(exponent))
-
-  power_of_product(number / divisor, divisor, exponent)
 }

@@ -21,10 +21,6 @@ pub spec fn multinomial(parts: [Int]) -> Int {
   factorial(parts.sum()) / product_of_factorials(parts)
 }
 
-pub proof fn two_parts(a: Int, b: Int) {
-  claim multinomial([a, b]) == factorial(a + b) / (factorial(a) * factorial(b))
-}
-
 // The parts, leaving out one largest, add up to at most 1,000.
 pub spec fn is_short(parts: [Int]) -> Bool { parts.sum() - largest(parts) <= 1000 }
 

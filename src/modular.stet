@@ -148,10 +148,6 @@ pub fn Ring.inverse(self, unit: u64) -> u64 {
 
   if previous != 1 { panic("only a unit has an inverse") }
   inverse = previous_multiplier.floor_mod(Int(@modulus))
-  proof {
-    congruence.congruent_products(inverse, previous_multiplier, unit, unit, @modulus)
-    congruence.congruence_chains(inverse * unit, previous_multiplier * unit, 1, @modulus)
-  }
-
+  proof congruence.congruent_products(inverse, previous_multiplier, unit, unit, @modulus)
   u64(inverse)
 }

@@ -152,11 +152,8 @@ fn cut_into_chunks(numbers: [[u64]]) -> (List<Row>, List<Size>) {
   chunks.reserve(numbers.sum(number => limbs.bit_length(number).ceil_div(row_bits)))
   ends.reserve(numbers.size)
   for at, number in numbers {
-    // Each number's rows follow those of the one before, and leave them as they were.
+    // Each number's rows follow those of the one before.
     invariant ends.size == at and start_of(ends, at) == chunks.size
-    invariant every done in 0..at {
-      is_cut(numbers[done], chunks, start_of(ends, done), ends[done])
-    }
 
     spec before = chunks
     bits = limbs.bit_length(number)

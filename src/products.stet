@@ -47,17 +47,12 @@ pub fn Products.new(power: PrimePower, size: Size) -> Products {
   ring = Ring(power.value)
   entries: Entries = if power.value <= max_narrow_modulus {
     var narrow = List.filled(size, u32(0))
-    each_entry(power, size, (at, entry) => {
-      invariant every done in 0..min(at, size) { narrow[done] == plain_entry(done, power) }
-
-      narrow[at] = u32(entry)
-    })
+    each_entry(power, size, (at, entry) => { narrow[at] = u32(entry) })
 
     :narrow(narrow)
   } else {
     var wide = List.filled(size, u64(0))
     each_entry(power, size, (at, entry) => {
-      // This is filled just as the narrow list is.
       invariant every done in 0..min(at, size) { wide[done] == plain_entry(done, power) }
 
       wide[at] = entry
@@ -73,7 +68,6 @@ pub fn Products.new(power: PrimePower, size: Size) -> Products {
 // so that only one multiplication in two has to wait for the last.
 pub inline fn each_entry(power: PrimePower, size: Size, visit: fn(Int, u64)) {
   var walk = Walk { ring: Ring(power.value) }
-  proof walk.starts(power)
   for even in 0..size by 2 {
     // This is what `next_pair` needs, and what it leaves.
     invariant walk.has_reached(even, power)
@@ -95,11 +89,6 @@ spec fn Walk.has_reached(self, even: Int, power: PrimePower) -> Bool {
     and @product == plain_product(even - 1, power.prime) % power.value
     and @next_multiple % power.prime == 0
     and even <= @next_multiple < even + power.prime
-}
-
-proof fn Walk.starts(self, power: PrimePower) {
-  require @ring.modulus == power.value, @product == 1, @next_multiple == 0
-  claim @has_reached(0, power)
 }
 
 inline fn Walk.next_pair(edit self, even: Int, power: PrimePower) -> (u64, u64) {

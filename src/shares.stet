@@ -189,8 +189,6 @@ inline fn Shares.add_terms(self, findings: [Finding], zeros: Size) -> Int {
 
   var sum: u64 = 0
   for at, share in @all {
-    invariant sum == @weighted_sum(findings, zeros, at) % @ring.modulus
-
     term = share.term(@ring, findings[at], zeros)
     sum = @ring.add(sum, term)
   }

@@ -42,7 +42,6 @@ proof fn Fraction.counts_in_lowest_terms(self, prime: Int) {
 
   common = meaning.common_divisor(value.above, value.below, value.below)
   (numerator, denominator) = (value.numerator(), value.denominator())
-  prove value.above == numerator * common and value.below == denominator * common
   legendre.counts_add(numerator, common, prime)
   legendre.counts_add(denominator, common, prime)
   if numerator % prime == 0 and denominator % prime == 0 {

@@ -87,7 +87,6 @@ proof fn product_divides(shares: Shares, exponent: Int, number: Int, end: Int) {
     (before, after) = (primes.product(factors[..end - 1]), primes.product(factors[end..]))
     product_divides(shares, exponent, number, end - 1)
     rest_of_base(shares, end - 1)
-    prove share.is_part_of(shares.base, shares.count)
     congruence.lower_power_divides(share.in_base.prime, share.in_base.exponent, share.exponent)
     congruence.coprime_powers_divide(
       before,
@@ -236,7 +235,6 @@ proof fn sum_is_remainder(shares: Shares, findings: [Finding], zeros: Int, numbe
   claim divides(scale, number) and sum % shares.ring.modulus == number / scale % shares.ring.modulus
 
   size = shares.all.size
-  prove shares.factors()[..size] == shares.factors()
   prove every at in 0..size {
     divides(Int(shares.all[at].in_base.value).power(zeros), number)
   } by {
@@ -245,7 +243,6 @@ proof fn sum_is_remainder(shares: Shares, findings: [Finding], zeros: Int, numbe
 
   product_divides(shares, zeros, number, size)
   stripped = number / scale
-  prove number == scale * stripped
   prove every at in 0..size {
     is_congruent(sum, stripped, Int(shares.all[at].in_base.value).power(shares.count))
   } by {
@@ -262,7 +259,6 @@ proof fn sum_is_remainder(shares: Shares, findings: [Finding], zeros: Int, numbe
   }
 
   product_divides(shares, shares.count, sum - stripped, size)
-  congruence.same_remainder(sum, stripped, shares.ring.modulus)
 }
 
 pub proof fn Finding.shows_limit(self, number: Int, prime: Int, times: Int) {
