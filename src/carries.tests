@@ -1,7 +1,8 @@
 import big { Nat }
 import random
-import ../tests/plain { nat }
-import ../tests/samples { any_parts, parts_of }
+import ../tests/helpers/nats { nat }
+import ../tests/helpers/samples { any_parts, parts_of }
+import ../tests/models/plain
 
 fn carries_of(numbers: [Nat], prime: Prime, enough: Int = Int.max_value()) -> Int {
   var addition = Addition(prime, 1)

@@ -1,6 +1,7 @@
 import random
-import ../tests/plain { Factorials, nat }
-import ../tests/samples { parts_of }
+import ../tests/helpers/nats { nat }
+import ../tests/helpers/samples { parts_of }
+import ../tests/models/plain { Factorials }
 import ./carries { Addition }
 import ./primes { PrimePower }
 import ./products

@@ -1,5 +1,5 @@
 import random
-import ../tests/samples { any_parts, parts_of }
+import ../tests/helpers/samples { any_parts, parts_of }
 import ./carries { Addition }
 import ./products
 

@@ -1,6 +1,7 @@
 import big { Nat }
-import ../tests/plain { nat }
-import ../tests/samples { Formable, parts_of }
+import ../tests/helpers/nats { divide, int, nat }
+import ../tests/helpers/samples { Formable, parts_of }
+import ../tests/models/plain
 
 // This tests `has_found`, which the claims on answers start from.
 fn Residues.expect_found(self, full: Nat) {
@@ -12,7 +13,7 @@ fn Residues.expect_found(self, full: Nat) {
     } else {
       power = prime.pow(finding.digits)
       expect finding.times == times
-      expect Int(finding.unit) % power == plain.int(plain.divide(left, power).remainder)
+      expect Int(finding.unit) % power == int(divide(left, power).remainder)
     }
   }
 }

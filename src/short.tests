@@ -1,11 +1,12 @@
-import ../tests/plain { minus, nat }
-import ../tests/samples { Formable, parts_of }
+import ../tests/helpers/nats { divide, int, minus, nat }
+import ../tests/helpers/samples { Formable, parts_of }
+import ../tests/models/plain
 
 fn expect_unit(long_part: Nat, others: [Int], power: PrimePower) {
   (_, unit) = plain.strip_zeros(plain.full_coefficient(long_part, others), power.prime)
   parts = parts_of([long_part] + others.map(part => nat(part)))
   if not parts.has_short_coefficient { panic("the other parts are small") }
-  expect find_unit(parts, power) == plain.int(plain.divide(unit, power.value).remainder)
+  expect find_unit(parts, power) == int(divide(unit, power.value).remainder)
 }
 
 fn each_power() -> PrimePower {

@@ -1,7 +1,7 @@
 import big { Nat }
 import random
-import ../tests/plain { Factorials }
-import ../tests/samples { any_parts, parts_of }
+import ../tests/helpers/samples { any_parts, parts_of }
+import ../tests/models/plain { Factorials }
 
 test "the polynomials give the product of the odd numbers, for every power" {
   var product: u64 = 1

@@ -1,7 +1,8 @@
 import random
-import ../tests/plain { Factorials, nat }
-import ../tests/questions { FormableRatio }
-import ../tests/samples { Formable, any_parts, parts_of }
+import ../tests/helpers/nats { divide, int, nat }
+import ../tests/helpers/questions { FormableRatio }
+import ../tests/helpers/samples { Formable, any_parts, parts_of }
+import ../tests/models/plain { Factorials }
 
 fn unit_of(numbers: [Nat], power: PrimePower, edit tables: TableCache) -> Int {
   parts = parts_of(numbers)
@@ -22,7 +23,7 @@ test "a unit matches the full coefficient with the prime divided out" {
   for a in 0..30 {
     for (b, c) in [(0, 0), (1, 0), (7, 0), (16, 0), (5, 13), (26, 26)] {
       (_, full_unit) = plain.strip_zeros(plain.full_coefficient(nat(a), [b, c]), prime)
-      expected = plain.int(plain.divide(full_unit, power.value).remainder)
+      expected = int(divide(full_unit, power.value).remainder)
       expect unit_of([nat(a), nat(b), nat(c)], power, edit tables) == expected
     }
   }
@@ -32,7 +33,7 @@ test "a unit matches the full coefficient with the prime divided out" {
 fn expect_unit(long_part: Nat, others: [Int], power: PrimePower, edit tables: TableCache) {
   (_, full_unit) = plain.strip_zeros(plain.full_coefficient(long_part, others), power.prime)
   expect unit_of([long_part] + others.map(part => nat(part)), power, edit tables)
-    == plain.int(plain.divide(full_unit, power.value).remainder)
+    == int(divide(full_unit, power.value).remainder)
 }
 
 test "a long part and some small ones have the full coefficient's unit" (sample: Formable) {
@@ -109,7 +110,7 @@ test "a fraction's unit is that of its lowest terms" (sample: FormableRatio) {
     var tables = TableCache(1024)
     tables.prepare([shape])
     found = Nat.from_u64(of_fraction(fraction, nat(count), power, shape, edit tables))
-    expect plain.divide(found.mul(full.denominator), power.value).remainder
-      == plain.divide(rest, power.value).remainder
+    expect divide(found.mul(full.denominator), power.value).remainder
+      == divide(rest, power.value).remainder
   }
 }

@@ -1,7 +1,7 @@
 import big { Nat }
 import random
-import ../tests/plain { nat }
-import ../tests/samples { parts_of, random_part }
+import ../tests/helpers/nats { divide, int, nat }
+import ../tests/helpers/samples { parts_of, random_part }
 
 // These include the primes on each side of 2^24, where a word goes from two digits to one.
 const sample_primes = [3, 5, 7, 11, 13, 37, 65_521, 16_777_213, 16_777_259, (1 << 48) - 59]
@@ -9,8 +9,8 @@ const sample_primes = [3, 5, 7, 11, 13, 37, 65_521, 16_777_213, 16_777_259, (1 <
 fn plain_words(number: Nat, base: Int, count: Int) -> List<Int> {
   var words = List<Int>(), rest = number
   for _ in 0..count {
-    division = plain.divide(rest, base)
-    words.push(plain.int(division.remainder))
+    division = divide(rest, base)
+    words.push(int(division.remainder))
     rest = division.quotient
   }
 

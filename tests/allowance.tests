@@ -1,6 +1,7 @@
 import ../binomod { Coefficient, Modulus, TablesTooLarge, binomial, multinomial }
-import ./plain { nat }
-import ./samples { Refusable, need }
+import ./helpers/nats { divide, int, nat }
+import ./helpers/samples { Refusable, need }
+import ./models/plain
 
 type Twos = Int where 0 <= it <= 55  // This leaves room in an Int for a byte.
 
@@ -20,7 +21,7 @@ test "a power of 2 has no table, so it isn't refused for the size of one" {
   (n, k) = (nat(7).pow(300), each(2, 1001))
   full = plain.full_coefficient(n, [k])
   for modulus in [1 << 25, 1 << 32, 1 << 62] {
-    expected = plain.int(plain.divide(full, modulus).remainder)
+    expected = int(divide(full, modulus).remainder)
     expect multinomial([copy n, nat(k)]).remainder(modulus) == expected
     expect multinomial([copy n, nat(k)]).remainder(modulus, max_table_bytes: 0) == expected
   }
@@ -38,7 +39,7 @@ test "only the odd part of a modulus counts against the allowance" (
 
   var modulus = Modulus(number << twos, needed_bytes)
   expect modulus.remainder_of(sample.coefficient())
-    == plain.int(plain.divide(sample.full(), number << twos).remainder)
+    == int(divide(sample.full(), number << twos).remainder)
   expect modulus.table_bytes() == alone.table_bytes()
 }
 
@@ -48,8 +49,7 @@ test "just the allowance that a refusal gives is enough, and one byte less isn't
   (coefficient, full) = (sample.coefficient(), sample.full())
   for number in [3.pow(9) * 5.pow(6), 61 * 67 * 8209, 3.pow(4) * 1_000_003] {
     needed_bytes = Size(need(coefficient, number))
-    expect coefficient.remainder(number, needed_bytes)
-      == plain.int(plain.divide(full, number).remainder)
+    expect coefficient.remainder(number, needed_bytes) == int(divide(full, number).remainder)
     if needed_bytes > 0 {
       expect need(coefficient, number, needed_bytes - 1) == needed_bytes
     }

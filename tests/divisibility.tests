@@ -1,7 +1,8 @@
 import big { Nat }
 import ../binomod { Base, binomial, multinomial }
-import ./plain { nat }
-import ./samples { Formable }
+import ./helpers/nats { nat }
+import ./helpers/samples { Formable }
+import ./models/plain
 
 test "small binomials divide as often as the full ones do" {
   for n in 0..40 {

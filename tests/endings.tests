@@ -1,11 +1,12 @@
 import big { Nat }
 import ../binomod { Base, Ending, TablesTooLarge, TooManyDigits, binomial, multinomial }
-import ./plain { nat }
-import ./samples { Formable, Refusable }
+import ./helpers/nats { divide, int, nat }
+import ./helpers/samples { Formable, Refusable }
+import ./models/plain
 
 fn full_ending(full: Nat, count: Int, base: Int) -> Int {
   (_, stripped) = plain.strip_zeros(full, base)
-  plain.int(plain.divide(stripped, base.pow(count)).remainder)
+  int(divide(stripped, base.pow(count)).remainder)
 }
 
 test "only the trailing zeros are dropped" {

@@ -4,8 +4,9 @@
 import random
 import sim
 import ../binomod { Ending, Modulus, binomial, multinomial }
-import ./plain { Factorials, nat }
-import ./samples { any_parts, parts_with_few_carries }
+import ./helpers/nats { divide, int, nat }
+import ./helpers/samples { any_parts, parts_with_few_carries }
+import ./models/plain { Factorials }
 
 type Outcome = answer(Int?) | refused(i128)
 
@@ -111,7 +112,7 @@ test "merged tables give the remainders of the full coefficients" (seed: u64) {
   var modulus = Modulus(number, 12 * 3000)
   for _ in 0..30 {
     (rest, k) = (nat(rng.below(2990 >> rng.below(10))), rng.below(10))
-    expected = plain.int(plain.divide(plain.full_coefficient(rest, [k]), number).remainder)
+    expected = int(divide(plain.full_coefficient(rest, [k]), number).remainder)
     coefficient = multinomial([rest, nat(k)])
     expect modulus.remainder_of(coefficient) == expected
     expect modulus.remainder_of_ratio(coefficient.to_ratio()) == expected

@@ -4,9 +4,9 @@
 import big { Nat }
 import random
 import ../binomod { Modulus, multinomial }
-import ./blocks { Blocks }
-import ./plain { nat }
-import ./samples { parts_with_few_carries }
+import ./helpers/nats { nat }
+import ./helpers/samples { parts_with_few_carries }
+import ./models/blocks { Blocks }
 
 // Returns parts that never carry, and whose total has only the highest digits.
 fn fullest_parts(edit rng: random.Rng, prime: Int, digits: Int) -> List<Nat> {

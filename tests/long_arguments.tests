@@ -3,8 +3,9 @@
 
 import random
 import ../binomod { Ending, Modulus, binomial, multinomial }
-import ./plain { Factorials, nat }
-import ./samples { any_parts, parts_with_few_carries }
+import ./helpers/nats { nat, pow_mod }
+import ./helpers/samples { any_parts, parts_with_few_carries }
+import ./models/plain { Factorials }
 
 test "parts of hundreds of digits match the slow version" {
   (prime, exponent) =
@@ -26,14 +27,6 @@ test "parts that end anywhere in a word match the slow version" (seed: u64, leng
   for (prime, power) in [(2, 64), (3, 243), (11, 121)] {
     parts = parts_with_few_carries(edit rng, prime, 1 + Int(length) / 2)
     expect multinomial(parts).remainder(power) == plain.remainder_by_factorials(parts, prime, power)
-  }
-}
-
-test "the slow version matches the full coefficient" (a: u8, b: u8) {
-  full = plain.full_coefficient(nat(a), [Int(b)])
-  for (prime, power) in [(2, 4), (2, 64), (3, 243), (11, 121)] {
-    expected = plain.int(plain.divide(full, power).remainder)
-    expect plain.remainder_by_factorials([nat(a), nat(b)], prime, power) == expected
   }
 }
 
@@ -103,8 +96,8 @@ test "counts and final digits of long parts match the slow version" (seed: u64) 
     for (slow, own, other) in [(twos, 2, 5), (fives, 5, 2)] {
       (count, left) = slow.split(parts)
       power = own.pow(4)
-      expect digits * plain.pow_mod(other, zeros, power) % power
-        == left * plain.pow_mod(own, count - zeros, power) % power
+      expect digits * pow_mod(other, zeros, power) % power
+        == left * pow_mod(own, count - zeros, power) % power
     }
   }
 }

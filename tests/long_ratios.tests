@@ -4,11 +4,12 @@ import big { Nat }
 import random
 import tasks
 import ../binomod { Ending, factorial, multinomial, ratio }
-import ./blocks { Blocks }
-import ./plain { Factorials, int, minus, nat }
-import ./samples { any_parts, random_part }
-import ./questions
-import ./exact
+import ./helpers/nats { int, minus, nat }
+import ./helpers/questions
+import ./helpers/samples { any_parts, random_part }
+import ./models/blocks { Blocks }
+import ./models/exact
+import ./models/plain { Factorials }
 
 // These are on both sides of each length where the code takes another path.
 fn edge_numbers(edit rng: random.Rng) -> List<Nat> {

@@ -4,8 +4,9 @@ import big { Nat }
 import random
 import tasks
 import ../binomod { Ending, multinomial }
-import ./plain { Factorials, nat }
-import ./samples { random_part }
+import ./helpers/nats { nat, pow_mod }
+import ./helpers/samples { random_part }
+import ./models/plain { Factorials }
 
 // This is the product of the first 15 primes.
 const primorial = 614_889_782_588_491_410
@@ -56,8 +57,8 @@ test "many parts match the slow version, whichever prime is scarcest, and so do 
     // The digit, with its zeros put back, has the coefficient's unit for each prime.
     for at, (prime, exponent) in powers {
       ((count, left), power) = (splits[at], prime.pow(exponent))
-      expect digit * plain.pow_mod(base / power, zeros, power) % power
-        == left * plain.pow_mod(prime, count - zeros * exponent, power) % power
+      expect digit * pow_mod(base / power, zeros, power) % power
+        == left * pow_mod(prime, count - zeros * exponent, power) % power
     }
   }
 }

@@ -3,8 +3,8 @@
 
 import tasks
 import ../binomod { Coefficient, Modulus, TablesTooLarge, binomial, multinomial }
-import ./plain { nat }
-import ./samples { need }
+import ./helpers/nats { nat }
+import ./helpers/samples { need }
 
 // This is for all that isn't a table's entries: 4 KB for the task itself, and then the factors, a
 // radix and copies of the arguments.

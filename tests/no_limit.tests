@@ -2,7 +2,7 @@
 
 import tasks
 import ../binomod { Ending, Modulus, TablesTooLarge, binomial, factorial }
-import ./plain { nat }
+import ./helpers/nats { nat }
 
 const no_limit = 1 << 56
 

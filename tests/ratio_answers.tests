@@ -1,7 +1,7 @@
 import ../binomod { Positive, TooManyDigits, factorial }
-import ./plain { nat }
-import ./questions { FormableRatio, ratio_of }
-import ./exact
+import ./helpers/nats { nat }
+import ./helpers/questions { FormableRatio, ratio_of }
+import ./models/exact
 
 test "a remainder is that of the fraction in lowest terms" (
   sample: FormableRatio,

@@ -3,8 +3,8 @@
 import big { Nat }
 import ../binomod { DivisionByZero, Ratio, SharedPrime, TablesTooLarge }
 import ../binomod { arrangements, binomial, catalan, factorial, product, quotient, ratio }
-import ./plain { minus, nat }
-import ./questions { ratio_of }
+import ./helpers/nats { minus, nat }
+import ./helpers/questions { ratio_of }
 
 const large_prime = 1_000_000_007
 

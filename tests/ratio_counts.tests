@@ -1,7 +1,8 @@
 import big { Nat }
 import ../binomod { Base, SharedPrime, factorial, ratio }
-import ./plain { minus, nat }
-import ./questions { FormableRatio, ratio_of }
+import ./helpers/nats { minus, nat }
+import ./helpers/questions { FormableRatio, ratio_of }
+import ./models/plain
 
 test "a ratio divides as often as its numerator in lowest terms" (
   sample: FormableRatio,

@@ -2,10 +2,10 @@ import big { Nat }
 import random
 import ../binomod { DivisionByZero, Ratio, SharedPrime }
 import ../binomod { arrangements, binomial, catalan, factorial, multinomial, product, quotient }
-import ./exact { Exact }
-import ./plain { int, nat }
-import ./questions { FormableRatio, ratio_of }
-import ./samples { Formable, any_parts }
+import ./helpers/nats { divide, int, nat }
+import ./helpers/questions { FormableRatio, ratio_of }
+import ./helpers/samples { Formable, any_parts }
+import ./models/exact { Exact }
 
 fn expect_answers(asked: Ratio, full: Exact) {
   for base in [7, 10, 12, 71 * 73] {
@@ -19,7 +19,7 @@ test "arrangements and Catalan numbers are those of their recurrences" {
   var trees = nat(1)
   for n in 0..24 {
     expect_answers(catalan(nat(n)), Exact(trees, nat(1)))
-    trees = plain.divide(trees.mul(nat(4 * n + 2)), n + 2).quotient
+    trees = divide(trees.mul(nat(4 * n + 2)), n + 2).quotient
 
     var lines = nat(1)
     for k in 0..=n {

@@ -2,10 +2,10 @@ import big { Nat }
 import random
 import ../binomod { Ending, Modulus, Ratio, SharedPrime, TablesTooLarge }
 import ../binomod { binomial, factorial, multinomial, ratio }
-import ./exact { Outcome }
-import ./plain { minus, nat }
-import ./questions { ratio_of }
-import ./samples { any_parts, random_part }
+import ./helpers/nats { minus, nat }
+import ./helpers/questions { ratio_of }
+import ./helpers/samples { any_parts, random_part }
+import ./models/exact { Outcome }
 
 const large_prime = 1_000_000_007
 

@@ -2,8 +2,8 @@
 
 import big { Nat }
 import ../binomod { Ending, Modulus, TablesTooLarge, binomial }
-import ./plain { nat }
-import ./samples { need }
+import ./helpers/nats { minus, nat }
+import ./helpers/samples { need }
 
 fn nines(count: Size) -> Nat {
   nat(10).pow(count).checked_sub(nat(1)) else panic("it's positive")
@@ -20,7 +20,7 @@ test "each form of table needs just its entries, and the lists that it's built w
   )
 
   // Nothing that's chosen from this carries.
-  n = plain.minus(nat(power).pow(30), 1)
+  n = minus(nat(power).pow(30), 1)
   expect need(binomial(n, nat(1001)), power) == bytes
 }
 

@@ -1,11 +1,10 @@
 import big { Nat }
 import ../binomod { Modulus, Positive, binomial, multinomial }
-import ./plain { nat }
-import ./samples { Formable }
+import ./helpers/nats { divide, int, nat }
+import ./helpers/samples { Formable }
+import ./models/plain
 
-fn full_remainder(full: Nat, modulus: Int) -> Int {
-  plain.int(plain.divide(full, modulus).remainder)
-}
+fn full_remainder(full: Nat, modulus: Int) -> Int { int(divide(full, modulus).remainder) }
 
 test "Pascal's triangle matches for every small modulus" {
   for number in 1..=130 {

@@ -2,7 +2,7 @@
 
 import sim
 import ../binomod { Operand, Ratio, SharedPrime, binomial, factorial, product, quotient }
-import ./plain { nat }
+import ./helpers/nats { nat }
 
 test "a running value can be the divisor 60,000 times" {
   // This comes to 60,000!!, since n!! is n! / (n - 1)!!.

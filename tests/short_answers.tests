@@ -3,8 +3,9 @@
 import big { Nat }
 import random
 import ../binomod { Base, Ending, Modulus, Positive, binomial, multinomial }
-import ./plain { divide, int, minus, nat }
-import ./samples { Formable, random_part }
+import ./helpers/nats { divide, int, minus, nat }
+import ./helpers/samples { Formable, random_part }
+import ./models/plain
 
 test "any modulus or base gets the right answer with no allowance" (
   sample: Formable,

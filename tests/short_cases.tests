@@ -2,8 +2,8 @@
 
 import big { Nat }
 import ../binomod { Modulus, TablesTooLarge, TooManyDigits, binomial, multinomial }
-import ./plain { minus, nat }
-import ./samples { need }
+import ./helpers/nats { minus, nat }
+import ./helpers/samples { need }
 
 const large_prime = 1_000_000_007
 

@@ -4,8 +4,8 @@ import random
 import sim
 import ../binomod { Base, Coefficient, Ending, Modulus, binomial, multinomial }
 import ../src/primes
-import ./plain { nat }
-import ./samples { need, random_part }
+import ./helpers/nats { nat }
+import ./helpers/samples { need, random_part }
 
 const large_prime = 1_000_000_007
 

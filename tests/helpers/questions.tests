@@ -1,8 +1,8 @@
 // Makes ratios for tests, and asks about them in a way that can be compared.
 
-import ../binomod { Base, Ending, Modulus, Positive, Ratio, SharedPrime, TablesTooLarge }
-import ./exact { Exact, Outcome }
-import ./plain { nat }
+import ../../binomod { Base, Ending, Modulus, Positive, Ratio, SharedPrime, TablesTooLarge }
+import ./nats { nat }
+import ../models/exact { Exact, Outcome }
 
 type Argument = Int where 0 <= it <= 70
 

@@ -1,7 +1,8 @@
 // Slow, obvious answers for ratios, from the fraction itself. They call none of the package's code.
 
 import big { Nat }
-import ./plain { divide, int, nat }
+import ../helpers/nats { divide, int, nat }
+import ./plain
 
 // This is what any question about a ratio can come to.
 pub type Outcome = answer(Nat?) | shared(Int) | refused(i128)

@@ -1,18 +1,7 @@
 // Slow, obvious versions of the package's answers. They call none of its code.
 
-import big { Nat, NatDivision }
-
-pub fn nat(number: Int) -> Nat { Nat.from_u64(u64(number)) }
-
-pub fn int(number: Nat) -> Int { Int(number.to_u64() else panic("the number is small")) }
-
-pub fn minus(number: Nat, less: Int) -> Nat {
-  number.checked_sub(nat(less)) else panic("the number is large enough")
-}
-
-pub fn divide(number: Nat, divisor: Int) -> NatDivision {
-  number.div_rem(nat(divisor)) else panic("the divisor isn't zero")
-}
+import big { Nat }
+import ../helpers/nats { divide, int, nat, pow_mod }
 
 // Forms the coefficient of one part of any size and some small ones, by dealing the things in the
 // small parts one at a time.
@@ -110,10 +99,6 @@ pub fn Factorials.split(self, parts: [Nat]) -> (Int, Int) {
   (count_above, left_above) = @split_factorial(total)
   count = count_above.checked_sub(count_below) else panic("a coefficient is whole")
   (int(count), left_above * inverse % @power)
-}
-
-pub fn pow_mod(base: Int, exponent: Int, modulus: Int) -> Int {
-  int(big.pow_mod(nat(base), nat(exponent), nat(modulus)) else panic("the modulus isn't zero"))
 }
 
 // Returns a multinomial coefficient modulo the power, for parts of any length.

@@ -2,9 +2,10 @@
 
 import big { Nat }
 import random
-import ../binomod { Coefficient, Positive }
-import ../src/parts { Parts }
-import ./plain { nat }
+import ../../binomod { Coefficient, Positive }
+import ../../src/parts { Parts }
+import ./nats { nat }
+import ../models/plain
 
 type SmallPart = Int where 0 <= it <= 40
 

@@ -5,9 +5,8 @@
 // The product of aB + j over some numbers j is then a straight line in aB.
 
 import big { Nat }
-import random
-import ./plain { Factorials, divide, int, pow_mod }
-import ./samples
+import ../helpers/nats { divide, int, pow_mod }
+import ./plain
 
 data Line { constant: Int, slope: Int }
 
@@ -69,13 +68,4 @@ pub fn Blocks.remainder(self, parts: [Nat]) -> Int {
   inverse = pow_mod(below, @power / @prime * (@prime - 1) - 1, @power)
   count = plain.times_divisible(parts, @prime)
   @mul(@mul(@factorial_unit(total), inverse), pow_mod(@prime, count, @power))
-}
-
-test "blocks give the answers of the plain list of factorials" (seed: u64) {
-  var rng = random.new(seed)
-  for (prime, exponent) in [(2, 3), (2, 8), (3, 5), (11, 2)] {
-    parts = samples.parts_with_few_carries(edit rng, prime, 30)
-    expect Blocks(prime, exponent).remainder(parts)
-      == Factorials(prime, prime.pow(exponent)).remainder(parts)
-  }
 }
