@@ -1,16 +1,13 @@
 import big { Nat }
 import random
-import ../tests/helpers/nats { nat }
-import ../tests/helpers/samples { any_parts, parts_of }
+import ../tests/helpers/internals { parts_of }
+import ../tests/helpers/nats { highest_digits, nat }
+import ../tests/helpers/samples { any_parts }
 import ../tests/models/plain
 
 fn carries_of(numbers: [Nat], prime: Prime, enough: Int = Int.max_value()) -> Int {
   var addition = Addition(prime, 1)
   addition.count_carries(parts_of(numbers), enough)
-}
-
-fn highest_digits(prime: Int, count: Size) -> Nat {
-  nat(prime).pow(count).checked_sub(nat(1)) else panic("a power is positive")
 }
 
 test "the carries are those of a sum done by hand" {

@@ -1,6 +1,7 @@
 import random
+import ../tests/helpers/internals { parts_of }
 import ../tests/helpers/nats { nat }
-import ../tests/helpers/samples { parts_of }
+import ../tests/helpers/samples
 import ../tests/models/plain { Factorials }
 import ./carries { Addition }
 import ./primes { PrimePower }

@@ -1,14 +1,10 @@
 import sim
-import ./primes { Exponent, Prime }
-
-fn shape_for(prime: Prime, exponent: Exponent, largest: u64) -> Shape {
-  Shape.reaching(PrimePower(prime, exponent), largest)
-}
+import ../tests/helpers/internals { shape_for }
 
 test "a table is no longer than its arguments or its power call for" {
   expect shape_for(1_000_000_007, 1, 1023).size == 1024
   expect shape_for(1_000_000_007, 1, 1024).size == 1025
-  expect shape_for(7, 2, u64.max_value()).size == 49
+  expect shape_for(7, 2).size == 49
 }
 
 test "a table is rounded up to a power of two entries, as far as there's room" {
@@ -32,7 +28,7 @@ test "no kind of table takes more than its shape says" {
   for prime in [3, 5, 7, 11, 61, 67, 251, 257, 8191, 8209, 1_000_003] {
     var exponent = 1
     while prime.pow(exponent) <= 1 << 24 {
-      shape = shape_for(prime, exponent, u64.max_value())
+      shape = shape_for(prime, exponent)
       expect Table(shape).bytes() <= shape.bytes()
       exponent += 1
     }
@@ -71,7 +67,7 @@ test "a table for smaller arguments is never much larger than the one for any ar
   var exponent = 1
   while prime.pow(exponent) <= 1 << 22 {
     // A compact form also needs room for the lists that it's built with.
-    limit = 3 * Table(shape_for(prime, exponent, u64.max_value())).bytes()
+    limit = 3 * Table(shape_for(prime, exponent)).bytes()
     for bits in 0..u64(prime.pow(exponent)).bit_width() {
       expect Table(shape_for(prime, exponent, (1 << bits) - 1)).bytes() <= limit
     }

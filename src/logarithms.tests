@@ -1,5 +1,6 @@
 import random
-import ../tests/helpers/samples { any_parts, parts_of }
+import ../tests/helpers/internals { parts_of }
+import ../tests/helpers/samples { any_parts }
 import ./carries { Addition }
 import ./products
 

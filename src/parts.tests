@@ -1,5 +1,5 @@
+import ../tests/helpers/internals { parts_of }
 import ../tests/helpers/nats { nat }
-import ../tests/helpers/samples { parts_of }
 
 fn in_order(take numbers: List<Nat>) -> List<Nat> {
   numbers.sort_with((a, b) => a.compare(b) < 0)

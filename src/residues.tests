@@ -1,7 +1,8 @@
 import big { Nat }
-import ../tests/helpers/nats { divide, int, nat }
-import ../tests/helpers/samples { Formable, parts_of }
-import ../tests/models/plain
+import ../tests/helpers/internals { parts_of }
+import ../tests/helpers/nats { nat }
+import ../tests/helpers/samples { Formable }
+import ../tests/models/plain { full_remainder }
 
 // This tests `has_found`, which the claims on answers start from.
 fn Residues.expect_found(self, full: Nat) {
@@ -13,7 +14,7 @@ fn Residues.expect_found(self, full: Nat) {
     } else {
       power = prime.pow(finding.digits)
       expect finding.times == times
-      expect Int(finding.unit) % power == int(divide(left, power).remainder)
+      expect Int(finding.unit) % power == full_remainder(left, power)
     }
   }
 }

@@ -1,9 +1,5 @@
 import random
-import ./primes { Exponent, Prime, PrimePower }
-
-fn shape_for(prime: Prime, exponent: Exponent, largest: u64 = u64.max_value()) -> Shape {
-  Shape.reaching(PrimePower(prime, exponent), largest)
-}
+import ../tests/helpers/internals { shape_for }
 
 test "tables that just fit are built, and one byte less is refused" {
   // These have a byte for each window and each unit, so 9 + 6 and 25 + 20.

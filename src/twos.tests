@@ -1,6 +1,7 @@
 import big { Nat }
 import random
-import ../tests/helpers/samples { any_parts, parts_of }
+import ../tests/helpers/internals { parts_of }
+import ../tests/helpers/samples { any_parts }
 import ../tests/models/plain { Factorials }
 
 test "the polynomials give the product of the odd numbers, for every power" {

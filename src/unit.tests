@@ -1,8 +1,9 @@
 import random
-import ../tests/helpers/nats { divide, int, nat }
+import ../tests/helpers/internals { expect_unit, parts_of, shape_for }
+import ../tests/helpers/nats { nat }
 import ../tests/helpers/questions { FormableRatio }
-import ../tests/helpers/samples { Formable, any_parts, parts_of }
-import ../tests/models/plain { Factorials }
+import ../tests/helpers/samples { Formable, any_parts }
+import ../tests/models/plain { Factorials, full_remainder }
 
 fn unit_of(numbers: [Nat], power: PrimePower, edit tables: TableCache) -> Int {
   parts = parts_of(numbers)
@@ -22,21 +23,14 @@ test "a unit matches the full coefficient with the prime divided out" {
   var tables = TableCache(1024)
   for a in 0..30 {
     for (b, c) in [(0, 0), (1, 0), (7, 0), (16, 0), (5, 13), (26, 26)] {
-      (_, full_unit) = plain.strip_zeros(plain.full_coefficient(nat(a), [b, c]), prime)
-      expected = int(divide(full_unit, power.value).remainder)
-      expect unit_of([nat(a), nat(b), nat(c)], power, edit tables) == expected
+      expect_unit(nat(a), [b, c], power, numbers => unit_of(numbers, power, edit tables))
     }
   }
 }
 
 // A caller can't make a short coefficient use a table, so the next three read the tables directly.
-fn expect_unit(long_part: Nat, others: [Int], power: PrimePower, edit tables: TableCache) {
-  (_, full_unit) = plain.strip_zeros(plain.full_coefficient(long_part, others), power.prime)
-  expect unit_of([long_part] + others.map(part => nat(part)), power, edit tables)
-    == int(divide(full_unit, power.value).remainder)
-}
-
 test "a long part and some small ones have the full coefficient's unit" (sample: Formable) {
+  (long_part, others) = (Nat.from_limbs(sample.limbs), sample.small_parts.map(part => Int(part)))
   for (prime, exponent) in [
     (3, 2),
     (3, 7),
@@ -48,20 +42,21 @@ test "a long part and some small ones have the full coefficient's unit" (sample:
     (8209, 1),
   ] {
     var tables = TableCache(1 << 20)
-    others = sample.small_parts.map(part => Int(part))
-    expect_unit(Nat.from_limbs(sample.limbs), others, PrimePower(prime, exponent), edit tables)
+    power = PrimePower(prime, exponent)
+    expect_unit(long_part, others, power, numbers => unit_of(numbers, power, edit tables))
   }
 }
 
 test "arguments on each side of a prime's powers have the full coefficient's unit" {
   (prime, exponent) = each((3, 6), (5, 4), (251, 2))
+  power = PrimePower(prime, exponent)
   var tables = TableCache(1 << 20)
   for places in 3..135 {
     for below in [1, 2, 5] {
       // The low digits carry, the middle ones are zeros, and the high ones differ from them.
       for high in [nat(0), nat(prime + 1).mul(nat(prime).pow(places))] {
         long_part = high.add(nat(prime.pow(3) - below))
-        expect_unit(long_part, [3], PrimePower(prime, exponent), edit tables)
+        expect_unit(long_part, [3], power, numbers => unit_of(numbers, power, edit tables))
       }
     }
   }
@@ -74,7 +69,8 @@ test "small arguments have the full coefficient's unit for the largest powers" (
 ) {
   for (prime, exponent) in [(3, 39), (5, 18), (1_000_000_007, 1), (Int.max_value() - 24, 1)] {
     var tables = TableCache(1 << 20)
-    expect_unit(nat(a), [Int(b), Int(c)], PrimePower(prime, exponent), edit tables)
+    power = PrimePower(prime, exponent)
+    expect_unit(nat(a), [Int(b), Int(c)], power, numbers => unit_of(numbers, power, edit tables))
   }
 }
 
@@ -82,9 +78,9 @@ test "the unit of long parts matches the slow version, from a table of any highe
   (prime, exponent) = each((3, 1), (3, 3), (3, 5), (7, 2), (61, 1), (67, 1), (1009, 1))
   var tables = TableCache(1 << 30), rng = random.new(prime + exponent)
   held = each(
-    Shape.reaching(PrimePower(prime, exponent), u64.max_value()),
-    Shape.reaching(PrimePower(prime, exponent + 1), u64.max_value()),
-    Shape.reaching(PrimePower(prime, 62 / u64(prime).bit_width()), 1023),
+    shape_for(prime, exponent),
+    shape_for(prime, exponent + 1),
+    shape_for(prime, 62 / u64(prime).bit_width(), 1023),
   )
 
   tables.prepare([held])
@@ -110,7 +106,7 @@ test "a fraction's unit is that of its lowest terms" (sample: FormableRatio) {
     var tables = TableCache(1024)
     tables.prepare([shape])
     found = Nat.from_u64(of_fraction(fraction, nat(count), power, shape, edit tables))
-    expect divide(found.mul(full.denominator), power.value).remainder
-      == divide(rest, power.value).remainder
+    expect full_remainder(found.mul(full.denominator), power.value)
+      == full_remainder(rest, power.value)
   }
 }

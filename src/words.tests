@@ -1,7 +1,8 @@
 import big { Nat }
 import random
-import ../tests/helpers/nats { divide, int, nat }
-import ../tests/helpers/samples { parts_of, random_part }
+import ../tests/helpers/internals { parts_of }
+import ../tests/helpers/nats { divide, highest_digits, int, nat }
+import ../tests/helpers/samples { random_part }
 
 // These include the primes on each side of 2^24, where a word goes from two digits to one.
 const sample_primes = [3, 5, 7, 11, 13, 37, 65_521, 16_777_213, 16_777_259, (1 << 48) - 59]
@@ -37,7 +38,7 @@ test "the words of a number match repeated division" {
   radix = Radix(each(sample_primes))
   var rng = random.new(radix.prime)
   for bits in [60, 351, 352, 353, 1000, 3519, 3520, 3521, 7100] {
-    ones = nat(1).shl(bits).checked_sub(nat(1)) else panic("it's positive")
+    ones = highest_digits(2, bits)
     for number in [random_part(edit rng, bits), ones] {
       for row_count in [1, 3, bits.ceil_div(radix.row_bits)] {
         expect_conversion(radix, number, row_count)
@@ -55,8 +56,8 @@ test "rounding doesn't disturb a run of zeros, or of middle or highest digits" {
   radix = Radix(each(sample_primes))
   for words in [2, 7, 8, 9, 30] {
     for extra in [0, 1] {
-      power = nat(radix.prime).pow(words * radix.digits_per_word + extra)
-      highest = power.checked_sub(nat(1)) else panic("it's positive")
+      digits = words * radix.digits_per_word + extra
+      (power, highest) = (nat(radix.prime).pow(digits), highest_digits(radix.prime, digits))
       for number in [power, highest, highest.shr(1), highest.shr(1).add(nat(1))] {
         expect_conversion(radix, number, words / lanes + 1)
       }
@@ -138,7 +139,7 @@ test "a word of any length is converted exactly" {
   radix = Radix(each(extreme_primes))
   var rng = random.new(radix.prime)
   for bits in [700, 3520] {
-    ones = nat(1).shl(bits).checked_sub(nat(1)) else panic("it's positive")
+    ones = highest_digits(2, bits)
     for number in [random_part(edit rng, bits), ones] {
       expect_conversion(radix, number, bits.ceil_div(radix.row_bits))
     }

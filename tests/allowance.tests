@@ -1,7 +1,8 @@
 import ../binomod { Coefficient, Modulus, TablesTooLarge, binomial, multinomial }
-import ./helpers/nats { divide, int, nat }
-import ./helpers/samples { Refusable, need }
-import ./models/plain
+import ./helpers/nats { minus, nat }
+import ./helpers/outcomes { need, outcome_of }
+import ./helpers/samples { Refusable }
+import ./models/plain { full_remainder }
 
 type Twos = Int where 0 <= it <= 55  // This leaves room in an Int for a byte.
 
@@ -21,7 +22,7 @@ test "a power of 2 has no table, so it isn't refused for the size of one" {
   (n, k) = (nat(7).pow(300), each(2, 1001))
   full = plain.full_coefficient(n, [k])
   for modulus in [1 << 25, 1 << 32, 1 << 62] {
-    expected = int(divide(full, modulus).remainder)
+    expected = full_remainder(full, modulus)
     expect multinomial([copy n, nat(k)]).remainder(modulus) == expected
     expect multinomial([copy n, nat(k)]).remainder(modulus, max_table_bytes: 0) == expected
   }
@@ -38,8 +39,7 @@ test "only the odd part of a modulus counts against the allowance" (
   _ = alone.remainder_of(sample.coefficient())
 
   var modulus = Modulus(number << twos, needed_bytes)
-  expect modulus.remainder_of(sample.coefficient())
-    == int(divide(sample.full(), number << twos).remainder)
+  expect modulus.remainder_of(sample.coefficient()) == full_remainder(sample.full(), number << twos)
   expect modulus.table_bytes() == alone.table_bytes()
 }
 
@@ -49,7 +49,7 @@ test "just the allowance that a refusal gives is enough, and one byte less isn't
   (coefficient, full) = (sample.coefficient(), sample.full())
   for number in [3.pow(9) * 5.pow(6), 61 * 67 * 8209, 3.pow(4) * 1_000_003] {
     needed_bytes = Size(need(coefficient, number))
-    expect coefficient.remainder(number, needed_bytes) == int(divide(full, number).remainder)
+    expect coefficient.remainder(number, needed_bytes) == full_remainder(full, number)
     if needed_bytes > 0 {
       expect need(coefficient, number, needed_bytes - 1) == needed_bytes
     }
@@ -73,7 +73,7 @@ test "each carry shrinks the table to that of the next lower power" {
 
 test "the allowance covers the tables of all the primes together" {
   // This is -3 modulo each prime, and has high digits, so both tables are needed in full.
-  n = nat(101 * 103).pow(50).checked_sub(nat(3)) else panic("the power is large")
+  n = minus(nat(101 * 103).pow(50), 3)
   needed_bytes = 4 * (101 + 103)
   expect binomial(n, nat(1002)).remainder(101 * 103, needed_bytes) == 4162
   expect binomial(n, nat(1002)).remainder(101 * 103, needed_bytes - 1) fails TablesTooLarge {
@@ -101,9 +101,8 @@ test "earlier questions change neither an answer nor a refusal" (
   var reused = Modulus(number, allowance)
   for sample in samples.first_items(12) {
     for coefficient in [sample.rest.coefficient(), sample.coefficient()] {
-      fresh = some(coefficient.remainder(number, allowance)) catch _ { none }
-      again = some(reused.remainder_of(coefficient)) catch _ { none }
-      expect again == fresh
+      expect outcome_of(() => reused.remainder_of(coefficient))
+        == outcome_of(() => coefficient.remainder(number, allowance))
       expect reused.table_bytes() <= allowance
     }
   }

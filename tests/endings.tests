@@ -1,13 +1,7 @@
-import big { Nat }
 import ../binomod { Base, Ending, TablesTooLarge, TooManyDigits, binomial, multinomial }
-import ./helpers/nats { divide, int, nat }
+import ./helpers/nats { minus, nat }
 import ./helpers/samples { Formable, Refusable }
-import ./models/plain
-
-fn full_ending(full: Nat, count: Int, base: Int) -> Int {
-  (_, stripped) = plain.strip_zeros(full, base)
-  int(divide(stripped, base.pow(count)).remainder)
-}
+import ./models/plain { full_ending }
 
 test "only the trailing zeros are dropped" {
   // These are 100,891,344,545,564,193,334,812,497,256 and 3,628,800 and 1,001.
@@ -62,7 +56,7 @@ test "an Ending serves coefficients with hundreds of zeros, whichever prime runs
   var ending = Ending(6)
   for (twos, fives) in [(300, 300), (300, 302), (303, 300), (700, 100), (0, 400)] {
     n = nat(2).pow(twos).mul(nat(5).pow(fives)).mul(nat(7))
-    full = plain.full_coefficient(n.checked_sub(nat(3)) else panic("n is large"), [3])
+    full = plain.full_coefficient(minus(n, 3), [3])
     expect ending.digits_of(binomial(n, nat(3))) == full_ending(full, 6, 10)
   }
 }

@@ -4,11 +4,10 @@
 import random
 import sim
 import ../binomod { Ending, Modulus, binomial, multinomial }
-import ./helpers/nats { divide, int, nat }
+import ./helpers/nats { highest_digits, nat }
+import ./helpers/outcomes { outcome_of }
 import ./helpers/samples { any_parts, parts_with_few_carries }
-import ./models/plain { Factorials }
-
-type Outcome = answer(Int?) | refused(i128)
+import ./models/plain { Factorials, full_remainder }
 
 test "a series of long questions is answered and refused as each would be alone" (seed: u64) {
   var rng = random.new(seed)
@@ -20,26 +19,10 @@ test "a series of long questions is answered and refused as each would be alone"
     prime = factors[rng.below(factors.size)]
     coefficient = multinomial(any_parts(edit rng, prime, 1 + rng.below(1 << (2 + rng.below(8)))))
 
-    kept = Outcome.answer(modulus.remainder_of(coefficient)) catch e {
-      Outcome.refused(e.needed_bytes)
-    }
-
-    fresh = Outcome.answer(coefficient.remainder(number, allowance)) catch e {
-      Outcome.refused(e.needed_bytes)
-    }
-
-    expect kept == fresh
-
-    var new_ending = Ending(count, base, allowance)
-    kept_digits = Outcome.answer(ending.digits_of(coefficient)) catch e {
-      Outcome.refused(e.needed_bytes)
-    }
-
-    fresh_digits = Outcome.answer(new_ending.digits_of(coefficient)) catch e {
-      Outcome.refused(e.needed_bytes)
-    }
-
-    expect kept_digits == fresh_digits
+    expect outcome_of(() => modulus.remainder_of(coefficient))
+      == outcome_of(() => coefficient.remainder(number, allowance))
+    expect outcome_of(() => ending.digits_of(coefficient))
+      == outcome_of(() => coefficient.last_nonzero_digits(count, base, allowance))
   }
 }
 
@@ -56,7 +39,7 @@ test "a well-used table of the highest power answers for every lower one" {
 
   for carries in 0..=exponent {
     // The first two parts carry this many times in their lowest digits.
-    run = nat(prime).pow(carries).checked_sub(nat(1)) else panic("a power is positive")
+    run = highest_digits(prime, carries)
     for digits in [1, 3, 25, 150] {
       var parts = parts_with_few_carries(edit rng, prime, digits)
       parts = parts.map(part => part.mul(nat(prime).pow(carries + 1)))
@@ -112,7 +95,7 @@ test "merged tables give the remainders of the full coefficients" (seed: u64) {
   var modulus = Modulus(number, 12 * 3000)
   for _ in 0..30 {
     (rest, k) = (nat(rng.below(2990 >> rng.below(10))), rng.below(10))
-    expected = int(divide(plain.full_coefficient(rest, [k]), number).remainder)
+    expected = full_remainder(plain.full_coefficient(rest, [k]), number)
     coefficient = multinomial([rest, nat(k)])
     expect modulus.remainder_of(coefficient) == expected
     expect modulus.remainder_of_ratio(coefficient.to_ratio()) == expected

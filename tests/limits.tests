@@ -4,13 +4,13 @@
 import big { Nat }
 import random
 import ../binomod { Modulus, multinomial }
-import ./helpers/nats { nat }
+import ./helpers/nats { highest_digits }
 import ./helpers/samples { parts_with_few_carries }
 import ./models/blocks { Blocks }
 
 // Returns parts that never carry, and whose total has only the highest digits.
 fn fullest_parts(edit rng: random.Rng, prime: Int, digits: Int) -> List<Nat> {
-  total = nat(prime).pow(digits).checked_sub(nat(1)) else panic("a power is positive")
+  total = highest_digits(prime, digits)
   first = samples.random_part(edit rng, total.bit_length() - 1)
   [first, total.checked_sub(first) else panic("it's shorter than the total")]
 }

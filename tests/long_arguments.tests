@@ -3,7 +3,7 @@
 
 import random
 import ../binomod { Ending, Modulus, binomial, multinomial }
-import ./helpers/nats { nat, pow_mod }
+import ./helpers/nats { minus, nat, pow_mod }
 import ./helpers/samples { any_parts, parts_with_few_carries }
 import ./models/plain { Factorials }
 
@@ -110,7 +110,7 @@ test "a carry may stop at any place, though the high digits of the longest part 
   second = each(nat(1), nat(prime).pow(8).add(nat(1)))
   for run in List.filled_by(26, at => if at < 13 { 1 + at } else { 75 + at }) {
     high = samples.random_part(edit rng, 1500).mul(nat(prime).pow(run))
-    parts = [high.checked_sub(nat(1)) else panic("it's positive"), copy second]
+    parts = [minus(high, 1), copy second]
     expect ending.digits_of(multinomial(parts)) == slow.split(parts).1
   }
 }

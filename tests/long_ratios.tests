@@ -4,7 +4,7 @@ import big { Nat }
 import random
 import tasks
 import ../binomod { Ending, factorial, multinomial, ratio }
-import ./helpers/nats { int, minus, nat }
+import ./helpers/nats { highest_digits, int, minus, nat }
 import ./helpers/questions
 import ./helpers/samples { any_parts, random_part }
 import ./models/blocks { Blocks }
@@ -14,7 +14,7 @@ import ./models/plain { Factorials }
 // These are on both sides of each length where the code takes another path.
 fn edge_numbers(edit rng: random.Rng) -> List<Nat> {
   [5, 44, 63, 64, 128, 352, 700].flat_map(bits => {
-    [minus(nat(1).shl(bits), 1), nat(1).shl(bits), random_part(edit rng, bits)].list()
+    [highest_digits(2, bits), nat(1).shl(bits), random_part(edit rng, bits)].list()
   })
 }
 

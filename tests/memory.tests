@@ -4,7 +4,7 @@
 import tasks
 import ../binomod { Coefficient, Modulus, TablesTooLarge, binomial, multinomial }
 import ./helpers/nats { nat }
-import ./helpers/samples { need }
+import ./helpers/outcomes { need }
 
 // This is for all that isn't a table's entries: 4 KB for the task itself, and then the factors, a
 // radix and copies of the arguments.

@@ -3,10 +3,9 @@
 import big { Nat }
 import ../binomod { DivisionByZero, Ratio, SharedPrime, TablesTooLarge }
 import ../binomod { arrangements, binomial, catalan, factorial, product, quotient, ratio }
-import ./helpers/nats { minus, nat }
+import ./helpers/nats { highest_digits, minus, nat }
 import ./helpers/questions { ratio_of }
-
-const large_prime = 1_000_000_007
+import ./helpers/samples { large_prime }
 
 test "smaller factorials" {
   expect factorial(nat(20)).remainder(large_prime, max_table_bytes: 100) == 146_326_063
@@ -28,7 +27,7 @@ test "the factorial of a googol" {
 
 test "Catalan numbers" {
   expect catalan(nat(10)).remainder(1_000_000) == 16_796
-  expect catalan(minus(nat(2).pow(1000), 1)).remainder(1 << 62, max_table_bytes: 0)
+  expect catalan(highest_digits(2, 1000)).remainder(1 << 62, max_table_bytes: 0)
     == 4_268_129_305_816_850_141
 
   giant = catalan(nat(7).pow(300))

@@ -1,6 +1,6 @@
 import big { Nat }
 import ../binomod { Base, SharedPrime, factorial, ratio }
-import ./helpers/nats { minus, nat }
+import ./helpers/nats { highest_digits, nat }
 import ./helpers/questions { FormableRatio, ratio_of }
 import ./models/plain
 
@@ -23,7 +23,7 @@ test "long factorials agree with Legendre's formula, taken a digit at a time" (l
 
 test "the scarcest prime sets the count, however long that is" {
   // In base 12, that's 3 for some factorials and 2 for others.
-  n = each(nat(2).pow(900), nat(3).pow(600), minus(nat(2).pow(900), 1), minus(nat(3).pow(600), 1))
+  n = each(nat(2).pow(900), nat(3).pow(600), highest_digits(2, 900), highest_digits(3, 600))
   fours = plain.times_prime_divides_factorial(n, 2).shr(1)
   threes = plain.times_prime_divides_factorial(n, 3)
   expect factorial(n).times_divisible_by(12)

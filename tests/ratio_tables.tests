@@ -1,21 +1,11 @@
 import big { Nat }
 import random
-import ../binomod { Ending, Modulus, Ratio, SharedPrime, TablesTooLarge }
+import ../binomod { Ending, Modulus, SharedPrime, TablesTooLarge }
 import ../binomod { binomial, factorial, multinomial, ratio }
 import ./helpers/nats { minus, nat }
+import ./helpers/outcomes { need, outcome_of }
 import ./helpers/questions { ratio_of }
-import ./helpers/samples { any_parts, random_part }
-import ./models/exact { Outcome }
-
-const large_prime = 1_000_000_007
-
-fn need(asked: Ratio, modulus: Int) -> i128 {
-  match questions.remainder(asked, modulus, allowance: 0) {
-    :refused(bytes) => bytes
-    :answer(_) => 0
-    :shared(prime) => panic("the denominator shares {prime}")
-  }
-}
+import ./helpers/samples { any_parts, large_prime, random_part }
 
 test "one table serves all the factorials, and reaches only to the largest" {
   expect need(ratio_of([20], []), large_prime) == 4 * 21
@@ -93,22 +83,14 @@ test "earlier questions, the lists' order and what cancels change no outcome" (s
     rng.shuffle(edit below)
     rewritten = ratio(above, below)
 
-    expect questions.kept_remainder(edit modulus, rewritten)
+    expect outcome_of(() => modulus.remainder_of_ratio(rewritten))
       == questions.remainder(first, number, allowance)
-    expect questions.kept_digits(edit ending, rewritten)
+    expect outcome_of(() => ending.digits_of_ratio(rewritten))
       == questions.digits(first, count, base, allowance)
-
-    kept = Outcome.answer(nat(modulus.remainder_of(coefficient))) catch e {
-      Outcome.refused(e.needed_bytes)
-    }
-
-    fresh = Outcome.answer(nat(coefficient.remainder(number, allowance))) catch e {
-      Outcome.refused(e.needed_bytes)
-    }
-
-    expect kept == fresh
-    expect (ending.digits_of(coefficient) catch _ { none })
-      == (coefficient.last_nonzero_digits(count, base, allowance) catch _ { none })
+    expect outcome_of(() => modulus.remainder_of(coefficient))
+      == outcome_of(() => coefficient.remainder(number, allowance))
+    expect outcome_of(() => ending.digits_of(coefficient))
+      == outcome_of(() => coefficient.last_nonzero_digits(count, base, allowance))
     expect max(modulus.table_bytes(), ending.table_bytes()) <= allowance
   }
 }

@@ -1,13 +1,8 @@
 // Questions that fit their allowance only because each table counts at its real size.
 
-import big { Nat }
 import ../binomod { Ending, Modulus, TablesTooLarge, binomial }
-import ./helpers/nats { minus, nat }
-import ./helpers/samples { need }
-
-fn nines(count: Size) -> Nat {
-  nat(10).pow(count).checked_sub(nat(1)) else panic("it's positive")
-}
+import ./helpers/nats { highest_digits, nat }
+import ./helpers/outcomes { need }
 
 test "each form of table needs just its entries, and the lists that it's built with" {
   (power, bytes) = each(
@@ -20,7 +15,7 @@ test "each form of table needs just its entries, and the lists that it's built w
   )
 
   // Nothing that's chosen from this carries.
-  n = minus(nat(power).pow(30), 1)
+  n = highest_digits(power, 30)
   expect need(binomial(n, nat(1001)), power) == bytes
 }
 
@@ -42,7 +37,8 @@ test "11 and 12 final digits fit in 1 MiB, and 13 are refused by default" {
 }
 
 test "high powers of small primes fit in a small allowance" {
-  expect binomial(nines(100), nat(each(3, 1001))).remainder(10.pow(12)) == 999_999_999_999
+  expect binomial(highest_digits(10, 100), nat(each(3, 1001))).remainder(10.pow(12))
+    == 999_999_999_999
   (k, expected) = each((2, 312_423_528), (1001, 1_152_785_754))
   expect binomial(nat(7).pow(300).add(nat(2)), nat(k)).remainder(3.pow(20), 2 << 20) == expected
 }
@@ -66,7 +62,7 @@ test "a prime of ten digits is refused for its real size, and nothing is built" 
 }
 
 test "two primes' tables count together, though either fits alone" {
-  coefficient = binomial(nines(100), nat(1001))
+  coefficient = binomial(highest_digits(10, 100), nat(1001))
   expect coefficient.remainder(999_985_999_949, 600_000) == 693_225_350_983
   expect coefficient.remainder(999_985_999_949, 400_000) fails TablesTooLarge {
     needed_bytes: 500_232,

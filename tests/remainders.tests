@@ -1,10 +1,7 @@
-import big { Nat }
 import ../binomod { Modulus, Positive, binomial, multinomial }
-import ./helpers/nats { divide, int, nat }
+import ./helpers/nats { nat }
 import ./helpers/samples { Formable }
-import ./models/plain
-
-fn full_remainder(full: Nat, modulus: Int) -> Int { int(divide(full, modulus).remainder) }
+import ./models/plain { full_remainder }
 
 test "Pascal's triangle matches for every small modulus" {
   for number in 1..=130 {

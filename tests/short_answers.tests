@@ -3,9 +3,9 @@
 import big { Nat }
 import random
 import ../binomod { Base, Ending, Modulus, Positive, binomial, multinomial }
-import ./helpers/nats { divide, int, minus, nat }
+import ./helpers/nats { highest_digits, nat }
 import ./helpers/samples { Formable, random_part }
-import ./models/plain
+import ./models/plain { full_ending, full_remainder }
 
 test "any modulus or base gets the right answer with no allowance" (
   sample: Formable,
@@ -13,9 +13,8 @@ test "any modulus or base gets the right answer with no allowance" (
   base: Base,
 ) {
   (coefficient, full) = (sample.coefficient(), sample.full())
-  expect coefficient.remainder(modulus, 0) == int(divide(full, modulus).remainder)
-  expect coefficient.last_nonzero_digits(1, base, 0)
-    == int(divide(plain.strip_zeros(full, base).1, base).remainder)
+  expect coefficient.remainder(modulus, 0) == full_remainder(full, modulus)
+  expect coefficient.last_nonzero_digits(1, base, 0) == full_ending(full, 1, base)
 }
 
 // Returns a part that's near the edge of a chunk or a limb, or just below a multiple of a power of
@@ -63,9 +62,8 @@ test "a series of short coefficients matches the full ones, whatever the allowan
     var parts = [first] + others.map(part => nat(part))
     rng.shuffle(edit parts)
     (coefficient, full) = (multinomial(parts), plain.full_coefficient(first, others))
-    expect modulus.remainder_of(coefficient) == int(divide(full, number).remainder)
-    expect ending.digits_of(coefficient)
-      == int(divide(plain.strip_zeros(full, base).1, number).remainder)
+    expect modulus.remainder_of(coefficient) == full_remainder(full, number)
+    expect ending.digits_of(coefficient) == full_ending(full, count, base)
   }
 }
 
@@ -81,6 +79,6 @@ test "an Ending keeps its table through a short coefficient that would need a la
   expect ending.digits_of(binomial(nat(100), nat(50))) == 564_193_334_812_497_256
   expect ending.digits_of(binomial(nat(2002), nat(1001))) == 741_747_185_204_053_824
   held = ending.table_bytes()
-  expect ending.digits_of(binomial(minus(nat(10).pow(300), 1), nat(1))) == 999_999_999_999_999_999
+  expect ending.digits_of(binomial(highest_digits(10, 300), nat(1))) == 999_999_999_999_999_999
   expect held > 0 and ending.table_bytes() == held
 }

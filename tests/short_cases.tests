@@ -3,9 +3,8 @@
 import big { Nat }
 import ../binomod { Modulus, TablesTooLarge, TooManyDigits, binomial, multinomial }
 import ./helpers/nats { minus, nat }
-import ./helpers/samples { need }
-
-const large_prime = 1_000_000_007
+import ./helpers/outcomes { need }
+import ./helpers/samples { large_prime }
 
 fn each_allowance() -> Size { each(binomod.default_max_table_bytes, 0) }
 

@@ -5,9 +5,8 @@ import sim
 import ../binomod { Base, Coefficient, Ending, Modulus, binomial, multinomial }
 import ../src/primes
 import ./helpers/nats { nat }
-import ./helpers/samples { need, random_part }
-
-const large_prime = 1_000_000_007
+import ./helpers/outcomes { need }
+import ./helpers/samples { large_prime, random_part }
 
 // A question with no table asks the heap for less than this.
 const working_bytes = 8 << 10

@@ -1,15 +1,15 @@
 // The slow versions in models/ are only worth comparing with if they're right themselves.
 
 import random
-import ./helpers/nats { divide, int, nat }
+import ./helpers/nats { nat }
 import ./helpers/samples
 import ./models/blocks { Blocks }
-import ./models/plain { Factorials }
+import ./models/plain { Factorials, full_remainder }
 
 test "the slow version matches the full coefficient" (a: u8, b: u8) {
   full = plain.full_coefficient(nat(a), [Int(b)])
   for (prime, power) in [(2, 4), (2, 64), (3, 243), (11, 121)] {
-    expected = int(divide(full, power).remainder)
+    expected = full_remainder(full, power)
     expect plain.remainder_by_factorials([nat(a), nat(b)], prime, power) == expected
   }
 }

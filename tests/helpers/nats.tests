@@ -10,6 +10,9 @@ pub fn minus(number: Nat, less: Int) -> Nat {
   number.checked_sub(nat(less)) else panic("the number is large enough")
 }
 
+// Returns base^count - 1, whose digits in that base are all the highest.
+pub fn highest_digits(base: Int, count: Size) -> Nat { minus(nat(base).pow(count), 1) }
+
 pub fn divide(number: Nat, divisor: Int) -> NatDivision {
   number.div_rem(nat(divisor)) else panic("the divisor isn't zero")
 }

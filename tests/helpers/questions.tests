@@ -1,8 +1,9 @@
 // Makes ratios for tests, and asks about them in a way that can be compared.
 
-import ../../binomod { Base, Ending, Modulus, Positive, Ratio, SharedPrime, TablesTooLarge }
+import ../../binomod { Base, Positive, Ratio }
 import ./nats { nat }
-import ../models/exact { Exact, Outcome }
+import ./outcomes { Outcome, outcome_of }
+import ../models/exact { Exact }
 
 type Argument = Int where 0 <= it <= 70
 
@@ -26,30 +27,10 @@ pub fn count(ratio: Ratio, base: Base) -> Outcome {
   Outcome.answer(ratio.times_divisible_by(base)) catch e { Outcome.shared(e.prime) }
 }
 
-pub fn kept_remainder(edit modulus: Modulus, ratio: Ratio) -> Outcome {
-  Outcome.answer(nat(modulus.remainder_of_ratio(ratio))) catch e {
-    match e {
-      SharedPrime(shared) => Outcome.shared(shared.prime)
-      TablesTooLarge(refusal) => Outcome.refused(refusal.needed_bytes)
-    }
-  }
-}
-
-pub fn kept_digits(edit ending: Ending, ratio: Ratio) -> Outcome {
-  Outcome.answer(ending.digits_of_ratio(ratio).map(number => nat(number))) catch e {
-    match e {
-      SharedPrime(shared) => Outcome.shared(shared.prime)
-      TablesTooLarge(refusal) => Outcome.refused(refusal.needed_bytes)
-    }
-  }
-}
-
 pub fn remainder(ratio: Ratio, modulus: Positive, allowance: Size = 1 << 20) -> Outcome {
-  var fresh = Modulus(modulus, allowance)
-  kept_remainder(edit fresh, ratio)
+  outcome_of(() => ratio.remainder(modulus, allowance))
 }
 
 pub fn digits(ratio: Ratio, length: Positive, base: Base, allowance: Size = 1 << 20) -> Outcome {
-  var fresh = Ending(length, base, allowance) catch _ { panic("the digits fit in an Int") }
-  kept_digits(edit fresh, ratio)
+  outcome_of(() => ratio.last_nonzero_digits(length, base, allowance))
 }

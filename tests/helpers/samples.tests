@@ -2,10 +2,12 @@
 
 import big { Nat }
 import random
-import ../../binomod { Coefficient, Positive }
-import ../../src/parts { Parts }
-import ./nats { nat }
+import ../../binomod { Coefficient }
+import ./nats { minus, nat }
 import ../models/plain
+
+// This is the prime that counting programs usually work modulo.
+pub const large_prime = 1_000_000_007
 
 type SmallPart = Int where 0 <= it <= 40
 
@@ -71,18 +73,8 @@ pub fn any_parts(edit rng: random.Rng, prime: Int, bits: Int) -> List<Nat> {
       // A carry runs through the low digits of the long part.
       run = nat(prime).pow(rng.below(digits))
       high = random_part(edit rng, rng.below(bits)).add(nat(1)).mul(run)
-      long_part = high.checked_sub(nat(1)) else panic("it's positive")
-      [long_part] + List.filled_by(others, _ => random_part(edit rng, rng.below(70)))
+      [minus(high, 1)] + List.filled_by(others, _ => random_part(edit rng, rng.below(70)))
     }
     else => parts_with_few_carries(edit rng, prime, digits)
   }
-}
-
-pub fn parts_of(numbers: [Nat]) -> Parts { Parts(numbers.map(number => number.limbs[..])) }
-
-// Returns the size that a refusal gives, or 0 if there's no refusal.
-pub fn need(coefficient: Coefficient, modulus: Positive, allowance: Size = 0) -> i128 {
-  _ = coefficient.remainder(modulus, allowance) catch refusal { return refusal.needed_bytes }
-
-  0
 }

@@ -2,10 +2,8 @@
 
 import big { Nat }
 import ../helpers/nats { divide, int, nat }
+import ../helpers/outcomes { Outcome }
 import ./plain
-
-// This is what any question about a ratio can come to.
-pub type Outcome = answer(Nat?) | shared(Int) | refused(i128)
 
 // A positive fraction in lowest terms.
 pub data Exact { numerator: Nat, denominator: Nat }

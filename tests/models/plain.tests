@@ -28,6 +28,13 @@ pub fn strip_zeros(number: Nat, base: Int) -> (Int, Nat) {
   }
 }
 
+pub fn full_remainder(full: Nat, modulus: Int) -> Int { int(divide(full, modulus).remainder) }
+
+// Returns the last digits before a positive number's zeros.
+pub fn full_ending(full: Nat, count: Int, base: Int) -> Int {
+  full_remainder(strip_zeros(full, base).1, base.pow(count))
+}
+
 // This is Legendre's formula.
 pub fn times_prime_divides_factorial(number: Nat, prime: Int) -> Nat {
   var count = Nat.zero(), rest = number
