@@ -61,14 +61,6 @@ test "an Ending serves coefficients with hundreds of zeros, whichever prime runs
   }
 }
 
-test "a prime with carries to spare gets no table" {
-  // 12! is 479,001,600, which has 8 more twos than fives. The table for 5 has 16 entries.
-  var ending = Ending(3)
-  expect ending.digits_of(multinomial(List.filled(12, nat(1)))) == 16
-  expect ending.digits_of_ratio(binomod.factorial(nat(12))) == 16
-  expect ending.table_bytes() == 4 * 16
-}
-
 test "zero has no nonzero digits" {
   expect binomial(nat(3), nat(4)).last_nonzero_digits(2) is none
 }

@@ -95,14 +95,6 @@ test "neighboring factorials give n, or its reciprocal" (limbs: List<u64>) {
   }
 }
 
-test "a lengthened table gives a factorial the same digits" {
-  n = nat(7).pow(900)
-  expected = Factorials(5, 5.pow(6)).split_factorial(n).1
-  var ending = Ending(6, base: 5)
-  for _ in 0..60 { expect ending.digits_of_ratio(factorial(n)) == expected }
-  expect ending.table_bytes() == 25_084
-}
-
 test "a giant ratio is never formed" {
   n = nat(7).pow(300)
   digits = tasks.isolated(limits: tasks.Limits { memory: 16 << 10 }, () => {

@@ -86,13 +86,3 @@ test "a shared prime comes before a refusal for memory" {
   expect tiny.remainder(3 * large_prime, max_table_bytes: 0) fails SharedPrime { prime: 3 }
   expect tiny.remainder(large_prime, max_table_bytes: 0) fails TablesTooLarge { .. }
 }
-
-// test/large.stet asks the last of these again, with the 250 MB that it needs.
-test "only what doesn't cancel needs a table" {
-  trillion = 10.pow(12)
-  expect ratio_of([trillion, 5, 10], [10, trillion]).remainder(large_prime, 24) == 120
-  expect factorial(nat(large_prime - 1)).remainder(large_prime) fails TablesTooLarge {
-    needed_bytes: 250_000_004,
-    ..,
-  }
-}

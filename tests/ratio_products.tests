@@ -1,10 +1,9 @@
-import big { Nat }
-import random
+import big
 import ../binomod { DivisionByZero, Ratio, SharedPrime }
 import ../binomod { arrangements, binomial, catalan, factorial, multinomial, product, quotient }
 import ./helpers/nats { divide, int, nat }
 import ./helpers/questions { FormableRatio, ratio_of }
-import ./helpers/samples { Formable, any_parts }
+import ./helpers/samples { Formable }
 import ./models/exact { Exact }
 
 fn expect_answers(asked: Ratio, full: Exact) {
@@ -57,17 +56,6 @@ test "products and quotients have the answers of the exact fraction" (steps: Lis
   }
 
   expect_answers(asked, Exact(above, below))
-}
-
-test "a coefficient is the same as the ratio of its factorials" (seed: u64) {
-  var rng = random.new(seed)
-  parts = any_parts(edit rng, 3, 1 + rng.below(800))
-  var total = Nat.zero()
-  for part in parts { total = total.add(part) }
-
-  // Unless everything cancels, this needs a table.
-  one = quotient(multinomial(parts), binomod.ratio([total], parts))
-  expect one.remainder(1_000_000_007, max_table_bytes: 0) == 1
 }
 
 test "zero stays zero, and nothing can be divided by it" {

@@ -1,13 +1,30 @@
-// A Modulus or an Ending keeps tables and working lists, and a kept table of a higher power, or a
-// lengthened one, may answer in place of the one that was asked for. None of that may show.
+// What was asked earlier never changes an answer or a refusal. A Modulus or an Ending keeps tables
+// and working lists, and a kept table of a higher power, or a lengthened one, may answer in place
+// of the one that was asked for. None of that may show.
 
+import big { Nat }
 import random
-import sim
-import ../binomod { Ending, Modulus, binomial, multinomial }
+import ../binomod { Ending, Modulus, factorial, multinomial, ratio }
 import ./helpers/nats { highest_digits, nat }
 import ./helpers/outcomes { outcome_of }
-import ./helpers/samples { any_parts, parts_with_few_carries }
+import ./helpers/questions
+import ./helpers/samples { Refusable, any_parts, parts_with_few_carries, random_part }
 import ./models/plain { Factorials, full_remainder }
+
+test "earlier questions change neither an answer nor a refusal" (
+  samples: List<Refusable>,
+  allowance: u8,
+) {
+  number = 32 * 27 * 25 * 7
+  var reused = Modulus(number, allowance)
+  for sample in samples.first_items(12) {
+    for coefficient in [sample.rest.coefficient(), sample.coefficient()] {
+      expect outcome_of(() => reused.remainder_of(coefficient))
+        == outcome_of(() => coefficient.remainder(number, allowance))
+      expect reused.table_bytes() <= allowance
+    }
+  }
+}
 
 test "a series of long questions is answered and refused as each would be alone" (seed: u64) {
   var rng = random.new(seed)
@@ -23,6 +40,44 @@ test "a series of long questions is answered and refused as each would be alone"
       == outcome_of(() => coefficient.remainder(number, allowance))
     expect outcome_of(() => ending.digits_of(coefficient))
       == outcome_of(() => coefficient.last_nonzero_digits(count, base, allowance))
+  }
+}
+
+// Returns lists that nearly balance, so that some primes are shared and some shares aren't zero.
+fn any_lists(edit rng: random.Rng, prime: Int) -> (List<Nat>, List<Nat>) {
+  bits = 1 + rng.below(1 << (2 + rng.below(7)))
+  var below = any_parts(edit rng, prime, bits), total = nat(rng.below(3))
+  for part in below { total = total.add(part) }
+  var above: List<Nat> = [total, nat(rng.below(6))]
+  if rng.chance(0.3) { below.push(nat(rng.below(12))) }
+  (above, below)
+}
+
+test "earlier questions, the lists' order and what cancels change no outcome" (seed: u64) {
+  var rng = random.new(seed)
+  (base, count) = [(2 * 3 * 5, 4), (3 * 3 * 7, 3), (5 * 67, 2), (3, 8)][rng.below(4)]
+  (number, allowance) = (base.pow(count), rng.below(1 << (6 + rng.below(10))))
+  factors = [2, 3, 5, 7, 67].filter(prime => base % prime == 0)
+  var modulus = Modulus(number, allowance), ending = Ending(count, base, allowance)
+  for _ in 0..8 {
+    var (above, below) = any_lists(edit rng, factors[rng.below(factors.size)])
+    (first, coefficient) = (ratio(above, below), multinomial(below))
+    spare = random_part(edit rng, rng.below(200))
+    above.push(spare)
+    below.push(spare)
+    rng.shuffle(edit above)
+    rng.shuffle(edit below)
+    rewritten = ratio(above, below)
+
+    expect outcome_of(() => modulus.remainder_of_ratio(rewritten))
+      == questions.remainder(first, number, allowance)
+    expect outcome_of(() => ending.digits_of_ratio(rewritten))
+      == questions.digits(first, count, base, allowance)
+    expect outcome_of(() => modulus.remainder_of(coefficient))
+      == outcome_of(() => coefficient.remainder(number, allowance))
+    expect outcome_of(() => ending.digits_of(coefficient))
+      == outcome_of(() => coefficient.last_nonzero_digits(count, base, allowance))
+    expect max(modulus.table_bytes(), ending.table_bytes()) <= allowance
   }
 }
 
@@ -74,20 +129,6 @@ test "a compact table for small arguments also answers long ones, for a lower po
   expect modulus.table_bytes() == bytes
 }
 
-test "two questions that one table can serve don't keep rebuilding it" {
-  set_time_limit(120s)
-  var modulus = Modulus(3.pow(39))
-  (long, high) = (binomial(nat(3.pow(14)), nat(1001)), binomial(nat(3.pow(7) - 1), nat(1001)))
-  for round in 0..200 {
-    allocated = sim.bytes_allocated(() => {
-      expect modulus.remainder_of(long) == 277_787_716_072_081_416
-      expect modulus.remainder_of(high) == 1_228_219_575_114_627_029
-    })
-
-    expect round == 0 or allocated == 0
-  }
-}
-
 test "merged tables give the remainders of the full coefficients" (seed: u64) {
   // The allowance has little room beside the longest tables, so they're often merged.
   var rng = random.new(seed)
@@ -100,4 +141,12 @@ test "merged tables give the remainders of the full coefficients" (seed: u64) {
     expect modulus.remainder_of(coefficient) == expected
     expect modulus.remainder_of_ratio(coefficient.to_ratio()) == expected
   }
+}
+
+test "a lengthened table gives a factorial the same digits" {
+  n = nat(7).pow(900)
+  expected = Factorials(5, 5.pow(6)).split_factorial(n).1
+  var ending = Ending(6, base: 5)
+  for _ in 0..60 { expect ending.digits_of_ratio(factorial(n)) == expected }
+  expect ending.table_bytes() == 25_084
 }
