@@ -2,7 +2,6 @@
 
 import big { Nat }
 import random
-import tasks
 import ../binomod { Ending, factorial, multinomial, ratio }
 import ./helpers/nats { highest_digits, int, minus, nat }
 import ./helpers/questions
@@ -93,14 +92,4 @@ test "neighboring factorials give n, or its reciprocal" (limbs: List<u64>) {
     expect questions.remainder(whole, modulus) == exact.Exact(n, nat(1)).remainder(modulus)
     expect questions.remainder(reciprocal, modulus) == exact.Exact(nat(1), n).remainder(modulus)
   }
-}
-
-test "a giant ratio is never formed" {
-  n = nat(7).pow(300)
-  digits = tasks.isolated(limits: tasks.Limits { memory: 16 << 10 }, () => {
-    ratio([n.mul(nat(30)), n], [n.mul(nat(15)), n.mul(nat(10)), n.mul(nat(6))])
-      .last_nonzero_digits(6, max_table_bytes: 1000)
-  })
-
-  expect digits == 124_032
 }

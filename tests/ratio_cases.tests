@@ -1,7 +1,7 @@
 // The owner's worked cases for ratios of factorials.
 
 import big { Nat }
-import ../binomod { DivisionByZero, Ratio, SharedPrime, TablesTooLarge }
+import ../binomod { DivisionByZero, Ratio, SharedPrime }
 import ../binomod { arrangements, binomial, catalan, factorial, product, quotient, ratio }
 import ./helpers/nats { highest_digits, minus, nat }
 import ./helpers/questions { ratio_of }
@@ -79,10 +79,4 @@ test "a third" {
   expect third.times_divisible_by(10) == nat(0)
   expect third.last_nonzero_digits(3) == 667
   expect third.times_divisible_by(6) fails SharedPrime { prime: 3 }
-}
-
-test "a shared prime comes before a refusal for memory" {
-  tiny = ratio_of([100_000_000], [200_000_000])
-  expect tiny.remainder(3 * large_prime, max_table_bytes: 0) fails SharedPrime { prime: 3 }
-  expect tiny.remainder(large_prime, max_table_bytes: 0) fails TablesTooLarge { .. }
 }

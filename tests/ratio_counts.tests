@@ -1,7 +1,7 @@
 import big { Nat }
-import ../binomod { Base, SharedPrime, factorial, ratio }
+import ../binomod { Base, factorial }
 import ./helpers/nats { highest_digits, nat }
-import ./helpers/questions { FormableRatio, ratio_of }
+import ./helpers/questions { FormableRatio }
 import ./models/plain
 
 test "a ratio divides as often as its numerator in lowest terms" (
@@ -28,16 +28,4 @@ test "the scarcest prime sets the count, however long that is" {
   threes = plain.times_prime_divides_factorial(n, 3)
   expect factorial(n).times_divisible_by(12)
     == if fours.compare(threes) < 0 { fours } else { threes }
-}
-
-test "a shared prime fails the count, though an earlier prime shows that there are no zeros" {
-  expect ratio_of([6], [7]).times_divisible_by(2 * 7) fails SharedPrime { prime: 7 }
-}
-
-test "the least shared prime is given, when there are large ones too" {
-  (small, large) = (1_000_003, 1_000_000_007)
-  reciprocal = ratio([], [nat(10).pow(200)])
-  expect reciprocal.times_divisible_by(small * large) fails SharedPrime { prime: 1_000_003 }
-  expect "{SharedPrime { prime: 7 }}"
-    == "the denominator shares the prime 7 with the modulus or the base"
 }

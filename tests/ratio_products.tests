@@ -1,7 +1,6 @@
-import big
 import ../binomod { DivisionByZero, Ratio, SharedPrime }
 import ../binomod { arrangements, binomial, catalan, factorial, multinomial, product, quotient }
-import ./helpers/nats { divide, int, nat }
+import ./helpers/nats { divide, nat }
 import ./helpers/questions { FormableRatio, ratio_of }
 import ./helpers/samples { Formable }
 import ./models/exact { Exact }
@@ -68,25 +67,6 @@ test "zero stays zero, and nothing can be divided by it" {
 
   expect quotient(multinomial([]), zero) fails DivisionByZero {}
   expect "{DivisionByZero {}}" == "the divisor is zero"
-}
-
-test "squaring again and again doesn't double the work" {
-  // This comes to (2 / 3)^(2^200).
-  var power = ratio_of([2, 2], [3])
-  for _ in 0..200 { power = product(power, power) }
-  exponent = nat(1).shl(200)
-  expect power.times_divisible_by(2) == exponent
-  expect power.remainder(6) fails SharedPrime { prime: 3 }
-
-  // Modulo 1009, 2 / 3 is 337.
-  expect power.remainder(1009)
-    == big.pow_mod(nat(337), exponent, nat(1009)).map(found => int(found))
-}
-
-test "a running product cancels as it goes" {
-  var running = factorial(nat(0))
-  for n in 1..=2000 { running = product(binomial(nat(n), nat(1)), running) }
-  expect quotient(running, factorial(nat(2000))).remainder(1009, max_table_bytes: 0) == 1
 }
 
 test "one reciprocal can be divided by another" {

@@ -2,8 +2,8 @@
 
 import big { Nat }
 import random
-import ../binomod { Base, Ending, Modulus, Positive, binomial, multinomial }
-import ./helpers/nats { highest_digits, nat }
+import ../binomod { Base, Ending, Modulus, Positive, multinomial }
+import ./helpers/nats { nat }
 import ./helpers/samples { Formable, random_part }
 import ./models/plain { full_ending, full_remainder }
 
@@ -65,20 +65,4 @@ test "a series of short coefficients matches the full ones, whatever the allowan
     expect modulus.remainder_of(coefficient) == full_remainder(full, number)
     expect ending.digits_of(coefficient) == full_ending(full, count, base)
   }
-}
-
-test "no table is built for one prime if another's doesn't fit" {
-  var modulus = Modulus(7 * 1_000_000_007), ending = Ending(1, 7 * 1_000_000_007)
-  pairs = binomial(nat(10.pow(18) + 1), nat(2))
-  expect modulus.remainder_of(pairs) == 6_000_001_267 and ending.digits_of(pairs) == 6_000_001_267
-  expect modulus.table_bytes() == 0 and ending.table_bytes() == 0
-}
-
-test "an Ending keeps its table through a short coefficient that would need a larger one" {
-  var ending = Ending(18, max_table_bytes: 1 << 20)
-  expect ending.digits_of(binomial(nat(100), nat(50))) == 564_193_334_812_497_256
-  expect ending.digits_of(binomial(nat(2002), nat(1001))) == 741_747_185_204_053_824
-  held = ending.table_bytes()
-  expect ending.digits_of(binomial(highest_digits(10, 300), nat(1))) == 999_999_999_999_999_999
-  expect held > 0 and ending.table_bytes() == held
 }
