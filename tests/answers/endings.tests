@@ -1,7 +1,9 @@
-import ../binomod { Base, Ending, TablesTooLarge, TooManyDigits, binomial, multinomial }
-import ./helpers/nats { minus, nat }
-import ./helpers/samples { Formable, Refusable }
-import ./models/plain { full_ending }
+// The final nonzero digits are those of the full coefficient.
+
+import ../../binomod { Base, Ending, TablesTooLarge, TooManyDigits, binomial, multinomial }
+import ../helpers/nats { minus, nat }
+import ../helpers/samples { Formable, Refusable }
+import ../models/plain { full_ending }
 
 test "only the trailing zeros are dropped" {
   // These are 100,891,344,545,564,193,334,812,497,256 and 3,628,800 and 1,001.
@@ -61,6 +63,12 @@ test "an Ending serves coefficients with hundreds of zeros, whichever prime runs
   }
 }
 
+test "the largest Int can be the base" {
+  coefficient = binomial(nat(7).pow(300), nat(3).pow(300))
+  expect coefficient.times_divisible_by(Int.max_value()) == 10
+  expect coefficient.last_nonzero_digits(1, Int.max_value()) == 7_770_690_621_611_012_536
+}
+
 test "zero has no nonzero digits" {
   expect binomial(nat(3), nat(4)).last_nonzero_digits(2) is none
 }
@@ -79,10 +87,4 @@ test "digits that don't fit in an Int, or whose tables don't fit in memory, are 
 test "a refusal of too many digits says why" {
   refusal = TooManyDigits { count: 19, base: 10 }
   expect "{refusal}" == "19 digits in base 10 are too many: 10^19 doesn't fit in an Int"
-}
-
-test "the largest Int can be the base" {
-  coefficient = binomial(nat(7).pow(300), nat(3).pow(300))
-  expect coefficient.times_divisible_by(Int.max_value()) == 10
-  expect coefficient.last_nonzero_digits(1, Int.max_value()) == 7_770_690_621_611_012_536
 }

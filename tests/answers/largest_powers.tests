@@ -3,10 +3,10 @@
 
 import big { Nat }
 import random
-import ../binomod { Modulus, multinomial }
-import ./helpers/nats { highest_digits }
-import ./helpers/samples { parts_with_few_carries }
-import ./models/blocks { Blocks }
+import ../../binomod { Modulus, multinomial }
+import ../helpers/nats { highest_digits }
+import ../helpers/samples { parts_with_few_carries }
+import ../models/blocks { Blocks }
 
 // Returns parts that never carry, and whose total has only the highest digits.
 fn fullest_parts(edit rng: random.Rng, prime: Int, digits: Int) -> List<Nat> {

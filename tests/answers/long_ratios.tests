@@ -2,13 +2,13 @@
 
 import big { Nat }
 import random
-import ../binomod { Ending, factorial, multinomial, ratio }
-import ./helpers/nats { highest_digits, int, minus, nat }
-import ./helpers/questions
-import ./helpers/samples { any_parts, random_part }
-import ./models/blocks { Blocks }
-import ./models/exact
-import ./models/plain { Factorials }
+import ../../binomod { Ending, factorial, multinomial, ratio }
+import ../helpers/nats { highest_digits, int, minus, nat }
+import ../helpers/questions
+import ../helpers/samples { any_parts, random_part }
+import ../models/blocks { Blocks }
+import ../models/exact
+import ../models/plain { Factorials }
 
 // These are on both sides of each length where the code takes another path.
 fn edge_numbers(edit rng: random.Rng) -> List<Nat> {

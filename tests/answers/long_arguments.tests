@@ -2,10 +2,10 @@
 // version that works on whole numbers, and with known identities.
 
 import random
-import ../binomod { Ending, Modulus, binomial, multinomial }
-import ./helpers/nats { minus, nat, pow_mod }
-import ./helpers/samples { any_parts, parts_with_few_carries }
-import ./models/plain { Factorials }
+import ../../binomod { Ending, Modulus, binomial, multinomial }
+import ../helpers/nats { minus, nat, pow_mod }
+import ../helpers/samples { any_parts, parts_with_few_carries }
+import ../models/plain { Factorials }
 
 test "parts of hundreds of digits match the slow version" {
   (prime, exponent) =

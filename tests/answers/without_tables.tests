@@ -1,11 +1,12 @@
-// A short coefficient can always be formed, so these compare with the full one.
+// A short coefficient's answers are the same with or without tables. It can always be formed, so
+// these compare with the full one.
 
 import big { Nat }
 import random
-import ../binomod { Base, Ending, Modulus, Positive, multinomial }
-import ./helpers/nats { nat }
-import ./helpers/samples { Formable, random_part }
-import ./models/plain { full_ending, full_remainder }
+import ../../binomod { Base, Ending, Modulus, Positive, binomial, multinomial }
+import ../helpers/nats { nat }
+import ../helpers/samples { Formable, random_part }
+import ../models/plain { full_ending, full_remainder }
 
 test "any modulus or base gets the right answer with no allowance" (
   sample: Formable,
@@ -65,4 +66,14 @@ test "a series of short coefficients matches the full ones, whatever the allowan
     expect modulus.remainder_of(coefficient) == full_remainder(full, number)
     expect ending.digits_of(coefficient) == full_ending(full, count, base)
   }
+}
+
+test "an Ending gives a long series its known digits" {
+  var ending = Ending(12)
+  answers = List.filled_by(1000, j => {
+    ending.digits_of(binomial(nat(7).pow(30).add(nat(j)), nat(1000))) else panic("it isn't zero")
+  })
+
+  expect answers[..2] == [145_919_866_368, 295_385_386_496]
+  expect answers.sum() == 506_303_606_644_712
 }

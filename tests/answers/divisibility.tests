@@ -1,8 +1,10 @@
+// A divisibility count is that of the full coefficient.
+
 import big { Nat }
-import ../binomod { Base, binomial, multinomial }
-import ./helpers/nats { nat }
-import ./helpers/samples { Formable }
-import ./models/plain
+import ../../binomod { Base, binomial, multinomial }
+import ../helpers/nats { nat }
+import ../helpers/samples { Formable }
+import ../models/plain
 
 test "small binomials divide as often as the full ones do" {
   for n in 0..40 {

@@ -1,7 +1,9 @@
-import ../binomod { Modulus, Positive, binomial, multinomial }
-import ./helpers/nats { nat }
-import ./helpers/samples { Formable }
-import ./models/plain { full_remainder }
+// A remainder is that of the full coefficient.
+
+import ../../binomod { Modulus, Positive, binomial, multinomial }
+import ../helpers/nats { nat }
+import ../helpers/samples { Formable }
+import ../models/plain { full_remainder }
 
 test "Pascal's triangle matches for every small modulus" {
   for number in 1..=130 {

@@ -1,11 +1,73 @@
-// The owner's worked cases for ratios of factorials.
+// A ratio's answers are those of the exact fraction in lowest terms.
 
 import big { Nat }
-import ../binomod { DivisionByZero, Ratio, SharedPrime }
-import ../binomod { arrangements, binomial, catalan, factorial, product, quotient, ratio }
-import ./helpers/nats { highest_digits, minus, nat }
-import ./helpers/questions { ratio_of }
-import ./helpers/samples { large_prime }
+import ../../binomod { Base, DivisionByZero, Positive, Ratio, SharedPrime, TooManyDigits }
+import ../../binomod { arrangements, binomial, catalan, factorial, product, quotient, ratio }
+import ../helpers/nats { highest_digits, minus, nat }
+import ../helpers/questions { FormableRatio, ratio_of }
+import ../helpers/samples { large_prime }
+import ../models/exact
+import ../models/plain
+
+test "a remainder is that of the fraction in lowest terms" (
+  sample: FormableRatio,
+  any_modulus: Positive,
+) {
+  full = sample.exact()
+  for modulus in [1, 2, 8, 27, 1 << 62, 3.pow(39), 10.pow(18), 720_720, 71 * 73 * 73, any_modulus] {
+    expect questions.remainder(sample.ratio(), modulus) == full.remainder(modulus)
+  }
+}
+
+test "final digits are those of the fraction in lowest terms" (sample: FormableRatio) {
+  full = sample.exact()
+  for (count, base) in [(1, 2), (62, 2), (18, 10), (5, 12), (4, 18), (3, 49), (2, 8 * 9 * 71)] {
+    expect questions.digits(sample.ratio(), count, base) == full.digits(count, base)
+  }
+}
+
+test "every small ratio of two factorials to one has the fraction's answers" {
+  for (a, b) in [(0, 0), (1, 7), (9, 4), (16, 27)] {
+    for c in 0..32 {
+      (asked, full) = (ratio_of([a, b], [c]), exact.of_factorials([a, b], [c]))
+      for base in 2..=36 {
+        expect questions.remainder(asked, base) == full.remainder(base)
+        expect questions.digits(asked, 2, base) == full.digits(2, base)
+      }
+    }
+  }
+}
+
+test "a ratio divides as often as its numerator in lowest terms" (
+  sample: FormableRatio,
+  any_base: Base,
+) {
+  full = sample.exact()
+  for base in [2, 3, 10, 12, 49, 61 * 67, 720_720, any_base] {
+    expect questions.count(sample.ratio(), base) == full.count(base)
+  }
+}
+
+test "long factorials agree with Legendre's formula, taken a digit at a time" (limbs: List<u64>) {
+  n = Nat.from_limbs(limbs)
+  for prime in [2, 3, 7, 1_000_003, 3_037_000_493, 4_294_967_311, Int.max_value() - 24] {
+    expect factorial(n).times_divisible_by(prime) == plain.times_prime_divides_factorial(n, prime)
+  }
+}
+
+test "the scarcest prime sets the count, however long that is" {
+  // In base 12, that's 3 for some factorials and 2 for others.
+  n = each(nat(2).pow(900), nat(3).pow(600), highest_digits(2, 900), highest_digits(3, 600))
+  fours = plain.times_prime_divides_factorial(n, 2).shr(1)
+  threes = plain.times_prime_divides_factorial(n, 3)
+  expect factorial(n).times_divisible_by(12)
+    == if fours.compare(threes) < 0 { fours } else { threes }
+}
+
+test "too many digits are refused, whatever the ratio is" {
+  asked = each(factorial(nat(5)), ratio_of([], [5]))
+  expect asked.last_nonzero_digits(19) fails TooManyDigits { count: 19, base: 10 }
+}
 
 test "smaller factorials" {
   expect factorial(nat(20)).remainder(large_prime, max_table_bytes: 100) == 146_326_063

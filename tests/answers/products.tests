@@ -1,9 +1,11 @@
-import ../binomod { DivisionByZero, Ratio, SharedPrime }
-import ../binomod { arrangements, binomial, catalan, factorial, multinomial, product, quotient }
-import ./helpers/nats { divide, nat }
-import ./helpers/questions { FormableRatio, ratio_of }
-import ./helpers/samples { Formable }
-import ./models/exact { Exact }
+// A product or a quotient has the answers of the exact fraction.
+
+import ../../binomod { DivisionByZero, Ratio, SharedPrime }
+import ../../binomod { arrangements, binomial, catalan, factorial, multinomial, product, quotient }
+import ../helpers/nats { divide, nat }
+import ../helpers/questions { FormableRatio, ratio_of }
+import ../helpers/samples { Formable }
+import ../models/exact { Exact }
 
 fn expect_answers(asked: Ratio, full: Exact) {
   for base in [7, 10, 12, 71 * 73] {
@@ -57,18 +59,6 @@ test "products and quotients have the answers of the exact fraction" (steps: Lis
   expect_answers(asked, Exact(above, below))
 }
 
-test "zero stays zero, and nothing can be divided by it" {
-  (zero, third) = (binomial(nat(3), nat(4)), ratio_of([2], [3]))
-  for asked in [product(zero, third), product(third, zero), quotient(zero, third)] {
-    expect asked.remainder(6, max_table_bytes: 0) == 0
-    expect asked.times_divisible_by(6) is none and asked.last_nonzero_digits(2, base: 6) is none
-    expect quotient(third, asked) fails DivisionByZero {}
-  }
-
-  expect quotient(multinomial([]), zero) fails DivisionByZero {}
-  expect "{DivisionByZero {}}" == "the divisor is zero"
-}
-
 test "one reciprocal can be divided by another" {
   // This comes to 33 / 66,640.
   asked = quotient(
@@ -79,4 +69,16 @@ test "one reciprocal can be divided by another" {
   expect asked.remainder(1_000_000_007) == 742_512_010
   expect asked.remainder(99) == 33
   expect asked.remainder(1001) fails SharedPrime { prime: 7 }
+}
+
+test "zero stays zero, and nothing can be divided by it" {
+  (zero, third) = (binomial(nat(3), nat(4)), ratio_of([2], [3]))
+  for asked in [product(zero, third), product(third, zero), quotient(zero, third)] {
+    expect asked.remainder(6, max_table_bytes: 0) == 0
+    expect asked.times_divisible_by(6) is none and asked.last_nonzero_digits(2, base: 6) is none
+    expect quotient(third, asked) fails DivisionByZero {}
+  }
+
+  expect quotient(multinomial([]), zero) fails DivisionByZero {}
+  expect "{DivisionByZero {}}" == "the divisor is zero"
 }
