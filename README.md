@@ -169,7 +169,7 @@ Only tested:
 - **That smaller arguments don't get a much larger table** than the longest ones would.
 - **That the heap holds no more than the lists that the proofs count.** Each form of table is compared, to the byte, with what building it asks of the heap. Tests also run each under a limit on the heap, with 8 KB for everything else.
 - **That many parts' working memory doesn't multiply with the primes.** Each kind of question is asked under a limit on the heap, and test/many_parts.stet asks about a million parts.
-- **That the coefficient or fraction is never formed.** Arguments of hundreds of digits are answered under those same limits, and test/large.stet asks about ones of 10,000 digits. No bound on the work is proved.
+- **That the coefficient or fraction is never formed.** Arguments of hundreds of digits are answered under those same limits, and test/work.stet asks about ones of 10,000 digits. No bound on the work is proved.
 
 Checked at run time, by a panic:
 - Indexes and arithmetic that the compiler couldn't prove safe.

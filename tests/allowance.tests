@@ -44,7 +44,7 @@ test "a huge table is refused, nothing is built, and the modulus still works" {
   expect modulus.remainder_of(binomial(nat(10), nat(3))) == 120
 }
 
-// test/large.stet builds this table, with just the allowance that the refusal gives.
+// test/largest_tables.stet builds this table, with just the allowance that the refusal gives.
 test "a prime of ten digits is refused for its real size, and nothing is built" {
   var modulus = Modulus(1_000_000_007, each(64 << 20, 250_000_003))
   expect modulus.remainder_of(binomial(nat(10).pow(17), nat(1001))) fails TablesTooLarge {

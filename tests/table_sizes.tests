@@ -146,7 +146,7 @@ test "a ratio needs no table if only 0! and 1! are left of it" {
   }
 }
 
-// test/large.stet asks the last of these again, with the 250 MB that it needs.
+// test/largest_tables.stet asks the last of these again, with the 250 MB that it needs.
 test "only what doesn't cancel needs a table" {
   trillion = 10.pow(12)
   expect ratio_of([trillion, 5, 10], [10, trillion]).remainder(large_prime, 24) == 120

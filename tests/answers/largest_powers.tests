@@ -1,5 +1,5 @@
 // The compact tables serve powers up to 2^32, where their sums and products are nearest to their
-// limits. test/large.stet has the primes of that size, whose tables are slow to build.
+// limits. test/largest_tables.stet has the primes of that size, whose tables are slow to build.
 
 import big { Nat }
 import random
