@@ -29,8 +29,9 @@
    - A series of them takes at most about four times as long as with an allowance of 0, by single
      calls or kept ones. A kept table is used only where that's reckoned quicker than multiplying.
      The missing ones are built together, once the time lost for want of tables would pay for them,
-     so a long series gets them if they fit beside the kept ones. Times are reckoned from the
-     arguments and never measured, so a series always builds the same tables.
+     so a long series gets them if they fit beside the kept ones, and the question that builds them
+     can be slow. Times are reckoned from the arguments and never measured, so a series always
+     builds the same tables.
    - It never gets a kept table dropped, unless a new one serves all that the old one did. It may
      take room that was only set aside, and its tables are the first to go when others need room.
 8. **Many parts.** With very many parts, the working memory doesn't multiply with the number of
@@ -38,7 +39,8 @@
 
 ## Other rules
 - A table's real size is the most that it holds at once while it's built, for the power that its
-  prime's count leaves. That's at most 4 bytes for each entry needed, or 8 above 2^32.
+  prime's count leaves. That's at most 4 bytes for each number up to that power, or up to n if
+  that's less, and 8 if the power is above 2^32.
 - The allowance leaves out a few hundred bytes that describe each table, and about 150 KB of
   constants. A dropped table is freed at once, but the runtime may be slow to return its pages.
 - A ratio needs at most one table for each odd prime, which reaches no further than its largest

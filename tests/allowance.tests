@@ -109,7 +109,7 @@ test "building and lengthening a table never takes more than the allowance" {
   expect 0 < held <= allowance
 }
 
-test "the compact tables are as small as the README says" {
+test "the compact tables are as small as src/README.md says" {
   // The table for 5^9 is lengthened if both of its levels fit.
   (prime, exponent, allowance, held) = each(
     (5, 9, 2654, 1404),
