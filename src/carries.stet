@@ -4,7 +4,6 @@
 // Most questions are settled by the parts' lowest words, so those are tried first, and then more
 // and more rows of words.
 
-import hint
 import ./divisor { Divisor }
 import ./legendre { in_factorial }
 import ./meaning { is_prime, times_dividing }
@@ -165,13 +164,12 @@ inline fn radix_of(prime: Prime, made: Box<Radix>?) -> read Radix {
   words.common_radix(prime) else panic("a radix is made before long parts are added")
 }
 
-// This is Legendre's formula.
-fn count_small(parts: Parts, prime: Prime) -> Size {
+// This is Legendre's formula. Being `simd` keeps it out of line, where its loops are quicker.
+simd fn count_small(parts: Parts, prime: Prime) -> Size {
   claim if is_prime(prime) and parts.long_count() == 0 {
     result == times_dividing(parts.coefficient(), prime)
   }
 
-  hint.no_inline()  // Its loops are quicker with the registers to themselves.
   proof if is_prime(prime) { legendre.counts_multinomial(parts.small, prime) }
   times_in_factorial(parts.small_total, prime)
     - parts.small.sum(part => times_in_factorial(part, prime))
