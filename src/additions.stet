@@ -5,9 +5,8 @@
 // each prime as its carries are counted. If a prime then has to read its columns, and another has
 // had them since, they're lent back and written again.
 
-import ./carries { Addition, is_proved_case }
-import ./factorials { Shape, Table }
-import ./meaning { times_dividing }
+import ./carries { Addition }
+import ./factorials { Shape }
 import ./parts { Parts }
 import ./primes { PrimePower }
 import ./shares { Share }

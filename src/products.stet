@@ -5,7 +5,7 @@ import ./congruence
 import ./divisor { Divisor }
 import ./modular { Ring, max_narrow_modulus }
 import ./primes { PrimePower }
-import ./rows { Row, lanes, whole }
+import ./rows { lanes, whole }
 import ./words { Radix }
 
 type Entries = narrow(List<u32>) | wide(List<u64>)

@@ -13,7 +13,7 @@ part residues/coefficients, residues/fractions
 
 import big { Nat }
 import ./additions { Additions }
-import ./carries { Addition, is_proved_case }
+import ./carries { is_proved_case }
 import ./factorials { Shape, Table }
 import ./fraction as fractions { Fraction, SharedPrime }
 import ./meaning { Rational, is_least_shared_prime, is_remainder, share_a_prime }
