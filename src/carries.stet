@@ -164,8 +164,8 @@ inline fn radix_of(prime: Prime, made: Box<Radix>?) -> read Radix {
   words.common_radix(prime) else panic("a radix is made before long parts are added")
 }
 
-// This is Legendre's formula. Being `simd` keeps it out of line, where its loops are quicker.
-simd fn count_small(parts: Parts, prime: Prime) -> Size {
+// This is Legendre's formula.
+inline fn count_small(parts: Parts, prime: Prime) -> Size {
   claim if is_prime(prime) and parts.long_count() == 0 {
     result == times_dividing(parts.coefficient(), prime)
   }

@@ -157,7 +157,7 @@ pub inline fn TableCache.get(self, shape: Shape) -> read Table? {
 }
 
 // Reads the table that serves this shape. There must be one, whether it was prepared or offered.
-pub fn TableCache.read_ints(self, shape: Shape, ints: IntParts) -> u64 {
+pub inline fn TableCache.read_ints(self, shape: Shape, ints: IntParts) -> u64 {
   claim Table.new never called
   claim before Table.read_ints(table, power, _) {
     power == shape.power and table.shape.can_answer_for(shape)
